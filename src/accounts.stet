@@ -2,12 +2,21 @@
 import error
 import json { Json }
 import sql { Row }
-import server/db { Tx }
+import server/auth
+import server/db { Page, Tx }
 import server/http { Created, Staff }
+import server/owned
 import server/verbs { Verbs }
 import ./access { Role }
 
-pub fn add_routes(edit router: http.Router<Text>) { router.change("POST /accounts", add_account) }
+pub fn add_routes(edit router: http.Router<Text>) {
+  router.change("POST /accounts", add_account)
+  router.read("GET /accounts", list_accounts)
+
+  // A token is never stored, so a retry can't be sent the same one. It gets a new one.
+  router.change("POST /accounts/:id/token", replace_token, key: :ignored)
+  router.change("DELETE /accounts/:id/token", revoke_token)
+}
 
 pub type Name = Text where 1 <= it.char_count() <= 200
 
@@ -31,4 +40,26 @@ fn add_account(staff: Staff<Text>, edit tx: Tx, new: NewAccount) -> Created<Adde
       """)
       else fail error.conflict("that person already has an account", code: "cpf_taken")
   )
+}
+
+data Account is Json, Row { id: Int, name: Text, role: Role, cpf: Text? }
+data Filter is http.Query { cpf: Cpf? = none }
+
+fn list_accounts(staff: Staff<Text>, filter: Filter, paging: owned.Wanted<500>) -> Page<Account> {
+  var rows = access.accounts_for_staff(staff)
+  if filter.cpf is some(cpf) { rows = rows.where("cpf = {cpf}") }
+  db.page<Account>(rows, "id", paging.page())
+}
+
+// The account's last token stops working.
+fn replace_token(staff: Staff<Text>, edit tx: Tx, id: Int) -> http.Response {
+  token = auth.new_token()
+  tx.must_change(
+    "update {access.accounts_for_staff(staff)} set token_hash = {token.hash} where id = {id}"
+  )
+  http.json_with_token(201, "token", token)
+}
+
+fn revoke_token(staff: Staff<Text>, edit tx: Tx, id: Int) {
+  tx.must_change("update {access.accounts_for_staff(staff)} set token_hash = null where id = {id}")
 }
