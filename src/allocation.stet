@@ -6,7 +6,8 @@
 
 pub data Category {
   places: Size,
-  requires: List<Text>,  // The criteria that a candidate has to meet, all of them.
+  requires: List<Text>,        // The criteria that a candidate has to meet, all of them.
+  passes_to: List<Size> = [],  // The categories that its unused places are offered to, in order.
 }
 
 pub data Candidate {
@@ -14,7 +15,8 @@ pub data Candidate {
   is_placed_elsewhere: Bool = false,
 }
 
-pub data Seat { category: Size }
+// A seat is won in `category`, and uses one of `origin`'s places. They differ if it was passed on.
+pub data Seat { category: Size, origin: Size }
 
 pub data Allocation {
   seats: List<Seat?>,   // One for each candidate.
@@ -33,10 +35,14 @@ fn Candidate.competes_in(self, category: Category) -> Bool {
 //
 // A free place goes to the best ranked candidate who competes in its category, and has no seat
 // there or in an earlier one. If they had a seat in a later one, that place is free again.
+//
+// A place that nobody would take is passed to the first category on its list that has someone
+// waiting. There too it goes by rank, so it may go to someone who then frees a later category's.
 pub fn allocate(categories: [Category], candidates: [Candidate], held: [Seat?]) -> Allocation {
   require held.size == candidates.size
 
   var board = Board.new(categories, candidates, held)
+  board.give_back_borrowed()
   loop {
     board.advance()
     board.fill(board.next_place() else break)
@@ -51,12 +57,13 @@ type Board {
   candidates: [Candidate],
   seats: List<Seat?>,
   free: List<Int>,
-  next_taker: List<Size>,  // For each category, nobody above this position would take its place.
+  next_taker: List<Size>,    // For each category, nobody above this position would take its place.
+  next_waiting: List<Size>,  // And nobody above this one is waiting for it, with no seat at all.
 }
 
 fn Board.new(categories: [Category], candidates: [Candidate], held: [Seat?]) -> Board {
   free = List.filled_by(categories.size, at => {
-    categories[at].places - held.count(seat => seat?.category == at)
+    categories[at].places - held.count(seat => seat?.origin == at)
   })
 
   Board {
@@ -65,6 +72,7 @@ fn Board.new(categories: [Category], candidates: [Candidate], held: [Seat?]) -> 
     seats: copy held,
     free,
     next_taker: List.filled(categories.size, 0),
+    next_waiting: List.filled(categories.size, 0),
   }
 }
 
@@ -73,20 +81,37 @@ fn Board.would_take(self, who: Size, category: Size) -> Bool {
   @candidates[who].competes_in(@categories[category])
 }
 
-// Moves each category's position on to a candidate who would take its place, or else to the end.
+fn Board.is_waiting(self, who: Size, category: Size) -> Bool {
+  @seats[who] is none and @candidates[who].competes_in(@categories[category])
+}
+
+// Moves each category's two positions on to the next such candidate, or else to the end.
 fn Board.advance(edit self) {
   for category in 0..@categories.size {
     while @has_taker(category) and not @would_take(@next_taker[category], category) {
       @next_taker[category] += 1
     }
+
+    while @has_waiting(category) and not @is_waiting(@next_waiting[category], category) {
+      @next_waiting[category] += 1
+    }
   }
 }
 
 fn Board.has_taker(self, category: Size) -> Bool { @next_taker[category] < @seats.size }
+fn Board.has_waiting(self, category: Size) -> Bool { @next_waiting[category] < @seats.size }
 
+// Nothing is passed on while any category can use a place of its own.
 fn Board.next_place(self) -> Seat? {
-  for category in 0..@categories.size {
-    if @free[category] > 0 and @has_taker(category) { return Seat { category } }
+  for origin in 0..@categories.size {
+    if @free[origin] > 0 and @has_taker(origin) { return Seat { category: origin, origin } }
+  }
+
+  for origin in 0..@categories.size {
+    if @free[origin] == 0 { continue }
+    for category in @categories[origin].passes_to {
+      if @has_waiting(category) { return Seat { category, origin } }
+    }
   }
 
   none
@@ -94,7 +119,26 @@ fn Board.next_place(self) -> Seat? {
 
 fn Board.fill(edit self, seat: Seat) {
   who = @next_taker[seat.category]
-  if @seats[who] is some(left) { @free[left.category] += 1 }
+  has_moved = @seats[who] is not none
+  @assign(who, seat)
+  if has_moved { @give_back_borrowed() }
+}
+
+// A category with a free place of its own has no need of another's. So a holder of one is moved to
+// the free place, and the borrowed one goes back to the head of its own list.
+fn Board.give_back_borrowed(edit self) {
+  while @seats.find_last_where(seat => @can_give_back(seat)) is some(who) {
+    category = @seats[who]?.category else panic("only a seat can be given back")
+    @assign(who, Seat { category, origin: category })
+  }
+}
+
+fn Board.can_give_back(self, seat: Seat?) -> Bool {
+  seat is some(taken) and taken.origin != taken.category and @free[taken.category] > 0
+}
+
+fn Board.assign(edit self, who: Size, seat: Seat) {
+  if @seats[who] is some(left) { @free[left.origin] += 1 }
   @seats[who] = seat
-  @free[seat.category] -= 1
+  @free[seat.origin] -= 1
 }

@@ -1,10 +1,10 @@
 // A candidate is written as the letters of their criteria, and the outcome as the position of each
-// one's category, or "-" if they have no seat.
+// one's category, or "-" if they have no seat. "0<2" is a seat in 0 that uses one of 2's places.
 
 fn letters(text: Str) -> List<Text> { text.char_list().map(letter => "{letter}") }
 
-fn category(places: Size, requires: Str = "") -> Category {
-  Category { places, requires: letters(requires) }
+fn category(places: Size, requires: Str = "", passes_to: [Size] = []) -> Category {
+  Category { places, requires: letters(requires), passes_to: copy passes_to }
 }
 
 fn ranking(criteria: [Str]) -> List<Candidate> {
@@ -16,7 +16,13 @@ fn first_round(categories: [Category], candidates: [Candidate]) -> Allocation {
 }
 
 fn shown(allocation: Allocation) -> Text {
-  allocation.seats.map(seat => if seat is some(taken) { "{taken.category}" } else { "-" }).join(" ")
+  allocation.seats
+    .map(seat => match seat {
+      none => "-"
+      some(taken) if taken.origin == taken.category => "{taken.category}"
+      some(taken) => "{taken.category}<{taken.origin}"
+    })
+    .join(" ")
 }
 
 test "someone who wins an open place leaves the reserved one to the next" {
@@ -36,15 +42,96 @@ test "someone with a place in another program sits the round out" {
 }
 
 test "a vacant open place goes to a reserved place's holder, whose own is offered again" {
-  held: List<Seat?> = [Seat { category: 1 }, none, none]
+  held: List<Seat?> = [Seat { category: 1, origin: 1 }, none, none]
   expect shown(allocate([category(1), category(1, "s")], ranking(["s", "", "s"]), held)) == "0 - 1"
 }
 
 test "a holder isn't put out by someone better ranked" {
-  held: List<Seat?> = [none, Seat { category: 1 }]
+  held: List<Seat?> = [none, Seat { category: 1, origin: 1 }]
   expect shown(allocate([category(0), category(1, "s")], ranking(["s", "s"]), held)) == "- 1"
 }
 
 test "a round with nobody in it fills nothing" {
   expect first_round([category(2), category(1, "s")], []).unfilled == [2, 1]
+}
+
+test "an unused place goes to the first category on its list with someone waiting" {
+  categories = [category(0), category(0, "s"), category(0, "i"), category(2, "d", [2, 1, 0])]
+  expect shown(first_round(categories, ranking(["", "s", "i"]))) == "- 1<3 2<3"
+  expect shown(first_round(categories, ranking(["", "s", "d"]))) == "- 1<3 3"
+  expect shown(first_round(categories, ranking(["", "s"]))) == "0<3 1<3"
+}
+
+test "a place stays unfilled if nobody on its list is waiting, even if the lists form a circle" {
+  categories = [category(1), category(1, "s", [2]), category(1, "i", [1])]
+  allocation = first_round(categories, ranking(["", ""]))
+  expect shown(allocation) == "0 -" and allocation.unfilled == [0, 1, 1]
+}
+
+test "a place that becomes open goes by rank, even to someone who had won a reserved one" {
+  categories = [category(0), category(1, "s", [0]), category(1, "d", [0])]
+  expect shown(first_round(categories, ranking(["s", "", "s"]))) == "0<2 - 1"
+}
+
+test "nothing is passed on when everyone has a seat" {
+  categories = [category(1), category(3, "s", [0])]
+  expect shown(first_round(categories, ranking(["s", "s"]))) == "0 1"
+}
+
+test "a category gives back a borrowed place before it passes on one of its own" {
+  categories = [category(1), category(1, "s", [0]), category(0, "i"), category(1, "d", [1, 2, 0])]
+  held: List<Seat?> = [Seat { category: 0, origin: 0 }, none, Seat { category: 1, origin: 3 }, none]
+  expect shown(allocate(categories, ranking(["", "", "s", "i"]), held)) == "0 - 1 2<3"
+}
+
+// With so few criteria and places, they often overlap and run out.
+type Criterion = s | i | d
+type Few = Int where 0 <= it <= 3
+data Reserve { places: Few, requires: List<Criterion>, passes_to: List<Few> }
+
+// Each candidate in turn takes the first category with room that they qualify for.
+fn plain_round(room: [Int], categories: [Category], candidates: [Candidate]) -> List<Size?> {
+  var left = copy room, won = List<Size?>()
+  for candidate in candidates {
+    var found: Size? = none
+    for at, each_one in categories {
+      if left[at] > 0 and Set.of(candidate.verified).has_all(Set.of(each_one.requires)) {
+        left[at] -= 1
+        found = at
+        break
+      }
+    }
+
+    won.push(found)
+  }
+
+  won
+}
+
+test "a round ends as if its transfers had been made before it began" (
+  open_places: Few,
+  reserves: [Reserve; 3],
+  people: List<List<Criterion>>,
+) {
+  var categories: List<Category> = [category(open_places)]
+  for reserve in reserves {
+    categories.push(Category {
+      places: reserve.places,
+      requires: reserve.requires.map(criterion => "{criterion.name}"),
+      passes_to: reserve.passes_to.map(at => Size(at)),
+    })
+  }
+
+  candidates = people.map(met => Candidate { verified: met.map(criterion => "{criterion.name}") })
+  Allocation { seats, unfilled } = first_round(categories, candidates)
+  room = List<Int>.filled_by(4, at => seats.count(seat => seat?.category == at) + unfilled[at])
+  expect room.sum() == categories.sum(each_one => Int(each_one.places))
+  expect seats.map(seat => seat?.category) == plain_round(room, categories, candidates)
+
+  // A category only borrows once it has used all of its own places itself.
+  for at, each_one in categories {
+    if seats.any(seat => seat?.category == at and seat?.origin != at) {
+      expect seats.count(seat => seat == Seat { category: at, origin: at }) == each_one.places
+    }
+  }
 }
