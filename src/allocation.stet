@@ -4,6 +4,8 @@
 // is considered for them, so the open one is first. Candidates are known by their position in the
 // ranking, best first.
 
+part allocation_rules
+
 pub data Category {
   places: Size,
   requires: List<Text>,        // The criteria that a candidate has to meet, all of them.
@@ -40,10 +42,42 @@ fn Candidate.competes_in(self, category: Category) -> Bool {
 // waiting. There too it goes by rank, so it may go to someone who then frees a later category's.
 pub fn allocate(categories: [Category], candidates: [Candidate], held: [Seat?]) -> Allocation {
   require held.size == candidates.size
+  require every at, category in categories {
+    held.count(seat => seat?.origin == at) <= category.places
+      and category.passes_to.all(next => next < categories.size)
+  }
+
+  claim terminates
+  claim result.seats.size == candidates.size
+  claim keeps_seats(held, result.seats)
+  claim goes_by_rank(categories, candidates, held, result.seats)
+  claim passes_in_order(categories, candidates, held, result.seats)
+  claim adds_up(categories, result.seats, result.unfilled)
+  claim wastes_nothing(categories, candidates, result.seats, result.unfilled)
+
+  // Nobody gets an open place while someone above them is left out, or left to use a reserved one.
+  claim every lower in 0..candidates.size {
+    if result.seats[lower]?.category == 0 and held[lower]?.category != 0 {
+      every higher in 0..lower {
+        if qualifies(candidates[higher], categories[0]) { result.seats[higher]?.category == 0 }
+      }
+    }
+  }
+
+  // The program is never overfilled, and nobody gets a place here while they have one elsewhere.
+  claim result.seats.count(seat => seat is not none) <= categories.sum(one => one.places)
+  claim every who, candidate in candidates {
+    if candidate.is_placed_elsewhere and held[who] is none { result.seats[who] is none }
+  }
 
   var board = Board.new(categories, candidates, held)
   board.give_back_borrowed()
   loop {
+    invariant board.categories == categories
+      and board.candidates == candidates
+      and board.held == held
+    decreases board.room_to_improve()
+
     board.advance()
     board.fill(board.next_place() else break)
   }
@@ -55,20 +89,50 @@ pub fn allocate(categories: [Category], candidates: [Candidate], held: [Seat?]) 
 type Board {
   categories: [Category],
   candidates: [Candidate],
+  held: [Seat?],
   seats: List<Seat?>,
   free: List<Int>,
   next_taker: List<Size>,    // For each category, nobody above this position would take its place.
   next_waiting: List<Size>,  // And nobody above this one is waiting for it, with no seat at all.
 }
+  claim @seats.size == @candidates.size
+    and @next_taker.size == @next_waiting.size == @categories.size
+  claim keeps_seats(@held, @seats)
+  claim goes_by_rank(@categories, @candidates, @held, @seats)
+  claim passes_in_order(@categories, @candidates, @held, @seats)
+  claim adds_up(@categories, @seats, @free)
+  claim every at in 0..@categories.size {
+    serves_first(@categories, @candidates, @seats, at, @next_taker[at])
+      and seats_first(@categories, @candidates, @seats, at, @next_waiting[at])
+  }
+
+// Each step of a round lowers this, so the round ends.
+spec fn Board.room_to_improve(self) -> Int {
+  @seats.sum(seat => seat?.category else @categories.size)
+}
 
 fn Board.new(categories: [Category], candidates: [Candidate], held: [Seat?]) -> Board {
-  free = List.filled_by(categories.size, at => {
-    categories[at].places - held.count(seat => seat?.origin == at)
-  })
+  proved require held.size == candidates.size
+  proved require every at, category in categories {
+    held.count(seat => seat?.origin == at) <= category.places
+  }
+
+  var free = categories.map(category => Int(category.places))
+  for who, seat in held {
+    invariant free.size == categories.size
+    invariant held[..who].count(one => one is not none) + free.sum()
+      == categories.sum(one => one.places)
+    invariant every at in 0..categories.size {
+      held[..who].count(one => one?.origin == at) + free[at] == categories[at].places
+    }
+
+    if seat is some(taken) { free[taken.origin] -= 1 }
+  }
 
   Board {
     categories,
     candidates,
+    held,
     seats: copy held,
     free,
     next_taker: List.filled(categories.size, 0),
@@ -87,14 +151,35 @@ fn Board.is_waiting(self, who: Size, category: Size) -> Bool {
 
 // Moves each category's two positions on to the next such candidate, or else to the end.
 fn Board.advance(edit self) {
+  claim @is_advanced()
+
   for category in 0..@categories.size {
+    invariant every at in 0..category { @is_advanced_in(at) }
+
     while @has_taker(category) and not @would_take(@next_taker[category], category) {
+      decreases @seats.size - @next_taker[category]
+
       @next_taker[category] += 1
     }
 
     while @has_waiting(category) and not @is_waiting(@next_waiting[category], category) {
+      decreases @seats.size - @next_waiting[category]
+
       @next_waiting[category] += 1
     }
+  }
+}
+
+spec fn Board.is_advanced(self) -> Bool {
+  every at in 0..@categories.size { @is_advanced_in(at) }
+}
+
+spec fn Board.is_advanced_in(self, category: Int) -> Bool {
+  0 <= category < @categories.size and {
+    who = @next_taker[category]
+    who == @seats.size
+      or (qualifies(@candidates[who], @categories[category])
+        and not is_served(@seats[who], category))
   }
 }
 
@@ -103,21 +188,45 @@ fn Board.has_waiting(self, category: Size) -> Bool { @next_waiting[category] < @
 
 // Nothing is passed on while any category can use a place of its own.
 fn Board.next_place(self) -> Seat? {
+  proved require every one in @categories { one.passes_to.all(next => next < @categories.size) }
+  claim if result is some(seat) { @can_use(seat) }
+  claim if result is none { wastes_nothing(@categories, @candidates, @seats, @free) }
+
   for origin in 0..@categories.size {
+    invariant every at in 0..origin { @free[at] == 0 or not @has_taker(at) }
+
     if @free[origin] > 0 and @has_taker(origin) { return Seat { category: origin, origin } }
   }
 
   for origin in 0..@categories.size {
     if @free[origin] == 0 { continue }
-    for category in @categories[origin].passes_to {
-      if @has_waiting(category) { return Seat { category, origin } }
+    prove serves_first(@categories, @candidates, @seats, origin, @seats.size)
+    list = @categories[origin].passes_to
+    for position, category in list {
+      invariant every earlier in 0..position {
+        list[earlier] < @categories.size and not @has_waiting(list[earlier])
+      }
+
+      if @has_waiting(category) {
+        prove list.find(category) == position
+        return Seat { category, origin }
+      }
     }
   }
 
   none
 }
 
+spec fn Board.can_use(self, seat: Seat) -> Bool {
+  seat.origin < @free.size
+    and @free[seat.origin] > 0
+    and (seat.origin == seat.category or is_next_in_line(@categories, @candidates, @seats, seat))
+}
+
 fn Board.fill(edit self, seat: Seat) {
+  proved require @is_advanced() and @can_use(seat)
+  claim @room_to_improve() < (old self).room_to_improve()
+
   who = @next_taker[seat.category]
   has_moved = @seats[who] is not none
   @assign(who, seat)
@@ -127,7 +236,12 @@ fn Board.fill(edit self, seat: Seat) {
 // A category with a free place of its own has no need of another's. So a holder of one is moved to
 // the free place, and the borrowed one goes back to the head of its own list.
 fn Board.give_back_borrowed(edit self) {
+  claim @room_to_improve() == (old self).room_to_improve()
+
   while @seats.find_last_where(seat => @can_give_back(seat)) is some(who) {
+    invariant @room_to_improve() == (old self).room_to_improve()
+    decreases @seats.count(seat => seat?.origin != seat?.category)
+
     category = @seats[who]?.category else panic("only a seat can be given back")
     @assign(who, Seat { category, origin: category })
   }
@@ -138,6 +252,12 @@ fn Board.can_give_back(self, seat: Seat?) -> Bool {
 }
 
 fn Board.assign(edit self, who: Size, seat: Seat) {
+  proved require who < @seats.size and @can_use(seat)
+  proved require @seats[who]?.category == seat.category
+    or (serves_first(@categories, @candidates, @seats, seat.category, who)
+      and qualifies(@candidates[who], @categories[seat.category])
+      and not is_served(@seats[who], seat.category))
+
   if @seats[who] is some(left) { @free[left.origin] += 1 }
   @seats[who] = seat
   @free[seat.origin] -= 1
