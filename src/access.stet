@@ -6,6 +6,7 @@ import keys
 import sql { Row }
 import server/auth
 import server/http { MaybeStaff, SignedIn, Staff }
+import server/row_ids
 import server/tables
 
 // ## Callers
@@ -47,4 +48,28 @@ Accounts is tables.OfMember {
 
 pub fn accounts_for_staff(staff: Staff<Text>) -> sql.Writable<Accounts, sql.Everyone> {
   Accounts.whole().for_staff(staff)
+}
+
+// Anyone who's signed in may read a program and its categories.
+pub type Programs {}
+Programs is tables.Shared { name = "program" }
+
+pub Programs is row_ids.Table {
+  Key = Int
+  fn column() -> row_ids.Column { Programs.whole().ids_in("id") }
+}
+
+pub fn programs() -> sql.Rows<Programs> { Programs.rows().read_only() }
+
+pub fn programs_for_staff(_: Staff<Text>) -> sql.Writable<Programs, sql.Everyone> {
+  Programs.rows()
+}
+
+pub type Categories {}
+Categories is tables.Shared { name = "category" }
+
+pub fn categories() -> sql.Rows<Categories> { Categories.rows().read_only() }
+
+pub fn categories_for_staff(_: Staff<Text>) -> sql.Writable<Categories, sql.Everyone> {
+  Categories.rows()
 }

@@ -24,5 +24,24 @@ pub Migrations is db.Schema {
         insert into account (name, role) values ('admin', 'staff')
         """,
     ),
+    db.step(
+      "create_program",
+      """
+        create table program (
+          id bigserial primary key,
+          name text not null,
+          stage text not null default 'taking_applications');
+        create table category (
+          program_id bigint not null references program,
+          position bigint not null,
+          code text not null,
+          places bigint not null check (places >= 0),
+          requires text[] not null,
+          passes_to text[] not null,
+          primary key (program_id, code),
+          unique (program_id, position),
+          constraint open_is_first check ((position = 0) = (cardinality(requires) = 0)))
+        """,
+    ),
   ]
 }

@@ -38,3 +38,13 @@ pub fn add_applicant(name: Str) -> TestClient {
     json.object().put("name", name).put("role", "applicant").put("cpf", cpf).finish(),
   )
 }
+
+// One place of each kind. An unused one for low incomes goes to public schools, and then to anyone.
+pub const medicine: Str = `
+  {"name":"Medicine","open_places":1,"reserved":[
+    {"code":"school","places":1,"requires":["public_school"],"passes_to":["open"]},
+    {"code":"income","places":1,"requires":["public_school","low_income"],
+     "passes_to":["school","open"]}]}
+  `
+
+pub fn new_program(setup: Str = medicine) -> Int { admin().post("/programs", setup).int_at("id") }

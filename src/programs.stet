@@ -1,0 +1,136 @@
+// Staff set up a degree program's places, and say when it takes applications.
+import error
+import json { Json }
+import sql { Row }
+import server/db { Page, Tx }
+import server/http { Created, SignedIn, Staff }
+import server/owned
+import server/row
+import server/row_ids { Id }
+import server/verbs { Verbs }
+import ./access { Programs }
+import ./accounts { Name }
+import ./quotas { Places, Quota }
+
+pub fn add_routes(edit router: http.Router<Text>) {
+  router.change("POST /programs", add_program)
+  router.read("GET /programs", list_programs)
+  router.query("GET /programs/:id", show_program)
+  router.change("PUT /programs/:id", replace_setup)
+  router.change("POST /programs/:id/close", close)
+  router.change("POST /programs/:id/reopen", reopen)
+}
+
+// A program is `offering` from its first round on, and its places and its ranking are then fixed.
+pub type Stage = taking_applications | closed | offering
+pub Stage is Json
+pub Stage is Row
+
+pub data Program is Json, Row { id: Id<Programs>, name: Text, stage: Stage }
+
+pub fn find(edit tx: Tx, id: Int) -> Program {
+  error.found(tx.find<Program>(access.programs(), id))
+}
+
+pub fn Program.check_taking_applications(self) {
+  if @stage is not :taking_applications {
+    fail error.conflict("the program's applications have closed", code: "applications_closed")
+  }
+}
+
+pub fn Program.check_no_rounds(self) {
+  if @stage is :offering {
+    fail error.conflict("the program's rounds have begun", code: "rounds_begun")
+  }
+}
+
+// The open category is first.
+pub fn quotas_of(edit tx: Tx, id: Int) -> List<Quota> {
+  tx.all<Quota>("""
+    select code, places, requires, passes_to from {access.categories()}
+    where program_id = {id} order by position
+    """)
+}
+
+data Setup is Json { name: Name, open_places: Places, reserved: List<Quota> = [] }
+
+data View is Json {
+  id: Id<Programs>,
+  name: Text,
+  stage: Stage,
+  open_places: Int,
+  reserved: List<Quota>,
+}
+
+View is row_ids.Searchable { skip reserved }
+
+fn view(edit tx: Tx, id: Int) -> View {
+  program = find(edit tx, id)
+  all = quotas_of(edit tx, id)
+  View {
+    id: program.id,
+    name: program.name,
+    stage: program.stage,
+    open_places: all[0].places,
+    reserved: copy all[1..],
+  }
+}
+
+fn list_programs(_: SignedIn<Text>, paging: owned.Wanted<500>) -> Page<Program> {
+  db.page<Program>(access.programs(), "id", paging.page())
+}
+
+fn show_program(_: SignedIn<Text>, edit tx: Tx, id: Int) -> View { view(edit tx, id) }
+
+fn add_program(staff: Staff<Text>, edit tx: Tx, setup: Setup) -> Created<View> {
+  id = row.required(
+    tx.execute_one<Int>(
+      "insert into {access.programs_for_staff(staff)} (name) values ({setup.name}) returning id"
+    )
+  )
+
+  save_quotas(staff, edit tx, id, setup)
+  Created(view(edit tx, id))
+}
+
+// This is only allowed while applicants can still claim any criterion that it adds.
+fn replace_setup(staff: Staff<Text>, edit tx: Tx, id: Int, setup: Setup) -> View {
+  find(edit tx, id).check_taking_applications()
+  tx.execute("update {access.programs_for_staff(staff)} set name = {setup.name} where id = {id}")
+  tx.execute("delete from {access.categories_for_staff(staff)} where program_id = {id}")
+  save_quotas(staff, edit tx, id, setup)
+  view(edit tx, id)
+}
+
+data CategoryRow is Row { program_id: Int, position: Int, quota: Quota }
+
+fn save_quotas(staff: Staff<Text>, edit tx: Tx, program_id: Int, setup: Setup) {
+  all = quotas.with_open_first(setup.open_places, setup.reserved)
+  if quotas.problem_with(all) is some(problem) { fail refusal(problem) }
+  for position, quota in all {
+    tx.insert(access.categories_for_staff(staff), CategoryRow { program_id, position, quota })
+  }
+}
+
+table refusal(problem: quotas.Problem) -> error.Error {
+  :too_large          => error.bad_request("the most is 10,000 places, and 50 reserved categories", code: "too_large")
+  :repeated_code      => error.bad_request("each category needs its own code, and open is taken", code: "repeated_code")
+  :no_criteria        => error.bad_request("a reserved category has to require something", code: "no_criteria")
+  :repeated_criterion => error.bad_request("a category requires a criterion twice", code: "repeated_criterion")
+  :bad_destination    => error.bad_request("passes_to has to name other categories, once each", code: "bad_destination")
+}
+
+fn close(staff: Staff<Text>, edit tx: Tx, id: Int) -> Program {
+  set_stage(staff, edit tx, id, :closed)
+}
+
+fn reopen(staff: Staff<Text>, edit tx: Tx, id: Int) -> Program {
+  set_stage(staff, edit tx, id, :taking_applications)
+}
+
+fn set_stage(staff: Staff<Text>, edit tx: Tx, id: Int, stage: Stage) -> Program {
+  program = find(edit tx, id)
+  program.check_no_rounds()
+  tx.execute("update {access.programs_for_staff(staff)} set stage = {stage} where id = {id}")
+  Program { ..program, stage }
+}
