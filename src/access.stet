@@ -1,6 +1,7 @@
 // Who is calling, and which rows they may reach. A statement takes each table from one of these
 // functions, so a handler can't forget whose rows it may touch.
 
+import error
 import json { Json }
 import keys
 import sql { Row }
@@ -8,6 +9,7 @@ import server/auth
 import server/http { MaybeStaff, SignedIn, Staff }
 import server/row_ids
 import server/tables
+import server/verbs
 
 // ## Callers
 
@@ -35,6 +37,22 @@ pub fn sign_in(request: http.SignInRequest, admin_token: keys.Key) -> auth.SignI
     owner = Accounts.whole().find_by_token<TokenOwner>("token_hash", hash) else return :unknown
     :found("{owner.id}", Int(owner.role))
   })
+}
+
+fn account_id(caller: SignedIn<Text>) -> Int {
+  caller.id.to_int() else panic("sign_in names a caller by their account's id")
+}
+
+// Just an applicant. Staff outrank one, but can't act for them.
+pub check Applicant { pub readonly id: Int }
+
+pub Applicant is verbs.Caller<Text> {
+  checks = ["applicant"]
+
+  fn admit(take by: SignedIn<Text>, _given: (), edit _tx: verbs.NoDatabase) -> Applicant {
+    if by.role != Int(Role.applicant) { fail error.forbidden("only an applicant can do that") }
+    Applicant { id: account_id(by) }
+  }
 }
 
 // ## Tables
@@ -72,4 +90,25 @@ pub fn categories() -> sql.Rows<Categories> { Categories.rows().read_only() }
 
 pub fn categories_for_staff(_: Staff<Text>) -> sql.Writable<Categories, sql.Everyone> {
   Categories.rows()
+}
+
+pub type Applications {}
+
+Applications is tables.Shared {
+  name = "application"
+  fixed = ["program_id", "applicant_id"]
+}
+
+pub fn own_applications(applicant: Applicant) -> sql.Writable<Applications, sql.Everyone> {
+  Applications.rows().restrict_to("applicant_id = {applicant.id}")
+}
+
+pub fn applications_for_staff(_: Staff<Text>) -> sql.Writable<Applications, sql.Everyone> {
+  Applications.rows()
+}
+
+// Staff see everyone's, and an applicant their own. A reviewer has none.
+pub fn visible_applications(user: MaybeStaff<Text>) -> sql.Rows<Applications> {
+  if user.staff is not none { return Applications.rows().read_only() }
+  Applications.rows().where("applicant_id = {account_id(user.caller)}").read_only()
 }

@@ -43,5 +43,17 @@ pub Migrations is db.Schema {
           constraint open_is_first check ((position = 0) = (cardinality(requires) = 0)))
         """,
     ),
+    db.step(
+      "create_application",
+      """
+        create table application (
+          id bigserial primary key,
+          program_id bigint not null references program,
+          applicant_id bigint not null references account,
+          status text not null default 'waiting',
+          constraint applies_once unique (applicant_id, program_id));
+        create index application_by_program on application (program_id, id)
+        """,
+    ),
   ]
 }

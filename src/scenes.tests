@@ -2,7 +2,7 @@
 import json
 import keys { FakeKeys }
 import server/db { Schema }
-import server/scenarios { TestClient, as_user }
+import server/scenarios { Reply, TestClient, as_user }
 import server/test_db
 import ./database
 import ./main
@@ -48,3 +48,18 @@ pub const medicine: Str = `
   `
 
 pub fn new_program(setup: Str = medicine) -> Int { admin().post("/programs", setup).int_at("id") }
+
+// Someone who has applied, with the id of their application.
+pub data Entrant { client: TestClient, id: Int }
+
+pub fn enter(client: TestClient, program: Int) -> Entrant {
+  Entrant { client, id: client.post("/programs/{program}/applications", "").int_at("id") }
+}
+
+pub fn Entrant.get(self, path: Str = "") -> Reply { @client.get("/applications/{@id}{path}") }
+
+pub fn Entrant.post(self, path: Str, body: Str = "") -> Reply {
+  @client.post("/applications/{@id}{path}", body)
+}
+
+pub fn Entrant.status(self) -> Text { @get().text_at("status") }

@@ -1,0 +1,81 @@
+// Applicants apply to a program, and follow or withdraw their application.
+import error
+import json { Json }
+import sql { Row }
+import server/db { Page, Tx }
+import server/http { Created, MaybeStaff, Staff }
+import server/owned
+import server/verbs { Verbs }
+import ./access { Applicant, Applications }
+import ./programs
+import ./statuses { Action, Status }
+
+pub fn add_routes(edit router: http.Router<Text>) {
+  router.change("POST /programs/:id/applications", apply)
+  router.read("GET /applications", list_applications)
+  router.query("GET /applications/:id", show_application)
+  router.change("POST /applications/:id/withdraw", withdraw)
+  router.change("POST /applications/:id/cancel", cancel)
+}
+
+pub data Application is Json, Row { id: Int, program_id: Int, applicant_id: Int, status: Status }
+
+type Writable = sql.Writable<Applications, sql.Everyone>
+
+fn current(rows: sql.Rows<Applications>) -> sql.Rows<Application> {
+  "select id, program_id, applicant_id, status from {rows}"
+}
+
+// Fails with 404 for one that isn't among `rows`, as if it didn't exist.
+pub fn find(edit tx: Tx, rows: sql.Rows<Applications>, id: Int) -> Application {
+  error.found(tx.find<Application>(current(rows), id))
+}
+
+// Someone who withdrew gets their application back as it was, so that applying again can't erase
+// what staff or reviewers have decided about it.
+fn apply(applicant: Applicant, edit tx: Tx, id: Int) -> Created<Application> {
+  programs.find(edit tx, id).check_taking_applications()
+  own = access.own_applications(applicant)
+  if tx.one<Int>("select id from {own} where program_id = {id}") is some(earlier) {
+    return Created(act(edit tx, own, earlier, :reapply))
+  }
+
+  added = tx.execute_one<Int>(
+    "insert into {own} (program_id, applicant_id) values ({id}, {applicant.id}) returning id"
+  )
+  Created(find(edit tx, own.read_only(), added else panic("an insert returns its row")))
+}
+
+data Filter is http.Query { program_id: Int? = none, status: Status? = none }
+
+fn list_applications(
+  user: MaybeStaff<Text>,
+  filter: Filter,
+  paging: owned.Wanted<500>,
+) -> Page<Application> {
+  var rows = current(access.visible_applications(user))
+  if filter.program_id is some(program_id) { rows = rows.where("program_id = {program_id}") }
+  if filter.status is some(status) { rows = rows.where("status = {status}") }
+  db.page<Application>(rows, "id", paging.page())
+}
+
+fn show_application(user: MaybeStaff<Text>, edit tx: Tx, id: Int) -> Application {
+  find(edit tx, access.visible_applications(user), id)
+}
+
+fn withdraw(applicant: Applicant, edit tx: Tx, id: Int) -> Application {
+  act(edit tx, access.own_applications(applicant), id, :withdraw)
+}
+
+fn cancel(staff: Staff<Text>, edit tx: Tx, id: Int) -> Application {
+  act(edit tx, access.applications_for_staff(staff), id, :cancel)
+}
+
+fn act(edit tx: Tx, rows: Writable, id: Int, action: Action) -> Application {
+  before = find(edit tx, rows.read_only(), id)
+  status = statuses.after(before.status, action)
+    else fail error.conflict("the application is {before.status}", code: "wrong_status")
+
+  tx.must_change("update {rows} set status = {status} where id = {id}")
+  find(edit tx, rows.read_only(), id)
+}

@@ -1,0 +1,44 @@
+import keys
+import server/scenarios
+import ./scenes { add_applicant, add_reviewer, admin, enter, new_program, with_server }
+
+with scenarios
+with Keys, keys.KeyChecks = scenes.test_keys()
+
+test "an applicant applies once, and only while the program takes applications" {
+  with_server(() => {
+    (ana, bia, path) = (add_applicant("ana"), add_applicant("bia"), "/programs/{new_program()}")
+    expect ana.post("{path}/applications", "").text_at("status") == "waiting"
+    expect ana.post("{path}/applications", "").status() == 409
+    expect admin().post("{path}/applications", "").status() == 403
+
+    _ = admin().post("{path}/close", "")
+    expect bia.post("{path}/applications", "").text_at("code") == "applications_closed"
+  })
+}
+
+test "staff see every application, an applicant their own, and a reviewer none" {
+  with_server(() => {
+    program = new_program()
+    (ana, bia) = (enter(add_applicant("ana"), program), enter(add_applicant("bia"), program))
+    expect admin().get("/applications?program_id={program}").int_at("items.size") == 2
+    expect admin().get("/applications?status=withdrawn").int_at("items.size") == 0
+    expect bia.client.get("/applications").int_at("items.size") == 1
+    expect bia.client.get("/applications/{ana.id}").status() == 404
+    expect bia.client.post("/applications/{ana.id}/withdraw", "").status() == 404
+    expect add_reviewer("rui").get("/applications/{ana.id}").status() == 404
+  })
+}
+
+test "someone who withdrew can come back, unless staff have canceled their application" {
+  with_server(() => {
+    program = new_program()
+    ana = enter(add_applicant("ana"), program)
+    expect ana.post("/withdraw").text_at("status") == "withdrawn"
+    expect enter(ana.client, program).id == ana.id and ana.status() == "waiting"
+
+    expect ana.post("/cancel").status() == 403
+    expect admin().post("/applications/{ana.id}/cancel", "").text_at("status") == "canceled"
+    expect ana.client.post("/programs/{program}/applications", "").text_at("code") == "wrong_status"
+  })
+}
