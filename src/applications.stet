@@ -16,14 +16,26 @@ pub fn add_routes(edit router: http.Router<Text>) {
   router.query("GET /applications/:id", show_application)
   router.change("POST /applications/:id/withdraw", withdraw)
   router.change("POST /applications/:id/cancel", cancel)
+  router.with(http.Options { max_body: 1 << 20 }, group => {
+    group.change("POST /programs/:id/scores", set_scores)
+  })
 }
 
-pub data Application is Json, Row { id: Int, program_id: Int, applicant_id: Int, status: Status }
+type Points = Decimal(2)
+pub type Score = Points where 0 <= it <= 1_000_000_000
+
+pub data Application is Json, Row {
+  id: Int,
+  program_id: Int,
+  applicant_id: Int,
+  status: Status,
+  score: Score?,
+}
 
 type Writable = sql.Writable<Applications, sql.Everyone>
 
 fn current(rows: sql.Rows<Applications>) -> sql.Rows<Application> {
-  "select id, program_id, applicant_id, status from {rows}"
+  "select id, program_id, applicant_id, status, score from {rows}"
 }
 
 // Fails with 404 for one that isn't among `rows`, as if it didn't exist.
@@ -46,7 +58,11 @@ fn apply(applicant: Applicant, edit tx: Tx, id: Int) -> Created<Application> {
   Created(find(edit tx, own.read_only(), added else panic("an insert returns its row")))
 }
 
-data Filter is http.Query { program_id: Int? = none, status: Status? = none }
+data Filter is http.Query {
+  program_id: Int? = none,
+  status: Status? = none,
+  is_scored: Bool? = none,
+}
 
 fn list_applications(
   user: MaybeStaff<Text>,
@@ -56,6 +72,7 @@ fn list_applications(
   var rows = current(access.visible_applications(user))
   if filter.program_id is some(program_id) { rows = rows.where("program_id = {program_id}") }
   if filter.status is some(status) { rows = rows.where("status = {status}") }
+  if filter.is_scored is some(wanted) { rows = rows.where("(score is not null) = {wanted}") }
   db.page<Application>(rows, "id", paging.page())
 }
 
@@ -78,4 +95,23 @@ fn act(edit tx: Tx, rows: Writable, id: Int, action: Action) -> Application {
 
   tx.must_change("update {rows} set status = {status} where id = {id}")
   find(edit tx, rows.read_only(), id)
+}
+
+data NewScore is Json { application_id: Int, score: Score }
+type Batch = List<NewScore> where it.size <= 1_000
+data NewScores is Json { scores: Batch }
+
+// Saves all of them or none.
+fn set_scores(staff: Staff<Text>, edit tx: Tx, id: Int, new: NewScores) {
+  programs.find(edit tx, id).check_no_rounds()
+  if Set.of(new.scores.map(one => one.application_id)).size < new.scores.size {
+    fail error.bad_request("an application is listed twice", code: "repeated_application")
+  }
+
+  for one in new.scores {
+    tx.must_change("""
+      update {access.applications_for_staff(staff)} set score = {one.score}
+      where id = {one.application_id} and program_id = {id}
+      """)
+  }
 }

@@ -42,3 +42,28 @@ test "someone who withdrew can come back, unless staff have canceled their appli
     expect ana.client.post("/programs/{program}/applications", "").text_at("code") == "wrong_status"
   })
 }
+
+test "only staff set scores, and they're kept exactly" {
+  with_server(() => {
+    program = new_program()
+    (ana, bia) = (enter(add_applicant("ana"), program), enter(add_applicant("bia"), program))
+    expect ana.client.post("/programs/{program}/scores", `{"scores":[]}`).status() == 403
+    expect scenes.set_score(program, ana.id, "712.35").status() == 204
+    expect ana.get().json_at("score") == "712.35"
+    expect scenes.set_score(program, ana.id, "712.351").status() == 400
+    expect scenes.set_score(program, ana.id, "-1").status() == 400
+    expect admin().get("/applications?is_scored=false").int_at("items.0.id") == bia.id
+  })
+}
+
+test "a batch of scores with a bad line saves none" {
+  with_server(() => {
+    (ana, first, second) = (add_applicant("ana"), new_program(), new_program())
+    expect enter(ana, first).id == 1 and enter(ana, second).id == 2
+
+    batch = `{"scores":[{"application_id":1,"score":5},{"application_id":2,"score":6}]}`
+    expect admin().post("/programs/{first}/scores", batch).status() == 404
+    expect admin().post("/programs/{first}/scores", batch.replace("2", "1")).status() == 400
+    expect ana.get("/applications?is_scored=true").int_at("items.size") == 0
+  })
+}

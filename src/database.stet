@@ -55,5 +55,11 @@ pub Migrations is db.Schema {
         create index application_by_program on application (program_id, id)
         """,
     ),
+    db.step(
+      "add_score",
+      """
+        alter table application add score numeric(12, 2) check (score >= 0)
+        """,
+    ),
   ]
 }

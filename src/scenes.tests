@@ -63,3 +63,10 @@ pub fn Entrant.post(self, path: Str, body: Str = "") -> Reply {
 }
 
 pub fn Entrant.status(self) -> Text { @get().text_at("status") }
+
+pub fn set_score(program: Int, id: Int, score: Str) -> Reply {
+  admin().post(
+    "/programs/{program}/scores",
+    "\{\"scores\":[\{\"application_id\":{id},\"score\":{score}}]}",
+  )
+}
