@@ -10,6 +10,7 @@ import server/http { MaybeStaff, SignedIn, Staff }
 import server/row_ids
 import server/tables
 import server/verbs
+import ./claims { Claim }
 
 // ## Callers
 
@@ -55,17 +56,25 @@ pub Applicant is verbs.Caller<Text> {
   }
 }
 
+// Just a reviewer, so that those who fill the places don't also decide who qualifies for them.
+pub check Reviewer { pub readonly id: Int }
+
+pub Reviewer is verbs.Caller<Text> {
+  checks = ["reviewer"]
+
+  fn admit(take by: SignedIn<Text>, _given: (), edit _tx: verbs.NoDatabase) -> Reviewer {
+    if by.role != Int(Role.reviewer) { fail error.forbidden("only a reviewer can do that") }
+    Reviewer { id: account_id(by) }
+  }
+}
+
 // ## Tables
 
 pub type Accounts {}
+Accounts is tables.Shared { name = "account" }
 
-Accounts is tables.OfMember {
-  name = "account"
-  member_column = "id"
-}
-
-pub fn accounts_for_staff(staff: Staff<Text>) -> sql.Writable<Accounts, sql.Everyone> {
-  Accounts.whole().for_staff(staff)
+pub fn accounts_for_staff(_: Staff<Text>) -> sql.Writable<Accounts, sql.Everyone> {
+  Accounts.rows()
 }
 
 // Anyone who's signed in may read a program and its categories.
@@ -111,4 +120,51 @@ pub fn applications_for_staff(_: Staff<Text>) -> sql.Writable<Applications, sql.
 pub fn visible_applications(user: MaybeStaff<Text>) -> sql.Rows<Applications> {
   if user.staff is not none { return Applications.rows().read_only() }
   Applications.rows().where("applicant_id = {account_id(user.caller)}").read_only()
+}
+
+pub type Claims {}
+
+Claims is tables.Shared {
+  name = "claim"
+  fixed = ["application_id", "criterion", "evidence"]
+}
+
+pub Claims is row_ids.Table {
+  Key = Int
+  fn column() -> row_ids.Column { Claims.whole().ids_in("id") }
+}
+
+fn claims_of(applicant_id: Int) -> sql.Writable<Claims, sql.Everyone> {
+  own = Applications.rows().where("applicant_id = {applicant_id}")
+  Claims.rows().restrict_to("application_id in (select application.id from {own})")
+}
+
+pub fn own_claims(applicant: Applicant) -> sql.Writable<Claims, sql.Everyone> {
+  claims_of(applicant.id)
+}
+
+pub fn claims_for_reviewer(_: Reviewer) -> sql.Writable<Claims, sql.Everyone> { Claims.rows() }
+
+// Reviewers and staff see everyone's, and an applicant their own.
+pub fn visible_claims(user: SignedIn<Text>) -> sql.Rows<Claims> {
+  if user.role >= Int(Role.reviewer) { return Claims.rows().read_only() }
+  claims_of(account_id(user)).read_only()
+}
+
+// Whoever may see a claim may see who made it, but not their score.
+pub fn with_claimants(claims: sql.Rows<Claims>) -> sql.Rows<Claim> {
+  """
+    select claim.*, application.program_id, account.name, account.cpf from {claims}
+    join {Applications.rows()} on application.id = claim.application_id
+    join {Accounts.rows()} on account.id = application.applicant_id
+    """
+}
+
+pub type Reviews {}
+Reviews is tables.Shared { name = "review" }
+
+pub fn reviews_for_reviewer(_: Reviewer) -> sql.Writable<Reviews, sql.Everyone> { Reviews.rows() }
+
+pub fn visible_reviews(user: SignedIn<Text>) -> sql.Rows<Reviews> {
+  Reviews.rows().where("claim_id in (select claim.id from {visible_claims(user)})").read_only()
 }

@@ -61,5 +61,27 @@ pub Migrations is db.Schema {
         alter table application add score numeric(12, 2) check (score >= 0)
         """,
     ),
+    db.step(
+      "create_claim",
+      """
+        create table claim (
+          id bigserial primary key,
+          application_id bigint not null references application,
+          criterion text not null,
+          evidence text not null,
+          status text not null default 'pending');
+        create unique index claimed_once on claim (application_id, criterion) where status <> 'rejected';
+        create index claim_by_application on claim (application_id, id);
+        create index claim_by_status on claim (status, id);
+        create table review (
+          id bigserial primary key,
+          claim_id bigint not null references claim,
+          reviewer_id bigint not null references account,
+          decision text not null,
+          reason text,
+          made_at timestamptz not null default now());
+        create index review_by_claim on review (claim_id, id)
+        """,
+    ),
   ]
 }

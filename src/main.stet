@@ -12,6 +12,7 @@ import server/http
 import ./access { Role }
 import ./accounts
 import ./applications
+import ./claims
 import ./database
 import ./programs
 
@@ -19,6 +20,7 @@ fn add_routes(edit router: http.Router<Text>) {
   accounts.add_routes(edit router)
   programs.add_routes(edit router)
   applications.add_routes(edit router)
+  claims.add_routes(edit router)
   router.health("/healthz", () => true)
 }
 

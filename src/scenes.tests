@@ -70,3 +70,15 @@ pub fn set_score(program: Int, id: Int, score: Str) -> Reply {
     "\{\"scores\":[\{\"application_id\":{id},\"score\":{score}}]}",
   )
 }
+
+pub fn Entrant.submit(self, criterion: Str) -> Reply {
+  @post(
+    "/claims",
+    json.object().put("criterion", criterion).put("evidence", "a certificate").finish(),
+  )
+}
+
+pub const verify: Str = `{"decision":"verified"}`
+pub const reject: Str = `{"decision":"rejected","reason":"It's unreadable."}`
+pub const verify_after_all: Str = `{"decision":"verified","reason":"On appeal.","overturn":true}`
+pub const reject_after_all: Str = `{"decision":"rejected","reason":"It's forged.","overturn":true}`

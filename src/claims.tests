@@ -1,0 +1,80 @@
+import keys
+import tasks
+import server/scenarios
+import ./scenes {
+  add_applicant, add_reviewer, admin, enter, new_program, reject, verify, verify_after_all,
+  with_server,
+}
+
+with scenarios
+with Keys, keys.KeyChecks = scenes.test_keys()
+
+test "an applicant claims a program's criterion once, while it takes applications" {
+  with_server(() => {
+    program = new_program()
+    ana = enter(add_applicant("ana"), program)
+    expect ana.submit("royalty").text_at("code") == "unknown_criterion"
+
+    id = ana.submit("low_income").int_at("id")
+    expect ana.submit("low_income").text_at("code") == "already_claimed"
+    expect ana.client.delete("/claims/{id}").status() == 204
+    expect ana.submit("low_income").text_at("status") == "pending"
+
+    _ = admin().post("/programs/{program}/close", "")
+    expect ana.submit("public_school").text_at("code") == "applications_closed"
+  })
+}
+
+test "only a reviewer decides a claim, and other applicants can't see it" {
+  with_server(() => {
+    (ana, bia, rui) =
+      (enter(add_applicant("ana"), new_program()), add_applicant("bia"), add_reviewer("rui"))
+    path = "/claims/{ana.submit("low_income").int_at("id")}"
+    expect ana.client.post("{path}/reviews", verify).status() == 403
+    expect admin().post("{path}/reviews", verify).status() == 403
+    expect bia.get(path).status() == 404 and bia.delete(path).status() == 404
+    expect bia.get("/claims").int_at("items.size") == 0
+
+    expect rui.get("/claims?status=pending").text_at("items.0.name") == "ana"
+    expect rui.post("{path}/reviews", `{"decision":"pending"}`).status() == 400
+    expect rui.post("{path}/reviews", verify).text_at("status") == "verified"
+    expect rui.get("/claims?status=pending").int_at("items.size") == 0
+    expect bia.get("{path}/reviews").status() == 404
+    expect ana.client.delete(path).text_at("code") == "already_reviewed"
+  })
+}
+
+test "a rejection has a reason, and can be overturned on purpose" {
+  with_server(() => {
+    (ana, rui) = (enter(add_applicant("ana"), new_program()), add_reviewer("rui"))
+    path = "/claims/{ana.submit("low_income").int_at("id")}/reviews"
+    expect rui.post(path, `{"decision":"rejected"}`).text_at("code") == "reason_needed"
+    expect rui.post(path, reject).status() == 201
+    expect rui.post(path, verify).text_at("code") == "already_reviewed"
+    expect rui.post(path, verify_after_all).text_at("status") == "verified"
+
+    history = ana.client.get(path)
+    expect history.text_at("items.0.reason") == "It's unreadable."
+    expect history.text_at("items.1.decision") == "verified"
+  })
+}
+
+test "a rejected claim can be made again, and the new one is then the one to review" {
+  with_server(() => {
+    (ana, rui) = (enter(add_applicant("ana"), new_program()), add_reviewer("rui"))
+    path = "/claims/{ana.submit("low_income").int_at("id")}/reviews"
+    _ = rui.post(path, reject)
+    expect ana.submit("low_income").status() == 201
+    expect rui.post(path, verify_after_all).text_at("code") == "already_claimed"
+  })
+}
+
+test "when two reviewers decide a claim at once, only one decision stands" {
+  with_server(() => {
+    ana = enter(add_applicant("ana"), new_program())
+    reviewers = [add_reviewer("rui"), add_reviewer("rita")]
+    path = "/claims/{ana.submit("low_income").int_at("id")}/reviews"
+    codes = tasks.map_index(2, at => reviewers[at].post(path, [verify, reject][at]).status())
+    expect codes.sorted() == [201, 409] and ana.client.get(path).int_at("items.size") == 1
+  })
+}
