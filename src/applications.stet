@@ -21,7 +21,7 @@ pub fn add_routes(edit router: http.Router<Text>) {
   })
 }
 
-type Points = Decimal(2)
+pub type Points = Decimal(2)
 pub type Score = Points where 0 <= it <= 1_000_000_000
 
 pub data Application is Json, Row {
