@@ -11,6 +11,7 @@ import server/row_ids
 import server/tables
 import server/verbs
 import ./claims { Claim }
+import ./rounds { Transfer }
 
 // ## Callers
 
@@ -108,6 +109,11 @@ Applications is tables.Shared {
   fixed = ["program_id", "applicant_id"]
 }
 
+pub Applications is row_ids.Table {
+  Key = Int
+  fn column() -> row_ids.Column { Applications.whole().ids_in("id") }
+}
+
 pub fn own_applications(applicant: Applicant) -> sql.Writable<Applications, sql.Everyone> {
   Applications.rows().restrict_to("applicant_id = {applicant.id}")
 }
@@ -145,6 +151,8 @@ pub fn own_claims(applicant: Applicant) -> sql.Writable<Claims, sql.Everyone> {
 
 pub fn claims_for_reviewer(_: Reviewer) -> sql.Writable<Claims, sql.Everyone> { Claims.rows() }
 
+pub fn claims_for_staff(_: Staff<Text>) -> sql.Rows<Claims> { Claims.rows().read_only() }
+
 // Reviewers and staff see everyone's, and an applicant their own.
 pub fn visible_claims(user: SignedIn<Text>) -> sql.Rows<Claims> {
   if user.role >= Int(Role.reviewer) { return Claims.rows().read_only() }
@@ -167,4 +175,35 @@ pub fn reviews_for_reviewer(_: Reviewer) -> sql.Writable<Reviews, sql.Everyone> 
 
 pub fn visible_reviews(user: SignedIn<Text>) -> sql.Rows<Reviews> {
   Reviews.rows().where("claim_id in (select claim.id from {visible_claims(user)})").read_only()
+}
+
+// Anyone who's signed in may read a round and its tallies, which name nobody.
+pub type Rounds {}
+Rounds is tables.Shared { name = "round" }
+
+pub Rounds is row_ids.Table {
+  Key = Int
+  fn column() -> row_ids.Column { Rounds.whole().ids_in("id") }
+}
+
+pub fn rounds() -> sql.Rows<Rounds> { Rounds.rows().read_only() }
+pub fn rounds_for_staff(_: Staff<Text>) -> sql.Writable<Rounds, sql.Everyone> { Rounds.rows() }
+
+pub type Tallies {}
+Tallies is tables.Shared { name = "tally" }
+
+pub fn tallies() -> sql.Rows<Tallies> { Tallies.rows().read_only() }
+pub fn tallies_for_staff(_: Staff<Text>) -> sql.Writable<Tallies, sql.Everyone> { Tallies.rows() }
+
+pub type Entries {}
+Entries is tables.Shared { name = "entry" }
+
+pub fn entries_for_staff(_: Staff<Text>) -> sql.Writable<Entries, sql.Everyone> { Entries.rows() }
+
+// These only count entries, so anyone may read them.
+pub fn transfers_in(round: row_ids.Id<Rounds>) -> sql.Rows<Transfer> {
+  """
+    select origin, category, count(*) as places from {Entries.rows()}
+    where round_id = {round} and origin <> category group by origin, category
+    """
 }

@@ -5,6 +5,7 @@ import sql { Row }
 import server/db { Page, Tx }
 import server/http { Created, MaybeStaff, Staff }
 import server/owned
+import server/row_ids { Id }
 import server/verbs { Verbs }
 import ./access { Applicant, Applications }
 import ./programs
@@ -25,17 +26,19 @@ pub type Points = Decimal(2)
 pub type Score = Points where 0 <= it <= 1_000_000_000
 
 pub data Application is Json, Row {
-  id: Int,
+  id: Id<Applications>,
   program_id: Int,
   applicant_id: Int,
   status: Status,
   score: Score?,
+  category: Text?,  // Where they hold a place, if they do.
+  respond_by: Moment?,
 }
 
 type Writable = sql.Writable<Applications, sql.Everyone>
 
 fn current(rows: sql.Rows<Applications>) -> sql.Rows<Application> {
-  "select id, program_id, applicant_id, status, score from {rows}"
+  "select id, program_id, applicant_id, status, score, category, respond_by from {rows}"
 }
 
 // Fails with 404 for one that isn't among `rows`, as if it didn't exist.
@@ -93,7 +96,10 @@ fn act(edit tx: Tx, rows: Writable, id: Int, action: Action) -> Application {
   status = statuses.after(before.status, action)
     else fail error.conflict("the application is {before.status}", code: "wrong_status")
 
-  tx.must_change("update {rows} set status = {status} where id = {id}")
+  tx.must_change("""
+    update {rows} set status = {status}, category = null, origin = null, respond_by = null
+    where id = {id}
+    """)
   find(edit tx, rows.read_only(), id)
 }
 

@@ -1,5 +1,6 @@
 // The tables, and the rules that the database keeps whichever route writes to it.
 import server/db
+import server/db_rules
 import server/idempotency_sql
 
 pub type Migrations {}
@@ -83,5 +84,72 @@ pub Migrations is db.Schema {
         create index review_by_claim on review (claim_id, id)
         """,
     ),
+    db.step(
+      "create_round",
+      """
+        create table round (
+          id bigserial primary key,
+          program_id bigint not null references program,
+          number bigint not null,
+          ran_at timestamptz not null default now(),
+          respond_by timestamptz not null,
+          unique (program_id, number));
+        create table tally (
+          round_id bigint not null references round,
+          position bigint not null,
+          code text not null,
+          places bigint not null,
+          received bigint not null,
+          passed_on bigint not null,
+          filled bigint not null,
+          unfilled bigint not null check (unfilled >= 0),
+          waiting bigint not null,
+          cutoff_rank bigint,
+          cutoff_score numeric(12, 2),
+          primary key (round_id, position),
+          constraint tally_adds_up check (places + received - passed_on = filled + unfilled));
+        create table entry (
+          round_id bigint not null references round,
+          application_id bigint not null references application,
+          rank bigint not null,
+          score numeric(12, 2) not null,
+          verified text[] not null,
+          outcome text not null,
+          category text,
+          origin text,
+          waiting_positions bigint[] not null,
+          primary key (application_id, round_id),
+          unique (round_id, rank));
+        create index entry_with_place on entry (round_id, rank) where category is not null
+        """,
+    ),
+    db.step(
+      "add_place",
+      """
+        alter table application
+          add category text,
+          add origin text,
+          add respond_by timestamptz,
+          add foreign key (program_id, category) references category (program_id, code),
+          add foreign key (program_id, origin) references category (program_id, code),
+          add constraint holder_has_place check (
+            (status in ('offered', 'enrolled')) = (category is not null)
+            and (category is null) = (origin is null)
+            and (status <> 'offered' or respond_by is not null));
+        create unique index one_place_each on application (applicant_id) where category is not null;
+        create index application_by_origin on application (program_id, origin)
+        """,
+    ),
+    db_rules.always(
+      "never_overfilled",
+      "category",
+      """
+        places >= (
+          select count(*) from application
+          where program_id = category.program_id and origin = category.code)
+        """,
+    ),
+    db_rules.on_update("entry_is_final", "entry", "false"),
+    db_rules.on_update("tally_is_final", "tally", "false"),
   ]
 }

@@ -15,12 +15,14 @@ import ./applications
 import ./claims
 import ./database
 import ./programs
+import ./rounds
 
 fn add_routes(edit router: http.Router<Text>) {
   accounts.add_routes(edit router)
   programs.add_routes(edit router)
   applications.add_routes(edit router)
   claims.add_routes(edit router)
+  rounds.add_routes(edit router)
   router.health("/healthz", () => true)
 }
 

@@ -82,3 +82,38 @@ pub const verify: Str = `{"decision":"verified"}`
 pub const reject: Str = `{"decision":"rejected","reason":"It's unreadable."}`
 pub const verify_after_all: Str = `{"decision":"verified","reason":"On appeal.","overturn":true}`
 pub const reject_after_all: Str = `{"decision":"rejected","reason":"It's forged.","overturn":true}`
+
+// Enters an applicant for each line, with that score and those criteria verified, and then closes
+// the program's applications.
+pub fn enter_all(program: Int, reviewer: TestClient, lines: [(Int, List<Text>)]) -> List<Entrant> {
+  var entrants = List<Entrant>()
+  for at, (score, criteria) in lines {
+    entrant = enter(add_applicant("person{program}_{at}"), program)
+    expect set_score(program, entrant.id, "{score}").status() == 204
+    for criterion in criteria {
+      id = entrant.submit(criterion).int_at("id")
+      expect reviewer.post("/claims/{id}/reviews", verify).status() == 201
+    }
+
+    entrants.push(entrant)
+  }
+
+  expect admin().post("/programs/{program}/close", "").status() == 200
+  entrants
+}
+
+// Its offers last for an hour.
+pub fn start_round(program: Int) -> Reply {
+  admin()
+    .post("/programs/{program}/rounds", json.object().put("respond_by", Clock.now() + 1h).finish())
+}
+
+// The category of each one's place, or else their status.
+pub fn places_of(entrants: [Entrant]) -> Text {
+  entrants
+    .map(entrant => {
+      shown = entrant.get()
+      shown.text_at(if shown.contains(`"category"`) { "category" } else { "status" })
+    })
+    .join(" ")
+}

@@ -2,7 +2,7 @@
 import json { Json }
 import sql { Row }
 
-pub type Status = waiting | withdrawn | canceled
+pub type Status = waiting | offered | withdrawn | canceled
 pub Status is Json
 pub Status is Row
 
@@ -10,10 +10,10 @@ pub type Action = reapply | withdraw | cancel
 
 // Returns none if the action isn't allowed.
 pub table after(status: Status, action: Action) -> Status? {
-  :withdrawn             | :reapply  => :waiting
-  :waiting               | :withdraw => :withdrawn
-  :waiting or :withdrawn | :cancel   => :canceled
-  _                      | _         => none
+  :withdrawn                         | :reapply  => :waiting
+  :waiting or :offered               | :withdraw => :withdrawn
+  :waiting or :offered or :withdrawn | :cancel   => :canceled
+  _                                  | _         => none
 }
 
 // Nothing that an applicant does brings back an application that staff have canceled.

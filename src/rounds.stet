@@ -1,0 +1,181 @@
+// Staff run a program's rounds of offers. What a round did is recorded, and never changes.
+import error
+import format
+import json { Json }
+import sql { Row }
+import server/db { Page, Tx }
+import server/http { Created, SignedIn, Staff }
+import server/owned
+import server/row
+import server/row_ids { Id }
+import server/verbs { Verbs }
+import ./access { Rounds }
+import ./programs
+import ./results { Entrant, Entry, Results, Tally }
+
+pub fn add_routes(edit router: http.Router<Text>) {
+  // A round reads and records every applicant, of whom a popular program has tens of thousands.
+  router.with(http.Options { cpu: 30s, memory: 1 << 30, time_limit: 2m }, group => {
+    group.change("POST /programs/:id/rounds", run_round)
+  })
+
+  router.query("GET /programs/:id/rounds", list_rounds)
+  router.query("GET /programs/:id/rounds/:number", show_round)
+}
+
+// ## Running a round
+
+data NewRound is Json { respond_by: Moment }
+
+fn run_round(staff: Staff<Text>, edit tx: Tx, id: Int, new: NewRound) -> Created<Summary> {
+  if programs.find(edit tx, id).stage is :taking_applications {
+    fail error.conflict("close the program's applications first", code: "applications_open")
+  }
+
+  if not row.required(tx.one<Bool>("select {new.respond_by} > now()")) {
+    fail error.bad_request("respond_by has to be in the future", code: "deadline_passed")
+  }
+
+  check_ready(staff, edit tx, id)
+  worked_out = results.work_out(programs.quotas_of(edit tx, id), entrants(staff, edit tx, id))
+  round = record(staff, edit tx, id, new.respond_by, worked_out)
+  give_places(staff, edit tx, round)
+  tx.execute("update {access.programs_for_staff(staff)} set stage = 'offering' where id = {id}")
+  Created(summary(edit tx, round))
+}
+
+fn taking_part(staff: Staff<Text>, program_id: Int) -> sql.Rows<access.Applications> {
+  access.applications_for_staff(staff)
+    .where("program_id = {program_id} and (status = 'waiting' or category is not null)")
+    .read_only()
+}
+
+// Going ahead without someone's score or review could give their place to someone ranked below
+// them.
+fn check_ready(staff: Staff<Text>, edit tx: Tx, program_id: Int) {
+  rows = taking_part(staff, program_id)
+  if tx.one<Int>("select id from {rows} where score is null limit 1") is not none {
+    fail error.conflict("some applications have no score", code: "scores_missing")
+  }
+
+  pending = tx.one<Int>("""
+    select claim.id from {access.claims_for_staff(staff)} join {rows} on application.id = claim.application_id
+    where claim.status = 'pending' limit 1
+    """)
+  if pending is not none {
+    fail error.conflict("some claims haven't been reviewed", code: "claims_pending")
+  }
+}
+
+fn entrants(staff: Staff<Text>, edit tx: Tx, program_id: Int) -> List<Entrant> {
+  tx.all<Entrant>("""
+    select id as application_id, score, category, origin,
+      array(
+        select claim.criterion from {access.claims_for_staff(staff)}
+        where claim.application_id = application.id and claim.status = 'verified'
+        order by claim.criterion) as verified,
+      category is null and applicant_id in (
+        select other.applicant_id from {access.applications_for_staff(staff)} other
+        where other.category is not null) as is_placed_elsewhere
+    from {taking_part(staff, program_id)} where score is not null
+    """)
+}
+
+data EntryRow is Row { round_id: Int, entry: Entry }
+data TallyRow is Row { round_id: Int, position: Int, tally: Tally }
+
+fn record(
+  staff: Staff<Text>,
+  edit tx: Tx,
+  program_id: Int,
+  respond_by: Moment,
+  take done: Results,
+) -> Round {
+  earlier = row.required(
+    tx.one<Int>("select count(*) from {access.rounds()} where program_id = {program_id}")
+  )
+  round = row.required(tx.execute_one<Round>("""
+    insert into {access.rounds_for_staff(staff)} (program_id, number, respond_by)
+    values ({program_id}, {earlier + 1}, {respond_by}) returning *
+    """))
+
+  round_id = round.id.value
+  _ = tx.insert_all(
+    access.entries_for_staff(staff),
+    done.entries.map(entry => EntryRow { round_id, entry }),
+  )
+  for position, tally in done.tallies {
+    tx.insert(access.tallies_for_staff(staff), TallyRow { round_id, position, tally })
+  }
+
+  round
+}
+
+// Brings the applications into line with the round's record. A holder whose category changes keeps
+// their status and their deadline.
+fn give_places(staff: Staff<Text>, edit tx: Tx, round: Round) {
+  seated = access.entries_for_staff(staff).where("round_id = {round.id} and category is not null")
+  tx.execute("""
+    update {access.applications_for_staff(staff)} set
+      (category, origin) = (
+        select entry.category, entry.origin from {seated} where entry.application_id = application.id),
+      respond_by = case when status = 'waiting' then {round.respond_by} else respond_by end,
+      status = case when status = 'waiting' then 'offered' else status end
+    where id in (select entry.application_id from {seated})
+    """)
+}
+
+// ## Reading a round
+
+pub data Round is Json, Row {
+  id: Id<Rounds>,
+  program_id: Int,
+  number: Int,
+  ran_at: Moment,
+  respond_by: Moment,
+}
+
+pub fn find(edit tx: Tx, program_id: Int, number: Int) -> Round {
+  error.found(
+    tx.one<Round>(
+      "select * from {access.rounds()} where program_id = {program_id} and number = {number}"
+    )
+  )
+}
+
+pub fn tallies_of(edit tx: Tx, round: Round) -> List<Tally> {
+  tx.all<Tally>("select * from {access.tallies()} where round_id = {round.id} order by position")
+}
+
+pub data Transfer is Json, Row { origin: Text, category: Text, places: Int }
+
+// It names nobody, so anyone who's signed in may see it.
+data Summary is Json {
+  round: format.Flat<Round>,
+  categories: List<Tally>,
+  transfers: List<Transfer>,
+}
+
+Summary is row_ids.Searchable {
+  skip categories
+  skip transfers
+}
+
+fn summary(edit tx: Tx, round: Round) -> Summary {
+  Summary {
+    round: format.Flat(round),
+    categories: tallies_of(edit tx, round),
+    transfers: tx.all<Transfer>(
+      "select * from {access.transfers_in(round.id)} order by origin, category"
+    ),
+  }
+}
+
+fn list_rounds(_: SignedIn<Text>, edit tx: Tx, id: Int, paging: owned.Wanted<100>) -> Page<Round> {
+  _ = programs.find(edit tx, id)
+  tx.page<Round>(access.rounds().where("program_id = {id}"), "number", paging.page())
+}
+
+fn show_round(_: SignedIn<Text>, edit tx: Tx, id: Int, number: Int) -> Summary {
+  summary(edit tx, find(edit tx, id, number))
+}

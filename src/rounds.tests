@@ -1,0 +1,87 @@
+import keys
+import server/scenarios
+import ./scenes {
+  add_applicant, add_reviewer, admin, enter, enter_all, new_program, places_of, set_score,
+  start_round, with_server,
+}
+
+with scenarios
+with Keys, keys.KeyChecks = scenes.test_keys()
+
+test "a round makes offers, and reports its transfers and cutoffs" {
+  with_server(() => {
+    program = new_program()
+    people = enter_all(program, add_reviewer("rui"), [
+      (900, ["public_school"]),
+      (800, []),
+      (700, ["public_school"]),
+      (600, ["public_school"]),
+      (500, ["public_school"]),
+    ])
+
+    expect people[0].client.post("/programs/{program}/rounds", "\{}").status() == 403
+    first = start_round(program)
+    expect first.status() == 201 and first.int_at("number") == 1
+    expect places_of(people) == "open waiting school school waiting"
+    expect first.json_at("transfers") == `[{"origin":"income","category":"school","places":1}]`
+    expect first.json_at("categories.1.cutoff_score") == "600.00"
+
+    // The place that's given up goes to the best ranked claimant, and the first round stays as it
+    // was.
+    _ = people[0].post("/withdraw")
+    expect start_round(program).int_at("number") == 2
+    expect places_of(people) == "withdrawn open school school waiting"
+    expect people[4].client.get("/programs/{program}/rounds/1").body == first.body
+    expect people[4].client.get("/programs/{program}/rounds").int_at("items.size") == 2
+    expect people[4].client.get("/programs/{program}/rounds/3").status() == 404
+  })
+}
+
+test "a round waits for the close, for every score and for every review" {
+  with_server(() => {
+    (program, rui) = (new_program(), add_reviewer("rui"))
+    (ana, bia) = (enter(add_applicant("ana"), program), enter(add_applicant("bia"), program))
+    id = ana.submit("public_school").int_at("id")
+    _ = bia.submit("public_school")
+    _ = bia.post("/withdraw")  // So neither her score nor her claim is needed.
+    expect start_round(program).text_at("code") == "applications_open"
+
+    _ = admin().post("/programs/{program}/close", "")
+    expect start_round(program).text_at("code") == "scores_missing"
+    _ = set_score(program, ana.id, "500")
+    expect start_round(program).text_at("code") == "claims_pending"
+    _ = rui.post("/claims/{id}/reviews", scenes.reject)
+
+    late = admin().post("/programs/{program}/rounds", `{"respond_by":"2020-01-01T00:00:00Z"}`)
+    expect late.text_at("code") == "deadline_passed"
+    expect start_round(program).status() == 201
+  })
+}
+
+test "the first round fixes the ranking and the places" {
+  with_server(() => {
+    program = new_program()
+    people = enter_all(program, add_reviewer("rui"), [(900, [])])
+    _ = start_round(program)
+    expect set_score(program, people[0].id, "1").text_at("code") == "rounds_begun"
+    expect admin().post("/programs/{program}/reopen", "").text_at("code") == "rounds_begun"
+    expect admin().put("/programs/{program}", scenes.medicine).status() == 409
+  })
+}
+
+test "someone with a place in one program sits out another's rounds until they give it up" {
+  with_server(() => {
+    (first, second, client) = (new_program(), new_program(), add_applicant("ana"))
+    ana = [enter(client, first), enter(client, second)]
+    for at, program in [first, second] {
+      _ = set_score(program, ana[at].id, "700")
+      _ = admin().post("/programs/{program}/close", "")
+      expect start_round(program).status() == 201
+    }
+
+    expect places_of(ana) == "open waiting"
+    _ = ana[0].post("/withdraw")
+    _ = start_round(second)
+    expect places_of(ana) == "withdrawn open"
+  })
+}
