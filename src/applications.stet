@@ -1,4 +1,4 @@
-// Applicants apply to a program, and follow or withdraw their application.
+// Applicants apply to a program, follow their application, and answer its offer.
 import error
 import json { Json }
 import sql { Row }
@@ -15,6 +15,8 @@ pub fn add_routes(edit router: http.Router<Text>) {
   router.change("POST /programs/:id/applications", apply)
   router.read("GET /applications", list_applications)
   router.query("GET /applications/:id", show_application)
+  router.change("POST /applications/:id/accept", accept)
+  router.change("POST /applications/:id/decline", decline)
   router.change("POST /applications/:id/withdraw", withdraw)
   router.change("POST /applications/:id/cancel", cancel)
   router.with(http.Options { max_body: 1 << 20 }, group => {
@@ -37,8 +39,24 @@ pub data Application is Json, Row {
 
 type Writable = sql.Writable<Applications, sql.Everyone>
 
+const has_lapsed: Sql = "status = 'offered' and respond_by <= now()"
+
+// An offer is over at its deadline, though its row only says so once the next round has run.
 fn current(rows: sql.Rows<Applications>) -> sql.Rows<Application> {
-  "select id, program_id, applicant_id, status, score, category, respond_by from {rows}"
+  """
+    select id, program_id, applicant_id, score, respond_by,
+      case when {has_lapsed} then 'expired' else status end as status,
+      case when {has_lapsed} then null else category end as category
+    from {rows}
+    """
+}
+
+// This covers every program, since an offer in one keeps its holder out of the others' rounds.
+pub fn free_lapsed_offers(staff: Staff<Text>, edit tx: Tx) {
+  tx.execute("""
+    update {access.applications_for_staff(staff)} set status = 'expired', category = null, origin = null
+    where {has_lapsed}
+    """)
 }
 
 // Fails with 404 for one that isn't among `rows`, as if it didn't exist.
@@ -83,6 +101,14 @@ fn show_application(user: MaybeStaff<Text>, edit tx: Tx, id: Int) -> Application
   find(edit tx, access.visible_applications(user), id)
 }
 
+fn accept(applicant: Applicant, edit tx: Tx, id: Int) -> Application {
+  act(edit tx, access.own_applications(applicant), id, :accept)
+}
+
+fn decline(applicant: Applicant, edit tx: Tx, id: Int) -> Application {
+  act(edit tx, access.own_applications(applicant), id, :decline)
+}
+
 fn withdraw(applicant: Applicant, edit tx: Tx, id: Int) -> Application {
   act(edit tx, access.own_applications(applicant), id, :withdraw)
 }
@@ -96,10 +122,9 @@ fn act(edit tx: Tx, rows: Writable, id: Int, action: Action) -> Application {
   status = statuses.after(before.status, action)
     else fail error.conflict("the application is {before.status}", code: "wrong_status")
 
-  tx.must_change("""
-    update {rows} set status = {status}, category = null, origin = null, respond_by = null
-    where id = {id}
-    """)
+  var changes: sql.Assign<Applications, sql.Everyone> = "status = {status}, respond_by = null"
+  if not status.holds_place() { changes.add("category = null, origin = null") }
+  tx.must_change("update {rows} set {changes} where id = {id}")
   find(edit tx, rows.read_only(), id)
 }
 

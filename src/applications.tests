@@ -1,6 +1,9 @@
 import keys
-import server/scenarios
-import ./scenes { add_applicant, add_reviewer, admin, enter, new_program, with_server }
+import server/scenarios { wait }
+import ./scenes {
+  add_applicant, add_reviewer, admin, enter, enter_all, new_program, places_of, start_round,
+  with_server,
+}
 
 with scenarios
 with Keys, keys.KeyChecks = scenes.test_keys()
@@ -65,5 +68,55 @@ test "a batch of scores with a bad line saves none" {
     expect admin().post("/programs/{first}/scores", batch).status() == 404
     expect admin().post("/programs/{first}/scores", batch.replace("2", "1")).status() == 400
     expect ana.get("/applications?is_scored=true").int_at("items.size") == 0
+  })
+}
+
+test "an accepted place is kept, and a declined one is offered again" {
+  with_server(() => {
+    program = new_program(`{"name":"Law","open_places":2}`)
+    people = enter_all(program, add_reviewer("rui"), [(9, []), (8, []), (7, []), (6, [])])
+    _ = start_round(program)
+    expect people[2].post("/accept").text_at("code") == "wrong_status"
+    expect people[0].post("/accept").text_at("status") == "enrolled"
+    expect people[1].post("/decline").text_at("status") == "declined"
+    expect people[1].post("/accept").status() == 409
+
+    wait(2h)
+    _ = start_round(program)
+    expect places_of(people) == "open declined open waiting" and people[0].status() == "enrolled"
+  })
+}
+
+test "an offer holds its place until its own deadline, and then can't be accepted" {
+  with_server(() => {
+    program = new_program(`{"name":"Law","open_places":1}`)
+    people = enter_all(program, add_reviewer("rui"), [(9, []), (8, [])])
+    _ = start_round(program)
+    wait(59m)
+    _ = start_round(program)
+    expect places_of(people) == "open waiting"
+
+    wait(1m)
+    expect people[0].post("/accept").status() == 409 and places_of(people) == "expired waiting"
+    expect admin().get("/applications?status=expired").int_at("items.size") == 1
+    _ = start_round(program)
+    expect places_of(people) == "expired open"
+  })
+}
+
+test "someone who moves to an open place stays enrolled, and their reserved one is offered again" {
+  with_server(() => {
+    program = new_program(scenes.medicine.replace(`["school","open"]`, "[]"))
+    people = enter_all(program, add_reviewer("rui"), [
+      (9, []),
+      (8, ["public_school"]),
+      (7, []),
+      (6, ["public_school"]),
+    ])
+    _ = start_round(program)
+    _ = people[0].post("/decline")
+    _ = people[1].post("/accept")
+    _ = start_round(program)
+    expect places_of(people) == "declined open waiting school" and people[1].status() == "enrolled"
   })
 }

@@ -151,5 +151,11 @@ pub Migrations is db.Schema {
     ),
     db_rules.on_update("entry_is_final", "entry", "false"),
     db_rules.on_update("tally_is_final", "tally", "false"),
+    db.step(
+      "index_offers",
+      """
+        create index offer_by_deadline on application (respond_by) where status = 'offered'
+        """,
+    ),
   ]
 }

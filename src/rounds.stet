@@ -10,6 +10,7 @@ import server/row
 import server/row_ids { Id }
 import server/verbs { Verbs }
 import ./access { Rounds }
+import ./applications
 import ./programs
 import ./results { Entrant, Entry, Results, Tally }
 
@@ -36,6 +37,7 @@ fn run_round(staff: Staff<Text>, edit tx: Tx, id: Int, new: NewRound) -> Created
     fail error.bad_request("respond_by has to be in the future", code: "deadline_passed")
   }
 
+  applications.free_lapsed_offers(staff, edit tx)
   check_ready(staff, edit tx, id)
   worked_out = results.work_out(programs.quotas_of(edit tx, id), entrants(staff, edit tx, id))
   round = record(staff, edit tx, id, new.respond_by, worked_out)
