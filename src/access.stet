@@ -151,6 +151,15 @@ pub fn own_claims(applicant: Applicant) -> sql.Writable<Claims, sql.Everyone> {
 
 pub fn claims_for_reviewer(_: Reviewer) -> sql.Writable<Claims, sql.Everyone> { Claims.rows() }
 
+// A review can take away the place that depended on the claim.
+pub fn application_under_review(
+  _: Reviewer,
+  claim_id: Int,
+) -> sql.Writable<Applications, sql.Everyone> {
+  Applications.rows()
+    .where("id in (select claim.application_id from {Claims.rows()} where claim.id = {claim_id})")
+}
+
 pub fn claims_for_staff(_: Staff<Text>) -> sql.Rows<Claims> { Claims.rows().read_only() }
 
 // Reviewers and staff see everyone's, and an applicant their own.

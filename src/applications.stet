@@ -9,6 +9,7 @@ import server/row_ids { Id }
 import server/verbs { Verbs }
 import ./access { Applicant, Applications }
 import ./programs
+import ./quotas
 import ./statuses { Action, Status }
 
 pub fn add_routes(edit router: http.Router<Text>) {
@@ -115,6 +116,17 @@ fn withdraw(applicant: Applicant, edit tx: Tx, id: Int) -> Application {
 
 fn cancel(staff: Staff<Text>, edit tx: Tx, id: Int) -> Application {
   act(edit tx, access.applications_for_staff(staff), id, :cancel)
+}
+
+// For when someone turns out not to meet a criterion. If their place depended on it, they lose the
+// place, but still compete for any other that they qualify for.
+pub fn disqualify(edit tx: Tx, rows: Writable, id: Int, criterion: Str) {
+  application = find(edit tx, rows.read_only(), id)
+  code = application.category else return
+  all = programs.quotas_of(edit tx, application.program_id)
+  if all[quotas.position_of(all, code)].requires.any(needed => needed == criterion) {
+    _ = act(edit tx, rows, id, :disqualify)
+  }
 }
 
 fn act(edit tx: Tx, rows: Writable, id: Int, action: Action) -> Application {

@@ -132,6 +132,11 @@ fn review(reviewer: Reviewer, edit tx: Tx, id: Int, new: NewReview) -> Created<C
     check_no_open_claim(edit tx, rows.read_only(), before.application_id, before.criterion)
   }
 
+  if before.status is :verified {
+    claimant = access.application_under_review(reviewer, id)
+    applications.disqualify(edit tx, claimant, before.application_id, before.criterion)
+  }
+
   tx.must_change("update {rows} set status = {new.decision} where id = {id}")
   tx.execute("""
     insert into {access.reviews_for_reviewer(reviewer)} (claim_id, reviewer_id, decision, reason)

@@ -2,8 +2,8 @@ import keys
 import tasks
 import server/scenarios
 import ./scenes {
-  add_applicant, add_reviewer, admin, enter, new_program, reject, verify, verify_after_all,
-  with_server,
+  add_applicant, add_reviewer, admin, enter, enter_all, places_of, reject_after_all, start_round,
+  new_program, reject, verify, verify_after_all, with_server,
 }
 
 with scenarios
@@ -76,5 +76,48 @@ test "when two reviewers decide a claim at once, only one decision stands" {
     path = "/claims/{ana.submit("low_income").int_at("id")}/reviews"
     codes = tasks.map_index(2, at => reviewers[at].post(path, [verify, reject][at]).status())
     expect codes.sorted() == [201, 409] and ana.client.get(path).int_at("items.size") == 1
+  })
+}
+
+test "overturning a claim takes away a place that depended on it, and no other" {
+  with_server(() => {
+    (program, rui) = (new_program(), add_reviewer("rui"))
+    both: List<Text> = ["public_school", "low_income"]
+    people = enter_all(program, rui, [(9, both), (8, both), (7, both), (6, both)])
+    _ = start_round(program)
+    _ = people[2].post("/accept")
+    expect places_of(people) == "open school income waiting"
+
+    for person in people[..3] {
+      id = person.client.get("/claims").int_at("items.1.id")
+      expect rui.post("/claims/{id}/reviews", reject_after_all).status() == 201
+    }
+
+    expect places_of(people) == "open school waiting waiting"
+    _ = start_round(program)
+    expect places_of(people) == "open school waiting income"
+  })
+}
+
+test "a claim that's verified on appeal counts from the next round, and puts nobody out" {
+  with_server(() => {
+    (program, rui) = (new_program(), add_reviewer("rui"))
+    people = enter_all(program, rui, [
+      (9, []),
+      (8, []),
+      (7, ["public_school"]),
+      (6, ["public_school"]),
+      (5, ["public_school"]),
+    ])
+    path = "/claims/{people[2].client.get("/claims").int_at("items.0.id")}/reviews"
+    _ = rui.post(path, reject_after_all)
+    _ = start_round(program)
+    _ = rui.post(path, verify_after_all)
+    _ = start_round(program)
+    expect places_of(people) == "open waiting waiting school school"
+
+    _ = people[4].post("/decline")
+    _ = start_round(program)
+    expect places_of(people) == "open waiting school school declined"
   })
 }

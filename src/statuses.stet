@@ -8,7 +8,7 @@ pub Status is Row
 
 pub fn Status.holds_place(self) -> Bool { self is :offered | :enrolled }
 
-pub type Action = accept | decline | withdraw | reapply | cancel
+pub type Action = accept | decline | withdraw | reapply | cancel | disqualify
 
 // Returns none if the action isn't allowed.
 pub table after(status: Status, action: Action) -> Status? {
@@ -17,6 +17,7 @@ pub table after(status: Status, action: Action) -> Status? {
   :waiting or :offered or :enrolled | :withdraw             => :withdrawn
   :withdrawn                        | :reapply              => :waiting
   :waiting or :offered or :enrolled or :withdrawn | :cancel => :canceled
+  :offered or :enrolled             | :disqualify           => :waiting
   _                                 | _                     => none
 }
 
