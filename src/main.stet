@@ -14,6 +14,7 @@ import ./accounts
 import ./applications
 import ./claims
 import ./database
+import ./lists
 import ./programs
 import ./rounds
 
@@ -23,6 +24,7 @@ fn add_routes(edit router: http.Router<Text>) {
   applications.add_routes(edit router)
   claims.add_routes(edit router)
   rounds.add_routes(edit router)
+  lists.add_routes(edit router)
   router.health("/healthz", () => true)
 }
 
