@@ -209,6 +209,12 @@ Entries is tables.Shared { name = "entry" }
 
 pub fn entries_for_staff(_: Staff<Text>) -> sql.Writable<Entries, sql.Everyone> { Entries.rows() }
 
+pub fn visible_entries(user: MaybeStaff<Text>) -> sql.Rows<Entries> {
+  Entries.rows()
+    .where("application_id in (select application.id from {visible_applications(user)})")
+    .read_only()
+}
+
 // These only count entries, so anyone may read them.
 pub fn transfers_in(round: row_ids.Id<Rounds>) -> sql.Rows<Transfer> {
   """

@@ -14,6 +14,7 @@ import ./accounts
 import ./applications
 import ./claims
 import ./database
+import ./explanations
 import ./lists
 import ./programs
 import ./rounds
@@ -25,6 +26,7 @@ fn add_routes(edit router: http.Router<Text>) {
   claims.add_routes(edit router)
   rounds.add_routes(edit router)
   lists.add_routes(edit router)
+  explanations.add_routes(edit router)
   router.health("/healthz", () => true)
 }
 

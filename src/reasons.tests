@@ -1,0 +1,50 @@
+import ./results { Entrant }
+
+fn setup() -> List<Quota> {
+  quotas.with_open_first(1, [
+    Quota { code: "school", places: 1, requires: ["s"] },
+    Quota { code: "income", places: 0, requires: ["s", "i"] },
+  ])
+}
+
+fn explained(entrants: [Entrant]) -> List<List<Standing>> {
+  done = results.work_out(setup(), entrants)
+  done.entries.map(entry => standings(setup(), done.tallies, entry))
+}
+
+fn reasons(standings: [Standing]) -> List<Reason> { standings.map(one => one.reason) }
+
+test "each category has its own reason" {
+  told = explained([
+    Entrant { application_id: 1, score: 900, verified: [], is_placed_elsewhere: true },
+    Entrant { application_id: 2, score: 800, verified: ["s"] },
+    Entrant { application_id: 3, score: 700, verified: ["s", "i"] },
+    Entrant { application_id: 4, score: 700, verified: ["s", "i"] },
+  ])
+
+  expect reasons(told[0]) == [:placed_elsewhere, :not_qualified, :not_qualified]
+  expect reasons(told[1]) == [:holds_place, :placed_in_earlier_category, :not_qualified]
+  expect reasons(told[2]) == [:below_cutoff, :holds_place, :placed_in_earlier_category]
+  expect reasons(told[3]) == [:below_cutoff, :below_cutoff, :no_places]
+  expect told[1][2].message == "You didn't qualify, as you had no verified claim to: i."
+
+  // The score is the same as theirs, so it's the rank that shows why.
+  expect told[3][1].message
+    == "You qualified, but at rank 4 you were below the cutoff. The cutoff was rank 3, with a score of 700.00."
+}
+
+test "someone who qualified late isn't told that they were below the cutoff" {
+  told = explained([
+    Entrant { application_id: 1, score: 900, verified: [], category: "open", origin: "open" },
+    Entrant { application_id: 2, score: 800, verified: ["s"] },
+    Entrant {
+      application_id: 3,
+      score: 700,
+      verified: ["s"],
+      category: "school",
+      origin: "school",
+    },
+  ])
+
+  expect told[1][1].reason == :no_vacancy and told[1][1].waiting_position == 1
+}
