@@ -1,0 +1,164 @@
+// Tests of the whole server against the rules in NOTES.md, under races, faults and hostile callers.
+import error
+import json
+import keys
+import tasks
+import server/access_test { Customer }
+import server/scenarios { TestClient, kill, start }
+import server/test_db
+import ./scenes {
+  Entrant, add_applicant, add_reviewer, admin, enter, enter_all, new_program, places_of, set_score,
+  start_round, with_server,
+}
+
+with scenarios
+with Keys, keys.KeyChecks = scenes.test_keys()
+
+const one_place: Str = `{"name":"Law","open_places":1}`
+
+test "when two programs run rounds at once, nobody gets a place in both" {
+  with_server(() => {
+    (ids, people) = (
+      [new_program(one_place), new_program(one_place)],
+      [add_applicant("ana"), add_applicant("bia")],
+    )
+    var entrants = List<Entrant>()
+    for program in ids {
+      for at, client in people {
+        entrant = enter(client, program)
+        _ = set_score(program, entrant.id, "{9 - at}")
+        entrants.push(entrant)
+      }
+
+      _ = admin().post("/programs/{program}/close", "")
+    }
+
+    expect tasks.map_index(2, at => start_round(ids[at]).status()) == [201, 201]
+    expect places_of(entrants) is "open waiting waiting open" | "waiting open open waiting"
+  })
+}
+
+test "rounds and answers at the same time never overfill a program" {
+  with_server(() => {
+    program = new_program(one_place)
+    people = enter_all(program, add_reviewer("rui"), [(9, []), (8, []), (7, [])])
+    _ = start_round(program)
+    codes = tasks.map_index(4, at => match at {
+      0 => people[0].post("/decline").status()
+      1 => people[0].post("/accept").status()
+      else => start_round(program).status()
+    })
+
+    expect codes.sorted() == [200, 201, 201, 409]
+    expect start_round(program).int_at("number") == 4
+    expect places_of(people)
+      == if codes[0] == 200 { "declined open waiting" } else { "open waiting waiting" }
+  })
+}
+
+test "a claim that's overturned during a round leaves no reserved place behind" {
+  with_server(() => {
+    (program, rui) = (new_program(), add_reviewer("rui"))
+    people = enter_all(program, rui, [(9, []), (8, []), (7, []), (6, ["public_school"])])
+    codes = tasks.map_index(2, at => {
+      if at == 0 { return start_round(program).status() }
+      rui.post("/claims/1/reviews", scenes.reject_after_all).status()
+    })
+
+    expect codes == [201, 201] and people[3].status() == "waiting"
+  })
+}
+
+test "a round that's retried after a lost reply runs once, and outlasts a kill" {
+  with_server(() => {
+    program = new_program(one_place)
+    people = enter_all(program, add_reviewer("rui"), [(9, []), (8, [])])
+    staff = admin().with_header("idempotency-key", "round 1")
+    (path, body) = ("/programs/{program}/rounds", `{"respond_by":"2027-04-01T00:00:00Z"}`)
+    _ = simulate(only: [:lost_reply], () => staff.post(path, body))
+    expect staff.post(path, body).int_at("number") == 1
+
+    kill()
+    start([])
+    expect admin().get(path).int_at("items.size") == 1 and places_of(people) == "open waiting"
+  })
+}
+
+test "the database itself refuses a second place, an extra place and a change to a round" {
+  with_server(() => {
+    (first, second) = (new_program(one_place), new_program(one_place))
+    (ana, bia) = (add_applicant("ana"), add_applicant("bia"))
+    entrants = [enter(ana, first), enter(bia, first), enter(ana, second), enter(bia, second)]
+    for entrant in entrants[..2] { _ = set_score(first, entrant.id, "5") }
+    _ = admin().post("/programs/{first}/close", "")
+    _ = start_round(first)
+
+    with db.Pool = db.new_pool(), db.Db = test_db.of_scene() {
+      expect seat(entrants[1].id) fails error.Error { .. }
+      expect seat(entrants[2].id) fails error.Error { .. }
+      expect seat(entrants[3].id) succeeds
+      expect db.execute("update entry set rank = rank + 10") fails error.Error { .. }
+      expect db.execute("update tally set waiting = 0") fails error.Error { .. }
+    }
+  })
+}
+
+fn seat(id: Int) {
+  _ = db.execute(
+    "update application set status = 'enrolled', category = 'open', origin = 'open' where id = {id}"
+  )
+}
+
+fn offer_to(client: TestClient) -> Entrant {
+  program = new_program()
+  entrant = enter(client, program)
+  _ = set_score(program, entrant.id, "700")
+  _ = admin().post("/programs/{program}/close", "")
+  _ = start_round(program)
+  entrant
+}
+
+fn set_up_applicant(name: Str) -> Customer {
+  client = add_applicant(name)
+  _ = offer_to(client).post("/decline")
+  _ = offer_to(client).get("/explanation?round=1")
+
+  (waiting, reviewer) = (enter(client, new_program()), add_reviewer("reviewer"))
+  evidence =
+    json.object().put("criterion", "low_income").put("evidence", "{name}'s payslip").finish()
+  _ = reviewer.post(
+    "/claims/{waiting.post("/claims", evidence).int_at("id")}/reviews",
+    scenes.reject,
+  )
+  _ = waiting.post("/claims", evidence)
+  Customer {
+    people: [client],
+    staff: [admin(), reviewer],
+    staff_only: [
+      "/accounts/*",
+      "POST /programs",
+      "PUT /programs/:id",
+      "POST /programs/:id/close",
+      "POST /programs/:id/reopen",
+      "POST /programs/:id/scores",
+      "POST /programs/:id/rounds",
+      "GET /programs/:id/rounds/:number/ranking",
+      "GET /programs/:id/rounds/:number/offers",
+      "GET /programs/:id/rounds/:number/waiting/:category",
+      "POST /applications/:id/cancel",
+      "POST /claims/:id/reviews",
+    ],
+  }
+}
+
+// This finds each route by itself, and fails if one applicant can see or change another's data.
+test "each route keeps applicants apart" {
+  set_time_limit(5m)
+  access_test.run(with_server, set_up_applicant, [
+    :shared("GET /programs"),
+    :shared("GET /programs/:id"),
+    :shared("GET /programs/:id/rounds"),
+    :shared("GET /programs/:id/rounds/:number"),
+    :shared_input("POST /programs/:id/applications", "id"),
+  ])
+}
