@@ -94,6 +94,8 @@ type Board {
   free: List<Int>,
   next_taker: List<Size>,    // For each category, nobody above this position would take its place.
   next_waiting: List<Size>,  // And nobody above this one is waiting for it, with no seat at all.
+  // Who was seated in each on another's place. They may have moved since.
+  borrowers: List<List<Size>>,
 }
   claim @seats.size == @candidates.size
     and @next_taker.size == @next_waiting.size == @categories.size
@@ -118,6 +120,7 @@ fn Board.new(categories: [Category], candidates: [Candidate], held: [Seat?]) -> 
   }
 
   var free = categories.map(category => Int(category.places))
+  var borrowers = List.filled(categories.size, List<Size>())
   for who, seat in held {
     invariant free.size == categories.size
     invariant held[..who].count(one => one is not none) + free.sum()
@@ -126,7 +129,9 @@ fn Board.new(categories: [Category], candidates: [Candidate], held: [Seat?]) -> 
       held[..who].count(one => one?.origin == at) + free[at] == categories[at].places
     }
 
-    if seat is some(taken) { free[taken.origin] -= 1 }
+    taken = seat else continue
+    free[taken.origin] -= 1
+    if taken.origin != taken.category { borrowers[taken.category].push(who) }
   }
 
   Board {
@@ -137,6 +142,7 @@ fn Board.new(categories: [Category], candidates: [Candidate], held: [Seat?]) -> 
     free,
     next_taker: List.filled(categories.size, 0),
     next_waiting: List.filled(categories.size, 0),
+    borrowers,
   }
 }
 
@@ -157,12 +163,14 @@ fn Board.advance(edit self) {
     invariant every at in 0..category { @is_advanced_in(at) }
 
     while @has_taker(category) and not @would_take(@next_taker[category], category) {
+      invariant every at in 0..category { @is_advanced_in(at) }
       decreases @seats.size - @next_taker[category]
 
       @next_taker[category] += 1
     }
 
     while @has_waiting(category) and not @is_waiting(@next_waiting[category], category) {
+      invariant every at in 0..category { @is_advanced_in(at) }
       decreases @seats.size - @next_waiting[category]
 
       @next_waiting[category] += 1
@@ -175,12 +183,12 @@ spec fn Board.is_advanced(self) -> Bool {
 }
 
 spec fn Board.is_advanced_in(self, category: Int) -> Bool {
-  0 <= category < @categories.size and {
-    who = @next_taker[category]
-    who == @seats.size
-      or (qualifies(@candidates[who], @categories[category])
-        and not is_served(@seats[who], category))
-  }
+  if not (0 <= category < @categories.size) { return false }
+  (taker, waiter, wanted) = (@next_taker[category], @next_waiting[category], @categories[category])
+  (taker == @seats.size
+      or (qualifies(@candidates[taker], wanted) and not is_served(@seats[taker], category)))
+    and (waiter == @seats.size
+      or (qualifies(@candidates[waiter], wanted) and @seats[waiter] is none))
 }
 
 fn Board.has_taker(self, category: Size) -> Bool { @next_taker[category] < @seats.size }
@@ -188,8 +196,12 @@ fn Board.has_waiting(self, category: Size) -> Bool { @next_waiting[category] < @
 
 // Nothing is passed on while any category can use a place of its own.
 fn Board.next_place(self) -> Seat? {
+  proved require @is_advanced()
   proved require every one in @categories { one.passes_to.all(next => next < @categories.size) }
-  claim if result is some(seat) { @can_use(seat) }
+  claim if result is some(seat) {
+    @can_use(seat) and seat.category < @categories.size and @has_taker(seat.category)
+  }
+
   claim if result is none { wastes_nothing(@categories, @candidates, @seats, @free) }
 
   for origin in 0..@categories.size {
@@ -225,12 +237,13 @@ spec fn Board.can_use(self, seat: Seat) -> Bool {
 
 fn Board.fill(edit self, seat: Seat) {
   proved require @is_advanced() and @can_use(seat)
+  proved require seat.category < @categories.size and @has_taker(seat.category)
   claim @room_to_improve() < (old self).room_to_improve()
 
   who = @next_taker[seat.category]
-  has_moved = @seats[who] is not none
   @assign(who, seat)
-  if has_moved { @give_back_borrowed() }
+  if seat.origin != seat.category { @borrowers[seat.category].push(who) }
+  @give_back_borrowed()
 }
 
 // A category with a free place of its own has no need of another's. So a holder of one is moved to
@@ -238,17 +251,21 @@ fn Board.fill(edit self, seat: Seat) {
 fn Board.give_back_borrowed(edit self) {
   claim @room_to_improve() == (old self).room_to_improve()
 
-  while @seats.find_last_where(seat => @can_give_back(seat)) is some(who) {
+  while @next_to_give_back() is some(category) {
     invariant @room_to_improve() == (old self).room_to_improve()
-    decreases @seats.count(seat => seat?.origin != seat?.category)
+    decreases @borrowers.sum(list => list.size)
 
-    category = @seats[who]?.category else panic("only a seat can be given back")
-    @assign(who, Seat { category, origin: category })
+    who = @borrowers[category].pop() else panic("the category has a borrower")
+    if @seats[who]?.category == category { @assign(who, Seat { category, origin: category }) }
   }
 }
 
-fn Board.can_give_back(self, seat: Seat?) -> Bool {
-  seat is some(taken) and taken.origin != taken.category and @free[taken.category] > 0
+fn Board.next_to_give_back(self) -> Size? {
+  for category, list in @borrowers {
+    if @free[category] > 0 and not list.is_empty() { return category }
+  }
+
+  none
 }
 
 fn Board.assign(edit self, who: Size, seat: Seat) {

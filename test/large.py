@@ -1,0 +1,137 @@
+#!/usr/bin/env python3
+"""Runs the largest rounds through the built server: 50,000 applicants for 10,000 places.
+
+The applicants are written straight to the database, since adding them by HTTP takes minutes.
+"""
+import json
+import os
+import shutil
+import subprocess
+import sys
+import threading
+import time
+import urllib.request
+
+APPLICANTS = 50_000
+TOKEN = "the-admin-token-for-this-script"
+
+
+def call(method, path, body=None, token=TOKEN):
+    data = None if body is None else json.dumps(body).encode()
+    headers = {"authorization": f"Bearer {token}", "content-type": "application/json"}
+    request = urllib.request.Request(os.environ["URL"] + path, data, headers, method=method)
+    began = time.monotonic()
+    with urllib.request.urlopen(request, timeout=180) as reply:
+        text = reply.read()
+    if token == TOKEN:
+        print(f"{time.monotonic() - began:6.2f} s  {method} {path}", flush=True)
+    return json.loads(text) if text else None
+
+
+def sql(statements):
+    command = ["psql", os.environ["DATABASE_URL"], "-qAt", "-v", "ON_ERROR_STOP=1", "-c", statements]
+    return subprocess.run(command, check=True, stdout=subprocess.PIPE, text=True).stdout.strip()
+
+
+def wait_until_up():
+    for _ in range(300):
+        try:
+            return urllib.request.urlopen(os.environ["URL"] + "/healthz", timeout=5).close()
+        except OSError:
+            time.sleep(0.2)
+    sys.exit("the server didn't start")
+
+
+def run_round(program):
+    summary = call("POST", f"/programs/{program}/rounds", {"respond_by": "2999-01-01T00:00:00Z"})
+    assert sum(one["filled"] for one in summary["categories"]) == 10_000, summary
+    holders = sql("select count(*) from application where status = 'offered'")
+    assert holders == "10000", holders
+    return summary
+
+
+def keep_busy(token, program, is_done, failures):
+    """Applies to another program and withdraws, over and over, as a round has to outlast that."""
+    try:
+        while not is_done.wait(0.02):
+            added = call("POST", f"/programs/{program}/applications", token=token)
+            call("POST", f"/applications/{added['id']}/withdraw", token=token)
+    except OSError as failure:
+        failures.append(failure)
+
+
+def while_busy(work):
+    other = call("POST", "/programs", {"name": "Music", "open_places": 1})["id"]
+    is_done, failures = threading.Event(), []
+    tokens = [call("POST", f"/accounts/{account}/token")["token"] for account in range(2, 6)]
+    threads = [
+        threading.Thread(target=keep_busy, args=(token, other, is_done, failures)) for token in tokens
+    ]
+    for thread in threads:
+        thread.start()
+    try:
+        result = work()
+    finally:
+        is_done.set()
+        for thread in threads:
+            thread.join()
+    assert not failures, failures
+    return result
+
+
+def main():
+    # The hardest shape: nobody qualifies for half of the places, and each one that's passed to the
+    # open category moves someone up out of every one of the other 49.
+    reserved = [
+        {"code": f"r{n}", "places": 100, "requires": ["school"], "passes_to": ["open"]}
+        for n in range(49)
+    ]
+    reserved.append({"code": "rare", "places": 5_000, "requires": ["rare"], "passes_to": ["open"]})
+    program = call("POST", "/programs", {"name": "Law", "open_places": 100, "reserved": reserved})["id"]
+    sql(f"""
+        insert into account (name, role, cpf)
+          select 'Person ' || n, 'applicant', lpad(n::text, 11, '0')
+          from generate_series(1, {APPLICANTS}) n;
+        insert into application (program_id, applicant_id, score)
+          select {program}, id, id * 7919 % 100000 / 100.0 from account where role = 'applicant';
+        insert into claim (application_id, criterion, evidence, status)
+          select id, 'school', 'a certificate', 'verified' from application where id % 10 <> 0;
+        analyze account, application, claim
+        """)
+    scores = [{"application_id": n, "score": n / 4} for n in range(1, 1_001)]
+    call("POST", f"/programs/{program}/scores", {"scores": scores})
+    call("POST", f"/programs/{program}/close")
+
+    first = run_round(program)
+    assert first["transfers"] == [{"origin": "rare", "category": "open", "places": 5_000}], first
+    assert first["categories"][0]["cutoff_rank"] == 5_100, first
+
+    # Half of the offers are declined, which sets off the same moves and gives back borrowed places.
+    sql("""
+        update application set status = 'declined', category = null, origin = null
+        where status = 'offered' and id % 2 = 1
+        """)
+    second = while_busy(lambda: run_round(program))
+    assert second["categories"][0]["cutoff_rank"] == 5_100, second
+
+    rounds = f"/programs/{program}/rounds/2"
+    for path in ["ranking", "offers", "waiting/open", "waiting/r48"]:
+        assert len(call("GET", f"{rounds}/{path}")["items"]) == 1_000, path
+    assert call("GET", f"{rounds}/waiting/rare")["items"] == []
+    assert len(call("GET", "/applications/1/explanation")["categories"]) == 51
+    assert len(call("GET", f"/applications?program_id={program}&status=offered")["items"]) == 500
+    assert len(call("GET", f"/claims?program_id={program}&status=verified")["items"]) == 100
+
+
+if not shutil.which("psql"):
+    with open(os.environ["SKIP_FILE"], "w") as reason:
+        reason.write("psql isn't installed\n")
+    sys.exit(0)
+
+server = subprocess.Popen([os.environ["PROGRAM"]], env={**os.environ, "ADMIN_TOKEN": TOKEN})
+try:
+    wait_until_up()
+    main()
+finally:
+    server.terminate()
+    server.wait()
