@@ -6,11 +6,13 @@ import json { Json }
 import keys
 import sql { Row }
 import server/auth
+import server/db { Tx }
 import server/http { MaybeStaff, SignedIn, Staff }
 import server/row_ids
 import server/tables
 import server/verbs
 import ./claims { Claim }
+import ./programs { Program }
 import ./rounds { Transfer }
 
 // ## Callers
@@ -88,6 +90,10 @@ pub Programs is row_ids.Table {
 }
 
 pub fn programs() -> sql.Rows<Programs> { Programs.rows().read_only() }
+
+pub fn lock_program(edit tx: Tx, id: Int) -> Program? {
+  tx.find_for_update<Program>(Programs.rows(), id)
+}
 
 pub fn programs_for_staff(_: Staff<Text>) -> sql.Writable<Programs, sql.Everyone> {
   Programs.rows()

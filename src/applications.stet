@@ -65,10 +65,17 @@ pub fn find(edit tx: Tx, rows: sql.Rows<Applications>, id: Int) -> Application {
   error.found(tx.find<Application>(current(rows), id))
 }
 
+// Locks the application's program, and then its own row, as any program's round may end its offer.
+pub fn lock(edit tx: Tx, rows: Writable, id: Int) -> Application {
+  _ = programs.lock(edit tx, find(edit tx, rows.read_only(), id).program_id)
+  tx.execute("select id from {rows} where id = {id} for update")
+  find(edit tx, rows.read_only(), id)
+}
+
 // Someone who withdrew gets their application back as it was, so that applying again can't erase
 // what staff or reviewers have decided about it.
 fn apply(applicant: Applicant, edit tx: Tx, id: Int) -> Created<Application> {
-  programs.find(edit tx, id).check_taking_applications()
+  programs.lock(edit tx, id).check_taking_applications()
   own = access.own_applications(applicant)
   if tx.one<Int>("select id from {own} where program_id = {id}") is some(earlier) {
     return Created(act(edit tx, own, earlier, :reapply))
@@ -121,7 +128,7 @@ fn cancel(staff: Staff<Text>, edit tx: Tx, id: Int) -> Application {
 // For when someone turns out not to meet a criterion. If their place depended on it, they lose the
 // place, but still compete for any other that they qualify for.
 pub fn disqualify(edit tx: Tx, rows: Writable, id: Int, criterion: Str) {
-  application = find(edit tx, rows.read_only(), id)
+  application = lock(edit tx, rows, id)
   code = application.category else return
   all = programs.quotas_of(edit tx, application.program_id)
   if all[quotas.position_of(all, code)].requires.any(needed => needed == criterion) {
@@ -130,7 +137,7 @@ pub fn disqualify(edit tx: Tx, rows: Writable, id: Int, criterion: Str) {
 }
 
 fn act(edit tx: Tx, rows: Writable, id: Int, action: Action) -> Application {
-  before = find(edit tx, rows.read_only(), id)
+  before = lock(edit tx, rows, id)
   status = statuses.after(before.status, action)
     else fail error.conflict("the application is {before.status}", code: "wrong_status")
 
@@ -146,7 +153,7 @@ data NewScores is Json { scores: Batch }
 
 // Saves all of them or none.
 fn set_scores(staff: Staff<Text>, edit tx: Tx, id: Int, new: NewScores) {
-  programs.find(edit tx, id).check_no_rounds()
+  programs.lock(edit tx, id).check_no_rounds()
   if Set.of(new.scores.map(one => one.application_id)).size < new.scores.size {
     fail error.bad_request("an application is listed twice", code: "repeated_application")
   }

@@ -42,6 +42,12 @@ fn find(edit tx: Tx, rows: sql.Rows<Claims>, id: Int) -> Claim {
   error.found(tx.find<Claim>(access.with_claimants(rows), id))
 }
 
+// Returns the claim as it is once its program is locked.
+fn lock(edit tx: Tx, rows: sql.Rows<Claims>, id: Int) -> Claim {
+  _ = programs.lock(edit tx, find(edit tx, rows, id).program_id)
+  find(edit tx, rows, id)
+}
+
 type Prose = Text
   where not it.is_blank() and it.char_count() <= 4_000, "must be 1 to 4000 characters"
 
@@ -50,7 +56,7 @@ data NewClaim is Json { criterion: Code, evidence: Prose }
 // A claim's evidence never changes, so a review is always of what the reviewer read. One that was
 // rejected can be followed by another.
 fn submit(applicant: Applicant, edit tx: Tx, id: Int, new: NewClaim) -> Created<Claim> {
-  application = applications.find(edit tx, access.own_applications(applicant).read_only(), id)
+  application = applications.lock(edit tx, access.own_applications(applicant), id)
   programs.find(edit tx, application.program_id).check_taking_applications()
   if application.status is not :waiting {
     fail error.conflict("the application is {application.status}", code: "wrong_status")
@@ -85,7 +91,7 @@ fn check_no_open_claim(edit tx: Tx, rows: sql.Rows<Claims>, application_id: Int,
 
 fn retract(applicant: Applicant, edit tx: Tx, id: Int) {
   own = access.own_claims(applicant)
-  if find(edit tx, own.read_only(), id).status is not :pending { fail already_reviewed() }
+  if lock(edit tx, own.read_only(), id).status is not :pending { fail already_reviewed() }
   tx.must_change("delete from {own} where id = {id}")
 }
 
@@ -119,7 +125,7 @@ data NewReview is Json { decision: Decision, reason: Prose? = none, overturn: Bo
 
 fn review(reviewer: Reviewer, edit tx: Tx, id: Int, new: NewReview) -> Created<Claim> {
   rows = access.claims_for_reviewer(reviewer)
-  before = find(edit tx, rows.read_only(), id)
+  before = lock(edit tx, rows.read_only(), id)
   if before.status is not :pending {
     if not new.overturn or new.decision == before.status { fail already_reviewed() }
   }

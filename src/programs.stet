@@ -32,6 +32,10 @@ pub fn find(edit tx: Tx, id: Int) -> Program {
   error.found(tx.find<Program>(access.programs(), id))
 }
 
+// Writes to a program, its applications and their claims take turns by this lock. Take it before
+// reading anything that the write depends on.
+pub fn lock(edit tx: Tx, id: Int) -> Program { error.found(access.lock_program(edit tx, id)) }
+
 pub fn Program.check_taking_applications(self) {
   if @stage is not :taking_applications {
     fail error.conflict("the program's applications have closed", code: "applications_closed")
@@ -95,7 +99,7 @@ fn add_program(staff: Staff<Text>, edit tx: Tx, setup: Setup) -> Created<View> {
 
 // This is only allowed while applicants can still claim any criterion that it adds.
 fn replace_setup(staff: Staff<Text>, edit tx: Tx, id: Int, setup: Setup) -> View {
-  find(edit tx, id).check_taking_applications()
+  lock(edit tx, id).check_taking_applications()
   tx.execute("update {access.programs_for_staff(staff)} set name = {setup.name} where id = {id}")
   tx.execute("delete from {access.categories_for_staff(staff)} where program_id = {id}")
   save_quotas(staff, edit tx, id, setup)
@@ -129,7 +133,7 @@ fn reopen(staff: Staff<Text>, edit tx: Tx, id: Int) -> Program {
 }
 
 fn set_stage(staff: Staff<Text>, edit tx: Tx, id: Int, stage: Stage) -> Program {
-  program = find(edit tx, id)
+  program = lock(edit tx, id)
   program.check_no_rounds()
   tx.execute("update {access.programs_for_staff(staff)} set stage = {stage} where id = {id}")
   Program { ..program, stage }

@@ -29,7 +29,10 @@ pub fn add_routes(edit router: http.Router<Text>) {
 data NewRound is Json { respond_by: Moment }
 
 fn run_round(staff: Staff<Text>, edit tx: Tx, id: Int, new: NewRound) -> Created<Summary> {
-  if programs.find(edit tx, id).stage is :taking_applications {
+  // Only rounds give out places. They take turns across all programs, so that each knows who has
+  // one.
+  tx.execute("select pg_advisory_xact_lock(hashtext('round'), 0)")
+  if programs.lock(edit tx, id).stage is :taking_applications {
     fail error.conflict("close the program's applications first", code: "applications_open")
   }
 

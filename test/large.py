@@ -8,9 +8,9 @@ import os
 import shutil
 import subprocess
 import sys
-import threading
 import time
 import urllib.request
+from concurrent.futures import ThreadPoolExecutor
 
 APPLICANTS = 50_000
 TOKEN = "the-admin-token-for-this-script"
@@ -23,7 +23,7 @@ def call(method, path, body=None, token=TOKEN):
     began = time.monotonic()
     with urllib.request.urlopen(request, timeout=180) as reply:
         text = reply.read()
-    if token == TOKEN:
+    if time.monotonic() - began > 0.1:
         print(f"{time.monotonic() - began:6.2f} s  {method} {path}", flush=True)
     return json.loads(text) if text else None
 
@@ -45,37 +45,26 @@ def wait_until_up():
 def run_round(program):
     summary = call("POST", f"/programs/{program}/rounds", {"respond_by": "2999-01-01T00:00:00Z"})
     assert sum(one["filled"] for one in summary["categories"]) == 10_000, summary
-    holders = sql("select count(*) from application where status = 'offered'")
+    holders = sql("select count(*) from application where category is not null")
     assert holders == "10000", holders
     return summary
 
 
-def keep_busy(token, program, is_done, failures):
-    """Applies to another program and withdraws, over and over, as a round has to outlast that."""
-    try:
-        while not is_done.wait(0.02):
-            added = call("POST", f"/programs/{program}/applications", token=token)
-            call("POST", f"/applications/{added['id']}/withdraw", token=token)
-    except OSError as failure:
-        failures.append(failure)
+def while_accepting(work):
+    """Runs `work` while a hundred applicants accept their offers, one after another."""
+    offers = sql("select id, applicant_id from application where status = 'offered' limit 100")
+    rows = [line.split("|") for line in offers.split()]
+    tokens = [(id, call("POST", f"/accounts/{account}/token")["token"]) for id, account in rows]
 
+    def accept_all():
+        for id, token in tokens:
+            assert call("POST", f"/applications/{id}/accept", token=token)["status"] == "enrolled"
+            time.sleep(0.05)
 
-def while_busy(work):
-    other = call("POST", "/programs", {"name": "Music", "open_places": 1})["id"]
-    is_done, failures = threading.Event(), []
-    tokens = [call("POST", f"/accounts/{account}/token")["token"] for account in range(2, 6)]
-    threads = [
-        threading.Thread(target=keep_busy, args=(token, other, is_done, failures)) for token in tokens
-    ]
-    for thread in threads:
-        thread.start()
-    try:
+    with ThreadPoolExecutor() as pool:
+        accepting = pool.submit(accept_all)
         result = work()
-    finally:
-        is_done.set()
-        for thread in threads:
-            thread.join()
-    assert not failures, failures
+        accepting.result()
     return result
 
 
@@ -111,7 +100,7 @@ def main():
         update application set status = 'declined', category = null, origin = null
         where status = 'offered' and id % 2 = 1
         """)
-    second = while_busy(lambda: run_round(program))
+    second = while_accepting(lambda: run_round(program))
     assert second["categories"][0]["cutoff_rank"] == 5_100, second
 
     rounds = f"/programs/{program}/rounds/2"
