@@ -64,24 +64,29 @@ fn check_ready(staff: Staff<Text>, edit tx: Tx, program_id: Int) {
   }
 
   pending = tx.one<Int>("""
-    select claim.id from {access.claims_for_staff(staff)} join {rows} on application.id = claim.application_id
-    where claim.status = 'pending' limit 1
+    select id from {rows} where (
+      select bool_or(claim.status = 'pending') from {access.claims_for_staff(staff)}
+      where claim.application_id = application.id)
+    limit 1
     """)
   if pending is not none {
     fail error.conflict("some claims haven't been reviewed", code: "claims_pending")
   }
 }
 
+// Here and in `check_ready`, a subquery finds its rows by one key alone. Given a status to go by
+// too, a planner with stale statistics may search every claim for each applicant.
 fn entrants(staff: Staff<Text>, edit tx: Tx, program_id: Int) -> List<Entrant> {
   tx.all<Entrant>("""
     select id as application_id, score, category, origin,
-      array(
-        select claim.criterion from {access.claims_for_staff(staff)}
-        where claim.application_id = application.id and claim.status = 'verified'
-        order by claim.criterion) as verified,
-      category is null and applicant_id in (
-        select other.applicant_id from {access.applications_for_staff(staff)} other
-        where other.category is not null) as is_placed_elsewhere
+      coalesce((
+        select array_agg(claim.criterion order by claim.criterion) filter (where claim.status = 'verified')
+        from {access.claims_for_staff(staff)} where claim.application_id = application.id
+      ), '\{}') as verified,
+      category is null and coalesce((
+        select bool_or(other.category is not null) from {access.applications_for_staff(staff)} other
+        where other.applicant_id = application.applicant_id
+      ), false) as is_placed_elsewhere
     from {taking_part(staff, program_id)} where score is not null
     """)
 }
@@ -119,14 +124,14 @@ fn record(
 // Brings the applications into line with the round's record. A holder whose category changes keeps
 // their status and their deadline.
 fn give_places(staff: Staff<Text>, edit tx: Tx, round: Round) {
-  seated = access.entries_for_staff(staff).where("round_id = {round.id} and category is not null")
+  entries = access.entries_for_staff(staff).where("round_id = {round.id}")
   tx.execute("""
     update {access.applications_for_staff(staff)} set
       (category, origin) = (
-        select entry.category, entry.origin from {seated} where entry.application_id = application.id),
+        select entry.category, entry.origin from {entries} where entry.application_id = application.id),
       respond_by = case when status = 'waiting' then {round.respond_by} else respond_by end,
       status = case when status = 'waiting' then 'offered' else status end
-    where id in (select entry.application_id from {seated})
+    where id in (select entry.application_id from {entries} where entry.category is not null)
     """)
 }
 

@@ -2,6 +2,7 @@
 """Runs the largest rounds through the built server: 50,000 applicants for 10,000 places.
 
 The applicants are written straight to the database, since adding them by HTTP takes minutes.
+Its statistics are left stale, as they would be after a rush of applications.
 """
 import json
 import os
@@ -85,7 +86,6 @@ def main():
           select {program}, id, id * 7919 % 100000 / 100.0 from account where role = 'applicant';
         insert into claim (application_id, criterion, evidence, status)
           select id, 'school', 'a certificate', 'verified' from application where id % 10 <> 0;
-        analyze account, application, claim
         """)
     scores = [{"application_id": n, "score": n / 4} for n in range(1, 1_001)]
     call("POST", f"/programs/{program}/scores", {"scores": scores})
