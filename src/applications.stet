@@ -20,9 +20,7 @@ pub fn add_routes(edit router: http.Router<Text>) {
   router.change("POST /applications/:id/decline", decline)
   router.change("POST /applications/:id/withdraw", withdraw)
   router.change("POST /applications/:id/cancel", cancel)
-  router.with(http.Options { max_body: 1 << 20 }, group => {
-    group.change("POST /programs/:id/scores", set_scores)
-  })
+  router.change("POST /programs/:id/scores", set_scores)
 }
 
 pub type Points = Decimal(2)

@@ -1,3 +1,4 @@
+import json
 import keys
 import ./scenes { add_applicant, new_program, admin, medicine, with_server }
 
@@ -38,5 +39,20 @@ test "a setup can only change while the program takes applications" {
 
     changed = admin().put("/programs/{id}", law)
     expect changed.int_at("open_places") == 5 and changed.int_at("reserved.size") == 0
+  })
+}
+
+test "the largest setup fits in a request" {
+  with_server(() => {
+    codes = List<quotas.Code>.filled_by(50, at => at.zero_pad(40))
+    reserved = codes.map(code => Quota {
+      code,
+      places: 200,
+      requires: copy codes[..20],
+      passes_to: codes.filter(other => other != code) + ["open"],
+    })
+
+    body = json.encode(Setup { name: "Law", open_places: 0, reserved })
+    expect admin().post("/programs", body).int_at("reserved.size") == 50
   })
 }
