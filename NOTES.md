@@ -22,9 +22,37 @@ SPEC.md is silent on these. Each has the answer that the program gives today.
 ## Rules that must always hold
 1. I'm considered for an open place before I use a reserved one.
 2. No round passes me over for someone ranked below me, in a category that we both qualify for.
-3. I never hold more than one place, and no round takes mine away.
+3. I never hold more than one place, and no round takes mine away, unless I let its offer lapse.
 4. Passing places between categories never makes or loses one, so a program is never overfilled.
 5. A reserved place only goes to someone whose claims were verified. It's only passed on if nobody
    who qualifies is waiting, and then in the order that staff set.
 6. What I'm told about a round is what that round did, even if things have changed since.
 7. No other applicant can see my claims, my score or my results.
+
+## Other rules
+- Staff create every account. An applicant's CPF is 11 digits with no punctuation, and has one account.
+  Its check digits aren't tested.
+- Staff can't review claims, and reviewers can't see scores or results.
+- Everyone who's signed in sees each round's cutoffs. A cutoff is one person's score, without their name.
+- A program has at most 10,000 places and 50 reserved categories, each with 1 to 20 criteria. A score
+  has two decimal places, and is from 0 to 1,000,000,000.
+- The setup can only change while the program takes applications. The first round fixes the setup and
+  the scores, and applications can't reopen after it.
+- A round is refused until applications are closed, and everyone in it has a score.
+- A place follows only its own category's `passes_to`, and not that of a category that it's passed to.
+  If several categories have places to pass on, the earlier category goes first.
+- A place that's given up goes back to the category that it came from. A category with a place of its
+  own free gives back one that it borrowed.
+- An offer keeps its place until its own deadline, even if another round runs first. Declining it or
+  letting it lapse ends that application for good.
+- A holder who moves to an earlier category keeps their status and their deadline.
+- A rank is a position among those in that round, so it improves as others leave.
+- A cutoff is the lowest ranked holder in the category after the round, whenever they won their place.
+- Someone who's waiting is on the list of each category that they qualify for.
+- Someone who withdrew can apply again while the program takes applications, and gets back the same
+  application, with its claims and score. One that staff canceled can't come back.
+- A claim belongs to one application, and its evidence is text that can't be edited. A rejected claim
+  can be made again while the program takes applications.
+- A rejection needs a reason. Changing a decision needs a reason and `overturn`.
+- If a verified claim is overturned, a place that depended on it is lost at once, even after enrolling.
+  Its holder goes back to waiting, for whatever they still qualify for.
