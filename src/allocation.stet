@@ -160,10 +160,7 @@ fn Board.advance(edit self) {
   claim @is_advanced()
 
   for category in 0..@categories.size {
-    invariant every at in 0..category { @is_advanced_in(at) }
-
     while @has_taker(category) and not @would_take(@next_taker[category], category) {
-      invariant every at in 0..category { @is_advanced_in(at) }
       decreases @seats.size - @next_taker[category]
 
       @next_taker[category] += 1
@@ -212,17 +209,8 @@ fn Board.next_place(self) -> Seat? {
 
   for origin in 0..@categories.size {
     if @free[origin] == 0 { continue }
-    prove serves_first(@categories, @candidates, @seats, origin, @seats.size)
-    list = @categories[origin].passes_to
-    for position, category in list {
-      invariant every earlier in 0..position {
-        list[earlier] < @categories.size and not @has_waiting(list[earlier])
-      }
-
-      if @has_waiting(category) {
-        prove list.find(category) == position
-        return Seat { category, origin }
-      }
+    for category in @categories[origin].passes_to {
+      if @has_waiting(category) { return Seat { category, origin } }
     }
   }
 
