@@ -42,6 +42,15 @@ pub fn with_open_first(open_places: Places, reserved: [Quota]) -> List<Quota> {
 
 // `quotas` has the open category first.
 pub fn problem_with(quotas: [Quota]) -> Problem? {
+  // A setup that's accepted names each category once, and only passes places to those that it has.
+  claim if result is none {
+    has_distinct_codes(quotas) and every quota in quotas[1..] {
+      every next in quota.passes_to {
+        any other in quotas { other.code == next }
+      }
+    }
+  }
+
   if quotas.size > max_reserves + 1 or quotas.sum(quota => Int(quota.places)) > max_places {
     return :too_large
   }
@@ -60,6 +69,12 @@ pub fn problem_with(quotas: [Quota]) -> Problem? {
   none
 }
 
+pub spec fn has_distinct_codes(quotas: [Quota]) -> Bool {
+  every later in 0..quotas.size {
+    every earlier in 0..later { quotas[earlier].code != quotas[later].code }
+  }
+}
+
 fn has_repeats(codes: [Code]) -> Bool { Set.of(codes).size < codes.size }
 
 pub fn position_of(quotas: [Quota], code: Str) -> Size {
@@ -68,8 +83,22 @@ pub fn position_of(quotas: [Quota], code: Str) -> Size {
   quotas.find_where(quota => quota.code == code) else panic("a stored code names a category")
 }
 
+// The category has the quota's places, its criteria and its destinations, in the same order.
+pub spec fn stands_for(category: allocation.Category, quota: Quota, quotas: [Quota]) -> Bool {
+  category.places == quota.places
+    and category.requires.size == quota.requires.size
+    and category.passes_to.size == quota.passes_to.size
+    and (every at, criterion in quota.requires { category.requires[at] == criterion })
+    and every at, next in category.passes_to {
+      next < quotas.size and quotas[next].code == quota.passes_to[at]
+    }
+}
+
 // The same categories, as `allocate` takes them.
 pub fn to_categories(quotas: [Quota]) -> List<allocation.Category> {
+  claim result.size == quotas.size
+  claim every at, quota in quotas { stands_for(result[at], quota, quotas) }
+
   quotas.map(quota => allocation.Category {
     places: quota.places,
     requires: quota.requires.map(criterion => Text(criterion)),
