@@ -2,9 +2,11 @@
 // and the cutoffs. It reads and saves nothing.
 import json { Json }
 import sql { Row }
-import ./allocation { Candidate, Seat }
+import ./allocation { Candidate, Category, Seat }
 import ./applications { Score }
 import ./quotas { Quota }
+
+part results_rules, results_proofs
 
 // An application as the round finds it. A holder has both a category and an origin.
 pub data Entrant is Row {
@@ -64,6 +66,32 @@ fn ranked(entrants: [Entrant]) -> List<Entrant> {
 }
 
 pub fn work_out(all: [Quota], entrants: [Entrant]) -> Results {
+  require entrants.all(entrant => (entrant.category is none) == (entrant.origin is none))
+  require every later in 0..all.size {
+    every earlier in 0..later { all[earlier].code != all[later].code }
+  }
+
+  claim records_everyone(all, ranked(entrants), result.entries)
+  claim keeps_places(all, ranked(entrants), result.entries)
+  claim goes_by_rank(all, ranked(entrants), result.entries)
+  claim passes_in_order(all, ranked(entrants), result.entries)
+  claim names_outcomes(ranked(entrants), result.entries)
+
+  // Nobody is offered a second place, or one that's reserved for what they haven't shown.
+  claim every who, entry in result.entries {
+    if entry.outcome is :offered {
+      ranked(entrants)[who].category is none and not ranked(entrants)[who].is_placed_elsewhere
+    }
+  }
+
+  claim every entry in result.entries {
+    every quota in all {
+      if entry.outcome is :offered | :moved and entry.category == quota.code {
+        every criterion in quota.requires { entry.verified.has(criterion) }
+      }
+    }
+  }
+
   ranking = ranked(entrants)
   categories = quotas.to_categories(all)
   candidates = ranking.map(entrant => Candidate {
@@ -74,29 +102,10 @@ pub fn work_out(all: [Quota], entrants: [Entrant]) -> Results {
   held = ranking.map(entrant => entrant.seat(all))
   allocated = allocation.allocate(categories, candidates, held)
 
-  var entries = List<Entry>(), waiting = List<Int>.filled(all.size, 0)
-  for who, entrant in ranking {
-    seat = allocated.seats[who]
-    outcome = outcome_of(held[who], seat, entrant.is_placed_elsewhere)
-    var waiting_positions = List<Int?>.filled(all.size, none)
-    for at, category in categories {
-      if outcome is :waiting and candidates[who].meets(category.requires) {
-        waiting[at] += 1
-        waiting_positions[at] = waiting[at]
-      }
-    }
-
-    entries.push(Entry {
-      application_id: entrant.application_id,
-      rank: who + 1,
-      score: entrant.score,
-      verified: entrant.verified,
-      outcome,
-      category: seat.map(taken => Text(all[taken.category].code)),
-      origin: seat.map(taken => Text(all[taken.origin].code)),
-      waiting_positions,
-    })
-  }
+  (entries, waiting) = list_entries(all, ranking, allocated.seats)
+  proof codes_give_positions(all)
+  spec run = Run { categories, candidates, held, seats: allocated.seats }
+  proof rules_carry_over(run, all, ranking, entries)
 
   seats = allocated.seats.filter_map(seat => seat)
   tallies = List.filled_by(all.size, at => {
@@ -124,8 +133,53 @@ fn Entrant.seat(self, all: [Quota]) -> Seat? {
   }
 }
 
-fn outcome_of(before: Seat?, after: Seat?, is_placed_elsewhere: Bool) -> Outcome {
-  seat = after else return if is_placed_elsewhere { :placed_elsewhere } else { :waiting }
-  earlier = before else return :offered
-  if earlier.category == seat.category { :kept } else { :moved }
+// Also returns the length of each category's waiting list.
+fn list_entries(all: [Quota], ranking: [Entrant], seats: [Seat?]) -> (List<Entry>, List<Int>) {
+  proved require seats.size == ranking.size
+  claim result.0.size == ranking.size
+  claim every who, entry in result.0 { is_entry_for(all, ranking[who], who, seats[who], entry) }
+
+  var entries = List<Entry>(), waiting = List<Int>.filled(all.size, 0)
+  for who, entrant in ranking {
+    invariant entries.size == who
+    invariant every done, entry in entries {
+      is_entry_for(all, ranking[done], done, seats[done], entry)
+    }
+
+    category = seats[who].map(taken => Text(all[taken.category].code))
+    outcome = entrant.outcome(category)
+    var waiting_positions = List<Int?>.filled(all.size, none)
+    for at, quota in all {
+      if outcome is :waiting and entrant.meets(quota) {
+        waiting[at] += 1
+        waiting_positions[at] = waiting[at]
+      }
+    }
+
+    entries.push(Entry {
+      application_id: entrant.application_id,
+      rank: who + 1,
+      score: entrant.score,
+      verified: entrant.verified,
+      outcome,
+      category,
+      origin: seats[who].map(taken => Text(all[taken.origin].code)),
+      waiting_positions,
+    })
+  }
+
+  (entries, waiting)
+}
+
+fn Entrant.meets(self, quota: Quota) -> Bool {
+  quota.requires.all(criterion => @verified.has(criterion))
+}
+
+// `category` is where they hold a place after the round.
+fn Entrant.outcome(self, category: Text?) -> Outcome {
+  if category is none {
+    return if @is_placed_elsewhere { :placed_elsewhere } else { :waiting }
+  }
+
+  if @category is none { :offered } else if @category == category { :kept } else { :moved }
 }
