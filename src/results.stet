@@ -76,6 +76,10 @@ pub fn work_out(all: [Quota], entrants: [Entrant]) -> Results {
   claim goes_by_rank(all, ranked(entrants), result.entries)
   claim passes_in_order(all, ranked(entrants), result.entries)
   claim names_outcomes(ranked(entrants), result.entries)
+  claim lists_by_rank(all, result.entries)
+  claim tallies_entries(all, result.entries, result.tallies)
+  claim adds_up(all, result.tallies)
+  claim wastes_nothing(all, ranked(entrants), result.entries, result.tallies)
 
   // Nobody is offered a second place, or one that's reserved for what they haven't shown.
   claim every who, entry in result.entries {
@@ -88,6 +92,17 @@ pub fn work_out(all: [Quota], entrants: [Entrant]) -> Results {
     every quota in all {
       if entry.outcome is :offered | :moved and entry.category == quota.code {
         every criterion in quota.requires { entry.verified.has(criterion) }
+      }
+    }
+  }
+
+  // Nobody is left waiting above a cutoff, unless its holder was in that category already.
+  claim every entry in result.entries {
+    every at, one in result.tallies {
+      if entry.waiting_positions[at] is not none
+          and one.cutoff_rank is some(last)
+          and entry.rank <= last {
+        result.entries[last - 1].outcome is :kept
       }
     }
   }
@@ -107,23 +122,47 @@ pub fn work_out(all: [Quota], entrants: [Entrant]) -> Results {
   spec run = Run { categories, candidates, held, seats: allocated.seats }
   proof rules_carry_over(run, all, ranking, entries)
 
-  seats = allocated.seats.filter_map(seat => seat)
-  tallies = List.filled_by(all.size, at => {
-    last = allocated.seats.find_last_where(seat => seat?.category == at)
-    Tally {
-      code: all[at].code,
-      places: all[at].places,
-      received: seats.count(seat => seat.category == at and seat.origin != at),
-      passed_on: seats.count(seat => seat.origin == at and seat.category != at),
-      filled: seats.count(seat => seat.category == at),
-      unfilled: allocated.unfilled[at],
-      waiting: waiting[at],
-      cutoff_rank: last.map(who => entries[who].rank),
-      cutoff_score: last.map(who => entries[who].score),
-    }
-  })
-
+  tallies =
+    List.filled_by(all.size, at => tally(all[at], entries, allocated.unfilled[at], waiting[at]))
+  proof totals_carry_over(run, all, ranking, entries, allocated.unfilled, tallies)
   Results { entries, tallies }
+}
+
+fn tally(quota: Quota, entries: [Entry], unfilled: Int, waiting: Int) -> Tally {
+  proved require every who, entry in entries { entry.rank == who + 1 }
+  proved require waiting == entries.count(entry => waits_for(entry, quota))
+  claim is_tally_of(quota, entries, result) and result.unfilled == unfilled
+
+  var filled = 0, received = 0, passed_on = 0
+  var last: Size? = none
+  for who, entry in entries {
+    invariant filled == entries[..who].count(one => one.category == quota.code)
+    invariant received
+      == entries[..who].count(one => one.category == quota.code and one.origin != quota.code)
+    invariant passed_on
+      == entries[..who].count(one => one.origin == quota.code and one.category != quota.code)
+    invariant last == entries[..who].find_last_where(one => one.category == quota.code)
+
+    if entry.category == quota.code {
+      filled += 1
+      last = who
+      if entry.origin != quota.code { received += 1 }
+    } else if entry.origin == quota.code {
+      passed_on += 1
+    }
+  }
+
+  Tally {
+    code: quota.code,
+    places: quota.places,
+    received,
+    passed_on,
+    filled,
+    unfilled,
+    waiting,
+    cutoff_rank: last.map(who => entries[who].rank),
+    cutoff_score: last.map(who => entries[who].score),
+  }
 }
 
 fn Entrant.seat(self, all: [Quota]) -> Seat? {
@@ -138,10 +177,12 @@ fn list_entries(all: [Quota], ranking: [Entrant], seats: [Seat?]) -> (List<Entry
   proved require seats.size == ranking.size
   claim result.0.size == ranking.size
   claim every who, entry in result.0 { is_entry_for(all, ranking[who], who, seats[who], entry) }
+  claim lists_by_rank(all, result.0) and are_list_lengths(all, result.0, result.1)
 
   var entries = List<Entry>(), waiting = List<Int>.filled(all.size, 0)
   for who, entrant in ranking {
     invariant entries.size == who
+    invariant lists_by_rank(all, entries) and are_list_lengths(all, entries, waiting)
     invariant every done, entry in entries {
       is_entry_for(all, ranking[done], done, seats[done], entry)
     }
@@ -149,7 +190,17 @@ fn list_entries(all: [Quota], ranking: [Entrant], seats: [Seat?]) -> (List<Entry
     category = seats[who].map(taken => Text(all[taken.category].code))
     outcome = entrant.outcome(category)
     var waiting_positions = List<Int?>.filled(all.size, none)
+    spec lengths = waiting
     for at, quota in all {
+      invariant waiting.size == waiting_positions.size == all.size
+      invariant every one in 0..all.size {
+        if one < at and outcome is :waiting and has_criteria(entrant.verified, all[one]) {
+          waiting[one] == lengths[one] + 1 and waiting_positions[one] == waiting[one]
+        } else {
+          waiting[one] == lengths[one] and waiting_positions[one] is none
+        }
+      }
+
       if outcome is :waiting and entrant.meets(quota) {
         waiting[at] += 1
         waiting_positions[at] = waiting[at]
@@ -172,6 +223,8 @@ fn list_entries(all: [Quota], ranking: [Entrant], seats: [Seat?]) -> (List<Entry
 }
 
 fn Entrant.meets(self, quota: Quota) -> Bool {
+  claim result == has_criteria(@verified, quota)
+
   quota.requires.all(criterion => @verified.has(criterion))
 }
 

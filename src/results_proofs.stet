@@ -19,6 +19,12 @@ spec fn is_entry_for(all: [Quota], entrant: Entrant, who: Int, seat: Seat?, entr
     and has_outcome(entrant, entry)
 }
 
+spec fn are_list_lengths(all: [Quota], entries: [Entry], lengths: [Int]) -> Bool {
+  lengths.size == all.size and every at, quota in all {
+    lengths[at] == entries.count(entry => waits_for(entry, quota))
+  }
+}
+
 // What `allocate` was asked, and the seats that it gave.
 spec data Run {
   categories: List<Category>,
@@ -100,5 +106,91 @@ proof fn rules_carry_over(run: Run, all: [Quota], ranking: [Entrant], entries: [
     if run.seats[who] is some(seat) and seat.origin != seat.category and run.held[who] != seat {
       line_carries_over(run, all, ranking, entries, seat)
     }
+  }
+}
+
+// Each seat is counted once among its category's entries, and once among its origin's.
+proof fn counts_agree(all: [Quota], seats: [Seat?], entries: [Entry]) {
+  require quotas.has_distinct_codes(all) and seats.size == entries.size
+  require every who, entry in entries { names_seat(all, seats[who], entry.category, entry.origin) }
+  claim every at, quota in all {
+    entries.count(entry => entry.origin == quota.code) == seats.count(seat => seat?.origin == at)
+  }
+
+  claim all.sum(quota => entries.count(entry => entry.category == quota.code))
+    == seats.count(seat => seat is not none)
+
+  if entries.size > 0 {
+    last = entries.size - 1
+    counts_agree(all, seats[..last], entries[..last])
+    one_more_entry(all, entries[..last], entries[last])
+  }
+}
+
+proof fn one_more_entry(all: [Quota], entries: [Entry], added: Entry) {
+  require quotas.has_distinct_codes(all)
+  claim all.sum(quota => (entries + [added]).count(entry => entry.category == quota.code))
+    == all.sum(quota => entries.count(entry => entry.category == quota.code))
+      + Int(any quota in all { added.category == quota.code })
+
+  if all.size > 0 { one_more_entry(all[..all.size - 1], entries, added) }
+}
+
+proof fn transfers_balance(entries: [Entry], code: Text) {
+  claim entries.count(entry => entry.origin == code)
+      + entries.count(entry => entry.category == code and entry.origin != code)
+      - entries.count(entry => entry.origin == code and entry.category != code)
+    == entries.count(entry => entry.category == code)
+
+  if entries.size > 0 { transfers_balance(entries[..entries.size - 1], code) }
+}
+
+proof fn sums_agree(
+  all: [Quota],
+  categories: [Category],
+  entries: [Entry],
+  unfilled: [Int],
+  tallies: [Tally],
+) {
+  require all.size == categories.size == unfilled.size == tallies.size
+  require every at, quota in all {
+    categories[at].places == quota.places
+      and tallies[at].unfilled == unfilled[at]
+      and tallies[at].filled == entries.count(entry => entry.category == quota.code)
+  }
+
+  claim categories.sum(one => one.places) == all.sum(quota => quota.places)
+  claim tallies.sum(one => one.filled + one.unfilled)
+    == all.sum(quota => entries.count(entry => entry.category == quota.code)) + unfilled.sum()
+
+  if all.size > 0 {
+    last = all.size - 1
+    sums_agree(all[..last], categories[..last], entries, unfilled[..last], tallies[..last])
+  }
+}
+
+proof fn totals_carry_over(
+  run: Run,
+  all: [Quota],
+  ranking: [Entrant],
+  entries: [Entry],
+  unfilled: [Int],
+  tallies: [Tally],
+) {
+  require run.matches(all, ranking, entries) and tallies_entries(all, entries, tallies)
+  require allocation.adds_up(run.categories, run.seats, unfilled)
+  require allocation.wastes_nothing(run.categories, run.candidates, run.seats, unfilled)
+  require every at, one in tallies { one.unfilled == unfilled[at] }
+  claim adds_up(all, tallies)
+  claim wastes_nothing(all, ranking, entries, tallies)
+
+  codes_give_positions(all)
+  terms_agree(run, all, ranking, entries)
+  counts_agree(all, run.seats, entries)
+  sums_agree(all, run.categories, entries, unfilled, tallies)
+  prove every at, one in tallies {
+    one.places + one.received - one.passed_on == one.filled + one.unfilled
+  } by {
+    transfers_balance(entries, all[at].code)
   }
 }

@@ -9,9 +9,12 @@ spec fn position(all: [Quota], code: Text?) -> Int {
   all.find_where(quota => code == quota.code) else all.size
 }
 
+spec fn has_criteria(verified: [Text], quota: Quota) -> Bool {
+  every criterion in quota.requires { verified.has(criterion) }
+}
+
 spec fn competes(entrant: Entrant, quota: Quota) -> Bool {
-  not entrant.is_placed_elsewhere
-    and every criterion in quota.requires { entrant.verified.has(criterion) }
+  not entrant.is_placed_elsewhere and has_criteria(entrant.verified, quota)
 }
 
 // Each entry is its own entrant's, and a place names two of the program's categories.
@@ -109,5 +112,78 @@ spec fn has_outcome(before: Entrant, after: Entry) -> Bool {
       and after.category != before.category
     :waiting => after.category is none and not before.is_placed_elsewhere
     :placed_elsewhere => after.category is none and before.is_placed_elsewhere
+  }
+}
+
+// ## Waiting lists
+
+spec fn waits_for(entry: Entry, quota: Quota) -> Bool {
+  entry.outcome is :waiting and has_criteria(entry.verified, quota)
+}
+
+// Each list has just those who wait for its category, numbered from 1 in order of rank.
+spec fn lists_by_rank(all: [Quota], entries: [Entry]) -> Bool {
+  every who, entry in entries { has_positions(all, entries[..who], entry) }
+}
+
+spec fn has_positions(all: [Quota], above: [Entry], entry: Entry) -> Bool {
+  entry.waiting_positions.size == all.size and every at, quota in all {
+    match entry.waiting_positions[at] {
+      none => not waits_for(entry, quota)
+      some(number) =>
+        waits_for(entry, quota) and number == above.count(other => waits_for(other, quota)) + 1
+    }
+  }
+}
+
+// ## Tallies
+
+spec fn tallies_entries(all: [Quota], entries: [Entry], tallies: [Tally]) -> Bool {
+  tallies.size == all.size and every at, quota in all { is_tally_of(quota, entries, tallies[at]) }
+}
+
+spec fn is_tally_of(quota: Quota, entries: [Entry], tally: Tally) -> Bool {
+  code = quota.code
+  tally.code == code
+    and tally.places == quota.places
+    and tally.filled == entries.count(entry => entry.category == code)
+    and tally.received == entries.count(entry => entry.category == code and entry.origin != code)
+    and tally.passed_on == entries.count(entry => entry.origin == code and entry.category != code)
+    and tally.waiting == entries.count(entry => waits_for(entry, quota))
+    and has_cutoff(entries, tally)
+}
+
+// The cutoff is a holder's rank and score, and no holder is below it. With no holders there's none.
+spec fn has_cutoff(entries: [Entry], tally: Tally) -> Bool {
+  last = tally.cutoff_rank
+    else return tally.cutoff_score is none
+      and every entry in entries { entry.category != tally.code }
+  1 <= last <= entries.size
+    and entries[last - 1].category == tally.code
+    and tally.cutoff_score == entries[last - 1].score
+    and every who in last..entries.size { entries[who].category != tally.code }
+}
+
+// No place is made or lost, in a category or in the whole program.
+spec fn adds_up(all: [Quota], tallies: [Tally]) -> Bool {
+  tallies.sum(one => one.filled + one.unfilled) == all.sum(quota => quota.places)
+    and every one in tallies {
+      one.unfilled >= 0 and one.places + one.received - one.passed_on == one.filled + one.unfilled
+    }
+}
+
+// A place is only left unfilled if neither its own category nor any on its list has a use for it.
+spec fn wastes_nothing(
+  all: [Quota],
+  ranking: [Entrant],
+  entries: [Entry],
+  tallies: [Tally],
+) -> Bool {
+  tallies.size == all.size and every at, quota in all {
+    if tallies[at].unfilled > 0 {
+      serves_first(all, ranking, entries, at, entries.size) and every next in quota.passes_to {
+        leaves_nobody_waiting(all, ranking, entries, position(all, next))
+      }
+    }
   }
 }
