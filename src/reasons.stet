@@ -34,8 +34,48 @@ pub Standing is Json { writes_null = true }
 
 // `all` and `tallies` each have an item for every category.
 pub fn standings(all: [Quota], tallies: [Tally], entry: Entry) -> List<Standing> {
+  claim result.size == all.size
+  claim every at, told in result { reports(told, all[at], tallies[at], entry, at) }
+  claim if quotas.has_distinct_codes(all) {
+    every at, told in result { is_true(told.reason, all, at, tallies[at], entry) }
+  }
+
   own = entry.category.map(code => quotas.position_of(all, code))
   List.filled_by(all.size, at => standing(all[at], tallies[at], entry, at, own))
+}
+
+spec fn qualifies(entry: Entry, quota: Quota) -> Bool {
+  every criterion in quota.requires { entry.verified.has(criterion) }
+}
+
+// The standing has the record's own figures, and names just the criteria that weren't verified.
+spec fn reports(told: Standing, quota: Quota, tally: Tally, entry: Entry, at: Int) -> Bool {
+  told.code == tally.code
+    and told.filled == tally.filled
+    and told.cutoff_rank == tally.cutoff_rank
+    and told.cutoff_score == tally.cutoff_score
+    and entry.waiting_positions.get(at) == some(told.waiting_position)
+    and told.is_qualified == qualifies(entry, quota)
+    and (every criterion in quota.requires {
+      entry.verified.has(criterion) or told.unmet_criteria.has(criterion)
+    })
+    and every unmet in told.unmet_criteria {
+      not entry.verified.has(unmet) and any criterion in quota.requires { criterion == unmet }
+    }
+}
+
+// What each reason says about the category at this position is so, by the round's record.
+spec fn is_true(reason: Reason, all: [Quota], at: Size, tally: Tally, entry: Entry) -> Bool {
+  quota = all.get(at) else return false
+  if entry.category == quota.code { return reason is :holds_place }
+  if not qualifies(entry, quota) { return reason is :not_qualified }
+  if entry.outcome is :placed_elsewhere { return reason is :placed_elsewhere }
+  if any earlier in 0..at { entry.category == all[earlier].code } {
+    return reason is :placed_in_earlier_category
+  }
+
+  last = tally.cutoff_rank else return reason is :no_places
+  if entry.rank > last { reason is :below_cutoff } else { reason is :no_vacancy }
 }
 
 // `at` is this category's position, and `own` is that of the one where they hold a place.
