@@ -6,7 +6,9 @@ SPEC.md is silent on these. Each has the answer that the program gives today.
 1. **Is "at most one place" for one program, or for the university?** For the university. Someone
    may apply to several programs, but while they hold an offer or are enrolled in one, they sit out
    the others' rounds. They take part again once they give it up. Applicants don't rank programs, so
-   the first round to reach them makes their offer.
+   the first round to reach them makes their offer. This costs SPEC.md's "nobody is passed over" an
+   exception (rule 2): a place can go to someone below them while they sit out, even if they only
+   hold an unanswered offer, and they don't get it back by declining that.
 2. **Does "open places first" hold across rounds?** Yes. If an open place falls vacant and the best
    ranked claimant already holds a reserved one, they move to the open place, and the reserved one is
    offered again. The same goes for a place that's passed to another category.
@@ -21,11 +23,14 @@ SPEC.md is silent on these. Each has the answer that the program gives today.
 
 ## Rules that must always hold
 1. I'm considered for an open place before I use a reserved one.
-2. No round passes me over for someone ranked below me, in a category that we both qualify for.
+2. If I qualify for a category, no round gives a place in it to someone ranked below me, unless I end
+   that round with a place there or in an earlier category, or I hold a place in another program when
+   it runs (question 1). Someone below me who won their place in an earlier round keeps it (question 6).
 3. I never hold more than one place, and no round takes mine away, unless I let its offer lapse.
 4. Passing places between categories never makes or loses one, so a program is never overfilled.
 5. A reserved place only goes to someone whose claims were verified. It's only passed on if nobody
-   who qualifies is waiting, and then in the order that staff set.
+   who qualifies is waiting, and then in the order that staff set. As in rule 2, someone with a place
+   in another program doesn't count as waiting.
 6. What I'm told about a round is what that round did, even if things have changed since.
 7. No other applicant can see my claims, my score or my results.
 

@@ -85,3 +85,29 @@ test "someone with a place in one program sits out another's rounds until they g
     expect places_of(ana) == "withdrawn open"
   })
 }
+
+test "a place goes past someone who holds an offer elsewhere, and isn't taken back for them" {
+  with_server(() => {
+    law = `{"name":"Law","open_places":1}`
+    (first, second, client) = (new_program(law), new_program(law), add_applicant("ana"))
+    (elsewhere, ana, bia) =
+      (enter(client, first), enter(client, second), enter(add_applicant("bia"), second))
+    _ = set_score(first, elsewhere.id, "900")
+    _ = set_score(second, ana.id, "900")
+    _ = set_score(second, bia.id, "100")
+    for program in [first, second] {
+      _ = admin().post("/programs/{program}/close", "")
+      _ = start_round(program)
+    }
+
+    expect places_of([elsewhere, ana, bia]) == "open waiting open"
+    expect ana.get("/explanation").text_at("categories.0.reason") == "placed_elsewhere"
+
+    _ = elsewhere.post("/decline")
+    _ = start_round(second)
+    expect places_of([ana, bia]) == "waiting open"
+    told = ana.get("/explanation")
+    expect told.text_at("categories.0.reason") == "no_vacancy"
+    expect told.int_at("categories.0.waiting_position") == 1
+  })
+}
