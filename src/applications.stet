@@ -52,10 +52,13 @@ fn current(rows: sql.Rows<Applications>) -> sql.Rows<Application> {
 
 // This covers every program, since an offer in one keeps its holder out of the others' rounds.
 pub fn free_lapsed_offers(staff: Staff<Text>, edit tx: Tx) {
-  tx.execute("""
-    update {access.applications_for_staff(staff)} set status = 'expired', category = null, origin = null
-    where {has_lapsed}
-    """)
+  expire_lapsed(edit tx, access.applications_for_staff(staff))
+}
+
+fn expire_lapsed(edit tx: Tx, rows: Writable) {
+  tx.execute(
+    "update {rows} set status = 'expired', category = null, origin = null where {has_lapsed}"
+  )
 }
 
 // Fails with 404 for one that isn't among `rows`, as if it didn't exist.
@@ -127,6 +130,10 @@ fn cancel(staff: Staff<Text>, edit tx: Tx, id: Int) -> Application {
 // place, but still compete for any other that they qualify for.
 pub fn disqualify(edit tx: Tx, rows: Writable, id: Int, criterion: Str) {
   application = lock(edit tx, rows, id)
+
+  // A lapsed offer's row still has its place, and an answer that began in time could yet accept it.
+  if application.status is :expired { expire_lapsed(edit tx, rows.where("id = {id}")) }
+
   code = application.category else return
   all = programs.quotas_of(edit tx, application.program_id)
   if all[quotas.position_of(all, code)].requires.any(needed => needed == criterion) {

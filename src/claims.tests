@@ -1,6 +1,7 @@
 import keys
 import tasks
-import server/scenarios
+import server/scenarios { wait }
+import server/test_db
 import ./scenes {
   add_applicant, add_reviewer, admin, enter, enter_all, places_of, reject_after_all, start_round,
   new_program, reject, verify, verify_after_all, with_server,
@@ -119,5 +120,21 @@ test "a claim that's verified on appeal counts from the next round, and puts nob
     _ = people[4].post("/decline")
     _ = start_round(program)
     expect places_of(people) == "open waiting school school declined"
+  })
+}
+
+// Otherwise an acceptance that was sent just in time, and waited for the lock, could still enroll.
+test "overturning a claim ends a lapsed offer for good, before any round has freed it" {
+  with_server(() => {
+    (program, rui) = (new_program(), add_reviewer("rui"))
+    people = enter_all(program, rui, [(9, []), (8, []), (7, []), (6, ["public_school"])])
+    _ = start_round(program)
+    expect places_of(people) == "open open waiting school"
+
+    wait(1h)
+    expect rui.post("/claims/1/reviews", reject_after_all).status() == 201
+    expect people[3].status() == "expired"
+    expect test_db.rows("select status, category from application where id = 4")
+      == [["expired", none]]
   })
 }

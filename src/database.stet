@@ -157,5 +157,35 @@ pub Migrations is db.Schema {
         create index offer_by_deadline on application (respond_by) where status = 'offered'
         """,
     ),
+    // An earlier build left a lapsed offer's place in its row when a claim was overturned.
+    db.step(
+      "expire_lapsed_offers",
+      """
+        update application set status = 'expired', category = null, origin = null
+        where status = 'offered' and respond_by <= now()
+        """,
+    ),
+    // The claims are found by one key alone, for the reason given at `rounds.entrants`.
+    db_rules.always(
+      "holder_is_verified",
+      "application",
+      """
+        category is null or (
+          select requires from category
+          where program_id = application.program_id and code = application.category
+        ) <@ (
+          select coalesce(array_agg(criterion) filter (where status = 'verified'), '\{}') from claim
+          where application_id = application.id)
+        """,
+    ),
+    db_rules.always(
+      "passed_by_its_list",
+      "application",
+      """
+        category is null or category = origin or array[category] <@ (
+          select passes_to from category
+          where program_id = application.program_id and code = application.origin)
+        """,
+    ),
   ]
 }
