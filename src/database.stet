@@ -187,5 +187,55 @@ pub Migrations is db.Schema {
           where program_id = application.program_id and code = application.origin)
         """,
     ),
+    // A round's record, and all else that an explanation reads, is final.
+    db_rules.on_update("round_is_final", "round", "false"),
+    db_rules.on_delete("round_is_kept", "round", "false"),
+    db_rules.on_delete("entry_is_kept", "entry", "false"),
+    db_rules.on_delete("tally_is_kept", "tally", "false"),
+    db_rules.on_update(
+      "application_stays_put",
+      "application",
+      "new.program_id = old.program_id and new.applicant_id = old.applicant_id",
+    ),
+    db_rules.on_update(
+      "category_is_final",
+      "category",
+      """
+        not exists (select 1 from round where program_id = old.program_id)
+          and not exists (select 1 from round where program_id = new.program_id)
+        """,
+    ),
+    db_rules.on_delete(
+      "category_is_kept",
+      "category",
+      "not exists (select 1 from round where program_id = old.program_id)",
+    ),
+    // So a round is saved with its tallies, and neither a tally nor a category can be added later.
+    db_rules.always(
+      "tallies_match_setup",
+      "round",
+      """
+        array(select row(position, code, places) from tally where round_id = round.id order by position)
+          = array(
+            select row(position, code, places) from category
+            where program_id = round.program_id order by position)
+        """,
+    ),
+    // A round's entries are written before its tallies, so any that comes after them is late. This
+    // runs once for each statement, where one of db_rules would run for each of 50,000 rows.
+    db.step(
+      "refuse_late_entries",
+      """
+        create function refuse_late_entries() returns trigger language plpgsql as $$
+        begin
+          if exists (select 1 from tally where round_id in (select distinct round_id from added)) then
+            raise check_violation using message = 'the round is over', constraint = 'entry_is_on_time';
+          end if;
+          return null;
+        end $$;
+        create trigger entry_is_on_time after insert on entry referencing new table as added
+          for each statement execute function refuse_late_entries()
+        """,
+    ),
   ]
 }

@@ -6,7 +6,8 @@ import server/scenarios
 import server/test_db
 import ./main
 import ./scenes {
-  Entrant, add_reviewer, enter_all, new_program, places_of, start_round, with_server,
+  Entrant, add_applicant, add_reviewer, admin, enter, enter_all, new_program, places_of,
+  start_round, with_server,
 }
 
 with scenarios
@@ -15,7 +16,7 @@ with Keys, keys.KeyChecks = scenes.test_keys()
 // Returns the database's complaint, or "saved".
 fn send(statement: sql.Statement) -> Text {
   with db.Pool = db.new_pool(), db.Db = test_db.of_scene() {
-    _ = db.execute(statement) catch e { return "{e}" }
+    _ = db.execute(statement) catch e { return e.operator_message() }
   }
 
   "saved"
@@ -82,6 +83,64 @@ test "a claim can't be rejected while another writer seats its applicant" {
     })
 
     expect sent.sorted() == [broke("holder_is_verified"), "saved"]
+  })
+}
+
+// All that the round tells its applicants and staff.
+fn told(people: [Entrant]) -> List<Text> {
+  people.map(person => Text(person.get("/explanation?round=1").body))
+    + ["", "/ranking", "/offers", "/waiting/open"].map(
+      path => Text(admin().get("/programs/1/rounds/1{path}").body)
+    )
+}
+
+test "a round's record can't be edited, deleted or added to" {
+  with_server(() => {
+    people = after_a_round()
+    before = told(people)
+    expect send("update round set number = 2") == broke("round_is_final")
+    expect send("update round set respond_by = now()") == broke("round_is_final")
+    expect send("update entry set verified = '\{}'") == broke("entry_is_final")
+    expect send("update tally set cutoff_rank = 4") == broke("tally_is_final")
+    expect send("delete from entry where rank = 4") == broke("entry_is_kept")
+    expect send("delete from tally where position = 2") == broke("tally_is_kept")
+    expect send("with a as (delete from entry), b as (delete from tally) delete from round")
+      == broke("round_is_kept")
+    expect send("truncate entry") == "it failed" and send("truncate tally") == "it failed"
+    expect send("insert into tally values (1, 3, 'late', 0, 0, 0, 0, 0, 0)")
+      == broke("tallies_match_setup")
+    expect send("insert into round (program_id, number, respond_by) values (1, 2, now())")
+      == broke("tallies_match_setup")
+
+    late = enter(add_applicant("late"), new_program()).id
+    expect send(
+      "insert into entry values (1, {late}, 5, 1, '\{}', 'offered', 'open', 'open', '\{}')"
+    ) == "a value is invalid (violates entry_is_on_time)"
+    expect told(people) == before
+  })
+}
+
+test "what an explanation reads of the setup and the application is fixed by the first round" {
+  with_server(() => {
+    (people, other) = (after_a_round(), new_program())
+    before = told(people)
+    final = broke("category_is_final")
+    expect send("update category set requires = '\{rich}' where program_id = 1 and code = 'income'")
+      == final
+    expect send("update category set passes_to = '\{}' where program_id = 1") == final
+    expect send("delete from category where program_id = 1 and code = 'income'")
+      == broke("category_is_kept")
+    expect send("insert into category values (1, 3, 'late', 0, '\{late}', '\{}')")
+      == broke("tallies_match_setup")
+    expect send("update application set applicant_id = 1 where id = 3")
+      == broke("application_stays_put")
+    expect send("update application set program_id = {other} where id = 3")
+      == broke("application_stays_put")
+    expect told(people) == before
+
+    expect send(
+      "update category set requires = '\{rich}' where program_id = {other} and code = 'income'"
+    ) == "saved"
   })
 }
 

@@ -114,6 +114,8 @@ fn record(
     access.entries_for_staff(staff),
     done.entries.map(entry => EntryRow { round_id, entry }),
   )
+
+  // These come last, since the database takes no more entries for a round that has tallies.
   for position, tally in done.tallies {
     tx.insert(access.tallies_for_staff(staff), TallyRow { round_id, position, tally })
   }
