@@ -1,5 +1,5 @@
 // Who is calling, and which rows they may reach. A statement takes each table from one of these
-// functions, so a handler can't forget whose rows it may touch.
+// functions, so a handler can't forget whose rows it may touch, or the lock that a write needs.
 
 import error
 import json { Json }
@@ -11,6 +11,7 @@ import server/http { MaybeStaff, SignedIn, Staff }
 import server/row_ids
 import server/tables
 import server/verbs
+import ./applications { has_lapsed }
 import ./claims { Claim }
 import ./programs { Program }
 import ./rounds { Transfer }
@@ -91,12 +92,21 @@ pub Programs is row_ids.Table {
 
 pub fn programs() -> sql.Rows<Programs> { Programs.rows().read_only() }
 
-pub fn lock_program(edit tx: Tx, id: Int) -> Program? {
-  tx.find_for_update<Program>(Programs.rows(), id)
+// A program that this transaction has locked, as it was then. Its rows in each table are written
+// through one of these, so a write can't leave out the lock, or hold another program's.
+pub check Locked { pub program: Program }
+
+pub fn lock_program(edit tx: Tx, id: Int) -> Locked? {
+  Locked { program: try tx.find_for_update<Program>(Programs.rows(), id) }
 }
 
-pub fn programs_for_staff(_: Staff<Text>) -> sql.Writable<Programs, sql.Everyone> {
-  Programs.rows()
+// A program has no lock until it's been added, so this can add one, but reaches none.
+pub fn new_programs(_: Staff<Text>) -> sql.Writable<Programs, sql.Everyone> {
+  Programs.rows().restrict_to("false", after_write: "true")
+}
+
+pub fn Locked.program_for_staff(self, _: Staff<Text>) -> sql.Writable<Programs, sql.Everyone> {
+  Programs.rows().restrict_to("id = {@program.id}")
 }
 
 pub type Categories {}
@@ -104,8 +114,8 @@ Categories is tables.Shared { name = "category" }
 
 pub fn categories() -> sql.Rows<Categories> { Categories.rows().read_only() }
 
-pub fn categories_for_staff(_: Staff<Text>) -> sql.Writable<Categories, sql.Everyone> {
-  Categories.rows()
+pub fn Locked.categories_for_staff(self, _: Staff<Text>) -> sql.Writable<Categories, sql.Everyone> {
+  Categories.rows().restrict_to("program_id = {@program.id}")
 }
 
 pub type Applications {}
@@ -120,12 +130,35 @@ pub Applications is row_ids.Table {
   fn column() -> row_ids.Column { Applications.whole().ids_in("id") }
 }
 
-pub fn own_applications(applicant: Applicant) -> sql.Writable<Applications, sql.Everyone> {
-  Applications.rows().restrict_to("applicant_id = {applicant.id}")
+fn Locked.applications(self) -> sql.Writable<Applications, sql.Everyone> {
+  Applications.rows().restrict_to("program_id = {@program.id}")
 }
 
-pub fn applications_for_staff(_: Staff<Text>) -> sql.Writable<Applications, sql.Everyone> {
-  Applications.rows()
+pub fn own_applications(applicant: Applicant) -> sql.Rows<Applications> {
+  Applications.rows().where("applicant_id = {applicant.id}").read_only()
+}
+
+pub fn Locked.own_applications(
+  self,
+  applicant: Applicant,
+) -> sql.Writable<Applications, sql.Everyone> {
+  @applications().restrict_to("applicant_id = {applicant.id}")
+}
+
+pub fn applications_for_staff(_: Staff<Text>) -> sql.Rows<Applications> {
+  Applications.rows().read_only()
+}
+
+pub fn Locked.applications_for_staff(
+  self,
+  _: Staff<Text>,
+) -> sql.Writable<Applications, sql.Everyone> {
+  @applications()
+}
+
+// A round ends every program's lapsed offers without their locks, and can do nothing else to them.
+pub fn lapsed_offers(_: Staff<Text>) -> sql.Writable<Applications, sql.Everyone> {
+  Applications.rows().restrict_to("{has_lapsed}", after_write: "status = 'expired'")
 }
 
 // Staff see everyone's, and an applicant their own. A reviewer has none.
@@ -146,23 +179,37 @@ pub Claims is row_ids.Table {
   fn column() -> row_ids.Column { Claims.whole().ids_in("id") }
 }
 
-fn claims_of(applicant_id: Int) -> sql.Writable<Claims, sql.Everyone> {
-  own = Applications.rows().where("applicant_id = {applicant_id}")
-  Claims.rows().restrict_to("application_id in (select application.id from {own})")
+fn claims_in(
+  applications: sql.Writable<Applications, sql.Everyone>,
+) -> sql.Writable<Claims, sql.Everyone> {
+  Claims.rows().restrict_to("application_id in (select application.id from {applications})")
 }
 
-pub fn own_claims(applicant: Applicant) -> sql.Writable<Claims, sql.Everyone> {
-  claims_of(applicant.id)
+fn claims_of(applicant_id: Int) -> sql.Rows<Claims> {
+  claims_in(Applications.rows().where("applicant_id = {applicant_id}")).read_only()
 }
 
-pub fn claims_for_reviewer(_: Reviewer) -> sql.Writable<Claims, sql.Everyone> { Claims.rows() }
+pub fn own_claims(applicant: Applicant) -> sql.Rows<Claims> { claims_of(applicant.id) }
+
+pub fn Locked.own_claims(self, applicant: Applicant) -> sql.Writable<Claims, sql.Everyone> {
+  claims_in(@own_applications(applicant))
+}
+
+pub fn claims_for_reviewer(_: Reviewer) -> sql.Rows<Claims> { Claims.rows().read_only() }
+
+pub fn Locked.claims_for_reviewer(self, _: Reviewer) -> sql.Writable<Claims, sql.Everyone> {
+  Claims.rows().restrict_to(
+    "{@program.id} = (select application.program_id from {Applications.rows()} where application.id = claim.application_id)"
+  )
+}
 
 // A review can take away the place that depended on the claim.
-pub fn application_under_review(
+pub fn Locked.application_under_review(
+  self,
   _: Reviewer,
   claim_id: Int,
 ) -> sql.Writable<Applications, sql.Everyone> {
-  Applications.rows()
+  @applications()
     .where("id in (select claim.application_id from {Claims.rows()} where claim.id = {claim_id})")
 }
 
@@ -171,7 +218,7 @@ pub fn claims_for_staff(_: Staff<Text>) -> sql.Rows<Claims> { Claims.rows().read
 // Reviewers and staff see everyone's, and an applicant their own.
 pub fn visible_claims(user: SignedIn<Text>) -> sql.Rows<Claims> {
   if user.role >= Int(Role.reviewer) { return Claims.rows().read_only() }
-  claims_of(account_id(user)).read_only()
+  claims_of(account_id(user))
 }
 
 // Whoever may see a claim may see who made it, but not their score.
@@ -186,7 +233,14 @@ pub fn with_claimants(claims: sql.Rows<Claims>) -> sql.Rows<Claim> {
 pub type Reviews {}
 Reviews is tables.Shared { name = "review" }
 
-pub fn reviews_for_reviewer(_: Reviewer) -> sql.Writable<Reviews, sql.Everyone> { Reviews.rows() }
+pub fn Locked.reviews_for_reviewer(
+  self,
+  reviewer: Reviewer,
+) -> sql.Writable<Reviews, sql.Everyone> {
+  Reviews.rows().restrict_to(
+    "exists (select 1 from {@claims_for_reviewer(reviewer)} where claim.id = review.claim_id)"
+  )
+}
 
 pub fn visible_reviews(user: SignedIn<Text>) -> sql.Rows<Reviews> {
   Reviews.rows().where("claim_id in (select claim.id from {visible_claims(user)})").read_only()
@@ -202,18 +256,30 @@ pub Rounds is row_ids.Table {
 }
 
 pub fn rounds() -> sql.Rows<Rounds> { Rounds.rows().read_only() }
-pub fn rounds_for_staff(_: Staff<Text>) -> sql.Writable<Rounds, sql.Everyone> { Rounds.rows() }
+
+pub fn Locked.rounds_for_staff(self, _: Staff<Text>) -> sql.Writable<Rounds, sql.Everyone> {
+  Rounds.rows().restrict_to("program_id = {@program.id}")
+}
 
 pub type Tallies {}
 Tallies is tables.Shared { name = "tally" }
 
 pub fn tallies() -> sql.Rows<Tallies> { Tallies.rows().read_only() }
-pub fn tallies_for_staff(_: Staff<Text>) -> sql.Writable<Tallies, sql.Everyone> { Tallies.rows() }
+
+pub fn Locked.tallies_for_staff(self, staff: Staff<Text>) -> sql.Writable<Tallies, sql.Everyone> {
+  Tallies.rows().restrict_to("round_id in (select round.id from {@rounds_for_staff(staff)})")
+}
 
 pub type Entries {}
 Entries is tables.Shared { name = "entry" }
 
-pub fn entries_for_staff(_: Staff<Text>) -> sql.Writable<Entries, sql.Everyone> { Entries.rows() }
+pub fn entries_for_staff(_: Staff<Text>) -> sql.Rows<Entries> { Entries.rows().read_only() }
+
+// Testing each row would slow a large round. The database only takes entries for a round that the
+// same transaction added, which is then the locked program's.
+pub fn Locked.entries_for_staff(self, _: Staff<Text>) -> sql.Writable<Entries, sql.Everyone> {
+  Entries.rows()
+}
 
 pub fn visible_entries(user: MaybeStaff<Text>) -> sql.Rows<Entries> {
   Entries.rows()

@@ -7,7 +7,7 @@ import server/http { Created, MaybeStaff, Staff }
 import server/owned
 import server/row_ids { Id }
 import server/verbs { Verbs }
-import ./access { Applicant, Applications }
+import ./access { Applicant, Applications, Locked }
 import ./programs
 import ./quotas
 import ./statuses { Action, Status }
@@ -38,7 +38,7 @@ pub data Application is Json, Row {
 
 type Writable = sql.Writable<Applications, sql.Everyone>
 
-const has_lapsed: Sql = "status = 'offered' and respond_by <= now()"
+pub const has_lapsed: Sql = "status = 'offered' and respond_by <= now()"
 
 // An offer is over at its deadline, though its row only says so once the next round has run.
 fn current(rows: sql.Rows<Applications>) -> sql.Rows<Application> {
@@ -52,7 +52,7 @@ fn current(rows: sql.Rows<Applications>) -> sql.Rows<Application> {
 
 // This covers every program, since an offer in one keeps its holder out of the others' rounds.
 pub fn free_lapsed_offers(staff: Staff<Text>, edit tx: Tx) {
-  expire_lapsed(edit tx, access.applications_for_staff(staff))
+  expire_lapsed(edit tx, access.lapsed_offers(staff))
 }
 
 fn expire_lapsed(edit tx: Tx, rows: Writable) {
@@ -66,9 +66,12 @@ pub fn find(edit tx: Tx, rows: sql.Rows<Applications>, id: Int) -> Application {
   error.found(tx.find<Application>(current(rows), id))
 }
 
-// Locks the application's program, and then its own row, as any program's round may end its offer.
-pub fn lock(edit tx: Tx, rows: Writable, id: Int) -> Application {
-  _ = programs.lock(edit tx, find(edit tx, rows.read_only(), id).program_id)
+pub fn lock_program_of(edit tx: Tx, rows: sql.Rows<Applications>, id: Int) -> Locked {
+  programs.lock(edit tx, find(edit tx, rows, id).program_id)
+}
+
+// Locks its own row too, as any program's round may end its offer.
+fn find_for_update(edit tx: Tx, rows: Writable, id: Int) -> Application {
   tx.execute("select id from {rows} where id = {id} for update")
   find(edit tx, rows.read_only(), id)
 }
@@ -76,8 +79,9 @@ pub fn lock(edit tx: Tx, rows: Writable, id: Int) -> Application {
 // Someone who withdrew gets their application back as it was, so that applying again can't erase
 // what staff or reviewers have decided about it.
 fn apply(applicant: Applicant, edit tx: Tx, id: Int) -> Created<Application> {
-  programs.lock(edit tx, id).check_taking_applications()
-  own = access.own_applications(applicant)
+  locked = programs.lock(edit tx, id)
+  locked.program.check_taking_applications()
+  own = locked.own_applications(applicant)
   if tx.one<Int>("select id from {own} where program_id = {id}") is some(earlier) {
     return Created(act(edit tx, own, earlier, :reapply))
   }
@@ -111,25 +115,31 @@ fn show_application(user: MaybeStaff<Text>, edit tx: Tx, id: Int) -> Application
 }
 
 fn accept(applicant: Applicant, edit tx: Tx, id: Int) -> Application {
-  act(edit tx, access.own_applications(applicant), id, :accept)
+  act_on_own(applicant, edit tx, id, :accept)
 }
 
 fn decline(applicant: Applicant, edit tx: Tx, id: Int) -> Application {
-  act(edit tx, access.own_applications(applicant), id, :decline)
+  act_on_own(applicant, edit tx, id, :decline)
 }
 
 fn withdraw(applicant: Applicant, edit tx: Tx, id: Int) -> Application {
-  act(edit tx, access.own_applications(applicant), id, :withdraw)
+  act_on_own(applicant, edit tx, id, :withdraw)
+}
+
+fn act_on_own(applicant: Applicant, edit tx: Tx, id: Int, action: Action) -> Application {
+  locked = lock_program_of(edit tx, access.own_applications(applicant), id)
+  act(edit tx, locked.own_applications(applicant), id, action)
 }
 
 fn cancel(staff: Staff<Text>, edit tx: Tx, id: Int) -> Application {
-  act(edit tx, access.applications_for_staff(staff), id, :cancel)
+  locked = lock_program_of(edit tx, access.applications_for_staff(staff), id)
+  act(edit tx, locked.applications_for_staff(staff), id, :cancel)
 }
 
 // For when someone turns out not to meet a criterion. If their place depended on it, they lose the
 // place, but still compete for any other that they qualify for.
 pub fn disqualify(edit tx: Tx, rows: Writable, id: Int, criterion: Str) {
-  application = lock(edit tx, rows, id)
+  application = find_for_update(edit tx, rows, id)
 
   // A lapsed offer's row still has its place, and an answer that began in time could yet accept it.
   if application.status is :expired { expire_lapsed(edit tx, rows.where("id = {id}")) }
@@ -142,7 +152,7 @@ pub fn disqualify(edit tx: Tx, rows: Writable, id: Int, criterion: Str) {
 }
 
 fn act(edit tx: Tx, rows: Writable, id: Int, action: Action) -> Application {
-  before = lock(edit tx, rows, id)
+  before = find_for_update(edit tx, rows, id)
   status = statuses.after(before.status, action)
     else fail error.conflict("the application is {before.status}", code: "wrong_status")
 
@@ -158,15 +168,16 @@ data NewScores is Json { scores: Batch }
 
 // Saves all of them or none.
 fn set_scores(staff: Staff<Text>, edit tx: Tx, id: Int, new: NewScores) {
-  programs.lock(edit tx, id).check_no_rounds()
+  locked = programs.lock(edit tx, id)
+  locked.program.check_no_rounds()
   if Set.of(new.scores.map(one => one.application_id)).size < new.scores.size {
     fail error.bad_request("an application is listed twice", code: "repeated_application")
   }
 
   for one in new.scores {
     tx.must_change("""
-      update {access.applications_for_staff(staff)} set score = {one.score}
-      where id = {one.application_id} and program_id = {id}
+      update {locked.applications_for_staff(staff)} set score = {one.score}
+      where id = {one.application_id}
       """)
   }
 }

@@ -8,7 +8,7 @@ import server/owned
 import server/row
 import server/row_ids { Id }
 import server/verbs { Verbs }
-import ./access { Applicant, Claims, Reviewer }
+import ./access { Applicant, Claims, Locked, Reviewer }
 import ./applications
 import ./programs
 import ./quotas { Code }
@@ -42,10 +42,8 @@ fn find(edit tx: Tx, rows: sql.Rows<Claims>, id: Int) -> Claim {
   error.found(tx.find<Claim>(access.with_claimants(rows), id))
 }
 
-// Returns the claim as it is once its program is locked.
-fn lock(edit tx: Tx, rows: sql.Rows<Claims>, id: Int) -> Claim {
-  _ = programs.lock(edit tx, find(edit tx, rows, id).program_id)
-  find(edit tx, rows, id)
+fn lock_program_of(edit tx: Tx, rows: sql.Rows<Claims>, id: Int) -> Locked {
+  programs.lock(edit tx, find(edit tx, rows, id).program_id)
 }
 
 type Prose = Text
@@ -56,8 +54,9 @@ data NewClaim is Json { criterion: Code, evidence: Prose }
 // A claim's evidence never changes, so a review is always of what the reviewer read. One that was
 // rejected can be followed by another.
 fn submit(applicant: Applicant, edit tx: Tx, id: Int, new: NewClaim) -> Created<Claim> {
-  application = applications.lock(edit tx, access.own_applications(applicant), id)
-  programs.find(edit tx, application.program_id).check_taking_applications()
+  locked = applications.lock_program_of(edit tx, access.own_applications(applicant), id)
+  locked.program.check_taking_applications()
+  application = applications.find(edit tx, access.own_applications(applicant), id)
   if application.status is not :waiting {
     fail error.conflict("the application is {application.status}", code: "wrong_status")
   }
@@ -70,7 +69,7 @@ fn submit(applicant: Applicant, edit tx: Tx, id: Int, new: NewClaim) -> Created<
     )
   }
 
-  own = access.own_claims(applicant)
+  own = locked.own_claims(applicant)
   check_no_open_claim(edit tx, own.read_only(), id, new.criterion)
   added = row.required(tx.execute_one<Int>("""
     insert into {own} (application_id, criterion, evidence)
@@ -90,8 +89,8 @@ fn check_no_open_claim(edit tx: Tx, rows: sql.Rows<Claims>, application_id: Int,
 }
 
 fn retract(applicant: Applicant, edit tx: Tx, id: Int) {
-  own = access.own_claims(applicant)
-  if lock(edit tx, own.read_only(), id).status is not :pending { fail already_reviewed() }
+  own = lock_program_of(edit tx, access.own_claims(applicant), id).own_claims(applicant)
+  if find(edit tx, own.read_only(), id).status is not :pending { fail already_reviewed() }
   tx.must_change("delete from {own} where id = {id}")
 }
 
@@ -124,8 +123,9 @@ type Decision = Verdict where it is not :pending, "must be verified or rejected"
 data NewReview is Json { decision: Decision, reason: Prose? = none, overturn: Bool = false }
 
 fn review(reviewer: Reviewer, edit tx: Tx, id: Int, new: NewReview) -> Created<Claim> {
-  rows = access.claims_for_reviewer(reviewer)
-  before = lock(edit tx, rows.read_only(), id)
+  locked = lock_program_of(edit tx, access.claims_for_reviewer(reviewer), id)
+  rows = locked.claims_for_reviewer(reviewer)
+  before = find(edit tx, rows.read_only(), id)
   if before.status is not :pending {
     if not new.overturn or new.decision == before.status { fail already_reviewed() }
   }
@@ -139,13 +139,13 @@ fn review(reviewer: Reviewer, edit tx: Tx, id: Int, new: NewReview) -> Created<C
   }
 
   if before.status is :verified {
-    claimant = access.application_under_review(reviewer, id)
+    claimant = locked.application_under_review(reviewer, id)
     applications.disqualify(edit tx, claimant, before.application_id, before.criterion)
   }
 
   tx.must_change("update {rows} set status = {new.decision} where id = {id}")
   tx.execute("""
-    insert into {access.reviews_for_reviewer(reviewer)} (claim_id, reviewer_id, decision, reason)
+    insert into {locked.reviews_for_reviewer(reviewer)} (claim_id, reviewer_id, decision, reason)
     values ({id}, {reviewer.id}, {new.decision}, {new.reason})
     """)
   Created(find(edit tx, rows.read_only(), id))

@@ -8,7 +8,7 @@ import server/owned
 import server/row
 import server/row_ids { Id }
 import server/verbs { Verbs }
-import ./access { Programs }
+import ./access { Locked, Programs }
 import ./accounts { Name }
 import ./quotas { Places, Quota }
 
@@ -34,7 +34,7 @@ pub fn find(edit tx: Tx, id: Int) -> Program {
 
 // Writes to a program, its applications and their claims take turns by this lock. Take it before
 // reading anything that the write depends on.
-pub fn lock(edit tx: Tx, id: Int) -> Program { error.found(access.lock_program(edit tx, id)) }
+pub fn lock(edit tx: Tx, id: Int) -> Locked { error.found(access.lock_program(edit tx, id)) }
 
 pub fn Program.check_taking_applications(self) {
   if @stage is not :taking_applications {
@@ -89,30 +89,33 @@ fn show_program(_: SignedIn<Text>, edit tx: Tx, id: Int) -> View { view(edit tx,
 fn add_program(staff: Staff<Text>, edit tx: Tx, setup: Setup) -> Created<View> {
   id = row.required(
     tx.execute_one<Int>(
-      "insert into {access.programs_for_staff(staff)} (name) values ({setup.name}) returning id"
+      "insert into {access.new_programs(staff)} (name) values ({setup.name}) returning id"
     )
   )
 
-  save_quotas(staff, edit tx, id, setup)
+  locked = lock(edit tx, id)
+  save_quotas(staff, edit tx, locked, setup)
   Created(view(edit tx, id))
 }
 
 // This is only allowed while applicants can still claim any criterion that it adds.
 fn replace_setup(staff: Staff<Text>, edit tx: Tx, id: Int, setup: Setup) -> View {
-  lock(edit tx, id).check_taking_applications()
-  tx.execute("update {access.programs_for_staff(staff)} set name = {setup.name} where id = {id}")
-  tx.execute("delete from {access.categories_for_staff(staff)} where program_id = {id}")
-  save_quotas(staff, edit tx, id, setup)
+  locked = lock(edit tx, id)
+  locked.program.check_taking_applications()
+  tx.execute("update {locked.program_for_staff(staff)} set name = {setup.name} where id = {id}")
+  tx.execute("delete from {locked.categories_for_staff(staff)} where program_id = {id}")
+  save_quotas(staff, edit tx, locked, setup)
   view(edit tx, id)
 }
 
 data CategoryRow is Row { program_id: Int, position: Int, quota: Quota }
 
-fn save_quotas(staff: Staff<Text>, edit tx: Tx, program_id: Int, setup: Setup) {
+fn save_quotas(staff: Staff<Text>, edit tx: Tx, locked: Locked, setup: Setup) {
+  program_id = locked.program.id.value
   all = quotas.with_open_first(setup.open_places, setup.reserved)
   if quotas.problem_with(all) is some(problem) { fail refusal(problem) }
   for position, quota in all {
-    tx.insert(access.categories_for_staff(staff), CategoryRow { program_id, position, quota })
+    tx.insert(locked.categories_for_staff(staff), CategoryRow { program_id, position, quota })
   }
 }
 
@@ -133,8 +136,8 @@ fn reopen(staff: Staff<Text>, edit tx: Tx, id: Int) -> Program {
 }
 
 fn set_stage(staff: Staff<Text>, edit tx: Tx, id: Int, stage: Stage) -> Program {
-  program = lock(edit tx, id)
-  program.check_no_rounds()
-  tx.execute("update {access.programs_for_staff(staff)} set stage = {stage} where id = {id}")
-  Program { ..program, stage }
+  locked = lock(edit tx, id)
+  locked.program.check_no_rounds()
+  tx.execute("update {locked.program_for_staff(staff)} set stage = {stage} where id = {id}")
+  Program { ..locked.program, stage }
 }

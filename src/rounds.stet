@@ -9,7 +9,7 @@ import server/owned
 import server/row
 import server/row_ids { Id }
 import server/verbs { Verbs }
-import ./access { Rounds }
+import ./access { Locked, Rounds }
 import ./applications
 import ./programs
 import ./results { Entrant, Entry, Results, Tally }
@@ -32,7 +32,8 @@ fn run_round(staff: Staff<Text>, edit tx: Tx, id: Int, new: NewRound) -> Created
   // Only rounds give out places. They take turns across all programs, so that each knows who has
   // one.
   tx.execute("select pg_advisory_xact_lock(hashtext('round'), 0)")
-  if programs.lock(edit tx, id).stage is :taking_applications {
+  locked = programs.lock(edit tx, id)
+  if locked.program.stage is :taking_applications {
     fail error.conflict("close the program's applications first", code: "applications_open")
   }
 
@@ -43,16 +44,15 @@ fn run_round(staff: Staff<Text>, edit tx: Tx, id: Int, new: NewRound) -> Created
   applications.free_lapsed_offers(staff, edit tx)
   check_ready(staff, edit tx, id)
   worked_out = results.work_out(programs.quotas_of(edit tx, id), entrants(staff, edit tx, id))
-  round = record(staff, edit tx, id, new.respond_by, worked_out)
-  give_places(staff, edit tx, round)
-  tx.execute("update {access.programs_for_staff(staff)} set stage = 'offering' where id = {id}")
+  round = record(staff, edit tx, locked, new.respond_by, worked_out)
+  give_places(staff, edit tx, locked, round)
+  tx.execute("update {locked.program_for_staff(staff)} set stage = 'offering' where id = {id}")
   Created(summary(edit tx, round))
 }
 
 fn taking_part(staff: Staff<Text>, program_id: Int) -> sql.Rows<access.Applications> {
   access.applications_for_staff(staff)
     .where("program_id = {program_id} and (status = 'waiting' or category is not null)")
-    .read_only()
 }
 
 // Going ahead without someone's score or review could give their place to someone ranked below
@@ -97,27 +97,28 @@ data TallyRow is Row { round_id: Int, position: Int, tally: Tally }
 fn record(
   staff: Staff<Text>,
   edit tx: Tx,
-  program_id: Int,
+  locked: Locked,
   respond_by: Moment,
   take done: Results,
 ) -> Round {
+  program_id = locked.program.id.value
   earlier = row.required(
     tx.one<Int>("select count(*) from {access.rounds()} where program_id = {program_id}")
   )
   round = row.required(tx.execute_one<Round>("""
-    insert into {access.rounds_for_staff(staff)} (program_id, number, respond_by)
+    insert into {locked.rounds_for_staff(staff)} (program_id, number, respond_by)
     values ({program_id}, {earlier + 1}, {respond_by}) returning *
     """))
 
   round_id = round.id.value
   _ = tx.insert_all(
-    access.entries_for_staff(staff),
+    locked.entries_for_staff(staff),
     done.entries.map(entry => EntryRow { round_id, entry }),
   )
 
   // These come last, since the database takes no more entries for a round that has tallies.
   for position, tally in done.tallies {
-    tx.insert(access.tallies_for_staff(staff), TallyRow { round_id, position, tally })
+    tx.insert(locked.tallies_for_staff(staff), TallyRow { round_id, position, tally })
   }
 
   round
@@ -125,10 +126,10 @@ fn record(
 
 // Brings the applications into line with the round's record. A holder whose category changes keeps
 // their status and their deadline.
-fn give_places(staff: Staff<Text>, edit tx: Tx, round: Round) {
+fn give_places(staff: Staff<Text>, edit tx: Tx, locked: Locked, round: Round) {
   entries = access.entries_for_staff(staff).where("round_id = {round.id}")
   tx.execute("""
-    update {access.applications_for_staff(staff)} set
+    update {locked.applications_for_staff(staff)} set
       (category, origin) = (
         select entry.category, entry.origin from {entries} where entry.application_id = application.id),
       respond_by = case when status = 'waiting' then {round.respond_by} else respond_by end,

@@ -1,0 +1,137 @@
+// The compiler sees that a write has its program's lock. These see that it waits for the lock, and
+// only then reads what it depends on.
+import keys
+import sql
+import tasks
+import server/db
+import server/scenarios { Reply }
+import server/test_db
+import ./scenes {
+  add_applicant, add_reviewer, admin, enter, enter_all, new_program, places_of, set_score,
+  start_round, with_server,
+}
+
+with scenarios
+with Keys, keys.KeyChecks = scenes.test_keys()
+
+// Sends the request while another transaction has every program's lock, and is about to make
+// `change`. Returns the reply's status, and its code if it has one.
+fn overtaken_by(change: sql.Statement, request: concurrent fn() -> Reply) -> Text {
+  (_, reply) = tasks.all(
+    () => with db.Pool = db.new_pool(), db.Db = test_db.of_scene() {
+      db.transaction(tx => {
+        _ = tx.execute_all<Int>("select id from program for no key update")
+        wait_until_blocking(edit tx)
+        tx.execute(change)
+      })
+    },
+    () => {
+      _ = tasks.sleep(50ms)  // So that the other has the lock first.
+      request()
+    },
+  )
+
+  if reply.contains(`"code"`) and reply.status() >= 400 {
+    "{reply.status()} {reply.text_at("code")}"
+  } else {
+    "{reply.status()}"
+  }
+}
+
+// A transaction can't sleep, so it asks until someone is waiting for it.
+fn wait_until_blocking(edit tx: db.Tx) {
+  for _ in 0..1_000 {
+    is_blocking = tx.one<Bool>(
+      "select exists (select from pg_locks where not granted and pg_backend_pid() = any(pg_blocking_pids(pid)))"
+    )
+    if is_blocking == true { return }
+  }
+
+  panic("the request didn't wait for the lock")
+}
+
+test "a write that waited for the lock sees the stage that the program has reached" {
+  with_server(() => {
+    program = new_program()
+    (ana, bia, path) =
+      (enter(add_applicant("ana"), program), add_applicant("bia"), "/programs/{program}")
+    for at in 0..3 {
+      _ = admin().post("{path}/reopen", "")
+      expect overtaken_by("update program set stage = 'closed'", () => match at {
+        0 => bia.post("{path}/applications", "")
+        1 => ana.submit("low_income")
+        else => admin().put(path, scenes.medicine)
+      }) == "409 applications_closed"
+    }
+
+    for at in 0..3 {
+      expect overtaken_by(
+        "update program set stage = 'taking_applications'",
+        () => start_round(program),
+      ) == "409 applications_open"
+      expect overtaken_by("update program set stage = 'offering'", () => match at {
+        0 => set_score(program, ana.id, "5")
+        1 => admin().post("{path}/close", "")
+        else => admin().post("{path}/reopen", "")
+      }) == "409 rounds_begun"
+    }
+  })
+}
+
+test "a write that waited for the lock sees what has become of the application" {
+  with_server(() => {
+    program = new_program(`{"name":"Law","open_places":4}`)
+    people = enter_all(program, add_reviewer("rui"), [(9, []), (8, []), (7, []), (6, [])])
+    _ = start_round(program)
+    for at, action in ["accept", "decline", "withdraw", "cancel"] {
+      id = people[at].id
+      client = if action == "cancel" { admin() } else { people[at].client }
+      expect overtaken_by(
+        "update application set status = 'expired', category = null, origin = null where id = {id}",
+        () => client.post("/applications/{id}/{action}", ""),
+      ) == "409 wrong_status"
+    }
+
+    cara = enter(add_applicant("cara"), new_program())
+    expect overtaken_by(
+      "update application set status = 'withdrawn' where id = {cara.id}",
+      () => cara.submit("low_income"),
+    ) == "409 wrong_status"
+  })
+}
+
+test "a write that waited for the lock sees what has become of the claims" {
+  with_server(() => {
+    (program, rui) = (new_program(), add_reviewer("rui"))
+    ana = enter(add_applicant("ana"), program)
+    _ = set_score(program, ana.id, "5")
+    _ = ana.submit("public_school")
+    _ = ana.submit("low_income")
+    expect overtaken_by(
+      "update claim set status = 'verified' where id = 1",
+      () => ana.client.delete("/claims/1"),
+    ) == "409 already_reviewed"
+    expect overtaken_by(
+      "update claim set status = 'verified' where id = 2",
+      () => rui.post("/claims/2/reviews", scenes.reject),
+    ) == "409 already_reviewed"
+
+    _ = admin().post("/programs/{program}/close", "")
+    expect overtaken_by(
+      "update claim set status = 'pending' where id = 2",
+      () => start_round(program),
+    ) == "409 claims_pending"
+  })
+}
+
+test "a claim that's overturned just after a round takes away the place that the round gave" {
+  with_server(() => {
+    (program, rui) = (new_program(), add_reviewer("rui"))
+    people = enter_all(program, rui, [(9, ["public_school"])])
+    expect overtaken_by(
+      "update application set status = 'enrolled', category = 'school', origin = 'school'",
+      () => rui.post("/claims/1/reviews", scenes.reject_after_all),
+    ) == "201"
+    expect places_of(people) == "waiting"
+  })
+}
