@@ -16,6 +16,16 @@ test "a person has one account" {
   })
 }
 
+test "only staff add an account" {
+  with_server(() => {
+    (ana, rui) = (add_applicant("ana"), add_reviewer("rui"))
+    accomplice = `{"name":"Zeca","role":"staff"}`
+    expect ana.post("/accounts", accomplice).status() == 403
+    expect rui.post("/accounts", accomplice).status() == 403
+    expect admin().get("/accounts").int_at("items.size") == 3
+  })
+}
+
 test "only staff see accounts, and can find one by its cpf" {
   with_server(() => {
     (ana, rui) = (add_applicant("ana"), add_reviewer("rui"))

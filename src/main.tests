@@ -2,6 +2,7 @@
 import error
 import json
 import keys
+import sql
 import tasks
 import server/access_test { Customer }
 import server/scenarios { TestClient, kill, start }
@@ -109,28 +110,52 @@ fn seat(id: Int) {
   )
 }
 
-fn offer_to(client: TestClient) -> Entrant {
-  program = new_program()
+// Their place is reserved for a criterion with their name in it, which their explanation then
+// shows.
+fn offer_to(client: TestClient, name: Str, reviewer: TestClient) -> Entrant {
+  setup =
+    `{"name":"Law","open_places":0,"reserved":[{"code":"kin","places":1,"requires":["NAME"]}]}`
+  program = new_program(setup.replace("NAME", "kin_of_{name}"))
   entrant = enter(client, program)
+  _ = reviewer.post("/claims/{entrant.submit("kin_of_{name}").int_at("id")}/reviews", scenes.verify)
   _ = set_score(program, entrant.id, "700")
   _ = admin().post("/programs/{program}/close", "")
   _ = start_round(program)
   entrant
 }
 
-fn set_up_applicant(name: Str) -> Customer {
-  client = add_applicant(name)
-  _ = offer_to(client).post("/decline")
-  _ = offer_to(client).get("/explanation?round=1")
+// A cpf only works once, so the test can only try that request as someone who already exists.
+const customers: Sql = """
+  insert into account (name, role, cpf)
+  values ('avocet', 'applicant', '11144477735'), ('bittern', 'applicant', '12345678909')
+  """
 
-  (waiting, reviewer) = (enter(client, new_program()), add_reviewer("reviewer"))
+fn with_customers(scene: fn()) {
+  test_db.run(main, database.Migrations.steps, inserts: [customers], scene)
+}
+
+fn set_up_applicant(name: Str) -> Customer {
+  _ = add_reviewer("spare")  // The test revokes the token of the first account that's added.
+  reviewer = add_reviewer("reviewer")
+  client = scenes.sign_in(name, if name == "avocet" { 2 } else { 3 })
+
+  program = new_program()
+  _ = admin().put("/programs/{program}", scenes.medicine)
+  waiting = enter(client, program)
   evidence =
     json.object().put("criterion", "low_income").put("evidence", "{name}'s payslip").finish()
   _ = reviewer.post(
     "/claims/{waiting.post("/claims", evidence).int_at("id")}/reviews",
     scenes.reject,
   )
+  _ = client.delete("/claims/{waiting.post("/claims", evidence).int_at("id")}")
   _ = waiting.post("/claims", evidence)
+
+  _ = offer_to(client, name, reviewer).post("/decline")
+  offered = offer_to(client, name, reviewer)
+  _ = offered.get("/explanation?round=1")
+  _ = offered.post("/accept")
+  _ = add_applicant("{name}'s cousin")
   Customer {
     people: [client],
     staff: [admin(), reviewer],
@@ -154,7 +179,7 @@ fn set_up_applicant(name: Str) -> Customer {
 // This finds each route by itself, and fails if one applicant can see or change another's data.
 test "each route keeps applicants apart" {
   set_time_limit(5m)
-  access_test.run(with_server, set_up_applicant, [
+  access_test.run(with_customers, set_up_applicant, [
     :shared("GET /programs"),
     :shared("GET /programs/:id"),
     :shared("GET /programs/:id/rounds"),

@@ -22,9 +22,12 @@ pub fn with_token(name: Str, token: Str) -> TestClient {
 
 pub fn admin() -> TestClient { with_token("admin", admin_token) }
 
+pub fn sign_in(name: Str, account_id: Int) -> TestClient {
+  with_token(name, admin().post("/accounts/{account_id}/token", "").text_at("token"))
+}
+
 fn add_account(name: Str, body: Str) -> TestClient {
-  id = admin().post("/accounts", body).int_at("id")
-  with_token(name, admin().post("/accounts/{id}/token", "").text_at("token"))
+  sign_in(name, admin().post("/accounts", body).int_at("id"))
 }
 
 pub fn add_reviewer(name: Str) -> TestClient {
