@@ -20,6 +20,10 @@ SPEC.md is silent on these. Each has the answer that the program gives today.
    can't cost anyone a place.
 6. **What if a claim is verified on appeal, after a round?** It counts from the next round. Nobody
    who already has a place is put out for it.
+7. **Is it all right that totals say something about individuals?** It's allowed. A cutoff is one
+   person's score, and in a small category the counts can show that somebody has a certain claim.
+   Ids are given out in order, so mine show how many applications, claims and reviews came before.
+   None of these names anyone, but someone who knows who applied may be able to guess.
 
 ## Rules that must always hold
 1. I'm considered for an open place before I use a reserved one.
@@ -32,7 +36,9 @@ SPEC.md is silent on these. Each has the answer that the program gives today.
    who qualifies is waiting, and then in the order that staff set. As in rule 2, someone with a place
    in another program doesn't count as waiting.
 6. What I'm told about a round is what that round did, even if things have changed since.
-7. No other applicant can see my claims, my score or my results.
+7. No other applicant can see my claims, my score or my results. Nothing that they're told depends on
+   those, except each round's cutoffs and counts, their own rank, place and waiting positions, and
+   the ids of their own rows (question 7).
 
 ## Other rules
 - Staff create every account. An applicant's CPF is 11 digits with no punctuation, and has one account.
