@@ -78,6 +78,7 @@ data Known {
   verified: List<Text> = [],
   status: Text = "waiting",
   category: Text? = none,
+  origin: Text? = none,
   deadline: Duration = 0s,  // From the start of the history.
 }
 
@@ -90,19 +91,71 @@ fn Known.takes_part(self) -> Bool { @status is "waiting" | "offered" | "enrolled
 fn Known.lose_place(edit self, status: Str) {
   @status = status
   @category = none
+  @origin = none
 }
 
-// `known` is listed by person.
-data Program { id: Int, categories: List<Category>, known: List<Known> = [] }
+data Program {
+  id: Int,
+  categories: List<Category>,
+  known: List<Known> = [],  // Listed by person.
+  rounds: Int = 0,
+  told: Map<Text, Text> = Map(),  // The first reply from each path about a round.
+}
 
 // Having no place comes after every category.
 fn Program.position(self, code: Text?) -> Int {
   @categories.find_where(category => code == category.code) else @categories.size
 }
 
+// ## What the server shows
+
+type Points = Decimal(2)
+
+data Page<T> { items: List<T> }
+Page<T: Json> is Json
+
 data Shown is Json { status: Text, category: Text? = none }
 
-fn Known.look(self) -> Shown { json.decode<Shown>(@entrant.get().body) }
+data Line is Json {
+  rank: Int,
+  application_id: Int,
+  outcome: Text,
+  category: Text? = none,
+  origin: Text? = none,
+}
+
+data WaitingLine is Json { position: Int, rank: Int, application_id: Int }
+data Transfer is Json { origin: Text, category: Text, places: Int }
+data Summary is Json { categories: List<Tally>, transfers: List<Transfer> }
+
+data Tally is Json {
+  code: Text,
+  places: Int,
+  received: Int,
+  passed_on: Int,
+  filled: Int,
+  unfilled: Int,
+  waiting: Int,
+  cutoff_rank: Int? = none,
+  cutoff_score: Points? = none,
+}
+
+data Explanation is Json {
+  rank: Int,
+  outcome: Text,
+  category: Text?,
+  origin: Text?,
+  categories: List<Standing>,
+}
+
+data Standing is Json { is_qualified: Bool, cutoff_rank: Int?, waiting_position: Int? }
+
+// Keeps the reply, to compare with the one at the end of the history.
+fn Program.read<T: Json + Owned>(edit self, path: Str) -> T {
+  body = admin().get(path).body
+  @told[path] = body
+  json.decode<T>(body)
+}
 
 // ## Steps
 
@@ -170,36 +223,53 @@ fn Program.overturn(edit self, who: Who, criterion: Str, rui: TestClient) {
 
 // ## A round
 
-// Runs a round, and checks who has each place afterward.
+// The model takes who has each place from the round's ranking, and judges that by the rules. All
+// else that's shown has to follow from it.
 fn Program.run_round(edit self, other: Program, now: Duration) {
   before = copy self
-  summary = scenes.start_round(@id)
-  expect summary.status() == 201
-  for edit known in @known {
-    known.category = known.look().category
+  @rounds += 1
+  expect scenes.start_round(@id).int_at("number") == @rounds
+
+  path = "/programs/{@id}/rounds/{@rounds}"
+  lines = @read<Page<Line>>("{path}/ranking").items
+  ranking = [0, 1, 2, 3, 4]
+    .filter(who => before.known[who].takes_part())
+    .sorted_by(who => -before.known[who].score)
+  expect lines.map(line => line.application_id) == ranking.map(who => before.known[who].entrant.id)
+  for at, who in ranking {
+    edit known = @known[who]
+    known.category = lines[at].category
+    known.origin = lines[at].origin
     if known.status == "waiting" and known.category is not none {
       known.status = "offered"
       known.deadline = now + 1h
     }
   }
 
-  ranking = [0, 1, 2, 3, 4]
-    .filter(who => before.known[who].takes_part())
-    .sorted_by(who => -before.known[who].score)
-  round = Round {
-    before,
-    after: self,
-    ranking,
-    contenders: ranking.filter(who => other.known[who].category is none),
+  contenders = ranking.filter(who => other.known[who].category is none)
+  round = Round { before, after: self, ranking, contenders }
+  round.check_places()
+  round.check_origins()
+
+  expect lines == ranking.map(who => round.line(who))
+  expect @read<Page<Line>>("{path}/offers").items == lines.filter(line => line.outcome == "offered")
+  expect @read<Summary>(path) == round.summary()
+  for at, category in round.after.categories {
+    expect @read<Page<WaitingLine>>("{path}/waiting/{category.code}").items
+      == round.waiting_list(at)
   }
 
-  round.check_places()
-  round.check_summary(summary)
-  for who in round.ranking { round.check_explanation(who) }
+  for who in ranking {
+    id = round.after.known[who].entrant.id
+    expect @read<Explanation>("/applications/{id}/explanation?round={@rounds}")
+      == round.explanation(who)
+  }
 }
 
 // Both lists are of people, best first. A contender has no place in the other program.
 data Round { before: Program, after: Program, ranking: List<Int>, contenders: List<Int> }
+
+fn Round.rank(self, who: Int) -> Int { (@ranking.find(who) else panic("they took part")) + 1 }
 
 // The contenders who qualify for the category, and have no place there or in an earlier one.
 fn Round.unserved(self, at: Int) -> List<Int> {
@@ -233,32 +303,111 @@ fn Round.check_places(self) {
   }
 }
 
-fn Round.check_summary(self, summary: Reply) {
-  var total = 0
-  for at, category in @after.categories {
-    (holders, unfilled) = (@holders(category.code), summary.int_at("categories.{at}.unfilled"))
-    expect summary.int_at("categories.{at}.filled") == holders.size
-    total += holders.size + unfilled
-    if holders.last() is some(lowest) {
-      expect summary.json_at("categories.{at}.cutoff_score") == "{@after.known[lowest].score}.00"
+fn Round.check_origins(self) {
+  for who, known in @after.known {
+    expect (known.category is none) == (known.origin is none)
+    was = @before.known[who]
+    if known.origin == known.category
+        or (known.category, known.origin) == (was.category, was.origin) {
+      continue
     }
 
-    if unfilled > 0 {
-      expect @unserved(at).is_empty()
+    // Only someone who's new to a category is lent a place, and only one that's next in line for
+    // it.
+    from = @after.position(known.origin)
+    expect known.category != was.category and @unserved(from).is_empty()
+    list = @after.categories[from].passes_to
+    turn = list.find_where(next => known.category == next)
+    expect turn is not none
+    for earlier in list[..turn else 0] { expect @waiting(@after.position(earlier)).is_empty() }
+  }
+
+  // A category with a place to spare has no use for it or for another's, and nor has its list.
+  for at, category in @after.categories {
+    tally = @tally(at)
+    expect tally.unfilled >= 0
+    if tally.unfilled > 0 {
+      expect @unserved(at).is_empty() and tally.received == 0
       for next in category.passes_to { expect @waiting(@after.position(next)).is_empty() }
     }
   }
-
-  expect total == @after.categories.sum(category => category.places)
 }
 
-fn Round.check_explanation(self, who: Int) {
-  known = @after.known[who]
-  told = known.entrant.get("/explanation")
-  for at, category in @after.categories {
-    expect told.json_at("categories.{at}.is_qualified") == "{known.qualifies(category)}"
-    is_listed = told.json_at("categories.{at}.waiting_position") != "null"
-    expect is_listed == @waiting(at).has(who)
+// ## What a round should show
+
+fn Round.line(self, who: Int) -> Line {
+  (was, known) = (@before.known[who].category, @after.known[who])
+  outcome = if known.category is none {
+    if @contenders.has(who) { "waiting" } else { "placed_elsewhere" }
+  } else if was is none {
+    "offered"
+  } else if was == known.category {
+    "kept"
+  } else {
+    "moved"
+  }
+
+  Line {
+    rank: @rank(who),
+    application_id: known.entrant.id,
+    outcome,
+    category: known.category,
+    origin: known.origin,
+  }
+}
+
+fn Round.waiting_list(self, at: Int) -> List<WaitingLine> {
+  people = @waiting(at)
+  List.filled_by(people.size, index => WaitingLine {
+    position: index + 1,
+    rank: @rank(people[index]),
+    application_id: @after.known[people[index]].entrant.id,
+  })
+}
+
+fn Round.tally(self, at: Int) -> Tally {
+  (code, places) = (@after.categories[at].code, @after.categories[at].places)
+  (known, holders) = (@after.known, @holders(code))
+  Tally {
+    code,
+    places,
+    received: holders.count(who => known[who].origin != code),
+    passed_on: known.count(one => one.origin == code and one.category != code),
+    filled: holders.size,
+    unfilled: places - known.count(one => one.origin == code),
+    waiting: @waiting(at).size,
+    cutoff_rank: holders.last().map(who => @rank(who)),
+    cutoff_score: holders.last().map(who => Points(known[who].score)),
+  }
+}
+
+fn Round.summary(self) -> Summary {
+  codes = @after.categories.map(category => copy category.code).sorted()
+  var transfers = List<Transfer>()
+  for origin in codes {
+    for category in codes {
+      places = @holders(category).count(who => @after.known[who].origin == origin)
+      if origin != category and places > 0 { transfers.push(Transfer { origin, category, places }) }
+    }
+  }
+
+  Summary { categories: List.filled_by(codes.size, at => @tally(at)), transfers }
+}
+
+fn Round.explanation(self, who: Int) -> Explanation {
+  line = @line(who)
+  categories = List.filled_by(@after.categories.size, at => Standing {
+    is_qualified: @after.known[who].qualifies(@after.categories[at]),
+    cutoff_rank: @tally(at).cutoff_rank,
+    waiting_position: @waiting(at).find(who).map(index => index + 1),
+  })
+
+  Explanation {
+    rank: line.rank,
+    outcome: line.outcome,
+    category: line.category,
+    origin: line.origin,
+    categories,
   }
 }
 
@@ -295,11 +444,12 @@ fn play(setups: [List<Category>; 2], people: [Person; 5], steps: [Step]) {
         }
       }
     }
+
+    for program in programs {
+      for path, body in program.told { expect admin().get(path).body == body }
+    }
   })
 }
-
-data Page<T> { items: List<T> }
-Page<T: Json> is Json
 
 test "every round of any history keeps the rules" (people: [Person; 5], steps: Steps) {
   set_time_limit(5m)
