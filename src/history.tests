@@ -460,3 +460,12 @@ test "so does every round of any setup" (plans: [Plan; 2], people: [Person; 5], 
   set_time_limit(5m)
   play([plans[0].categories(), plans[1].categories()], people, steps)
 }
+
+// Generated histories seldom get here. Person 2 is lent `income`'s place, and gives it back once 1
+// declines, so that it goes on to 3 as an open one.
+test "a borrowed place is given back in a later round" {
+  plain = Person { score: 1, school: :unclaimed, income: :unclaimed }
+  schooled = Person { ..plain, school: :verified }
+  steps: List<Step> = [:act(0, 1, :decline), :round(0), :act(0, 0, :cancel), :round(0)]
+  play([medicine, medicine], [plain, schooled, schooled, plain, plain], steps)
+}
