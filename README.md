@@ -13,7 +13,8 @@ It needs Postgres 14 or later.
     stet release    # writes a build to out/, which uses the database that DATABASE_URL names
 
 HOST and PORT say where it listens, and HOSTS lists the names that it answers to. Any number of copies
-can share a database.
+can share a database. An upgrade doesn't start if stored rows already break one of the database's
+rules (below), so mend those first. Nobody's place is taken away for you.
 
 ## An example
 With the same ADMIN_TOKEN, an empty database, curl and jq:
@@ -84,24 +85,52 @@ An application is `waiting`, `offered`, `enrolled`, `declined`, `expired`, `with
 place's `category` is where it was won, and its `origin` is whose place it was.
 
 ## What's proved, and what isn't
-**Proved** of the function that allocates a round, for any categories, ranking and earlier holders
-(src/allocation_rules.stet):
-- Whoever is newly placed in a category qualifies for it. Everyone above them who qualifies, and has no
-  place in another program, has a place there or in an earlier category. Open is the earliest.
-- Nobody who holds a place loses it, or is moved to a later category.
-- Held and unfilled places add up to those configured, for each category and for the program.
+The numbers are those of the rules in NOTES.md.
+
+**Proved** of what a round works out, for any setup, applicants and earlier holders
+(src/results_rules.stet, which rests on src/allocation_rules.stet):
+- Everyone that it's given is ranked once, by score and then by who applied first.
+- Whoever is newly placed in a category has its criteria verified. Everyone above them who qualifies, and
+  has no place in another program, has a place there or in an earlier category (1, 2, 5).
+- Nobody who holds a place loses it, or is moved to a later category. Nobody is offered one while they
+  hold one, here or in another program (3).
+- Filled and unfilled places add up to those configured: for each category once its transfers are
+  counted, and for the program (4).
 - A place is only passed on if its own category has no use for it, only to a category on its list, and
-  never past one that has someone waiting. None stays unfilled while someone on its list is waiting.
-- Someone with a place in another program isn't given one, and the allocation always ends.
+  never past one that has someone waiting. None stays unfilled while its category or its list has someone
+  waiting (5). Someone with a place in another program doesn't count as waiting.
+- Each waiting list has just those who qualify and are waiting, numbered from 1 in order of rank.
+- Each outcome and count agrees with the places. A cutoff is the rank and score of the category's lowest
+  ranked holder, and nobody waits above it unless that holder won their place in an earlier round.
 
-It's also proved that the ranking goes by score and then by who applied first, that no answer or
-withdrawal turns into a place without an offer, and that nobody gets the reason `below_cutoff` unless
-they rank below the recorded cutoff.
+Also proved:
+- An explanation has the cutoffs, waiting positions and unmet criteria of the record that it's given, and
+  each `reason` is true of that record. The wording of its `message` is only tested.
+- A setup that's accepted has no repeated code, and only passes places to its own categories.
+- No answer or withdrawal turns into a place without an offer, and the allocation always ends.
 
-**Checked by the database** on every write: an account holds at most one place in the university, no
-category gives out more of its own places than it has, and a round's entries and tallies aren't edited.
+The proofs start from the rows as they were read, and stop at the values to be saved or sent. They cover
+the calls that return: a round whose rows made no sense would panic, and save nothing.
 
-**Only tested:** reading applicants, claims and the setup into a round, and saving its result; waiting
-lists, cutoffs and the rest of an explanation; deadlines and overturned claims; giving back borrowed
-places; who may see what; and requests that race. The tests include generated histories of two
-programs, and rounds of 50,000 applicants for 10,000 places, which take about 4 seconds each.
+**Checked by the database** at each commit, whichever program writes (src/database.stet):
+- An account holds at most one place in the university (3), and no category gives out more of its own
+  places than it has (4).
+- A holder has a verified claim to each of their category's criteria, and their place is that category's
+  own or came from one that lists it (5).
+- A round, its entries and its tallies can't be edited, deleted or added to. Nor can a program's
+  categories once it has a round, and an application can't change its program or its applicant (6).
+- The open category, which has no criteria, can only come first (1).
+
+**Checked by the compiler:** a write to a program's rows needs that program's lock (`Locked`, in
+src/access.stet). The exceptions are adding a program, and a round's ending of lapsed offers. That each
+write waits for the lock, and reads what it depends on afterward, is tested route by route.
+
+**Only tested:**
+- Reading applicants, claims and the setup into a round, saving its result, and the SQL that lists its
+  offers, waiting lists and transfers. Generated histories of two programs compare these with a model,
+  over generated setups, answers, cancellations, overturned claims and deadlines.
+- Giving back borrowed places, and requests that race.
+- Who may see what (7). One test tries every route as another applicant. Three more play a scene with
+  different claims, scores and results, and compare all that another applicant or a reviewer is sent.
+  They don't compare how long replies take, and leave out the writes that are only for staff.
+- Rounds of 50,000 applicants for 10,000 places, which take about 5 seconds each.
