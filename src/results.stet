@@ -139,8 +139,6 @@ fn tally(quota: Quota, entries: [Entry], unfilled: Int, waiting: Int) -> Tally {
     invariant filled == entries[..who].count(one => one.category == quota.code)
     invariant received
       == entries[..who].count(one => one.category == quota.code and one.origin != quota.code)
-    invariant passed_on
-      == entries[..who].count(one => one.origin == quota.code and one.category != quota.code)
     invariant last == entries[..who].find_last_where(one => one.category == quota.code)
 
     if entry.category == quota.code {
@@ -181,9 +179,10 @@ fn list_entries(all: [Quota], ranking: [Entrant], seats: [Seat?]) -> (List<Entry
 
   var entries = List<Entry>(), waiting = List<Int>.filled(all.size, 0)
   for who, entrant in ranking {
-    invariant entries.size == who
     invariant lists_by_rank(all, entries) and are_list_lengths(all, entries, waiting)
-    invariant every done, entry in entries {
+
+    // This is what ties each entry to the allocation, for `rules_carry_over`.
+    invariant entries.size == who and every done, entry in entries {
       is_entry_for(all, ranking[done], done, seats[done], entry)
     }
 
@@ -192,7 +191,6 @@ fn list_entries(all: [Quota], ranking: [Entrant], seats: [Seat?]) -> (List<Entry
     var waiting_positions = List<Int?>.filled(all.size, none)
     spec lengths = waiting
     for at, quota in all {
-      invariant waiting.size == waiting_positions.size == all.size
       invariant every one in 0..all.size {
         if one < at and outcome is :waiting and has_criteria(entrant.verified, all[one]) {
           waiting[one] == lengths[one] + 1 and waiting_positions[one] == waiting[one]

@@ -66,8 +66,6 @@ proof fn terms_agree(run: Run, all: [Quota], ranking: [Entrant], entries: [Entry
       and position(all, entry.origin) == (run.seats[who]?.origin else all.size)
       and position(all, ranking[who].category) == (run.held[who]?.category else all.size)
   }
-
-  codes_give_positions(all)
 }
 
 proof fn line_carries_over(
@@ -123,17 +121,7 @@ proof fn counts_agree(all: [Quota], seats: [Seat?], entries: [Entry]) {
   if entries.size > 0 {
     last = entries.size - 1
     counts_agree(all, seats[..last], entries[..last])
-    one_more_entry(all, entries[..last], entries[last])
   }
-}
-
-proof fn one_more_entry(all: [Quota], entries: [Entry], added: Entry) {
-  require quotas.has_distinct_codes(all)
-  claim all.sum(quota => (entries + [added]).count(entry => entry.category == quota.code))
-    == all.sum(quota => entries.count(entry => entry.category == quota.code))
-      + Int(any quota in all { added.category == quota.code })
-
-  if all.size > 0 { one_more_entry(all[..all.size - 1], entries, added) }
 }
 
 proof fn transfers_balance(entries: [Entry], code: Text) {
