@@ -1,5 +1,7 @@
 import keys
+import tasks
 import server/scenarios { anonymous }
+import server/test_db
 import ./scenes { add_applicant, add_reviewer, admin, with_server }
 
 with scenarios
@@ -43,5 +45,19 @@ test "a token stops working once it's replaced or revoked" {
     expect admin().post("/accounts/2/token", "").status() == 201
     expect admin().delete("/accounts/3/token").status() == 204
     expect ana.get("/accounts").status() == 401 and rui.get("/accounts").status() == 401
+  })
+}
+
+test "a request that was held open can't undo the revoking of its own token" {
+  with_server(() => {
+    zeca = scenes.add_staff("zeca").with_slow_body(2s)
+    codes = tasks.map_index(2, at => {
+      if at == 0 { return zeca.post("/accounts/2/token", "\{}").status() }
+      _ = tasks.sleep(500ms)
+      admin().delete("/accounts/2/token").status()
+    })
+
+    expect codes == [401, 204]
+    expect test_db.rows("select id from account where token_hash is not null").is_empty()
   })
 }

@@ -30,6 +30,10 @@ fn add_account(name: Str, body: Str) -> TestClient {
   sign_in(name, admin().post("/accounts", body).int_at("id"))
 }
 
+pub fn add_staff(name: Str) -> TestClient {
+  add_account(name, json.object().put("name", name).put("role", "staff").finish())
+}
+
 pub fn add_reviewer(name: Str) -> TestClient {
   add_account(name, json.object().put("name", name).put("role", "reviewer").finish())
 }
