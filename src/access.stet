@@ -23,52 +23,55 @@ pub type Role = applicant | reviewer | staff
 pub Role is Json
 pub Role is Row
 
+// An account, and the stored token that it signed in with. The admin's token isn't stored.
+pub type User { account: Int, token_hash: [u8; 32]? }
+
 // The first migration adds this account, which is staff.
-const admin_id: Str = "1"
+const admin_id = 1
 
 data TokenOwner is Row { id: Int, role: Role }
 
 // The admin's token is a setting. Every other is stored, as its hash.
-pub fn sign_in(request: http.SignInRequest, admin_token: keys.Key) -> auth.SignIn<Text> {
+pub fn sign_in(request: http.SignInRequest, admin_token: keys.Key) -> auth.SignIn<User> {
   proof = auth.verify_key("ADMIN_TOKEN", request.bearer(), admin_token) catch e {
     return auth.key_unavailable(e)
   }
 
   if proof is not none {
-    return auth.by_proof_lookup(proof, _ => :found(copy admin_id, Int(Role.staff)))
+    admin = User { account: admin_id, token_hash: none }
+    return auth.by_proof_lookup_with_id(proof, _ => :found(admin, Int(Role.staff)), account_id)
   }
 
-  auth.by_hash(request.bearer(), hash => {
+  auth.by_hash_with_id(request.bearer(), hash => {
     owner = Accounts.whole().find_by_token<TokenOwner>("token_hash", hash) else return :unknown
-    :found("{owner.id}", Int(owner.role))
-  })
+    :found(User { account: owner.id, token_hash: hash }, Int(owner.role))
+  }, account_id)
 }
 
-fn account_id(caller: SignedIn<Text>) -> Int {
-  caller.id.to_int() else panic("sign_in names a caller by their account's id")
-}
+// Idempotency keys go by this, so they outlast a change of token.
+fn account_id(user: User) -> Text { "{user.account}" }
 
 // Just an applicant. Staff outrank one, but can't act for them.
 pub check Applicant { pub readonly id: Int }
 
-pub Applicant is verbs.Caller<Text> {
+pub Applicant is verbs.Caller<User> {
   checks = ["applicant"]
 
-  fn admit(take by: SignedIn<Text>, _given: (), edit _tx: verbs.NoDatabase) -> Applicant {
+  fn admit(take by: SignedIn<User>, _given: (), edit _tx: verbs.NoDatabase) -> Applicant {
     if by.role != Int(Role.applicant) { fail error.forbidden("only an applicant can do that") }
-    Applicant { id: account_id(by) }
+    Applicant { id: by.id.account }
   }
 }
 
 // Just a reviewer, so that those who fill the places don't also decide who qualifies for them.
 pub check Reviewer { pub readonly id: Int }
 
-pub Reviewer is verbs.Caller<Text> {
+pub Reviewer is verbs.Caller<User> {
   checks = ["reviewer"]
 
-  fn admit(take by: SignedIn<Text>, _given: (), edit _tx: verbs.NoDatabase) -> Reviewer {
+  fn admit(take by: SignedIn<User>, _given: (), edit _tx: verbs.NoDatabase) -> Reviewer {
     if by.role != Int(Role.reviewer) { fail error.forbidden("only a reviewer can do that") }
-    Reviewer { id: account_id(by) }
+    Reviewer { id: by.id.account }
   }
 }
 
@@ -77,7 +80,7 @@ pub Reviewer is verbs.Caller<Text> {
 pub type Accounts {}
 Accounts is tables.Shared { name = "account" }
 
-pub fn accounts_for_staff(_: Staff<Text>) -> sql.Writable<Accounts, sql.Everyone> {
+pub fn accounts_for_staff(_: Staff<User>) -> sql.Writable<Accounts, sql.Everyone> {
   Accounts.rows()
 }
 
@@ -101,11 +104,11 @@ pub fn lock_program(edit tx: Tx, id: Int) -> Locked? {
 }
 
 // A program has no lock until it's been added, so this can add one, but reaches none.
-pub fn new_programs(_: Staff<Text>) -> sql.Writable<Programs, sql.Everyone> {
+pub fn new_programs(_: Staff<User>) -> sql.Writable<Programs, sql.Everyone> {
   Programs.rows().restrict_to("false", after_write: "true")
 }
 
-pub fn Locked.program_for_staff(self, _: Staff<Text>) -> sql.Writable<Programs, sql.Everyone> {
+pub fn Locked.program_for_staff(self, _: Staff<User>) -> sql.Writable<Programs, sql.Everyone> {
   Programs.rows().restrict_to("id = {@program.id}")
 }
 
@@ -114,7 +117,7 @@ Categories is tables.Shared { name = "category" }
 
 pub fn categories() -> sql.Rows<Categories> { Categories.rows().read_only() }
 
-pub fn Locked.categories_for_staff(self, _: Staff<Text>) -> sql.Writable<Categories, sql.Everyone> {
+pub fn Locked.categories_for_staff(self, _: Staff<User>) -> sql.Writable<Categories, sql.Everyone> {
   Categories.rows().restrict_to("program_id = {@program.id}")
 }
 
@@ -145,26 +148,26 @@ pub fn Locked.own_applications(
   @applications().restrict_to("applicant_id = {applicant.id}")
 }
 
-pub fn applications_for_staff(_: Staff<Text>) -> sql.Rows<Applications> {
+pub fn applications_for_staff(_: Staff<User>) -> sql.Rows<Applications> {
   Applications.rows().read_only()
 }
 
 pub fn Locked.applications_for_staff(
   self,
-  _: Staff<Text>,
+  _: Staff<User>,
 ) -> sql.Writable<Applications, sql.Everyone> {
   @applications()
 }
 
 // A round ends every program's lapsed offers without their locks, and can do nothing else to them.
-pub fn lapsed_offers(_: Staff<Text>) -> sql.Writable<Applications, sql.Everyone> {
+pub fn lapsed_offers(_: Staff<User>) -> sql.Writable<Applications, sql.Everyone> {
   Applications.rows().restrict_to("{has_lapsed}", after_write: "status = 'expired'")
 }
 
 // Staff see everyone's, and an applicant their own. A reviewer has none.
-pub fn visible_applications(user: MaybeStaff<Text>) -> sql.Rows<Applications> {
+pub fn visible_applications(user: MaybeStaff<User>) -> sql.Rows<Applications> {
   if user.staff is not none { return Applications.rows().read_only() }
-  Applications.rows().where("applicant_id = {account_id(user.caller)}").read_only()
+  Applications.rows().where("applicant_id = {user.caller.id.account}").read_only()
 }
 
 pub type Claims {}
@@ -213,12 +216,12 @@ pub fn Locked.application_under_review(
     .where("id in (select claim.application_id from {Claims.rows()} where claim.id = {claim_id})")
 }
 
-pub fn claims_for_staff(_: Staff<Text>) -> sql.Rows<Claims> { Claims.rows().read_only() }
+pub fn claims_for_staff(_: Staff<User>) -> sql.Rows<Claims> { Claims.rows().read_only() }
 
 // Reviewers and staff see everyone's, and an applicant their own.
-pub fn visible_claims(user: SignedIn<Text>) -> sql.Rows<Claims> {
+pub fn visible_claims(user: SignedIn<User>) -> sql.Rows<Claims> {
   if user.role >= Int(Role.reviewer) { return Claims.rows().read_only() }
-  claims_of(account_id(user))
+  claims_of(user.id.account)
 }
 
 // Whoever may see a claim may see who made it, but not their score.
@@ -242,7 +245,7 @@ pub fn Locked.reviews_for_reviewer(
   )
 }
 
-pub fn visible_reviews(user: SignedIn<Text>) -> sql.Rows<Reviews> {
+pub fn visible_reviews(user: SignedIn<User>) -> sql.Rows<Reviews> {
   Reviews.rows().where("claim_id in (select claim.id from {visible_claims(user)})").read_only()
 }
 
@@ -257,7 +260,7 @@ pub Rounds is row_ids.Table {
 
 pub fn rounds() -> sql.Rows<Rounds> { Rounds.rows().read_only() }
 
-pub fn Locked.rounds_for_staff(self, _: Staff<Text>) -> sql.Writable<Rounds, sql.Everyone> {
+pub fn Locked.rounds_for_staff(self, _: Staff<User>) -> sql.Writable<Rounds, sql.Everyone> {
   Rounds.rows().restrict_to("program_id = {@program.id}")
 }
 
@@ -266,22 +269,22 @@ Tallies is tables.Shared { name = "tally" }
 
 pub fn tallies() -> sql.Rows<Tallies> { Tallies.rows().read_only() }
 
-pub fn Locked.tallies_for_staff(self, staff: Staff<Text>) -> sql.Writable<Tallies, sql.Everyone> {
+pub fn Locked.tallies_for_staff(self, staff: Staff<User>) -> sql.Writable<Tallies, sql.Everyone> {
   Tallies.rows().restrict_to("round_id in (select round.id from {@rounds_for_staff(staff)})")
 }
 
 pub type Entries {}
 Entries is tables.Shared { name = "entry" }
 
-pub fn entries_for_staff(_: Staff<Text>) -> sql.Rows<Entries> { Entries.rows().read_only() }
+pub fn entries_for_staff(_: Staff<User>) -> sql.Rows<Entries> { Entries.rows().read_only() }
 
 // Testing each row would slow a large round. The database only takes entries for a round that the
 // same transaction added, which is then the locked program's.
-pub fn Locked.entries_for_staff(self, _: Staff<Text>) -> sql.Writable<Entries, sql.Everyone> {
+pub fn Locked.entries_for_staff(self, _: Staff<User>) -> sql.Writable<Entries, sql.Everyone> {
   Entries.rows()
 }
 
-pub fn visible_entries(user: MaybeStaff<Text>) -> sql.Rows<Entries> {
+pub fn visible_entries(user: MaybeStaff<User>) -> sql.Rows<Entries> {
   Entries.rows()
     .where("application_id in (select application.id from {visible_applications(user)})")
     .read_only()

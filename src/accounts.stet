@@ -7,9 +7,9 @@ import server/db { Page, Tx }
 import server/http { Created, Staff }
 import server/owned
 import server/verbs { Verbs }
-import ./access { Role }
+import ./access { Role, User }
 
-pub fn add_routes(edit router: http.Router<Text>) {
+pub fn add_routes(edit router: http.Router<User>) {
   router.change("POST /accounts", add_account)
   router.read("GET /accounts", list_accounts)
 
@@ -27,7 +27,7 @@ type Cpf = Text where it.size == 11 and it.bytes.all(byte => byte.is_digit()), "
 data NewAccount is Json { name: Name, role: Role, cpf: Cpf? = none }
 data Added is Json, Row { id: Int }
 
-fn add_account(staff: Staff<Text>, edit tx: Tx, new: NewAccount) -> Created<Added> {
+fn add_account(staff: Staff<User>, edit tx: Tx, new: NewAccount) -> Created<Added> {
   if (new.role is :applicant) != (new.cpf is not none) {
     fail error.bad_request("an applicant needs a cpf, and no other account has one")
   }
@@ -45,14 +45,14 @@ fn add_account(staff: Staff<Text>, edit tx: Tx, new: NewAccount) -> Created<Adde
 data Account is Json, Row { id: Int, name: Text, role: Role, cpf: Text? }
 data Filter is http.Query { cpf: Cpf? = none }
 
-fn list_accounts(staff: Staff<Text>, filter: Filter, paging: owned.Wanted<500>) -> Page<Account> {
+fn list_accounts(staff: Staff<User>, filter: Filter, paging: owned.Wanted<500>) -> Page<Account> {
   var rows = access.accounts_for_staff(staff)
   if filter.cpf is some(cpf) { rows = rows.where("cpf = {cpf}") }
   db.page<Account>(rows, "id", paging.page())
 }
 
 // The account's last token stops working.
-fn replace_token(staff: Staff<Text>, edit tx: Tx, id: Int) -> http.Response {
+fn replace_token(staff: Staff<User>, edit tx: Tx, id: Int) -> http.Response {
   token = auth.new_token()
   tx.must_change(
     "update {access.accounts_for_staff(staff)} set token_hash = {token.hash} where id = {id}"
@@ -60,6 +60,6 @@ fn replace_token(staff: Staff<Text>, edit tx: Tx, id: Int) -> http.Response {
   http.json_with_token(201, "token", token)
 }
 
-fn revoke_token(staff: Staff<Text>, edit tx: Tx, id: Int) {
+fn revoke_token(staff: Staff<User>, edit tx: Tx, id: Int) {
   tx.must_change("update {access.accounts_for_staff(staff)} set token_hash = null where id = {id}")
 }

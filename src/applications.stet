@@ -7,12 +7,12 @@ import server/http { Created, MaybeStaff, Staff }
 import server/owned
 import server/row_ids { Id }
 import server/verbs { Verbs }
-import ./access { Applicant, Applications, Locked }
+import ./access { Applicant, Applications, Locked, User }
 import ./programs
 import ./quotas
 import ./statuses { Action, Status }
 
-pub fn add_routes(edit router: http.Router<Text>) {
+pub fn add_routes(edit router: http.Router<User>) {
   router.change("POST /programs/:id/applications", apply)
   router.read("GET /applications", list_applications)
   router.query("GET /applications/:id", show_application)
@@ -51,7 +51,7 @@ fn current(rows: sql.Rows<Applications>) -> sql.Rows<Application> {
 }
 
 // This covers every program, since an offer in one keeps its holder out of the others' rounds.
-pub fn free_lapsed_offers(staff: Staff<Text>, edit tx: Tx) {
+pub fn free_lapsed_offers(staff: Staff<User>, edit tx: Tx) {
   expire_lapsed(edit tx, access.lapsed_offers(staff))
 }
 
@@ -99,7 +99,7 @@ data Filter is http.Query {
 }
 
 fn list_applications(
-  user: MaybeStaff<Text>,
+  user: MaybeStaff<User>,
   filter: Filter,
   paging: owned.Wanted<500>,
 ) -> Page<Application> {
@@ -110,7 +110,7 @@ fn list_applications(
   db.page<Application>(rows, "id", paging.page())
 }
 
-fn show_application(user: MaybeStaff<Text>, edit tx: Tx, id: Int) -> Application {
+fn show_application(user: MaybeStaff<User>, edit tx: Tx, id: Int) -> Application {
   find(edit tx, access.visible_applications(user), id)
 }
 
@@ -131,7 +131,7 @@ fn act_on_own(applicant: Applicant, edit tx: Tx, id: Int, action: Action) -> App
   act(edit tx, locked.own_applications(applicant), id, action)
 }
 
-fn cancel(staff: Staff<Text>, edit tx: Tx, id: Int) -> Application {
+fn cancel(staff: Staff<User>, edit tx: Tx, id: Int) -> Application {
   locked = lock_program_of(edit tx, access.applications_for_staff(staff), id)
   act(edit tx, locked.applications_for_staff(staff), id, :cancel)
 }
@@ -167,7 +167,7 @@ type Batch = List<NewScore> where it.size <= 1_000
 data NewScores is Json { scores: Batch }
 
 // Saves all of them or none.
-fn set_scores(staff: Staff<Text>, edit tx: Tx, id: Int, new: NewScores) {
+fn set_scores(staff: Staff<User>, edit tx: Tx, id: Int, new: NewScores) {
   locked = programs.lock(edit tx, id)
   locked.program.check_no_rounds()
   if Set.of(new.scores.map(one => one.application_id)).size < new.scores.size {

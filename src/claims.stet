@@ -8,12 +8,12 @@ import server/owned
 import server/row
 import server/row_ids { Id }
 import server/verbs { Verbs }
-import ./access { Applicant, Claims, Locked, Reviewer }
+import ./access { Applicant, Claims, Locked, Reviewer, User }
 import ./applications
 import ./programs
 import ./quotas { Code }
 
-pub fn add_routes(edit router: http.Router<Text>) {
+pub fn add_routes(edit router: http.Router<User>) {
   router.change("POST /applications/:id/claims", submit)
   router.change("DELETE /claims/:id", retract)
   router.read("GET /claims", list_claims)
@@ -104,7 +104,7 @@ data Filter is http.Query {
   status: Verdict? = none,
 }
 
-fn list_claims(user: SignedIn<Text>, filter: Filter, paging: owned.Wanted<100>) -> Page<Claim> {
+fn list_claims(user: SignedIn<User>, filter: Filter, paging: owned.Wanted<100>) -> Page<Claim> {
   var rows = access.with_claimants(access.visible_claims(user))
   if filter.program_id is some(id) { rows = rows.where("program_id = {id}") }
   if filter.application_id is some(id) { rows = rows.where("application_id = {id}") }
@@ -112,7 +112,7 @@ fn list_claims(user: SignedIn<Text>, filter: Filter, paging: owned.Wanted<100>) 
   db.page<Claim>(rows, "id", paging.page())
 }
 
-fn show_claim(user: SignedIn<Text>, edit tx: Tx, id: Int) -> Claim {
+fn show_claim(user: SignedIn<User>, edit tx: Tx, id: Int) -> Claim {
   find(edit tx, access.visible_claims(user), id)
 }
 
@@ -160,7 +160,7 @@ data Review is Json, Row {
 }
 
 fn list_reviews(
-  user: SignedIn<Text>,
+  user: SignedIn<User>,
   edit tx: Tx,
   id: Int,
   paging: owned.Wanted<100>,

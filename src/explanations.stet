@@ -4,14 +4,14 @@ import json { Json }
 import server/db { Tx }
 import server/http { MaybeStaff }
 import server/verbs { Verbs }
-import ./access
+import ./access { User }
 import ./applications { Score }
 import ./programs
 import ./reasons { Standing }
 import ./results { Entry, Outcome }
 import ./rounds
 
-pub fn add_routes(edit router: http.Router<Text>) {
+pub fn add_routes(edit router: http.Router<User>) {
   router.query("GET /applications/:id/explanation", explain)
 }
 
@@ -31,7 +31,7 @@ data Explanation {
 
 Explanation is Json { writes_null = true }
 
-fn explain(user: MaybeStaff<Text>, edit tx: Tx, id: Int, wanted: Wanted) -> Explanation {
+fn explain(user: MaybeStaff<User>, edit tx: Tx, id: Int, wanted: Wanted) -> Explanation {
   program_id = applications.find(edit tx, access.visible_applications(user), id).program_id
   entries = access.visible_entries(user).where("application_id = {id}")
   number = wanted.round

@@ -6,12 +6,12 @@ import server/db { Page, Tx }
 import server/http { Staff }
 import server/owned
 import server/verbs { Verbs }
-import ./access
+import ./access { User }
 import ./applications { Score }
 import ./results { Outcome }
 import ./rounds
 
-pub fn add_routes(edit router: http.Router<Text>) {
+pub fn add_routes(edit router: http.Router<User>) {
   router.query("GET /programs/:id/rounds/:number/ranking", list_ranking)
   router.query("GET /programs/:id/rounds/:number/offers", list_offers)
   router.query("GET /programs/:id/rounds/:number/waiting/:category", list_waiting)
@@ -31,7 +31,7 @@ data Line is Json, Row {
 
 data FullLine is Row { line: Line, waiting_positions: List<Int?> }
 
-fn lines(staff: Staff<Text>, round: rounds.Round) -> sql.Rows<FullLine> {
+fn lines(staff: Staff<User>, round: rounds.Round) -> sql.Rows<FullLine> {
   """
     select entry.*, account.name from {access.entries_for_staff(staff)}
     join {access.applications_for_staff(staff)} on application.id = entry.application_id
@@ -41,7 +41,7 @@ fn lines(staff: Staff<Text>, round: rounds.Round) -> sql.Rows<FullLine> {
 }
 
 fn list_ranking(
-  staff: Staff<Text>,
+  staff: Staff<User>,
   edit tx: Tx,
   id: Int,
   number: Int,
@@ -51,7 +51,7 @@ fn list_ranking(
 }
 
 fn list_offers(
-  staff: Staff<Text>,
+  staff: Staff<User>,
   edit tx: Tx,
   id: Int,
   number: Int,
@@ -70,7 +70,7 @@ data WaitingLine is Json, Row {
 }
 
 fn list_waiting(
-  staff: Staff<Text>,
+  staff: Staff<User>,
   edit tx: Tx,
   id: Int,
   number: Int,

@@ -9,7 +9,7 @@ import system
 import server/config
 import server/db { Db, Tx }
 import server/http
-import ./access { Role }
+import ./access { Role, User }
 import ./accounts
 import ./applications
 import ./claims
@@ -19,7 +19,7 @@ import ./lists
 import ./programs
 import ./rounds
 
-fn add_routes(edit router: http.Router<Text>) {
+fn add_routes(edit router: http.Router<User>) {
   accounts.add_routes(edit router)
   programs.add_routes(edit router)
   applications.add_routes(edit router)

@@ -8,11 +8,11 @@ import server/owned
 import server/row
 import server/row_ids { Id }
 import server/verbs { Verbs }
-import ./access { Locked, Programs }
+import ./access { Locked, Programs, User }
 import ./accounts { Name }
 import ./quotas { Places, Quota }
 
-pub fn add_routes(edit router: http.Router<Text>) {
+pub fn add_routes(edit router: http.Router<User>) {
   router.change("POST /programs", add_program)
   router.read("GET /programs", list_programs)
   router.query("GET /programs/:id", show_program)
@@ -80,13 +80,13 @@ fn view(edit tx: Tx, id: Int) -> View {
   }
 }
 
-fn list_programs(_: SignedIn<Text>, paging: owned.Wanted<500>) -> Page<Program> {
+fn list_programs(_: SignedIn<User>, paging: owned.Wanted<500>) -> Page<Program> {
   db.page<Program>(access.programs(), "id", paging.page())
 }
 
-fn show_program(_: SignedIn<Text>, edit tx: Tx, id: Int) -> View { view(edit tx, id) }
+fn show_program(_: SignedIn<User>, edit tx: Tx, id: Int) -> View { view(edit tx, id) }
 
-fn add_program(staff: Staff<Text>, edit tx: Tx, setup: Setup) -> Created<View> {
+fn add_program(staff: Staff<User>, edit tx: Tx, setup: Setup) -> Created<View> {
   id = row.required(
     tx.execute_one<Int>(
       "insert into {access.new_programs(staff)} (name) values ({setup.name}) returning id"
@@ -99,7 +99,7 @@ fn add_program(staff: Staff<Text>, edit tx: Tx, setup: Setup) -> Created<View> {
 }
 
 // This is only allowed while applicants can still claim any criterion that it adds.
-fn replace_setup(staff: Staff<Text>, edit tx: Tx, id: Int, setup: Setup) -> View {
+fn replace_setup(staff: Staff<User>, edit tx: Tx, id: Int, setup: Setup) -> View {
   locked = lock(edit tx, id)
   locked.program.check_taking_applications()
   tx.execute("update {locked.program_for_staff(staff)} set name = {setup.name} where id = {id}")
@@ -110,7 +110,7 @@ fn replace_setup(staff: Staff<Text>, edit tx: Tx, id: Int, setup: Setup) -> View
 
 data CategoryRow is Row { program_id: Int, position: Int, quota: Quota }
 
-fn save_quotas(staff: Staff<Text>, edit tx: Tx, locked: Locked, setup: Setup) {
+fn save_quotas(staff: Staff<User>, edit tx: Tx, locked: Locked, setup: Setup) {
   program_id = locked.program.id.value
   all = quotas.with_open_first(setup.open_places, setup.reserved)
   if quotas.problem_with(all) is some(problem) { fail refusal(problem) }
@@ -127,15 +127,15 @@ table refusal(problem: quotas.Problem) -> error.Error {
   :bad_destination    => error.bad_request("passes_to has to name other categories, once each", code: "bad_destination")
 }
 
-fn close(staff: Staff<Text>, edit tx: Tx, id: Int) -> Program {
+fn close(staff: Staff<User>, edit tx: Tx, id: Int) -> Program {
   set_stage(staff, edit tx, id, :closed)
 }
 
-fn reopen(staff: Staff<Text>, edit tx: Tx, id: Int) -> Program {
+fn reopen(staff: Staff<User>, edit tx: Tx, id: Int) -> Program {
   set_stage(staff, edit tx, id, :taking_applications)
 }
 
-fn set_stage(staff: Staff<Text>, edit tx: Tx, id: Int, stage: Stage) -> Program {
+fn set_stage(staff: Staff<User>, edit tx: Tx, id: Int, stage: Stage) -> Program {
   locked = lock(edit tx, id)
   locked.program.check_no_rounds()
   tx.execute("update {locked.program_for_staff(staff)} set stage = {stage} where id = {id}")

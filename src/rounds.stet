@@ -9,12 +9,12 @@ import server/owned
 import server/row
 import server/row_ids { Id }
 import server/verbs { Verbs }
-import ./access { Locked, Rounds }
+import ./access { Locked, Rounds, User }
 import ./applications
 import ./programs
 import ./results { Entrant, Entry, Results, Tally }
 
-pub fn add_routes(edit router: http.Router<Text>) {
+pub fn add_routes(edit router: http.Router<User>) {
   // A round reads and records every applicant, of whom a popular program has tens of thousands.
   router.with(http.Options { cpu: 30s, memory: 1 << 30, time_limit: 2m }, group => {
     group.change("POST /programs/:id/rounds", run_round)
@@ -28,7 +28,7 @@ pub fn add_routes(edit router: http.Router<Text>) {
 
 data NewRound is Json { respond_by: Moment }
 
-fn run_round(staff: Staff<Text>, edit tx: Tx, id: Int, new: NewRound) -> Created<Summary> {
+fn run_round(staff: Staff<User>, edit tx: Tx, id: Int, new: NewRound) -> Created<Summary> {
   // Only rounds give out places. They take turns across all programs, so that each knows who has
   // one.
   tx.execute("select pg_advisory_xact_lock(hashtext('round'), 0)")
@@ -50,14 +50,14 @@ fn run_round(staff: Staff<Text>, edit tx: Tx, id: Int, new: NewRound) -> Created
   Created(summary(edit tx, round))
 }
 
-fn taking_part(staff: Staff<Text>, program_id: Int) -> sql.Rows<access.Applications> {
+fn taking_part(staff: Staff<User>, program_id: Int) -> sql.Rows<access.Applications> {
   access.applications_for_staff(staff)
     .where("program_id = {program_id} and (status = 'waiting' or category is not null)")
 }
 
 // Going ahead without someone's score or review could give their place to someone ranked below
 // them.
-fn check_ready(staff: Staff<Text>, edit tx: Tx, program_id: Int) {
+fn check_ready(staff: Staff<User>, edit tx: Tx, program_id: Int) {
   rows = taking_part(staff, program_id)
   if tx.one<Int>("select id from {rows} where score is null limit 1") is not none {
     fail error.conflict("some applications have no score", code: "scores_missing")
@@ -76,7 +76,7 @@ fn check_ready(staff: Staff<Text>, edit tx: Tx, program_id: Int) {
 
 // Here and in `check_ready`, a subquery finds its rows by one key alone. Given a status to go by
 // too, a planner with stale statistics may search every claim for each applicant.
-fn entrants(staff: Staff<Text>, edit tx: Tx, program_id: Int) -> List<Entrant> {
+fn entrants(staff: Staff<User>, edit tx: Tx, program_id: Int) -> List<Entrant> {
   tx.all<Entrant>("""
     select id as application_id, score, category, origin,
       coalesce((
@@ -95,7 +95,7 @@ data EntryRow is Row { round_id: Int, entry: Entry }
 data TallyRow is Row { round_id: Int, position: Int, tally: Tally }
 
 fn record(
-  staff: Staff<Text>,
+  staff: Staff<User>,
   edit tx: Tx,
   locked: Locked,
   respond_by: Moment,
@@ -126,7 +126,7 @@ fn record(
 
 // Brings the applications into line with the round's record. A holder whose category changes keeps
 // their status and their deadline.
-fn give_places(staff: Staff<Text>, edit tx: Tx, locked: Locked, round: Round) {
+fn give_places(staff: Staff<User>, edit tx: Tx, locked: Locked, round: Round) {
   entries = access.entries_for_staff(staff).where("round_id = {round.id}")
   tx.execute("""
     update {locked.applications_for_staff(staff)} set
@@ -184,11 +184,11 @@ fn summary(edit tx: Tx, round: Round) -> Summary {
   }
 }
 
-fn list_rounds(_: SignedIn<Text>, edit tx: Tx, id: Int, paging: owned.Wanted<100>) -> Page<Round> {
+fn list_rounds(_: SignedIn<User>, edit tx: Tx, id: Int, paging: owned.Wanted<100>) -> Page<Round> {
   _ = programs.find(edit tx, id)
   tx.page<Round>(access.rounds().where("program_id = {id}"), "number", paging.page())
 }
 
-fn show_round(_: SignedIn<Text>, edit tx: Tx, id: Int, number: Int) -> Summary {
+fn show_round(_: SignedIn<User>, edit tx: Tx, id: Int, number: Int) -> Summary {
   summary(edit tx, find(edit tx, id, number))
 }
