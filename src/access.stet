@@ -51,8 +51,35 @@ pub fn sign_in(request: http.SignInRequest, admin_token: keys.Key) -> auth.SignI
 // Idempotency keys go by this, so they outlast a change of token.
 fn account_id(user: User) -> Text { "{user.account}" }
 
+// The caller's token still stands, and can't be replaced or revoked until this transaction ends.
+// Writable rows are only given to a caller who has one of these.
+check HeldToken {}
+
+// An account's writes take turns by this lock, which comes before any other. A shared one would let
+// a stream of writes hold off a revocation for ever.
+fn hold_token(edit tx: Tx, user: User) -> HeldToken {
+  hash = user.token_hash else return HeldToken {}
+  _ = tx.one<Int>("""
+    select id from {Accounts.rows()} where id = {user.account} and token_hash = {hash}
+    for no key update
+    """) else fail error.new(401, code: "token_revoked")
+  HeldToken {}
+}
+
+// Staff, on a route that writes.
+pub check StaffWriter { pub readonly staff: Staff<User>, token: HeldToken }
+
+pub StaffWriter is verbs.Caller<User> {
+  checks = ["staff"]
+
+  fn admit(take by: Staff<User>, _given: (), edit tx: Tx) -> StaffWriter {
+    token = hold_token(edit tx, by.id)
+    StaffWriter { staff: by, token }
+  }
+}
+
 // Just an applicant. Staff outrank one, but can't act for them.
-pub check Applicant { pub readonly id: Int }
+pub check Applicant { pub readonly id: Int, token: HeldToken }
 
 pub Applicant is verbs.Caller<User> {
   checks = ["applicant"]
@@ -64,7 +91,7 @@ pub Applicant is verbs.Caller<User> {
 }
 
 // Just a reviewer, so that those who fill the places don't also decide who qualifies for them.
-pub check Reviewer { pub readonly id: Int }
+pub check Reviewer { pub readonly id: Int, token: HeldToken }
 
 pub Reviewer is verbs.Caller<User> {
   checks = ["reviewer"]
@@ -80,9 +107,8 @@ pub Reviewer is verbs.Caller<User> {
 pub type Accounts {}
 Accounts is tables.Shared { name = "account" }
 
-pub fn accounts_for_staff(_: Staff<User>) -> sql.Writable<Accounts, sql.Everyone> {
-  Accounts.rows()
-}
+pub fn accounts_for_staff(_: Staff<User>) -> sql.Rows<Accounts> { Accounts.rows().read_only() }
+pub fn writable_accounts(_: StaffWriter) -> sql.Writable<Accounts, sql.Everyone> { Accounts.rows() }
 
 // Anyone who's signed in may read a program and its categories.
 pub type Programs {}
@@ -104,11 +130,11 @@ pub fn lock_program(edit tx: Tx, id: Int) -> Locked? {
 }
 
 // A program has no lock until it's been added, so this can add one, but reaches none.
-pub fn new_programs(_: Staff<User>) -> sql.Writable<Programs, sql.Everyone> {
+pub fn new_programs(_: StaffWriter) -> sql.Writable<Programs, sql.Everyone> {
   Programs.rows().restrict_to("false", after_write: "true")
 }
 
-pub fn Locked.program_for_staff(self, _: Staff<User>) -> sql.Writable<Programs, sql.Everyone> {
+pub fn Locked.program_for_staff(self, _: StaffWriter) -> sql.Writable<Programs, sql.Everyone> {
   Programs.rows().restrict_to("id = {@program.id}")
 }
 
@@ -117,7 +143,7 @@ Categories is tables.Shared { name = "category" }
 
 pub fn categories() -> sql.Rows<Categories> { Categories.rows().read_only() }
 
-pub fn Locked.categories_for_staff(self, _: Staff<User>) -> sql.Writable<Categories, sql.Everyone> {
+pub fn Locked.categories_for_staff(self, _: StaffWriter) -> sql.Writable<Categories, sql.Everyone> {
   Categories.rows().restrict_to("program_id = {@program.id}")
 }
 
@@ -154,13 +180,13 @@ pub fn applications_for_staff(_: Staff<User>) -> sql.Rows<Applications> {
 
 pub fn Locked.applications_for_staff(
   self,
-  _: Staff<User>,
+  _: StaffWriter,
 ) -> sql.Writable<Applications, sql.Everyone> {
   @applications()
 }
 
 // A round ends every program's lapsed offers without their locks, and can do nothing else to them.
-pub fn lapsed_offers(_: Staff<User>) -> sql.Writable<Applications, sql.Everyone> {
+pub fn lapsed_offers(_: StaffWriter) -> sql.Writable<Applications, sql.Everyone> {
   Applications.rows().restrict_to("{has_lapsed}", after_write: "status = 'expired'")
 }
 
@@ -260,7 +286,7 @@ pub Rounds is row_ids.Table {
 
 pub fn rounds() -> sql.Rows<Rounds> { Rounds.rows().read_only() }
 
-pub fn Locked.rounds_for_staff(self, _: Staff<User>) -> sql.Writable<Rounds, sql.Everyone> {
+pub fn Locked.rounds_for_staff(self, _: StaffWriter) -> sql.Writable<Rounds, sql.Everyone> {
   Rounds.rows().restrict_to("program_id = {@program.id}")
 }
 
@@ -269,8 +295,8 @@ Tallies is tables.Shared { name = "tally" }
 
 pub fn tallies() -> sql.Rows<Tallies> { Tallies.rows().read_only() }
 
-pub fn Locked.tallies_for_staff(self, staff: Staff<User>) -> sql.Writable<Tallies, sql.Everyone> {
-  Tallies.rows().restrict_to("round_id in (select round.id from {@rounds_for_staff(staff)})")
+pub fn Locked.tallies_for_staff(self, writer: StaffWriter) -> sql.Writable<Tallies, sql.Everyone> {
+  Tallies.rows().restrict_to("round_id in (select round.id from {@rounds_for_staff(writer)})")
 }
 
 pub type Entries {}
@@ -280,7 +306,7 @@ pub fn entries_for_staff(_: Staff<User>) -> sql.Rows<Entries> { Entries.rows().r
 
 // Testing each row would slow a large round. The database only takes entries for a round that the
 // same transaction added, which is then the locked program's.
-pub fn Locked.entries_for_staff(self, _: Staff<User>) -> sql.Writable<Entries, sql.Everyone> {
+pub fn Locked.entries_for_staff(self, _: StaffWriter) -> sql.Writable<Entries, sql.Everyone> {
   Entries.rows()
 }
 
