@@ -39,10 +39,13 @@ SPEC.md is silent on these. Each has the answer that the program gives today.
 7. No other applicant can see my claims, my score or my results. Nothing that they're told depends on
    those, except each round's cutoffs and counts, their own rank, place and waiting positions, and
    the ids of their own rows (question 7).
+8. Once my token has been revoked or replaced, nothing more is saved with it, even by a request that
+   was already on its way.
 
 ## Other rules
 - Staff create every account. An applicant's CPF is 11 digits with no punctuation, and has one account.
   Its check digits aren't tested.
+- The writes that are made with one issued token take turns. Revoking it waits for one that has begun.
 - Staff can't review claims, and reviewers can't see scores or results.
 - Everyone who's signed in sees each round's cutoffs. A cutoff is one person's score, without their name.
 - A program has at most 10,000 places and 50 reserved categories, each with 1 to 20 criteria. A score

@@ -123,7 +123,9 @@ the calls that return: a round whose rows made no sense would panic, and save no
 
 **Checked by the compiler:** a write to a program's rows needs that program's lock (`Locked`, in
 src/access.stet). The exceptions are adding a program, and a round's ending of lapsed offers. That each
-write waits for the lock, and reads what it depends on afterward, is tested route by route.
+write waits for the lock, and reads what it depends on afterward, is tested route by route. Every
+write also needs a caller whose token is held until the commit (`HeldToken`). That holding it keeps out
+a revoked one (8) is tested for each role.
 
 **Only tested:**
 - Reading applicants, claims and the setup into a round, saving its result, and the SQL that lists its

@@ -62,7 +62,8 @@ fn hold_token(edit tx: Tx, user: User) -> HeldToken {
   _ = tx.one<Int>("""
     select id from {Accounts.rows()} where id = {user.account} and token_hash = {hash}
     for no key update
-    """) else fail error.new(401, code: "token_revoked")
+    """)
+    else fail error.new(401, code: "token_revoked")
   HeldToken {}
 }
 
@@ -84,9 +85,9 @@ pub check Applicant { pub readonly id: Int, token: HeldToken }
 pub Applicant is verbs.Caller<User> {
   checks = ["applicant"]
 
-  fn admit(take by: SignedIn<User>, _given: (), edit _tx: verbs.NoDatabase) -> Applicant {
+  fn admit(take by: SignedIn<User>, _given: (), edit tx: Tx) -> Applicant {
     if by.role != Int(Role.applicant) { fail error.forbidden("only an applicant can do that") }
-    Applicant { id: by.id.account }
+    Applicant { id: by.id.account, token: hold_token(edit tx, by.id) }
   }
 }
 
@@ -96,9 +97,9 @@ pub check Reviewer { pub readonly id: Int, token: HeldToken }
 pub Reviewer is verbs.Caller<User> {
   checks = ["reviewer"]
 
-  fn admit(take by: SignedIn<User>, _given: (), edit _tx: verbs.NoDatabase) -> Reviewer {
+  fn admit(take by: SignedIn<User>, _given: (), edit tx: Tx) -> Reviewer {
     if by.role != Int(Role.reviewer) { fail error.forbidden("only a reviewer can do that") }
-    Reviewer { id: by.id.account }
+    Reviewer { id: by.id.account, token: hold_token(edit tx, by.id) }
   }
 }
 

@@ -7,7 +7,7 @@ import server/db { Page, Tx }
 import server/http { Created, Staff }
 import server/owned
 import server/verbs { Verbs }
-import ./access { Role, User }
+import ./access { Role, StaffWriter, User }
 
 pub fn add_routes(edit router: http.Router<User>) {
   router.change("POST /accounts", add_account)
@@ -27,14 +27,14 @@ type Cpf = Text where it.size == 11 and it.bytes.all(byte => byte.is_digit()), "
 data NewAccount is Json { name: Name, role: Role, cpf: Cpf? = none }
 data Added is Json, Row { id: Int }
 
-fn add_account(staff: Staff<User>, edit tx: Tx, new: NewAccount) -> Created<Added> {
+fn add_account(writer: StaffWriter, edit tx: Tx, new: NewAccount) -> Created<Added> {
   if (new.role is :applicant) != (new.cpf is not none) {
     fail error.bad_request("an applicant needs a cpf, and no other account has one")
   }
 
   Created(
     tx.execute_one<Added>("""
-      insert into {access.accounts_for_staff(staff)} (name, role, cpf)
+      insert into {access.writable_accounts(writer)} (name, role, cpf)
       values ({new.name}, {new.role}, {new.cpf})
       on conflict (cpf) do nothing returning *
       """)
@@ -52,14 +52,14 @@ fn list_accounts(staff: Staff<User>, filter: Filter, paging: owned.Wanted<500>) 
 }
 
 // The account's last token stops working.
-fn replace_token(staff: Staff<User>, edit tx: Tx, id: Int) -> http.Response {
+fn replace_token(writer: StaffWriter, edit tx: Tx, id: Int) -> http.Response {
   token = auth.new_token()
   tx.must_change(
-    "update {access.accounts_for_staff(staff)} set token_hash = {token.hash} where id = {id}"
+    "update {access.writable_accounts(writer)} set token_hash = {token.hash} where id = {id}"
   )
   http.json_with_token(201, "token", token)
 }
 
-fn revoke_token(staff: Staff<User>, edit tx: Tx, id: Int) {
-  tx.must_change("update {access.accounts_for_staff(staff)} set token_hash = null where id = {id}")
+fn revoke_token(writer: StaffWriter, edit tx: Tx, id: Int) {
+  tx.must_change("update {access.writable_accounts(writer)} set token_hash = null where id = {id}")
 }

@@ -2,7 +2,7 @@ import keys
 import tasks
 import server/scenarios { anonymous }
 import server/test_db
-import ./scenes { add_applicant, add_reviewer, admin, with_server }
+import ./scenes { add_applicant, add_reviewer, add_staff, admin, enter, new_program, with_server }
 
 with scenarios
 with Keys, keys.KeyChecks = scenes.test_keys()
@@ -50,7 +50,7 @@ test "a token stops working once it's replaced or revoked" {
 
 test "a request that was held open can't undo the revoking of its own token" {
   with_server(() => {
-    zeca = scenes.add_staff("zeca").with_slow_body(2s)
+    zeca = add_staff("zeca").with_slow_body(2s)
     codes = tasks.map_index(2, at => {
       if at == 0 { return zeca.post("/accounts/2/token", "\{}").status() }
       _ = tasks.sleep(500ms)
@@ -59,5 +59,42 @@ test "a request that was held open can't undo the revoking of its own token" {
 
     expect codes == [401, 204]
     expect test_db.rows("select id from account where token_hash is not null").is_empty()
+  })
+}
+
+test "nor can an applicant's or a reviewer's be saved once their token has been replaced" {
+  with_server(() => {
+    (ana, rui) = (enter(add_applicant("ana"), new_program()), add_reviewer("rui"))
+    _ = ana.submit("low_income")
+    codes = tasks.map_index(4, at => match at {
+      0 => ana.client.with_slow_body(2s).post("/applications/1/withdraw", "\{}").status()
+      1 => rui.with_slow_body(2s).post("/claims/1/reviews", scenes.verify).status()
+      else => {
+        _ = tasks.sleep(500ms)
+        admin().post("/accounts/{at}/token", "").status()
+      }
+    })
+
+    expect codes == [401, 401, 201, 201]
+    expect admin().get("/applications/1").text_at("status") == "waiting"
+    expect admin().get("/claims/1").text_at("status") == "pending"
+  })
+}
+
+test "when two members of staff revoke each other's tokens at once, one of them is refused" {
+  with_server(() => {
+    both = [add_staff("zeca"), add_staff("lia")]
+    codes = tasks.map_index(2, at => both[at].delete("/accounts/{3 - at}/token").status())
+    expect codes.sorted() == [204, 401]
+  })
+}
+
+test "a write that's repeated with a new token is still done once" {
+  with_server(() => {
+    _ = add_staff("zeca")
+    for _ in 0..2 {
+      zeca = scenes.sign_in("zeca", 2).with_header("idempotency-key", "medicine")
+      expect zeca.post("/programs", scenes.medicine).int_at("id") == 1
+    }
   })
 }

@@ -7,7 +7,7 @@ import server/http { Created, MaybeStaff, Staff }
 import server/owned
 import server/row_ids { Id }
 import server/verbs { Verbs }
-import ./access { Applicant, Applications, Locked, User }
+import ./access { Applicant, Applications, Locked, StaffWriter, User }
 import ./programs
 import ./quotas
 import ./statuses { Action, Status }
@@ -51,8 +51,8 @@ fn current(rows: sql.Rows<Applications>) -> sql.Rows<Application> {
 }
 
 // This covers every program, since an offer in one keeps its holder out of the others' rounds.
-pub fn free_lapsed_offers(staff: Staff<User>, edit tx: Tx) {
-  expire_lapsed(edit tx, access.lapsed_offers(staff))
+pub fn free_lapsed_offers(writer: StaffWriter, edit tx: Tx) {
+  expire_lapsed(edit tx, access.lapsed_offers(writer))
 }
 
 fn expire_lapsed(edit tx: Tx, rows: Writable) {
@@ -131,9 +131,9 @@ fn act_on_own(applicant: Applicant, edit tx: Tx, id: Int, action: Action) -> App
   act(edit tx, locked.own_applications(applicant), id, action)
 }
 
-fn cancel(staff: Staff<User>, edit tx: Tx, id: Int) -> Application {
-  locked = lock_program_of(edit tx, access.applications_for_staff(staff), id)
-  act(edit tx, locked.applications_for_staff(staff), id, :cancel)
+fn cancel(writer: StaffWriter, edit tx: Tx, id: Int) -> Application {
+  locked = lock_program_of(edit tx, access.applications_for_staff(writer.staff), id)
+  act(edit tx, locked.applications_for_staff(writer), id, :cancel)
 }
 
 // For when someone turns out not to meet a criterion. If their place depended on it, they lose the
@@ -167,7 +167,7 @@ type Batch = List<NewScore> where it.size <= 1_000
 data NewScores is Json { scores: Batch }
 
 // Saves all of them or none.
-fn set_scores(staff: Staff<User>, edit tx: Tx, id: Int, new: NewScores) {
+fn set_scores(writer: StaffWriter, edit tx: Tx, id: Int, new: NewScores) {
   locked = programs.lock(edit tx, id)
   locked.program.check_no_rounds()
   if Set.of(new.scores.map(one => one.application_id)).size < new.scores.size {
@@ -176,7 +176,7 @@ fn set_scores(staff: Staff<User>, edit tx: Tx, id: Int, new: NewScores) {
 
   for one in new.scores {
     tx.must_change("""
-      update {locked.applications_for_staff(staff)} set score = {one.score}
+      update {locked.applications_for_staff(writer)} set score = {one.score}
       where id = {one.application_id}
       """)
   }

@@ -8,7 +8,7 @@ import server/owned
 import server/row
 import server/row_ids { Id }
 import server/verbs { Verbs }
-import ./access { Locked, Programs, User }
+import ./access { Locked, Programs, StaffWriter, User }
 import ./accounts { Name }
 import ./quotas { Places, Quota }
 
@@ -86,36 +86,36 @@ fn list_programs(_: SignedIn<User>, paging: owned.Wanted<500>) -> Page<Program> 
 
 fn show_program(_: SignedIn<User>, edit tx: Tx, id: Int) -> View { view(edit tx, id) }
 
-fn add_program(staff: Staff<User>, edit tx: Tx, setup: Setup) -> Created<View> {
+fn add_program(writer: StaffWriter, edit tx: Tx, setup: Setup) -> Created<View> {
   id = row.required(
     tx.execute_one<Int>(
-      "insert into {access.new_programs(staff)} (name) values ({setup.name}) returning id"
+      "insert into {access.new_programs(writer)} (name) values ({setup.name}) returning id"
     )
   )
 
   locked = lock(edit tx, id)
-  save_quotas(staff, edit tx, locked, setup)
+  save_quotas(writer, edit tx, locked, setup)
   Created(view(edit tx, id))
 }
 
 // This is only allowed while applicants can still claim any criterion that it adds.
-fn replace_setup(staff: Staff<User>, edit tx: Tx, id: Int, setup: Setup) -> View {
+fn replace_setup(writer: StaffWriter, edit tx: Tx, id: Int, setup: Setup) -> View {
   locked = lock(edit tx, id)
   locked.program.check_taking_applications()
-  tx.execute("update {locked.program_for_staff(staff)} set name = {setup.name} where id = {id}")
-  tx.execute("delete from {locked.categories_for_staff(staff)} where program_id = {id}")
-  save_quotas(staff, edit tx, locked, setup)
+  tx.execute("update {locked.program_for_staff(writer)} set name = {setup.name} where id = {id}")
+  tx.execute("delete from {locked.categories_for_staff(writer)} where program_id = {id}")
+  save_quotas(writer, edit tx, locked, setup)
   view(edit tx, id)
 }
 
 data CategoryRow is Row { program_id: Int, position: Int, quota: Quota }
 
-fn save_quotas(staff: Staff<User>, edit tx: Tx, locked: Locked, setup: Setup) {
+fn save_quotas(writer: StaffWriter, edit tx: Tx, locked: Locked, setup: Setup) {
   program_id = locked.program.id.value
   all = quotas.with_open_first(setup.open_places, setup.reserved)
   if quotas.problem_with(all) is some(problem) { fail refusal(problem) }
   for position, quota in all {
-    tx.insert(locked.categories_for_staff(staff), CategoryRow { program_id, position, quota })
+    tx.insert(locked.categories_for_staff(writer), CategoryRow { program_id, position, quota })
   }
 }
 
@@ -127,17 +127,17 @@ table refusal(problem: quotas.Problem) -> error.Error {
   :bad_destination    => error.bad_request("passes_to has to name other categories, once each", code: "bad_destination")
 }
 
-fn close(staff: Staff<User>, edit tx: Tx, id: Int) -> Program {
-  set_stage(staff, edit tx, id, :closed)
+fn close(writer: StaffWriter, edit tx: Tx, id: Int) -> Program {
+  set_stage(writer, edit tx, id, :closed)
 }
 
-fn reopen(staff: Staff<User>, edit tx: Tx, id: Int) -> Program {
-  set_stage(staff, edit tx, id, :taking_applications)
+fn reopen(writer: StaffWriter, edit tx: Tx, id: Int) -> Program {
+  set_stage(writer, edit tx, id, :taking_applications)
 }
 
-fn set_stage(staff: Staff<User>, edit tx: Tx, id: Int, stage: Stage) -> Program {
+fn set_stage(writer: StaffWriter, edit tx: Tx, id: Int, stage: Stage) -> Program {
   locked = lock(edit tx, id)
   locked.program.check_no_rounds()
-  tx.execute("update {locked.program_for_staff(staff)} set stage = {stage} where id = {id}")
+  tx.execute("update {locked.program_for_staff(writer)} set stage = {stage} where id = {id}")
   Program { ..locked.program, stage }
 }

@@ -9,7 +9,7 @@ import server/owned
 import server/row
 import server/row_ids { Id }
 import server/verbs { Verbs }
-import ./access { Locked, Rounds, User }
+import ./access { Locked, Rounds, StaffWriter, User }
 import ./applications
 import ./programs
 import ./results { Entrant, Entry, Results, Tally }
@@ -28,7 +28,7 @@ pub fn add_routes(edit router: http.Router<User>) {
 
 data NewRound is Json { respond_by: Moment }
 
-fn run_round(staff: Staff<User>, edit tx: Tx, id: Int, new: NewRound) -> Created<Summary> {
+fn run_round(writer: StaffWriter, edit tx: Tx, id: Int, new: NewRound) -> Created<Summary> {
   // Only rounds give out places. They take turns across all programs, so that each knows who has
   // one.
   tx.execute("select pg_advisory_xact_lock(hashtext('round'), 0)")
@@ -41,12 +41,13 @@ fn run_round(staff: Staff<User>, edit tx: Tx, id: Int, new: NewRound) -> Created
     fail error.bad_request("respond_by has to be in the future", code: "deadline_passed")
   }
 
-  applications.free_lapsed_offers(staff, edit tx)
-  check_ready(staff, edit tx, id)
-  worked_out = results.work_out(programs.quotas_of(edit tx, id), entrants(staff, edit tx, id))
-  round = record(staff, edit tx, locked, new.respond_by, worked_out)
-  give_places(staff, edit tx, locked, round)
-  tx.execute("update {locked.program_for_staff(staff)} set stage = 'offering' where id = {id}")
+  applications.free_lapsed_offers(writer, edit tx)
+  check_ready(writer.staff, edit tx, id)
+  worked_out =
+    results.work_out(programs.quotas_of(edit tx, id), entrants(writer.staff, edit tx, id))
+  round = record(writer, edit tx, locked, new.respond_by, worked_out)
+  give_places(writer, edit tx, locked, round)
+  tx.execute("update {locked.program_for_staff(writer)} set stage = 'offering' where id = {id}")
   Created(summary(edit tx, round))
 }
 
@@ -95,7 +96,7 @@ data EntryRow is Row { round_id: Int, entry: Entry }
 data TallyRow is Row { round_id: Int, position: Int, tally: Tally }
 
 fn record(
-  staff: Staff<User>,
+  writer: StaffWriter,
   edit tx: Tx,
   locked: Locked,
   respond_by: Moment,
@@ -106,19 +107,19 @@ fn record(
     tx.one<Int>("select count(*) from {access.rounds()} where program_id = {program_id}")
   )
   round = row.required(tx.execute_one<Round>("""
-    insert into {locked.rounds_for_staff(staff)} (program_id, number, respond_by)
+    insert into {locked.rounds_for_staff(writer)} (program_id, number, respond_by)
     values ({program_id}, {earlier + 1}, {respond_by}) returning *
     """))
 
   round_id = round.id.value
   _ = tx.insert_all(
-    locked.entries_for_staff(staff),
+    locked.entries_for_staff(writer),
     done.entries.map(entry => EntryRow { round_id, entry }),
   )
 
   // These come last, since the database takes no more entries for a round that has tallies.
   for position, tally in done.tallies {
-    tx.insert(locked.tallies_for_staff(staff), TallyRow { round_id, position, tally })
+    tx.insert(locked.tallies_for_staff(writer), TallyRow { round_id, position, tally })
   }
 
   round
@@ -126,10 +127,10 @@ fn record(
 
 // Brings the applications into line with the round's record. A holder whose category changes keeps
 // their status and their deadline.
-fn give_places(staff: Staff<User>, edit tx: Tx, locked: Locked, round: Round) {
-  entries = access.entries_for_staff(staff).where("round_id = {round.id}")
+fn give_places(writer: StaffWriter, edit tx: Tx, locked: Locked, round: Round) {
+  entries = access.entries_for_staff(writer.staff).where("round_id = {round.id}")
   tx.execute("""
-    update {locked.applications_for_staff(staff)} set
+    update {locked.applications_for_staff(writer)} set
       (category, origin) = (
         select entry.category, entry.origin from {entries} where entry.application_id = application.id),
       respond_by = case when status = 'waiting' then {round.respond_by} else respond_by end,
