@@ -1,0 +1,53 @@
+"""What the scripts share: the built server, calls to it, and statements to its database."""
+import json
+import os
+import shutil
+import subprocess
+import sys
+import time
+import urllib.request
+from contextlib import contextmanager
+
+TOKEN = "the-admin-token-for-this-script"
+
+
+def call(method, path, body=None, token=TOKEN):
+    data = None if body is None else json.dumps(body).encode()
+    headers = {"authorization": f"Bearer {token}", "content-type": "application/json"}
+    request = urllib.request.Request(os.environ["URL"] + path, data, headers, method=method)
+    began = time.monotonic()
+    with urllib.request.urlopen(request, timeout=180) as reply:
+        text = reply.read()
+    if time.monotonic() - began > 0.1:
+        print(f"{time.monotonic() - began:6.2f} s  {method} {path}", flush=True)
+    return json.loads(text) if text else None
+
+
+def sql(statements):
+    command = ["psql", os.environ["DATABASE_URL"], "-qAt", "-v", "ON_ERROR_STOP=1", "-c", statements]
+    return subprocess.run(command, check=True, stdout=subprocess.PIPE, text=True).stdout.strip()
+
+
+def wait_until_up():
+    for _ in range(300):
+        try:
+            return urllib.request.urlopen(os.environ["URL"] + "/healthz", timeout=5).close()
+        except OSError:
+            time.sleep(0.2)
+    sys.exit("the server didn't start")
+
+
+@contextmanager
+def server():
+    if not shutil.which("psql"):
+        with open(os.environ["SKIP_FILE"], "w") as reason:
+            reason.write("psql isn't installed\n")
+        sys.exit(0)
+
+    process = subprocess.Popen([os.environ["PROGRAM"]], env={**os.environ, "ADMIN_TOKEN": TOKEN})
+    try:
+        wait_until_up()
+        yield
+    finally:
+        process.terminate()
+        process.wait()
