@@ -1,14 +1,17 @@
 #!/usr/bin/env python3
-"""Checks that a round's work is in proportion to its size, though the planner's statistics can't
-know of a round that's still being saved.
+"""Checks that a program's work is in proportion to its size, whenever the planner's statistics were
+taken. They can never know of a round that's still being saved.
 
 It counts the rows that Postgres reads, which unlike the time is the same on any machine.
 """
+import itertools
 import time
 
 from harness import call, server, sql
 
 APPLICANTS = 5_000
+TABLES = ["account", "program", "category", "application", "claim", "round", "entry", "tally"]
+MOMENTS = ["small rounds", "applications", "large round"]
 
 # Work that grows with the square of the size reads thousands.
 MOST_ROWS_PER_APPLICANT = 200
@@ -32,12 +35,47 @@ def add_program(applicants):
         insert into claim (application_id, criterion, evidence, status)
         select id, 'school', 'a certificate', 'verified' from applied where id % 2 = 0
         """)
-    call("POST", f"/programs/{program}/close")
     return program
+
+
+def close(program):
+    call("POST", f"/programs/{program}/close")
 
 
 def run_round(program):
     return call("POST", f"/programs/{program}/rounds", {"respond_by": "2999-01-01T00:00:00Z"})
+
+
+def play(analyzed_at):
+    """Takes a large program through two rounds, after some small ones have had theirs."""
+
+    def reach(moment):
+        if moment in analyzed_at:
+            sql(f"analyze {', '.join(TABLES)}")
+
+    sql("".join(f"alter table {table} set (autovacuum_enabled = off);" for table in TABLES))
+    for _ in range(12):
+        small = add_program(10)
+        close(small)
+        run_round(small)
+
+    reach("small rounds")
+    program = add_program(APPLICANTS)
+    reach("applications")
+    ids = sql(f"select id from application where program_id = {program} limit 1000").split()
+    scores = [{"application_id": int(id), "score": 500} for id in ids]
+    call("POST", f"/programs/{program}/scores", {"scores": scores})
+    close(program)
+    for number in [1, 2]:
+        assert sum(one["filled"] for one in run_round(program)["categories"]) == APPLICANTS // 5
+        for path in ["ranking", "offers", "waiting/school"]:
+            assert call("GET", f"/programs/{program}/rounds/{number}/{path}")["items"], path
+        assert call("GET", f"/applications/{ids[0]}/explanation?round=1")["round"] == 1
+        sql("""
+            update application set status = 'declined', category = null, origin = null
+            where status = 'offered' and id % 3 = 1
+            """)
+        reach("large round")
 
 
 def rows_read():
@@ -50,18 +88,15 @@ def rows_read():
     return int(sql("select sum(seq_tup_read + coalesce(idx_tup_fetch, 0)) from pg_stat_user_tables"))
 
 
-with server():
-    for _ in range(12):
-        run_round(add_program(10))
-    sql("analyze account, application, claim, entry")
-    program = add_program(APPLICANTS)
-    sql("analyze account, application, claim")
-    for _ in range(2):
-        assert sum(one["filled"] for one in run_round(program)["categories"]) == APPLICANTS // 5
-        sql("""
-            update application set status = 'declined', category = null, origin = null
-            where status = 'offered' and id % 3 = 1
-            """)
+too_many = {}
+for count in range(len(MOMENTS) + 1):
+    for analyzed_at in itertools.combinations(MOMENTS, count):
+        with server():
+            play(analyzed_at)
+        each = rows_read() // APPLICANTS
+        print(f"{each:6} rows for each applicant, if analyzed after {analyzed_at}", flush=True)
+        if each > MOST_ROWS_PER_APPLICANT:
+            too_many[analyzed_at] = each
+        sql("drop schema public cascade; create schema public")
 
-each = rows_read() // APPLICANTS
-assert each <= MOST_ROWS_PER_APPLICANT, f"{each} rows were read for each applicant"
+assert not too_many, too_many
