@@ -135,4 +135,5 @@ a revoked one (8) is tested for each role.
 - Who may see what (7). One test tries every route as another applicant. Three more play a scene with
   different claims, scores and results, and compare all that another applicant or a reviewer is sent.
   They don't compare how long replies take, and leave out the writes that are only for staff.
-- Rounds of 50,000 applicants for 10,000 places, which take about 5 seconds each.
+- Rounds of 50,000 applicants for 10,000 places, which take about 5 seconds each, and that a round
+  reads rows in proportion to its size, whether Postgres's statistics are fresh, stale or missing.

@@ -170,14 +170,18 @@ data NewScores is Json { scores: Batch }
 fn set_scores(writer: StaffWriter, edit tx: Tx, id: Int, new: NewScores) {
   locked = programs.lock(edit tx, id)
   locked.program.check_no_rounds()
-  if Set.of(new.scores.map(one => one.application_id)).size < new.scores.size {
+  ids = new.scores.map(one => one.application_id)
+  if Set.of(ids).size < ids.size {
     fail error.bad_request("an application is listed twice", code: "repeated_application")
   }
 
-  for one in new.scores {
-    tx.must_change("""
-      update {locked.applications_for_staff(writer)} set score = {one.score}
-      where id = {one.application_id}
-      """)
+  // It's one statement, since with stale statistics each may search the whole program.
+  by_id = json.AsText(Map.of(new.scores, one => ("{one.application_id}", one.score)))
+  saved = tx.execute_all<Int>("""
+    update {locked.applications_for_staff(writer)}
+    set score = ({by_id}::jsonb ->> id::text)::numeric where id = any({ids}) returning id
+    """)
+  if saved.size < ids.size {
+    fail error.not_found("some of those aren't this program's applications")
   }
 }

@@ -71,6 +71,19 @@ test "a batch of scores with a bad line saves none" {
   })
 }
 
+test "a batch gives each application its own score, and leaves the others alone" {
+  with_server(() => {
+    program = new_program()
+    people = ["ana", "bia", "caio"].map(name => enter(add_applicant(name), program))
+    _ = scenes.set_score(program, people[1].id, "5")
+    batch = `{"scores":[{"application_id":3,"score":0.01},{"application_id":1,"score":1000000000}]}`
+    for body in [batch, `{"scores":[]}`] {
+      expect admin().post("/programs/{program}/scores", body).status() == 204
+      expect people.map(one => one.get().json_at("score")) == ["1000000000.00", "5.00", "0.01"]
+    }
+  })
+}
+
 test "an accepted place is kept, and a declined one is offered again" {
   with_server(() => {
     program = new_program(`{"name":"Law","open_places":2}`)

@@ -46,7 +46,7 @@ fn run_round(writer: StaffWriter, edit tx: Tx, id: Int, new: NewRound) -> Create
   worked_out =
     results.work_out(programs.quotas_of(edit tx, id), entrants(writer.staff, edit tx, id))
   round = record(writer, edit tx, locked, new.respond_by, worked_out)
-  give_places(writer, edit tx, locked, round)
+  give_places(writer, edit tx, locked, round, worked_out.entries)
   tx.execute("update {locked.program_for_staff(writer)} set stage = 'offering' where id = {id}")
   Created(summary(edit tx, round))
 }
@@ -100,7 +100,7 @@ fn record(
   edit tx: Tx,
   locked: Locked,
   respond_by: Moment,
-  take done: Results,
+  done: Results,
 ) -> Round {
   program_id = locked.program.id.value
   earlier = row.required(
@@ -125,17 +125,25 @@ fn record(
   round
 }
 
-// Brings the applications into line with the round's record. A holder whose category changes keeps
-// their status and their deadline.
-fn give_places(writer: StaffWriter, edit tx: Tx, locked: Locked, round: Round) {
-  entries = access.entries_for_staff(writer.staff).where("round_id = {round.id}")
+data Place is Json { category: Text, origin: Text }
+
+// A holder whose category changes keeps their status and their deadline.
+//
+// The places are sent as one object, by application id, and aren't read back from the round's
+// entries. The planner expects a new round to have one of those, and would search them all for each
+// holder.
+fn give_places(writer: StaffWriter, edit tx: Tx, locked: Locked, round: Round, entries: [Entry]) {
+  by_id = json.AsText(Map.of_pairs(entries.filter_map(entry => {
+    ("{entry.application_id}", Place { category: try entry.category, origin: try entry.origin })
+  })))
+
   tx.execute("""
     update {locked.applications_for_staff(writer)} set
-      (category, origin) = (
-        select entry.category, entry.origin from {entries} where entry.application_id = application.id),
+      category = {by_id}::jsonb -> id::text ->> 'category',
+      origin = {by_id}::jsonb -> id::text ->> 'origin',
       respond_by = case when status = 'waiting' then {round.respond_by} else respond_by end,
       status = case when status = 'waiting' then 'offered' else status end
-    where id in (select entry.application_id from {entries} where entry.category is not null)
+    where {by_id}::jsonb -> id::text is not null
     """)
 }
 

@@ -38,10 +38,6 @@ def add_program(applicants):
     return program
 
 
-def close(program):
-    call("POST", f"/programs/{program}/close")
-
-
 def run_round(program):
     return call("POST", f"/programs/{program}/rounds", {"respond_by": "2999-01-01T00:00:00Z"})
 
@@ -56,7 +52,7 @@ def play(analyzed_at):
     sql("".join(f"alter table {table} set (autovacuum_enabled = off);" for table in TABLES))
     for _ in range(12):
         small = add_program(10)
-        close(small)
+        call("POST", f"/programs/{small}/close")
         run_round(small)
 
     reach("small rounds")
@@ -65,7 +61,7 @@ def play(analyzed_at):
     ids = sql(f"select id from application where program_id = {program} limit 1000").split()
     scores = [{"application_id": int(id), "score": 500} for id in ids]
     call("POST", f"/programs/{program}/scores", {"scores": scores})
-    close(program)
+    call("POST", f"/programs/{program}/close")
     for number in [1, 2]:
         assert sum(one["filled"] for one in run_round(program)["categories"]) == APPLICANTS // 5
         for path in ["ranking", "offers", "waiting/school"]:
@@ -97,6 +93,6 @@ for count in range(len(MOMENTS) + 1):
         print(f"{each:6} rows for each applicant, if analyzed after {analyzed_at}", flush=True)
         if each > MOST_ROWS_PER_APPLICANT:
             too_many[analyzed_at] = each
-        sql("drop schema public cascade; create schema public")
+        sql("set client_min_messages = warning; drop schema public cascade; create schema public")
 
 assert not too_many, too_many
