@@ -98,3 +98,12 @@ test "a write that's repeated with a new token is still done once" {
     }
   })
 }
+
+test "staff aren't told that the admin's token has been revoked or replaced while it still works" {
+  with_server(() => {
+    zeca = add_staff("zeca")
+    expect zeca.delete("/accounts/1/token").status() == 409
+    expect zeca.post("/accounts/1/token", "").text_at("code") == "token_is_setting"
+    expect admin().get("/accounts").status() == 200
+  })
+}
