@@ -107,3 +107,16 @@ test "staff aren't told that the admin's token has been revoked or replaced whil
     expect admin().get("/accounts").status() == 200
   })
 }
+
+test "whoever's token it is, it stops working just if staff are told that it has" {
+  (who, method) = (each(0..4), each("POST", "DELETE"))
+  with_server(() => {
+    holders = [admin(), add_staff("lia"), add_reviewer("rui"), add_applicant("ana")]
+    is_done = add_staff("zeca").call(method, "/accounts/{who + 1}/token", "").status() < 300
+    for at, holder in holders {
+      expect holder.get("/programs").status() == if is_done and at == who { 401 } else { 200 }
+    }
+
+    expect is_done or who == 0
+  })
+}
