@@ -63,7 +63,7 @@ Each takes a bearer token. A list is `{"items", "next"}`, and takes `limit` and 
 |-|-|-|
 | `POST /accounts` | Staff | Adds `{name, role, cpf}`. The role is `applicant`, `reviewer` or `staff`, and only an applicant has a cpf |
 | `GET /accounts?cpf=` | Staff | Lists accounts |
-| `POST`, `DELETE /accounts/:id/token` | Staff | Issues a token in place of the last, or revokes it |
+| `POST`, `DELETE /accounts/:id/token` | Staff | Issues a token in place of the last, or revokes it. Account 1's is ADMIN_TOKEN, so change that setting instead |
 | `POST /programs`, `PUT /programs/:id` | Staff | Sets `{name, open_places, reserved}`. Applicants are considered for `open`, and then for the others in order |
 | `GET /programs`, `/programs/:id` | Anyone | Shows programs |
 | `POST /programs/:id/close`, `/reopen` | Staff | Ends or resumes applications and claims |

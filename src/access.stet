@@ -27,7 +27,7 @@ pub Role is Row
 pub type User { account: Int, token_hash: [u8; 32]? }
 
 // The first migration adds this account, which is staff.
-const admin_id = 1
+pub const admin_id = 1
 
 data TokenOwner is Row { id: Int, role: Role }
 

@@ -53,6 +53,7 @@ fn list_accounts(staff: Staff<User>, filter: Filter, paging: owned.Wanted<500>) 
 
 // The account's last token stops working.
 fn replace_token(writer: StaffWriter, edit tx: Tx, id: Int) -> http.Response {
+  check_token_is_stored(id)
   token = auth.new_token()
   tx.must_change(
     "update {access.writable_accounts(writer)} set token_hash = {token.hash} where id = {id}"
@@ -61,5 +62,15 @@ fn replace_token(writer: StaffWriter, edit tx: Tx, id: Int) -> http.Response {
 }
 
 fn revoke_token(writer: StaffWriter, edit tx: Tx, id: Int) {
+  check_token_is_stored(id)
   tx.must_change("update {access.writable_accounts(writer)} set token_hash = null where id = {id}")
+}
+
+fn check_token_is_stored(id: Int) {
+  if id == access.admin_id {
+    fail error.conflict(
+      "to replace the admin's token, change ADMIN_TOKEN",
+      code: "token_is_setting",
+    )
+  }
 }

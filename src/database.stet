@@ -237,5 +237,13 @@ pub Migrations is db.Schema {
           for each statement execute function refuse_late_entries()
         """,
     ),
+    // The admin signs in by ADMIN_TOKEN alone, so changing that leaves no other way in.
+    db.step(
+      "admin_has_no_stored_token",
+      """
+        update account set token_hash = null where id = 1;
+        alter table account add constraint admin_has_no_stored_token check (id <> 1 or token_hash is null)
+        """,
+    ),
   ]
 }

@@ -159,3 +159,12 @@ test "the rule about claims can be added to the rows that an earlier build left"
     expect test_db.rows("select status, category from application") == [["expired", none]]
   })
 }
+
+test "the admin can't be given a stored token, which would outlast a change of ADMIN_TOKEN" {
+  with_server(() => {
+    _ = add_reviewer("rui")
+    expect send("update account set token_hash = 'guess' where id = 2") == "saved"
+    expect send("update account set token_hash = 'other' where id = 1")
+      .contains("admin_has_no_stored_token")
+  })
+}
