@@ -1,5 +1,6 @@
 // The compiler sees that a write has its program's lock. These see that it waits for the lock, and
 // only then reads what it depends on.
+import json
 import keys
 import sql
 import tasks
@@ -48,6 +49,25 @@ fn wait_until_blocking(edit tx: db.Tx) {
   }
 
   panic("the request didn't wait for the lock")
+}
+
+// Sends the request while another transaction keeps a lock for 400 ms.
+fn held_up_by(lock: sql.Statement, request: concurrent fn() -> Reply) -> Reply {
+  until = Clock.now() + 400ms
+  (_, reply) = tasks.all(
+    () => with db.Pool = db.new_pool(), db.Db = test_db.of_scene() {
+      db.transaction(tx => {
+        tx.execute(lock)
+        while Clock.now() < until { _ = tx.one<Int>("select 1") }
+      })
+    },
+    () => {
+      _ = tasks.sleep(50ms)  // So that the other has the lock first.
+      request()
+    },
+  )
+
+  reply
 }
 
 test "a write that waited for the lock sees the stage that the program has reached" {
@@ -132,6 +152,20 @@ test "a claim that's overturned just after a round takes away the place that the
       "update application set status = 'enrolled', category = 'school', origin = 'school'",
       () => rui.post("/claims/1/reviews", scenes.reject_after_all),
     ) == "201"
+    expect places_of(people) == "waiting"
+  })
+}
+
+test "a round whose deadline passes while it waits for the lock costs nobody their application" {
+  with_server(() => {
+    program = new_program()
+    people = enter_all(program, add_reviewer("rui"), [(9, [])])
+    body = json.object().put("respond_by", Clock.now() + 200ms).finish()
+    reply = held_up_by(
+      "select id from program for no key update",
+      () => admin().post("/programs/{program}/rounds", body),
+    )
+    expect reply.status() == 400
     expect places_of(people) == "waiting"
   })
 }
