@@ -169,3 +169,23 @@ test "a round whose deadline passes while it waits for the lock costs nobody the
     expect places_of(people) == "waiting"
   })
 }
+
+test "wherever a round is held up, it's saved just if its offers can still be answered" {
+  (where_held, time_to_answer) = (each(0..4), each(200ms, 1s))
+  with_server(() => {
+    program = new_program()
+    people = enter_all(program, add_reviewer("rui"), [(9, [])])
+    lock: sql.Statement = match where_held {
+      0 => "select pg_advisory_xact_lock(hashtext('round'), 0)"
+      1 => "lock table claim"
+      2 => "lock table tally"
+      else => "select id from application for no key update"
+    }
+
+    body = json.object().put("respond_by", Clock.now() + time_to_answer).finish()
+    reply = held_up_by(lock, () => admin().post("/programs/{program}/rounds", body))
+    saved = admin().get("/programs/{program}/rounds").int_at("items.size")
+    expect (reply.status(), saved, people[0].status())
+      == if time_to_answer < 400ms { (400, 0, "waiting") } else { (201, 1, "offered") }
+  })
+}
