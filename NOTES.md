@@ -52,7 +52,8 @@ SPEC.md is silent on these. Each has the answer that the program gives today.
   has two decimal places, and is from 0 to 1,000,000,000.
 - The setup can only change while the program takes applications. The first round fixes the setup and
   the scores, and applications can't reopen after it.
-- A round is refused until applications are closed, and everyone in it has a score.
+- A round is refused until applications are closed, and everyone in it has a score. It's also refused
+  if its deadline passes before its offers have been worked out.
 - A place follows only its own category's `passes_to`, and not that of a category that it's passed to.
   If several categories have places to pass on, the earlier category goes first.
 - A place that's given up goes back to the category that it came from. A category with a place of its

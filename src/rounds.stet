@@ -37,10 +37,7 @@ fn run_round(writer: StaffWriter, edit tx: Tx, id: Int, new: NewRound) -> Create
     fail error.conflict("close the program's applications first", code: "applications_open")
   }
 
-  if not row.required(tx.one<Bool>("select {new.respond_by} > now()")) {
-    fail error.bad_request("respond_by has to be in the future", code: "deadline_passed")
-  }
-
+  check_in_future(edit tx, new.respond_by)
   applications.free_lapsed_offers(writer, edit tx)
   check_ready(writer.staff, edit tx, id)
   worked_out =
@@ -48,7 +45,17 @@ fn run_round(writer: StaffWriter, edit tx: Tx, id: Int, new: NewRound) -> Create
   round = record(writer, edit tx, locked, new.respond_by, worked_out)
   give_places(writer, edit tx, locked, round, worked_out.entries)
   tx.execute("update {locked.program_for_staff(writer)} set stage = 'offering' where id = {id}")
-  Created(summary(edit tx, round))
+  done = summary(edit tx, round)
+  check_in_future(edit tx, new.respond_by)  // Again, after all that could have held it up.
+  Created(done)
+}
+
+// An offer that's lapsed when it's made would end its application for good. A round can be held up
+// for minutes, and `now()` stays at the time when it began.
+fn check_in_future(edit tx: Tx, respond_by: Moment) {
+  if not row.required(tx.one<Bool>("select {respond_by} > clock_timestamp()")) {
+    fail error.bad_request("respond_by has to be in the future", code: "deadline_passed")
+  }
 }
 
 fn taking_part(staff: Staff<User>, program_id: Int) -> sql.Rows<access.Applications> {
