@@ -5,8 +5,10 @@ import keys
 import sql
 import tasks
 import server/db
-import server/scenarios { Reply }
+import server/scenarios { Reply, wait }
 import server/test_db
+import ./database
+import ./main
 import ./scenes {
   add_applicant, add_reviewer, admin, enter, enter_all, new_program, places_of, set_score,
   start_round, with_server,
@@ -188,4 +190,37 @@ test "wherever a round is held up, it's saved just if its offers can still be an
     expect (reply.status(), saved, people[0].status())
       == if time_to_answer < 400ms { (400, 0, "waiting") } else { (201, 1, "offered") }
   })
+}
+
+// Ana has an offer with that long left, and answers it while the server's one connection for writes
+// is held up by another program's lock. Returns the reply's status, and then her application's.
+fn answer_when_busy(action: Str, time_left: Duration) -> Text {
+  var outcome = ""
+  test_db.run(main.main, database.Migrations.steps, settings: ["SQL_POOL=2"], () => {
+    (program, other, bia) = (new_program(), new_program(), add_applicant("bia"))
+    people = enter_all(program, add_reviewer("rui"), [(9, [])])
+    deadline = Clock.now() + 1m
+    _ = admin()
+      .post("/programs/{program}/rounds", json.object().put("respond_by", deadline).finish())
+
+    wait(deadline - time_left - 100ms - Clock.now())
+    (_, reply) = tasks.all(
+      () => held_up_by(
+        "select id from program where id = {other} for no key update",
+        () => bia.post("/programs/{other}/applications", ""),
+      ),
+      () => {
+        _ = tasks.sleep(100ms)
+        people[0].post("/{action}")
+      },
+    )
+
+    outcome = "{reply.status()} {people[0].status()}"
+  })
+
+  outcome
+}
+
+test "an acceptance that arrives in time counts, though the server is too busy to begin it" {
+  expect answer_when_busy("accept", 100ms) == "200 enrolled"
 }
