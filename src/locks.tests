@@ -224,3 +224,11 @@ fn answer_when_busy(action: Str, time_left: Duration) -> Text {
 test "an acceptance that arrives in time counts, though the server is too busy to begin it" {
   expect answer_when_busy("accept", 100ms) == "200 enrolled"
 }
+
+test "however long an answer waits, what counts is whether it arrived before the deadline" {
+  (action, result) =
+    each(("accept", "enrolled"), ("decline", "declined"), ("withdraw", "withdrawn"))
+  time_left = each(1s, 100ms, 0s - 50ms)
+  expect answer_when_busy(action, time_left)
+    == if time_left > 0s { "200 {result}" } else { "409 expired" }
+}
