@@ -60,6 +60,8 @@ SPEC.md is silent on these. Each has the answer that the program gives today.
   own free gives back one that it borrowed.
 - An offer keeps its place until its own deadline, even if another round runs first. Declining it or
   letting it lapse ends that application for good.
+- An answer is in time if it reaches the server before the deadline, even if it then has to wait. But
+  it's refused if a round or a review that began after the deadline ends the offer first.
 - A holder who moves to an earlier category keeps their status and their deadline.
 - A rank is a position among those in that round, so it improves as others leave.
 - A cutoff is the lowest ranked holder in the category after the round, whenever they won their place.

@@ -23,8 +23,9 @@ pub type Role = applicant | reviewer | staff
 pub Role is Json
 pub Role is Row
 
-// An account, and the stored token that it signed in with. The admin's token isn't stored.
-pub type User { account: Int, token_hash: [u8; 32]? }
+// Whose request it is, the stored token that they signed in with, and when it arrived. The admin's
+// token isn't stored.
+pub type User { account: Int, token_hash: [u8; 32]?, arrived_at: Moment }
 
 // The first migration adds this account, which is staff.
 pub const admin_id = 1
@@ -33,18 +34,19 @@ data TokenOwner is Row { id: Int, role: Role }
 
 // The admin's token is a setting. Every other is stored, as its hash.
 pub fn sign_in(request: http.SignInRequest, admin_token: keys.Key) -> auth.SignIn<User> {
+  arrived_at = Clock.now()
   proof = auth.verify_key("ADMIN_TOKEN", request.bearer(), admin_token) catch e {
     return auth.key_unavailable(e)
   }
 
   if proof is not none {
-    admin = User { account: admin_id, token_hash: none }
+    admin = User { account: admin_id, token_hash: none, arrived_at }
     return auth.by_proof_lookup_with_id(proof, _ => :found(admin, Int(Role.staff)), account_id)
   }
 
   auth.by_hash_with_id(request.bearer(), hash => {
     owner = Accounts.whole().find_by_token<TokenOwner>("token_hash", hash) else return :unknown
-    :found(User { account: owner.id, token_hash: hash }, Int(owner.role))
+    :found(User { account: owner.id, token_hash: hash, arrived_at }, Int(owner.role))
   }, account_id)
 }
 
@@ -80,14 +82,14 @@ pub StaffWriter is verbs.Caller<User> {
 }
 
 // Just an applicant. Staff outrank one, but can't act for them.
-pub check Applicant { pub readonly id: Int, token: HeldToken }
+pub check Applicant { pub readonly id: Int, pub readonly arrived_at: Moment, token: HeldToken }
 
 pub Applicant is verbs.Caller<User> {
   checks = ["applicant"]
 
   fn admit(take by: SignedIn<User>, _given: (), edit tx: Tx) -> Applicant {
     if by.role != Int(Role.applicant) { fail error.forbidden("only an applicant can do that") }
-    Applicant { id: by.id.account, token: hold_token(edit tx, by.id) }
+    Applicant { id: by.id.account, arrived_at: by.id.arrived_at, token: hold_token(edit tx, by.id) }
   }
 }
 

@@ -40,12 +40,15 @@ type Writable = sql.Writable<Applications, sql.Everyone>
 
 pub const has_lapsed: Sql = "status = 'offered' and respond_by <= now()"
 
-// An offer is over at its deadline, though its row only says so once the next round has run.
-fn current(rows: sql.Rows<Applications>) -> sql.Rows<Application> {
+// An offer is over at its deadline, though its row only says so once the next round has run. An
+// answer may wait for a connection, so for one of those, what counts is when it arrived.
+fn current(rows: sql.Rows<Applications>, answered_at: Moment? = none) -> sql.Rows<Application> {
+  is_over: sql.Fragment<Application> =
+    "{has_lapsed} and respond_by <= coalesce({answered_at}, now())"
   """
     select id, program_id, applicant_id, score, respond_by,
-      case when {has_lapsed} then 'expired' else status end as status,
-      case when {has_lapsed} then null else category end as category
+      case when {is_over} then 'expired' else status end as status,
+      case when {is_over} then null else category end as category
     from {rows}
     """
 }
@@ -71,9 +74,14 @@ pub fn lock_program_of(edit tx: Tx, rows: sql.Rows<Applications>, id: Int) -> Lo
 }
 
 // Locks its own row too, as any program's round may end its offer.
-fn find_for_update(edit tx: Tx, rows: Writable, id: Int) -> Application {
+fn find_for_update(
+  edit tx: Tx,
+  rows: Writable,
+  id: Int,
+  answered_at: Moment? = none,
+) -> Application {
   tx.execute("select id from {rows} where id = {id} for update")
-  find(edit tx, rows.read_only(), id)
+  error.found(tx.find<Application>(current(rows.read_only(), answered_at), id))
 }
 
 // Someone who withdrew gets their application back as it was, so that applying again can't erase
@@ -128,7 +136,7 @@ fn withdraw(applicant: Applicant, edit tx: Tx, id: Int) -> Application {
 
 fn act_on_own(applicant: Applicant, edit tx: Tx, id: Int, action: Action) -> Application {
   locked = lock_program_of(edit tx, access.own_applications(applicant), id)
-  act(edit tx, locked.own_applications(applicant), id, action)
+  act(edit tx, locked.own_applications(applicant), id, action, applicant.arrived_at)
 }
 
 fn cancel(writer: StaffWriter, edit tx: Tx, id: Int) -> Application {
@@ -151,8 +159,14 @@ pub fn disqualify(edit tx: Tx, rows: Writable, id: Int, criterion: Str) {
   }
 }
 
-fn act(edit tx: Tx, rows: Writable, id: Int, action: Action) -> Application {
-  before = find_for_update(edit tx, rows, id)
+fn act(
+  edit tx: Tx,
+  rows: Writable,
+  id: Int,
+  action: Action,
+  answered_at: Moment? = none,
+) -> Application {
+  before = find_for_update(edit tx, rows, id, answered_at)
   status = statuses.after(before.status, action)
     else fail error.conflict("the application is {before.status}", code: "wrong_status")
 
