@@ -73,6 +73,12 @@ test "a place that becomes open goes by rank, even to someone who had won a rese
   expect shown(first_round(categories, ranking(["s", "", "s"]))) == "0<2 - 1"
 }
 
+test "if two categories have a place to pass on, the earlier one goes first" {
+  categories = [category(0), category(0, "s"), category(1, "i", [1, 0]), category(1, "d", [1])]
+  allocation = first_round(categories, ranking(["s", ""]))
+  expect shown(allocation) == "1<2 -" and allocation.unfilled == [0, 0, 0, 1]
+}
+
 test "nothing is passed on when everyone has a seat" {
   categories = [category(1), category(3, "s", [0])]
   expect shown(first_round(categories, ranking(["s", "s"]))) == "0 1"
