@@ -1,20 +1,24 @@
 # Notes
 
 ## Open questions
-SPEC.md is silent on these. Each has the answer that the program gives today.
+SPEC.md doesn't settle these. Each has the answer that the program gives today.
 
 1. **Is "at most one place" for one program, or for the university?** For the university. Someone
    may apply to several programs, but while they hold an offer or are enrolled in one, they sit out
    the others' rounds. They take part again once they give it up. Applicants don't rank programs, so
    the first round to reach them makes their offer. This costs SPEC.md's "nobody is passed over" an
    exception (rule 2): a place can go to someone below them while they sit out, even if they only
-   hold an unanswered offer, and they don't get it back by declining that.
+   hold an unanswered offer, and they don't get it back by declining that, so the best ranked
+   applicant can end up with nothing. The alternative is to let people hold several offers, and enroll
+   in only one.
 2. **Does "open places first" hold across rounds?** Yes. If an open place falls vacant and the best
    ranked claimant already holds a reserved one, they move to the open place, and the reserved one is
    offered again. The same goes for a place that's passed to another category.
 3. **Which reserved category does someone use, if they qualify for several?** The first with room,
    in the order that staff listed them. Nobody is moved to a later one to fit someone else in, so
-   list the broadest first.
+   list the broadest first. With one place for `income` and one for `disability`, someone who has both
+   takes the first, and the second stays empty while someone with only a low income waits. The same can
+   happen when places are passed on. The alternative is to seat as many people as possible.
 4. **Who wins a tie?** Whoever applied first. Staff who have another rule can put it in the scores.
 5. **What about a claim that nobody has reviewed?** The round waits for it, so that a slow review
    can't cost anyone a place.
@@ -23,7 +27,27 @@ SPEC.md is silent on these. Each has the answer that the program gives today.
 7. **Is it all right that totals say something about individuals?** It's allowed. A cutoff is one
    person's score, and in a small category the counts can show that somebody has a certain claim.
    Ids are given out in order, so mine show how many applications, claims and reviews came before.
-   None of these names anyone, but someone who knows who applied may be able to guess.
+   None of these names anyone, but someone who knows who applied may be able to guess. A reviewer
+   sees whose claims are verified, so where a category has few claimants, they can tell who won and
+   with what score. The alternative is to withhold a small category's figures.
+8. **Should a place that was passed on be called back for someone who qualifies later?** No. It only
+   comes back if its holder leaves, or if the category that borrowed it has a place of its own free.
+   That gives back the one that it borrowed last, whoever is waiting. So a vacant open place can go to
+   someone with no claim, while a claimant waits whose category's place is still lent to `open`. The
+   alternative is to give back first the place that someone is waiting for.
+9. **Should someone keep a place if the claim that's overturned isn't the one that they won it by?** No.
+   Someone who enrolled in one reserved category, and was moved to an earlier one by a round, loses
+   their place if the earlier one's claim is overturned. Someone below them keeps the place that they
+   left. The alternative is not to move people between reserved categories.
+10. **How far are staff trusted with who's who?** Fully. They can issue a token for any account but the
+    admin's, and so act as an applicant or a reviewer. A CPF's check digits aren't tested, so a typing
+    mistake gives someone a second account, which can hold a second place, and no route corrects it.
+    The alternatives are the university's own sign-in, and testing the digits.
+11. **Is there a least time to answer an offer?** No. Staff can give a round a deadline that's seconds
+    away, and can't extend it. Those who miss it are out for good.
+12. **Is there a limit on one account's requests?** No. An applicant who keeps making and taking back a
+    claim, each time with a new `Idempotency-Key`, stores about 12 KB a time for a day. The alternative
+    is a rate limit for each account.
 
 ## Rules that must always hold
 1. I'm considered for an open place before I use a reserved one.

@@ -98,7 +98,8 @@ The numbers are those of the rules in NOTES.md.
   counted, and for the program (4).
 - A place is only passed on if its own category has no use for it, only to a category on its list, and
   never past one that has someone waiting. None stays unfilled while its category or its list has someone
-  waiting (5). Someone with a place in another program doesn't count as waiting.
+  waiting (5). Someone with a place in another program doesn't count as waiting, and a place that an
+  earlier round passed on can stay where it went.
 - Each waiting list has just those who qualify and are waiting, numbered from 1 in order of rank.
 - Each outcome and count agrees with the places. A cutoff is the rank and score of the category's lowest
   ranked holder, and nobody waits above it unless that holder won their place in an earlier round.
@@ -131,7 +132,8 @@ a revoked one (8) is tested for each role.
 - Reading applicants, claims and the setup into a round, saving its result, and the SQL that lists its
   offers, waiting lists and transfers. Generated histories of two programs compare these with a model,
   over generated setups, answers, cancellations, overturned claims and deadlines.
-- Giving back borrowed places, and requests that race.
+- Giving back borrowed places, which category passes a place on first, and requests that race.
+- Deadlines, including one that passes while a round or an answer is waiting.
 - Who may see what (7). One test tries every route as another applicant. Three more play a scene with
   different claims, scores and results, and compare all that another applicant or a reviewer is sent.
   They don't compare how long replies take, and leave out the writes that are only for staff.
