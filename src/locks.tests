@@ -232,3 +232,21 @@ test "however long an answer waits, what counts is whether it arrived before the
   expect answer_when_busy(action, time_left)
     == if time_left > 0s { "200 {result}" } else { "409 expired" }
 }
+
+test "revoking a token doesn't wait for the whole queue of its writes" {
+  with_server(() => {
+    (program, zeca) = (new_program(), scenes.add_staff("zeca"))
+    (codes, revoked) = tasks.all(
+      () => {
+        _ = tasks.sleep(50ms)
+        tasks.map_index(6, _ => zeca.post("/programs/{program}/close", "").status())
+      },
+      () => held_up_by("select id from program for no key update", () => {
+        _ = tasks.sleep(200ms)
+        admin().delete("/accounts/2/token")
+      }),
+    )
+
+    expect revoked.status() == 204 and codes.sorted() == [200, 401, 401, 401, 401, 401]
+  })
+}
