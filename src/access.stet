@@ -57,10 +57,11 @@ fn account_id(user: User) -> Text { "{user.account}" }
 // Writable rows are only given to a caller who has one of these.
 check HeldToken {}
 
-// An account's writes take turns by this lock, which comes before any other. A shared one would let
-// a stream of writes hold off a revocation for ever.
+// A token's writes queue for a lock of their own, which comes before any other. So only one at a
+// time has the account's row, and a revocation doesn't wait for the rest.
 fn hold_token(edit tx: Tx, user: User) -> HeldToken {
   hash = user.token_hash else return HeldToken {}
+  _ = tx.one<Int>("select 1 from pg_advisory_xact_lock(hashtext('token'), {user.account}::int)")
   _ = tx.one<Int>("""
     select id from {Accounts.rows()} where id = {user.account} and token_hash = {hash}
     for no key update
