@@ -5,6 +5,11 @@ offers. Staff set up the places and say where unused ones go. Applicants claim c
 schooling, and reviewers verify them. Each round makes offers and waiting lists, and tells each
 applicant what they qualified for and where the cutoffs fell. NOTES.md has the rules.
 
+**Staff: the first program to run takes the applicant.** A person holds one place in the whole
+university, and an unanswered offer is a place. So someone who applied to several programs gets the
+offer of the first whose round reaches them, whichever they'd prefer. The others' rounds pass over them
+until they give it up. Choose the order of your rounds with that in mind.
+
 ## Running it
 It needs Postgres 14 or later.
 
