@@ -52,6 +52,7 @@ pub fn allocate(categories: [Category], candidates: [Candidate], held: [Seat?]) 
   claim keeps_seats(held, result.seats)
   claim goes_by_rank(categories, candidates, held, result.seats)
   claim passes_in_order(categories, candidates, held, result.seats)
+  claim calls_back_first(categories, candidates, held, result.seats)
   claim adds_up(categories, result.seats, result.unfilled)
   claim wastes_nothing(categories, candidates, result.seats, result.unfilled)
 

@@ -95,6 +95,16 @@ type Criterion = s | i | d
 type Few = Int where 0 <= it <= 3
 data Reserve { places: Few, requires: List<Criterion>, passes_to: List<Few> }
 
+fn names(criteria: [Criterion]) -> List<Text> { criteria.map(criterion => "{criterion.name}") }
+
+fn drawn_categories(open_places: Few, reserves: [Reserve]) -> List<Category> {
+  [category(open_places)] + reserves.map(reserve => Category {
+    places: reserve.places,
+    requires: names(reserve.requires),
+    passes_to: reserve.passes_to.map(at => Size(at)),
+  })
+}
+
 // Each candidate in turn takes the first category with room that they qualify for.
 fn plain_round(room: [Int], categories: [Category], candidates: [Candidate]) -> List<Size?> {
   var left = copy room, won = List<Size?>()
@@ -119,16 +129,8 @@ test "a round ends as if its transfers had been made before it began" (
   reserves: [Reserve; 3],
   people: List<List<Criterion>>,
 ) {
-  var categories: List<Category> = [category(open_places)]
-  for reserve in reserves {
-    categories.push(Category {
-      places: reserve.places,
-      requires: reserve.requires.map(criterion => "{criterion.name}"),
-      passes_to: reserve.passes_to.map(at => Size(at)),
-    })
-  }
-
-  candidates = people.map(met => Candidate { verified: met.map(criterion => "{criterion.name}") })
+  categories = drawn_categories(open_places, reserves)
+  candidates = people.map(met => Candidate { verified: names(met) })
   Allocation { seats, unfilled } = first_round(categories, candidates)
   room = List<Int>.filled_by(4, at => seats.count(seat => seat?.category == at) + unfilled[at])
   expect room.sum() == categories.sum(each_one => Int(each_one.places))
@@ -140,4 +142,60 @@ test "a round ends as if its transfers had been made before it began" (
       expect seats.count(seat => seat == Seat { category: at, origin: at }) == each_one.places
     }
   }
+}
+
+data Place { category: Few, origin: Few }
+data Person { met: List<Criterion>, place: Place?, is_placed_elsewhere: Bool }
+
+// Earlier rounds may have lent any place anywhere. The places that are drawn are the vacant ones.
+test "a later round calls back the places that people wait for, in the order of their lenders" (
+  open_places: Few,
+  reserves: [Reserve; 3],
+  people: [Person; 16],
+) {
+  held = people.map(one => one.place.map(it => Seat { category: it.category, origin: it.origin }))
+  candidates = people.map(one => Candidate {
+    verified: names(one.met),
+    is_placed_elsewhere: one.is_placed_elsewhere and one.place is none,
+  })
+
+  var categories = drawn_categories(open_places, reserves)
+  for seat in held.filter_map(one => one) { categories[seat.origin].places += 1 }
+  Allocation { seats, unfilled } = allocate(categories, candidates, held)
+  (was_wanted, is_wanted) =
+    (wanted(categories, candidates, held), wanted(categories, candidates, seats))
+
+  for lent in seats.filter_map(one => one) {
+    (borrower, lender) = (lent.category, lent.origin)
+    if lender == borrower or not is_wanted[lender] { continue }
+
+    // Someone still waits for this place, so the borrower has had no vacancy for anything else.
+    expect unfilled[borrower] == 0
+    for who, seat in seats {
+      if seat == held[who] { continue }
+      expect seat?.origin != borrower or seat?.category == borrower
+      if seat?.category == borrower {
+        left = held[who] else panic("a newcomer was seated first")
+        expect left.category == borrower and left.origin <= lender and was_wanted[left.origin]
+      }
+    }
+  }
+
+  // A holder is only moved to another's place to free one that someone was waiting for.
+  for who, seat in seats {
+    if held[who] is some(left) and seat?.category == left.category and seat != left {
+      expect left.origin != left.category
+      expect was_wanted[left.origin] or seat?.origin == left.category
+    }
+  }
+}
+
+// Whether anyone is waiting, for each category.
+fn wanted(categories: [Category], candidates: [Candidate], seats: [Seat?]) -> List<Bool> {
+  var waiting = List<Set<Text>>()
+  for who, one in candidates {
+    if seats[who] is none and not one.is_placed_elsewhere { waiting.push(Set.of(one.verified)) }
+  }
+
+  categories.map(each_one => waiting.any(met => met.has_all(Set.of(each_one.requires))))
 }

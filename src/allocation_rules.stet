@@ -92,6 +92,34 @@ pub spec fn is_next_in_line(
   }
 }
 
+// Nobody is new to a category that still has a place which someone is waiting for.
+pub spec fn calls_back_first(
+  categories: [Category],
+  candidates: [Candidate],
+  held: [Seat?],
+  seats: [Seat?],
+) -> Bool {
+  seats.size == held.size and every who in 0..seats.size {
+    if seats[who] is some(seat) and held[who]?.category != seat.category {
+      owes_nothing(categories, candidates, seats, seat.category)
+    }
+  }
+}
+
+// Nobody is waiting for any of the places that the category has borrowed.
+pub spec fn owes_nothing(
+  categories: [Category],
+  candidates: [Candidate],
+  seats: [Seat?],
+  category: Int,
+) -> Bool {
+  every who in 0..seats.size {
+    if seats[who] is some(seat) and seat.category == category and seat.origin != category {
+      seats_first(categories, candidates, seats, seat.origin, seats.size)
+    }
+  }
+}
+
 // Each place is either held or unfilled, for each category and for the whole program.
 pub spec fn adds_up(categories: [Category], seats: [Seat?], unfilled: [Int]) -> Bool {
   unfilled.size == categories.size

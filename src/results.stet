@@ -75,6 +75,7 @@ pub fn work_out(all: [Quota], entrants: [Entrant]) -> Results {
   claim keeps_places(all, ranked(entrants), result.entries)
   claim goes_by_rank(all, ranked(entrants), result.entries)
   claim passes_in_order(all, ranked(entrants), result.entries)
+  claim calls_back_first(all, ranked(entrants), result.entries)
   claim names_outcomes(ranked(entrants), result.entries)
   claim lists_by_rank(all, result.entries)
   claim tallies_entries(all, result.entries, result.tallies)

@@ -91,9 +91,11 @@ proof fn rules_carry_over(run: Run, all: [Quota], ranking: [Entrant], entries: [
   require allocation.keeps_seats(run.held, run.seats)
   require allocation.goes_by_rank(run.categories, run.candidates, run.held, run.seats)
   require allocation.passes_in_order(run.categories, run.candidates, run.held, run.seats)
+  require allocation.calls_back_first(run.categories, run.candidates, run.held, run.seats)
   claim records_everyone(all, ranking, entries) and keeps_places(all, ranking, entries)
   claim goes_by_rank(all, ranking, entries)
   claim passes_in_order(all, ranking, entries)
+  claim calls_back_first(all, ranking, entries)
 
   terms_agree(run, all, ranking, entries)
   prove every who, entry in entries {

@@ -99,6 +99,20 @@ spec fn is_next_in_line(
   }
 }
 
+// If someone is left waiting for a category that has a place lent to another, nobody is new to that
+// other one, whether by an offer or by a move.
+spec fn calls_back_first(all: [Quota], ranking: [Entrant], entries: [Entry]) -> Bool {
+  entries.size == ranking.size and every lent in entries {
+    every who, entry in entries {
+      if lent.origin != lent.category
+          and entry.category == lent.category
+          and entry.category != ranking[who].category {
+        leaves_nobody_waiting(all, ranking, entries, position(all, lent.origin))
+      }
+    }
+  }
+}
+
 spec fn names_outcomes(ranking: [Entrant], entries: [Entry]) -> Bool {
   entries.size == ranking.size and every who, entry in entries { has_outcome(ranking[who], entry) }
 }
