@@ -9,11 +9,12 @@ SPEC.md doesn't settle these. Each has the answer that the program gives today.
    "nobody is passed over" an exception (rule 2): a place can go to someone below them while they sit
    out, even if they only hold an unanswered offer, and they don't get it back by declining that, so
    the best ranked applicant can end up with nothing.
-2. **Should a place that was passed on be called back for someone who qualifies later?** No. It only
-   comes back if its holder leaves, or if the category that borrowed it has a place of its own free.
-   That gives back the one that it borrowed last, whoever is waiting. So a vacant open place can go to
-   someone with no claim, while a claimant waits whose category's place is still lent to `open`. The
-   alternative is to give back first the place that someone is waiting for.
+2. **Should a place be passed to a category with nobody waiting, just to call another back?** Today
+   it isn't. Say `school` has borrowed from both `income` and `disability`, and someone wins an appeal
+   for `income`. If the `disability` place falls vacant while nobody waits for `school`, it goes on down
+   its own list, so it's no vacancy of `school`'s, and the `income` place stays lent. Rule 9 holds, but
+   it still matters which of the two holders left. The alternative is to pass it to `school` anyway,
+   ahead of those who wait further down its list.
 
 ## Rules that must always hold
 1. I'm considered for an open place before I use a reserved one.
@@ -32,6 +33,9 @@ SPEC.md doesn't settle these. Each has the answer that the program gives today.
    the ids of their own rows.
 8. Once my token has been revoked or replaced, nothing more is saved with it, even by a request that
    was already on its way.
+9. If I'm waiting after a round, and a category that I qualify for still has a place lent to another,
+   that round gave nobody a new place in the borrowing category.
+10. Calling a place back never costs anyone theirs, and never changes the total.
 
 ## Other rules
 - Staff create every account. An applicant's CPF is 11 digits with no punctuation, and has one account.
@@ -60,7 +64,16 @@ SPEC.md doesn't settle these. Each has the answer that the program gives today.
 - A place follows only its own category's `passes_to`, and not that of a category that it's passed to.
   If several categories have places to pass on, the earlier category goes first.
 - A place that's given up goes back to the category that it came from. A category with a place of its
-  own free gives back one that it borrowed.
+  own free gives back the one that it borrowed last, unless it has one to call back.
+- When a category has a vacant place, its own or one that's passed to it, and has borrowed one from a
+  category where someone is waiting (as in rule 5), the borrowed place is called back first. Its holder
+  takes over the vacant place, and keeps their category, status and deadline. The place that went home
+  is given out by the usual rules, in the same round. Without a vacancy nothing is called back.
+- If several lenders have someone waiting, the one that staff listed first goes first, whatever the
+  ranks. Of those who hold its places, the lowest ranked takes over the vacant one.
+- Places are called back one at a time, and not for someone who's seated first by a free place of the
+  lender's own, or of an earlier category's.
+- A round's transfers, counts and explanations show where the places ended up.
 - An offer keeps its place until its own deadline, even if another round runs first. Declining it or
   letting it lapse ends that application for good.
 - There's no least time to answer an offer, and a deadline can't be extended.

@@ -87,7 +87,9 @@ Each takes a bearer token. A list is `{"items", "next"}`, and takes `limit` and 
 | `GET /applications/:id/explanation?round=` | Owner, staff | Explains a round, by default their last |
 
 An application is `waiting`, `offered`, `enrolled`, `declined`, `expired`, `withdrawn` or `canceled`. A
-place's `category` is where it was won, and its `origin` is whose place it was.
+place's `category` is where it was won, and its `origin` is whose place it was. If someone
+comes to wait for a place that was lent, as by winning an appeal, the borrowing category's next vacancy
+calls it back. Its holder takes over the vacant place, so only their `origin` changes.
 
 ## What's proved, and what isn't
 The numbers are those of the rules in NOTES.md.
@@ -105,6 +107,9 @@ The numbers are those of the rules in NOTES.md.
   never past one that has someone waiting. None stays unfilled while its category or its list has someone
   waiting (5). Someone with a place in another program doesn't count as waiting, and a place that an
   earlier round passed on can stay where it went.
+- But if it stays there while someone is waiting for the category that lent it, nobody is newly placed
+  in the one that borrowed it, by an offer or by a move (9). All of the above holds of a round that calls
+  places back, too (10).
 - Each waiting list has just those who qualify and are waiting, numbered from 1 in order of rank.
 - Each outcome and count agrees with the places. A cutoff is the rank and score of the category's lowest
   ranked holder, and nobody waits above it unless that holder won their place in an earlier round.
@@ -138,6 +143,8 @@ a revoked one (8) is tested for each role.
   offers, waiting lists and transfers. Generated histories of two programs compare these with a model,
   over generated setups, answers, cancellations, overturned claims and deadlines.
 - Giving back borrowed places, which category passes a place on first, and requests that race.
+- That a vacancy is used to call a place back before it's left empty or passed on, which lender goes
+  first, and that the holder who takes it over keeps their status and deadline.
 - Deadlines, including one that passes while a round or an answer is waiting.
 - Who may see what (7). One test tries every route as another applicant. Three more play a scene with
   different claims, scores and results, and compare all that another applicant or a reviewer is sent.

@@ -40,6 +40,9 @@ fn Candidate.competes_in(self, category: Category) -> Bool {
 //
 // A place that nobody would take is passed to the first category on its list that has someone
 // waiting. There too it goes by rank, so it may go to someone who then frees a later category's.
+//
+// But if the place's category has borrowed one that someone is waiting for, that one is called
+// back: its holder takes over the free place, and it goes home to be given out.
 pub fn allocate(categories: [Category], candidates: [Candidate], held: [Seat?]) -> Allocation {
   require held.size == candidates.size
   require every at, category in categories {
@@ -72,7 +75,6 @@ pub fn allocate(categories: [Category], candidates: [Candidate], held: [Seat?]) 
   }
 
   var board = Board.new(categories, candidates, held)
-  board.give_back_borrowed()
   loop {
     invariant board.categories == categories
       and board.candidates == candidates
@@ -80,6 +82,8 @@ pub fn allocate(categories: [Category], candidates: [Candidate], held: [Seat?]) 
     decreases board.room_to_improve()
 
     board.advance()
+    board.drop_unwanted_calls()
+    board.give_back_borrowed()
     board.fill(board.next_place() else break)
   }
 
@@ -97,21 +101,36 @@ type Board {
   next_waiting: List<Size>,  // And nobody above this one is waiting for it, with no seat at all.
   // Who was seated in each on another's place. They may have moved since.
   borrowers: List<List<Size>>,
+  // Those of them whose place may have to be called back, with the next to go at the end. A place
+  // that's lent in this round never is, since nobody was waiting for it.
+  to_call_back: List<List<Size>>,
 }
   claim @seats.size == @candidates.size
-    and @next_taker.size == @next_waiting.size == @categories.size
+    and @next_taker.size == @next_waiting.size == @to_call_back.size == @categories.size
   claim keeps_seats(@held, @seats)
   claim goes_by_rank(@categories, @candidates, @held, @seats)
   claim passes_in_order(@categories, @candidates, @held, @seats)
+  claim calls_back_first(@categories, @candidates, @held, @seats)
   claim adds_up(@categories, @seats, @free)
   claim every at in 0..@categories.size {
     serves_first(@categories, @candidates, @seats, at, @next_taker[at])
       and seats_first(@categories, @candidates, @seats, at, @next_waiting[at])
   }
 
+  // Every borrowed place that someone is waiting for is still to be called back.
+  claim every who in 0..@seats.size {
+    if @seats[who] is some(seat) and seat.origin != seat.category {
+      seat.category < @categories.size
+        and (@to_call_back[seat.category].has(who)
+          or seats_first(@categories, @candidates, @seats, seat.origin, @seats.size))
+    }
+  }
+
 // Each step of a round lowers this, so the round ends.
 spec fn Board.room_to_improve(self) -> Int {
-  @seats.sum(seat => seat?.category else @categories.size)
+  claim result >= 0
+
+  @seats.sum(seat => seat?.category else @categories.size) + @to_call_back.sum(list => list.size)
 }
 
 fn Board.new(categories: [Category], candidates: [Candidate], held: [Seat?]) -> Board {
@@ -135,6 +154,8 @@ fn Board.new(categories: [Category], candidates: [Candidate], held: [Seat?]) -> 
     if taken.origin != taken.category { borrowers[taken.category].push(who) }
   }
 
+  // The earliest lender's places go first, and of those, the lowest ranked holder's.
+  to_call_back = borrowers.map(list => list.sorted_by(who => -lent_seat(held, who).origin))
   Board {
     categories,
     candidates,
@@ -144,7 +165,12 @@ fn Board.new(categories: [Category], candidates: [Candidate], held: [Seat?]) -> 
     next_taker: List.filled(categories.size, 0),
     next_waiting: List.filled(categories.size, 0),
     borrowers,
+    to_call_back,
   }
+}
+
+fn lent_seat(seats: [Seat?], borrower: Size) -> Seat {
+  seats[borrower] else panic("a borrower has a seat")
 }
 
 fn Board.would_take(self, who: Size, category: Size) -> Bool {
@@ -176,6 +202,44 @@ fn Board.advance(edit self) {
   }
 }
 
+// Drops those who have moved, or whose lender has nobody waiting, until each category's next holder
+// to call back is neither. Nobody starts to wait during a round, so they won't be wanted later.
+fn Board.drop_unwanted_calls(edit self) {
+  claim @has_calls_ready()
+  claim @room_to_improve() <= (old self).room_to_improve()
+
+  for category in 0..@categories.size {
+    invariant every at in 0..category { @has_call_ready(at) }
+
+    while @to_call_back[category].last() is some(who) and not @is_wanted_back(who, category) {
+      invariant every at in 0..category { @has_call_ready(at) }
+      decreases @to_call_back[category].size
+
+      _ = @to_call_back[category].pop()
+    }
+  }
+}
+
+spec fn Board.has_calls_ready(self) -> Bool {
+  every at in 0..@categories.size { @has_call_ready(at) }
+}
+
+spec fn Board.has_call_ready(self, category: Int) -> Bool {
+  if not (0 <= category < @categories.size) { return false }
+  who = @to_call_back[category].last() else return true
+  who < @seats.size
+    and @seats[who] is some(seat)
+    and seat.category == category
+    and seat.origin < @categories.size
+}
+
+fn Board.is_wanted_back(self, who: Size, category: Size) -> Bool {
+  @seats[who] is some(seat)
+    and seat.category == category
+    and seat.origin != category
+    and @has_waiting(seat.origin)
+}
+
 spec fn Board.is_advanced(self) -> Bool {
   every at in 0..@categories.size { @is_advanced_in(at) }
 }
@@ -191,21 +255,61 @@ spec fn Board.is_advanced_in(self, category: Int) -> Bool {
 
 fn Board.has_taker(self, category: Size) -> Bool { @next_taker[category] < @seats.size }
 fn Board.has_waiting(self, category: Size) -> Bool { @next_waiting[category] < @seats.size }
+fn Board.owes_place(self, category: Size) -> Bool { not @to_call_back[category].is_empty() }
 
-// Nothing is passed on while any category can use a place of its own.
+// Of the places that their borrowers could replace with one of their own, the earliest lender's.
+fn Board.next_call(self) -> Seat? {
+  proved require @has_calls_ready()
+  claim @is_call_among(result, @categories.size)
+
+  var first: Seat? = none
+  for category, list in @to_call_back {
+    invariant @is_call_among(first, category)
+
+    if @free[category] == 0 { continue }
+    lent = lent_seat(@seats, list.last() else continue)
+    if first is some(other) and other.origin <= lent.origin { continue }
+    first = lent
+  }
+
+  first
+}
+
+// It's a call that one of the first `count` categories can answer, or none if they can't.
+spec fn Board.is_call_among(self, call: Seat?, count: Int) -> Bool {
+  if count > @categories.size { return false }
+  lent = call else return every at in 0..count { @free[at] == 0 or not @owes_place(at) }
+  lent.origin < @categories.size
+    and lent.category < count
+    and @free[lent.category] > 0
+    and @owes_place(lent.category)
+}
+
+// Nothing is passed on while any category can use a place of its own. A place is called back in its
+// lender's turn, so not for someone whom a free place there or in an earlier category would seat.
 fn Board.next_place(self) -> Seat? {
-  proved require @is_advanced()
+  proved require @is_advanced() and @has_calls_ready()
   proved require every one in @categories { one.passes_to.all(next => next < @categories.size) }
   claim if result is some(seat) {
-    @can_use(seat) and seat.category < @categories.size and @has_taker(seat.category)
+    @can_use(seat)
+      and seat.category < @categories.size
+      and (@has_taker(seat.category) or @owes_place(seat.category))
   }
 
   claim if result is none { wastes_nothing(@categories, @candidates, @seats, @free) }
 
+  call = @next_call()
   for origin in 0..@categories.size {
-    invariant every at in 0..origin { @free[at] == 0 or not @has_taker(at) }
+    invariant every at in 0..origin { @free[at] == 0 or not @has_taker(at) or @owes_place(at) }
+    invariant if call is some(lent) { origin <= lent.origin }
 
-    if @free[origin] > 0 and @has_taker(origin) { return Seat { category: origin, origin } }
+    if @free[origin] > 0 and @has_taker(origin) and not @owes_place(origin) {
+      return Seat { category: origin, origin }
+    }
+
+    if call is some(lent) and lent.origin == origin {
+      return Seat { category: lent.category, origin: lent.category }
+    }
   }
 
   for origin in 0..@categories.size {
@@ -224,23 +328,29 @@ spec fn Board.can_use(self, seat: Seat) -> Bool {
     and (seat.origin == seat.category or is_next_in_line(@categories, @candidates, @seats, seat))
 }
 
+// If the category owes a place, that one's holder takes the seat, which sends it home.
 fn Board.fill(edit self, seat: Seat) {
-  proved require @is_advanced() and @can_use(seat)
-  proved require seat.category < @categories.size and @has_taker(seat.category)
+  proved require @is_advanced() and @has_calls_ready() and @can_use(seat)
+  proved require seat.category < @categories.size
+  proved require @has_taker(seat.category) or @owes_place(seat.category)
   claim @room_to_improve() < (old self).room_to_improve()
 
-  who = @next_taker[seat.category]
+  who = @to_call_back[seat.category].last() else @next_taker[seat.category]
   @assign(who, seat)
+  _ = @to_call_back[seat.category].pop()
   if seat.origin != seat.category { @borrowers[seat.category].push(who) }
-  @give_back_borrowed()
 }
 
 // A category with a free place of its own has no need of another's. So a holder of one is moved to
-// the free place, and the borrowed one goes back to the head of its own list.
+// the free place, and the borrowed one goes back to the head of its own list. Any that someone
+// is waiting for are called back first.
 fn Board.give_back_borrowed(edit self) {
+  proved require @is_advanced() and @has_calls_ready()
+  claim @is_advanced() and @has_calls_ready()
   claim @room_to_improve() == (old self).room_to_improve()
 
   while @next_to_give_back() is some(category) {
+    invariant @is_advanced() and @has_calls_ready()
     invariant @room_to_improve() == (old self).room_to_improve()
     decreases @borrowers.sum(list => list.size)
 
@@ -251,7 +361,7 @@ fn Board.give_back_borrowed(edit self) {
 
 fn Board.next_to_give_back(self) -> Size? {
   for category, list in @borrowers {
-    if @free[category] > 0 and not list.is_empty() { return category }
+    if @free[category] > 0 and not list.is_empty() and not @owes_place(category) { return category }
   }
 
   none
@@ -262,7 +372,8 @@ fn Board.assign(edit self, who: Size, seat: Seat) {
   proved require @seats[who]?.category == seat.category
     or (serves_first(@categories, @candidates, @seats, seat.category, who)
       and qualifies(@candidates[who], @categories[seat.category])
-      and not is_served(@seats[who], seat.category))
+      and not is_served(@seats[who], seat.category)
+      and not @owes_place(seat.category))
 
   if @seats[who] is some(left) { @free[left.origin] += 1 }
   @seats[who] = seat

@@ -90,6 +90,70 @@ test "a category gives back a borrowed place before it passes on one of its own"
   expect shown(allocate(categories, ranking(["", "", "s", "i"]), held)) == "0 - 1 2<3"
 }
 
+// Seats as `shown` writes them.
+fn holding(text: Str) -> List<Seat?> {
+  text.words().map(word => {
+    (own, lender) = word.cut('<')
+    Seat { category: Size(try own.to_int()), origin: Size(try (lender else own).to_int()) }
+  })
+}
+
+test "only as many places are called back as people are waiting for" {
+  categories = [category(2), category(2, "i", [3, 0]), category(1, "d", [0]), category(0, "s")]
+  allocation =
+    allocate(categories, ranking(["", "", "", "s", "d", "i"]), holding("0<1 0<1 0<2 - - -"))
+  expect shown(allocation) == "0<1 0 0 - 2 1"
+}
+
+test "a place isn't called back for someone whom a free place of the lender's will seat" {
+  categories = [category(1), category(2, "i", [3, 0]), category(1, "d", [0]), category(0, "s")]
+  allocation = allocate(categories, ranking(["", "", "s", "d", "i"]), holding("0<1 0<2 - - -"))
+  expect shown(allocation) == "0<1 0 - 2 1"
+}
+
+test "someone who waits for two lenders has one place called back" {
+  categories = [
+    category(2),
+    category(1, "i", [0]),
+    category(1, "d", [4, 0]),
+    category(1, "q", [0]),
+    category(0, "s"),
+  ]
+  allocation =
+    allocate(categories, ranking(["", "", "", "s", "q", "id"]), holding("0<1 0<2 0<3 - - -"))
+  expect shown(allocation) == "0 0<2 0 - 3 1"
+}
+
+test "a place is called back before a later category's vacancy is used" {
+  categories = [category(1), category(1, "i", [0]), category(1, "d", [0]), category(1, "s")]
+  allocation = allocate(categories, ranking(["", "", "", "is", "s"]), holding("0<1 0<2 - - -"))
+  expect shown(allocation) == "0 0<2 - 1 3"
+}
+
+test "a place that went home goes by rank, even to someone who holds a later category's" {
+  categories = [category(1), category(1, "i", [0]), category(1, "d", [0]), category(1, "s")]
+  allocation = allocate(categories, ranking(["", "", "is", "i", "s"]), holding("0<1 0<2 3 - -"))
+  expect shown(allocation) == "0 0<2 1 - 3"
+}
+
+test "a place that went home goes on home, if its category has borrowed one in turn" {
+  categories = [category(1), category(1, "s", [0]), category(1, "d", [1])]
+  allocation = allocate(categories, ranking(["", "s", "s", "d"]), holding("0<1 1<2 - -"))
+  expect shown(allocation) == "0 1 - 2"
+}
+
+test "no place is called back for someone who has one, here or in another program" {
+  categories = [category(1), category(1, "i", [0]), category(1, "d", [0]), category(1, "s")]
+  var candidates = ranking(["", "", "", "is", "i"])
+  candidates[4].is_placed_elsewhere = true
+  expect shown(allocate(categories, candidates, holding("0<1 0<2 - 3 -"))) == "0<1 0 0<2 3 -"
+}
+
+test "a place isn't passed to a category with nobody waiting, just to call another back" {
+  categories = [category(0), category(0, "s"), category(1, "i", [1]), category(1, "d", [1, 0])]
+  expect shown(allocate(categories, ranking(["", "s", "i"]), holding("- 1<2 -"))) == "0<3 1<2 -"
+}
+
 // With so few criteria and places, they often overlap and run out.
 type Criterion = s | i | d
 type Few = Int where 0 <= it <= 3

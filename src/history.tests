@@ -250,6 +250,7 @@ fn Program.run_round(edit self, other: Program, now: Duration) {
   round = Round { before, after: self, ranking, contenders }
   round.check_places()
   round.check_origins()
+  round.check_lent_places()
 
   expect lines == ranking.map(who => round.line(who))
   expect @read<Page<Line>>("{path}/offers").items == lines.filter(line => line.outcome == "offered")
@@ -312,10 +313,11 @@ fn Round.check_origins(self) {
       continue
     }
 
-    // Only someone who's new to a category is lent a place, and only one that's next in line for
-    // it.
+    // Only someone who's new to a category is lent a place, or else a holder whose own was called
+    // back. It's one that's next in line for the category.
     from = @after.position(known.origin)
-    expect known.category != was.category and @unserved(from).is_empty()
+    expect known.category != was.category or @was_wanted_back(was)
+    expect @unserved(from).is_empty()
     list = @after.categories[from].passes_to
     turn = list.find_where(next => known.category == next)
     expect turn is not none
@@ -329,6 +331,27 @@ fn Round.check_origins(self) {
     if tally.unfilled > 0 {
       expect @unserved(at).is_empty() and tally.received == 0
       for next in category.passes_to { expect @waiting(@after.position(next)).is_empty() }
+    }
+  }
+}
+
+// They held a borrowed place, and someone was waiting for its lender when the round began.
+fn Round.was_wanted_back(self, holder: Known) -> Bool {
+  lender = @before.categories[@before.position(holder.origin)]
+  holder.origin != holder.category and @contenders.any(who => {
+    @before.known[who].category is none and @before.known[who].qualifies(lender)
+  })
+}
+
+// A category takes in nobody new while it has a place that someone is waiting for.
+fn Round.check_lent_places(self) {
+  for lent in @after.known {
+    if lent.origin == lent.category or @waiting(@after.position(lent.origin)).is_empty() {
+      continue
+    }
+
+    for who, known in @after.known {
+      if known.category == lent.category { expect @before.known[who].category == known.category }
     }
   }
 }
@@ -468,4 +491,27 @@ test "a borrowed place is given back in a later round" {
   schooled = Person { ..plain, school: :verified }
   steps: List<Step> = [:act(0, 1, :decline), :round(0), :act(0, 0, :cancel), :round(0)]
   play([medicine, medicine], [plain, schooled, schooled, plain, plain], steps)
+}
+
+// Nor here. Both reserved places are lent to `open`, and then 3 and 4 win their appeals. Person 1
+// takes over the place that 2 declines, and gives that one back in turn once 0 declines.
+test "lent places are called back in later rounds" {
+  plain = Person { score: 1, school: :unclaimed, income: :unclaimed }
+  rejected = Person { ..plain, school: :rejected, income: :rejected }
+  school = Reserve { places: 1, needs: :school, passes_to: [0] }
+  plan = Plan {
+    open_places: 1,
+    reserved: [school, Reserve { ..school, needs: :income }, Reserve { ..school, places: 0 }],
+  }
+
+  steps: List<Step> = [
+    :overturn(0, 4, :public_school),
+    :act(0, 2, :decline),
+    :round(0),
+    :overturn(0, 3, :low_income),
+    :act(0, 0, :decline),
+    :round(0),
+  ]
+
+  play([plan.categories(), medicine], [plain, plain, plain, rejected, rejected], steps)
 }

@@ -80,6 +80,19 @@ def main():
     assert len(call("GET", f"/applications?program_id={program}&status=offered")["items"]) == 500
     assert len(call("GET", f"/claims?program_id={program}&status=verified")["items"]) == 100
 
+    # 2,000 who are waiting win appeals for the places that are lent, and 3,000 open ones fall vacant.
+    sql("""
+        insert into claim (application_id, criterion, evidence, status)
+          select id, 'rare', 'a certificate', 'verified' from application
+          where status = 'waiting' order by score limit 2000;
+        update application set status = 'declined', category = null, origin = null
+        where id in (
+          select id from application where status = 'offered' and category = 'open'
+          order by score desc limit 3000)
+        """)
+    third = run_round(program)
+    assert third["transfers"] == [{"origin": "rare", "category": "open", "places": 3_000}], third
+
 
 with server():
     main()
