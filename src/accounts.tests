@@ -1,7 +1,9 @@
 import keys
 import tasks
-import server/scenarios { anonymous }
+import server/scenarios { Reply, anonymous }
 import server/test_db
+import ./database
+import ./main
 import ./scenes { add_applicant, add_reviewer, add_staff, admin, enter, new_program, with_server }
 
 with scenarios
@@ -15,6 +17,33 @@ test "a person has one account" {
     expect admin().post("/accounts", ana).text_at("code") == "cpf_taken"
     expect admin().post("/accounts", ana.replace("123456789", "123.456.789-")).status() == 400
     expect admin().post("/accounts", `{"name":"Ana","role":"applicant"}`).status() == 400
+  })
+}
+
+fn add_with_cpf(cpf: Str) -> Reply {
+  admin().post("/accounts", `{"name":"Ana","role":"applicant","cpf":"CPF"}`.replace("CPF", cpf))
+}
+
+test "a mistyped cpf is refused, and nothing is saved" {
+  with_server(() => {
+    for cpf in ["52998224725", "12345678909"] { expect add_with_cpf(cpf).status() == 201 }
+    for cpf in ["52998224735", "52998224726", "52989224725", "11111111111"] {
+      refusal = add_with_cpf(cpf)
+      expect refusal.status() == 400 and refusal.text_at("error").contains("CPF isn't valid")
+    }
+
+    expect admin().get("/accounts").int_at("items.size") == 3
+  })
+}
+
+const mistyped_account: Sql =
+  "insert into account (name, role, cpf) values ('Ana', 'applicant', '52998224735')"
+
+test "an account that was stored with a mistyped cpf still works, and can be found by it" {
+  test_db.run(main.main, database.Migrations.steps, inserts: [mistyped_account], () => {
+    expect enter(scenes.sign_in("ana", 2), new_program()).status() == "waiting"
+    found = admin().get("/accounts?cpf=52998224735")
+    expect found.int_at("items.size") == 1 and found.int_at("items.0.id") == 2
   })
 }
 
