@@ -20,9 +20,11 @@ test "a person has one account" {
   })
 }
 
-fn add_with_cpf(cpf: Str) -> Reply {
-  admin().post("/accounts", `{"name":"Ana","role":"applicant","cpf":"CPF"}`.replace("CPF", cpf))
+fn body_with(cpf: Str) -> Text {
+  `{"name":"Ana","role":"applicant","cpf":"CPF"}`.replace("CPF", cpf)
 }
+
+fn add_with_cpf(cpf: Str) -> Reply { admin().post("/accounts", body_with(cpf)) }
 
 test "a mistyped cpf is refused, and nothing is saved" {
   with_server(() => {
@@ -34,6 +36,33 @@ test "a mistyped cpf is refused, and nothing is saved" {
 
     expect admin().get("/accounts").int_at("items.size") == 3
   })
+}
+
+// Those of the hundred cpfs that begin with these nine digits which a new account can have.
+fn accepted_cpfs(stem: Int) -> List<Text> {
+  List
+    .filled_by(100, ending => (stem * 100 + ending).zero_pad(11))
+    .filter(cpf => json.try_decode<NewAccount>(body_with(cpf)) is not none)
+}
+
+type Digit = Int where 0 <= it <= 9
+
+test "whatever a cpf's first nine digits are, only its own check digits can follow them" (
+  digits: [Digit; 9],
+) {
+  var stem = 0
+  for digit in digits { stem = stem * 10 + digit }
+  expected: List<Text> = if stem % 111_111_111 == 0 { [] } else { [scenes.with_check_digits(stem)] }
+  expect accepted_cpfs(stem) == expected
+}
+
+test "no cpf has one digit throughout" {
+  expect accepted_cpfs(each(0..10) * 111_111_111).is_empty()
+}
+
+test "a cpf that isn't eleven digits is refused" {
+  cpf = each("", "5", "5299822472", "529982247250", "529.982.247-25", "5299822472x", "529982247é")
+  with_server(() => { expect add_with_cpf(cpf).status() == 400 })
 }
 
 const mistyped_account: Sql =
@@ -62,7 +91,7 @@ test "only staff see accounts, and can find one by its cpf" {
     (ana, rui) = (add_applicant("ana"), add_reviewer("rui"))
     expect ana.get("/accounts").status() == 403 and rui.get("/accounts").status() == 403
 
-    found = admin().get("/accounts?cpf=00000000001")
+    found = admin().get("/accounts?cpf=00000000191")
     expect found.int_at("items.size") == 1 and found.text_at("items.0.name") == "ana"
   })
 }

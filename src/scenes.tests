@@ -38,8 +38,26 @@ pub fn add_reviewer(name: Str) -> TestClient {
   add_account(name, json.object().put("name", name).put("role", "reviewer").finish())
 }
 
+// Adds the two check digits to a cpf's first nine. This works them out another way than the server
+// does, so that they don't share a slip.
+pub fn with_check_digits(stem: Int) -> Text {
+  var number = stem
+  for _ in 0..2 {
+    var rest = number, weight = 2, total = 0
+    while rest > 0 {
+      total += rest % 10 * weight
+      rest /= 10
+      weight += 1
+    }
+
+    number = number * 10 + if total % 11 < 2 { 0 } else { 11 - total % 11 }
+  }
+
+  number.zero_pad(11)
+}
+
 pub fn add_applicant(name: Str) -> TestClient {
-  cpf = admin().get("/accounts").int_at("items.size").zero_pad(11)
+  cpf = with_check_digits(admin().get("/accounts").int_at("items.size"))
   add_account(
     name,
     json.object().put("name", name).put("role", "applicant").put("cpf", cpf).finish(),
