@@ -39,7 +39,9 @@ SPEC.md doesn't settle these. Each has the answer that the program gives today.
 
 ## Other rules
 - Staff create every account. An applicant's CPF is 11 digits with no punctuation, and has one account.
-  Its check digits aren't tested.
+- A new account is refused with 400 if one of its CPF's check digits is wrong, or all eleven digits are
+  the same. One that's already stored with such a CPF keeps working, and staff can look it up by that.
+  A rare slip still passes the check digits, as 22345678909 does for 12345678909.
 - Staff are fully trusted with who's who. They can issue a token for any account but the admin's, and
   so act as an applicant or a reviewer.
 - There's no limit on one account's requests.

@@ -66,7 +66,7 @@ Each takes a bearer token. A list is `{"items", "next"}`, and takes `limit` and 
 
 | Route | Who | What it does |
 |-|-|-|
-| `POST /accounts` | Staff | Adds `{name, role, cpf}`. The role is `applicant`, `reviewer` or `staff`, and only an applicant has a cpf |
+| `POST /accounts` | Staff | Adds `{name, role, cpf}`. The role is `applicant`, `reviewer` or `staff`, and only an applicant has a cpf, whose check digits have to be right |
 | `GET /accounts?cpf=` | Staff | Lists accounts |
 | `POST`, `DELETE /accounts/:id/token` | Staff | Issues a token in place of the last, or revokes it. Account 1's is ADMIN_TOKEN, so change that setting instead |
 | `POST /programs`, `PUT /programs/:id` | Staff | Sets `{name, open_places, reserved}`. Applicants are considered for `open`, and then for the others in order |
@@ -145,6 +145,7 @@ a revoked one (8) is tested for each role.
 - Giving back borrowed places, which category passes a place on first, and requests that race.
 - That a vacancy is used to call a place back before it's left empty or passed on, which lender goes
   first, and that the holder who takes it over keeps their status and deadline.
+- That a new account's CPF is valid. A test draws the first nine digits, and tries every ending.
 - Deadlines, including one that passes while a round or an answer is waiting.
 - Who may see what (7). One test tries every route as another applicant. Three more play a scene with
   different claims, scores and results, and compare all that another applicant or a reviewer is sent.

@@ -24,7 +24,25 @@ pub type Name = Text where 1 <= it.char_count() <= 200
 // nobody gets a second account, and with it a second place.
 type Cpf = Text where it.size == 11 and it.bytes.all(byte => byte.is_digit()), "must be 11 digits"
 
-data NewAccount is Json { name: Name, role: Role, cpf: Cpf? = none }
+// A typing mistake would give them a second account too. Only a new account's is held to this, as
+// some were stored unchecked, and staff still have to find those.
+type ValidCpf = Cpf where is_valid(it), "the CPF isn't valid, so check it for a typing mistake"
+
+fn is_valid(cpf: Cpf) -> Bool {
+  digits = cpf.bytes.map(byte => Int(byte - '0'))
+  digits.any(digit => digit != digits[0])
+    and digits[9] == check_digit(digits[..9])
+    and digits[10] == check_digit(digits[..10])
+}
+
+// The weights count down to 2, and a remainder of 10 counts as 0.
+fn check_digit(digits: [Int]) -> Int {
+  var total = 0
+  for at, digit in digits { total += digit * (digits.size + 1 - at) }
+  total * 10 % 11 % 10
+}
+
+data NewAccount is Json { name: Name, role: Role, cpf: ValidCpf? = none }
 data Added is Json, Row { id: Int }
 
 fn add_account(writer: StaffWriter, edit tx: Tx, new: NewAccount) -> Created<Added> {
