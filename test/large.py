@@ -80,18 +80,23 @@ def main():
     assert len(call("GET", f"/applications?program_id={program}&status=offered")["items"]) == 500
     assert len(call("GET", f"/claims?program_id={program}&status=verified")["items"]) == 100
 
-    # 2,000 who are waiting win appeals for the places that are lent, and 3,000 open ones fall vacant.
+    # 2,000 who are waiting win appeals for the lent places. 3,000 reserved ones fall vacant with
+    # nobody left to take them, so they pass to the open category, and call those back. The other
+    # reserved holders then move up, so all 4,900 of those places end there.
     sql("""
+        update claim set status = 'rejected' from application
+        where application.id = application_id and application.status = 'waiting';
         insert into claim (application_id, criterion, evidence, status)
           select id, 'rare', 'a certificate', 'verified' from application
           where status = 'waiting' order by score limit 2000;
         update application set status = 'declined', category = null, origin = null
         where id in (
-          select id from application where status = 'offered' and category = 'open'
+          select id from application where status = 'offered' and category <> 'open'
           order by score desc limit 3000)
         """)
-    third = run_round(program)
-    assert third["transfers"] == [{"origin": "rare", "category": "open", "places": 3_000}], third
+    tallies = run_round(program)["categories"]
+    assert tallies[0]["received"] == 4_900 + 3_000, tallies[0]
+    assert (tallies[-1]["filled"], tallies[-1]["passed_on"]) == (2_000, 3_000), tallies[-1]
 
 
 with server():
