@@ -209,8 +209,6 @@ fn Board.drop_unwanted_calls(edit self) {
   claim @room_to_improve() <= (old self).room_to_improve()
 
   for category in 0..@categories.size {
-    invariant every at in 0..category { @has_call_ready(at) }
-
     while @to_call_back[category].last() is some(who) and not @is_wanted_back(who, category) {
       invariant every at in 0..category { @has_call_ready(at) }
       decreases @to_call_back[category].size
@@ -264,8 +262,6 @@ fn Board.next_call(self) -> Seat? {
 
   var first: Seat? = none
   for category, list in @to_call_back {
-    invariant @is_call_among(first, category)
-
     if @free[category] == 0 { continue }
     lent = lent_seat(@seats, list.last() else continue)
     if first is some(other) and other.origin <= lent.origin { continue }
