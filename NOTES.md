@@ -1,41 +1,29 @@
 # Notes
 
 ## Open questions
-SPEC.md doesn't settle these. Each has the answer that the program gives today.
-
-1. **Which program should give way, when someone could win a place in several?** Only the applicant
-   can say, so ranking programs will be a ticket of its own. Until then the first program to run takes
-   them, and they sit out the others' rounds until they give that place up. This costs SPEC.md's
-   "nobody is passed over" an exception (rule 2): a place can go to someone below them while they sit
-   out, even if they only hold an unanswered offer, and they don't get it back by declining that, so
-   the best ranked applicant can end up with nothing.
-2. **Should a place be passed to a category with nobody waiting, just to call another back?** Today
-   it isn't. Say `school` has borrowed from both `income` and `disability`, and someone wins an appeal
-   for `income`. If the `disability` place falls vacant while nobody waits for `school`, it goes on down
-   its own list, so it's no vacancy of `school`'s, and the `income` place stays lent. Rule 9 holds, but
-   it still matters which of the two holders left. The alternative is to pass it to `school` anyway,
-   ahead of those who wait further down its list.
+There are none.
 
 ## Rules that must always hold
 1. I'm considered for an open place before I use a reserved one.
 2. If I qualify for a category, no round gives a place in it to someone ranked below me, unless I end
-   that round with a place there or in an earlier category, or I hold a place in another program when
-   it runs (question 1). Someone below me who won their place in an earlier round keeps it.
-3. I never hold more than one place in the university, and an unanswered offer is a place. No round
-   takes mine away, unless I let its offer lapse.
+   that round with a place there, in an earlier category, or in a program that I prefer. Someone below
+   me who won their place in an earlier round keeps it.
+3. I never hold more than one place in the university, and an unanswered offer is a place. Unless I
+   let its offer lapse, a round only takes mine to give me one that I listed above it.
 4. Passing places between categories never makes or loses one, so a program is never overfilled.
 5. A reserved place only goes to someone whose claims were verified. It's only passed on if nobody
-   who qualifies is waiting, and then in the order that staff set. As in rule 2, someone with a place
-   in another program doesn't count as waiting.
+   who qualifies is waiting, and then in the order that staff set. As in rule 2, someone who ends the
+   round in a program that they prefer doesn't count as waiting. Someone with a lesser place does.
 6. What I'm told about a round is what that round did, even if things have changed since.
-7. No other applicant can see my claims, my score or my results. Nothing that they're told depends on
-   those, except each round's cutoffs and counts, their own rank, place and waiting positions, and
-   the ids of their own rows.
+7. No other applicant can see my claims, my score, my choices or my results. Nothing that they're told
+   depends on those, except each round's cutoffs and counts, their own rank, place and waiting
+   positions, and the ids of their own rows.
 8. Once my token has been revoked or replaced, nothing more is saved with it, even by a request that
    was already on its way.
 9. If I'm waiting after a round, and a category that I qualify for still has a place lent to another,
    that round gave nobody a new place in the borrowing category.
 10. Calling a place back never costs anyone theirs, and never changes the total.
+11. A joint round is saved for all of its programs, or for none.
 
 ## Other rules
 - Staff create every account. An applicant's CPF is 11 digits with no punctuation, and has one account.
@@ -46,7 +34,7 @@ SPEC.md doesn't settle these. Each has the answer that the program gives today.
   so act as an applicant or a reviewer.
 - There's no limit on one account's requests.
 - The writes that are made with one issued token take turns. Revoking it waits for one that has begun.
-- Staff can't review claims, and reviewers can't see scores or results.
+- Staff can't review claims, and reviewers can't see scores, choices or results.
 - Everyone who's signed in sees each round's cutoffs. A cutoff is one person's score, without their name.
 - Totals may say something about individuals, and a small category's aren't withheld. Its counts can
   show that somebody has a certain claim, and a reviewer may be able to tell who won and with what
@@ -57,6 +45,21 @@ SPEC.md doesn't settle these. Each has the answer that the program gives today.
   the scores, and applications can't reopen after it.
 - A round is refused until applications are closed, everyone in it has a score, and all their claims
   have been reviewed. It's also refused if its deadline passes before its offers have been worked out.
+- A joint round is refused if any of its programs would be, with that code and the program's name.
+  Each program gets its own next round number, and the order of `program_ids` makes no difference.
+- An applicant's list of choices replaces their last at any time, and counts from the next round.
+- I prefer the applications that I listed, in that order, and then the rest in order of applying. But
+  while I hold a place in an unlisted one, even from the round just run, it leads the unlisted. So if I
+  list nothing, I get the earliest that I can win, and then wait for no other.
+- I sit out a program just if I end the round with a place that I prefer, in any program. Otherwise I
+  compete there, and count as waiting for its lists, transfers and call-backs.
+- If I win a place that I prefer, I switch to it, even if I'd enrolled. If I was enrolled, I'm enrolled
+  there. If I was offered, I'm offered it until the later of my old deadline and the round's.
+- The application that I left goes back to waiting. Its place is given out in the same round if its
+  program is in it, and otherwise in that program's next. If I later lose or give up the new place, I
+  compete for the old program again, and nobody is put out for me.
+- An explanation's `placed_in` is the program where I held a place when that round ended. It's null if
+  I held none, and for rounds from before applicants had choices.
 - In a tie, whoever applied first ranks higher. Staff who have another rule can put it in the scores.
 - Someone who qualifies for several reserved categories uses the first with room, in the order that
   staff listed them. Nobody is moved to a later one to fit someone else in, so a place can stay empty
@@ -65,6 +68,7 @@ SPEC.md doesn't settle these. Each has the answer that the program gives today.
   in a later category, and theirs is offered again. The same goes for a place that's passed on.
 - A place follows only its own category's `passes_to`, and not that of a category that it's passed to.
   If several categories have places to pass on, the earlier category goes first.
+- A place is only passed to a category where someone is waiting, and never just to call another back.
 - A place that's given up goes back to the category that it came from. A category with a place of its
   own free gives back the one that it borrowed last, unless it has one to call back.
 - When a category has a vacant place, its own or one that's passed to it, and has borrowed one from a
