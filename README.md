@@ -73,6 +73,7 @@ Each takes a bearer token. A list is `{"items", "next"}`, and takes `limit` and 
 | `GET /programs`, `/programs/:id` | Anyone | Shows programs |
 | `POST /programs/:id/close`, `/reopen` | Staff | Ends or resumes applications and claims |
 | `POST /programs/:id/applications` | Applicant | Applies |
+| `PUT /choices` | Applicant | Lists their `{application_ids}`, most wanted first. Each then shows its position as `choice` |
 | `POST /programs/:id/scores` | Staff | Sets up to 1,000 scores, all or none |
 | `GET /applications?program_id=&status=&is_scored=`, `/applications/:id` | Owner, staff | Shows applications as they are now |
 | `POST /applications/:id/accept`, `/decline`, `/withdraw` | Owner | Answers an offer, or leaves |

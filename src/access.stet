@@ -11,7 +11,7 @@ import server/http { MaybeStaff, SignedIn, Staff }
 import server/row_ids
 import server/tables
 import server/verbs
-import ./applications { has_lapsed }
+import ./applications { Application, has_lapsed }
 import ./claims { Claim }
 import ./programs { Program }
 import ./rounds { Transfer }
@@ -198,6 +198,28 @@ pub fn lapsed_offers(_: StaffWriter) -> sql.Writable<Applications, sql.Everyone>
 pub fn visible_applications(user: MaybeStaff<User>) -> sql.Rows<Applications> {
   if user.staff is not none { return Applications.rows().read_only() }
   Applications.rows().where("applicant_id = {user.caller.id.account}").read_only()
+}
+
+pub type Choices {}
+
+Choices is tables.Shared {
+  name = "choices"
+  fixed = ["applicant_id"]
+}
+
+// A list spans programs, so it's written without any one's lock.
+pub fn own_choices(applicant: Applicant) -> sql.Writable<Choices, sql.Everyone> {
+  Choices.rows().restrict_to("applicant_id = {applicant.id}")
+}
+
+// Whoever may see an application may see where it comes in its owner's list.
+pub fn with_choices(rows: sql.Rows<Applications>) -> sql.Rows<Application> {
+  """
+    select application.*, (
+      select array_position(choices.application_ids, application.id) from {Choices.rows()}
+      where choices.applicant_id = application.applicant_id) as choice
+    from {rows}
+    """
 }
 
 pub type Claims {}

@@ -34,6 +34,7 @@ pub data Application is Json, Row {
   score: Score?,
   category: Text?,  // Where they hold a place, if they do.
   respond_by: Moment?,
+  choice: Int?,  // Its position in their list, from 1.
 }
 
 type Writable = sql.Writable<Applications, sql.Everyone>
@@ -46,10 +47,10 @@ fn current(rows: sql.Rows<Applications>, answered_at: Moment? = none) -> sql.Row
   is_over: sql.Fragment<Application> =
     "{has_lapsed} and respond_by <= coalesce({answered_at}, now())"
   """
-    select id, program_id, applicant_id, score, respond_by,
+    select id, program_id, applicant_id, score, respond_by, choice,
       case when {is_over} then 'expired' else status end as status,
       case when {is_over} then null else category end as category
-    from {rows}
+    from {access.with_choices(rows)} application
     """
 }
 

@@ -245,5 +245,14 @@ pub Migrations is db.Schema {
         alter table account add constraint admin_has_no_stored_token check (id <> 1 or token_hash is null)
         """,
     ),
+    // A list is one row, apart from the applications, so that replacing it never waits for a round.
+    db.step(
+      "create_choices",
+      """
+        create table choices (
+          applicant_id bigint primary key references account,
+          application_ids bigint[] not null)
+        """,
+    ),
   ]
 }

@@ -12,6 +12,7 @@ import server/http
 import ./access { Role, User }
 import ./accounts
 import ./applications
+import ./choices
 import ./claims
 import ./database
 import ./explanations
@@ -23,6 +24,7 @@ fn add_routes(edit router: http.Router<User>) {
   accounts.add_routes(edit router)
   programs.add_routes(edit router)
   applications.add_routes(edit router)
+  choices.add_routes(edit router)
   claims.add_routes(edit router)
   rounds.add_routes(edit router)
   lists.add_routes(edit router)

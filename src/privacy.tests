@@ -49,6 +49,7 @@ fn Cast.pry(self, client: TestClient) {
   for path in ["/accept", "/decline", "/withdraw"] { _ = as_ana.post(path) }
   _ = as_ana.submit("public_school")
   _ = client.delete("/claims/1")
+  _ = scenes.choose(client, [@ana.id])
 }
 
 const filters: List<Text> = [
@@ -75,7 +76,7 @@ const staff_writes: List<Str> = [
   "POST /applications/:id/cancel",
 ]
 
-test "another applicant can't tell Ana's score, what she claimed, or what the reviewer decided" {
+test "another applicant can't tell Ana's score, her choices, her claim or what was decided" {
   set_time_limit(5m)
   two_worlds.run(with_server, worlds => {
     one = cast()
@@ -84,6 +85,7 @@ test "another applicant can't tell Ana's score, what she claimed, or what the re
       outsiders: [one.bia.client],
       () => {
         _ = one.set_scores(ana: "900", caio: "100")
+        _ = scenes.choose(one.ana.client, [one.ana.id])
         one.claim_and_review("public_school", scenes.verify)
       },
       () => {

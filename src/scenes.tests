@@ -89,6 +89,10 @@ pub fn Entrant.post(self, path: Str, body: Str = "") -> Reply {
 
 pub fn Entrant.status(self) -> Text { @get().text_at("status") }
 
+pub fn choose(client: TestClient, ids: [Int]) -> Reply {
+  client.put("/choices", json.object().put("application_ids", copy ids).finish())
+}
+
 pub fn set_score(program: Int, id: Int, score: Str) -> Reply {
   admin().post(
     "/programs/{program}/scores",
