@@ -75,28 +75,18 @@ pub fn allocate(categories: [Category], candidates: [Candidate], held: [Seat?]) 
   }
 
   var board = Board.new(categories, candidates, held)
-  loop {
-    invariant board.categories == categories
-      and board.candidates == candidates
-      and board.held == held
-    decreases board.room_to_improve()
-
-    board.advance()
-    board.drop_unwanted_calls()
-    board.give_back_borrowed()
-    board.fill(board.next_place() else break)
-  }
-
+  _ = board.settle()
   Allocation { seats: board.seats, unfilled: board.free }
 }
 
-// A round in progress. Seats only ever improve, so each category goes down the ranking just once.
-type Board {
-  categories: [Category],
-  candidates: [Candidate],
-  held: [Seat?],
-  seats: List<Seat?>,
-  free: List<Int>,
+// A round in progress. Seats only ever improve, until their holders leave for another program, so
+// each category goes down the ranking just once.
+pub type Board {
+  pub readonly categories: List<Category>,
+  pub readonly candidates: List<Candidate>,
+  pub readonly held: List<Seat?>,  // The seats from earlier rounds, of those who haven't left.
+  pub readonly seats: List<Seat?>,
+  pub readonly free: List<Int>,
   next_taker: List<Size>,    // For each category, nobody above this position would take its place.
   next_waiting: List<Size>,  // And nobody above this one is waiting for it, with no seat at all.
   // Who was seated in each on another's place. They may have moved since.
@@ -107,6 +97,7 @@ type Board {
 }
   claim @seats.size == @candidates.size
     and @next_taker.size == @next_waiting.size == @to_call_back.size == @categories.size
+  claim every one in @categories { one.passes_to.all(next => next < @categories.size) }
   claim keeps_seats(@held, @seats)
   claim goes_by_rank(@categories, @candidates, @held, @seats)
   claim passes_in_order(@categories, @candidates, @held, @seats)
@@ -133,10 +124,11 @@ spec fn Board.room_to_improve(self) -> Int {
   @seats.sum(seat => seat?.category else @categories.size) + @to_call_back.sum(list => list.size)
 }
 
-fn Board.new(categories: [Category], candidates: [Candidate], held: [Seat?]) -> Board {
-  proved require held.size == candidates.size
-  proved require every at, category in categories {
+pub fn Board.new(categories: [Category], candidates: [Candidate], held: [Seat?]) -> Board {
+  require held.size == candidates.size
+  require every at, category in categories {
     held.count(seat => seat?.origin == at) <= category.places
+      and category.passes_to.all(next => next < categories.size)
   }
 
   var free = categories.map(category => Int(category.places))
@@ -167,6 +159,39 @@ fn Board.new(categories: [Category], candidates: [Candidate], held: [Seat?]) -> 
     borrowers,
     to_call_back,
   }
+}
+
+// Gives out every place that it can. Returns those who had no seat, and now have one.
+pub fn Board.settle(edit self) -> List<Size> {
+  claim terminates
+  claim @categories == old @categories and @candidates == old @candidates and @held == old @held
+  claim wastes_nothing(@categories, @candidates, @seats, @free)
+
+  var seated = List<Size>()
+  loop {
+    invariant @categories == old @categories
+      and @candidates == old @candidates
+      and @held == old @held
+    decreases @room_to_improve()
+
+    @advance()
+    @drop_unwanted_calls()
+    @give_back_borrowed()
+    seat = @next_place() else break
+    who = @next_for(seat.category)
+    if @seats[who] is none { seated.push(who) }
+    @fill(seat)
+  }
+
+  seated
+}
+
+// They have a place that they prefer, so they stop competing, and any seat of theirs is free again.
+pub fn Board.sit_out(edit self, who: Size) {
+  if @seats[who] is some(left) { @free[left.origin] += 1 }
+  @seats[who] = none
+  @held[who] = none
+  @candidates[who].is_placed_elsewhere = true
 }
 
 fn lent_seat(seats: [Seat?], borrower: Size) -> Seat {
@@ -285,7 +310,6 @@ spec fn Board.is_call_among(self, call: Seat?, count: Int) -> Bool {
 // lender's turn, so not for someone whom a free place there or in an earlier category would seat.
 fn Board.next_place(self) -> Seat? {
   proved require @is_advanced() and @has_calls_ready()
-  proved require every one in @categories { one.passes_to.all(next => next < @categories.size) }
   claim if result is some(seat) {
     @can_use(seat)
       and seat.category < @categories.size
@@ -324,14 +348,18 @@ spec fn Board.can_use(self, seat: Seat) -> Bool {
     and (seat.origin == seat.category or is_next_in_line(@categories, @candidates, @seats, seat))
 }
 
-// If the category owes a place, that one's holder takes the seat, which sends it home.
+// If the category owes a place, that one's holder takes its next seat, which sends it home.
+fn Board.next_for(self, category: Size) -> Size {
+  @to_call_back[category].last() else @next_taker[category]
+}
+
 fn Board.fill(edit self, seat: Seat) {
   proved require @is_advanced() and @has_calls_ready() and @can_use(seat)
   proved require seat.category < @categories.size
   proved require @has_taker(seat.category) or @owes_place(seat.category)
   claim @room_to_improve() < (old self).room_to_improve()
 
-  who = @to_call_back[seat.category].last() else @next_taker[seat.category]
+  who = @next_for(seat.category)
   @assign(who, seat)
   _ = @to_call_back[seat.category].pop()
   if seat.origin != seat.category { @borrowers[seat.category].push(who) }

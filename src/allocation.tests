@@ -154,6 +154,16 @@ test "a place isn't passed to a category with nobody waiting, just to call anoth
   expect shown(allocate(categories, ranking(["", "s", "i"]), holding("- 1<2 -"))) == "0<3 1<2 -"
 }
 
+test "the place of someone who leaves goes back to its own category, and is given out again" {
+  categories = [category(1), category(0, "s"), category(1, "i", [1, 0])]
+  var board = Board.new(categories, ranking(["", "s", "", ""]), holding("0 - - -"))
+  expect board.settle() == [1] and board.seats == holding("0 1<2 - -")
+  board.sit_out(1)
+  expect board.settle() == [2] and board.seats == holding("0 - 0<2 -")
+  board.sit_out(0)
+  expect board.settle() == [3] and board.seats == holding("- - 0 0<2")
+}
+
 // With so few criteria and places, they often overlap and run out.
 type Criterion = s | i | d
 type Few = Int where 0 <= it <= 3
@@ -252,6 +262,29 @@ test "a later round calls back the places that people wait for, in the order of 
       expect was_wanted[left.origin] or seat?.origin == left.category
     }
   }
+}
+
+test "those who leave before any place is given out might as well not have come" (
+  open_places: Few,
+  reserves: [Reserve; 3],
+  people: [Person; 16],
+) {
+  var held =
+    people.map(one => one.place.map(it => Seat { category: it.category, origin: it.origin }))
+  var candidates = people.map(one => Candidate { verified: names(one.met) })
+  var categories = drawn_categories(open_places, reserves)
+  for seat in held.filter_map(one => one) { categories[seat.origin].places += 1 }
+
+  var board = Board.new(categories, candidates, held)
+  for who, one in people {
+    if not one.is_placed_elsewhere { continue }
+    board.sit_out(who)
+    held[who] = none
+    candidates[who].is_placed_elsewhere = true
+  }
+
+  _ = board.settle()
+  expect board.seats == allocate(categories, candidates, held).seats
 }
 
 // Whether anyone is waiting, for each category.
