@@ -1,0 +1,83 @@
+// Decides who gets which place when several programs have a round together. It reads and saves
+// nothing.
+import ./allocation { Board }
+
+// An application, with its position in its owner's list if they've listed it.
+pub data Bid { applicant_id: Int, application_id: Int, program_id: Int, choice: Int? }
+
+// Each holder's place, by their id. It may be in a program that isn't in the round.
+pub type Places = Map<Int, Bid>
+
+// The board is as the round finds it, and there's a bid for each of its candidates.
+pub data Program { board: Board, bids: List<Bid> }
+
+fn Bid.is_listed_above(self, other: Bid) -> Bool {
+  own = @choice else return false
+  own < (other.choice else return true)
+}
+
+// The order in which someone tries for places. Ids are given out in order of applying.
+fn Bid.comes_before(self, other: Bid) -> Bool {
+  if @choice == other.choice {
+    @application_id < other.application_id
+  } else {
+    @is_listed_above(other)
+  }
+}
+
+// They have another place, and prefer it. One that they hold leads those that they haven't listed.
+fn Bid.sits_out(self, places: Places) -> Bool {
+  place = places.get(@applicant_id) else return false
+  place.application_id != @application_id and not @is_listed_above(place)
+}
+
+pub data Matching { boards: List<Board>, places: Places }
+
+pub fn match_up(programs: [Program], held: Places) -> Matching {
+  absent = programs.map(program => program.bids.map(bid => bid.sits_out(held)))
+  var found = play(programs, held, absent)
+
+  // Whoever has just won an unlisted place stops waiting for the earlier ones.
+  for at, program in programs {
+    for who, bid in program.bids {
+      if bid.sits_out(found.places) { found.boards[at].sit_out(who) }
+    }
+  }
+
+  found
+}
+
+fn Program.board_without(self, absent: [Bool]) -> Board {
+  var board = copy @board
+  for who, is_absent in absent {
+    if is_absent { board.sit_out(who) }
+  }
+
+  board
+}
+
+// The programs give out their places in turn. Whoever gets one leaves those that come after it for
+// them, and a program that's left with a vacancy has another turn.
+fn play(programs: [Program], held: Places, absent: [List<Bool>]) -> Matching {
+  var boards = List.filled_by(programs.size, at => programs[at].board_without(absent[at]))
+  var places = copy held, turns = Deque<Size>()
+  var entered = Map<Int, List<(Size, Size)>>()
+  for at, program in programs {
+    turns.push_back(at)
+    for who, bid in program.bids { entered.get_or_insert(bid.applicant_id, []).push((at, who)) }
+  }
+
+  while turns.pop_front() is some(at) {
+    for winner in boards[at].settle() {
+      won = programs[at].bids[winner]
+      places[won.applicant_id] = won
+      for (other, who) in entered.get(won.applicant_id) else panic("every bid was entered") {
+        if not won.comes_before(programs[other].bids[who]) { continue }
+        if boards[other].seats[who] is not none { turns.push_back(other) }
+        boards[other].sit_out(who)
+      }
+    }
+  }
+
+  Matching { boards, places }
+}
