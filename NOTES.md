@@ -1,7 +1,15 @@
 # Notes
 
 ## Open questions
-There are none.
+The ticket doesn't settle this one. It has the answer that the program gives today.
+
+1. **What should a joint round do if no result keeps every rule?** Say `disability` passes its place to
+   `school` because Davi is waiting there. It goes by rank to Ana, whose `income` place goes to Bia, so
+   Bia leaves Law to Davi. He prefers Law, so he isn't waiting for `school` after all. But if the place
+   isn't passed, Bia takes Law, and he is. Today the numbered rules come first, and the place stays
+   passed, though it went to a category where nobody is waiting in the end. The same goes for a
+   call-back, and for which of two categories passes a place on. About one small random round in
+   100,000 is like this. The alternative is to refuse the round, which staff could do nothing about.
 
 ## Rules that must always hold
 1. I'm considered for an open place before I use a reserved one.

@@ -194,6 +194,18 @@ pub fn Board.sit_out(edit self, who: Size) {
   @candidates[who].is_placed_elsewhere = true
 }
 
+// For each candidate, whether someone below them is new to a category whose criteria they meet.
+pub fn Board.passed_over(self) -> List<Bool> {
+  var last_new = List<Size>.filled(@categories.size, 0)
+  for who, seat in @seats {
+    if seat is some(won) and @held[who]?.category != won.category { last_new[won.category] = who }
+  }
+
+  List.filled_by(@seats.size, who => any at, category in @categories {
+    who < last_new[at] and @candidates[who].meets(category.requires)
+  })
+}
+
 fn lent_seat(seats: [Seat?], borrower: Size) -> Seat {
   seats[borrower] else panic("a borrower has a seat")
 }

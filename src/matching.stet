@@ -34,8 +34,7 @@ fn Bid.sits_out(self, places: Places) -> Bool {
 pub data Matching { boards: List<Board>, places: Places }
 
 pub fn match_up(programs: [Program], held: Places) -> Matching {
-  absent = programs.map(program => program.bids.map(bid => bid.sits_out(held)))
-  var found = play(programs, held, absent)
+  var found = search(programs, held)
 
   // Whoever has just won an unlisted place stops waiting for the earlier ones.
   for at, program in programs {
@@ -45,6 +44,67 @@ pub fn match_up(programs: [Program], held: Places) -> Matching {
   }
 
   found
+}
+
+// Some rounds have no exact result, and the search would go round in a circle (NOTES.md).
+const max_attempts = 10
+
+// While the programs take turns, one may pass a place on, or call one back, for someone who then
+// leaves. So each is run again without those who left, and the result is exact if they all seat the
+// same people as before. Any that doesn't begins the next attempt without them.
+fn search(programs: [Program], held: Places) -> Matching {
+  var absent = programs.map(program => program.bids.map(bid => bid.sits_out(held)))
+  var first: Matching? = none
+  for _ in 0..max_attempts {
+    var found = play(programs, held, absent), is_exact = true
+    for at, program in programs {
+      again = program.run_again(held, found.places)
+      if is_seated(again) == is_seated(found.boards[at]) {
+        found.boards[at] = again
+      } else {
+        absent[at] = again.candidates.map(one => one.is_placed_elsewhere)
+        is_exact = false
+      }
+    }
+
+    if is_exact { return found }
+    if first is none { first = found }
+  }
+
+  // The others may have left out someone who ended up with nothing better.
+  first else panic("there was an attempt")
+}
+
+fn is_seated(board: Board) -> List<Bool> { board.seats.map(seat => seat is not none) }
+
+// The program's round by itself, without those who prefer the places that they've won. But they get
+// the earliest unlisted place that they can win, so for a later one they only sit out if they
+// wouldn't win here, and nobody below them would.
+fn Program.run_again(self, held: Places, places: Places) -> Board {
+  gone = @bids.map(bid => {
+    bid.sits_out(held) or (places.get(bid.applicant_id) is some(place) and place.comes_before(bid))
+  })
+
+  with_the_rest = @run_without(gone)
+  var absent = List.filled_by(gone.size, who => {
+    gone[who] or (@bids[who].sits_out(places) and with_the_rest.seats[who] is none)
+  })
+
+  while absent != gone {
+    board = @run_without(absent)
+    passed_over = board.passed_over()
+    fewer = List.filled_by(gone.size, who => gone[who] or (absent[who] and not passed_over[who]))
+    if fewer == absent { return board }
+    absent = fewer
+  }
+
+  with_the_rest
+}
+
+fn Program.run_without(self, absent: [Bool]) -> Board {
+  var board = @board_without(absent)
+  _ = board.settle()
+  board
 }
 
 fn Program.board_without(self, absent: [Bool]) -> Board {

@@ -1,6 +1,7 @@
 // A person is known by their position in a list, and each program by its position among three. The
 // checks go by the ticket's words, and use none of this module's code.
 import arrays
+import random
 import ./allocation { Candidate, Category, Seat }
 
 // `wants` is their list, and `applied` has every program that they applied to, in order. Each
@@ -180,6 +181,68 @@ test "two holders who'd like each other's places keep their own, as neither is v
   expect one_place_each(2, people).after_round().shown() == "0.0 1.0"
 }
 
+// ## Those who leave
+
+// The leaver is last in program 0, and wins the one place of program 1.
+fn with_leaver(setup: [Category], people: [Person], leaver: Person) -> Text {
+  Market { setups: [copy setup, [category(1)]], people: people + [leaver] }.after_round().shown()
+}
+
+test "a place isn't passed to a category whose only waiting applicant ends up elsewhere" {
+  setup = [category(0), category(0, "s"), category(1, "i"), category(1, "d", [1, 0])]
+  people = [
+    Person { applied: [0] },
+    Person { applied: [0], meets: "si" },
+    Person { applied: [0], meets: "i" },
+  ]
+
+  leaver = Person { applied: [0, 1], wants: each([1], []), meets: "s" }
+  expect with_leaver(setup, people, leaver) == "0.0<3 0.2 - 1.0"
+
+  // Someone who has a lesser place is still waiting.
+  expect with_leaver(setup, people, Person { ..leaver, wants: [0, 1] }) == "- 0.1<3 0.2 1.0"
+}
+
+test "the earlier category passes its place on first, among those who stay" {
+  people = [Person { applied: [0] }, Person { applied: [0], meets: "s" }]
+  leaver = Person { applied: [0, 1], wants: [1], meets: "s", scores: [1; 3] }
+  (short, long) = (category(1, "i", [1]), category(1, "d", [1, 0]))
+  start = [category(0), category(0, "s")]
+  expect with_leaver(start + [short, long], people, leaver) == "0.0<3 0.1<2 1.0"
+  expect with_leaver(start + [long, short], people, leaver) == "- 0.1<2 1.0"
+}
+
+test "no place is called back for someone who ends up elsewhere" {
+  setup = [category(1), category(1, "i", [3, 0]), category(0, "d"), category(0, "s")]
+  people = [
+    Person { applied: [0], place: (0, Seat { category: 0, origin: 1 }) },
+    Person { applied: [0] },
+    Person { applied: [0], meets: "s" },
+  ]
+
+  leaver = Person { applied: [0, 1], wants: [1, 0], meets: "i" }
+  expect with_leaver(setup, people, leaver) == "0.0 - 0.3<1 1.0"
+  expect with_leaver(setup, people, Person { ..leaver, wants: [0, 1] }) == "0.0 - - 0.1"
+}
+
+test "a place is passed on to someone who lists nothing, if that's the earliest that they can win" {
+  setup = [category(0), category(0, "s"), category(1, "i", [1])]
+  expect with_leaver(setup, [], Person { applied: [0, 1], meets: "s" }) == "0.1<2"
+}
+
+// If the last of them waits for program 0, the first moves up and the second gets their place. That
+// leaves program 1 to the last, who then isn't waiting.
+test "a round that has no exact result keeps the first that it finds" {
+  setup = [category(0), category(0, "s"), category(1, "i"), category(1, "d", [1])]
+  people = [
+    Person { applied: [0], meets: "si" },
+    Person { applied: [0, 1], wants: [0, 1], meets: "i" },
+  ]
+
+  leaver = Person { applied: [0, 1], wants: [1, 0], meets: "s" }
+  expect with_leaver(setup, people, leaver) == "0.1<3 0.2 1.0"
+}
+
 // ## Generated markets
 
 type Few = Int where 0 <= it < 3
@@ -232,4 +295,80 @@ test "every round of any market keeps the rules" (
   }
 
   _ = next.after_round()
+}
+
+// What the program's round would give by itself, without those who prefer their place in `after`.
+fn Market.seats_alone(self, after: Market, at: Size) -> List<Seat?> {
+  ranking = @ranking(at)
+  sits_out = after.people.map(person => person.prefers_place_to(at, person))
+  var board = Board.new(
+    @setups[at],
+    ranking.map(who => Candidate {
+      verified: letters(@people[who].meets),
+      is_placed_elsewhere: sits_out[who],
+    }),
+    ranking.map(who => if sits_out[who] { none } else { @people[who].seat_in(at) }),
+  )
+
+  _ = board.settle()
+  board.seats
+}
+
+fn Market.is_exact(self, after: Market) -> Bool {
+  every at in 0..3 {
+    @seats_alone(after, at) == @ranking(at).map(who => after.people[who].seat_in(at))
+  }
+}
+
+// Tries every way to put each person in one of the programs, or in none.
+fn Market.has_exact_result(self) -> Bool {
+  var after = copy self
+  for way in 0..4.pow(@people.size) {
+    for who, edit person in after.people {
+      at = way / 4.pow(who) % 4
+      person.place = if person.applied.has(at) { (at, open) } else { none }
+    }
+
+    if any who, person in @people { not person.may_move_to(after.people[who]) } { continue }
+    if every at in 0..3 {
+      @seats_alone(after, at).map(seat => seat is none)
+        == @ranking(at).map(who => after.people[who].seat_in(at) is none)
+    } {
+      return true
+    }
+  }
+
+  false
+}
+
+fn some_needs(edit rng: random.Rng) -> Str { Needs.all[rng.below(Needs.all.size)].name }
+
+// It takes thousands of markets to find one that needs a second attempt, or has no exact result.
+test "each program ends as if those who sit it out had never come, if it can" {
+  set_time_limit(2m)
+  var rng = random.new(1)
+  for _ in 0..20_000 {
+    setups = List.filled_by(
+      3,
+      _ => [category(rng.below(2))] + List.filled_by(3, _ => {
+        category(rng.below(2), some_needs(edit rng), List.filled_by(2, _ => Size(rng.below(4))))
+      }),
+    )
+
+    var market = Market { setups, people: [] }
+    for _ in 0..2 {
+      for _ in 0..4 {
+        var person = Person { applied: [0, 1, 2], scores: arrays.map([9; 3], n => rng.below(n)) }
+        rng.shuffle(edit person.applied)
+        for _ in 0..rng.below(3) { person.wants.push_unique(rng.below(3)) }
+        for _ in 0..rng.below(3) { person.meets.add(some_needs(edit rng)) }
+        market.people.push(person)
+      }
+
+      after = market.after_round()
+      expect market.is_exact(after) or not market.has_exact_result()
+      market = after
+      market.people[rng.below(4)] = Person { applied: [] }
+    }
+  }
 }
