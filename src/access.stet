@@ -212,8 +212,10 @@ pub fn own_choices(applicant: Applicant) -> sql.Writable<Choices, sql.Everyone> 
   Choices.rows().restrict_to("applicant_id = {applicant.id}")
 }
 
+pub data WithChoice is Row { shown: Application, origin: Text? }
+
 // Whoever may see an application may see where it comes in its owner's list.
-pub fn with_choices(rows: sql.Rows<Applications>) -> sql.Rows<Application> {
+pub fn with_choices(rows: sql.Rows<Applications>) -> sql.Rows<WithChoice> {
   """
     select application.*, (
       select array_position(choices.application_ids, application.id) from {Choices.rows()}

@@ -13,17 +13,12 @@ pub data Category {
 }
 
 pub data Candidate {
-  verified: List<Text>,  // The criteria that they've been found to meet.
-  is_placed_elsewhere: Bool = false,
+  verified: List<Text>,               // The criteria that they've been found to meet.
+  is_placed_elsewhere: Bool = false,  // They have a place that they prefer.
 }
 
 // A seat is won in `category`, and uses one of `origin`'s places. They differ if it was passed on.
 pub data Seat { category: Size, origin: Size }
-
-pub data Allocation {
-  seats: List<Seat?>,   // One for each candidate.
-  unfilled: List<Int>,  // How many of each category's places nobody holds.
-}
 
 pub fn Candidate.meets(self, requires: [Text]) -> Bool {
   requires.all(criterion => @verified.has(criterion))
@@ -33,52 +28,6 @@ fn Candidate.competes_in(self, category: Category) -> Bool {
   not @is_placed_elsewhere and @meets(category.requires)
 }
 
-// `held` has each candidate's seat from earlier rounds.
-//
-// A free place goes to the best ranked candidate who competes in its category, and has no seat
-// there or in an earlier one. If they had a seat in a later one, that place is free again.
-//
-// A place that nobody would take is passed to the first category on its list that has someone
-// waiting. There too it goes by rank, so it may go to someone who then frees a later category's.
-//
-// But if the place's category has borrowed one that someone is waiting for, that one is called
-// back: its holder takes over the free place, and it goes home to be given out.
-pub fn allocate(categories: [Category], candidates: [Candidate], held: [Seat?]) -> Allocation {
-  require held.size == candidates.size
-  require every at, category in categories {
-    held.count(seat => seat?.origin == at) <= category.places
-      and category.passes_to.all(next => next < categories.size)
-  }
-
-  claim terminates
-  claim result.seats.size == candidates.size
-  claim keeps_seats(held, result.seats)
-  claim goes_by_rank(categories, candidates, held, result.seats)
-  claim passes_in_order(categories, candidates, held, result.seats)
-  claim calls_back_first(categories, candidates, held, result.seats)
-  claim adds_up(categories, result.seats, result.unfilled)
-  claim wastes_nothing(categories, candidates, result.seats, result.unfilled)
-
-  // Nobody gets an open place while someone above them is left out, or left to use a reserved one.
-  claim every lower in 0..candidates.size {
-    if result.seats[lower]?.category == 0 and held[lower]?.category != 0 {
-      every higher in 0..lower {
-        if qualifies(candidates[higher], categories[0]) { result.seats[higher]?.category == 0 }
-      }
-    }
-  }
-
-  // The program is never overfilled, and nobody gets a place here while they have one elsewhere.
-  claim result.seats.count(seat => seat is not none) <= categories.sum(one => one.places)
-  claim every who, candidate in candidates {
-    if candidate.is_placed_elsewhere and held[who] is none { result.seats[who] is none }
-  }
-
-  var board = Board.new(categories, candidates, held)
-  _ = board.settle()
-  Allocation { seats: board.seats, unfilled: board.free }
-}
-
 // A round in progress. Seats only ever improve, until their holders leave for another program, so
 // each category goes down the ranking just once.
 pub type Board {
@@ -86,8 +35,8 @@ pub type Board {
   pub readonly candidates: List<Candidate>,
   pub readonly held: List<Seat?>,  // The seats from earlier rounds, of those who haven't left.
   pub readonly seats: List<Seat?>,
-  pub readonly free: List<Int>,
-  next_taker: List<Size>,    // For each category, nobody above this position would take its place.
+  pub readonly free: List<Int>,  // How many of each category's places nobody holds.
+  next_taker: List<Size>,  // For each category, nobody above this position would take its place.
   next_waiting: List<Size>,  // And nobody above this one is waiting for it, with no seat at all.
   // Who was seated in each on another's place. They may have moved since.
   borrowers: List<List<Size>>,
@@ -161,11 +110,39 @@ pub fn Board.new(categories: [Category], candidates: [Candidate], held: [Seat?])
   }
 }
 
+pub spec fn Board.is_settled(self) -> Bool {
+  wastes_nothing(@categories, @candidates, @seats, @free)
+}
+
 // Gives out every place that it can. Returns those who had no seat, and now have one.
+//
+// A free place goes to the best ranked candidate who competes in its category, and has no seat
+// there or in an earlier one. If they had a seat in a later one, that place is free again.
+//
+// A place that nobody would take is passed to the first category on its list that has someone
+// waiting. There too it goes by rank, so it may go to someone who then frees a later category's.
+//
+// But if the place's category has borrowed one that someone is waiting for, that one is called
+// back: its holder takes over the free place, and it goes home to be given out.
 pub fn Board.settle(edit self) -> List<Size> {
   claim terminates
   claim @categories == old @categories and @candidates == old @candidates and @held == old @held
-  claim wastes_nothing(@categories, @candidates, @seats, @free)
+  claim @is_settled()
+
+  // Nobody gets an open place while someone above them is left out, or left to use a reserved one.
+  claim every lower in 0..@candidates.size {
+    if @seats[lower]?.category == 0 and @held[lower]?.category != 0 {
+      every higher in 0..lower {
+        if qualifies(@candidates[higher], @categories[0]) { @seats[higher]?.category == 0 }
+      }
+    }
+  }
+
+  // The program is never overfilled, and nobody gets a place here while they prefer one elsewhere.
+  claim @seats.count(seat => seat is not none) <= @categories.sum(one => one.places)
+  claim every who, candidate in @candidates {
+    if candidate.is_placed_elsewhere and @held[who] is none { @seats[who] is none }
+  }
 
   var seated = List<Size>()
   loop {

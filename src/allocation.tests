@@ -11,6 +11,15 @@ fn ranking(criteria: [Str]) -> List<Candidate> {
   criteria.map(each_one => Candidate { verified: letters(each_one) })
 }
 
+data Allocation { seats: List<Seat?>, unfilled: List<Int> }
+
+// A round that nobody leaves.
+fn allocate(categories: [Category], candidates: [Candidate], held: [Seat?]) -> Allocation {
+  var board = Board.new(categories, candidates, held)
+  _ = board.settle()
+  Allocation { seats: board.seats, unfilled: board.free }
+}
+
 fn first_round(categories: [Category], candidates: [Candidate]) -> Allocation {
   allocate(categories, candidates, List<Seat?>.filled(candidates.size, none))
 }

@@ -1,4 +1,4 @@
-// What `allocate` is proved to do. None of this runs, and it calls nothing of the code's.
+// What a `Board` is proved to keep. None of this runs, and it calls nothing of the code's.
 part of allocation
 
 pub spec fn qualifies(candidate: Candidate, category: Category) -> Bool {

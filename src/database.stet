@@ -254,5 +254,12 @@ pub Migrations is db.Schema {
           application_ids bigint[] not null)
         """,
     ),
+    // It stays null in the entries of earlier rounds.
+    db.step(
+      "add_placed_in",
+      """
+        alter table entry add placed_in bigint
+        """,
+    ),
   ]
 }

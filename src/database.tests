@@ -168,3 +168,25 @@ test "the admin can't be given a stored token, which would outlast a change of A
       .contains("admin_has_no_stored_token")
   })
 }
+
+const round_before_choices: Sql = """
+  insert into account (name, role, cpf) values ('Ana', 'applicant', '11144477735');
+  insert into program (name, stage) values ('Law', 'offering');
+  insert into category values (1, 0, 'open', 1, '\{}', '\{}');
+  insert into application (program_id, applicant_id, score, status, category, origin)
+    values (1, 2, 700, 'enrolled', 'open', 'open');
+  do $$ begin
+    insert into round (program_id, number, respond_by) values (1, 1, now());
+    insert into entry values (1, 1, 1, 700, '\{}', 'offered', 'open', 'open', '\{null}');
+    insert into tally values (1, 0, 'open', 1, 0, 0, 1, 0, 0, 1, 700);
+  end $$
+  """
+
+test "a round from before applicants had choices doesn't say where they were placed" {
+  steps = Migrations.steps[..26]  // Those before create_choices.
+  test_db.run(main.main, steps, inserts: [round_before_choices], () => {
+    _ = start_round(1)
+    expect admin().get("/applications/1/explanation?round=1").json_at("placed_in") == "null"
+    expect admin().get("/applications/1/explanation?round=2").json_at("placed_in") == "1"
+  })
+}

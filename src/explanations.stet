@@ -26,6 +26,7 @@ data Explanation {
   outcome: Outcome,
   category: Text?,
   origin: Text?,
+  placed_in: Int?,
   categories: List<Standing>,
 }
 
@@ -54,6 +55,7 @@ fn explain(user: MaybeStaff<User>, edit tx: Tx, id: Int, wanted: Wanted) -> Expl
     outcome: entry.outcome,
     category: entry.category,
     origin: entry.origin,
+    placed_in: entry.placed_in,
     categories: reasons.standings(all, rounds.tallies_of(edit tx, round), entry),
   }
 }

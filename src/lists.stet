@@ -58,7 +58,8 @@ fn list_offers(
   paging: Paging,
 ) -> Page<Line> {
   rows = lines(staff, rounds.find(edit tx, id, number))
-  tx.page<Line>(rows.where("category is not null and outcome = 'offered'"), "rank", paging.page())
+  offers = rows.where("category is not null and outcome in ('offered', 'switched')")
+  tx.page<Line>(offers, "rank", paging.page())
 }
 
 data WaitingLine is Json, Row {

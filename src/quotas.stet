@@ -94,7 +94,7 @@ pub spec fn stands_for(category: allocation.Category, quota: Quota, quotas: [Quo
     }
 }
 
-// The same categories, as `allocate` takes them.
+// The same categories, as a `Board` takes them.
 pub fn to_categories(quotas: [Quota]) -> List<allocation.Category> {
   claim result.size == quotas.size
   claim every at, quota in quotas { stands_for(result[at], quota, quotas) }

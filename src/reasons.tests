@@ -1,3 +1,4 @@
+import ./matching
 import ./results { Entrant }
 
 fn setup() -> List<Quota> {
@@ -7,20 +8,30 @@ fn setup() -> List<Quota> {
   ])
 }
 
-fn explained(entrants: [Entrant]) -> List<List<Standing>> {
-  done = results.work_out(setup(), entrants)
+// The round is program 1's, and `held` has each holder's id and their program's.
+fn explained(entrants: [Entrant], held: [(Int, Int)]) -> List<List<Standing>> {
+  places = Map.of(held, ((id, program_id)) => {
+    application_id = if program_id == 1 { id } else { 100 + id }
+    (id, matching.Bid { applicant_id: id, application_id, program_id, choice: none })
+  })
+
+  program = results.Program { id: 1, quotas: setup(), entrants: copy entrants }
+  done = results.work_out([program], places)[0]
   done.entries.map(entry => standings(setup(), done.tallies, entry))
 }
 
 fn reasons(standings: [Standing]) -> List<Reason> { standings.map(one => one.reason) }
 
 test "each category has its own reason" {
-  told = explained([
-    Entrant { application_id: 1, score: 900, verified: [], is_placed_elsewhere: true },
-    Entrant { application_id: 2, score: 800, verified: ["s"] },
-    Entrant { application_id: 3, score: 700, verified: ["s", "i"] },
-    Entrant { application_id: 4, score: 700, verified: ["s", "i"] },
-  ])
+  told = explained(
+    [
+      Entrant { application_id: 1, applicant_id: 1, score: 900, verified: [] },
+      Entrant { application_id: 2, applicant_id: 2, score: 800, verified: ["s"] },
+      Entrant { application_id: 3, applicant_id: 3, score: 700, verified: ["s", "i"] },
+      Entrant { application_id: 4, applicant_id: 4, score: 700, verified: ["s", "i"] },
+    ],
+    held: [(1, 2)],
+  )
 
   expect reasons(told[0]) == [:placed_elsewhere, :not_qualified, :not_qualified]
   expect reasons(told[1]) == [:holds_place, :placed_in_earlier_category, :not_qualified]
@@ -34,17 +45,28 @@ test "each category has its own reason" {
 }
 
 test "someone who qualified late isn't told that they were below the cutoff" {
-  told = explained([
-    Entrant { application_id: 1, score: 900, verified: [], category: "open", origin: "open" },
-    Entrant { application_id: 2, score: 800, verified: ["s"] },
-    Entrant {
-      application_id: 3,
-      score: 700,
-      verified: ["s"],
-      category: "school",
-      origin: "school",
-    },
-  ])
+  told = explained(
+    [
+      Entrant {
+        application_id: 1,
+        applicant_id: 1,
+        score: 900,
+        verified: [],
+        category: "open",
+        origin: "open",
+      },
+      Entrant { application_id: 2, applicant_id: 2, score: 800, verified: ["s"] },
+      Entrant {
+        application_id: 3,
+        applicant_id: 3,
+        score: 700,
+        verified: ["s"],
+        category: "school",
+        origin: "school",
+      },
+    ],
+    held: [(1, 1), (3, 1)],
+  )
 
   expect told[1][1].reason == :no_vacancy and told[1][1].waiting_position == 1
 }

@@ -2,8 +2,9 @@
 // and the cutoffs. It reads and saves nothing.
 import json { Json }
 import sql { Row }
-import ./allocation { Candidate, Category, Seat }
+import ./allocation { Board, Candidate, Category, Seat }
 import ./applications { Score }
+import ./matching { Bid, Places }
 import ./quotas { Quota }
 
 part results_rules, results_proofs
@@ -11,15 +12,19 @@ part results_rules, results_proofs
 // An application as the round finds it. A holder has both a category and an origin.
 pub data Entrant is Row {
   application_id: Int,
+  applicant_id: Int,
   score: Score,
   verified: List<Text>,
   category: Text? = none,
   origin: Text? = none,
-  is_placed_elsewhere: Bool = false,
+  choice: Int? = none,
 }
 
-// `kept` and `moved` are for someone who had a place already. A move is to an earlier category.
-pub type Outcome = offered | kept | moved | waiting | placed_elsewhere
+pub data Program { id: Int, quotas: List<Quota>, entrants: List<Entrant> }
+
+// `kept` and `moved` are for someone who had a place here already, and `switched` for someone who
+// had one in another program. A move is to an earlier category.
+pub type Outcome = offered | switched | kept | moved | waiting | placed_elsewhere
 pub Outcome is Json
 pub Outcome is Row
 
@@ -33,6 +38,7 @@ pub data Entry is Row {
   category: Text?,
   origin: Text?,
   waiting_positions: List<Int?>,  // One for each category, if they're on its waiting list.
+  placed_in: Int?,                // The program where they hold a place after the round.
 }
 
 // How a category stood after the round. Its cutoff is the lowest ranked of those who hold a place
@@ -65,33 +71,68 @@ fn ranked(entrants: [Entrant]) -> List<Entrant> {
   entrants.sorted_by(entrant => (-entrant.score.units, entrant.application_id))
 }
 
-pub fn work_out(all: [Quota], entrants: [Entrant]) -> Results {
-  require entrants.all(entrant => (entrant.category is none) == (entrant.origin is none))
+// `held` has the place of each entrant who has one, whether or not its program is among these.
+pub fn work_out(programs: [Program], held: Places) -> List<Results> {
+  rankings = programs.map(program => ranked(program.entrants))
+  starts = List.filled_by(programs.size, at => matching.Program {
+    board: board_for(programs[at].quotas, rankings[at]),
+    bids: rankings[at].map(entrant => entrant.bid(programs[at].id)),
+  })
+
+  found = matching.match_up(starts, held)
+  List.filled_by(programs.size, at => {
+    results_of(programs[at].quotas, rankings[at], found.boards[at], held, found.places)
+  })
+}
+
+fn Entrant.bid(self, program_id: Int) -> Bid {
+  Bid { applicant_id: @applicant_id, application_id: @application_id, program_id, choice: @choice }
+}
+
+fn board_for(all: [Quota], ranking: [Entrant]) -> Board {
+  require ranking.all(entrant => (entrant.category is none) == (entrant.origin is none))
+
+  Board.new(
+    quotas.to_categories(all),
+    ranking.map(entrant => Candidate { verified: entrant.verified }),
+    ranking.map(entrant => entrant.seat(all)),
+  )
+}
+
+// `held` has everyone's place before the round, and `places` after it.
+fn results_of(
+  all: [Quota],
+  ranking: [Entrant],
+  board: Board,
+  held: Places,
+  places: Places,
+) -> Results {
   require every later in 0..all.size {
     every earlier in 0..later { all[earlier].code != all[later].code }
   }
 
-  claim records_everyone(all, ranked(entrants), result.entries)
-  claim keeps_places(all, ranked(entrants), result.entries)
-  claim goes_by_rank(all, ranked(entrants), result.entries)
-  claim passes_in_order(all, ranked(entrants), result.entries)
-  claim calls_back_first(all, ranked(entrants), result.entries)
-  claim names_outcomes(ranked(entrants), result.entries)
+  proved require is_board_of(board, all, ranking) and board.is_settled()
+  claim records_everyone(all, ranking, result.entries)
+  claim keeps_places(all, ranking, result.entries)
+  claim goes_by_rank(all, ranking, result.entries)
+  claim passes_in_order(all, ranking, result.entries)
+  claim calls_back_first(all, ranking, result.entries)
+  claim names_outcomes(ranking, board, held, places, result.entries)
   claim lists_by_rank(all, result.entries)
   claim tallies_entries(all, result.entries, result.tallies)
   claim adds_up(all, result.tallies)
-  claim wastes_nothing(all, ranked(entrants), result.entries, result.tallies)
+  claim wastes_nothing(all, result.entries, result.tallies)
 
   // Nobody is offered a second place, or one that's reserved for what they haven't shown.
   claim every who, entry in result.entries {
     if entry.outcome is :offered {
-      ranked(entrants)[who].category is none and not ranked(entrants)[who].is_placed_elsewhere
+      ranking[who].category is none and not held.has(ranking[who].applicant_id)
     }
   }
 
   claim every entry in result.entries {
     every quota in all {
-      if entry.outcome is :offered | :moved and entry.category == quota.code {
+      if entry.outcome is :offered | :switched | :moved and entry.category == quota.code {
         every criterion in quota.requires { entry.verified.has(criterion) }
       }
     }
@@ -108,24 +149,12 @@ pub fn work_out(all: [Quota], entrants: [Entrant]) -> Results {
     }
   }
 
-  ranking = ranked(entrants)
-  categories = quotas.to_categories(all)
-  candidates = ranking.map(entrant => Candidate {
-    verified: entrant.verified,
-    is_placed_elsewhere: entrant.is_placed_elsewhere,
-  })
-
-  held = ranking.map(entrant => entrant.seat(all))
-  allocated = allocation.allocate(categories, candidates, held)
-
-  (entries, waiting) = list_entries(all, ranking, allocated.seats)
+  (entries, waiting) = list_entries(all, ranking, board, held, places)
   proof codes_give_positions(all)
-  spec run = Run { categories, candidates, held, seats: allocated.seats }
-  proof rules_carry_over(run, all, ranking, entries)
+  proof rules_carry_over(board, all, ranking, entries)
 
-  tallies =
-    List.filled_by(all.size, at => tally(all[at], entries, allocated.unfilled[at], waiting[at]))
-  proof totals_carry_over(run, all, ranking, entries, allocated.unfilled, tallies)
+  tallies = List.filled_by(all.size, at => tally(all[at], entries, board.free[at], waiting[at]))
+  proof totals_carry_over(board, all, ranking, entries, tallies)
   Results { entries, tallies }
 }
 
@@ -172,10 +201,16 @@ fn Entrant.seat(self, all: [Quota]) -> Seat? {
 }
 
 // Also returns the length of each category's waiting list.
-fn list_entries(all: [Quota], ranking: [Entrant], seats: [Seat?]) -> (List<Entry>, List<Int>) {
-  proved require seats.size == ranking.size
-  claim result.0.size == ranking.size
-  claim every who, entry in result.0 { is_entry_for(all, ranking[who], who, seats[who], entry) }
+fn list_entries(
+  all: [Quota],
+  ranking: [Entrant],
+  board: Board,
+  held: Places,
+  places: Places,
+) -> (List<Entry>, List<Int>) {
+  proved require board.seats.size == ranking.size
+  claim names_outcomes(ranking, board, held, places, result.0)
+  claim every who, entry in result.0 { is_entry_for(all, ranking[who], who, board, entry) }
   claim lists_by_rank(all, result.0) and are_list_lengths(all, result.0, result.1)
 
   var entries = List<Entry>(), waiting = List<Int>.filled(all.size, 0)
@@ -184,11 +219,12 @@ fn list_entries(all: [Quota], ranking: [Entrant], seats: [Seat?]) -> (List<Entry
 
     // This is what ties each entry to the allocation, for `rules_carry_over`.
     invariant entries.size == who and every done, entry in entries {
-      is_entry_for(all, ranking[done], done, seats[done], entry)
+      is_entry_for(all, ranking[done], done, board, entry)
+        and has_outcome(ranking[done], board.candidates[done], held, places, entry)
     }
 
-    category = seats[who].map(taken => Text(all[taken.category].code))
-    outcome = entrant.outcome(category)
+    category = board.seats[who].map(taken => Text(all[taken.category].code))
+    outcome = entrant.outcome(category, board.candidates[who], held)
     var waiting_positions = List<Int?>.filled(all.size, none)
     spec lengths = waiting
     for at, quota in all {
@@ -213,8 +249,9 @@ fn list_entries(all: [Quota], ranking: [Entrant], seats: [Seat?]) -> (List<Entry
       verified: entrant.verified,
       outcome,
       category,
-      origin: seats[who].map(taken => Text(all[taken.origin].code)),
+      origin: board.seats[who].map(taken => Text(all[taken.origin].code)),
       waiting_positions,
+      placed_in: places.get(entrant.applicant_id)?.program_id,
     })
   }
 
@@ -228,10 +265,14 @@ fn Entrant.meets(self, quota: Quota) -> Bool {
 }
 
 // `category` is where they hold a place after the round.
-fn Entrant.outcome(self, category: Text?) -> Outcome {
+fn Entrant.outcome(self, category: Text?, candidate: Candidate, held: Places) -> Outcome {
   if category is none {
-    return if @is_placed_elsewhere { :placed_elsewhere } else { :waiting }
+    return if candidate.is_placed_elsewhere { :placed_elsewhere } else { :waiting }
   }
 
-  if @category is none { :offered } else if @category == category { :kept } else { :moved }
+  if @category is none {
+    return if held.has(@applicant_id) { :switched } else { :offered }
+  }
+
+  if @category == category { :kept } else { :moved }
 }

@@ -6,16 +6,31 @@ fn setup() -> List<Quota> {
 }
 
 fn entrant(application_id: Int, score: Score, verified: List<Text> = []) -> Entrant {
-  Entrant { application_id, score, verified }
+  Entrant { application_id, applicant_id: application_id, score, verified }
+}
+
+// A round of program 1 alone. Those in `elsewhere` hold a place in program 2, and haven't listed
+// it.
+fn alone(all: [Quota], entrants: [Entrant], elsewhere: [Int] = []) -> Results {
+  var held = Places()
+  for one in entrants {
+    if one.category is not none { held[one.applicant_id] = one.bid(1) }
+  }
+
+  for id in elsewhere {
+    held[id] = Bid { applicant_id: id, application_id: 100 + id, program_id: 2, choice: none }
+  }
+
+  work_out([Program { id: 1, quotas: copy all, entrants: copy entrants }], held)[0]
 }
 
 test "the higher score ranks first, and in a tie the earlier application" {
-  entries = work_out(setup(), [entrant(3, 700), entrant(1, 699.99), entrant(2, 700)]).entries
+  entries = alone(setup(), [entrant(3, 700), entrant(1, 699.99), entrant(2, 700)]).entries
   expect entries.map(entry => (entry.application_id, entry.rank)) == [(2, 1), (3, 2), (1, 3)]
 }
 
 test "tallies show each transfer at both ends, and each category's cutoff" {
-  Results { entries, tallies } = work_out(setup(), [
+  Results { entries, tallies } = alone(setup(), [
     entrant(1, 900),
     entrant(2, 800),
     entrant(3, 700, ["s"]),
@@ -36,16 +51,28 @@ test "tallies show each transfer at both ends, and each category's cutoff" {
 }
 
 test "an outcome says what has changed since the last round" {
-  entries = work_out(setup(), [
-    Entrant { ..entrant(1, 900), is_placed_elsewhere: true },
-    Entrant { ..entrant(2, 800, ["s"]), category: "school", origin: "school" },
-    Entrant { ..entrant(3, 700, ["s"]), category: "school", origin: "disability" },
-    entrant(4, 600, ["d", "s"]),
-    entrant(5, 500),
-  ]).entries
+  entries = alone(
+    setup(),
+    [
+      entrant(1, 900),
+      Entrant { ..entrant(2, 800, ["s"]), category: "school", origin: "school" },
+      Entrant { ..entrant(3, 700, ["s"]), category: "school", origin: "disability" },
+      entrant(4, 600, ["d", "s"]),
+      entrant(5, 500),
+    ],
+    elsewhere: [1],
+  ).entries
 
   expect entries.map(entry => entry.outcome)
     == [:placed_elsewhere, :moved, :kept, :offered, :waiting]
   expect entries[2].origin == "school" and entries[3].category == "disability"
   expect entries[0].waiting_positions == [none, none, none] and entries[4].waiting_positions[0] == 1
+  expect entries.map(entry => entry.placed_in) == [2, 1, 1, 1, none]
+}
+
+test "someone with a lesser place competes, and switches or waits" {
+  entrants = [1, 2].map(id => Entrant { ..entrant(id, 700), choice: 1 })
+  entries = alone(quotas.with_open_first(1, []), entrants, elsewhere: [1, 2]).entries
+  expect entries.map(entry => (entry.outcome, entry.placed_in)) == [(:switched, 1), (:waiting, 2)]
+  expect entries[1].waiting_positions == [1]
 }

@@ -1,4 +1,4 @@
-// Carries what's proved of `allocate`, which knows categories by position, over to their codes.
+// Carries what's proved of a `Board`, which knows categories by position, over to their codes.
 part of results
 
 // The two codes name the seat's category and its origin.
@@ -10,13 +10,15 @@ spec fn names_seat(all: [Quota], seat: Seat?, category: Text?, origin: Text?) ->
     and origin == all[taken.origin].code
 }
 
-spec fn is_entry_for(all: [Quota], entrant: Entrant, who: Int, seat: Seat?, entry: Entry) -> Bool {
-  entry.application_id == entrant.application_id
+spec fn is_entry_for(all: [Quota], entrant: Entrant, who: Int, board: Board, entry: Entry) -> Bool {
+  0 <= who < board.seats.size == board.candidates.size
+    and entry.application_id == entrant.application_id
     and entry.rank == who + 1
     and entry.score == entrant.score
     and entry.verified == entrant.verified
-    and names_seat(all, seat, entry.category, entry.origin)
-    and has_outcome(entrant, entry)
+    and names_seat(all, board.seats[who], entry.category, entry.origin)
+    and (entry.outcome is :placed_elsewhere)
+      == (board.seats[who] is none and board.candidates[who].is_placed_elsewhere)
 }
 
 spec fn are_list_lengths(all: [Quota], entries: [Entry], lengths: [Int]) -> Bool {
@@ -25,26 +27,27 @@ spec fn are_list_lengths(all: [Quota], entries: [Entry], lengths: [Int]) -> Bool
   }
 }
 
-// What `allocate` was asked, and the seats that it gave.
-spec data Run {
-  categories: List<Category>,
-  candidates: List<Candidate>,
-  held: List<Seat?>,
-  seats: List<Seat?>,
+// The board is of these quotas and this ranking, though some may have left their places.
+spec fn is_board_of(board: Board, all: [Quota], ranking: [Entrant]) -> Bool {
+  board.categories.size == all.size
+    and ranking.size == board.candidates.size == board.held.size == board.seats.size
+    and (every at, quota in all { quotas.stands_for(board.categories[at], quota, all) })
+    and every who, entrant in ranking {
+      board.candidates[who].verified == entrant.verified
+        and if board.candidates[who].is_placed_elsewhere {
+          board.seats[who] is none
+        } else {
+          names_seat(all, board.held[who], entrant.category, entrant.origin)
+        }
+    }
 }
 
-// The run was of these quotas and this ranking, and the entries show its seats.
-spec fn Run.matches(self, all: [Quota], ranking: [Entrant], entries: [Entry]) -> Bool {
+// And the entries show its seats.
+spec fn matches(board: Board, all: [Quota], ranking: [Entrant], entries: [Entry]) -> Bool {
   quotas.has_distinct_codes(all)
-    and @categories.size == all.size
-    and ranking.size == @candidates.size == @held.size == @seats.size == entries.size
-    and (every at, quota in all { quotas.stands_for(@categories[at], quota, all) })
-    and every who, entrant in ranking {
-      @candidates[who].verified == entrant.verified
-        and @candidates[who].is_placed_elsewhere == entrant.is_placed_elsewhere
-        and names_seat(all, @held[who], entrant.category, entrant.origin)
-        and is_entry_for(all, entrant, who, @seats[who], entries[who])
-    }
+    and is_board_of(board, all, ranking)
+    and entries.size == ranking.size
+    and every who, entrant in ranking { is_entry_for(all, entrant, who, board, entries[who]) }
 }
 
 proof fn codes_give_positions(all: [Quota]) {
@@ -53,58 +56,55 @@ proof fn codes_give_positions(all: [Quota]) {
   claim every at, quota in all { position(all, quota.code) == at }
 }
 
-proof fn terms_agree(run: Run, all: [Quota], ranking: [Entrant], entries: [Entry]) {
-  require run.matches(all, ranking, entries)
-  claim every who, entrant in ranking {
+proof fn terms_agree(board: Board, all: [Quota], ranking: [Entrant], entries: [Entry]) {
+  require matches(board, all, ranking, entries)
+  claim every who, entry in entries {
     every at, quota in all {
-      competes(entrant, quota) == allocation.qualifies(run.candidates[who], run.categories[at])
+      competes(entry, quota) == allocation.qualifies(board.candidates[who], board.categories[at])
     }
   }
 
   claim every who, entry in entries {
-    position(all, entry.category) == (run.seats[who]?.category else all.size)
-      and position(all, entry.origin) == (run.seats[who]?.origin else all.size)
-      and position(all, ranking[who].category) == (run.held[who]?.category else all.size)
+    position(all, entry.category) == (board.seats[who]?.category else all.size)
+      and position(all, entry.origin) == (board.seats[who]?.origin else all.size)
+      and (board.candidates[who].is_placed_elsewhere
+        or position(all, ranking[who].category) == (board.held[who]?.category else all.size))
   }
 }
 
 proof fn line_carries_over(
-  run: Run,
+  board: Board,
   all: [Quota],
   ranking: [Entrant],
   entries: [Entry],
   seat: Seat,
 ) {
-  require run.matches(all, ranking, entries) and seat.category < all.size
-  require allocation.is_next_in_line(run.categories, run.candidates, run.seats, seat)
-  claim is_next_in_line(all, ranking, entries, seat.origin, all[seat.category].code)
+  require matches(board, all, ranking, entries) and seat.category < all.size
+  require allocation.is_next_in_line(board.categories, board.candidates, board.seats, seat)
+  claim is_next_in_line(all, entries, seat.origin, all[seat.category].code)
 
   codes_give_positions(all)
-  terms_agree(run, all, ranking, entries)
-  (codes, list) = (all[seat.origin].passes_to, run.categories[seat.origin].passes_to)
+  terms_agree(board, all, ranking, entries)
+  (codes, list) = (all[seat.origin].passes_to, board.categories[seat.origin].passes_to)
   prove every turn, next in codes { position(all, next) == list[turn] }
   prove codes.find_where(next => all[seat.category].code == next) == list.find(seat.category)
 }
 
-proof fn rules_carry_over(run: Run, all: [Quota], ranking: [Entrant], entries: [Entry]) {
-  require run.matches(all, ranking, entries)
-  require allocation.keeps_seats(run.held, run.seats)
-  require allocation.goes_by_rank(run.categories, run.candidates, run.held, run.seats)
-  require allocation.passes_in_order(run.categories, run.candidates, run.held, run.seats)
-  require allocation.calls_back_first(run.categories, run.candidates, run.held, run.seats)
+proof fn rules_carry_over(board: Board, all: [Quota], ranking: [Entrant], entries: [Entry]) {
+  require matches(board, all, ranking, entries)
   claim records_everyone(all, ranking, entries) and keeps_places(all, ranking, entries)
   claim goes_by_rank(all, ranking, entries)
   claim passes_in_order(all, ranking, entries)
   claim calls_back_first(all, ranking, entries)
 
-  terms_agree(run, all, ranking, entries)
+  terms_agree(board, all, ranking, entries)
   prove every who, entry in entries {
-    if run.seats[who] is some(seat) and seat.origin != seat.category and run.held[who] != seat {
-      is_next_in_line(all, ranking, entries, seat.origin, entry.category)
+    if board.seats[who] is some(seat) and seat.origin != seat.category and board.held[who] != seat {
+      is_next_in_line(all, entries, seat.origin, entry.category)
     }
   } by {
-    if run.seats[who] is some(seat) and seat.origin != seat.category and run.held[who] != seat {
-      line_carries_over(run, all, ranking, entries, seat)
+    if board.seats[who] is some(seat) and seat.origin != seat.category and board.held[who] != seat {
+      line_carries_over(board, all, ranking, entries, seat)
     }
   }
 }
@@ -160,24 +160,22 @@ proof fn sums_agree(
 }
 
 proof fn totals_carry_over(
-  run: Run,
+  board: Board,
   all: [Quota],
   ranking: [Entrant],
   entries: [Entry],
-  unfilled: [Int],
   tallies: [Tally],
 ) {
-  require run.matches(all, ranking, entries) and tallies_entries(all, entries, tallies)
-  require allocation.adds_up(run.categories, run.seats, unfilled)
-  require allocation.wastes_nothing(run.categories, run.candidates, run.seats, unfilled)
-  require every at, one in tallies { one.unfilled == unfilled[at] }
+  require matches(board, all, ranking, entries) and tallies_entries(all, entries, tallies)
+  require board.is_settled()
+  require every at, one in tallies { one.unfilled == board.free[at] }
   claim adds_up(all, tallies)
-  claim wastes_nothing(all, ranking, entries, tallies)
+  claim wastes_nothing(all, entries, tallies)
 
   codes_give_positions(all)
-  terms_agree(run, all, ranking, entries)
-  counts_agree(all, run.seats, entries)
-  sums_agree(all, run.categories, entries, unfilled, tallies)
+  terms_agree(board, all, ranking, entries)
+  counts_agree(all, board.seats, entries)
+  sums_agree(all, board.categories, entries, board.free, tallies)
   prove every at, one in tallies {
     one.places + one.received - one.passed_on == one.filled + one.unfilled
   } by {

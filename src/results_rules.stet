@@ -1,4 +1,4 @@
-// What `work_out` is proved to do, in the codes and ranks that people read. None of this runs, and
+// What a round is proved to do, in the codes and ranks that people read. None of this runs, and
 // it calls nothing of the code's. `ranking` and `entries` each list the same people, best first.
 part of results
 
@@ -13,8 +13,8 @@ spec fn has_criteria(verified: [Text], quota: Quota) -> Bool {
   every criterion in quota.requires { verified.has(criterion) }
 }
 
-spec fn competes(entrant: Entrant, quota: Quota) -> Bool {
-  not entrant.is_placed_elsewhere and has_criteria(entrant.verified, quota)
+spec fn competes(entry: Entry, quota: Quota) -> Bool {
+  entry.outcome is not :placed_elsewhere and has_criteria(entry.verified, quota)
 }
 
 // Each entry is its own entrant's, and a place names two of the program's categories.
@@ -34,29 +34,23 @@ spec fn records_everyone(all: [Quota], ranking: [Entrant], entries: [Entry]) -> 
 
 // Everyone among the first `count` who competes in the category has a place there, or in one that
 // they're considered for before it.
-spec fn serves_first(
-  all: [Quota],
-  ranking: [Entrant],
-  entries: [Entry],
-  at: Int,
-  count: Int,
-) -> Bool {
-  0 <= at < all.size and count <= entries.size == ranking.size and every who in 0..count {
-    if competes(ranking[who], all[at]) { position(all, entries[who].category) <= at }
+spec fn serves_first(all: [Quota], entries: [Entry], at: Int, count: Int) -> Bool {
+  0 <= at < all.size and count <= entries.size and every who in 0..count {
+    if competes(entries[who], all[at]) { position(all, entries[who].category) <= at }
   }
 }
 
 // Everyone who competes in the category has a place somewhere.
-spec fn leaves_nobody_waiting(all: [Quota], ranking: [Entrant], entries: [Entry], at: Int) -> Bool {
-  0 <= at < all.size and entries.size == ranking.size and every who, entry in entries {
-    if competes(ranking[who], all[at]) { entry.category is not none }
+spec fn leaves_nobody_waiting(all: [Quota], entries: [Entry], at: Int) -> Bool {
+  0 <= at < all.size and every entry in entries {
+    if competes(entry, all[at]) { entry.category is not none }
   }
 }
 
-// Nobody loses their place, or is moved to a later category.
+// Nobody loses their place, unless it's for another program's, or is moved to a later category.
 spec fn keeps_places(all: [Quota], ranking: [Entrant], entries: [Entry]) -> Bool {
   entries.size == ranking.size and every who, entry in entries {
-    if ranking[who].category is not none {
+    if ranking[who].category is not none and entry.outcome is not :placed_elsewhere {
       entry.category is not none
         and position(all, entry.category) <= position(all, ranking[who].category)
     }
@@ -67,8 +61,8 @@ spec fn keeps_places(all: [Quota], ranking: [Entrant], entries: [Entry]) -> Bool
 spec fn goes_by_rank(all: [Quota], ranking: [Entrant], entries: [Entry]) -> Bool {
   entries.size == ranking.size and every who, entry in entries {
     if entry.category is not none and entry.category != ranking[who].category {
-      serves_first(all, ranking, entries, position(all, entry.category), who)
-        and competes(ranking[who], all[position(all, entry.category)])
+      serves_first(all, entries, position(all, entry.category), who)
+        and competes(entry, all[position(all, entry.category)])
     }
   }
 }
@@ -79,23 +73,17 @@ spec fn passes_in_order(all: [Quota], ranking: [Entrant], entries: [Entry]) -> B
   entries.size == ranking.size and every who, entry in entries {
     if entry.origin != entry.category
         and (entry.category != ranking[who].category or entry.origin != ranking[who].origin) {
-      is_next_in_line(all, ranking, entries, position(all, entry.origin), entry.category)
+      is_next_in_line(all, entries, position(all, entry.origin), entry.category)
     }
   }
 }
 
-spec fn is_next_in_line(
-  all: [Quota],
-  ranking: [Entrant],
-  entries: [Entry],
-  origin: Int,
-  code: Text?,
-) -> Bool {
-  if not serves_first(all, ranking, entries, origin, entries.size) { return false }
+spec fn is_next_in_line(all: [Quota], entries: [Entry], origin: Int, code: Text?) -> Bool {
+  if not serves_first(all, entries, origin, entries.size) { return false }
   list = all[origin].passes_to
   turn = list.find_where(next => code == next) else return false
   every earlier in 0..turn {
-    leaves_nobody_waiting(all, ranking, entries, position(all, list[earlier]))
+    leaves_nobody_waiting(all, entries, position(all, list[earlier]))
   }
 }
 
@@ -107,25 +95,42 @@ spec fn calls_back_first(all: [Quota], ranking: [Entrant], entries: [Entry]) -> 
       if lent.origin != lent.category
           and entry.category == lent.category
           and entry.category != ranking[who].category {
-        leaves_nobody_waiting(all, ranking, entries, position(all, lent.origin))
+        leaves_nobody_waiting(all, entries, position(all, lent.origin))
       }
     }
   }
 }
 
-spec fn names_outcomes(ranking: [Entrant], entries: [Entry]) -> Bool {
-  entries.size == ranking.size and every who, entry in entries { has_outcome(ranking[who], entry) }
+// `held` has everyone's place before the round, and `places` after it.
+spec fn names_outcomes(
+  ranking: [Entrant],
+  board: Board,
+  held: Places,
+  places: Places,
+  entries: [Entry],
+) -> Bool {
+  entries.size == ranking.size == board.candidates.size and every who, entry in entries {
+    has_outcome(ranking[who], board.candidates[who], held, places, entry)
+  }
 }
 
-spec fn has_outcome(before: Entrant, after: Entry) -> Bool {
-  match after.outcome {
-    :offered => before.category is none and after.category is not none
+spec fn has_outcome(
+  before: Entrant,
+  candidate: Candidate,
+  held: Places,
+  places: Places,
+  after: Entry,
+) -> Bool {
+  is_new = before.category is none and after.category is not none
+  after.placed_in == places.get(before.applicant_id)?.program_id and match after.outcome {
+    :offered => is_new and not held.has(before.applicant_id)
+    :switched => is_new and held.has(before.applicant_id)
     :kept => after.category is not none and after.category == before.category
     :moved => before.category is not none
       and after.category is not none
       and after.category != before.category
-    :waiting => after.category is none and not before.is_placed_elsewhere
-    :placed_elsewhere => after.category is none and before.is_placed_elsewhere
+    :waiting => after.category is none and not candidate.is_placed_elsewhere
+    :placed_elsewhere => after.category is none and candidate.is_placed_elsewhere
   }
 }
 
@@ -187,16 +192,11 @@ spec fn adds_up(all: [Quota], tallies: [Tally]) -> Bool {
 }
 
 // A place is only left unfilled if neither its own category nor any on its list has a use for it.
-spec fn wastes_nothing(
-  all: [Quota],
-  ranking: [Entrant],
-  entries: [Entry],
-  tallies: [Tally],
-) -> Bool {
+spec fn wastes_nothing(all: [Quota], entries: [Entry], tallies: [Tally]) -> Bool {
   tallies.size == all.size and every at, quota in all {
     if tallies[at].unfilled > 0 {
-      serves_first(all, ranking, entries, at, entries.size) and every next in quota.passes_to {
-        leaves_nobody_waiting(all, ranking, entries, position(all, next))
+      serves_first(all, entries, at, entries.size) and every next in quota.passes_to {
+        leaves_nobody_waiting(all, entries, position(all, next))
       }
     }
   }

@@ -10,9 +10,11 @@ import server/row
 import server/row_ids { Id }
 import server/verbs { Verbs }
 import ./access { Locked, Rounds, StaffWriter, User }
-import ./applications
+import ./applications { Application }
+import ./matching
 import ./programs
-import ./results { Entrant, Entry, Results, Tally }
+import ./results { Entrant, Entry, Outcome, Results, Tally }
+import ./statuses { Status }
 
 pub fn add_routes(edit router: http.Router<User>) {
   // A round reads and records every applicant, of whom a popular program has tens of thousands.
@@ -29,25 +31,40 @@ pub fn add_routes(edit router: http.Router<User>) {
 data NewRound is Json { respond_by: Moment }
 
 fn run_round(writer: StaffWriter, edit tx: Tx, id: Int, new: NewRound) -> Created<Summary> {
+  Created(run_together(writer, edit tx, [id], new.respond_by)[0])
+}
+
+// Returns a summary for each program, in the order of `ids`.
+fn run_together(writer: StaffWriter, edit tx: Tx, ids: [Int], respond_by: Moment) -> List<Summary> {
   // Only rounds give out places. They take turns across all programs, so that each knows who has
-  // one.
+  // one. No other write takes more than one program's lock, so the order of these doesn't matter.
   tx.execute("select pg_advisory_xact_lock(hashtext('round'), 0)")
-  locked = programs.lock(edit tx, id)
-  if locked.program.stage is :taking_applications {
-    fail error.conflict("close the program's applications first", code: "applications_open")
+  locks = ids.map(id => programs.lock(edit tx, id))
+  for locked in locks {
+    if locked.program.stage is :taking_applications {
+      fail error.conflict("close the program's applications first", code: "applications_open")
+    }
   }
 
-  check_in_future(edit tx, new.respond_by)
+  holding = lock_held_places(writer.staff, edit tx, ids)
+  check_in_future(edit tx, respond_by)
   applications.free_lapsed_offers(writer, edit tx)
-  check_ready(writer.staff, edit tx, id)
-  worked_out =
-    results.work_out(programs.quotas_of(edit tx, id), entrants(writer.staff, edit tx, id))
-  round = record(writer, edit tx, locked, new.respond_by, worked_out)
-  give_places(writer, edit tx, locked, round, worked_out.entries)
-  tx.execute("update {locked.program_for_staff(writer)} set stage = 'offering' where id = {id}")
-  done = summary(edit tx, round)
-  check_in_future(edit tx, new.respond_by)  // Again, after all that could have held it up.
-  Created(done)
+  for id in ids { check_ready(writer.staff, edit tx, id) }
+
+  (worked_out, held) = work_out(writer.staff, edit tx, ids)
+  leave_places(writer, edit tx, holding, worked_out, held)
+  summaries = List.filled_by(ids.size, at => {
+    (locked, done) = (locks[at], worked_out[at])
+    round = record(writer, edit tx, locked, respond_by, done)
+    give_places(writer, edit tx, locked, round, done.entries, held)
+    tx.execute(
+      "update {locked.program_for_staff(writer)} set stage = 'offering' where id = {ids[at]}"
+    )
+    summary(edit tx, round)
+  })
+
+  check_in_future(edit tx, respond_by)  // Again, after all that could have held it up.
+  summaries
 }
 
 // An offer that's lapsed when it's made would end its application for good. A round can be held up
@@ -58,15 +75,15 @@ fn check_in_future(edit tx: Tx, respond_by: Moment) {
   }
 }
 
-fn taking_part(staff: Staff<User>, program_id: Int) -> sql.Rows<access.Applications> {
+fn taking_part(staff: Staff<User>, program_ids: [Int]) -> sql.Rows<access.Applications> {
   access.applications_for_staff(staff)
-    .where("program_id = {program_id} and (status = 'waiting' or category is not null)")
+    .where("program_id = any({program_ids}) and (status = 'waiting' or category is not null)")
 }
 
 // Going ahead without someone's score or review could give their place to someone ranked below
 // them.
 fn check_ready(staff: Staff<User>, edit tx: Tx, program_id: Int) {
-  rows = taking_part(staff, program_id)
+  rows = taking_part(staff, [program_id])
   if tx.one<Int>("select id from {rows} where score is null limit 1") is not none {
     fail error.conflict("some applications have no score", code: "scores_missing")
   }
@@ -82,21 +99,66 @@ fn check_ready(staff: Staff<User>, edit tx: Tx, program_id: Int) {
   }
 }
 
+fn holders(staff: Staff<User>) -> sql.Rows<access.Applications> {
+  access.applications_for_staff(staff).where("category is not null")
+}
+
+// Locks each program where someone in the round holds a place, since they may switch from it, and
+// keep the answer that they gave there. Until the round is over, these can only become fewer.
+fn lock_held_places(staff: Staff<User>, edit tx: Tx, ids: [Int]) -> List<Locked> {
+  tx.all<Int?>("""
+    select distinct (
+      select held.program_id from {holders(staff)} held
+      where held.applicant_id = application.applicant_id)
+    from {taking_part(staff, ids)}
+    """)
+    .filter_map(id => programs.lock(edit tx, try id))
+}
+
+data Found is Row { program_id: Int, entrant: Entrant, held: json.AsText<Application>? }
+
+// It's one statement, so that it sees each person's list of choices as it was at one moment.
+//
 // Here and in `check_ready`, a subquery finds its rows by one key alone. Given a status to go by
 // too, a planner with stale statistics may search every claim for each applicant.
-fn entrants(staff: Staff<User>, edit tx: Tx, program_id: Int) -> List<Entrant> {
-  tx.all<Entrant>("""
-    select id as application_id, score, category, origin,
+fn entrants(staff: Staff<User>, edit tx: Tx, ids: [Int]) -> List<Found> {
+  tx.all<Found>("""
+    select program_id, id as application_id, applicant_id, score, category, origin, choice,
       coalesce((
         select array_agg(claim.criterion order by claim.criterion) filter (where claim.status = 'verified')
         from {access.claims_for_staff(staff)} where claim.application_id = application.id
       ), '\{}') as verified,
-      category is null and coalesce((
-        select bool_or(other.category is not null) from {access.applications_for_staff(staff)} other
-        where other.applicant_id = application.applicant_id
-      ), false) as is_placed_elsewhere
-    from {taking_part(staff, program_id)} where score is not null
+      (
+        select to_json(held) from {access.with_choices(holders(staff))} held
+        where held.applicant_id = application.applicant_id
+      ) as held
+    from {access.with_choices(taking_part(staff, ids))} application where score is not null
     """)
+}
+
+// For each application in the round, the place that its owner held when it began, in any program.
+type Held = Map<Int, Application>
+
+fn work_out(staff: Staff<User>, edit tx: Tx, ids: [Int]) -> (List<Results>, Held) {
+  var all = Map.of(ids, id => {
+    (id, results.Program { id, quotas: programs.quotas_of(edit tx, id), entrants: [] })
+  })
+
+  var held = Held(), places = matching.Places()
+  for found in entrants(staff, edit tx, ids) {
+    edit program = all.get(found.program_id) else panic("only these programs were read")
+    program.entrants.push(found.entrant)
+    place = found.held?.value else continue
+    held[found.entrant.application_id] = place
+    places[place.applicant_id] = matching.Bid {
+      applicant_id: place.applicant_id,
+      application_id: place.id.value,
+      program_id: place.program_id,
+      choice: place.choice,
+    }
+  }
+
+  (results.work_out(all.values(), places), held)
 }
 
 data EntryRow is Row { round_id: Int, entry: Entry }
@@ -132,24 +194,71 @@ fn record(
   round
 }
 
-data Place is Json { category: Text, origin: Text }
+// This comes before any place is given, since the database never lets anyone have two.
+fn leave_places(writer: StaffWriter, edit tx: Tx, holding: [Locked], all: [Results], held: Held) {
+  var left = Map<Int, List<Int>>()
+  for done in all {
+    for entry in done.entries {
+      if entry.outcome is not :switched { continue }
+      place = held.get(entry.application_id) else panic("someone who switched had a place")
+      left.get_or_insert(place.program_id, []).push(place.id.value)
+    }
+  }
 
-// A holder whose category changes keeps their status and their deadline.
-//
+  for locked in holding {
+    ids = left.get(locked.program.id.value) else continue
+    tx.execute("""
+      update {locked.applications_for_staff(writer)}
+      set status = 'waiting', category = null, origin = null, respond_by = null
+      where id = any({ids})
+      """)
+  }
+}
+
+data Terms is Json { status: Status, respond_by: Moment? }
+
+// Someone who had a place keeps their status. They keep their deadline too, unless they've switched
+// and the round's is later.
+fn terms(outcome: Outcome, held: Application?, deadline: Moment) -> Terms {
+  // Nobody is enrolled who hadn't accepted, has to accept again, or has less time to answer.
+  claim result.status == (held?.status else :offered)
+  claim if held?.respond_by is some(was) { result.respond_by is some(now) and now >= was }
+
+  was = held else return Terms { status: :offered, respond_by: deadline }
+  respond_by =
+    was.respond_by.map(own => if outcome is :switched { max(own, deadline) } else { own })
+  Terms { status: was.status, respond_by }
+}
+
+data Place is Json { category: Text, origin: Text, terms: format.Flat<Terms> }
+
 // The places are sent as one object, by application id, and aren't read back from the round's
 // entries. The planner expects a new round to have one of those, and would search them all for each
 // holder.
-fn give_places(writer: StaffWriter, edit tx: Tx, locked: Locked, round: Round, entries: [Entry]) {
+fn give_places(
+  writer: StaffWriter,
+  edit tx: Tx,
+  locked: Locked,
+  round: Round,
+  entries: [Entry],
+  held: Held,
+) {
   by_id = json.AsText(Map.of_pairs(entries.filter_map(entry => {
-    ("{entry.application_id}", Place { category: try entry.category, origin: try entry.origin })
+    place = Place {
+      category: try entry.category,
+      origin: try entry.origin,
+      terms: format.Flat(terms(entry.outcome, held.get(entry.application_id), round.respond_by)),
+    }
+
+    ("{entry.application_id}", place)
   })))
 
   tx.execute("""
     update {locked.applications_for_staff(writer)} set
       category = {by_id}::jsonb -> id::text ->> 'category',
       origin = {by_id}::jsonb -> id::text ->> 'origin',
-      respond_by = case when status = 'waiting' then {round.respond_by} else respond_by end,
-      status = case when status = 'waiting' then 'offered' else status end
+      status = {by_id}::jsonb -> id::text ->> 'status',
+      respond_by = ({by_id}::jsonb -> id::text ->> 'respond_by')::timestamptz
     where {by_id}::jsonb -> id::text is not null
     """)
 }
