@@ -83,6 +83,7 @@ Each takes a bearer token. A list is `{"items", "next"}`, and takes `limit` and 
 | `GET /claims?program_id=&application_id=&status=`, `/claims/:id`, `/claims/:id/reviews` | Owner, reviewer, staff | Shows claims, and the decisions on each |
 | `POST /claims/:id/reviews` | Reviewer | Decides `{decision, reason, overturn}`, as `verified` or `rejected` |
 | `POST /programs/:id/rounds` | Staff | Runs the next round, whose offers last until `{respond_by}` |
+| `POST /rounds` | Staff | Runs the next round of each of `{program_ids, respond_by}` together, all or none, and returns their `{rounds}` by program id |
 | `GET /programs/:id/rounds`, `/rounds/:number` | Anyone | Shows rounds, and one's cutoffs, counts and transfers |
 | `GET /programs/:id/rounds/:number/offers`, `/ranking`, `/waiting/:category` | Staff | Lists its new offers, everyone's outcome, or a waiting list |
 | `GET /applications/:id/explanation?round=` | Owner, staff | Explains a round, by default their last |

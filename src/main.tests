@@ -155,6 +155,7 @@ fn set_up_applicant(name: Str) -> Customer {
   offered = offer_to(client, name, reviewer)
   _ = offered.get("/explanation?round=1")
   _ = offered.post("/accept")
+  _ = scenes.start_joint_round([program + 1, program + 2])  // The two that made those offers.
   _ = add_applicant("{name}'s cousin")
   Customer {
     people: [client],
@@ -167,6 +168,7 @@ fn set_up_applicant(name: Str) -> Customer {
       "POST /programs/:id/reopen",
       "POST /programs/:id/scores",
       "POST /programs/:id/rounds",
+      "POST /rounds",
       "GET /programs/:id/rounds/:number/ranking",
       "GET /programs/:id/rounds/:number/offers",
       "GET /programs/:id/rounds/:number/waiting/:category",

@@ -73,6 +73,7 @@ const staff_writes: List<Str> = [
   "POST /programs/:id/reopen",
   "POST /programs/:id/scores",
   "POST /programs/:id/rounds",
+  "POST /rounds",
   "POST /applications/:id/cancel",
 ]
 

@@ -1,4 +1,5 @@
-// Staff run a program's rounds of offers. What a round did is recorded, and never changes.
+// Staff run rounds of offers, for one program or for several together. What a round did is
+// recorded, and never changes.
 import error
 import format
 import json { Json }
@@ -12,7 +13,7 @@ import server/verbs { Verbs }
 import ./access { Locked, Rounds, StaffWriter, User }
 import ./applications { Application }
 import ./matching
-import ./programs
+import ./programs { Program }
 import ./results { Entrant, Entry, Outcome, Results, Tally }
 import ./statuses { Status }
 
@@ -20,6 +21,7 @@ pub fn add_routes(edit router: http.Router<User>) {
   // A round reads and records every applicant, of whom a popular program has tens of thousands.
   router.with(http.Options { cpu: 30s, memory: 1 << 30, time_limit: 2m }, group => {
     group.change("POST /programs/:id/rounds", run_round)
+    group.change("POST /rounds", run_joint_round)
   })
 
   router.query("GET /programs/:id/rounds", list_rounds)
@@ -34,6 +36,22 @@ fn run_round(writer: StaffWriter, edit tx: Tx, id: Int, new: NewRound) -> Create
   Created(run_together(writer, edit tx, [id], new.respond_by)[0])
 }
 
+data NewJointRound is Json { program_ids: List<Int>, respond_by: Moment }
+data JointRound is Json { rounds: List<Summary> }
+
+fn run_joint_round(writer: StaffWriter, edit tx: Tx, new: NewJointRound) -> Created<JointRound> {
+  ids = new.program_ids.sorted()
+  if ids.is_empty() {
+    fail error.bad_request("list at least one program", code: "no_programs")
+  }
+
+  if Set.of(ids).size < ids.size {
+    fail error.bad_request("a program is listed twice", code: "repeated_program")
+  }
+
+  Created(JointRound { rounds: run_together(writer, edit tx, ids, new.respond_by) })
+}
+
 // Returns a summary for each program, in the order of `ids`.
 fn run_together(writer: StaffWriter, edit tx: Tx, ids: [Int], respond_by: Moment) -> List<Summary> {
   // Only rounds give out places. They take turns across all programs, so that each knows who has
@@ -42,14 +60,14 @@ fn run_together(writer: StaffWriter, edit tx: Tx, ids: [Int], respond_by: Moment
   locks = ids.map(id => programs.lock(edit tx, id))
   for locked in locks {
     if locked.program.stage is :taking_applications {
-      fail error.conflict("close the program's applications first", code: "applications_open")
+      fail refusal(locked.program, "close the program's applications first", "applications_open")
     }
   }
 
   holding = lock_held_places(writer.staff, edit tx, ids)
   check_in_future(edit tx, respond_by)
   applications.free_lapsed_offers(writer, edit tx)
-  for id in ids { check_ready(writer.staff, edit tx, id) }
+  for locked in locks { check_ready(writer.staff, edit tx, locked.program) }
 
   (worked_out, held) = work_out(writer.staff, edit tx, ids)
   leave_places(writer, edit tx, holding, worked_out, held)
@@ -67,6 +85,11 @@ fn run_together(writer: StaffWriter, edit tx: Tx, ids: [Int], respond_by: Moment
   summaries
 }
 
+// Staff chose the name, and anyone who's signed in may see it.
+fn refusal(program: Program, why: error.Sentence, code: error.Sentence) -> error.Error {
+  error.conflict("{error.any_text("program {program.id.value}, {program.name}")}: {why}", code)
+}
+
 // An offer that's lapsed when it's made would end its application for good. A round can be held up
 // for minutes, and `now()` stays at the time when it began.
 fn check_in_future(edit tx: Tx, respond_by: Moment) {
@@ -82,10 +105,10 @@ fn taking_part(staff: Staff<User>, program_ids: [Int]) -> sql.Rows<access.Applic
 
 // Going ahead without someone's score or review could give their place to someone ranked below
 // them.
-fn check_ready(staff: Staff<User>, edit tx: Tx, program_id: Int) {
-  rows = taking_part(staff, [program_id])
+fn check_ready(staff: Staff<User>, edit tx: Tx, program: Program) {
+  rows = taking_part(staff, [program.id.value])
   if tx.one<Int>("select id from {rows} where score is null limit 1") is not none {
-    fail error.conflict("some applications have no score", code: "scores_missing")
+    fail refusal(program, "some applications have no score", "scores_missing")
   }
 
   pending = tx.one<Int>("""
@@ -95,7 +118,7 @@ fn check_ready(staff: Staff<User>, edit tx: Tx, program_id: Int) {
     limit 1
     """)
   if pending is not none {
-    fail error.conflict("some claims haven't been reviewed", code: "claims_pending")
+    fail refusal(program, "some claims haven't been reviewed", "claims_pending")
   }
 }
 

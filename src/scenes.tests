@@ -137,6 +137,12 @@ pub fn start_round(program: Int) -> Reply {
     .post("/programs/{program}/rounds", json.object().put("respond_by", Clock.now() + 1h).finish())
 }
 
+pub fn start_joint_round(programs: [Int], time_to_answer: Duration = 1h) -> Reply {
+  respond_by = Clock.now() + time_to_answer
+  body = json.object().put("program_ids", copy programs).put("respond_by", respond_by).finish()
+  admin().post("/rounds", body)
+}
+
 // The category of each one's place, or else their status.
 pub fn places_of(entrants: [Entrant]) -> Text {
   entrants

@@ -1,0 +1,221 @@
+// Law and Medicine have rounds together, with the same four applicants.
+import json
+import keys
+import server/scenarios { Reply, TestClient }
+import ./scenes {
+  Entrant, add_applicant, add_reviewer, admin, choose, enter, new_program, places_of, set_score,
+  start_joint_round, with_server,
+}
+
+with scenarios
+with Keys, keys.KeyChecks = scenes.test_keys()
+
+const law = 1
+const medicine = 2
+const both = [law, medicine]
+
+const medicine_setup: Str = `
+  {"name":"Medicine","open_places":1,"reserved":[
+    {"code":"income","places":1,"requires":["low_income"],"passes_to":["open"]}]}
+  `
+
+data Person { law: Entrant, medicine: Entrant }
+
+fn Person.list(self, programs: [Int]) {
+  ids = programs.map(program => if program == law { @law.id } else { @medicine.id })
+  expect choose(@law.client, ids).status() == 200
+}
+
+fn Person.withdraw(self) {
+  for entrant in [@law, @medicine] { expect entrant.post("/withdraw").status() == 200 }
+}
+
+// They're ranked in this order in both programs.
+data Cast { ana: Person, bia: Person, caio: Person, davi: Person }
+
+// Caio's claim to `low_income` in Medicine is pending, and nobody has listed anything.
+fn applied() -> Cast {
+  _ = (new_program(`{"name":"Law","open_places":1}`), new_program(medicine_setup))
+  people = ["ana", "bia", "caio", "davi"].map(name => {
+    client = add_applicant(name)
+    Person { law: enter(client, law), medicine: enter(client, medicine) }
+  })
+
+  for at, person in people {
+    _ = set_score(law, person.law.id, "{900 - at}")
+    _ = set_score(medicine, person.medicine.id, "{900 - at}")
+  }
+
+  _ = people[2].medicine.submit("low_income")
+  for program in both { _ = admin().post("/programs/{program}/close", "") }
+  Cast { ana: people[0], bia: people[1], caio: people[2], davi: people[3] }
+}
+
+fn verified() -> Cast {
+  cast = applied()
+  _ = add_reviewer("rui").post("/claims/1/reviews", scenes.verify)
+  cast
+}
+
+fn listed() -> Cast {
+  cast = verified()
+  cast.ana.list([medicine, law])
+  cast.bia.list([medicine, law])
+  cast.caio.list([law, medicine])
+  cast
+}
+
+fn Cast.entrants(self, program: Int) -> List<Entrant> {
+  [@ana, @bia, @caio, @davi].map(one => if program == law { one.law } else { one.medicine })
+}
+
+fn Cast.places(self, program: Int) -> Text { places_of(@entrants(program)) }
+
+fn column(program: Int, round: Int, list: Str, field: Str = "name") -> Text {
+  reply = admin().get("/programs/{program}/rounds/{round}/{list}")
+  List.filled_by(reply.int_at("items.size"), at => reply.text_at("items.{at}.{field}")).join(" ")
+}
+
+fn outcomes(program: Int, round: Int) -> Text { column(program, round, "ranking", "outcome") }
+
+fn Cast.told_of_first_round(self) -> List<Text> {
+  (@entrants(law) + @entrants(medicine)).map(one => Text(one.get("/explanation?round=1").body))
+}
+
+// Bia accepts Law, and Ana withdraws from both.
+fn before_second_round() -> Cast {
+  cast = listed()
+  _ = start_joint_round(both)
+  expect cast.bia.law.post("/accept").status() == 200
+  cast.ana.withdraw()
+  cast
+}
+
+test "everyone is offered the best that they can win, whichever program is named first" {
+  ids = each([law, medicine], [medicine, law])
+  with_server(() => {
+    cast = listed()
+    reply = start_joint_round(ids)
+    expect reply.status() == 201 and reply.int_at("rounds.size") == 2
+    for at, program in both {
+      expect reply.json_at("rounds.{at}") == admin().get("/programs/{program}/rounds/1").body
+    }
+
+    expect cast.places(law) == "waiting open waiting waiting"
+    expect cast.places(medicine) == "open waiting income waiting"
+    expect column(medicine, 1, "waiting/open") == "bia davi"
+    expect column(law, 1, "waiting/open") == "caio davi"
+
+    told = cast.ana.law.get("/explanation")
+    expect told.text_at("outcome") == "placed_elsewhere" and told.int_at("placed_in") == medicine
+    expect cast.davi.law.get("/explanation").json_at("placed_in") == "null"
+  })
+}
+
+test "a vacancy sets off switches, and the places that are left are given out in the same round" {
+  with_server(() => {
+    cast = before_second_round()
+    told = cast.told_of_first_round()
+    second = start_joint_round(both, 2h)
+    expect cast.places(law) == "withdrawn waiting open waiting"
+    expect cast.places(medicine) == "withdrawn open waiting open"
+    expect outcomes(law, 2) == "placed_elsewhere switched placed_elsewhere"
+    expect outcomes(medicine, 2) == "switched placed_elsewhere offered"
+
+    expect cast.bia.medicine.status() == "enrolled" and cast.caio.law.status() == "offered"
+    expect cast.caio.law.get().text_at("respond_by") == second.text_at("rounds.0.respond_by")
+    expect cast.davi.medicine.get("/explanation").text_at("origin") == "income"
+    expect column(medicine, 2, "offers") == "bia davi" and column(law, 2, "offers") == "caio"
+    expect column(law, 2, "waiting/open") == ""
+    expect cast.told_of_first_round() == told
+  })
+}
+
+test "someone who lists their present program first stays put" {
+  with_server(() => {
+    cast = before_second_round()
+    deadline = cast.caio.medicine.get().text_at("respond_by")
+    cast.bia.list([law, medicine])
+    _ = start_joint_round(both, 2h)
+    expect outcomes(law, 2) == "kept waiting placed_elsewhere"
+    expect outcomes(medicine, 2) == "placed_elsewhere moved offered"
+    expect cast.places(medicine) == "withdrawn waiting open open"
+    expect cast.caio.medicine.get().text_at("respond_by") == deadline
+    expect column(law, 2, "waiting/open") == "caio"
+    expect cast.davi.medicine.get("/explanation").text_at("origin") == "income"
+  })
+}
+
+test "a place that's left in a program outside the round is given out in that program's next" {
+  with_server(() => {
+    cast = listed()
+    deadline = start_joint_round(both).text_at("rounds.0.respond_by")
+    cast.ana.withdraw()
+    body = json.object().put("respond_by", Clock.now() + 30m).finish()
+    expect admin().post("/programs/{medicine}/rounds", body).status() == 201
+    expect outcomes(medicine, 2) == "switched kept waiting"
+    expect cast.places(medicine) == "withdrawn open income waiting"
+    expect cast.places(law) == "withdrawn waiting waiting waiting"
+    expect cast.bia.medicine.status() == "offered"
+    expect cast.bia.medicine.get().text_at("respond_by") == deadline
+
+    _ = scenes.start_round(law)
+    expect outcomes(law, 2) == "placed_elsewhere switched waiting"
+
+    // Each program has its own numbers.
+    _ = scenes.start_round(law)
+    reply = start_joint_round(both)
+    expect reply.int_at("rounds.0.number") == 4 and reply.int_at("rounds.1.number") == 3
+  })
+}
+
+test "someone who declines their new place waits for the old, and one who listed nothing stays" {
+  with_server(() => {
+    cast = before_second_round()
+    _ = start_joint_round(both, 2h)
+    _ = cast.caio.law.post("/decline")
+    expect start_joint_round(both).status() == 201
+    expect column(law, 3, "offers") == "" and column(medicine, 3, "offers") == ""
+    expect cast.places(medicine) == "withdrawn open waiting open"
+    expect admin().get("/programs/{law}/rounds/3").int_at("categories.0.unfilled") == 1
+    for code in ["open", "income"] { expect column(medicine, 3, "waiting/{code}") == "caio" }
+  })
+}
+
+test "those who list nothing get the earliest that they can win, and then wait for no other" {
+  with_server(() => {
+    cast = verified()
+    _ = start_joint_round(both)
+    expect cast.places(law) == "open waiting waiting waiting"
+    expect cast.places(medicine) == "waiting open income waiting"
+    expect column(law, 1, "waiting/open") == "davi"
+
+    cast.ana.withdraw()
+    _ = start_joint_round(both)
+    expect column(law, 2, "offers") == "davi" and column(medicine, 2, "offers") == ""
+  })
+}
+
+test "a joint round that one program refuses names it, and saves nothing for any" {
+  with_server(() => {
+    cast = applied()
+    refused = start_joint_round(both)
+    expect refused.status() == 409 and refused.text_at("code") == "claims_pending"
+    expect refused.text_at("error") == "program 2, Medicine: some claims haven't been reviewed"
+    expect admin().get("/programs/{law}/rounds").int_at("items.size") == 0
+    expect cast.places(law) == "waiting waiting waiting waiting"
+
+    expect start_joint_round([]).status() == 400 and start_joint_round([law, law]).status() == 400
+    expect start_joint_round([law, 99]).status() == 404
+    expect start_joint_round([law], 0s).text_at("code") == "deadline_passed"
+    body = `{"program_ids":[1],"respond_by":"2099-01-01T00:00:00Z"}`
+    expect cast.ana.law.client.post("/rounds", body).status() == 403
+    expect admin().post("/programs/{law}/reopen", "").status() == 200
+
+    other = new_program(`{"name":"Ciência Política","open_places":1}`)
+    _ = enter(cast.ana.law.client, other)
+    expect start_joint_round([other, medicine]).text_at("code") == "applications_open"
+    _ = admin().post("/programs/{other}/close", "")
+    expect start_joint_round([other]).text_at("error").contains("Ciência Política")
+  })
+}
