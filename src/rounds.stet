@@ -18,8 +18,8 @@ import ./results { Entrant, Entry, Outcome, Results, Tally }
 import ./statuses { Status }
 
 pub fn add_routes(edit router: http.Router<User>) {
-  // A round reads and records every applicant, of whom a popular program has tens of thousands.
-  router.with(http.Options { cpu: 30s, memory: 1 << 30, time_limit: 2m }, group => {
+  // A round reads and records every application, and a joint one can have 100,000.
+  router.with(http.Options { cpu: 60s, memory: 1 << 30, time_limit: 2m }, group => {
     group.change("POST /programs/:id/rounds", run_round)
     group.change("POST /rounds", run_joint_round)
   })
@@ -181,6 +181,8 @@ fn work_out(staff: Staff<User>, edit tx: Tx, ids: [Int]) -> (List<Results>, Held
     }
   }
 
+  // This can take longer than the 3 seconds for which a transaction may usually be idle.
+  _ = tx.one<Text>("select set_config('idle_in_transaction_session_timeout', '2min', true)")
   (results.work_out(all.values(), places), held)
 }
 
