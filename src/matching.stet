@@ -52,27 +52,31 @@ const max_attempts = 10
 // While the programs take turns, one may pass a place on, or call one back, for someone who then
 // leaves. So each is run again without those who left, and the result is exact if they all seat the
 // same people as before. Any that doesn't begins the next attempt without them.
+//
+// Such an attempt is only fair if they do win those places again. The first always is.
 fn search(programs: [Program], held: Places) -> Matching {
   var absent = programs.map(program => program.bids.map(bid => bid.sits_out(held)))
-  var first: Matching? = none
+  var last_fair: Matching? = none
   for _ in 0..max_attempts {
-    var found = play(programs, held, absent), is_exact = true
+    var found = play(programs, held, absent), is_exact = true, is_fair = true
     for at, program in programs {
       again = program.run_again(held, found.places)
       if is_seated(again) == is_seated(found.boards[at]) {
         found.boards[at] = again
-      } else {
-        absent[at] = again.candidates.map(one => one.is_placed_elsewhere)
-        is_exact = false
+        continue
       }
+
+      should_be = again.candidates.map(one => one.is_placed_elsewhere)
+      if any who, was_absent in absent[at] { was_absent and not should_be[who] } { is_fair = false }
+      absent[at] = should_be
+      is_exact = false
     }
 
-    if is_exact { return found }
-    if first is none { first = found }
+    if is_fair { last_fair = found }
+    if is_exact { break }
   }
 
-  // The others may have left out someone who ended up with nothing better.
-  first else panic("there was an attempt")
+  last_fair else panic("the first attempt is fair")
 }
 
 fn is_seated(board: Board) -> List<Bool> { board.seats.map(seat => seat is not none) }

@@ -232,7 +232,7 @@ test "a place is passed on to someone who lists nothing, if that's the earliest 
 
 // If the last of them waits for program 0, the first moves up and the second gets their place. That
 // leaves program 1 to the last, who then isn't waiting.
-test "a round that has no exact result keeps the first that it finds" {
+test "a round that has no exact result leaves the place where it was passed" {
   setup = [category(0), category(0, "s"), category(1, "i"), category(1, "d", [1])]
   people = [
     Person { applied: [0], meets: "si" },
@@ -241,6 +241,22 @@ test "a round that has no exact result keeps the first that it finds" {
 
   leaver = Person { applied: [0, 1], wants: [1, 0], meets: "s" }
   expect with_leaver(setup, people, leaver) == "0.1<3 0.2 1.0"
+}
+
+test "the programs that aren't part of such a circle still get their exact result" {
+  setup = [category(0), category(0, "s"), category(1, "i"), category(1, "d", [1])]
+  other = [category(0), category(0, "s"), category(1, "i", [1]), category(1, "d", [1, 0])]
+  people = [
+    Person { applied: [1], meets: "si" },
+    Person { applied: [1, 2], wants: [1, 2], meets: "i" },
+    Person { applied: [1, 2], wants: [2, 1], meets: "s" },
+    Person { applied: [0] },
+    Person { applied: [0], meets: "s" },
+    Person { applied: [0, 2], wants: [2], meets: "s", scores: [1; 3] },
+  ]
+
+  market = Market { setups: [copy other, copy setup, [category(2)]], people }
+  expect market.after_round().shown() == "1.1<3 1.2 2.0 0.0<3 0.1<2 2.0"
 }
 
 // ## Generated markets
