@@ -1,6 +1,7 @@
 // Runs generated histories of two programs against the server, beside a model of each application.
 // It checks the rules in NOTES.md on what the server shows after each step. The checks go by the
 // spec's words, and call none of the server's code.
+import arrays
 import json { Json }
 import keys
 import server/scenarios { Reply, TestClient, wait }
@@ -16,7 +17,10 @@ type Who = Int where 0 <= it < 5
 type Which = Int where 0 <= it < 2
 type Few = Int where 0 <= it < 3
 type Claimed = verified | rejected | unclaimed
-data Person { score: Few, school: Claimed, income: Claimed }
+
+// The programs that they list. Everyone applies to the first, and then to the second.
+type Listed = neither | first | second | in_order | reversed
+data Person { score: Few, school: Claimed, income: Claimed, listed: Listed = :neither }
 
 type Criterion = public_school | low_income
 type Needs = school | income | both
@@ -27,7 +31,15 @@ data Plan { open_places: Few, reserved: [Reserve; 3] }
 type Action = accept | decline | withdraw | cancel
 
 // A pause is too short for an offer to lapse, but two are long enough.
-type Step = round(Which) | act(Which, Who, Action) | overturn(Which, Who, Criterion) | pause | lapse
+type Step =
+  | round(Which)
+  | joint_round(Which)  // With this one named first.
+  | act(Which, Who, Action)
+  | overturn(Which, Who, Criterion)
+  | list(Who, Listed)
+  | pause
+  | lapse
+
 type Steps = List<Step> where it.size <= 12
 
 // ## The model
@@ -80,7 +92,10 @@ data Known {
   category: Text? = none,
   origin: Text? = none,
   deadline: Duration = 0s,  // From the start of the history.
+  choice: Int? = none,
 }
+
+fn Known.is_listed_above(self, other: Known) -> Bool { (@choice else 3) < (other.choice else 3) }
 
 fn Known.qualifies(self, category: Category) -> Bool {
   category.requires.all(criterion => @verified.has(criterion))
@@ -114,7 +129,7 @@ type Points = Decimal(2)
 data Page<T> { items: List<T> }
 Page<T: Json> is Json
 
-data Shown is Json { status: Text, category: Text? = none }
+data Shown is Json { status: Text, category: Text? = none, choice: Int? = none }
 
 data Line is Json {
   rank: Int,
@@ -145,6 +160,7 @@ data Explanation is Json {
   outcome: Text,
   category: Text?,
   origin: Text?,
+  placed_in: Int?,
   categories: List<Standing>,
 }
 
@@ -221,39 +237,91 @@ fn Program.overturn(edit self, who: Who, criterion: Str, rui: TestClient) {
   if needed.has(criterion) { known.lose_place("waiting") }
 }
 
+fn list(edit programs: [Program; 2], who: Who, listed: Listed) {
+  order: List<Which> = match listed {
+    :neither => []
+    :first => [0]
+    :second => [1]
+    :in_order => [0, 1]
+    :reversed => [1, 0]
+  }
+
+  ids = order.map(at => programs[at].known[who].entrant.id)
+  expect scenes.choose(programs[0].known[who].entrant.client, ids).status() == 200
+  for at, edit program in programs {
+    program.known[who].choice = order.find_where(one => one == at).map(index => index + 1)
+  }
+}
+
 // ## A round
 
-// The model takes who has each place from the round's ranking, and judges that by the rules. All
+// The model takes who has each place from the round's rankings, and judges that by the rules. All
 // else that's shown has to follow from it.
-fn Program.run_round(edit self, other: Program, now: Duration) {
-  before = copy self
-  @rounds += 1
-  expect scenes.start_round(@id).int_at("number") == @rounds
+fn run_round(edit programs: [Program; 2], which: [Which], now: Duration) {
+  before = copy programs
+  reply = if which is [only] {
+    scenes.start_round(programs[only].id)
+  } else {
+    scenes.start_joint_round(which.map(at => programs[at].id))
+  }
 
-  path = "/programs/{@id}/rounds/{@rounds}"
-  lines = @read<Page<Line>>("{path}/ranking").items
-  ranking = [0, 1, 2, 3, 4]
-    .filter(who => before.known[who].takes_part())
-    .sorted_by(who => -before.known[who].score)
-  expect lines.map(line => line.application_id) == ranking.map(who => before.known[who].entrant.id)
-  for at, who in ranking {
-    edit known = @known[who]
-    known.category = lines[at].category
-    known.origin = lines[at].origin
-    if known.status == "waiting" and known.category is not none {
-      known.status = "offered"
-      known.deadline = now + 1h
+  expect reply.status() == 201
+  for at in which { programs[at].take_places() }
+  if which is [only] { expect reply.int_at("number") == programs[only].rounds }
+  for at in which {
+    for who, was in before[at].known {
+      if was.category is not none or programs[at].known[who].category is none { continue }
+      left = before[1 - at].known[who]
+      if left.category is none {
+        programs[at].known[who].status = "offered"
+        programs[at].known[who].deadline = now + 1h
+        continue
+      }
+
+      expect was.is_listed_above(left)
+      expect not which.has(1 - at) or programs[1 - at].known[who].category is none
+      programs[1 - at].known[who].lose_place("waiting")
+      programs[at].known[who].status = left.status
+      programs[at].known[who].deadline = max(left.deadline, now + 1h)
     }
   }
 
-  contenders = ranking.filter(who => other.known[who].category is none)
-  round = Round { before, after: self, ranking, contenders }
+  for at in which {
+    other = copy programs[1 - at]
+    programs[at].check_round(before[at], before[1 - at], other)
+  }
+}
+
+fn Program.ranking(self) -> List<Int> {
+  [0, 1, 2, 3, 4].filter(who => @known[who].takes_part()).sorted_by(who => -@known[who].score)
+}
+
+fn Program.take_places(edit self) {
+  @rounds += 1
+  (lines, ranking) =
+    (@read<Page<Line>>("/programs/{@id}/rounds/{@rounds}/ranking").items, @ranking())
+  expect lines.map(line => line.application_id) == ranking.map(who => @known[who].entrant.id)
+  for at, who in ranking {
+    @known[who].category = lines[at].category
+    @known[who].origin = lines[at].origin
+  }
+}
+
+fn Program.check_round(edit self, before: Program, other_before: Program, other: Program) {
+  path = "/programs/{@id}/rounds/{@rounds}"
+  (lines, ranking) = (@read<Page<Line>>("{path}/ranking").items, before.ranking())
+  contenders = ranking.filter(who => {
+    other.known[who].category is none or @known[who].is_listed_above(other.known[who])
+  })
+
+  round = Round { before, after: self, other_before, other, ranking, contenders }
   round.check_places()
   round.check_origins()
   round.check_lent_places()
 
   expect lines == ranking.map(who => round.line(who))
-  expect @read<Page<Line>>("{path}/offers").items == lines.filter(line => line.outcome == "offered")
+  expect @read<Page<Line>>("{path}/offers").items
+    == lines.filter(line => line.outcome is "offered" | "switched")
   expect @read<Summary>(path) == round.summary()
   for at, category in round.after.categories {
     expect @read<Page<WaitingLine>>("{path}/waiting/{category.code}").items
@@ -267,8 +335,15 @@ fn Program.run_round(edit self, other: Program, now: Duration) {
   }
 }
 
-// Both lists are of people, best first. A contender has no place in the other program.
-data Round { before: Program, after: Program, ranking: List<Int>, contenders: List<Int> }
+// Both lists are of people, best first. A contender doesn't end with a place that they prefer.
+data Round {
+  before: Program,
+  after: Program,
+  other_before: Program,
+  other: Program,
+  ranking: List<Int>,
+  contenders: List<Int>,
+}
 
 fn Round.rank(self, who: Int) -> Int { (@ranking.find(who) else panic("they took part")) + 1 }
 
@@ -291,7 +366,9 @@ fn Round.holders(self, code: Str) -> List<Int> {
 fn Round.check_places(self) {
   for who, known in @after.known {
     (was, at) = (@before.position(@before.known[who].category), @after.position(known.category))
-    expect at <= was
+    left_for = @other.known[who]
+    expect at <= was or (left_for.category is not none and left_for.is_listed_above(known))
+    expect known.category is none or left_for.category is none
     category = @after.categories.get(at) else continue
     expect @contenders.has(who) and known.qualifies(category)
 
@@ -363,7 +440,7 @@ fn Round.line(self, who: Int) -> Line {
   outcome = if known.category is none {
     if @contenders.has(who) { "waiting" } else { "placed_elsewhere" }
   } else if was is none {
-    "offered"
+    if @other_before.known[who].category is none { "offered" } else { "switched" }
   } else if was == known.category {
     "kept"
   } else {
@@ -430,26 +507,27 @@ fn Round.explanation(self, who: Int) -> Explanation {
     outcome: line.outcome,
     category: line.category,
     origin: line.origin,
+    placed_in: [@after, @other].first_where(one => one.known[who].category is not none)?.id,
     categories,
   }
 }
 
 // ## Histories
 
-fn play(setups: [List<Category>; 2], people: [Person; 5], steps: [Step]) {
+fn play(setups: [List<Category>; 2], people: [Person; 5], steps: [Step], first: Step = :round(0)) {
   scenes.with_server(() => {
     rui = add_reviewer("rui")
     clients = List.filled_by(people.size, who => add_applicant("person{who}"))
-    var programs = setups.map(categories => set_up(categories, people, clients, rui))
+    var programs = arrays.map(setups, categories => set_up(categories, people, clients, rui))
     var now = 0s
+    for who, person in people { list(edit programs, who, person.listed) }
 
     // Each history begins and ends with rounds, so that its other steps have something to change.
-    for step in [Step.round(0)] + steps + [Step.round(1), :round(0)] {
+    for step in [first] + steps + [Step.round(1), :round(0), :joint_round(0)] {
       match step {
-        :round(which) => {
-          other = copy programs[1 - which]
-          programs[which].run_round(other, now)
-        }
+        :round(which) => run_round(edit programs, [which], now)
+        :joint_round(which) => run_round(edit programs, [which, 1 - which], now)
+        :list(who, listed) => list(edit programs, who, listed)
         :act(which, who, action) => programs[which].known[who].act(action)
         :overturn(which, who, criterion) => programs[which].overturn(who, criterion.name, rui)
         :pause | :lapse => {
@@ -463,7 +541,8 @@ fn play(setups: [List<Category>; 2], people: [Person; 5], steps: [Step]) {
         listed = json.decode<Page<Shown>>(admin().get("/applications?program_id={program.id}").body)
         for who, edit known in program.known {
           if known.status == "offered" and known.deadline <= now { known.lose_place("expired") }
-          expect listed.items[who] == Shown { status: known.status, category: known.category }
+          expect listed.items[who]
+            == Shown { status: known.status, category: known.category, choice: known.choice }
         }
       }
     }
@@ -482,6 +561,15 @@ test "every round of any history keeps the rules" (people: [Person; 5], steps: S
 test "so does every round of any setup" (plans: [Plan; 2], people: [Person; 5], steps: Steps) {
   set_time_limit(5m)
   play([plans[0].categories(), plans[1].categories()], people, steps)
+}
+
+test "so does a history that begins with a joint round" (
+  plans: [Plan; 2],
+  people: [Person; 5],
+  steps: Steps,
+) {
+  set_time_limit(5m)
+  play([plans[0].categories(), plans[1].categories()], people, steps, first: :joint_round(0))
 }
 
 // Generated histories seldom get here. Person 2 is lent `income`'s place, and gives it back once 1
