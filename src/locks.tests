@@ -17,13 +17,19 @@ import ./scenes {
 with scenarios
 with Keys, keys.KeyChecks = scenes.test_keys()
 
-// Sends the request while another transaction has every program's lock, and is about to make
-// `change`. Returns the reply's status, and its code if it has one.
-fn overtaken_by(change: sql.Statement, request: concurrent fn() -> Reply) -> Text {
+// Sends the request while another transaction has that program's lock, or else every one's, and
+// is about to make `change`. Returns the reply's status, and its code if it has one.
+fn overtaken_by(
+  change: sql.Statement,
+  request: concurrent fn() -> Reply,
+  program: Int? = none,
+) -> Text {
   (_, reply) = tasks.all(
     () => with db.Pool = db.new_pool(), db.Db = test_db.of_scene() {
       db.transaction(tx => {
-        _ = tx.execute_all<Int>("select id from program for no key update")
+        _ = tx.execute_all<Int>(
+          "select id from program where id = coalesce({program}, id) for no key update"
+        )
         wait_until_blocking(edit tx)
         tx.execute(change)
       })
@@ -155,6 +161,69 @@ test "a claim that's overturned just after a round takes away the place that the
       () => rui.post("/claims/1/reviews", scenes.reject_after_all),
     ) == "201"
     expect places_of(people) == "waiting"
+  })
+}
+
+// Ana holds Law's place, and lists Medicine. Returns her two applications.
+fn ready_to_switch() -> List<scenes.Entrant> {
+  client = add_applicant("ana")
+  ana = [1, 2].map(_ => enter(client, new_program()))
+  for at, entrant in ana {
+    _ = set_score(at + 1, entrant.id, "9")
+    _ = admin().post("/programs/{at + 1}/close", "")
+  }
+
+  _ = scenes.choose(client, [ana[1].id])
+  _ = start_round(1)
+  ana
+}
+
+test "a round waits for the lock of a program whose place it may take, and then sees the answer" {
+  is_accepted = each(true, false)
+  with_server(() => {
+    ana = ready_to_switch()
+    answer: sql.Statement = if is_accepted {
+      "update application set status = 'enrolled', respond_by = null where id = 1"
+    } else {
+      "update application set status = 'declined', category = null, origin = null where id = 1"
+    }
+
+    expect overtaken_by(answer, () => start_round(2), program: 1) == "201"
+    expect (ana[0].status(), ana[1].status(), ana[1].get("/explanation").text_at("outcome"))
+      == if is_accepted {
+        ("waiting", "enrolled", "switched")
+      } else {
+        ("declined", "offered", "offered")
+      }
+  })
+}
+
+test "a list can be replaced during a round, and counts from the next" {
+  with_server(() => {
+    ana = ready_to_switch()
+    (round, took) = tasks.all(
+      () => held_up_by("lock table tally", () => start_round(2)),
+      () => {
+        _ = tasks.sleep(200ms)
+        began = Clock.now()
+        expect scenes.choose(ana[0].client, [ana[0].id]).status() == 200
+        Clock.now() - began
+      },
+    )
+
+    expect round.status() == 201 and took < 100ms and places_of(ana) == "waiting open"
+    _ = start_round(1)
+    expect places_of(ana) == "open waiting"
+  })
+}
+
+test "a joint round that's refused once all of its work is done saves none of it" {
+  with_server(() => {
+    ana = ready_to_switch()
+    reply = held_up_by("lock table tally", () => scenes.start_joint_round([1, 2], 200ms))
+    expect reply.text_at("code") == "deadline_passed" and places_of(ana) == "open waiting"
+    expect test_db.rows("select program_id from round") == [["1"]]
+    expect admin().get("/programs/2").text_at("stage") == "closed"
   })
 }
 

@@ -57,6 +57,30 @@ test "rounds and answers at the same time never overfill a program" {
   })
 }
 
+test "joint rounds, answers and new lists at the same time leave everyone with one place" {
+  with_server(() => {
+    ids = [new_program(one_place), new_program(one_place)]
+    (ana, bia) = (add_applicant("ana"), add_applicant("bia"))
+    entrants = [enter(ana, ids[0]), enter(ana, ids[1]), enter(bia, ids[0]), enter(bia, ids[1])]
+    for at, entrant in entrants { _ = set_score(ids[at % 2], entrant.id, "{9 - at}") }
+    for program in ids { _ = admin().post("/programs/{program}/close", "") }
+    _ = start_round(ids[0])
+    _ = scenes.choose(ana, [entrants[1].id])
+
+    zeca = scenes.add_staff("zeca")
+    body = `{"program_ids":[2,1],"respond_by":"2027-04-01T00:00:00Z"}`
+    codes = tasks.map_index(4, at => match at {
+      0 => scenes.start_joint_round(ids).status()
+      1 => zeca.post("/rounds", body).status()
+      2 => scenes.choose(bia, [entrants[3].id, entrants[2].id]).status()
+      else => entrants[0].post("/accept").status()
+    })
+
+    expect codes[..3] == [201, 201, 200] and places_of(entrants) == "waiting open open waiting"
+    expect (codes[3], entrants[1].status()) is (200, "enrolled") | (409, "offered")
+  })
+}
+
 test "a claim that's overturned during a round leaves no reserved place behind" {
   with_server(() => {
     (program, rui) = (new_program(), add_reviewer("rui"))
@@ -82,6 +106,20 @@ test "a round that's retried after a lost reply runs once, and outlasts a kill" 
     kill()
     start([])
     expect admin().get(path).int_at("items.size") == 1 and places_of(people) == "open waiting"
+  })
+}
+
+test "whatever fails during a joint round, it's saved for both programs or for neither" {
+  set_time_limit(5m)
+  with_server(() => {
+    (ids, rui) = ([new_program(one_place), new_program(one_place)], add_reviewer("rui"))
+    people = ids.flat_map(program => enter_all(program, rui, [(9, [])]))
+    _ = simulate(() => scenes.start_joint_round(ids, 24h))
+    kill()
+    start([])
+    counts = ids.map(program => admin().get("/programs/{program}/rounds").int_at("items.size"))
+    expect (counts[0], counts[1], places_of(people)) is (1, 1, "open open")
+      | (0, 0, "waiting waiting")
   })
 }
 
