@@ -10,7 +10,7 @@ import time
 from harness import call, server, sql
 
 APPLICANTS = 5_000
-TABLES = ["account", "program", "category", "application", "claim", "round", "entry", "tally"]
+TABLES = ["account", "program", "category", "application", "choices", "claim", "round", "entry", "tally"]
 MOMENTS = ["small rounds", "applications", "large round"]
 
 # Work that grows with the square of the size reads thousands.
@@ -43,7 +43,7 @@ def run_round(program):
 
 
 def play(analyzed_at):
-    """Takes a large program through two rounds, after some small ones have had theirs."""
+    """Takes a large program through two rounds and a joint one, after some small ones have had theirs."""
 
     def reach(moment):
         if moment in analyzed_at:
@@ -72,6 +72,21 @@ def play(analyzed_at):
             where status = 'offered' and id % 3 = 1
             """)
         reach("large round")
+
+    # They've all applied to another program too, and list it. So its places go to some who switch.
+    other = call("POST", "/programs", {"name": "Medicine", "open_places": APPLICANTS // 5})["id"]
+    sql(f"""
+        with applied as (
+          insert into application (program_id, applicant_id, score)
+          select {other}, applicant_id, score from application where program_id = {program}
+          returning id, applicant_id
+        )
+        insert into choices select applicant_id, array[id] from applied
+        """)
+    call("POST", f"/programs/{other}/close")
+    call("POST", "/rounds", {"program_ids": [program, other], "respond_by": "2999-01-01T00:00:00Z"})
+    offers = call("GET", f"/programs/{other}/rounds/1/offers")["items"]
+    assert any(line["outcome"] == "switched" for line in offers)
 
 
 def rows_read():
