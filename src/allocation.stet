@@ -90,6 +90,12 @@ pub fn Board.new(categories: [Category], candidates: [Candidate], held: [Seat?])
       held[..who].count(one => one?.origin == at) + free[at] == categories[at].places
     }
 
+    invariant borrowers.size == categories.size and every done in 0..who {
+      if held[done] is some(lent) and lent.origin != lent.category {
+        lent.category < categories.size and borrowers[lent.category].has(done)
+      }
+    }
+
     taken = seat else continue
     free[taken.origin] -= 1
     if taken.origin != taken.category { borrowers[taken.category].push(who) }
@@ -108,6 +114,17 @@ pub fn Board.new(categories: [Category], candidates: [Candidate], held: [Seat?])
     borrowers,
     to_call_back,
   }
+}
+
+// It has the same categories and people, and each has the same earlier seat unless they sit out.
+pub spec fn Board.follows(self, start: Board) -> Bool {
+  @categories == start.categories
+    and @candidates.size == @held.size == start.candidates.size == start.held.size
+    and every who, candidate in @candidates {
+      candidate.verified == start.candidates[who].verified
+        and (candidate.is_placed_elsewhere
+          or (not start.candidates[who].is_placed_elsewhere and @held[who] == start.held[who]))
+    }
 }
 
 pub spec fn Board.is_settled(self) -> Bool {
@@ -165,6 +182,8 @@ pub fn Board.settle(edit self) -> List<Size> {
 
 // They have a place that they prefer, so they stop competing, and any seat of theirs is free again.
 pub fn Board.sit_out(edit self, who: Size) {
+  claim @follows(old self)
+
   if @seats[who] is some(left) { @free[left.origin] += 1 }
   @seats[who] = none
   @held[who] = none

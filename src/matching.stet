@@ -2,6 +2,8 @@
 // nothing.
 import ./allocation { Board }
 
+part matching_rules
+
 // An application, with its position in its owner's list if they've listed it.
 pub data Bid { applicant_id: Int, application_id: Int, program_id: Int, choice: Int? }
 
@@ -28,22 +30,58 @@ fn Bid.comes_before(self, other: Bid) -> Bool {
 // They have another place, and prefer it. One that they hold leads those that they haven't listed.
 fn Bid.sits_out(self, places: Places) -> Bool {
   place = places.get(@applicant_id) else return false
-  place.application_id != @application_id and not @is_listed_above(place)
+  place != self and not @is_listed_above(place)
 }
 
 pub data Matching { boards: List<Board>, places: Places }
 
+// Each program's rules are proved of its board. Those that span programs hold because they're
+// checked here, and a round that broke one would panic.
 pub fn match_up(programs: [Program], held: Places) -> Matching {
-  var found = search(programs, held)
+  claim follow(result.boards, programs)
+  claim every board in result.boards { board.is_settled() }
+  claim every at, program in programs {
+    every who, bid in program.bids { stands_by(bid, result.boards[at], who, result.places) }
+  }
 
-  // Whoever has just won an unlisted place stops waiting for the earlier ones.
-  for at, program in programs {
-    for who, bid in program.bids {
-      if bid.sits_out(found.places) { found.boards[at].sit_out(who) }
+  claim only_moves_up(held, result.places) and are_real(programs, held, result.places)
+
+  Matching { boards, places } = search(programs, held)
+  for id, was in held {
+    now = places.get(id) else panic("a holder still has a place")
+    if now != was and not now.is_listed_above(was) { panic("a holder only switches by choice") }
+  }
+
+  Matching {
+    boards: List.filled_by(boards.size, at => finish(boards[at], programs[at].bids, places)),
+    places,
+  }
+}
+
+// Whoever has just won an unlisted place stops waiting for the earlier ones.
+fn finish(take board: Board, bids: [Bid], places: Places) -> Board {
+  claim result.follows(old board) and result.is_settled()
+  claim every who, bid in bids { stands_by(bid, result, who, places) }
+
+  var done = board
+  for who, bid in bids {
+    invariant done.follows(old board)
+
+    if bid.sits_out(places) { done.sit_out(who) }
+  }
+
+  _ = done.settle()
+  for who, bid in bids {
+    if (done.seats[who] is not none) != (places.get(bid.applicant_id) == bid) {
+      panic("everyone has a seat just where their place is")
+    }
+
+    if done.candidates[who].is_placed_elsewhere != bid.sits_out(places) {
+      panic("nobody sits out without a place that they prefer")
     }
   }
 
-  found
+  done
 }
 
 // Some rounds have no exact result, and the search would go round in a circle (NOTES.md).
@@ -55,11 +93,19 @@ const max_attempts = 10
 //
 // Such an attempt is only fair if they do win those places again. The first always is.
 fn search(programs: [Program], held: Places) -> Matching {
+  claim follow(result.boards, programs) and are_real(programs, held, result.places)
+
   var absent = programs.map(program => program.bids.map(bid => bid.sits_out(held)))
   var last_fair: Matching? = none
   for _ in 0..max_attempts {
+    invariant if last_fair is some(one) {
+      follow(one.boards, programs) and are_real(programs, held, one.places)
+    }
+
     var found = play(programs, held, absent), is_exact = true, is_fair = true
     for at, program in programs {
+      invariant follow(found.boards, programs) and are_real(programs, held, found.places)
+
       again = program.run_again(held, found.places)
       if is_seated(again) == is_seated(found.boards[at]) {
         found.boards[at] = again
@@ -85,6 +131,8 @@ fn is_seated(board: Board) -> List<Bool> { board.seats.map(seat => seat is not n
 // the earliest unlisted place that they can win, so for a later one they only sit out if they
 // wouldn't win here, and nobody below them would.
 fn Program.run_again(self, held: Places, places: Places) -> Board {
+  claim result.follows(@board)
+
   gone = @bids.map(bid => {
     bid.sits_out(held) or (places.get(bid.applicant_id) is some(place) and place.comes_before(bid))
   })
@@ -106,14 +154,20 @@ fn Program.run_again(self, held: Places, places: Places) -> Board {
 }
 
 fn Program.run_without(self, absent: [Bool]) -> Board {
+  claim result.follows(@board)
+
   var board = @board_without(absent)
   _ = board.settle()
   board
 }
 
 fn Program.board_without(self, absent: [Bool]) -> Board {
+  claim result.follows(@board)
+
   var board = copy @board
   for who, is_absent in absent {
+    invariant board.follows(@board)
+
     if is_absent { board.sit_out(who) }
   }
 
@@ -123,6 +177,8 @@ fn Program.board_without(self, absent: [Bool]) -> Board {
 // The programs give out their places in turn. Whoever gets one leaves those that come after it for
 // them, and a program that's left with a vacancy has another turn.
 fn play(programs: [Program], held: Places, absent: [List<Bool>]) -> Matching {
+  claim follow(result.boards, programs) and are_real(programs, held, result.places)
+
   var boards = List.filled_by(programs.size, at => programs[at].board_without(absent[at]))
   var places = copy held, turns = Deque<Size>()
   var entered = Map<Int, List<(Size, Size)>>()
@@ -132,10 +188,16 @@ fn play(programs: [Program], held: Places, absent: [List<Bool>]) -> Matching {
   }
 
   while turns.pop_front() is some(at) {
+    invariant follow(boards, programs) and are_real(programs, held, places)
+
     for winner in boards[at].settle() {
+      invariant follow(boards, programs) and are_real(programs, held, places)
+
       won = programs[at].bids[winner]
       places[won.applicant_id] = won
       for (other, who) in entered.get(won.applicant_id) else panic("every bid was entered") {
+        invariant follow(boards, programs)
+
         if not won.comes_before(programs[other].bids[who]) { continue }
         if boards[other].seats[who] is not none { turns.push_back(other) }
         boards[other].sit_out(who)

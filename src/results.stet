@@ -73,6 +73,30 @@ fn ranked(entrants: [Entrant]) -> List<Entrant> {
 
 // `held` has the place of each entrant who has one, whether or not its program is among these.
 pub fn work_out(programs: [Program], held: Places) -> List<Results> {
+  claim result.size == programs.size and every at, program in programs {
+    records_everyone(program.quotas, ranked(program.entrants), result[at].entries)
+      and goes_by_rank(program.quotas, ranked(program.entrants), result[at].entries)
+  }
+
+  claim every at, program in programs {
+    every who, entrant in ranked(program.entrants) {
+      respects_held_place(bid_of(entrant, program.id), result[at].entries[who], held)
+    }
+  }
+
+  claim every at, program in programs {
+    every other_at, other in programs {
+      agree(
+        program.id,
+        ranked(program.entrants),
+        result[at].entries,
+        other.id,
+        ranked(other.entrants),
+        result[other_at].entries,
+      )
+    }
+  }
+
   rankings = programs.map(program => ranked(program.entrants))
   starts = List.filled_by(programs.size, at => matching.Program {
     board: board_for(programs[at].quotas, rankings[at]),
@@ -91,6 +115,8 @@ fn Entrant.bid(self, program_id: Int) -> Bid {
 
 fn board_for(all: [Quota], ranking: [Entrant]) -> Board {
   require ranking.all(entrant => (entrant.category is none) == (entrant.origin is none))
+  claim is_board_of(result, all, ranking)
+  claim every candidate in result.candidates { not candidate.is_placed_elsewhere }
 
   Board.new(
     quotas.to_categories(all),

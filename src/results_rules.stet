@@ -134,6 +134,46 @@ spec fn has_outcome(
   }
 }
 
+// ## Across programs
+
+spec fn bid_of(entrant: Entrant, program_id: Int) -> Bid {
+  Entrant { applicant_id, application_id, choice, .. } = entrant
+  Bid { applicant_id, application_id, program_id, choice }
+}
+
+// Someone who had a place still has one, and it's only here if it was, or they listed this above
+// it.
+spec fn respects_held_place(bid: Bid, entry: Entry, held: Places) -> Bool {
+  was = held.get(bid.applicant_id) else return true
+  entry.placed_in is not none
+    and (entry.category is none or bid == was or matching.is_above(bid, was))
+}
+
+// If someone has a place in the first program, they have no other in the second. They wait there if
+// they listed it above that place, and otherwise sit it out.
+spec fn agree(
+  id: Int,
+  ranking: [Entrant],
+  entries: [Entry],
+  other_id: Int,
+  other_ranking: [Entrant],
+  other_entries: [Entry],
+) -> Bool {
+  entries.size == ranking.size
+    and other_entries.size == other_ranking.size
+    and every who, entry in entries {
+      every other_who, other in other_entries {
+        (place, bid) = (bid_of(ranking[who], id), bid_of(other_ranking[other_who], other_id))
+        if entry.category is not none and bid.applicant_id == place.applicant_id and bid != place {
+          other.category is none
+            and other.placed_in == id
+            and other.outcome
+              == if matching.is_above(bid, place) { :waiting } else { :placed_elsewhere }
+        }
+      }
+    }
+}
+
 // ## Waiting lists
 
 spec fn waits_for(entry: Entry, quota: Quota) -> Bool {
