@@ -83,7 +83,6 @@ pub fn Board.new(categories: [Category], candidates: [Candidate], held: [Seat?])
   var free = categories.map(category => Int(category.places))
   var borrowers = List.filled(categories.size, List<Size>())
   for who, seat in held {
-    invariant free.size == categories.size
     invariant held[..who].count(one => one is not none) + free.sum()
       == categories.sum(one => one.places)
     invariant every at in 0..categories.size {

@@ -65,8 +65,6 @@ fn finish(take board: Board, bids: [Bid], places: Places) -> Board {
 
   var done = board
   for who, bid in bids {
-    invariant done.follows(old board)
-
     if bid.sits_out(places) { done.sit_out(who) }
   }
 
@@ -104,8 +102,6 @@ fn search(programs: [Program], held: Places) -> Matching {
 
     var found = play(programs, held, absent), is_exact = true, is_fair = true
     for at, program in programs {
-      invariant follow(found.boards, programs) and are_real(programs, held, found.places)
-
       again = program.run_again(held, found.places)
       if is_seated(again) == is_seated(found.boards[at]) {
         found.boards[at] = again
@@ -166,8 +162,6 @@ fn Program.board_without(self, absent: [Bool]) -> Board {
 
   var board = copy @board
   for who, is_absent in absent {
-    invariant board.follows(@board)
-
     if is_absent { board.sit_out(who) }
   }
 
@@ -196,8 +190,6 @@ fn play(programs: [Program], held: Places, absent: [List<Bool>]) -> Matching {
       won = programs[at].bids[winner]
       places[won.applicant_id] = won
       for (other, who) in entered.get(won.applicant_id) else panic("every bid was entered") {
-        invariant follow(boards, programs)
-
         if not won.comes_before(programs[other].bids[who]) { continue }
         if boards[other].seats[who] is not none { turns.push_back(other) }
         boards[other].sit_out(who)

@@ -83,11 +83,9 @@ proof fn line_carries_over(
   require allocation.is_next_in_line(board.categories, board.candidates, board.seats, seat)
   claim is_next_in_line(all, entries, seat.origin, all[seat.category].code)
 
-  codes_give_positions(all)
   terms_agree(board, all, ranking, entries)
   (codes, list) = (all[seat.origin].passes_to, board.categories[seat.origin].passes_to)
   prove every turn, next in codes { position(all, next) == list[turn] }
-  prove codes.find_where(next => all[seat.category].code == next) == list.find(seat.category)
 }
 
 proof fn rules_carry_over(board: Board, all: [Quota], ranking: [Entrant], entries: [Entry]) {
