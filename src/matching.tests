@@ -181,6 +181,14 @@ test "two holders who'd like each other's places keep their own, as neither is v
   expect one_place_each(2, people).after_round().shown() == "0.0 1.0"
 }
 
+test "if each ranks first in the other's first choice, the programs' rankings decide" {
+  people = [
+    Person { applied: [0, 1], wants: [1, 0], scores: [9, 1, 0] },
+    Person { applied: [0, 1], wants: [0, 1], scores: [1, 9, 0] },
+  ]
+  expect one_place_each(2, people).after_round().shown() == "0.0 1.0"
+}
+
 // ## Those who leave
 
 // The leaver is last in program 0, and wins the one place of program 1.
@@ -228,6 +236,24 @@ test "no place is called back for someone who ends up elsewhere" {
 test "a place is passed on to someone who lists nothing, if that's the earliest that they can win" {
   setup = [category(0), category(0, "s"), category(1, "i", [1])]
   expect with_leaver(setup, [], Person { applied: [0, 1], meets: "s" }) == "0.1<2"
+}
+
+test "someone who lists nothing isn't left out of an earlier program if that would pass them over" {
+  setup = [
+    category(0),
+    category(0, "s"),
+    category(1, "i"),
+    category(0, "t"),
+    category(1, "d", [1, 3]),
+  ]
+  people = [
+    Person { applied: [0], meets: "si", scores: [9; 3] },
+    Person { applied: [0], meets: "t", scores: [5; 3] },
+  ]
+
+  leaver = Person { applied: [0, 1], meets: "st" }
+  expect with_leaver(setup, people, Person { ..leaver, scores: [7; 3] }) == "0.1<4 - 1.0"
+  expect with_leaver(setup, people, Person { ..leaver, scores: [3; 3] }) == "0.2 0.3<4 1.0"
 }
 
 // If the last of them waits for program 0, the first moves up and the second gets their place. That
