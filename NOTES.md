@@ -7,9 +7,10 @@ The ticket doesn't settle this one. It has the answer that the program gives tod
    `school` because Davi is waiting there. It goes by rank to Ana, whose `income` place goes to Bia, so
    Bia leaves Law to Davi. He prefers Law, so he isn't waiting for `school` after all. But if the place
    isn't passed, Bia takes Law, and he is. Today the numbered rules come first, and the place stays
-   passed, though it went to a category where nobody is waiting in the end. The same goes for a
-   call-back, and for which of two categories passes a place on. About one small random round in
-   100,000 is like this. The alternative is to refuse the round, which staff could do nothing about.
+   passed, though it went to a category where nobody is waiting in the end. The same can happen
+   to a call-back, or to which of two categories passes a place on first. About one small random round
+   in 100,000 is like this, and so is any that ten attempts don't solve. The alternative is to refuse
+   the round, and staff could then only run its programs apart.
 
 ## Rules that must always hold
 1. I'm considered for an open place before I use a reserved one.
@@ -54,15 +55,22 @@ The ticket doesn't settle this one. It has the answer that the program gives tod
 - A round is refused until applications are closed, everyone in it has a score, and all their claims
   have been reviewed. It's also refused if its deadline passes before its offers have been worked out.
 - A joint round is refused if any of its programs would be, with that code and the program's name.
-  Each program gets its own next round number, and the order of `program_ids` makes no difference.
-- An applicant's list of choices replaces their last at any time, and counts from the next round.
+  A deadline that has passed is refused for them all, so that names none. Each program gets its own
+  next round number, and the order of `program_ids` makes no difference.
+- While a round runs, writes wait in its programs, and in any other where one of its applicants holds a
+  place. A new list of choices doesn't wait.
+- An applicant's list of choices replaces their last at any time, and counts from the next round. It
+  may name applications that have ended, and they keep their positions.
 - I prefer the applications that I listed, in that order, and then the rest in order of applying. But
   while I hold a place in an unlisted one, even from the round just run, it leads the unlisted. So if I
-  list nothing, I get the earliest that I can win, and then wait for no other.
+  list nothing, I get the earliest that I can win, and then wait for no other. A place is passed on or
+  called back for me in an earlier unlisted program if I'd win there, or if someone below me otherwise
+  would.
 - I sit out a program just if I end the round with a place that I prefer, in any program. Otherwise I
   compete there, and count as waiting for its lists, transfers and call-backs.
 - If I win a place that I prefer, I switch to it, even if I'd enrolled. If I was enrolled, I'm enrolled
   there. If I was offered, I'm offered it until the later of my old deadline and the round's.
+- An offer that lapses after a round began can still be switched by it.
 - The application that I left goes back to waiting. Its place is given out in the same round if its
   program is in it, and otherwise in that program's next. If I later lose or give up the new place, I
   compete for the old program again, and nobody is put out for me.
@@ -90,7 +98,7 @@ The ticket doesn't settle this one. It has the answer that the program gives tod
 - A round's transfers, counts and explanations show where the places ended up.
 - An offer keeps its place until its own deadline, even if another round runs first. Declining it or
   letting it lapse ends that application for good.
-- There's no least time to answer an offer, and a deadline can't be extended.
+- There's no least time to answer an offer, and staff can't extend a deadline.
 - An answer is in time if it reaches the server before the deadline, even if it then has to wait. But
   it's refused if a round or a review that began after the deadline ends the offer first.
 - A holder who moves to an earlier category keeps their status and their deadline.
@@ -98,7 +106,8 @@ The ticket doesn't settle this one. It has the answer that the program gives tod
 - A cutoff is the lowest ranked holder in the category after the round, whenever they won their place.
 - Someone who's waiting is on the list of each category that they qualify for.
 - Someone who withdrew can apply again while the program takes applications, and gets back the same
-  application, with its claims and score. One that staff canceled can't come back.
+  application, with its claims, its score and its turn in the order of applying. One that staff
+  canceled can't come back.
 - A claim belongs to one application, and its evidence is text that can't be edited. A rejected claim
   can be made again while the program takes applications.
 - A rejection needs a reason. Changing a decision needs a reason and `overturn`.

@@ -5,10 +5,22 @@ offers. Staff set up the places and say where unused ones go. Applicants claim c
 schooling, and reviewers verify them. Each round makes offers and waiting lists, and tells each
 applicant what they qualified for and where the cutoffs fell. NOTES.md has the rules.
 
-**Staff: the first program to run takes the applicant.** A person holds one place in the whole
-university, and an unanswered offer is a place. So someone who applied to several programs gets the
-offer of the first whose round reaches them, whichever they'd prefer. The others' rounds pass over them
-until they give it up. Choose the order of your rounds with that in mind.
+A person holds one place in the whole university, and an unanswered offer is a place. Applicants list
+their applications in order, and a joint round gives out several programs' places at once. Someone who
+wins a place that they listed above their own is switched to it, even if they'd enrolled. To stay put,
+they list their present program first. Someone who lists nothing gets the earliest that they applied to
+and can win, and then waits for no other.
+
+**Staff: run programs together.** A round of one program goes by the lists too, but a place that's left
+in another stays vacant until that one's next round. And the first program to run still takes someone
+who has listed nothing.
+
+**Where several results keep the rules,** you get the one that the programs' offers lead to. They take
+turns, in order of id, to offer their vacant places by rank, and each applicant keeps the best so far.
+So two holders who'd like each other's places don't swap. And if each of two applicants ranks first in
+the other's first choice, both get their second. Each program is then worked out again without those
+who left, so that its transfers and call-backs are only for those who stay. NOTES.md has two rare
+exceptions: its question 1, and someone who'd be passed over in an earlier unlisted program.
 
 ## Running it
 It needs Postgres 14 or later.
@@ -85,30 +97,33 @@ Each takes a bearer token. A list is `{"items", "next"}`, and takes `limit` and 
 | `POST /programs/:id/rounds` | Staff | Runs the next round, whose offers last until `{respond_by}` |
 | `POST /rounds` | Staff | Runs the next round of each of `{program_ids, respond_by}` together, all or none, and returns their `{rounds}` by program id |
 | `GET /programs/:id/rounds`, `/rounds/:number` | Anyone | Shows rounds, and one's cutoffs, counts and transfers |
-| `GET /programs/:id/rounds/:number/offers`, `/ranking`, `/waiting/:category` | Staff | Lists its new offers, everyone's outcome, or a waiting list |
-| `GET /applications/:id/explanation?round=` | Owner, staff | Explains a round, by default their last |
+| `GET /programs/:id/rounds/:number/offers`, `/ranking`, `/waiting/:category` | Staff | Lists its new offers and switches, everyone's outcome, or a waiting list |
+| `GET /applications/:id/explanation?round=` | Owner, staff | Explains a round, by default their last. `placed_in` is the program where they then held a place |
 
 An application is `waiting`, `offered`, `enrolled`, `declined`, `expired`, `withdrawn` or `canceled`. A
 place's `category` is where it was won, and its `origin` is whose place it was. If someone
 comes to wait for a place that was lent, as by winning an appeal, the borrowing category's next vacancy
 calls it back. Its holder takes over the vacant place, so only their `origin` changes.
 
+A round's outcome for an application is `offered`, `switched` (from another program), `kept`, `moved` (to
+an earlier category), `waiting`, or `placed_elsewhere` if they sat it out for a place that they prefer.
+
 ## What's proved, and what isn't
 The numbers are those of the rules in NOTES.md.
 
-**Proved** of what a round works out, for any setup, applicants and earlier holders
+**Proved** of what a round works out for each program, for any setup, applicants and earlier holders
 (src/results_rules.stet, which rests on src/allocation_rules.stet):
 - Everyone that it's given is ranked once, by score and then by who applied first.
 - Whoever is newly placed in a category has its criteria verified. Everyone above them who qualifies, and
-  has no place in another program, has a place there or in an earlier category (1, 2, 5).
-- Nobody who holds a place loses it, or is moved to a later category. Nobody is offered one while they
-  hold one, here or in another program (3).
+  doesn't sit the program out, has a place there or in an earlier category (1, 2, 5).
+- Nobody who holds a place loses it, unless they sit the program out, or is moved to a later category.
+  Nobody's outcome is `offered` if they held one, here or in another program (3).
 - Filled and unfilled places add up to those configured: for each category once its transfers are
   counted, and for the program (4).
 - A place is only passed on if its own category has no use for it, only to a category on its list, and
   never past one that has someone waiting. None stays unfilled while its category or its list has someone
-  waiting (5). Someone with a place in another program doesn't count as waiting, and a place that an
-  earlier round passed on can stay where it went.
+  waiting (5). Someone who sits the program out doesn't count as waiting, and a place that an earlier
+  round passed on can stay where it went.
 - But if it stays there while someone is waiting for the category that lent it, nobody is newly placed
   in the one that borrowed it, by an offer or by a move (9). All of the above holds of a round that calls
   places back, too (10).
@@ -116,11 +131,18 @@ The numbers are those of the rules in NOTES.md.
 - Each outcome and count agrees with the places. A cutoff is the rank and score of the category's lowest
   ranked holder, and nobody waits above it unless that holder won their place in an earlier round.
 
+**Checked on every round,** before anything is saved. It's proved that a round which passes the check
+keeps these (src/matching_rules.stet), but only tested that none fails it:
+- Someone sits a program out just if they end the round with another place, and haven't listed this
+  program above it (2, 5). Their `placed_in` is that place's program.
+- Nobody ends with two places. A holder keeps theirs, or gets one that they listed above it (3).
+
 Also proved:
+- Given the place that someone held, their new one has the same status, and no less time to answer.
 - An explanation has the cutoffs, waiting positions and unmet criteria of the record that it's given, and
   each `reason` is true of that record. The wording of its `message` is only tested.
 - A setup that's accepted has no repeated code, and only passes places to its own categories.
-- No answer or withdrawal turns into a place without an offer, and the allocation always ends.
+- No answer or withdrawal turns into a place without an offer, and each program's turn always ends.
 
 The proofs start from the rows as they were read, and stop at the values to be saved or sent. They cover
 the calls that return: a round whose rows made no sense would panic, and save nothing.
@@ -135,15 +157,21 @@ the calls that return: a round whose rows made no sense would panic, and save no
 - The open category, which has no criteria, can only come first (1).
 
 **Checked by the compiler:** a write to a program's rows needs that program's lock (`Locked`, in
-src/access.stet). The exceptions are adding a program, and a round's ending of lapsed offers. That each
+src/access.stet). The exceptions are adding a program, and a round's ending of lapsed offers. A list of
+choices belongs to no program, and needs none. That each
 write waits for the lock, and reads what it depends on afterward, is tested route by route. Every
 write also needs a caller whose token is held until the commit (`HeldToken`). That holding it keeps out
 a revoked one (8) is tested for each role.
 
 **Only tested:**
-- Reading applicants, claims and the setup into a round, saving its result, and the SQL that lists its
-  offers, waiting lists and transfers. Generated histories of two programs compare these with a model,
-  over generated setups, answers, cancellations, overturned claims and deadlines.
+- Reading applicants, claims, choices, places and the setup into a round, saving its result, and the SQL
+  that lists its offers, waiting lists and transfers. Generated histories of two programs compare these
+  with a model, over generated setups, lists, joint rounds, answers, cancellations, overturned claims and
+  deadlines.
+- That a joint round ends, that someone who lists nothing gets the earliest that they can win, and that
+  each program's result is what it would be if those who sit it out had never come. A test compares
+  40,000 small rounds with that, and where one differs, searches to see that no such result exists.
+- That a joint round is saved for all of its programs or none (11), when one is refused and under faults.
 - Giving back borrowed places, which category passes a place on first, and requests that race.
 - That a vacancy is used to call a place back before it's left empty or passed on, which lender goes
   first, and that the holder who takes it over keeps their status and deadline.
@@ -154,3 +182,5 @@ a revoked one (8) is tested for each role.
   They don't compare how long replies take, and leave out the writes that are only for staff.
 - Rounds of 50,000 applicants for 10,000 places, which take about 5 seconds each, and that a round
   reads rows in proportion to its size, whether Postgres's statistics are fresh, stale or missing.
+- Joint rounds of 100 programs and 100,000 applications, which take 10 to 15 seconds. One is a single
+  chain of 50,000 switches.

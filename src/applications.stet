@@ -54,7 +54,7 @@ fn current(rows: sql.Rows<Applications>, answered_at: Moment? = none) -> sql.Row
     """
 }
 
-// This covers every program, since an offer in one keeps its holder out of the others' rounds.
+// This covers every program, since an offer in one can keep its holder out of the others' rounds.
 pub fn free_lapsed_offers(writer: StaffWriter, edit tx: Tx) {
   expire_lapsed(edit tx, access.lapsed_offers(writer))
 }
