@@ -1,7 +1,6 @@
 // Runs generated histories of two programs against the server, beside a model of each application.
 // It checks the rules in NOTES.md on what the server shows after each step. The checks go by the
 // spec's words, and call none of the server's code.
-import arrays
 import json { Json }
 import keys
 import server/scenarios { Reply, TestClient, wait }
@@ -237,7 +236,7 @@ fn Program.overturn(edit self, who: Who, criterion: Str, rui: TestClient) {
   if needed.has(criterion) { known.lose_place("waiting") }
 }
 
-fn list(edit programs: [Program; 2], who: Who, listed: Listed) {
+fn list(edit programs: List<Program>, who: Who, listed: Listed) {
   order: List<Which> = match listed {
     :neither => []
     :first => [0]
@@ -257,7 +256,7 @@ fn list(edit programs: [Program; 2], who: Who, listed: Listed) {
 
 // The model takes who has each place from the round's rankings, and judges that by the rules. All
 // else that's shown has to follow from it.
-fn run_round(edit programs: [Program; 2], which: [Which], now: Duration) {
+fn run_round(edit programs: List<Program>, which: [Which], now: Duration) {
   before = copy programs
   reply = if which is [only] {
     scenes.start_round(programs[only].id)
@@ -518,7 +517,7 @@ fn play(setups: [List<Category>; 2], people: [Person; 5], steps: [Step], first: 
   scenes.with_server(() => {
     rui = add_reviewer("rui")
     clients = List.filled_by(people.size, who => add_applicant("person{who}"))
-    var programs = arrays.map(setups, categories => set_up(categories, people, clients, rui))
+    var programs = setups.map(categories => set_up(categories, people, clients, rui))
     var now = 0s
     for who, person in people { list(edit programs, who, person.listed) }
 

@@ -1,6 +1,5 @@
 // A person is known by their position in a list, and each program by its position among three. The
 // checks go by the ticket's words, and use none of this module's code.
-import arrays
 import random
 import ./allocation { Candidate, Category, Seat }
 
@@ -304,7 +303,7 @@ fn Plan.categories(self) -> List<Category> {
 }
 
 fn Drawn.person(self) -> Person {
-  var person = Person { applied: [], scores: arrays.map(@scores, score => Int(score)) }
+  var person = Person { applied: [], scores: [@scores[0], @scores[1], @scores[2]] }
   for program in @applied { person.applied.push_unique(program) }
   for program in @wants.filter_map(it => it) {
     if person.applied.has(program) { person.wants.push_unique(program) }
@@ -400,7 +399,8 @@ test "each program ends as if those who sit it out had never come, if it can" {
     var market = Market { setups, people: [] }
     for _ in 0..2 {
       for _ in 0..4 {
-        var person = Person { applied: [0, 1, 2], scores: arrays.map([9; 3], n => rng.below(n)) }
+        var person = Person { applied: [0, 1, 2] }
+        for edit score in person.scores { score = rng.below(9) }
         rng.shuffle(edit person.applied)
         for _ in 0..rng.below(3) { person.wants.push_unique(rng.below(3)) }
         for _ in 0..rng.below(3) { person.meets.add(some_needs(edit rng)) }
