@@ -74,8 +74,7 @@ fn ranked(entrants: [Entrant]) -> List<Entrant> {
 // `held` has the place of each entrant who has one, whether or not its program is among these.
 pub fn work_out(programs: [Program], held: Places) -> List<Results> {
   claim result.size == programs.size and every at, program in programs {
-    records_everyone(program.quotas, ranked(program.entrants), result[at].entries)
-      and goes_by_rank(program.quotas, ranked(program.entrants), result[at].entries)
+    keeps_rules(program.quotas, ranked(program.entrants), result[at])
   }
 
   claim every at, program in programs {
@@ -138,16 +137,8 @@ fn results_of(
   }
 
   proved require is_board_of(board, all, ranking) and board.is_settled()
-  claim records_everyone(all, ranking, result.entries)
-  claim keeps_places(all, ranking, result.entries)
-  claim goes_by_rank(all, ranking, result.entries)
-  claim passes_in_order(all, ranking, result.entries)
-  claim calls_back_first(all, ranking, result.entries)
+  claim keeps_rules(all, ranking, result)
   claim names_outcomes(ranking, board, held, places, result.entries)
-  claim lists_by_rank(all, result.entries)
-  claim tallies_entries(all, result.entries, result.tallies)
-  claim adds_up(all, result.tallies)
-  claim wastes_nothing(all, result.entries, result.tallies)
 
   // Nobody is offered a second place, or one that's reserved for what they haven't shown.
   claim every who, entry in result.entries {

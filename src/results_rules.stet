@@ -2,6 +2,19 @@
 // it calls nothing of the code's. `ranking` and `entries` each list the same people, best first.
 part of results
 
+// One program's rules, whichever others are in the round.
+spec fn keeps_rules(all: [Quota], ranking: [Entrant], done: Results) -> Bool {
+  records_everyone(all, ranking, done.entries)
+    and keeps_places(all, ranking, done.entries)
+    and goes_by_rank(all, ranking, done.entries)
+    and passes_in_order(all, ranking, done.entries)
+    and calls_back_first(all, ranking, done.entries)
+    and lists_by_rank(all, done.entries)
+    and tallies_entries(all, done.entries, done.tallies)
+    and adds_up(all, done.tallies)
+    and wastes_nothing(all, done.entries, done.tallies)
+}
+
 // Where the category comes in the program's list. Having no place comes after them all.
 spec fn position(all: [Quota], code: Text?) -> Int {
   claim 0 <= result <= all.size
