@@ -185,8 +185,6 @@ fn play(programs: [Program], held: Places, absent: [List<Bool>]) -> Matching {
     invariant follow(boards, programs) and are_real(programs, held, places)
 
     for winner in boards[at].settle() {
-      invariant follow(boards, programs) and are_real(programs, held, places)
-
       won = programs[at].bids[winner]
       places[won.applicant_id] = won
       for (other, who) in entered.get(won.applicant_id) else panic("every bid was entered") {
