@@ -1,16 +1,17 @@
 # Notes
 
 ## Open questions
-The ticket doesn't settle this one. It has the answer that the program gives today.
+The ticket doesn't settle these. Each has the answer that the program gives today.
 
-1. **What should a joint round do if no result keeps every rule?** Say `disability` passes its place to
-   `school` because Davi is waiting there. It goes by rank to Ana, whose `income` place goes to Bia, so
-   Bia leaves Law to Davi. He prefers Law, so he isn't waiting for `school` after all. But if the place
-   isn't passed, Bia takes Law, and he is. Today the numbered rules come first, and the place stays
-   passed, though it went to a category where nobody is waiting in the end. The same can happen
-   to a call-back, or to which of two categories passes a place on first. About one small random round
-   in 100,000 is like this, and so is any that ten attempts don't solve. The alternative is to refuse
-   the round, and staff could then only run its programs apart.
+1. **What if a lapsed offer can't come back without breaking rule 3, 4 or 5?** The ticket says that
+   extending it works, but its place may have gone to someone else, its owner may have a place in another
+   program, or their claim may have been overturned. Today the rules come first, and it's refused with
+   409. Nobody is put out or switched, and no place is added. It works once the obstacle has gone.
+2. **Should a lapsed offer come back ahead of someone above it who's now waiting,** as after an appeal?
+   Today it does, since its owner won it in an earlier round (rule 2). The alternative is to refuse it.
+3. **How soon after my offer lapses may an extension give its place to someone else?** Today at once, if
+   there's no other for them. So if I answered in time, and a busy server hasn't begun my answer yet, it
+   can be refused, as it can after a round. The alternative is to keep the place back for a minute or so.
 
 ## Rules that must always hold
 1. I'm considered for an open place before I use a reserved one.
@@ -33,6 +34,8 @@ The ticket doesn't settle this one. It has the answer that the program gives tod
    that round gave nobody a new place in the borrowing category.
 10. Calling a place back never costs anyone theirs, and never changes the total.
 11. A joint round is saved for all of its programs, or for none.
+12. An extension never leaves me less time to answer.
+13. Extending someone else's offer never changes my place or my deadline.
 
 ## Other rules
 - Staff create every account. An applicant's CPF is 11 digits with no punctuation, and has one account.
@@ -57,8 +60,12 @@ The ticket doesn't settle this one. It has the answer that the program gives tod
 - A joint round is refused if any of its programs would be, with that code and the program's name.
   A deadline that has passed is refused for them all, so that names none. Each program gets its own
   next round number, and the order of `program_ids` makes no difference.
+- If no result of a joint round keeps every rule, the numbered ones come first. So a place can stay passed
+  to a category where nobody is waiting in the end, if that person only left because it was passed. The
+  same goes for a call-back, and for which of two categories passes a place on first. About one small
+  random round in 100,000 is like this, and so is any that ten attempts don't solve.
 - While a round runs, writes wait in its programs, and in any other where one of its applicants holds a
-  place. A new list of choices doesn't wait.
+  place. An extension waits in every program. A new list of choices doesn't wait.
 - An applicant's list of choices replaces their last at any time, and counts from the next round. It
   may name applications that have ended, and they keep their positions.
 - I prefer the applications that I listed, in that order, and then the rest in order of applying. But
@@ -96,11 +103,17 @@ The ticket doesn't settle this one. It has the answer that the program gives tod
 - Places are called back one at a time, and not for someone who's seated first by a free place of the
   lender's own, or of an earlier category's.
 - A round's transfers, counts and explanations show where the places ended up.
-- An offer keeps its place until its own deadline, even if another round runs first. Declining it or
-  letting it lapse ends that application for good.
-- There's no least time to answer an offer, and staff can't extend a deadline.
+- An offer keeps its place until its own deadline, even if another round runs first. Declining it ends
+  that application for good. So does letting it lapse, unless staff extend it.
+- There's no least time to answer an offer. Staff can extend one that's unanswered or has lapsed, to any
+  later time that's in the future, and as often as they like. The round's own deadline stays as it was.
+- A lapsed offer comes back in the category that it was last in. It has the place that it had, if that's
+  vacant and its program has had no round since. Otherwise it takes a vacant one of the category's own,
+  or else the earliest category's that rule 5 lets it borrow, going by who's waiting now. A place whose
+  offer has lapsed is vacant, so the first to be extended gets it. No place is called back for it.
 - An answer is in time if it reaches the server before the deadline, even if it then has to wait. But
-  it's refused if a round or a review that began after the deadline ends the offer first.
+  it's refused if a round or a review that began after the deadline ends the offer first. So can an
+  extension, but only one that needs its place, or is of another offer of mine.
 - A holder who moves to an earlier category keeps their status and their deadline.
 - A rank is a position among those in that round, so it improves as others leave.
 - A cutoff is the lowest ranked holder in the category after the round, whenever they won their place.

@@ -20,7 +20,8 @@ turns, in order of id, to offer their vacant places by rank, and each applicant 
 So two holders who'd like each other's places don't swap. And if each of two applicants ranks first in
 the other's first choice, both get their second. Each program is then worked out again without those
 who left, so that its transfers and call-backs are only for those who stay. NOTES.md has two rare
-exceptions: its question 1, and someone who'd be passed over in an earlier unlisted program.
+exceptions: a round where no result keeps every rule, and someone who'd be passed over in an earlier
+unlisted program.
 
 ## Running it
 It needs Postgres 14 or later.
