@@ -91,6 +91,7 @@ Each takes a bearer token. A list is `{"items", "next"}`, and takes `limit` and 
 | `GET /applications?program_id=&status=&is_scored=`, `/applications/:id` | Owner, staff | Shows applications as they are now |
 | `POST /applications/:id/accept`, `/decline`, `/withdraw` | Owner | Answers an offer, or leaves |
 | `POST /applications/:id/cancel` | Staff | Ends an application, and frees its place |
+| `POST /applications/:id/extend` | Staff | Gives an offer a later `{respond_by}` |
 | `POST /applications/:id/claims` | Owner | Claims `{criterion, evidence}` |
 | `DELETE /claims/:id` | Owner | Takes back a pending claim |
 | `GET /claims?program_id=&application_id=&status=`, `/claims/:id`, `/claims/:id/reviews` | Owner, reviewer, staff | Shows claims, and the decisions on each |

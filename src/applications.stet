@@ -75,7 +75,7 @@ pub fn lock_program_of(edit tx: Tx, rows: sql.Rows<Applications>, id: Int) -> Lo
 }
 
 // Locks its own row too, as any program's round may end its offer.
-fn find_for_update(
+pub fn find_for_update(
   edit tx: Tx,
   rows: Writable,
   id: Int,
@@ -160,6 +160,11 @@ pub fn disqualify(edit tx: Tx, rows: Writable, id: Int, criterion: Str) {
   }
 }
 
+pub fn Application.status_after(self, action: Action) -> Status {
+  statuses.after(@status, action)
+    else fail error.conflict("the application is {@status}", code: "wrong_status")
+}
+
 fn act(
   edit tx: Tx,
   rows: Writable,
@@ -167,10 +172,7 @@ fn act(
   action: Action,
   answered_at: Moment? = none,
 ) -> Application {
-  before = find_for_update(edit tx, rows, id, answered_at)
-  status = statuses.after(before.status, action)
-    else fail error.conflict("the application is {before.status}", code: "wrong_status")
-
+  status = find_for_update(edit tx, rows, id, answered_at).status_after(action)
   var changes: sql.Assign<Applications, sql.Everyone> = "status = {status}, respond_by = null"
   if not status.holds_place() { changes.add("category = null, origin = null") }
   tx.must_change("update {rows} set {changes} where id = {id}")

@@ -16,6 +16,7 @@ import ./choices
 import ./claims
 import ./database
 import ./explanations
+import ./extensions
 import ./lists
 import ./programs
 import ./rounds
@@ -27,6 +28,7 @@ fn add_routes(edit router: http.Router<User>) {
   choices.add_routes(edit router)
   claims.add_routes(edit router)
   rounds.add_routes(edit router)
+  extensions.add_routes(edit router)
   lists.add_routes(edit router)
   explanations.add_routes(edit router)
   router.health("/healthz", () => true)

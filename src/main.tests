@@ -192,6 +192,7 @@ fn set_up_applicant(name: Str) -> Customer {
   _ = offer_to(client, name, reviewer).post("/decline")
   offered = offer_to(client, name, reviewer)
   _ = offered.get("/explanation?round=1")
+  _ = scenes.extend(offered.id, Clock.now() + 24h)
   _ = offered.post("/accept")
   _ = scenes.start_joint_round([program + 1, program + 2])  // The two that made those offers.
   _ = add_applicant("{name}'s cousin")
@@ -211,6 +212,7 @@ fn set_up_applicant(name: Str) -> Customer {
       "GET /programs/:id/rounds/:number/offers",
       "GET /programs/:id/rounds/:number/waiting/:category",
       "POST /applications/:id/cancel",
+      "POST /applications/:id/extend",
       "POST /claims/:id/reviews",
     ],
   }

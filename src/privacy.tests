@@ -75,6 +75,7 @@ const staff_writes: List<Str> = [
   "POST /programs/:id/rounds",
   "POST /rounds",
   "POST /applications/:id/cancel",
+  "POST /applications/:id/extend",
 ]
 
 test "another applicant can't tell Ana's score, her choices, her claim or what was decided" {

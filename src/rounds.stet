@@ -92,7 +92,7 @@ fn refusal(program: Program, why: error.Sentence, code: error.Sentence) -> error
 
 // An offer that's lapsed when it's made would end its application for good. A round can be held up
 // for minutes, and `now()` stays at the time when it began.
-fn check_in_future(edit tx: Tx, respond_by: Moment) {
+pub fn check_in_future(edit tx: Tx, respond_by: Moment) {
   if not row.required(tx.one<Bool>("select {respond_by} > clock_timestamp()")) {
     fail error.bad_request("respond_by has to be in the future", code: "deadline_passed")
   }

@@ -143,6 +143,10 @@ pub fn start_joint_round(programs: [Int], time_to_answer: Duration = 1h) -> Repl
   admin().post("/rounds", body)
 }
 
+pub fn extend(id: Int, respond_by: Moment, client: TestClient = admin()) -> Reply {
+  client.post("/applications/{id}/extend", json.object().put("respond_by", respond_by).finish())
+}
+
 // The category of each one's place, or else their status.
 pub fn places_of(entrants: [Entrant]) -> Text {
   entrants

@@ -8,7 +8,7 @@ pub Status is Row
 
 pub fn Status.holds_place(self) -> Bool { self is :offered | :enrolled }
 
-pub type Action = accept | decline | withdraw | reapply | cancel | disqualify
+pub type Action = accept | decline | withdraw | reapply | cancel | disqualify | extend
 
 // Returns none if the action isn't allowed.
 pub table after(status: Status, action: Action) -> Status? {
@@ -18,6 +18,7 @@ pub table after(status: Status, action: Action) -> Status? {
   :withdrawn                        | :reapply              => :waiting
   :waiting or :offered or :enrolled or :withdrawn | :cancel => :canceled
   :offered or :enrolled             | :disqualify           => :waiting
+  :offered                          | :extend               => :offered
   _                                 | _                     => none
 }
 
