@@ -189,7 +189,8 @@ pub fn Locked.applications_for_staff(
   @applications()
 }
 
-// A round ends every program's lapsed offers without their locks, and can do nothing else to them.
+// A round or an extension can end any program's lapsed offers without its lock, and can do nothing
+// else to them.
 pub fn lapsed_offers(_: StaffWriter) -> sql.Writable<Applications, sql.Everyone> {
   Applications.rows().restrict_to("{has_lapsed}", after_write: "status = 'expired'")
 }

@@ -59,7 +59,7 @@ pub fn free_lapsed_offers(writer: StaffWriter, edit tx: Tx) {
   expire_lapsed(edit tx, access.lapsed_offers(writer))
 }
 
-fn expire_lapsed(edit tx: Tx, rows: Writable) {
+pub fn expire_lapsed(edit tx: Tx, rows: Writable) {
   tx.execute(
     "update {rows} set status = 'expired', category = null, origin = null where {has_lapsed}"
   )
@@ -75,7 +75,7 @@ pub fn lock_program_of(edit tx: Tx, rows: sql.Rows<Applications>, id: Int) -> Lo
 }
 
 // Locks its own row too, as any program's round may end its offer.
-pub fn find_for_update(
+fn find_for_update(
   edit tx: Tx,
   rows: Writable,
   id: Int,

@@ -124,7 +124,7 @@ test "a claim that's verified on appeal counts from the next round, and puts nob
 }
 
 // Otherwise an acceptance that was sent just in time, and waited for the lock, could still enroll.
-test "overturning a claim ends a lapsed offer for good, before any round has freed it" {
+test "overturning a claim ends a lapsed offer, before any round has freed it" {
   with_server(() => {
     (program, rui) = (new_program(), add_reviewer("rui"))
     people = enter_all(program, rui, [(9, []), (8, []), (7, []), (6, ["public_school"])])

@@ -1,23 +1,31 @@
-// Staff give someone longer to answer an offer.
+// Staff give someone longer to answer an offer, even one that has lapsed.
 import error
 import json { Json }
+import sql { Row }
 import server/db { Tx }
-import server/http
+import server/http { Staff }
+import server/row
 import server/verbs { Verbs }
-import ./access { Applications, StaffWriter, User }
-import ./applications { Application }
+import ./access { Applications, Locked, StaffWriter, User }
+import ./applications { Application, has_lapsed }
+import ./programs
+import ./quotas { Quota }
 import ./rounds
 
 pub fn add_routes(edit router: http.Router<User>) {
-  router.change("POST /applications/:id/extend", extend_offer)
+  // It waits for any round, so it has as long as one does.
+  router.with(http.Options { time_limit: 2m }, group => {
+    group.change("POST /applications/:id/extend", extend_offer)
+  })
 }
 
 data Extension is Json { respond_by: Moment }
 
 fn extend_offer(writer: StaffWriter, edit tx: Tx, id: Int, new: Extension) -> Application {
+  rounds.take_turn(edit tx)
   locked = applications.lock_program_of(edit tx, access.applications_for_staff(writer.staff), id)
   rows = locked.applications_for_staff(writer)
-  before = applications.find_for_update(edit tx, rows, id)
+  before = applications.find(edit tx, rows.read_only(), id)
   status = before.status_after(:extend)
   rounds.check_in_future(edit tx, new.respond_by)
   if before.respond_by is some(own) and new.respond_by <= own {
@@ -27,8 +35,102 @@ fn extend_offer(writer: StaffWriter, edit tx: Tx, id: Int, new: Extension) -> Ap
     )
   }
 
-  tx.must_change(
-    "update {rows} set status = {status}, respond_by = {new.respond_by} where id = {id}"
-  )
+  var changes: sql.Assign<Applications, sql.Everyone> =
+    "status = {status}, respond_by = {new.respond_by}"
+  if before.status is :expired {
+    (category, origin) = regain_place(writer, edit tx, locked, before)
+    changes.add("category = {category}, origin = {origin}")
+  }
+
+  tx.must_change("update {rows} set {changes} where id = {id}")
   applications.find(edit tx, rows.read_only(), id)
+}
+
+// Returns the category and the origin of a vacant place for a lapsed offer. It's refused if having
+// one would break a rule in NOTES.md.
+fn regain_place(
+  writer: StaffWriter,
+  edit tx: Tx,
+  locked: Locked,
+  lapsed: Application,
+) -> (Text, Text) {
+  check_no_place(writer, edit tx, lapsed.applicant_id)
+  all = programs.quotas_of(edit tx, lapsed.program_id)
+  last = last_offer(writer.staff, edit tx, lapsed)
+  (category, had) = (quotas.position_of(all, last.category), quotas.position_of(all, last.origin))
+  check_qualifies(writer.staff, edit tx, lapsed, all[category])
+
+  rows = locked.applications_for_staff(writer)
+  held = count_by_origin(edit tx, rows.read_only().where("not ({has_lapsed})"))
+  is_vacant = all.map(one => (held.get(one.code) else 0) < one.places)
+  origin = if last.is_latest and is_vacant[had] {
+    had
+  } else if is_vacant[category] {
+    category
+  } else {
+    fail error.conflict("the offer's category has no place left for it", code: "place_taken")
+  }
+
+  make_room(edit tx, rows, all[origin])
+  (last.category, Text(all[origin].code))
+}
+
+// Their lapsed offers are ended first, since the rows of those may still have places. That waits
+// for any answer that's being saved, and it counts if it was in time.
+fn check_no_place(writer: StaffWriter, edit tx: Tx, applicant_id: Int) {
+  applications.expire_lapsed(
+    edit tx,
+    access.lapsed_offers(writer).where("applicant_id = {applicant_id}"),
+  )
+
+  held =
+    tx.one<Int>("select id from {rounds.holders(writer.staff)} where applicant_id = {applicant_id}")
+  if held is not none {
+    fail error.conflict("the applicant holds a place in another program", code: "placed_elsewhere")
+  }
+}
+
+// `is_latest` says that the program has had no round since.
+data LastOffer is Row { category: Text, origin: Text, is_latest: Bool }
+
+// An expired row has no place, but the round that last made, kept or moved its offer recorded it.
+fn last_offer(staff: Staff<User>, edit tx: Tx, lapsed: Application) -> LastOffer {
+  row.required(tx.one<LastOffer>("""
+    select category, origin, not exists (
+      select 1 from {access.rounds()}
+      where round.program_id = {lapsed.program_id} and round.id > entry.round_id) as is_latest
+    from {access.entries_for_staff(staff)}
+    where application_id = {lapsed.id} and category is not null and origin is not null
+    order by round_id desc limit 1
+    """))
+}
+
+fn check_qualifies(staff: Staff<User>, edit tx: Tx, lapsed: Application, quota: Quota) {
+  verified = tx.all<Text>("""
+    select criterion from {access.claims_for_staff(staff)}
+    where application_id = {lapsed.id} and status = 'verified'
+    """)
+  if not quota.requires.all(criterion => verified.has(criterion)) {
+    fail error.conflict("a claim that the offer needs has been overturned", code: "not_qualified")
+  }
+}
+
+data Count is Row { origin: Text, places: Int }
+
+fn count_by_origin(edit tx: Tx, rows: sql.Rows<Applications>) -> Map<Text, Int> {
+  counts = tx.all<Count>(
+    "select origin, count(*) as places from {rows} where origin is not null group by origin"
+  )
+  Map.of(counts, one => (one.origin, one.places))
+}
+
+// A vacant place may still be in a lapsed offer's row. This only ends one if it has to, and then
+// the one that lapsed first, since an answer that was sent in time may be on its way.
+fn make_room(edit tx: Tx, rows: sql.Writable<Applications, sql.Everyone>, quota: Quota) {
+  given = rows.read_only().where("origin = {quota.code}")
+  if row.required(tx.one<Int>("select count(*) from {given}")) < quota.places { return }
+  id = row.required(
+    tx.one<Int>("select id from {given} where {has_lapsed} order by respond_by, id limit 1")
+  )
+  applications.expire_lapsed(edit tx, rows.where("id = {id}"))
 }

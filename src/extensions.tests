@@ -109,3 +109,150 @@ test "only staff extend an offer" {
     expect deadline_in(cast.ana.get()) == cast.deadline
   })
 }
+
+// ## Lapsed offers
+
+test "a lapsed offer comes back, and is then an offer like any other" {
+  with_server(() => {
+    cast = after_first_round()
+    cast.let_lapse()
+    cast.expect_extended(cast.bia, "income")
+    expect cast.bia.post("/accept").status() == 200 and cast.ana.status() == "expired"
+
+    _ = start_round(law)
+    expect told(cast.bia) == "moved open open" and cast.bia.status() == "enrolled"
+    expect told(cast.caio) == "offered open income"
+  })
+}
+
+test "it comes back after another program's round has ended it" {
+  with_server(() => {
+    cast = after_first_round()
+    cast.let_lapse()
+    medicine = new_program()
+    _ = enter_all(medicine, cast.rui, [(9, [])])
+    expect start_round(medicine).status() == 201
+    cast.expect_extended(cast.bia, "income")
+  })
+}
+
+test "it comes back after its own program's round has left its place unfilled" {
+  with_server(() => {
+    cast = after_first_round()
+    _ = cast.caio.post("/withdraw")
+    cast.let_lapse()
+    second = start_round(law)
+    expect [0, 1].map(at => second.int_at("categories.{at}.unfilled")) == [1, 1]
+    expect admin().get("/programs/{law}/rounds/2/offers").int_at("items.size") == 0
+
+    cast.expect_extended(cast.ana, "open")
+    expect cast.ana.post("/accept").status() == 200
+    _ = start_round(law)
+    expect told(cast.ana) == "kept open open"
+    expect admin().get("/programs/{law}/rounds/2").body == second.body
+  })
+}
+
+test "an extended offer lapses at its new deadline, and can be extended again" {
+  with_server(() => {
+    cast = after_first_round()
+    expect extend(cast.ana.id, cast.deadline + 2s).status() == 200
+    cast.let_lapse()
+    expect cast.ana.status() == "offered"
+    wait(2s)
+    expect cast.ana.status() == "expired" and cast.ana.post("/accept").status() == 409
+    expect refusal(cast.ana.id, cast.deadline + 1s) == "400 deadline_passed"
+
+    cast.expect_extended(cast.ana, "open")
+    expect cast.ana.post("/decline").text_at("status") == "declined"
+  })
+}
+
+test "it comes back in the category that a round last moved it to" {
+  with_server(() => {
+    cast = after_first_round()
+    _ = cast.ana.post("/decline")
+    _ = start_round(law)
+    cast.let_lapse()
+    cast.expect_extended(cast.bia, "open")
+  })
+}
+
+test "it doesn't come back while someone else holds its place" {
+  is_given_up = each(false, true)
+  with_server(() => {
+    cast = after_first_round()
+    _ = cast.ana.post("/accept")
+    cast.let_lapse()
+    _ = start_round(law)
+    expect told(cast.caio) == "offered open income"
+    expect refusal(cast.bia.id, cast.day_after()) == "409 place_taken"
+
+    if is_given_up { _ = cast.caio.post("/decline") } else { wait(1h) }
+    cast.expect_extended(cast.bia, "income")
+    if not is_given_up {
+      expect refusal(cast.caio.id, cast.day_after()) == "409 place_taken"
+    }
+  })
+}
+
+test "it doesn't come back while its claim is overturned" {
+  with_server(() => {
+    cast = after_first_round()
+    cast.let_lapse()
+    _ = cast.rui.post("/claims/1/reviews", scenes.reject_after_all)
+    expect refusal(cast.bia.id, cast.day_after()) == "409 not_qualified"
+    _ = cast.rui.post("/claims/1/reviews", scenes.verify_after_all)
+    cast.expect_extended(cast.bia, "income")
+  })
+}
+
+// Medicine offers them a place for an hour.
+fn offer_medicine(client: TestClient) -> Entrant {
+  medicine = new_program()
+  entrant = scenes.enter(client, medicine)
+  _ = scenes.set_score(medicine, entrant.id, "9")
+  _ = admin().post("/programs/{medicine}/close", "")
+  _ = start_round(medicine)
+  entrant
+}
+
+test "it doesn't come back while its owner has a place in another program, even a lesser one" {
+  is_accepted = each(false, true)
+  with_server(() => {
+    cast = after_first_round()
+    _ = scenes.choose(cast.ana.client, [cast.ana.id])
+    cast.let_lapse()
+    other = offer_medicine(cast.ana.client)
+    if is_accepted { _ = other.post("/accept") }
+    expect refusal(cast.ana.id, cast.day_after()) == "409 placed_elsewhere"
+
+    if is_accepted { _ = other.post("/withdraw") } else { wait(1h) }
+    cast.expect_extended(cast.ana, "open")
+    if not is_accepted {
+      expect refusal(other.id, cast.day_after()) == "409 placed_elsewhere"
+    }
+  })
+}
+
+// Whoever has lapsed keeps their row's place, so an answer that they sent in time would still
+// count.
+test "it ends no other lapsed offer unless it needs that one's place" {
+  with_server(() => {
+    program = new_program(`{"name":"Law","open_places":3}`)
+    people = enter_all(program, add_reviewer("rui"), [9, 8, 7, 6, 5].map(score => (score, [])))
+    _ = start_round(program)
+    _ = extend(people[2].id, Clock.now() + 3h)
+    wait(1h)
+    _ = start_round(program)
+    _ = people[4].post("/decline")
+    wait(2h)
+
+    for at, statuses in ["offered offered", "offered expired"] {
+      expect extend(people[at].id, Clock.now() + 1h).status() == 200
+      expect test_db.rows(
+        "select string_agg(status, ' ' order by id) from application where id in (3, 4)"
+      ) == [[Text(statuses)]]
+    }
+  })
+}

@@ -54,9 +54,9 @@ fn run_joint_round(writer: StaffWriter, edit tx: Tx, new: NewJointRound) -> Crea
 
 // Returns a summary for each program, in the order of `ids`.
 fn run_together(writer: StaffWriter, edit tx: Tx, ids: [Int], respond_by: Moment) -> List<Summary> {
-  // Only rounds give out places. They take turns across all programs, so that each knows who has
-  // one. No other write takes more than one program's lock, so the order of these doesn't matter.
-  tx.execute("select pg_advisory_xact_lock(hashtext('round'), 0)")
+  take_turn(edit tx)
+
+  // No other write takes more than one program's lock, so the order of these doesn't matter.
   locks = ids.map(id => programs.lock(edit tx, id))
   for locked in locks {
     if locked.program.stage is :taking_applications {
@@ -83,6 +83,12 @@ fn run_together(writer: StaffWriter, edit tx: Tx, ids: [Int], respond_by: Moment
 
   check_in_future(edit tx, respond_by)  // Again, after all that could have held it up.
   summaries
+}
+
+// Only rounds and extensions give out places. They take turns across all programs, so that each
+// knows who has one. This comes before any program's lock.
+pub fn take_turn(edit tx: Tx) {
+  tx.execute("select pg_advisory_xact_lock(hashtext('round'), 0)")
 }
 
 // Staff chose the name, and anyone who's signed in may see it.
@@ -122,7 +128,7 @@ fn check_ready(staff: Staff<User>, edit tx: Tx, program: Program) {
   }
 }
 
-fn holders(staff: Staff<User>) -> sql.Rows<access.Applications> {
+pub fn holders(staff: Staff<User>) -> sql.Rows<access.Applications> {
   access.applications_for_staff(staff).where("category is not null")
 }
 

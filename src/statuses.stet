@@ -18,18 +18,22 @@ pub table after(status: Status, action: Action) -> Status? {
   :withdrawn                        | :reapply              => :waiting
   :waiting or :offered or :enrolled or :withdrawn | :cancel => :canceled
   :offered or :enrolled             | :disqualify           => :waiting
-  :offered                          | :extend               => :offered
+  :offered or :expired              | :extend               => :offered
   _                                 | _                     => none
 }
 
-// Nothing brings back an application that staff have canceled, or an offer that's been let go.
+// Nothing brings back an application that staff have canceled, or an offer that's been declined.
+// Only an extension brings back one that has lapsed.
 claim every action: Action {
-  [Status.canceled, :declined, :expired].all(status => after(status, action) is none)
+  [Status.canceled, :declined].all(status => after(status, action) is none)
+    and (action is :extend or after(:expired, action) is none)
 }
 
-// Only a round gives out a place.
+// Nobody gets a place that a round didn't offer them, and a lapsed offer is only an offer again.
 claim every status: Status {
   every action: Action {
-    if after(status, action) is some(next) and next.holds_place() { status is :offered }
+    if after(status, action) is some(next) and next.holds_place() {
+      status is :offered or (status is :expired and next is :offered)
+    }
   }
 }
