@@ -7,8 +7,9 @@ The ticket doesn't settle these. Each has the answer that the program gives toda
    extending it works, but its place may have gone to someone else, its owner may have a place in another
    program, or their claim may have been overturned. Today the rules come first, and it's refused with
    409. Nobody is put out or switched, and no place is added. It works once the obstacle has gone.
-2. **Should a lapsed offer come back ahead of someone above it who's now waiting,** as after an appeal?
-   Today it does, since its owner won it in an earlier round (rule 2). The alternative is to refuse it.
+2. **Should a lapsed offer come back ahead of someone who has since come to wait for its place,** as by
+   an appeal? Today it does, even if they rank higher, since its owner won it in an earlier round (rule 2).
+   A borrowed place stays lent too, unless a round has since sent it home. The alternative is to refuse.
 3. **How soon after my offer lapses may an extension give its place to someone else?** Today at once, if
    there's no other for them. So if I answered in time, and a busy server hasn't begun my answer yet, it
    can be refused, as it can after a round. The alternative is to keep the place back for a minute or so.

@@ -68,11 +68,63 @@ fn regain_place(
   } else if is_vacant[category] {
     category
   } else {
-    fail error.conflict("the offer's category has no place left for it", code: "place_taken")
+    wanted = waited_for(writer.staff, edit tx, lapsed.program_id)
+    lender_for(all, last.category, is_vacant, wanted)
+      else fail error.conflict("the offer's category has no place left for it", code: "place_taken")
   }
 
   make_room(edit tx, rows, all[origin])
   (last.category, Text(all[origin].code))
+}
+
+// The earliest category that may pass a place to this one. `wanted` has the codes of those that
+// someone is waiting for.
+fn lender_for(all: [Quota], code: Text, is_vacant: [Bool], wanted: [Text]) -> Size? {
+  require is_vacant.size == all.size
+  claim if result is some(at) {
+    at < all.size and is_vacant[at] and is_next_in_line(all[at], code, wanted)
+  }
+
+  claim every at in 0..(result else all.size) {
+    not is_vacant[at] or not is_next_in_line(all[at], code, wanted)
+  }
+
+  for at, lender in all {
+    if not is_vacant[at] or wanted.has(lender.code) { continue }
+    if lender.passes_to.first_where(next => next == code or wanted.has(next)) == code { return at }
+  }
+
+  none
+}
+
+// It's on the lender's list, and nobody is waiting for the lender or for one that's listed earlier.
+spec fn is_next_in_line(lender: Quota, code: Text, wanted: [Text]) -> Bool {
+  turn = lender.passes_to.find_where(next => next == code) else return false
+  not wanted.has(lender.code)
+    and every earlier in 0..turn { not wanted.has(lender.passes_to[earlier]) }
+}
+
+// The categories that someone is waiting for now. As in a round, whoever holds a place only counts
+// if they've listed this program above it. The subqueries go by one key, as in `rounds.entrants`.
+fn waited_for(staff: Staff<User>, edit tx: Tx, program_id: Int) -> List<Text> {
+  waiting =
+    access.applications_for_staff(staff).where("program_id = {program_id} and status = 'waiting'")
+  places = rounds.holders(staff).where("not ({has_lapsed})")
+  tx.all<Text>("""
+    with competing as materialized (
+      select distinct coalesce((
+        select array_agg(claim.criterion) filter (where claim.status = 'verified')
+        from {access.claims_for_staff(staff)} where claim.application_id = application.id
+      ), '\{}') as verified
+      from {access.with_choices(waiting)} application
+      where coalesce((
+        select application.choice is not null and (held.choice is null or application.choice < held.choice)
+        from {access.with_choices(places)} held where held.applicant_id = application.applicant_id
+      ), true))
+    select code from {access.categories()}
+    where program_id = {program_id}
+      and exists (select 1 from competing where competing.verified @> category.requires)
+    """)
 }
 
 // Their lapsed offers are ended first, since the rows of those may still have places. That waits

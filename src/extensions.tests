@@ -3,7 +3,8 @@ import keys
 import server/scenarios { Reply, TestClient, wait }
 import server/test_db
 import ./scenes {
-  Entrant, add_reviewer, admin, enter_all, extend, new_program, places_of, start_round, with_server,
+  Entrant, add_applicant, enter, set_score, add_reviewer, admin, enter_all, extend, new_program,
+  places_of, start_round, with_server,
 }
 
 with scenarios
@@ -210,8 +211,8 @@ test "it doesn't come back while its claim is overturned" {
 // Medicine offers them a place for an hour.
 fn offer_medicine(client: TestClient) -> Entrant {
   medicine = new_program()
-  entrant = scenes.enter(client, medicine)
-  _ = scenes.set_score(medicine, entrant.id, "9")
+  entrant = enter(client, medicine)
+  _ = set_score(medicine, entrant.id, "9")
   _ = admin().post("/programs/{medicine}/close", "")
   _ = start_round(medicine)
   entrant
@@ -255,4 +256,107 @@ test "it ends no other lapsed offer unless it needs that one's place" {
       ) == [[Text(statuses)]]
     }
   })
+}
+
+// ## Borrowed places
+
+fn origin_of(who: Entrant) -> Text? {
+  test_db.rows("select origin from application where id = {who.id}")[0][0]
+}
+
+test "if its own place has gone, it borrows one that nobody is waiting for" {
+  with_server(() => {
+    cast = after_first_round()
+    cast.let_lapse()
+    _ = start_round(law)
+    expect told(cast.caio) == "offered open open"
+
+    cast.expect_extended(cast.ana, "open")
+    expect origin_of(cast.ana) == "income" and origin_of(cast.caio) == "open"
+    expect refusal(cast.bia.id, cast.day_after()) == "409 place_taken"
+    _ = start_round(law)
+    expect told(cast.ana) == "kept open income"
+  })
+}
+
+test "no place is called back for it, until a round does so" {
+  with_server(() => {
+    cast = after_first_round()
+    _ = cast.ana.post("/accept")
+    cast.let_lapse()
+    _ = start_round(law)
+    _ = cast.ana.post("/withdraw")
+    expect refusal(cast.bia.id, cast.day_after()) == "409 place_taken"
+    _ = start_round(law)
+    cast.expect_extended(cast.bia, "income")
+  })
+}
+
+// Caio's claim was rejected, so `income` lent its place to Bia. Ana has enrolled in the open one.
+// Caio has a place in Medicine, which he prefers.
+fn with_lent_place() -> (Cast, Entrant) {
+  (program, rui) = (new_program(setup), add_reviewer("rui"))
+  people = ["ana", "bia", "caio"].map(name => enter(add_applicant(name), program))
+  for at, entrant in people { _ = set_score(program, entrant.id, "{9 - at}") }
+  _ = rui.post("/claims/{people[2].submit("low_income").int_at("id")}/reviews", scenes.reject)
+  _ = admin().post("/programs/{program}/close", "")
+  deadline = deadline_in(start_round(program))
+  _ = people[0].post("/accept")
+  other = offer_medicine(people[2].client)
+  _ = extend(other.id, deadline + 1h)
+  (Cast { rui, ana: people[0], bia: people[1], caio: people[2], deadline }, other)
+}
+
+test "a lent place stays with its lapsed offer until a round sends it home" {
+  with_server(() => {
+    (cast, other) = with_lent_place()
+    _ = other.post("/decline")
+    _ = cast.rui.post("/claims/1/reviews", scenes.verify_after_all)
+    cast.let_lapse()
+    cast.expect_extended(cast.bia, "open")
+    expect origin_of(cast.bia) == "income"
+  })
+}
+
+type Rival = unverified | placed | lists_medicine | lists_law | lists_both | declined | lapsed
+
+test "once it has gone home, it's only lent again if nobody who qualifies is waiting" {
+  rival = each(Rival.all)
+  with_server(() => {
+    (cast, other) = with_lent_place()
+    cast.let_lapse()
+    expect start_round(law).int_at("categories.1.unfilled") == 1
+    if rival is not :unverified {
+      _ = cast.rui.post("/claims/1/reviews", scenes.verify_after_all)
+    }
+
+    match rival {
+      :placed => {}
+      :lists_medicine => _ = scenes.choose(other.client, [other.id, cast.caio.id])
+      :lists_law => _ = scenes.choose(other.client, [cast.caio.id])
+      :lists_both => _ = scenes.choose(other.client, [cast.caio.id, other.id])
+      :unverified | :declined => _ = other.post("/decline")
+      :lapsed => wait(1h)
+    }
+
+    if rival is :unverified | :placed | :lists_medicine {
+      cast.expect_extended(cast.bia, "open")
+    } else {
+      expect refusal(cast.bia.id, cast.day_after()) == "409 place_taken"
+    }
+  })
+}
+
+test "a place is lent in the order that staff set, by the earliest category that can" {
+  all = quotas.with_open_first(1, [
+    Quota { code: "school", places: 1, requires: ["s"], passes_to: ["open"] },
+    Quota { code: "income", places: 1, requires: ["i"], passes_to: ["rural", "open"] },
+    Quota { code: "rural", places: 1, requires: ["r"] },
+  ])
+
+  vacant = [false, true, true, true]
+  expect lender_for(all, "open", vacant, ["open"]) == 1
+  expect lender_for(all, "open", vacant, ["open", "school"]) == 2
+  expect lender_for(all, "open", vacant, ["open", "school", "rural"]) is none
+  expect lender_for(all, "school", vacant, []) is none
 }
