@@ -4,6 +4,7 @@
 import json { Json }
 import keys
 import server/scenarios { Reply, TestClient, wait }
+import server/test_db
 import ./scenes { Entrant, add_applicant, add_reviewer, admin, enter, new_program }
 
 with scenarios
@@ -29,12 +30,20 @@ data Plan { open_places: Few, reserved: [Reserve; 3] }
 
 type Action = accept | decline | withdraw | cancel
 
+// How far from now an extension goes. None of these can tie with a round's deadline.
+table Reach | time: Duration {
+  past      | 0s - 1m
+  short     | 52m
+  long      | 101m
+}
+
 // A pause is too short for an offer to lapse, but two are long enough.
 type Step =
   | round(Which)
   | joint_round(Which)  // With this one named first.
   | act(Which, Who, Action)
   | overturn(Which, Who, Criterion)
+  | extend(Which, Who, Reach)
   | list(Who, Listed)
   | pause
   | lapse
@@ -92,7 +101,11 @@ data Known {
   origin: Text? = none,
   deadline: Duration = 0s,  // From the start of the history.
   choice: Int? = none,
+  offer: Offer? = none,
 }
+
+// The place that a round last left them with.
+data Offer { round: Int, category: Text, origin: Text }
 
 fn Known.is_listed_above(self, other: Known) -> Bool { (@choice else 3) < (other.choice else 3) }
 
@@ -252,6 +265,72 @@ fn list(edit programs: List<Program>, who: Who, listed: Listed) {
   }
 }
 
+// ## An extension
+
+fn Program.extend(edit self, who: Who, other: Program, start: Moment, now: Duration, to: Duration) {
+  (known, others_before) = (@known[who], everyone_but(@known[who].entrant.id))
+  reply = scenes.extend(known.entrant.id, start + to)
+  expect everyone_but(known.entrant.id) == others_before
+  if @refusal(who, other, now, to) is some(refused) {
+    expect "{reply.status()} {reply.text_at("code")}" == refused
+    return
+  }
+
+  expect reply.status() == 200 and reply.json_at("respond_by") == json.encode(start + to)
+  if known.status == "expired" {
+    @known[who].origin = @place_for(known.lapsed_offer(), other)
+    @known[who].category = known.lapsed_offer().category
+  }
+
+  @known[who].status = "offered"
+  @known[who].deadline = to
+  expect test_db.rows("select origin from application where id = {known.entrant.id}")
+    == [[@known[who].origin]]
+}
+
+fn everyone_but(id: Int) -> List<Text> {
+  listed = json.decode<Page<json.RawJson>>(admin().get("/applications").body)
+  listed.items.map(one => Text(one.text())).filter(one => not one.contains("\"id\":{id},"))
+}
+
+fn Known.lapsed_offer(self) -> Offer { @offer else panic("a round made their offer") }
+
+fn Program.refusal(self, who: Who, other: Program, now: Duration, to: Duration) -> Text? {
+  known = @known[who]
+  if known.status is not "offered" | "expired" { return "409 wrong_status" }
+  if to <= now { return "400 deadline_passed" }
+  if to <= known.deadline { return "400 deadline_not_later" }
+  if known.status == "offered" { return none }
+
+  offer = known.lapsed_offer()
+  if other.known[who].category is not none { return "409 placed_elsewhere" }
+  if not known.qualifies(@categories[@position(offer.category)]) { return "409 not_qualified" }
+  if @place_for(offer, other) is none { return "409 place_taken" }
+  none
+}
+
+// Whose place it would come back with.
+fn Program.place_for(self, offer: Offer, other: Program) -> Text? {
+  vacant = @categories.filter(one => @known.count(known => known.origin == one.code) < one.places)
+  if offer.round == @rounds and vacant.any(one => one.code == offer.origin) { return offer.origin }
+  if vacant.any(one => one.code == offer.category) { return offer.category }
+  for lender in vacant {
+    turn = lender.passes_to.find(offer.category) else continue
+    ahead = [lender.code] + copy lender.passes_to[..turn]
+    if not ahead.any(code => @has_waiting(code, other)) { return lender.code }
+  }
+
+  none
+}
+
+fn Program.has_waiting(self, code: Text, other: Program) -> Bool {
+  any who, known in @known {
+    known.status == "waiting"
+      and known.qualifies(@categories[@position(code)])
+      and (other.known[who].category is none or known.is_listed_above(other.known[who]))
+  }
+}
+
 // ## A round
 
 // The model takes who has each place from the round's rankings, and judges that by the rules. All
@@ -303,6 +382,9 @@ fn Program.take_places(edit self) {
   for at, who in ranking {
     @known[who].category = lines[at].category
     @known[who].origin = lines[at].origin
+    if lines[at].category is some(category) and lines[at].origin is some(origin) {
+      @known[who].offer = Offer { round: @rounds, category, origin }
+    }
   }
 }
 
@@ -518,6 +600,7 @@ fn play(setups: [List<Category>; 2], people: [Person; 5], steps: [Step], first: 
     rui = add_reviewer("rui")
     clients = List.filled_by(people.size, who => add_applicant("person{who}"))
     var programs = setups.map(categories => set_up(categories, people, clients, rui))
+    start = Clock.now()
     var now = 0s
     for who, person in people { list(edit programs, who, person.listed) }
 
@@ -529,6 +612,10 @@ fn play(setups: [List<Category>; 2], people: [Person; 5], steps: [Step], first: 
         :list(who, listed) => list(edit programs, who, listed)
         :act(which, who, action) => programs[which].known[who].act(action)
         :overturn(which, who, criterion) => programs[which].overturn(who, criterion.name, rui)
+        :extend(which, who, reach) => {
+          other = copy programs[1 - which]
+          programs[which].extend(who, other, start, now, now + reach.time)
+        }
         :pause | :lapse => {
           time = if step is :pause { 35m } else { 1h }
           wait(time)
@@ -569,6 +656,20 @@ test "so does a history that begins with a joint round" (
 ) {
   set_time_limit(5m)
   play([plans[0].categories(), plans[1].categories()], people, steps, first: :joint_round(0))
+}
+
+// Other histories seldom extend an offer that has lapsed. This tries every application, from a
+// generated one on.
+test "so does a history in which the first offers lapse, and staff try to extend them all" (
+  plans: [Plan; 2],
+  people: [Person; 5],
+  steps: Steps,
+  first: Who,
+) {
+  set_time_limit(5m)
+  extensions = List.filled_by(10, at => Step.extend(at % 2, (first + at / 2) % 5, :long))
+  setups = [plans[0].categories(), plans[1].categories()]
+  play(setups, people, [Step.lapse] + steps + extensions, first: :joint_round(0))
 }
 
 // Generated histories seldom get here. Person 2 is lent `income`'s place, and gives it back once 1
