@@ -319,3 +319,65 @@ test "revoking a token doesn't wait for the whole queue of its writes" {
     expect revoked.status() == 204 and codes.sorted() == [200, 401, 401, 401, 401, 401]
   })
 }
+
+// ## Extensions
+
+const one_place: Str = `{"name":"Law","open_places":1}`
+
+fn extend_by_a_day(id: Int) -> Reply { scenes.extend(id, Clock.now() + 24h) }
+
+test "an extension that waited for the lock sees the answer, or the later deadline" {
+  with_server(() => {
+    program = new_program(one_place)
+    _ = enter_all(program, add_reviewer("rui"), [(9, [])])
+    _ = start_round(program)
+    expect overtaken_by(
+      "update application set respond_by = respond_by + interval '2 days'",
+      () => extend_by_a_day(1),
+    ) == "400 deadline_not_later"
+    expect overtaken_by(
+      "update application set status = 'enrolled', respond_by = null",
+      () => extend_by_a_day(1),
+    ) == "409 wrong_status"
+  })
+}
+
+test "an extension is refused if its deadline passes while it waits" {
+  is_behind_round = each(false, true)
+  with_server(() => {
+    program = new_program(one_place)
+    people = enter_all(program, add_reviewer("rui"), [(9, [])])
+    _ = start_round(program)
+    wait(1h)
+    lock: sql.Statement = if is_behind_round {
+      "select pg_advisory_xact_lock(hashtext('round'), 0)"
+    } else {
+      "select id from program for no key update"
+    }
+
+    respond_by = Clock.now() + 200ms
+    reply = held_up_by(lock, () => scenes.extend(people[0].id, respond_by))
+    expect reply.text_at("code") == "deadline_passed" and places_of(people) == "expired"
+  })
+}
+
+test "an acceptance that's waiting for the lock keeps its place from a later extension" {
+  with_server(() => {
+    program = new_program(one_place)
+    people = enter_all(program, add_reviewer("rui"), [(9, []), (8, [])])
+    _ = start_round(program)
+    wait(1h)
+    deadline = json.decode<Moment>(start_round(program).json_at("respond_by"))
+    wait(deadline - 150ms - Clock.now())
+    (answer, extension) = tasks.all(
+      () => held_up_by("select id from program for no key update", () => people[1].post("/accept")),
+      () => {
+        _ = tasks.sleep(250ms)
+        extend_by_a_day(people[0].id)
+      },
+    )
+
+    expect answer.status() == 200 and extension.text_at("code") == "place_taken"
+    expect places_of(people) == "expired open"
+  })
+}

@@ -81,6 +81,52 @@ test "joint rounds, answers and new lists at the same time leave everyone with o
   })
 }
 
+test "a lapsed offer's place goes to it or to the next in line, when a round races its extension" {
+  with_server(() => {
+    (program, zeca) = (new_program(one_place), scenes.add_staff("zeca"))
+    people = enter_all(program, add_reviewer("rui"), [(9, []), (8, [])])
+    _ = start_round(program)
+    scenarios.wait(1h)
+    (round, extension) = tasks.all(
+      () => start_round(program),
+      () => scenes.extend(people[0].id, Clock.now() + 1h, zeca),
+    )
+
+    expect round.status() == 201
+    expect (extension.status(), places_of(people)) is (200, "open waiting") | (409, "expired open")
+  })
+}
+
+test "extensions and another program's round at the same time leave someone with one place" {
+  with_server(() => {
+    (ana, staff) = (add_applicant("ana"), ["zeca", "yara"].map(name => scenes.add_staff(name)))
+    entrants = [1, 2, 3].map(_ => enter(ana, new_program(one_place)))
+    for at, entrant in entrants {
+      _ = set_score(at + 1, entrant.id, "9")
+      _ = admin().post("/programs/{at + 1}/close", "")
+    }
+
+    for program in [1, 2] {
+      _ = start_round(program)
+      scenarios.wait(1h)
+    }
+
+    codes = tasks.map_index(3, at => {
+      if at == 2 { return start_round(3).status() }
+      scenes.extend(entrants[at].id, Clock.now() + 1h, staff[at]).status()
+    })
+
+    expect (codes[0], codes[1], codes[2], places_of(entrants)) is (
+      200,
+      409,
+      201,
+      "open expired waiting",
+    )
+      | (409, 200, 201, "expired open waiting")
+      | (409, 409, 201, "expired expired open")
+  })
+}
+
 test "a claim that's overturned during a round leaves no reserved place behind" {
   with_server(() => {
     (program, rui) = (new_program(), add_reviewer("rui"))
