@@ -5,6 +5,7 @@ import shutil
 import subprocess
 import sys
 import time
+import urllib.error
 import urllib.request
 from contextlib import contextmanager
 
@@ -21,6 +22,23 @@ def call(method, path, body=None, token=TOKEN):
     if time.monotonic() - began > 0.1:
         print(f"{time.monotonic() - began:6.2f} s  {method} {path}", flush=True)
     return json.loads(text) if text else None
+
+
+def let_lapse(condition):
+    """Has the lowest ranked of those offers lapse, and returns its application's id."""
+    return sql(f"""
+        update application set respond_by = now() where id = (
+          select id from application where status = 'offered' and {condition} order by score limit 1)
+        returning id
+        """)
+
+
+def extend(id):
+    """Returns the offer's category, or the code that it was refused with."""
+    try:
+        return call("POST", f"/applications/{id}/extend", {"respond_by": "2999-06-01T00:00:00Z"})["category"]
+    except urllib.error.HTTPError as refusal:
+        return json.load(refusal)["code"]
 
 
 def sql(statements):

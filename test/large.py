@@ -7,7 +7,7 @@ Its statistics are left stale, as they would be after a rush of applications.
 import time
 from concurrent.futures import ThreadPoolExecutor
 
-from harness import call, server, sql
+from harness import call, extend, let_lapse, server, sql
 
 APPLICANTS = 50_000
 
@@ -94,9 +94,15 @@ def main():
           select id from application where status = 'offered' and category <> 'open'
           order by score desc limit 3000)
         """)
+    late = let_lapse("category = 'open'")
     tallies = run_round(program)["categories"]
     assert tallies[0]["received"] == 4_900 + 3_000, tallies[0]
     assert (tallies[-1]["filled"], tallies[-1]["passed_on"]) == (2_000, 3_000), tallies[-1]
+
+    # That round gave away a lapsed offer's place. To borrow another, it has to look at all who wait.
+    assert extend(late) == "place_taken"
+    other = let_lapse("category = 'open' and origin = 'rare'")
+    assert (extend(late), extend(other)) == ("open", "place_taken")
 
 
 with server():

@@ -7,7 +7,7 @@ It counts the rows that Postgres reads, which unlike the time is the same on any
 import itertools
 import time
 
-from harness import call, server, sql
+from harness import call, extend, let_lapse, server, sql
 
 APPLICANTS = 5_000
 TABLES = ["account", "program", "category", "application", "choices", "claim", "round", "entry", "tally"]
@@ -84,9 +84,11 @@ def play(analyzed_at):
         insert into choices select applicant_id, array[id] from applied
         """)
     call("POST", f"/programs/{other}/close")
+    late = let_lapse(f"program_id = {program}")
     call("POST", "/rounds", {"program_ids": [program, other], "respond_by": "2999-01-01T00:00:00Z"})
     offers = call("GET", f"/programs/{other}/rounds/1/offers")["items"]
     assert any(line["outcome"] == "switched" for line in offers)
+    assert extend(late) == "place_taken"  # Which it only says once it has seen who's waiting.
 
 
 def rows_read():
