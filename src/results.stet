@@ -83,6 +83,24 @@ pub fn work_out(programs: [Program], held: Places) -> List<Results> {
     }
   }
 
+  // Each outcome is the right one, going by where its owner began and ended the round.
+  claim any places: Places {
+    could_end_with(programs, held, places) and every at, program in programs {
+      every who, entrant in ranked(program.entrants) {
+        is_right_outcome(entrant, program.id, held, places, result[at].entries[who])
+      }
+    }
+  }
+
+  // Nobody is told of a place in another program unless they have one there, or had one.
+  claim every at, program in programs {
+    every who, entrant in ranked(program.entrants) {
+      if applies_once(entrant, program.id, programs, held) {
+        names_another_program(entrant, program.id, held, result[at].entries[who])
+      }
+    }
+  }
+
   claim every at, program in programs {
     every other_at, other in programs {
       agree(
@@ -103,9 +121,28 @@ pub fn work_out(programs: [Program], held: Places) -> List<Results> {
   })
 
   found = matching.match_up(starts, held)
-  List.filled_by(programs.size, at => {
+  done = List.filled_by(programs.size, at => {
     results_of(programs[at].quotas, rankings[at], found.boards[at], held, found.places)
   })
+
+  // The matching's places are the ones that the claim about outcomes says there are.
+  prove could_end_with(programs, held, found.places)
+  prove every at, program in programs {
+    every who, entrant in ranked(program.entrants) {
+      is_right_outcome(entrant, program.id, held, found.places, done[at].entries[who])
+    }
+  }
+
+  prove every program in programs {
+    every entrant in ranked(program.entrants) {
+      place = found.places.get(entrant.applicant_id)
+      if applies_once(entrant, program.id, programs, held) and place?.program_id == program.id {
+        place == bid_of(entrant, program.id)
+      }
+    }
+  }
+
+  done
 }
 
 fn Entrant.bid(self, program_id: Int) -> Bid {

@@ -162,6 +162,68 @@ spec fn respects_held_place(bid: Bid, entry: Entry, held: Places) -> Bool {
     and (entry.category is none or bid == was or matching.is_above(bid, was))
 }
 
+// Every holder still has a place. Each is the one that they held, or is for an application of
+// theirs in the round.
+spec fn could_end_with(programs: [Program], held: Places, places: Places) -> Bool {
+  (every id, _ in held { places.has(id) }) and every id, place in places {
+    held.get(id) == place or any program in programs {
+      any entrant in program.entrants {
+        entrant.applicant_id == id and bid_of(entrant, program.id) == place
+      }
+    }
+  }
+}
+
+// `places` has everyone's place after the round, and the entry shows one just if it's this one.
+spec fn is_right_outcome(
+  before: Entrant,
+  program_id: Int,
+  held: Places,
+  places: Places,
+  after: Entry,
+) -> Bool {
+  (bid, place) = (bid_of(before, program_id), places.get(before.applicant_id))
+  (after.category is not none) == (place == bid)
+    and after.placed_in == place?.program_id
+    and after.outcome
+      == if place != bid {
+        if place is some(other) and not matching.is_above(bid, other) {
+          Outcome.placed_elsewhere
+        } else {
+          :waiting
+        }
+      } else if before.category is none {
+        if held.has(before.applicant_id) { :switched } else { :offered }
+      } else {
+        if after.category == before.category { :kept } else { :moved }
+      }
+}
+
+// They have no other application to this program, as the database ensures. So if `held` has them
+// in it, it's by this one.
+spec fn applies_once(entrant: Entrant, program_id: Int, programs: [Program], held: Places) -> Bool {
+  (id, bid) = (entrant.applicant_id, bid_of(entrant, program_id))
+  (held.get(id)?.program_id != program_id or (held.get(id) == bid and entrant.category is not none))
+    and every program in programs {
+      every other in program.entrants {
+        if program.id == program_id and other.applicant_id == id { other == entrant }
+      }
+    }
+}
+
+spec fn names_another_program(
+  before: Entrant,
+  program_id: Int,
+  held: Places,
+  after: Entry,
+) -> Bool {
+  match after.outcome {
+    :placed_elsewhere => after.placed_in is some(other) and other != program_id
+    :switched => held.get(before.applicant_id) is some(was) and was.program_id != program_id
+    else => true
+  }
+}
+
 // If someone has a place in the first program, they have no other in the second. They wait there if
 // they listed it above that place, and otherwise sit it out.
 spec fn agree(
