@@ -23,6 +23,17 @@ who left, so that its transfers and call-backs are only for those who stay. NOTE
 exceptions: a round where no result keeps every rule, and someone who'd be passed over in an earlier
 unlisted program.
 
+**Staff can extend an offer,** even after it has lapsed and rounds have run. The new deadline has to be
+in the future (400, `deadline_passed`) and later than the offer's own (400, `deadline_not_later`). A
+lapsed offer comes back in the same category, but nobody is put out for it. So it's refused with 409
+while one of these is true, and the sooner staff extend it the better:
+
+| Code | Why |
+|-|-|
+| `placed_elsewhere` | The applicant has a place in another program. They can decline it or withdraw first |
+| `not_qualified` | A claim that the category needs has been overturned |
+| `place_taken` | The category has no vacant place, and none that it may borrow |
+
 ## Running it
 It needs Postgres 14 or later.
 
@@ -91,7 +102,7 @@ Each takes a bearer token. A list is `{"items", "next"}`, and takes `limit` and 
 | `GET /applications?program_id=&status=&is_scored=`, `/applications/:id` | Owner, staff | Shows applications as they are now |
 | `POST /applications/:id/accept`, `/decline`, `/withdraw` | Owner | Answers an offer, or leaves |
 | `POST /applications/:id/cancel` | Staff | Ends an application, and frees its place |
-| `POST /applications/:id/extend` | Staff | Gives an offer a later `{respond_by}` |
+| `POST /applications/:id/extend` | Staff | Gives an unanswered or lapsed offer a later `{respond_by}` |
 | `POST /applications/:id/claims` | Owner | Claims `{criterion, evidence}` |
 | `DELETE /claims/:id` | Owner | Takes back a pending claim |
 | `GET /claims?program_id=&application_id=&status=`, `/claims/:id`, `/claims/:id/reviews` | Owner, reviewer, staff | Shows claims, and the decisions on each |
@@ -139,12 +150,25 @@ keeps these (src/matching_rules.stet), but only tested that none fails it:
   program above it (2, 5). Their `placed_in` is that place's program.
 - Nobody ends with two places. A holder keeps theirs, or gets one that they listed above it (3).
 
+**Proved of a round's whole result,** once it has passed that check (`work_out`, in src/results.stet):
+- Each outcome is the right one. Someone who's new to a program is `switched` if they held a place, and
+  otherwise `offered`. A holder who stays is `kept` in the same category, and otherwise `moved`. The rest
+  are `placed_elsewhere` if they end with a place that they haven't listed this above, and otherwise
+  `waiting`.
+- Only someone who ends with a place in another program is `placed_elsewhere`, and only someone who began
+  with one is `switched`. That it's another program assumes that nobody applies to one twice, which the
+  database ensures, and that a holder's application and their place were read alike.
+
 Also proved:
 - Given the place that someone held, their new one has the same status, and no less time to answer.
 - An explanation has the cutoffs, waiting positions and unmet criteria of the record that it's given, and
   each `reason` is true of that record. The wording of its `message` is only tested.
 - A setup that's accepted has no repeated code, and only passes places to its own categories.
 - No answer or withdrawal turns into a place without an offer, and each program's turn always ends.
+- Only an extension brings back a lapsed offer, and nothing brings back a declined or a canceled one.
+- When a lapsed offer has to borrow a place, it's from the earliest category that has one vacant, lists the
+  offer's category, and has nobody waiting for it or ahead on its list (5). If there's such a category,
+  one is found. Finding what's vacant and who's waiting is only tested.
 
 The proofs start from the rows as they were read, and stop at the values to be saved or sent. They cover
 the calls that return: a round whose rows made no sense would panic, and save nothing.
@@ -159,8 +183,8 @@ the calls that return: a round whose rows made no sense would panic, and save no
 - The open category, which has no criteria, can only come first (1).
 
 **Checked by the compiler:** a write to a program's rows needs that program's lock (`Locked`, in
-src/access.stet). The exceptions are adding a program, and a round's ending of lapsed offers. A list of
-choices belongs to no program, and needs none. That each
+src/access.stet). The exceptions are adding a program, and the ending of lapsed offers by a round or an
+extension. A list of choices belongs to no program, and needs none. That each
 write waits for the lock, and reads what it depends on afterward, is tested route by route. Every
 write also needs a caller whose token is held until the commit (`HeldToken`). That holding it keeps out
 a revoked one (8) is tested for each role.
@@ -168,8 +192,11 @@ a revoked one (8) is tested for each role.
 **Only tested:**
 - Reading applicants, claims, choices, places and the setup into a round, saving its result, and the SQL
   that lists its offers, waiting lists and transfers. Generated histories of two programs compare these
-  with a model, over generated setups, lists, joint rounds, answers, cancellations, overturned claims and
-  deadlines.
+  with a model, over generated setups, lists, joint rounds, answers, cancellations, overturned claims,
+  deadlines and extensions.
+- That an extension only makes a deadline later (12), changes nobody else's application (13), and is
+  refused just when it should be. The histories compare each one with the model. NOTES.md's question 3
+  has the one exception to 13. In a program of 50,000, one takes about 0.1 seconds.
 - That a joint round ends, that someone who lists nothing gets the earliest that they can win, and that
   each program's result is what it would be if those who sit it out had never come. A test compares
   40,000 small rounds with that, and where one differs, searches to see that no such result exists.
