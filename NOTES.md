@@ -113,8 +113,8 @@ The ticket doesn't settle these. Each has the answer that the program gives toda
   or else the earliest category's that rule 5 lets it borrow, going by who's waiting now. A place whose
   offer has lapsed is vacant, so the first to be extended gets it. No place is called back for it.
 - An answer is in time if it reaches the server before the deadline, even if it then has to wait. But
-  it's refused if a round or a review that began after the deadline ends the offer first. So can an
-  extension, but only one that needs its place, or is of another offer of mine.
+  it's refused if a round, a review or an extension that began after the deadline ends the offer first.
+  An extension only ends one whose place it needs, or another of the same applicant's.
 - A holder who moves to an earlier category keeps their status and their deadline.
 - A rank is a position among those in that round, so it improves as others leave.
 - A cutoff is the lowest ranked holder in the category after the round, whenever they won their place.
