@@ -30,7 +30,7 @@ while one of these is true, and the sooner staff extend it the better:
 
 | Code | Why |
 |-|-|
-| `placed_elsewhere` | The applicant has a place in another program. They can decline it or withdraw first |
+| `placed_elsewhere` | The applicant has a place in another program. Giving that up is final, and may not help, since this code hides the two below |
 | `not_qualified` | A claim that the category needs has been overturned |
 | `place_taken` | The category has no vacant place, and none that it may borrow |
 
@@ -122,7 +122,8 @@ A round's outcome for an application is `offered`, `switched` (from another prog
 an earlier category), `waiting`, or `placed_elsewhere` if they sat it out for a place that they prefer.
 
 ## What's proved, and what isn't
-The numbers are those of the rules in NOTES.md.
+The numbers are those of the rules in NOTES.md. Someone *sits a program out* if they end the round with a
+place that they prefer.
 
 **Proved** of what a round works out for each program, for any setup, applicants and earlier holders
 (src/results_rules.stet, which rests on src/allocation_rules.stet):
@@ -146,32 +147,36 @@ The numbers are those of the rules in NOTES.md.
 
 **Checked on every round,** before anything is saved. It's proved that a round which passes the check
 keeps these (src/matching_rules.stet), but only tested that none fails it:
-- Someone sits a program out just if they end the round with another place, and haven't listed this
-  program above it (2, 5). Their `placed_in` is that place's program.
+- Those who sit a program out are exactly those who end the round with another place, and haven't listed
+  this program above it (2, 5). Their `placed_in` is that place's program.
 - Nobody ends with two places. A holder keeps theirs, or gets one that they listed above it (3).
 
 **Proved of a round's whole result,** once it has passed that check (`work_out`, in src/results.stet):
 - Each outcome is the right one. Someone who's new to a program is `switched` if they held a place, and
   otherwise `offered`. A holder who stays is `kept` in the same category, and otherwise `moved`. The rest
-  are `placed_elsewhere` if they end with a place that they haven't listed this above, and otherwise
-  `waiting`.
+  are `placed_elsewhere` if they sit the program out, and otherwise `waiting`.
 - Only someone who ends with a place in another program is `placed_elsewhere`, and only someone who began
-  with one is `switched`. That it's another program assumes that nobody applies to one twice, which the
-  database ensures, and that a holder's application and their place were read alike.
+  with one is `switched`. This assumes that nobody applies to a program twice, which the database
+  ensures, and that each holder's place was read correctly, which is only tested.
 
 Also proved:
-- Given the place that someone held, their new one has the same status, and no less time to answer.
-- An explanation has the cutoffs, waiting positions and unmet criteria of the record that it's given, and
-  each `reason` is true of that record. The wording of its `message` is only tested.
+- When a round keeps, moves or switches a holder, they stay `offered` or `enrolled` as they were, and have
+  no less time to answer.
+- For each category, an explanation's cutoff, waiting position, unmet criteria and `reason` agree with the
+  round's record. `no_places` means that nobody holds a place there, even if it has some that are lent out.
+  The rest of the explanation is only tested, including the wording of each `message`.
 - A setup that's accepted has no repeated code, and only passes places to its own categories.
-- No answer or withdrawal turns into a place without an offer, and each program's turn always ends.
-- Only an extension brings back a lapsed offer, and nothing brings back a declined or a canceled one.
-- When a lapsed offer has to borrow a place, it's from the earliest category that has one vacant, lists the
-  offer's category, and has nobody waiting for it or ahead on its list (5). If there's such a category,
-  one is found. Finding what's vacant and who's waiting is only tested.
+- Outside a round, nobody gets a place without an offer. Only an extension brings back a lapsed offer, and
+  nothing brings back a declined or canceled application. That rounds leave those out is only tested.
+- When an extension looks for a place to borrow, it finds the earliest category that may lend one, if any
+  may. That category has a vacant place, and passes places to the offer's category. Nobody is waiting for
+  the lender, or for a category earlier on its list (5). Finding what's vacant and who's waiting is only
+  tested, and so is when to look. Until the program's next round, a lapsed offer gets its old place back
+  if that's vacant, even a borrowed one that someone is now waiting for (NOTES.md, question 2).
 
 The proofs start from the rows as they were read, and stop at the values to be saved or sent. They cover
-the calls that return: a round whose rows made no sense would panic, and save nothing.
+the calls that return: a round whose rows made no sense would panic, and save nothing. The step that fills
+one program's vacant places is proved to end, but a whole round isn't.
 
 **Checked by the database** at each commit, whichever program writes (src/database.stet):
 - An account holds at most one place in the university (3), and no category gives out more of its own
@@ -195,8 +200,9 @@ a revoked one (8) is tested for each role.
   with a model, over generated setups, lists, joint rounds, answers, cancellations, overturned claims,
   deadlines and extensions.
 - That an extension only makes a deadline later (12), changes nobody else's application (13), and is
-  refused just when it should be. The histories compare each one with the model. NOTES.md's question 3
-  has the one exception to 13. In a program of 50,000, one takes about 0.1 seconds.
+  refused just when it should be. The histories compare each one with the model. Rule 13 can fail in a race:
+  an extension can take the place of someone whose timely answer is still waiting to be saved
+  (REVIEWS.md). In a program of 50,000, an extension takes about 0.1 seconds.
 - That a joint round ends, that someone who lists nothing gets the earliest that they can win, and that
   each program's result is what it would be if those who sit it out had never come. A test compares
   40,000 small rounds with that, and where one differs, searches to see that no such result exists.
