@@ -61,3 +61,76 @@ I saw each of these. Most follow from README.md or NOTES.md, and each could hurt
    name and CPF in the claims, and their exact score in the round.
 8. **Should waiting answers hold up everyone else?** With 40 acceptances behind an 11-second round, a
    stranger's `GET /programs/1` and `PUT /choices` each took 9 seconds. NOTES.md says that a list doesn't wait.
+
+## 2027-01-07, a second review, at 0b6da0a
+The code hasn't changed, so the bugs above still stand. I looked elsewhere, and tried:
+- 13.5 million small joint rounds, by calling `match_up` with the checks in src/matching.tests. None
+  panicked, passed anyone over or gave anyone two places. They found bug 2.
+- A minute of rounds, extensions, overturned claims, answers and lists, from 16 callers on two copies.
+  Its 87,000 requests had no 5xx or deadlock. A dump and restore then kept every explanation.
+- Extensions, answers and cancellations that queue behind a round, and staff revoking each other at once.
+- Eight rounds of 100 programs, with eight overlapping reserved categories, 97,000 applications, lapses
+  and appeals. Each took at most 4 seconds. Paging through six of the lists lost and repeated nothing.
+- Repeated rounds of 10,000 open places, the longest names and evidence, codes such as `null`, odd
+  queries, and a repeated key for a large round or a retracted claim.
+
+### Bugs
+**1. An extension that's sent before the deadline is overtaken by a later round, and the place is lost.**
+
+- Input: Law has two open places, offered to Ana and Bia until T. Two others wait. A joint round of 100
+  other programs runs from just before T until after it. During it, and before T, a member of staff
+  extends Ana's offer and then Bia's, with an issued token and without waiting for the first reply. After
+  T, with the joint round still running, a colleague starts Law's round.
+- Right answer: both extensions are 200, and the round keeps both. The ticket says that extending "works
+  on an unanswered offer", and each was sent before the offer lapsed, and before Law's round was asked
+  for. NOTES.md lets a later round overtake an answer, but doesn't say so of an extension.
+- What it did, 5 times in 5: Ana's is 200, and Bia's is 409 with `place_taken`, since the round gave her
+  place away. A single extension is lost too, 5 times in 5, if it's sent by whoever started the joint
+  round. Sent by someone else, it worked 3 times in 3.
+
+**2. A joint round leaves Davi out and a place empty, though a result that keeps every rule seats him.**
+
+- Input: Law and Medicine have one open place each. Arts, added last, has no open place, and then
+  `income` with none, `school` with one, and `disability` with one, which passes to `income` and then
+  `open`. Each requires a criterion of its own. In Arts, Ana and Bia are verified for `income` and
+  `school`. Law ranks Bia, Caio. Medicine ranks Caio, Bia. Arts ranks Davi, Ana, Bia. Bia lists Medicine,
+  Arts, Law, and Caio lists Law, Medicine. Ana and Davi list Arts. Staff run all three together.
+- Right answer: Ana has `school`, and Davi has `open`, with the place from `disability`. Bia ends in
+  Medicine, so nobody is waiting for `income`, and "a place is only passed to a category where someone is
+  waiting". All four then have their first choice.
+- What it did: Bia gets Medicine and Caio Law, but the `disability` place goes to Ana, in `income`.
+  `school` is unfilled, and Davi has no place. Another round changes nothing. If Bia doesn't apply to
+  Arts, which she sits out anyway, he gets in.
+- README.md only excuses "a round where no result keeps every rule". NOTES.md also excuses "any that ten
+  attempts don't solve", but the ticket for joint rounds didn't. It's rare: of 9 million rounds of four or
+  five people who listed everything, 62 missed such a result, and 16 of those left out someone whom it seats.
+
+**3. An extended offer that lapses again is refused its own vacant place.**
+
+- Input: Law has no open place, `school` with none, and `income` with one, which passes to `school`. Ana
+  is verified for `school`, and Bia's claim for `income` is rejected. Round 1 offers Ana `school`. It
+  lapses, and round 2 makes no offer. Staff extend it, and she has the place from `income` again. Bia wins
+  her appeal. Ana's offer lapses again, and with no round since, staff extend it again.
+- Right answer: 200. README.md says "Until the program's next round, a lapsed offer gets its old place
+  back if that's vacant, even a borrowed one that someone is now waiting for". The ticket says that an
+  extended offer is "an offer like any other, and can be extended again".
+- What it did: 409 with `place_taken`, though nobody holds the place. After the same appeal, extending
+  an offer that has lapsed only once, with no round since, is 200.
+
+### For the owner to decide
+I saw each of these too.
+
+1. **Should a setup be allowed to drop a criterion that people have claimed?** Bia is verified for
+   `low_incme`. Staff correct the spelling with `PUT /programs/:id`, close, and run a round, with no
+   warning. Her claim still shows `verified`, but she waits, and the `income` place goes to Caio, who has
+   no claim. She can no longer claim the new spelling, and the program can't reopen.
+2. **Should an extension call a place back?** Bia's `income` offer lapses, and round 2 lends the place to
+   Caio, in `open`. Ana then gives up the open place. It's vacant and nobody is waiting, but extending
+   Bia's offer is `place_taken`. It works after a round that makes no offer, which nothing tells staff.
+3. **Should overturning a claim flag the same claim in other programs?** Ana's `low_income` claim is
+   overturned in Law. The next round offers her Medicine's `income` place, on the same evidence.
+4. **Should an answer follow a switch?** Ana accepts Law while a round is switching her to Medicine. She
+   gets 409, "the application is waiting", with no word of the new offer that she now has to accept.
+   Withdrawing or canceling then answers 200, and she still holds the place in Medicine.
+5. **Should an empty filter be refused?** `GET /accounts?cpf=` lists every account, so a script that's
+   given a blank CPF, and takes the first match, gets the wrong person.
