@@ -1,0 +1,123 @@
+// Requests that arrive before a deadline, and are still on their way when it passes.
+import json
+import keys
+import sql
+import tasks
+import server/db
+import server/scenarios { Reply, TestClient, wait }
+import server/test_db
+import ./scenes {
+  Entrant, add_applicant, add_staff, admin, enter, extend, new_program, places_of, set_score,
+  start_round, with_server,
+}
+
+with scenarios
+with Keys, keys.KeyChecks = scenes.test_keys()
+
+const law = 1
+const medicine = 2
+const arts = 3
+
+// Adds a program with those open places, and closes it once they've applied, in order of rank.
+fn add_program(places: Int, clients: [TestClient]) -> List<Entrant> {
+  program = new_program(json.object().put("name", "Law").put("open_places", places).finish())
+  entrants = clients.map(client => enter(client, program))
+  for at, entrant in entrants { _ = set_score(program, entrant.id, "{100 - at}") }
+  _ = admin().post("/programs/{program}/close", "")
+  entrants
+}
+
+fn deadline_in(reply: Reply) -> Moment { json.decode<Moment>(reply.json_at("respond_by")) }
+
+fn round_by(staff: TestClient, programs: [Int]) -> Reply {
+  body = json.object().put("program_ids", copy programs).put("respond_by", Clock.now() + 1h)
+  staff.post("/rounds", body.finish())
+}
+
+fn sleep_until(moment: Moment) { _ = tasks.sleep(moment - Clock.now()) }
+
+// Keeps the lock until that moment.
+fn hold(lock: sql.Statement, until: Moment) {
+  with db.Pool = db.new_pool(), db.Db = test_db.of_scene() {
+    db.transaction_no_retry(tx => {
+      _ = tx.execute_and_count(lock)
+      while Clock.now() < until {
+        sleep_until(min(until, Clock.now() + 2s))
+        _ = tx.one<Int>("select 1")  // An idle transaction is rolled back.
+      }
+    })
+  }
+}
+
+// A joint round runs from 3 seconds before the deadline until 3 seconds after it. Meanwhile the
+// `count` requests of `timely` are sent in order, without waiting for replies, and then `late` is
+// sent after the deadline.
+fn during_long_round(
+  staff: TestClient,
+  programs: [Int],
+  deadline: Moment,
+  count: Int,
+  timely: concurrent fn(Int) -> Reply,
+  late: concurrent fn() -> Reply,
+) -> (List<Reply>, Reply) {
+  wait(deadline - 4s - Clock.now())
+  (_, replies) = tasks.all(
+    () => hold("lock table tally", deadline + 3s),
+    () => tasks.map_index(count + 2, at => {
+      if at < count {
+        sleep_until(deadline - 2s + 20ms * at)
+        return timely(at)
+      }
+
+      sleep_until(if at == count { deadline + 1s } else { deadline - 3s })
+      if at == count { late() } else { round_by(staff, programs) }
+    }),
+  )
+
+  expect replies[count + 1].status() == 201
+  (copy replies[..count], copy replies[count])
+}
+
+test "an acceptance that's queued behind its owner's withdrawal keeps its place from an extension" {
+  with_server(() => {
+    clients = [add_applicant("ana"), add_applicant("bia")]
+    (people, waiting) = (add_program(1, clients), add_program(0, clients[1..])[0])
+    _ = add_program(1, [])
+    _ = start_round(law)
+    wait(2h)
+    deadline = deadline_in(start_round(law))
+
+    (answers, extension) = during_long_round(
+      add_staff("zeca"),
+      [medicine, arts],
+      deadline,
+      2,
+      at => if at == 0 { waiting.post("/withdraw") } else { people[1].post("/accept") },
+      () => extend(people[0].id, deadline + 24h),
+    )
+
+    expect answers.map(reply => reply.status()) == [200, 200] and people[1].status() == "enrolled"
+    expect extension.status() == 409 and extension.text_at("code") == "place_taken"
+    expect people[0].status() == "expired"
+  })
+}
+
+test "more acceptances than there are connections outlast another program's round" {
+  with_server(() => {
+    people = add_program(41, List.filled_by(41, at => add_applicant("person{at}")))
+    _ = add_program(1, [add_applicant("caio")])
+    _ = add_program(1, [])
+    (deadline, yara) = (deadline_in(start_round(law)), add_staff("yara"))
+    (answers, round) = during_long_round(
+      add_staff("zeca"),
+      [law, arts],
+      deadline,
+      40,
+      at => people[at].post("/accept"),
+      () => round_by(yara, [medicine]),
+    )
+
+    expect round.status() == 201 and answers.all(reply => reply.status() == 200)
+    expect people[40].post("/accept").status() == 409 and people[40].status() == "expired"
+  })
+}
