@@ -121,3 +121,28 @@ test "more acceptances than there are connections outlast another program's roun
     expect people[40].post("/accept").status() == 409 and people[40].status() == "expired"
   })
 }
+
+test "extensions that are queued behind a round keep their offers from a later one" {
+  is_their_round = each(false, true)
+  with_server(() => {
+    people = add_program(2, ["ana", "bia", "caio", "davi"].map(name => add_applicant(name)))
+    for _ in [medicine, arts] { _ = add_program(1, []) }
+    (deadline, zeca, yara) = (deadline_in(start_round(law)), add_staff("zeca"), add_staff("yara"))
+    (extensions, round) = during_long_round(
+      if is_their_round { zeca } else { admin() },
+      [medicine, arts],
+      deadline,
+      2,
+      at => extend(people[at].id, deadline + 24h, zeca),
+      () => round_by(yara, [law]),
+    )
+
+    expect extensions.map(reply => reply.status()) == [200, 200] and round.status() == 201
+    for kept in people[..2] {
+      expect kept.get("/explanation").text_at("outcome") == "kept"
+      expect deadline_in(kept.get()) == deadline + 24h
+    }
+
+    expect admin().get("/programs/{law}/rounds/2/offers").int_at("items.size") == 0
+  })
+}
