@@ -261,5 +261,14 @@ pub Migrations is db.Schema {
         alter table entry add placed_in bigint
         """,
     ),
+    // An answer or an extension that arrived in time may be on its way for this long.
+    db_rules.on_update(
+      "offer_awaits_answers",
+      "application",
+      """
+        old.status <> 'offered' or new.status <> 'expired'
+          or old.respond_by <= clock_timestamp() - interval '30 seconds'
+        """,
+    ),
   ]
 }

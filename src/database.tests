@@ -86,6 +86,22 @@ test "a claim can't be rejected while another writer seats its applicant" {
   })
 }
 
+test "an offer can't be ended as lapsed until 30 seconds after its deadline" {
+  with_server(() => {
+    _ = after_a_round()
+    for (time, result) in [
+      (1h, broke("offer_awaits_answers")),
+      (29s, broke("offer_awaits_answers")),
+      (1s, "saved"),
+    ] {
+      scenarios.wait(time)
+      expect send(
+        "update application set status = 'expired', category = null, origin = null where id = 1"
+      ) == result
+    }
+  })
+}
+
 // All that the round tells its applicants and staff.
 fn told(people: [Entrant]) -> List<Text> {
   people.map(person => Text(person.get("/explanation?round=1").body))

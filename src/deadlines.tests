@@ -7,8 +7,8 @@ import server/db
 import server/scenarios { Reply, TestClient, wait }
 import server/test_db
 import ./scenes {
-  Entrant, add_applicant, add_staff, admin, enter, extend, new_program, places_of, set_score,
-  start_round, with_server,
+  Entrant, add_applicant, add_reviewer, add_staff, admin, enter, enter_all, extend, new_program,
+  set_score, start_round, with_server,
 }
 
 with scenarios
@@ -145,4 +145,109 @@ test "extensions that are queued behind a round keep their offers from a later o
 
     expect admin().get("/programs/{law}/rounds/2/offers").int_at("items.size") == 0
   })
+}
+
+// ## Any request, and any rivals
+
+table Request | status: Str {
+  accept      | "enrolled"
+  decline     | "declined"
+  withdraw    | "withdrawn"
+  extend      | "offered"
+}
+
+// Every write that can end Bia's offer as lapsed, and a round that has no need to.
+type Rival =
+  | law_round
+  | joint_round
+  | round_where_she_waits
+  | unrelated_round
+  | extension_for_ana
+  | extension_of_her_other_offer
+  | overturned_claim
+
+type SecondsAfter = Int where -2 <= it <= 30
+type Rivals = List<(Rival, SecondsAfter)> where it.size <= 3
+type SecondsHeld = Int where 0 <= it < 30
+
+const music = 4
+
+const law_setup: Str = `
+  {"name":"Law","open_places":1,"reserved":[{"code":"income","places":0,"requires":["low_income"]}]}
+  `
+
+// Law's one place was offered to Ana, and is now offered to Bia, while Caio waits. Bia has let
+// Medicine's offer lapse, waits for Arts, and has a claim that her place doesn't depend on.
+data Cast { ana: Entrant, bia: Entrant, other_offer: Entrant, rui: TestClient, deadline: Moment }
+
+fn with_contested_place() -> Cast {
+  rui = add_reviewer("rui")
+  people = enter_all(new_program(law_setup), rui, [(9, []), (8, ["low_income"]), (7, [])])
+  other_offer = add_program(1, [people[1].client])[0]
+  _ = add_program(1, [people[1].client])
+  _ = add_program(1, [add_applicant("davi")])
+  for program in [law, medicine] { _ = start_round(program) }
+  wait(2h)
+  Cast { ana: people[0], bia: people[1], other_offer, rui, deadline: deadline_in(start_round(law)) }
+}
+
+fn Cast.send(self, rival: Rival) -> Reply {
+  match rival {
+    :law_round => start_round(law)
+    :joint_round => round_by(admin(), [law, medicine, arts])
+    :round_where_she_waits => start_round(arts)
+    :unrelated_round => start_round(music)
+    :extension_for_ana => extend(@ana.id, @deadline + 24h)
+    :extension_of_her_other_offer => extend(@other_offer.id, @deadline + 24h)
+    :overturned_claim => @rui.post("/claims/1/reviews", scenes.reject_after_all)
+  }
+}
+
+// The request is held up by its token's lock, which no rival needs. To them, it might as well be
+// waiting in another copy of the server.
+fn race(request: Request, is_timely: Bool, held: Duration, rivals: [(Rival, SecondsAfter)]) {
+  with_server(() => {
+    (cast, zeca) = (with_contested_place(), add_staff("zeca"))
+    sent_at = cast.deadline + if is_timely { 0s - 100ms } else { 100ms }
+    wait(cast.deadline - 3s - Clock.now())
+    (_, replies) = tasks.all(
+      () => hold(
+        "select pg_advisory_xact_lock(hashtext('token'), id::int) from account where name in ('person1_1', 'zeca')",
+        sent_at + held,
+      ),
+      () => tasks.map_index(rivals.size + 1, at => {
+        if rivals.get(at) is some((rival, after)) {
+          sleep_until(cast.deadline + 1s * after + 200ms)
+          return cast.send(rival)
+        }
+
+        sleep_until(sent_at)
+        if request is :extend { return extend(cast.bia.id, cast.deadline + 24h, zeca) }
+        cast.bia.post("/{request.name}")
+      }),
+    )
+
+    expect replies.all(reply => reply.status() is 200 | 201 | 409)
+    expect "{replies[rivals.size].status()} {cast.bia.status()}"
+      == if is_timely { "200 {request.status}" } else { "409 expired" }
+  })
+}
+
+test "a request that arrives in time counts, whatever is sent while it's held up" (
+  request: Request,
+  held: SecondsHeld,
+  rivals: Rivals,
+) {
+  set_time_limit(5m)
+  race(request, is_timely: true, 1s * held, rivals)
+}
+
+test "it counts against each rival, if it's held up for just under 30 seconds" {
+  set_time_limit(5m)
+  race(each(Request.accept, :extend), is_timely: true, 29.9s, [(each(Rival.all), 0)])
+}
+
+test "a late answer is refused, even while a round or an extension is waiting for timely ones" {
+  request = each(Request.accept, :decline, :withdraw)
+  race(request, is_timely: false, 5s, [(each(Rival.law_round, :extension_for_ana), 0)])
 }

@@ -115,7 +115,7 @@ test "a write that waited for the lock sees what has become of the application" 
       id = people[at].id
       client = if action == "cancel" { admin() } else { people[at].client }
       expect overtaken_by(
-        "update application set status = 'expired', category = null, origin = null where id = {id}",
+        "update application set status = 'declined', category = null, origin = null where id = {id}",
         () => client.post("/applications/{id}/{action}", ""),
       ) == "409 wrong_status"
     }
