@@ -10,9 +10,6 @@ The ticket doesn't settle these. Each has the answer that the program gives toda
 2. **Should a lapsed offer come back ahead of someone who has since come to wait for its place,** as by
    an appeal? Today it does, even if they rank higher, since its owner won it in an earlier round (rule 2).
    A borrowed place stays lent too, unless a round has since sent it home. The alternative is to refuse.
-3. **How soon after my offer lapses may an extension give its place to someone else?** Today at once, if
-   there's no other for them. So if I answered in time, and a busy server hasn't begun my answer yet, it
-   can be refused, as it can after a round. The alternative is to keep the place back for a minute or so.
 
 ## Rules that must always hold
 1. I'm considered for an open place before I use a reserved one.
@@ -37,6 +34,8 @@ The ticket doesn't settle these. Each has the answer that the program gives toda
 11. A joint round is saved for all of its programs, or for none.
 12. An extension never leaves me less time to answer.
 13. Extending someone else's offer never changes my place or my deadline.
+14. If my answer, or an extension of my offer, arrives in time, nobody else's round or extension makes
+    it late. This only covers a request that's held up for less than 30 seconds.
 
 ## Other rules
 - Staff create every account. An applicant's CPF is 11 digits with no punctuation, and has one account.
@@ -78,7 +77,7 @@ The ticket doesn't settle these. Each has the answer that the program gives toda
   compete there, and count as waiting for its lists, transfers and call-backs.
 - If I win a place that I prefer, I switch to it, even if I'd enrolled. If I was enrolled, I'm enrolled
   there. If I was offered, I'm offered it until the later of my old deadline and the round's.
-- An offer that lapses after a round began can still be switched by it.
+- An offer that lapses after a round was asked for keeps its place in that round, and can be switched.
 - The application that I left goes back to waiting. Its place is given out in the same round if its
   program is in it, and otherwise in that program's next. If I later lose or give up the new place, I
   compete for the old program again, and nobody is put out for me.
@@ -112,9 +111,10 @@ The ticket doesn't settle these. Each has the answer that the program gives toda
   vacant and its program has had no round since. Otherwise it takes a vacant one of the category's own,
   or else the earliest category's that rule 5 lets it borrow, going by who's waiting now. A place whose
   offer has lapsed is vacant, so the first to be extended gets it. No place is called back for it.
-- An answer is in time if it reaches the server before the deadline, even if it then has to wait. But
-  it's refused if a round, a review or an extension that began after the deadline ends the offer first.
-  An extension only ends one whose place it needs, or another of the same applicant's.
+- A lapsed offer is only ended 30 seconds or more after its deadline, and a write that needs to end one
+  waits until then. A round ends those of everyone in it, if they had lapsed when it was asked for. An
+  extension ends one whose place it needs, or another of the same applicant's. Overturning a verified
+  claim ends that application's. Other writes can go ahead of one that's waiting.
 - A holder who moves to an earlier category keeps their status and their deadline.
 - A rank is a position among those in that round, so it improves as others leave.
 - A cutoff is the lowest ranked holder in the category after the round, whenever they won their place.

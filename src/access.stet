@@ -71,14 +71,18 @@ fn hold_token(edit tx: Tx, user: User) -> HeldToken {
 }
 
 // Staff, on a route that writes.
-pub check StaffWriter { pub readonly staff: Staff<User>, token: HeldToken }
+pub check StaffWriter {
+  pub readonly staff: Staff<User>,
+  pub readonly arrived_at: Moment,
+  token: HeldToken,
+}
 
 pub StaffWriter is verbs.Caller<User> {
   checks = ["staff"]
 
   fn admit(take by: Staff<User>, _given: (), edit tx: Tx) -> StaffWriter {
     token = hold_token(edit tx, by.id)
-    StaffWriter { staff: by, token }
+    StaffWriter { arrived_at: by.id.arrived_at, staff: by, token }
   }
 }
 

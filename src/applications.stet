@@ -5,9 +5,11 @@ import sql { Row }
 import server/db { Page, Tx }
 import server/http { Created, MaybeStaff, Staff }
 import server/owned
+import server/row
 import server/row_ids { Id }
 import server/verbs { Verbs }
 import ./access { Applicant, Applications, Locked, StaffWriter, User }
+import ./deadlines
 import ./programs
 import ./quotas
 import ./statuses { Action, Status }
@@ -41,8 +43,8 @@ type Writable = sql.Writable<Applications, sql.Everyone>
 
 pub const has_lapsed: Sql = "status = 'offered' and respond_by <= now()"
 
-// An offer is over at its deadline, though its row only says so once the next round has run. An
-// answer may wait for a connection, so for one of those, what counts is when it arrived.
+// An offer is over at its deadline, though its row only says so once its place is needed. An
+// answer may be held up, so for one of those, what counts is when it arrived.
 fn current(rows: sql.Rows<Applications>, answered_at: Moment? = none) -> sql.Rows<Application> {
   is_over: sql.Fragment<Application> =
     "{has_lapsed} and respond_by <= coalesce({answered_at}, now())"
@@ -54,12 +56,13 @@ fn current(rows: sql.Rows<Applications>, answered_at: Moment? = none) -> sql.Row
     """
 }
 
-// This covers every program, since an offer in one can keep its holder out of the others' rounds.
-pub fn free_lapsed_offers(writer: StaffWriter, edit tx: Tx) {
-  expire_lapsed(edit tx, access.lapsed_offers(writer))
-}
-
+// Fails with `TooSoon` while a timely answer or extension may be on its way to one of them.
 pub fn expire_lapsed(edit tx: Tx, rows: Writable) {
+  time_left = row.required(tx.one<Duration?>("""
+    select max(respond_by) + {deadlines.grace} - clock_timestamp()
+    from {rows.read_only()} where {has_lapsed}
+    """))
+  if time_left is some(time) and time > 0s { fail deadlines.TooSoon { time_left: time } }
   tx.execute(
     "update {rows} set status = 'expired', category = null, origin = null where {has_lapsed}"
   )

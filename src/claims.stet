@@ -10,6 +10,7 @@ import server/row_ids { Id }
 import server/verbs { Verbs }
 import ./access { Applicant, Claims, Locked, Reviewer, User }
 import ./applications
+import ./deadlines
 import ./programs
 import ./quotas { Code }
 
@@ -18,7 +19,7 @@ pub fn add_routes(edit router: http.Router<User>) {
   router.change("DELETE /claims/:id", retract)
   router.read("GET /claims", list_claims)
   router.query("GET /claims/:id", show_claim)
-  router.change("POST /claims/:id/reviews", review)
+  deadlines.change(edit router, "POST /claims/:id/reviews", review)
   router.query("GET /claims/:id/reviews", list_reviews)
 }
 

@@ -251,3 +251,57 @@ test "a late answer is refused, even while a round or an extension is waiting fo
   request = each(Request.accept, :decline, :withdraw)
   race(request, is_timely: false, 5s, [(each(Rival.law_round, :extension_for_ana), 0)])
 }
+
+// ## Waiting
+
+test "a write only waits if it has to end an offer, and only until that one's grace is over" {
+  (rival, after) = (each(Rival.all), each(10s, 31s))
+  with_server(() => {
+    cast = with_contested_place()
+    wait(cast.deadline + after - Clock.now())
+    began = Clock.now()
+    expect cast.send(rival).status() is 200 | 201
+    expected = if rival is :unrelated_round or after > 30s { 0s } else { 20s }
+    expect expected <= Clock.now() - began < expected + 1s
+  })
+}
+
+test "an offer that has just lapsed is extended without a wait" {
+  with_server(() => {
+    cast = with_contested_place()
+    wait(cast.deadline + 1s - Clock.now())
+    expect extend(cast.bia.id, cast.deadline + 24h).status() == 200
+    expect Clock.now() < cast.deadline + 2s
+  })
+}
+
+test "a round doesn't wait again for an offer that lapses while it's waiting" {
+  with_server(() => {
+    people = add_program(2, [add_applicant("ana"), add_applicant("bia")])
+    deadline = deadline_in(start_round(law))
+    _ = extend(people[1].id, deadline + 20s)
+    wait(deadline + 1s - Clock.now())
+    expect start_round(law).int_at("categories.0.filled") == 1 and Clock.now() < deadline + 31s
+  })
+}
+
+test "a round that's repeated while it waits runs once, and a revoked token's doesn't run" {
+  is_revoked = each(false, true)
+  with_server(() => {
+    (cast, zeca) = (with_contested_place(), add_staff("zeca"))
+    wait(cast.deadline + 1s - Clock.now())
+    codes = tasks.map_index(3, at => {
+      sleep_until(cast.deadline + 2s * (at + 1))
+      if at < 2 {
+        return zeca.with_header("idempotency-key", "round 3")
+          .post("/programs/{law}/rounds", `{"respond_by":"2027-04-01T00:00:00Z"}`)
+          .status()
+      }
+
+      if is_revoked { admin().delete("/accounts/7/token").status() } else { 0 }
+    })
+
+    expect (codes, admin().get("/programs/{law}/rounds").int_at("items.size"))
+      == if is_revoked { ([401, 401, 204], 2) } else { ([201, 201, 0], 3) }
+  })
+}

@@ -5,18 +5,15 @@ import sql { Row }
 import server/db { Tx }
 import server/http { Staff }
 import server/row
-import server/verbs { Verbs }
 import ./access { Applications, Locked, StaffWriter, User }
 import ./applications { Application, has_lapsed }
+import ./deadlines
 import ./programs
 import ./quotas { Quota }
 import ./rounds
 
 pub fn add_routes(edit router: http.Router<User>) {
-  // It waits for any round, so it has as long as one does.
-  router.with(http.Options { time_limit: 2m }, group => {
-    group.change("POST /applications/:id/extend", extend_offer)
-  })
+  deadlines.change(edit router, "POST /applications/:id/extend", extend_offer)
 }
 
 data Extension is Json { respond_by: Moment }
@@ -54,13 +51,14 @@ fn regain_place(
   locked: Locked,
   lapsed: Application,
 ) -> (Text, Text) {
-  check_no_place(writer, edit tx, lapsed.applicant_id)
+  check_no_place(writer, edit tx, lapsed)
   all = programs.quotas_of(edit tx, lapsed.program_id)
   last = last_offer(writer.staff, edit tx, lapsed)
   (category, had) = (quotas.position_of(all, last.category), quotas.position_of(all, last.origin))
   check_qualifies(writer.staff, edit tx, lapsed, all[category])
 
-  rows = locked.applications_for_staff(writer)
+  // Its own row may still have a place, which it's about to replace.
+  rows = locked.applications_for_staff(writer).where("id <> {lapsed.id}")
   held = count_by_origin(edit tx, rows.read_only().where("not ({has_lapsed})"))
   is_vacant = all.map(one => (held.get(one.code) else 0) < one.places)
   origin = if last.is_latest and is_vacant[had] {
@@ -127,17 +125,11 @@ fn waited_for(staff: Staff<User>, edit tx: Tx, program_id: Int) -> List<Text> {
     """)
 }
 
-// Their lapsed offers are ended first, since the rows of those may still have places. That waits
-// for any answer that's being saved, and it counts if it was in time.
-fn check_no_place(writer: StaffWriter, edit tx: Tx, applicant_id: Int) {
-  applications.expire_lapsed(
-    edit tx,
-    access.lapsed_offers(writer).where("applicant_id = {applicant_id}"),
-  )
-
-  held =
-    tx.one<Int>("select id from {rounds.holders(writer.staff)} where applicant_id = {applicant_id}")
-  if held is not none {
+// Their other lapsed offers are ended first, since the rows of those may still have places.
+fn check_no_place(writer: StaffWriter, edit tx: Tx, lapsed: Application) {
+  is_other: sql.Where<Applications> = "applicant_id = {lapsed.applicant_id} and id <> {lapsed.id}"
+  applications.expire_lapsed(edit tx, access.lapsed_offers(writer).where(is_other))
+  if tx.one<Int>("select id from {rounds.holders(writer.staff).where(is_other)}") is not none {
     fail error.conflict("the applicant holds a place in another program", code: "placed_elsewhere")
   }
 }
@@ -177,7 +169,7 @@ fn count_by_origin(edit tx: Tx, rows: sql.Rows<Applications>) -> Map<Text, Int> 
 }
 
 // A vacant place may still be in a lapsed offer's row. This only ends one if it has to, and then
-// the one that lapsed first, since an answer that was sent in time may be on its way.
+// the one that lapsed first, whose grace is over soonest.
 fn make_room(edit tx: Tx, rows: sql.Writable<Applications, sql.Everyone>, quota: Quota) {
   given = rows.read_only().where("origin = {quota.code}")
   if row.required(tx.one<Int>("select count(*) from {given}")) < quota.places { return }

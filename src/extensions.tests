@@ -31,7 +31,9 @@ fn deadline_in(reply: Reply) -> Moment { json.decode<Moment>(reply.json_at("resp
 
 fn Cast.places(self) -> Text { places_of([@ana, @bia, @caio]) }
 fn Cast.day_after(self) -> Moment { @deadline + 24h }
-fn Cast.let_lapse(self) { wait(@deadline - Clock.now()) }
+
+// A long wait can end a millisecond or so early.
+fn Cast.let_lapse(self) { wait(@deadline + 5ms - Clock.now()) }
 
 // Extends it to the day after, and sees that it's then an offer in that category.
 fn Cast.expect_extended(self, who: Entrant, category: Str) {
@@ -130,9 +132,8 @@ test "it comes back after another program's round has ended it" {
   with_server(() => {
     cast = after_first_round()
     cast.let_lapse()
-    medicine = new_program()
-    _ = enter_all(medicine, cast.rui, [(9, [])])
-    expect start_round(medicine).status() == 201
+    _ = offer_medicine(cast.bia.client).post("/decline")
+    expect test_db.rows("select status from application where id = {cast.bia.id}") == [["expired"]]
     cast.expect_extended(cast.bia, "income")
   })
 }
@@ -236,8 +237,7 @@ test "it doesn't come back while its owner has a place in another program, even 
   })
 }
 
-// Whoever has lapsed keeps their row's place, so an answer that they sent in time would still
-// count.
+// Whoever has lapsed keeps their row's place, so there's no need to wait for their answer.
 test "it ends no other lapsed offer unless it needs that one's place" {
   with_server(() => {
     program = new_program(`{"name":"Law","open_places":3}`)

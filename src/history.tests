@@ -30,7 +30,8 @@ data Plan { open_places: Few, reserved: [Reserve; 3] }
 
 type Action = accept | decline | withdraw | cancel
 
-// How far from now an extension goes. None of these can tie with a round's deadline.
+// How far from now an extension goes. None of these can tie with a round's deadline, even with the
+// half minutes that steps spend waiting after a lapse, which the model's clock leaves out.
 table Reach | time: Duration {
   past      | 0s - 1m
   short     | 52m

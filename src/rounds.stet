@@ -12,6 +12,7 @@ import server/row_ids { Id }
 import server/verbs { Verbs }
 import ./access { Locked, Rounds, StaffWriter, User }
 import ./applications { Application }
+import ./deadlines
 import ./matching
 import ./programs { Program }
 import ./results { Entrant, Entry, Outcome, Results, Tally }
@@ -19,9 +20,9 @@ import ./statuses { Status }
 
 pub fn add_routes(edit router: http.Router<User>) {
   // A round reads and records every application, and a joint one can have 100,000.
-  router.with(http.Options { cpu: 60s, memory: 1 << 30, time_limit: 2m }, group => {
-    group.change("POST /programs/:id/rounds", run_round)
-    group.change("POST /rounds", run_joint_round)
+  router.with(http.Options { cpu: 60s, memory: 1 << 30 }, group => {
+    deadlines.change(edit group, "POST /programs/:id/rounds", run_round)
+    deadlines.change(edit group, "POST /rounds", run_joint_round)
   })
 
   router.query("GET /programs/:id/rounds", list_rounds)
@@ -66,7 +67,7 @@ fn run_together(writer: StaffWriter, edit tx: Tx, ids: [Int], respond_by: Moment
 
   holding = lock_held_places(writer.staff, edit tx, ids)
   check_in_future(edit tx, respond_by)
-  applications.free_lapsed_offers(writer, edit tx)
+  free_lapsed_offers(writer, edit tx, ids)
   for locked in locks { check_ready(writer.staff, edit tx, locked.program) }
 
   (worked_out, held) = work_out(writer.staff, edit tx, ids)
@@ -107,6 +108,18 @@ pub fn check_in_future(edit tx: Tx, respond_by: Moment) {
 fn taking_part(staff: Staff<User>, program_ids: [Int]) -> sql.Rows<access.Applications> {
   access.applications_for_staff(staff)
     .where("program_id = any({program_ids}) and (status = 'waiting' or category is not null)")
+}
+
+// An offer in any program can keep its holder out of this round. One that lapses after the round
+// was asked for is left, so that it never waits for longer than the grace. The subquery goes by one
+// key, as in `entrants`.
+fn free_lapsed_offers(writer: StaffWriter, edit tx: Tx, ids: [Int]) {
+  applications.expire_lapsed(edit tx, access.lapsed_offers(writer).where("""
+    respond_by <= {writer.arrived_at} and (
+      select bool_or(own.program_id = any({ids}) and own.status in ('waiting', 'offered'))
+      from {access.applications_for_staff(writer.staff)} own
+      where own.applicant_id = application.applicant_id)
+    """))
 }
 
 // Going ahead without someone's score or review could give their place to someone ranked below

@@ -25,9 +25,9 @@ def call(method, path, body=None, token=TOKEN):
 
 
 def let_lapse(condition):
-    """Has the lowest ranked of those offers lapse, and returns its application's id."""
+    """Has the lowest ranked of those offers lapse, too long ago to wait for. Returns its id."""
     return sql(f"""
-        update application set respond_by = now() where id = (
+        update application set respond_by = now() - interval '1 minute' where id = (
           select id from application where status = 'offered' and {condition} order by score limit 1)
         returning id
         """)

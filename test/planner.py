@@ -69,7 +69,9 @@ def play(analyzed_at):
         assert call("GET", f"/applications/{ids[0]}/explanation?round=1")["round"] == 1
         sql("""
             update application set status = 'declined', category = null, origin = null
-            where status = 'offered' and id % 3 = 1
+            where status = 'offered' and id % 3 = 1;
+            update application set respond_by = now() - interval '1 minute'
+            where status = 'offered' and id % 3 = 2
             """)
         reach("large round")
 
