@@ -49,6 +49,9 @@ fn hold(lock: sql.Statement, until: Moment) {
   }
 }
 
+// It holds up anyone but the admin before their transaction begins.
+const sign_in_lock: Sql = "lock table account"
+
 // A joint round runs from 3 seconds before the deadline until 3 seconds after it. Meanwhile the
 // `count` requests of `timely` are sent in order, without waiting for replies, and then `late` is
 // sent after the deadline.
@@ -147,6 +150,36 @@ test "extensions that are queued behind a round keep their offers from a later o
   })
 }
 
+// A lapsed offer couldn't come back here, since Bia is waiting for the place that it had borrowed.
+test "an extension that arrives in time keeps the offer's place, though it begins too late" {
+  with_server(() => {
+    setup = `
+      {"name":"Law","open_places":0,"reserved":[
+        {"code":"school","places":0,"requires":["public_school"]},
+        {"code":"income","places":1,"requires":["low_income"],"passes_to":["school"]}]}
+      `
+    (rui, zeca) = (add_reviewer("rui"), add_staff("zeca"))
+    ana = enter_all(new_program(setup), rui, [(9, ["public_school"]), (8, ["low_income"])])[0]
+    _ = rui.post("/claims/2/reviews", scenes.reject_after_all)
+    _ = start_round(law)
+    wait(2h)
+    _ = start_round(law)
+    deadline = deadline_in(extend(ana.id, Clock.now() + 1h))
+    _ = rui.post("/claims/2/reviews", scenes.verify_after_all)
+
+    wait(deadline - 2s - Clock.now())
+    (_, reply) = tasks.all(
+      () => hold("{sign_in_lock}", deadline + 3s),
+      () => {
+        sleep_until(deadline - 1s)
+        extend(ana.id, deadline + 24h, zeca)
+      },
+    )
+
+    expect reply.status() == 200 and reply.text_at("category") == "school"
+  })
+}
+
 // ## Any request, and any rivals
 
 table Request | status: Str {
@@ -203,18 +236,27 @@ fn Cast.send(self, rival: Rival) -> Reply {
   }
 }
 
-// The request is held up by its token's lock, which no rival needs. To them, it might as well be
-// waiting in another copy of the server.
-fn race(request: Request, is_timely: Bool, held: Duration, rivals: [(Rival, SecondsAfter)]) {
+// The request is held up before its transaction or inside it, by a lock that the admin doesn't
+// need. To their rounds and extensions, it might as well be waiting in another copy of the server.
+fn race(
+  request: Request,
+  is_timely: Bool,
+  has_begun: Bool,
+  held: Duration,
+  rivals: [(Rival, SecondsAfter)],
+) {
+  lock: sql.Statement = if has_begun {
+    "select pg_advisory_xact_lock(hashtext('token'), id::int) from account where name in ('person1_1', 'zeca')"
+  } else {
+    "{sign_in_lock}"
+  }
+
   with_server(() => {
     (cast, zeca) = (with_contested_place(), add_staff("zeca"))
     sent_at = cast.deadline + if is_timely { 0s - 100ms } else { 100ms }
     wait(cast.deadline - 3s - Clock.now())
     (_, replies) = tasks.all(
-      () => hold(
-        "select pg_advisory_xact_lock(hashtext('token'), id::int) from account where name in ('person1_1', 'zeca')",
-        sent_at + held,
-      ),
+      () => hold(lock, sent_at + held),
       () => tasks.map_index(rivals.size + 1, at => {
         if rivals.get(at) is some((rival, after)) {
           sleep_until(cast.deadline + 1s * after + 200ms)
@@ -235,21 +277,25 @@ fn race(request: Request, is_timely: Bool, held: Duration, rivals: [(Rival, Seco
 
 test "a request that arrives in time counts, whatever is sent while it's held up" (
   request: Request,
+  has_begun: Bool,
   held: SecondsHeld,
   rivals: Rivals,
 ) {
   set_time_limit(5m)
-  race(request, is_timely: true, 1s * held, rivals)
+  race(request, is_timely: true, has_begun, 1s * held, rivals)
 }
 
 test "it counts against each rival, if it's held up for just under 30 seconds" {
   set_time_limit(5m)
-  race(each(Request.accept, :extend), is_timely: true, 29.9s, [(each(Rival.all), 0)])
+  (request, has_begun) = (each(Request.accept, :extend), each(false, true))
+  race(request, is_timely: true, has_begun, 29.9s, [(each(Rival.all), 0)])
 }
 
 test "a late answer is refused, even while a round or an extension is waiting for timely ones" {
   request = each(Request.accept, :decline, :withdraw)
-  race(request, is_timely: false, 5s, [(each(Rival.law_round, :extension_for_ana), 0)])
+  race(request, is_timely: false, has_begun: true, 5s, [
+    (each(Rival.law_round, :extension_for_ana), 0),
+  ])
 }
 
 // ## Waiting
