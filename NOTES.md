@@ -111,6 +111,8 @@ The ticket doesn't settle these. Each has the answer that the program gives toda
   vacant and its program has had no round since. Otherwise it takes a vacant one of the category's own,
   or else the earliest category's that rule 5 lets it borrow, going by who's waiting now. A place whose
   offer has lapsed is vacant, so the first to be extended gets it. No place is called back for it.
+- An answer or an extension is in time if it reaches any copy of the server before the offer's deadline.
+  An extension is still refused if its own new deadline passes while it waits.
 - A lapsed offer is only ended 30 seconds or more after its deadline, and a write that needs to end one
   waits until then. A round ends those of everyone in it, if they had lapsed when it was asked for. An
   extension ends one whose place it needs, or another of the same applicant's. Overturning a verified

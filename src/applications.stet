@@ -44,10 +44,10 @@ type Writable = sql.Writable<Applications, sql.Everyone>
 pub const has_lapsed: Sql = "status = 'offered' and respond_by <= now()"
 
 // An offer is over at its deadline, though its row only says so once its place is needed. An
-// answer may be held up, so for one of those, what counts is when it arrived.
-fn current(rows: sql.Rows<Applications>, answered_at: Moment? = none) -> sql.Rows<Application> {
+// answer or an extension may be held up, so for one of those, what counts is when it arrived.
+fn current(rows: sql.Rows<Applications>, arrived_at: Moment? = none) -> sql.Rows<Application> {
   is_over: sql.Fragment<Application> =
-    "{has_lapsed} and respond_by <= coalesce({answered_at}, now())"
+    "{has_lapsed} and respond_by <= coalesce({arrived_at}, now())"
   """
     select id, program_id, applicant_id, score, respond_by, choice,
       case when {is_over} then 'expired' else status end as status,
@@ -69,23 +69,28 @@ pub fn expire_lapsed(edit tx: Tx, rows: Writable) {
 }
 
 // Fails with 404 for one that isn't among `rows`, as if it didn't exist.
-pub fn find(edit tx: Tx, rows: sql.Rows<Applications>, id: Int) -> Application {
-  error.found(tx.find<Application>(current(rows), id))
+pub fn find(
+  edit tx: Tx,
+  rows: sql.Rows<Applications>,
+  id: Int,
+  arrived_at: Moment? = none,
+) -> Application {
+  error.found(tx.find<Application>(current(rows, arrived_at), id))
 }
 
 pub fn lock_program_of(edit tx: Tx, rows: sql.Rows<Applications>, id: Int) -> Locked {
   programs.lock(edit tx, find(edit tx, rows, id).program_id)
 }
 
-// Locks its own row too, as any program's round may end its offer.
+// Locks its own row too, as an extension in another program may end its offer.
 fn find_for_update(
   edit tx: Tx,
   rows: Writable,
   id: Int,
-  answered_at: Moment? = none,
+  arrived_at: Moment? = none,
 ) -> Application {
   tx.execute("select id from {rows} where id = {id} for update")
-  error.found(tx.find<Application>(current(rows.read_only(), answered_at), id))
+  find(edit tx, rows.read_only(), id, arrived_at)
 }
 
 // Someone who withdrew gets their application back as it was, so that applying again can't erase
@@ -153,7 +158,8 @@ fn cancel(writer: StaffWriter, edit tx: Tx, id: Int) -> Application {
 pub fn disqualify(edit tx: Tx, rows: Writable, id: Int, criterion: Str) {
   application = find_for_update(edit tx, rows, id)
 
-  // A lapsed offer's row still has its place, and an answer that began in time could yet accept it.
+  // A lapsed offer's row still has its place, and an answer that arrived in time could yet accept
+  // it.
   if application.status is :expired { expire_lapsed(edit tx, rows.where("id = {id}")) }
 
   code = application.category else return
@@ -173,9 +179,9 @@ fn act(
   rows: Writable,
   id: Int,
   action: Action,
-  answered_at: Moment? = none,
+  arrived_at: Moment? = none,
 ) -> Application {
-  status = find_for_update(edit tx, rows, id, answered_at).status_after(action)
+  status = find_for_update(edit tx, rows, id, arrived_at).status_after(action)
   var changes: sql.Assign<Applications, sql.Everyone> = "status = {status}, respond_by = null"
   if not status.holds_place() { changes.add("category = null, origin = null") }
   tx.must_change("update {rows} set {changes} where id = {id}")

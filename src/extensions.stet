@@ -22,7 +22,7 @@ fn extend_offer(writer: StaffWriter, edit tx: Tx, id: Int, new: Extension) -> Ap
   rounds.take_turn(edit tx)
   locked = applications.lock_program_of(edit tx, access.applications_for_staff(writer.staff), id)
   rows = locked.applications_for_staff(writer)
-  before = applications.find(edit tx, rows.read_only(), id)
+  before = applications.find(edit tx, rows.read_only(), id, writer.arrived_at)
   status = before.status_after(:extend)
   rounds.check_in_future(edit tx, new.respond_by)
   if before.respond_by is some(own) and new.respond_by <= own {
