@@ -12,10 +12,18 @@ from contextlib import contextmanager
 TOKEN = "the-admin-token-for-this-script"
 
 
-def call(method, path, body=None, token=TOKEN):
+def port(copy):
+    return int(os.environ["PORT"]) + copy
+
+
+def url(copy):
+    return f"http://127.0.0.1:{port(copy)}"
+
+
+def call(method, path, body=None, token=TOKEN, copy=0):
     data = None if body is None else json.dumps(body).encode()
     headers = {"authorization": f"Bearer {token}", "content-type": "application/json"}
-    request = urllib.request.Request(os.environ["URL"] + path, data, headers, method=method)
+    request = urllib.request.Request(url(copy) + path, data, headers, method=method)
     began = time.monotonic()
     with urllib.request.urlopen(request, timeout=180) as reply:
         text = reply.read()
@@ -46,25 +54,26 @@ def sql(statements):
     return subprocess.run(command, check=True, stdout=subprocess.PIPE, text=True).stdout.strip()
 
 
-def wait_until_up():
+def wait_until_up(copy):
     for _ in range(300):
         try:
-            return urllib.request.urlopen(os.environ["URL"] + "/healthz", timeout=5).close()
+            return urllib.request.urlopen(url(copy) + "/healthz", timeout=5).close()
         except OSError:
             time.sleep(0.2)
     sys.exit("the server didn't start")
 
 
 @contextmanager
-def server():
+def server(copy=0, **settings):
     if not shutil.which("psql"):
         with open(os.environ["SKIP_FILE"], "w") as reason:
             reason.write("psql isn't installed\n")
         sys.exit(0)
 
-    process = subprocess.Popen([os.environ["PROGRAM"]], env={**os.environ, "ADMIN_TOKEN": TOKEN})
+    env = {**os.environ, "ADMIN_TOKEN": TOKEN, "PORT": str(port(copy)), **settings}
+    process = subprocess.Popen([os.environ["PROGRAM"]], env=env)
     try:
-        wait_until_up()
+        wait_until_up(copy)
         yield
     finally:
         process.terminate()
