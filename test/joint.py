@@ -2,8 +2,10 @@
 """Runs the largest joint rounds through the built server: 100 programs and 100,000 applications.
 
 As in large.py, the applicants are written straight to the database, whose statistics are stale.
+The server is told that it has one processor, which is the hardest case for its other requests.
 """
 import time
+from concurrent.futures import ThreadPoolExecutor
 
 from harness import call, server, sql
 
@@ -26,13 +28,28 @@ def add_people(count):
         """)
 
 
+def longest_silence(running):
+    """An answer is timed from when the server hears it, so one that goes unheard can become late."""
+    longest = 0
+    while not running.done():
+        sent = time.monotonic()
+        call("GET", "/programs?limit=1")
+        longest = max(longest, time.monotonic() - sent)
+        time.sleep(0.05)
+    return longest
+
+
 def run_round(ids):
     """Returns how many places were filled."""
     assert sql("select count(*) from application") == str(APPLICATIONS)
     began = time.monotonic()
     body = {"program_ids": ids, "respond_by": "2999-01-01T00:00:00Z"}
-    rounds = call("POST", "/rounds", body)["rounds"]
-    assert time.monotonic() - began < 60
+    with ThreadPoolExecutor() as pool:
+        running = pool.submit(call, "POST", "/rounds", body)
+        unheard = longest_silence(running)
+    rounds, took = running.result()["rounds"], time.monotonic() - began
+    assert took < 60
+    assert unheard < took / 15, (unheard, took)
     assert [one["program_id"] for one in rounds] == ids
     filled = sum(tally["filled"] for one in rounds for tally in one["categories"])
     assert sql("select count(*) from application where category is not null") == str(filled)
@@ -88,6 +105,6 @@ def chain():
 
 
 for scene in [crowded, chain]:
-    with server():
+    with server(STET_CORES="1"):
         scene()
     sql("set client_min_messages = warning; drop schema public cascade; create schema public")
