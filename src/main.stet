@@ -55,10 +55,14 @@ pub fn main() {
   var opened = db.open_from_settings(db.all_read_committed())
   opened.migrate<database.Migrations>()
 
+  // A round keeps its core from reading requests for seconds, which would make timely answers late.
+  // So there's a second even on one processor, unless the settings rule that out.
+  least_cores = if port == 0 or Env.get("STET_CORES") is not none { 1 } else { 2 }
+
   // Up to four cores serve requests. They share what's created above, and the database's
   // connections. Each has its own copy of anything that's created inside this call
   // (`stet doc SERVICE.cores`).
-  cores.each(config.core_count(port), _ => {
+  cores.each(max(config.core_count(port), least_cores), _ => {
     with Db = opened {
       http.serve(
         host,

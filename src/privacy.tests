@@ -4,14 +4,21 @@
 import json
 import keys
 import server/scenarios { Reply, TestClient }
+import server/test_db
 import server/two_worlds
+import ./database
+import ./main
 import ./scenes {
   Entrant, add_applicant, add_reviewer, admin, enter, new_program, set_score, start_round,
-  with_server,
 }
 
 with scenarios
 with Keys, keys.KeyChecks = scenes.test_keys()
+
+// The two worlds' clocks only agree if the server has one core.
+fn with_server(scene: fn()) {
+  test_db.run(main.main, database.Migrations.steps, settings: ["STET_CORES=1"], scene)
+}
 
 const law: Str = `
   {"name":"Law","open_places":2,"reserved":[

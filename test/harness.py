@@ -64,14 +64,16 @@ def wait_until_up(copy):
 
 
 @contextmanager
-def server(copy=0, **settings):
+def server(copy=0, has_one_processor=False):
     if not shutil.which("psql"):
         with open(os.environ["SKIP_FILE"], "w") as reason:
             reason.write("psql isn't installed\n")
         sys.exit(0)
 
-    env = {**os.environ, "ADMIN_TOKEN": TOKEN, "PORT": str(port(copy)), **settings}
-    process = subprocess.Popen([os.environ["PROGRAM"]], env=env)
+    env = {**os.environ, "ADMIN_TOKEN": TOKEN, "PORT": str(port(copy))}
+    env.pop("STET_CORES", None)
+    processors = sorted(os.sched_getaffinity(0))[-1:] if has_one_processor else os.sched_getaffinity(0)
+    process = subprocess.Popen([os.environ["PROGRAM"]], env=env, preexec_fn=lambda: os.sched_setaffinity(0, processors))
     try:
         wait_until_up(copy)
         yield

@@ -2,7 +2,7 @@
 """Runs the largest joint rounds through the built server: 100 programs and 100,000 applications.
 
 As in large.py, the applicants are written straight to the database, whose statistics are stale.
-The server is told that it has one processor, which is the hardest case for its other requests.
+The server has one processor, which is the hardest case for its other requests.
 """
 import time
 from concurrent.futures import ThreadPoolExecutor
@@ -105,6 +105,6 @@ def chain():
 
 
 for scene in [crowded, chain]:
-    with server(STET_CORES="1"):
+    with server(has_one_processor=True):
         scene()
     sql("set client_min_messages = warning; drop schema public cascade; create schema public")
