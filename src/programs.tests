@@ -1,6 +1,8 @@
 import json
 import keys
-import ./scenes { add_applicant, new_program, admin, medicine, with_server }
+import ./scenes {
+  add_applicant, add_reviewer, admin, enter, medicine, new_program, places_of, with_server,
+}
 
 import server/scenarios
 
@@ -54,5 +56,36 @@ test "the largest setup fits in a request" {
 
     body = json.encode(Setup { name: "Law", open_places: 0, reserved })
     expect admin().post("/programs", body).int_at("reserved.size") == 50
+  })
+}
+
+// ## Criteria that have been claimed
+
+const misspelled: Str = `
+  {"name":"Law","open_places":0,"reserved":[
+    {"code":"income","places":1,"requires":["low_incme"],"passes_to":["open"]}]}
+  `
+
+fn corrected() -> Text { misspelled.replace("low_incme", "low_income") }
+
+test "a claimed criterion's spelling is only corrected once its claims have been rejected" {
+  with_server(() => {
+    (law, rui) = (new_program(misspelled), add_reviewer("rui"))
+    (caio, bia) = (enter(add_applicant("caio"), law), enter(add_applicant("bia"), law))
+    _ = rui.post("/claims/{bia.submit("low_incme").int_at("id")}/reviews", scenes.verify)
+    before = admin().get("/programs/{law}")
+    refused = admin().put("/programs/{law}", corrected().replace("Law", "Direito"))
+    expect refused.status() == 409 and refused.text_at("code") == "criterion_claimed"
+    expect refused.text_at("error").contains("low_incme")
+    expect admin().get("/programs/{law}").body == before.body
+
+    _ = rui.post("/claims/1/reviews", scenes.reject_after_all)
+    expect admin().put("/programs/{law}", corrected()).status() == 200
+    _ = rui.post("/claims/{bia.submit("low_income").int_at("id")}/reviews", scenes.verify)
+    _ = scenes.set_score(law, caio.id, "9")
+    _ = scenes.set_score(law, bia.id, "8")
+    _ = admin().post("/programs/{law}/close", "")
+    _ = scenes.start_round(law)
+    expect places_of([caio, bia]) == "waiting income"
   })
 }
