@@ -152,6 +152,17 @@ test "a write that waited for the lock sees what has become of the claims" {
   })
 }
 
+test "a setup that waited for the lock sees a claim that was made meanwhile" {
+  with_server(() => {
+    program = new_program()
+    ana = enter(add_applicant("ana"), program)
+    expect overtaken_by(
+      "insert into claim (application_id, criterion, evidence) values ({ana.id}, 'low_income', 'a payslip')",
+      () => admin().put("/programs/{program}", one_place),
+    ) == "409 criterion_claimed"
+  })
+}
+
 test "a claim that's overturned just after a round takes away the place that the round gave" {
   with_server(() => {
     (program, rui) = (new_program(), add_reviewer("rui"))

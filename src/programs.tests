@@ -89,3 +89,94 @@ test "a claimed criterion's spelling is only corrected once its claims have been
     expect places_of([caio, bia]) == "waiting income"
   })
 }
+
+table Fate   | stands: Bool {
+  pending    | true
+  verified   | true
+  withdrawn  | true  // Its application, once it's verified.
+  rejected   | false
+  taken_back | false
+  canceled   | false  // Likewise.
+  elsewhere  | false  // It's verified, but in another program.
+}
+
+// Someone new claims the criterion.
+fn add_claim(program: Int, other: Int, criterion: Str, fate: Fate, rui: scenarios.TestClient) {
+  entrant = enter(add_applicant("person"), if fate is :elsewhere { other } else { program })
+  path = "/claims/{entrant.submit(criterion).int_at("id")}"
+  reply = match fate {
+    :pending => return
+    :taken_back => entrant.client.delete(path)
+    :rejected => rui.post("{path}/reviews", scenes.reject)
+    else => rui.post("{path}/reviews", scenes.verify)
+  }
+
+  expect reply.status() < 300
+  if fate is :withdrawn { expect entrant.post("/withdraw").status() == 200 }
+  if fate is :canceled {
+    expect admin().post("/applications/{entrant.id}/cancel", "").status() == 200
+  }
+}
+
+test "a claim stands in the way if it's pending or verified, unless its application was canceled" {
+  fate = each(Fate.all)
+  with_server(() => {
+    (law, other) = (new_program(misspelled), new_program(misspelled))
+    add_claim(law, other, "low_incme", fate, add_reviewer("rui"))
+    renamed = misspelled.replace(`"income","places":1`, `"poor","places":3`)
+    expect admin().put("/programs/{law}", renamed).text_at("reserved.0.code") == "poor"
+    expect admin().put("/programs/{law}", corrected()).status()
+      == if fate.stands { 409 } else { 200 }
+  })
+}
+
+test "a setup's other refusals come first" {
+  with_server(() => {
+    law = new_program(misspelled)
+    add_claim(law, law, "low_incme", :verified, add_reviewer("rui"))
+    senseless = corrected().replace(`["open"]`, `["nowhere"]`)
+    expect admin().put("/programs/{law}", senseless).text_at("code") == "bad_destination"
+    _ = admin().post("/programs/{law}/close", "")
+    expect admin().put("/programs/{law}", corrected()).text_at("code") == "applications_closed"
+  })
+}
+
+type Criterion = public_school | low_income | disability
+
+// What each reserved category requires.
+type Needs = List<(Criterion, Criterion)> where it.size <= 3
+
+fn setup_for(needs: [(Criterion, Criterion)]) -> Text {
+  reserved = List.filled_by(needs.size, at => {
+    (first, second) = needs[at]
+    Quota { code: "c{at}", places: 1, requires: Set.of([first, second]).map(one => one.name) }
+  })
+
+  json.encode(Setup { name: "Law", open_places: 0, reserved })
+}
+
+test "whatever the setups, one is refused just if it would leave a standing claim with no use" (
+  changes: [(Criterion, Fate, Needs); 8],
+) {
+  set_time_limit(5m)
+  with_server(() => {
+    all = setup_for([(:public_school, :low_income), (:low_income, :disability)])
+    (law, other, rui) = (new_program(all), new_program(all), add_reviewer("rui"))
+    var standing = List<Criterion>()
+    for (criterion, fate, needs) in changes {
+      before = admin().get("/programs/{law}")
+      if before.contains(criterion.name) {
+        add_claim(law, other, criterion.name, fate, rui)
+        if fate.stands { standing.push(criterion) }
+      }
+
+      setup = setup_for(needs)
+      lost = standing.filter(one => not setup.contains(one.name))
+      reply = admin().put("/programs/{law}", setup)
+      expect reply.status() == if lost.is_empty() { 200 } else { 409 }
+      if lost.is_empty() { continue }
+      expect lost.any(one => reply.text_at("error").contains(one.name))
+      expect admin().get("/programs/{law}").body == before.body
+    }
+  })
+}
