@@ -36,6 +36,7 @@ The ticket doesn't settle these. Each has the answer that the program gives toda
 13. Extending someone else's offer never changes my place or my deadline.
 14. If my answer, or an extension of my offer, arrives in time, nobody else's round or extension makes
     it late. This only covers a request that's held up for less than 30 seconds.
+15. No change of setup drops a criterion while my claim to it stands.
 
 ## Other rules
 - Staff create every account. An applicant's CPF is 11 digits with no punctuation, and has one account.

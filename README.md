@@ -34,6 +34,13 @@ while one of these is true, and the sooner staff extend it the better:
 | `not_qualified` | A claim that the category needs has been overturned |
 | `place_taken` | The category has no vacant place, and none that it may borrow |
 
+**A new setup can't drop a criterion that has been claimed,** even to correct its spelling. If a category
+required it and none now would, a pending or verified claim to it in that program gets the setup refused
+with 409 and `criterion_claimed`. The error names one such criterion. Claims of withdrawn applications
+count, and those of canceled ones don't. The way through is for reviewers to reject those claims (with
+`overturn`, if they're verified), for staff to change the setup, and for applicants to claim again before
+applications close.
+
 ## Running it
 It needs Postgres 14 or later.
 

@@ -102,10 +102,36 @@ fn add_program(writer: StaffWriter, edit tx: Tx, setup: Setup) -> Created<View> 
 fn replace_setup(writer: StaffWriter, edit tx: Tx, id: Int, setup: Setup) -> View {
   locked = lock(edit tx, id)
   locked.program.check_taking_applications()
+  before = criteria_of(edit tx, id)
   tx.execute("update {locked.program_for_staff(writer)} set name = {setup.name} where id = {id}")
   tx.execute("delete from {locked.categories_for_staff(writer)} where program_id = {id}")
   save_quotas(writer, edit tx, locked, setup)
+  check_unclaimed(writer.staff, edit tx, id, before.difference(criteria_of(edit tx, id)).keys())
   view(edit tx, id)
+}
+
+fn criteria_of(edit tx: Tx, id: Int) -> Set<quotas.Code> {
+  Set.of(quotas_of(edit tx, id).flat_map(quota => copy quota.requires))
+}
+
+// A claim to a dropped criterion would count for nothing. Someone who withdrew can come back with
+// theirs, but a canceled application can't. The subquery goes by one key, as in `rounds.entrants`.
+fn check_unclaimed(staff: Staff<User>, edit tx: Tx, id: Int, dropped: [quotas.Code]) {
+  if dropped.is_empty() { return }
+  claimed = tx.one<Text>("""
+    select criterion from {access.claims_for_staff(staff)}
+    where criterion = any({dropped}) and status <> 'rejected' and (
+      select application.program_id = {id} and application.status <> 'canceled'
+      from {access.applications_for_staff(staff)} where application.id = claim.application_id)
+    limit 1
+    """)
+    else return
+
+  // Staff chose the criterion's name, and anyone who's signed in may see it.
+  fail error.conflict(
+    "{error.any_text("the setup drops {claimed}")}, which has a pending or verified claim",
+    code: "criterion_claimed",
+  )
 }
 
 data CategoryRow is Row { program_id: Int, position: Int, quota: Quota }
