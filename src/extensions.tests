@@ -237,6 +237,49 @@ test "it doesn't come back while its owner has a place in another program, even 
   })
 }
 
+// Law has one place, which Ana's lapsed offer has lost to Bia. Ana has enrolled in Medicine.
+// Returns their applications to Law, and then Ana's to Medicine.
+fn after_enrolling_elsewhere(
+  law_setup: Str,
+  criteria: List<Text>,
+  rui: TestClient,
+) -> List<Entrant> {
+  people = enter_all(new_program(law_setup), rui, [(9, criteria), (8, criteria)])
+  medicine = new_program(`{"name":"Medicine","open_places":1}`)
+  other = enter(people[0].client, medicine)
+  _ = set_score(medicine, other.id, "9")
+  _ = admin().post("/programs/{medicine}/close", "")
+  _ = start_round(law)
+  wait(2h)
+  _ = scenes.start_joint_round([law, medicine])
+  expect other.post("/accept").status() == 200 and people[1].status() == "offered"
+  people + [other]
+}
+
+test "a place in another program is only blamed once nothing else is in the way" {
+  with_server(() => {
+    all = after_enrolling_elsewhere(`{"name":"Law","open_places":1}`, [], add_reviewer("rui"))
+    (ana, bia, other, respond_by) = (all[0], all[1], all[2], Clock.now() + 24h)
+    expect refusal(ana.id, respond_by) == "409 place_taken"
+    _ = bia.post("/decline")
+    expect refusal(ana.id, respond_by) == "409 placed_elsewhere" and other.status() == "enrolled"
+    _ = other.post("/withdraw")
+    expect extend(ana.id, respond_by).status() == 200
+  })
+}
+
+test "an overturned claim is blamed before either place" {
+  with_server(() => {
+    rui = add_reviewer("rui")
+    reserved = setup.replace(`"open_places":1`, `"open_places":0`)
+    all = after_enrolling_elsewhere(reserved, ["low_income"], rui)
+    _ = rui.post("/claims/1/reviews", scenes.reject_after_all)
+    expect refusal(all[0].id, Clock.now() + 24h) == "409 not_qualified"
+    _ = all[1].post("/decline")
+    expect refusal(all[0].id, Clock.now() + 24h) == "409 not_qualified"
+  })
+}
+
 // Whoever has lapsed keeps their row's place, so there's no need to wait for their answer.
 test "it ends no other lapsed offer unless it needs that one's place" {
   with_server(() => {
