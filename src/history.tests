@@ -45,6 +45,7 @@ type Step =
   | act(Which, Who, Action)
   | overturn(Which, Who, Criterion)
   | extend(Which, Who, Reach)
+  | insist(Which, Who)  // An extension, for which they'll give up their other place.
   | list(Who, Listed)
   | pause
   | lapse
@@ -289,6 +290,22 @@ fn Program.extend(edit self, who: Who, other: Program, start: Moment, now: Durat
     == [[@known[who].origin]]
 }
 
+// This goes by what the server says, and not by the model's refusal: whoever is told that their
+// other place is in the way gives it up, and mustn't then be left with nothing.
+fn insist(edit programs: List<Program>, which: Which, who: Who, start: Moment, now: Duration) {
+  to = now + Reach.long.time
+  if programs[1 - which].known[who].category is none { return }
+  if not scenes.extend(programs[which].known[who].entrant.id, start + to)
+      .contains("placed_elsewhere") {
+    return
+  }
+
+  programs[1 - which].known[who].act(:withdraw)
+  other = copy programs[1 - which]
+  programs[which].extend(who, other, start, now, to)
+  expect programs[which].known[who].entrant.status() == "offered"
+}
+
 fn everyone_but(id: Int) -> List<Text> {
   listed = json.decode<Page<json.RawJson>>(admin().get("/applications").body)
   listed.items.map(one => Text(one.text())).filter(one => not one.contains("\"id\":{id},"))
@@ -304,9 +321,9 @@ fn Program.refusal(self, who: Who, other: Program, now: Duration, to: Duration) 
   if known.status == "offered" { return none }
 
   offer = known.lapsed_offer()
-  if other.known[who].category is not none { return "409 placed_elsewhere" }
   if not known.qualifies(@categories[@position(offer.category)]) { return "409 not_qualified" }
   if @place_for(offer, other) is none { return "409 place_taken" }
+  if other.known[who].category is not none { return "409 placed_elsewhere" }
   none
 }
 
@@ -617,6 +634,7 @@ fn play(setups: [List<Category>; 2], people: [Person; 5], steps: [Step], first: 
           other = copy programs[1 - which]
           programs[which].extend(who, other, start, now, now + reach.time)
         }
+        :insist(which, who) => insist(edit programs, which, who, start, now)
         :pause | :lapse => {
           time = if step is :pause { 35m } else { 1h }
           wait(time)
@@ -671,6 +689,18 @@ test "so does a history in which the first offers lapse, and staff try to extend
   extensions = List.filled_by(10, at => Step.extend(at % 2, (first + at / 2) % 5, :long))
   setups = [plans[0].categories(), plans[1].categories()]
   play(setups, people, [Step.lapse] + steps + extensions, first: :joint_round(0))
+}
+
+// After a second joint round, many whose first offer lapsed have a place in the other program.
+test "so does a history in which they give up any place that's said to be in the way" (
+  plan: Plan,
+  people: [Person; 5],
+  steps: Steps,
+) {
+  set_time_limit(5m)
+  insisting = List.filled_by(10, at => Step.insist(at % 2, at / 2))
+  setups = [medicine, plan.categories()]
+  play(setups, people, [Step.lapse, :joint_round(0)] + steps + insisting, first: :joint_round(0))
 }
 
 // Generated histories seldom get here. Person 2 is lent `income`'s place, and gives it back once 1
