@@ -37,6 +37,8 @@ The ticket doesn't settle these. Each has the answer that the program gives toda
 14. If my answer, or an extension of my offer, arrives in time, nobody else's round or extension makes
     it late. This only covers a request that's held up for less than 30 seconds.
 15. No change of setup drops a criterion while my claim to it stands.
+16. If an extension is refused with `placed_elsewhere`, then as things stand, giving up my other place
+    is all that it needs.
 
 ## Other rules
 - Staff create every account. An applicant's CPF is 11 digits with no punctuation, and has one account.

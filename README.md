@@ -26,13 +26,13 @@ unlisted program.
 **Staff can extend an offer,** even after it has lapsed and rounds have run. The new deadline has to be
 in the future (400, `deadline_passed`) and later than the offer's own (400, `deadline_not_later`). A
 lapsed offer comes back in the same category, but nobody is put out for it. So it's refused with 409
-while one of these is true, and the sooner staff extend it the better:
+while one of these is true, with the first code that applies. The sooner staff extend it the better.
 
 | Code | Why |
 |-|-|
-| `placed_elsewhere` | The applicant has a place in another program. Giving that up is final, and may not help, since this code hides the two below |
 | `not_qualified` | A claim that the category needs has been overturned |
 | `place_taken` | The category has no vacant place, and none that it may borrow |
+| `placed_elsewhere` | The applicant has a place in another program. As things stand, giving that up is all that it needs. But it's final, and a round or another extension could come in between |
 
 **A new setup can't drop a criterion that has been claimed,** even to correct its spelling. If a category
 required it and none now would, a pending or verified claim to it in that program gets the setup refused

@@ -298,6 +298,25 @@ test "a late answer is refused, even while a round or an extension is waiting fo
   ])
 }
 
+test "a place elsewhere isn't blamed while a timely acceptance may yet take the offer's own" {
+  with_server(() => {
+    cast = with_contested_place()
+    elsewhere = add_program(1, [cast.ana.client])[0]
+    _ = start_round(music + 1)
+    expect elsewhere.post("/accept").status() == 200
+    wait(cast.deadline - 2s - Clock.now())
+    (_, replies) = tasks.all(
+      () => hold("{sign_in_lock}", cast.deadline + 5s),
+      () => tasks.map_index(2, at => {
+        sleep_until(cast.deadline - 1s + 2s * at)
+        if at == 0 { cast.bia.post("/accept") } else { cast.send(:extension_for_ana) }
+      }),
+    )
+
+    expect replies[0].status() == 200 and replies[1].text_at("code") == "place_taken"
+  })
+}
+
 // ## Waiting
 
 test "a write only waits if it has to end an offer, and only until that one's grace is over" {

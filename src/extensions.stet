@@ -51,7 +51,6 @@ fn regain_place(
   locked: Locked,
   lapsed: Application,
 ) -> (Text, Text) {
-  check_no_place(writer, edit tx, lapsed)
   all = programs.quotas_of(edit tx, lapsed.program_id)
   last = last_offer(writer.staff, edit tx, lapsed)
   (category, had) = (quotas.position_of(all, last.category), quotas.position_of(all, last.origin))
@@ -72,6 +71,9 @@ fn regain_place(
   }
 
   make_room(edit tx, rows, all[origin])
+
+  // This comes last, since they may give up their other place on the strength of it.
+  check_no_place(writer, edit tx, lapsed)
   (last.category, Text(all[origin].code))
 }
 
