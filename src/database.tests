@@ -206,3 +206,17 @@ test "a round from before applicants had choices doesn't say where they were pla
     expect admin().get("/applications/1/explanation?round=2").json_at("placed_in") == "1"
   })
 }
+
+const distant_deadline: Sql = """
+  update application set status = 'offered', respond_by = '9999-12-31T23:59:59-03:00'
+  """
+
+test "a deadline after 9999 that an earlier build stored is brought back, and stops no round" {
+  steps = Migrations.steps[..28]  // Those of the build that added extensions.
+  test_db.run(main.main, steps, inserts: [round_before_choices, distant_deadline], () => {
+    expect start_round(1).status() == 201
+    shown = admin().get("/applications/1")
+    expect shown.text_at("status") == "offered"
+    expect shown.text_at("respond_by") == "9999-12-31T23:59:59.999999Z"
+  })
+}

@@ -370,3 +370,31 @@ test "a round that's repeated while it waits runs once, and a revoked token's do
       == if is_revoked { ([401, 401, 204], 2) } else { ([201, 201, 0], 3) }
   })
 }
+
+// ## Distant deadlines
+
+// Ana applies to Law and Medicine, and is offered Law.
+fn with_two_applications() -> Entrant {
+  client = add_applicant("ana")
+  ana = [law, medicine].map(_ => add_program(1, [client]))[0][0]
+  _ = start_round(law)
+  ana
+}
+
+fn expect_rounds_run() {
+  for program in [law, medicine] { expect start_round(program).status() == 201 }
+  expect round_by(admin(), [law, medicine]).status() == 201
+}
+
+fn until(deadline: Str) -> Text { json.object().put("respond_by", deadline).finish() }
+
+test "an extension can go to the end of 9999 in UTC, and no further" {
+  with_server(() => {
+    ana = with_two_applications()
+    (before, path) = (ana.get(), "/applications/{ana.id}/extend")
+    expect admin().post(path, until("9999-12-31T23:59:59-03:00")).status() == 400
+    expect ana.get().body == before.body
+    expect admin().post(path, until("9999-12-31T23:59:59Z")).status() == 200
+    expect_rounds_run()
+  })
+}
