@@ -398,3 +398,52 @@ test "an extension can go to the end of 9999 in UTC, and no further" {
     expect_rounds_run()
   })
 }
+
+type Hours = Int where -23 <= it <= 23
+type Hour = Int where 0 <= it < 24
+
+const saved: Sql =
+  "select respond_by from application union all select respond_by from round order by 1"
+
+// Medicine's round makes no offer, and Arts' makes one.
+test "any route takes a deadline just if it's before 10000 in UTC, and rounds then go on" (
+  hour: Hour,
+  is_end_of_hour: Bool,
+  offset: Hours,
+) {
+  set_time_limit(5m)
+  time = "{hour.zero_pad(2)}:{if is_end_of_hour { "59:59.999999" } else { "00:00" }}"
+  body = until("9999-12-31T{time}{if offset < 0 { "-" } else { "+" }}{offset.abs().zero_pad(2)}:00")
+  with_server(() => {
+    ana = with_two_applications()
+    _ = add_program(1, [add_applicant("bia")])
+    for path in [
+      "/applications/{ana.id}/extend",
+      "/programs/{medicine}/rounds",
+      "/programs/{arts}/rounds",
+    ] {
+      before = test_db.rows(saved)
+      status = admin().post(path, body).status()
+      if hour - offset < 24 {
+        expect status is 200 | 201
+      } else {
+        expect status == 400 and test_db.rows(saved) == before
+      }
+    }
+
+    expect_rounds_run()
+    expect start_round(arts).status() == 201
+  })
+}
+
+test "the limit is the last microsecond of 9999, even for a round that makes no offer" {
+  with_server(() => {
+    ana = with_two_applications()
+    for path in ["/applications/{ana.id}/extend", "/programs/{medicine}/rounds"] {
+      expect admin().post(path, until("9999-12-31T23:00:00-01:00")).status() == 400
+      expect admin().post(path, until("9999-12-31T23:59:59.999999Z")).status() is 200 | 201
+    }
+
+    expect_rounds_run()
+  })
+}
