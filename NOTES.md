@@ -110,6 +110,7 @@ The ticket doesn't settle these. Each has the answer that the program gives toda
   that application for good. So does letting it lapse, unless staff extend it.
 - There's no least time to answer an offer. Staff can extend one that's unanswered or has lapsed, to any
   later time that's in the future, and as often as they like. The round's own deadline stays as it was.
+- A deadline past the end of 9999 in UTC that an earlier build stored is brought back to that limit.
 - A lapsed offer comes back in the category that it was last in. It has the place that it had, if that's
   vacant and its program has had no round since. Otherwise it takes a vacant one of the category's own,
   or else the earliest category's that rule 5 lets it borrow, going by who's waiting now. A place whose

@@ -24,7 +24,8 @@ exceptions: a round where no result keeps every rule, and someone who'd be passe
 unlisted program.
 
 **Staff can extend an offer,** even after it has lapsed and rounds have run. The new deadline has to be
-in the future (400, `deadline_passed`) and later than the offer's own (400, `deadline_not_later`). A
+in the future (400, `deadline_passed`) and later than the offer's own (400, `deadline_not_later`). Like
+a round's, it can't be past the end of 9999 in UTC (400, `deadline_too_distant`). A
 lapsed offer comes back in the same category, but nobody is put out for it. So it's refused with 409
 while one of these is true, with the first code that applies. The sooner staff extend it the better.
 

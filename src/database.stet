@@ -270,5 +270,21 @@ pub Migrations is db.Schema {
           or old.respond_by <= clock_timestamp() - interval '30 seconds'
         """,
     ),
+    // A round can't read a later deadline. The rule comes before the repair, so that an earlier
+    // build that's still serving can't store another in between.
+    db.step(
+      "limit_deadlines",
+      """
+        alter table application add constraint deadline_is_readable
+          check (respond_by <= '9999-12-31 23:59:59.999999+00') not valid
+        """,
+    ),
+    db.step(
+      "bring_back_distant_deadlines",
+      """
+        update application set respond_by = '9999-12-31 23:59:59.999999+00'
+        where respond_by > '9999-12-31 23:59:59.999999+00'
+        """,
+    ),
   ]
 }

@@ -218,5 +218,6 @@ test "a deadline after 9999 that an earlier build stored is brought back, and st
     shown = admin().get("/applications/1")
     expect shown.text_at("status") == "offered"
     expect shown.text_at("respond_by") == "9999-12-31T23:59:59.999999Z"
+    expect send("{distant_deadline}").contains("deadline_is_readable")
   })
 }

@@ -24,7 +24,7 @@ fn extend_offer(writer: StaffWriter, edit tx: Tx, id: Int, new: Extension) -> Ap
   rows = locked.applications_for_staff(writer)
   before = applications.find(edit tx, rows.read_only(), id, writer.arrived_at)
   status = before.status_after(:extend)
-  rounds.check_in_future(edit tx, new.respond_by)
+  rounds.check_deadline(edit tx, new.respond_by)
   if before.respond_by is some(own) and new.respond_by <= own {
     fail error.bad_request(
       "respond_by has to be later than the offer's",

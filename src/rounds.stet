@@ -66,7 +66,7 @@ fn run_together(writer: StaffWriter, edit tx: Tx, ids: [Int], respond_by: Moment
   }
 
   holding = lock_held_places(writer.staff, edit tx, ids)
-  check_in_future(edit tx, respond_by)
+  check_deadline(edit tx, respond_by)
   free_lapsed_offers(writer, edit tx, ids)
   for locked in locks { check_ready(writer.staff, edit tx, locked.program) }
 
@@ -82,7 +82,7 @@ fn run_together(writer: StaffWriter, edit tx: Tx, ids: [Int], respond_by: Moment
     summary(edit tx, round)
   })
 
-  check_in_future(edit tx, respond_by)  // Again, after all that could have held it up.
+  check_deadline(edit tx, respond_by)  // Again, after all that could have held it up.
   summaries
 }
 
@@ -97,9 +97,20 @@ fn refusal(program: Program, why: error.Sentence, code: error.Sentence) -> error
   error.conflict("{error.any_text("program {program.id.value}, {program.name}")}: {why}", code)
 }
 
+// The start of the year 10000 in UTC. A round reads and saves deadlines as RFC 3339, which ends
+// there.
+const too_distant = Moment.from_seconds(253_402_300_800)
+
 // An offer that's lapsed when it's made would end its application for good. A round can be held up
 // for minutes, and `now()` stays at the time when it began.
-pub fn check_in_future(edit tx: Tx, respond_by: Moment) {
+pub fn check_deadline(edit tx: Tx, respond_by: Moment) {
+  if respond_by >= too_distant {
+    fail error.bad_request(
+      "respond_by can't be after the end of 9999 in UTC",
+      code: "deadline_too_distant",
+    )
+  }
+
   if not row.required(tx.one<Bool>("select {respond_by} > clock_timestamp()")) {
     fail error.bad_request("respond_by has to be in the future", code: "deadline_passed")
   }
