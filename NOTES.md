@@ -3,13 +3,9 @@
 ## Open questions
 The ticket doesn't settle these. Each has the answer that the program gives today.
 
-1. **What if a lapsed offer can't come back without breaking rule 3, 4 or 5?** The ticket says that
-   extending it works, but its place may have gone to someone else, its owner may have a place in another
-   program, or their claim may have been overturned. Today the rules come first, and it's refused with
-   409. Nobody is put out or switched, and no place is added. It works once the obstacle has gone.
-2. **Should a lapsed offer come back ahead of someone who has since come to wait for its place,** as by
-   an appeal? Today it does, even if they rank higher, since its owner won it in an earlier round (rule 2).
-   A borrowed place stays lent too, unless a round has since sent it home. The alternative is to refuse.
+1. **Should a rejected claim be verified on appeal after the setup has dropped its criterion?** Today it
+   can be, and then shows `verified` but counts for nothing, since no category requires it. Its owner has
+   to claim the new criterion while applications are open. The alternative is to refuse that review.
 
 ## Rules that must always hold
 1. I'm considered for an open place before I use a reserved one.
@@ -111,10 +107,14 @@ The ticket doesn't settle these. Each has the answer that the program gives toda
 - There's no least time to answer an offer. Staff can extend one that's unanswered or has lapsed, to any
   later time that's in the future, and as often as they like. The round's own deadline stays as it was.
 - A deadline past the end of 9999 in UTC that an earlier build stored is brought back to that limit.
-- A lapsed offer comes back in the category that it was last in. It has the place that it had, if that's
-  vacant and its program has had no round since. Otherwise it takes a vacant one of the category's own,
+- A lapsed offer comes back in the category that it was last in. If its program's latest round left it
+  with a place, and that's vacant, it has that one. Otherwise it takes a vacant one of the category's own,
   or else the earliest category's that rule 5 lets it borrow, going by who's waiting now. A place whose
   offer has lapsed is vacant, so the first to be extended gets it. No place is called back for it.
+- If it can't come back without breaking rule 3, 4 or 5, it's refused until the obstacle has gone. Nobody
+  is put out or switched for it, and no place is added.
+- It comes back ahead of anyone who has since come to wait for its place, as by an appeal, even if they
+  rank higher. A borrowed place stays lent too, unless a round has since sent it home.
 - An answer or an extension is in time if it reaches any copy of the server before the offer's deadline.
   An extension is still refused if its own new deadline passes while it waits.
 - A lapsed offer is only ended 30 seconds or more after its deadline, and a write that needs to end one

@@ -21,13 +21,17 @@ So two holders who'd like each other's places don't swap. And if each of two app
 the other's first choice, both get their second. Each program is then worked out again without those
 who left, so that its transfers and call-backs are only for those who stay. NOTES.md has two rare
 exceptions: a round where no result keeps every rule, and someone who'd be passed over in an earlier
-unlisted program.
+unlisted program. A round can also miss such a result (Limits, below).
+
+**An answer or an extension that arrives in time counts,** at any copy of the server, as long as it's held
+up for less than 30 seconds. So a round, an extension or an overturned claim that has to end a lapsed
+offer first waits until 30 seconds after its deadline. A late answer is still refused.
 
 **Staff can extend an offer,** even after it has lapsed and rounds have run. The new deadline has to be
 in the future (400, `deadline_passed`) and later than the offer's own (400, `deadline_not_later`). Like
-a round's, it can't be past the end of 9999 in UTC (400, `deadline_too_distant`). A
-lapsed offer comes back in the same category, but nobody is put out for it. So it's refused with 409
-while one of these is true, with the first code that applies. The sooner staff extend it the better.
+a round's, it can't be past the end of 9999 in UTC (400, `deadline_too_distant`). A lapsed offer comes
+back in the same category, but nobody is put out for it. So it's refused with 409 while one of these is
+true, with the first code that applies. The sooner staff extend it the better.
 
 | Code | Why |
 |-|-|
@@ -42,6 +46,18 @@ count, and those of canceled ones don't. The way through is for reviewers to rej
 `overturn`, if they're verified), for staff to change the setup, and for applicants to claim again before
 applications close.
 
+## Limits
+- **A request that's held up for 30 seconds or more isn't protected,** as behind several large rounds in a
+  row. An answer then fails with 503, and staff have to extend the offer. An extension goes on waiting,
+  for up to two minutes, but a round or another extension may have taken the place by then.
+- **A joint round can leave someone out and a place empty, though a result that keeps every rule would
+  seat them.** It makes ten attempts to find one, and otherwise keeps the numbered rules in NOTES.md. A
+  place can then stay passed to a category for someone who ends in another program, and a further round
+  doesn't mend it. Of 9 million small random rounds, 62 missed such a result, and 16 left someone out.
+- **An extended offer that lapses again can be refused its own vacant place.** That happens if the place
+  was borrowed by an extension, and not given by the latest round, and someone has since come to wait
+  for its lender. The code is `place_taken`. Extending it again before it lapses avoids that.
+
 ## Running it
 It needs Postgres 14 or later.
 
@@ -50,8 +66,10 @@ It needs Postgres 14 or later.
     stet release    # writes a build to out/, which uses the database that DATABASE_URL names
 
 HOST and PORT say where it listens, and HOSTS lists the names that it answers to. Any number of copies
-can share a database. An upgrade doesn't start if stored rows already break one of the database's
-rules (below), so mend those first. Nobody's place is taken away for you.
+can share a database, and their clocks have to agree with its. Don't set STET_CORES to 1, or a large
+round keeps the server from hearing answers for a second or so, which can make them late. An upgrade
+doesn't start if stored rows already break one of the database's rules (below), so mend those first.
+Nobody's place is taken away for you.
 
 ## An example
 With the same ADMIN_TOKEN, an empty database, curl and jq:
@@ -179,8 +197,8 @@ Also proved:
 - When an extension looks for a place to borrow, it finds the earliest category that may lend one, if any
   may. That category has a vacant place, and passes places to the offer's category. Nobody is waiting for
   the lender, or for a category earlier on its list (5). Finding what's vacant and who's waiting is only
-  tested, and so is when to look. Until the program's next round, a lapsed offer gets its old place back
-  if that's vacant, even a borrowed one that someone is now waiting for (NOTES.md, question 2).
+  tested, and so is when to look. Until the program's next round, a lapsed offer gets back the place that
+  the last round gave it, if that's vacant, even a borrowed one that someone is now waiting for.
 
 The proofs start from the rows as they were read, and stop at the values to be saved or sent. They cover
 the calls that return: a round whose rows made no sense would panic, and save nothing. The step that fills
@@ -194,6 +212,8 @@ one program's vacant places is proved to end, but a whole round isn't.
 - A round, its entries and its tallies can't be edited, deleted or added to. Nor can a program's
   categories once it has a round, and an application can't change its program or its applicant (6).
 - The open category, which has no criteria, can only come first (1).
+- No offer is ended as lapsed until 30 seconds after its deadline (14), and no offer's deadline is past
+  the end of 9999.
 
 **Checked by the compiler:** a write to a program's rows needs that program's lock (`Locked`, in
 src/access.stet). The exceptions are adding a program, and the ending of lapsed offers by a round or an
@@ -208,9 +228,13 @@ a revoked one (8) is tested for each role.
   with a model, over generated setups, lists, joint rounds, answers, cancellations, overturned claims,
   deadlines and extensions.
 - That an extension only makes a deadline later (12), changes nobody else's application (13), and is
-  refused just when it should be. The histories compare each one with the model. Rule 13 can fail in a race:
-  an extension can take the place of someone whose timely answer is still waiting to be saved
-  (REVIEWS.md). In a program of 50,000, an extension takes about 0.1 seconds.
+  refused just when it should be. The histories compare each one with the model, and give up any place
+  that's said to be in the way, to see that the extension then works (16). In a program of 50,000, an
+  extension takes about 0.1 seconds.
+- That a timely answer or extension counts (13, 14). A generated test holds one up while rounds, extensions
+  and reviews are sent, and a script races 700 acceptances in one copy with rounds in another.
+- That a setup is refused just if it drops a criterion with a standing claim (15), over generated setups
+  and claims.
 - That a joint round ends, that someone who lists nothing gets the earliest that they can win, and that
   each program's result is what it would be if those who sit it out had never come. A test compares
   40,000 small rounds with that, and where one differs, searches to see that no such result exists.
