@@ -46,7 +46,8 @@ def main():
         for n in range(49)
     ]
     reserved.append({"code": "rare", "places": 5_000, "requires": ["rare"], "passes_to": ["open"]})
-    program = call("POST", "/programs", {"name": "Law", "open_places": 100, "reserved": reserved})["id"]
+    setup = {"name": "Law", "open_places": 100, "reserved": reserved}
+    program = call("POST", "/programs", setup)["id"]
     sql(f"""
         insert into account (name, role, cpf)
           select 'Person ' || n, 'applicant', lpad(n::text, 11, '0')
@@ -56,6 +57,10 @@ def main():
         insert into claim (application_id, criterion, evidence, status)
           select id, 'school', 'a certificate', 'verified' from application where id % 10 <> 0;
         """)
+
+    # Nobody has claimed `rare`, which it takes a look at every claim to see.
+    call("PUT", f"/programs/{program}", {**setup, "reserved": reserved[:-1]})
+    call("PUT", f"/programs/{program}", setup)
     scores = [{"application_id": n, "score": n / 4} for n in range(1, 1_001)]
     call("POST", f"/programs/{program}/scores", {"scores": scores})
     call("POST", f"/programs/{program}/close")
@@ -103,6 +108,11 @@ def main():
     assert extend(late) == "place_taken"
     other = let_lapse("category = 'open' and origin = 'rare'")
     assert (extend(late), extend(other)) == ("open", "place_taken")
+
+    # Every unanswered offer lapses at once.
+    sql("update application set respond_by = now() - interval '1 minute' where status = 'offered'")
+    run_round(program)
+    assert sql("select count(*) from application where status = 'offered' and respond_by < now()") == "0"
 
 
 with server():
