@@ -269,7 +269,12 @@ fn race(
       }),
     )
 
-    expect replies.all(reply => reply.status() is 200 | 201 | 409)
+    for at, (rival, _) in rivals {
+      is_repeated = rivals.count(other => other.0 == rival) > 1
+      expect replies[at].status() is 200 | 201 | 409
+        or (is_repeated and replies[at].text_at("code") == "deadline_not_later")
+    }
+
     expect "{replies[rivals.size].status()} {cast.bia.status()}"
       == if is_timely { "200 {request.status}" } else { "409 expired" }
   })
@@ -289,6 +294,11 @@ test "it counts against each rival, if it's held up for just under 30 seconds" {
   set_time_limit(5m)
   (request, has_begun) = (each(Request.accept, :extend), each(false, true))
   race(request, is_timely: true, has_begun, 29.9s, [(each(Rival.all), 0)])
+}
+
+test "it counts against a rival that's sent twice" {
+  rival = each(Rival.extension_for_ana, :extension_of_her_other_offer)
+  race(:decline, is_timely: true, has_begun: false, 0s, [(rival, 0), (rival, 0)])
 }
 
 test "a late answer is refused, even while a round or an extension is waiting for timely ones" {
