@@ -1,12 +1,5 @@
 # Notes
 
-## Open questions
-The ticket doesn't settle these. Each has the answer that the program gives today.
-
-1. **Should a rejected claim be verified on appeal after the setup has dropped its criterion?** Today it
-   can be, and then shows `verified` but counts for nothing, since no category requires it. Its owner has
-   to claim the new criterion while applications are open. The alternative is to refuse that review.
-
 ## Rules that must always hold
 1. I'm considered for an open place before I use a reserved one.
 2. If I qualify for a category, no round gives a place in it to someone ranked below me, unless I end
@@ -132,6 +125,8 @@ The ticket doesn't settle these. Each has the answer that the program gives toda
   can be made again while the program takes applications.
 - A rejection needs a reason. Changing a decision needs a reason and `overturn`.
 - A claim that's verified on appeal counts from the next round. Nobody is put out for it.
+- A rejected claim can be verified on appeal after its criterion was dropped. It counts for nothing
+  while no category requires it.
 - If a verified claim is overturned, a place that depended on it is lost at once, even after enrolling.
   Its holder goes back to waiting, for whatever they still qualify for.
   That goes too for someone whom a round moved there from another reserved category. Moving people by
