@@ -1,11 +1,6 @@
 // A candidate is written as the letters of their criteria, and the outcome as the position of each
 // one's category, or "-" if they have no seat. "0<2" is a seat in 0 that uses one of 2's places.
-
-fn letters(text: Str) -> List<Text> { text.char_list().map(letter => "{letter}") }
-
-fn category(places: Size, requires: Str = "", passes_to: [Size] = []) -> Category {
-  Category { places, requires: letters(requires), passes_to: copy passes_to }
-}
+import ./boards { category, letters }
 
 fn ranking(criteria: [Str]) -> List<Candidate> {
   criteria.map(each_one => Candidate { verified: letters(each_one) })

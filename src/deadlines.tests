@@ -7,8 +7,8 @@ import server/db
 import server/scenarios { Reply, TestClient, wait }
 import server/test_db
 import ./scenes {
-  Entrant, add_applicant, add_reviewer, add_staff, admin, enter, enter_all, extend, new_program,
-  set_score, start_round, with_server,
+  Entrant, add_applicant, add_reviewer, add_staff, admin, deadline_in, enter, enter_all, extend,
+  new_program, set_score, start_joint_round, start_round, with_server,
 }
 
 with scenarios
@@ -25,13 +25,6 @@ fn add_program(places: Int, clients: [TestClient]) -> List<Entrant> {
   for at, entrant in entrants { _ = set_score(program, entrant.id, "{100 - at}") }
   _ = admin().post("/programs/{program}/close", "")
   entrants
-}
-
-fn deadline_in(reply: Reply) -> Moment { json.decode<Moment>(reply.json_at("respond_by")) }
-
-fn round_by(staff: TestClient, programs: [Int]) -> Reply {
-  body = json.object().put("program_ids", copy programs).put("respond_by", Clock.now() + 1h)
-  staff.post("/rounds", body.finish())
 }
 
 fn sleep_until(moment: Moment) { _ = tasks.sleep(moment - Clock.now()) }
@@ -73,7 +66,7 @@ fn during_long_round(
       }
 
       sleep_until(if at == count { deadline + 1s } else { deadline - 3s })
-      if at == count { late() } else { round_by(staff, programs) }
+      if at == count { late() } else { start_joint_round(programs, staff: staff) }
     }),
   )
 
@@ -117,7 +110,7 @@ test "more acceptances than there are connections outlast another program's roun
       deadline,
       40,
       at => people[at].post("/accept"),
-      () => round_by(yara, [medicine]),
+      () => start_joint_round([medicine], staff: yara),
     )
 
     expect round.status() == 201 and answers.all(reply => reply.status() == 200)
@@ -137,7 +130,7 @@ test "extensions that are queued behind a round keep their offers from a later o
       deadline,
       2,
       at => extend(people[at].id, deadline + 24h, zeca),
-      () => round_by(yara, [law]),
+      () => start_joint_round([law], staff: yara),
     )
 
     expect extensions.map(reply => reply.status()) == [200, 200] and round.status() == 201
@@ -227,7 +220,7 @@ fn with_contested_place() -> Cast {
 fn Cast.send(self, rival: Rival) -> Reply {
   match rival {
     :law_round => start_round(law)
-    :joint_round => round_by(admin(), [law, medicine, arts])
+    :joint_round => start_joint_round([law, medicine, arts])
     :round_where_she_waits => start_round(arts)
     :unrelated_round => start_round(music)
     :extension_for_ana => extend(@ana.id, @deadline + 24h)
@@ -365,12 +358,11 @@ test "a round that's repeated while it waits runs once, and a revoked token's do
   with_server(() => {
     (cast, zeca) = (with_contested_place(), add_staff("zeca"))
     wait(cast.deadline + 1s - Clock.now())
+    retrying = zeca.with_header("idempotency-key", "round 3")
     codes = tasks.map_index(3, at => {
       sleep_until(cast.deadline + 2s * (at + 1))
       if at < 2 {
-        return zeca.with_header("idempotency-key", "round 3")
-          .post("/programs/{law}/rounds", `{"respond_by":"2027-04-01T00:00:00Z"}`)
-          .status()
+        return start_round(law, cast.deadline + 24h, retrying).status()
       }
 
       if is_revoked { admin().delete("/accounts/7/token").status() } else { 0 }
@@ -393,7 +385,7 @@ fn with_two_applications() -> Entrant {
 
 fn expect_rounds_run() {
   for program in [law, medicine] { expect start_round(program).status() == 201 }
-  expect round_by(admin(), [law, medicine]).status() == 201
+  expect start_joint_round([law, medicine]).status() == 201
 }
 
 fn until(deadline: Str) -> Text { json.object().put("respond_by", deadline).finish() }

@@ -1,10 +1,9 @@
-import json
 import keys
 import server/scenarios { Reply, TestClient, wait }
 import server/test_db
 import ./scenes {
-  Entrant, add_applicant, enter, set_score, add_reviewer, admin, enter_all, extend, new_program,
-  places_of, start_round, with_server,
+  Entrant, add_applicant, add_reviewer, admin, deadline_in, enter, enter_all, extend, new_program,
+  places_of, set_score, start_round, with_server,
 }
 
 with scenarios
@@ -26,8 +25,6 @@ fn after_first_round() -> Cast {
   deadline = deadline_in(start_round(law))
   Cast { rui, ana: people[0], bia: people[1], caio: people[2], deadline }
 }
-
-fn deadline_in(reply: Reply) -> Moment { json.decode<Moment>(reply.json_at("respond_by")) }
 
 fn Cast.places(self) -> Text { places_of([@ana, @bia, @caio]) }
 fn Cast.day_after(self) -> Moment { @deadline + 24h }

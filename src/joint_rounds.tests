@@ -1,10 +1,9 @@
 // Law and Medicine have rounds together, with the same four applicants.
-import json
 import keys
-import server/scenarios { Reply, TestClient }
+import server/scenarios
 import ./scenes {
-  Entrant, add_applicant, add_reviewer, admin, choose, enter, new_program, places_of, set_score,
-  start_joint_round, with_server,
+  Entrant, add_applicant, add_reviewer, admin, choose, column, enter, new_program, places_of,
+  set_score, start_joint_round, start_round, with_server,
 }
 
 with scenarios
@@ -71,12 +70,13 @@ fn Cast.entrants(self, program: Int) -> List<Entrant> {
 
 fn Cast.places(self, program: Int) -> Text { places_of(@entrants(program)) }
 
-fn column(program: Int, round: Int, list: Str, field: Str = "name") -> Text {
-  reply = admin().get("/programs/{program}/rounds/{round}/{list}")
-  List.filled_by(reply.int_at("items.size"), at => reply.text_at("items.{at}.{field}")).join(" ")
+fn names_in(program: Int, round: Int, list: Str) -> Text {
+  column(admin().get("/programs/{program}/rounds/{round}/{list}"), "name")
 }
 
-fn outcomes(program: Int, round: Int) -> Text { column(program, round, "ranking", "outcome") }
+fn outcomes(program: Int, round: Int) -> Text {
+  column(admin().get("/programs/{program}/rounds/{round}/ranking"), "outcome")
+}
 
 fn Cast.told_of_first_round(self) -> List<Text> {
   (@entrants(law) + @entrants(medicine)).map(one => Text(one.get("/explanation?round=1").body))
@@ -103,8 +103,8 @@ test "everyone is offered the best that they can win, whichever program is named
 
     expect cast.places(law) == "waiting open waiting waiting"
     expect cast.places(medicine) == "open waiting income waiting"
-    expect column(medicine, 1, "waiting/open") == "bia davi"
-    expect column(law, 1, "waiting/open") == "caio davi"
+    expect names_in(medicine, 1, "waiting/open") == "bia davi"
+    expect names_in(law, 1, "waiting/open") == "caio davi"
 
     told = cast.ana.law.get("/explanation")
     expect told.text_at("outcome") == "placed_elsewhere" and told.int_at("placed_in") == medicine
@@ -116,7 +116,7 @@ test "a vacancy sets off switches, and the places that are left are given out in
   with_server(() => {
     cast = before_second_round()
     told = cast.told_of_first_round()
-    second = start_joint_round(both, 2h)
+    second = start_joint_round(both, Clock.now() + 2h)
     expect cast.places(law) == "withdrawn waiting open waiting"
     expect cast.places(medicine) == "withdrawn open waiting open"
     expect outcomes(law, 2) == "placed_elsewhere switched placed_elsewhere"
@@ -125,8 +125,8 @@ test "a vacancy sets off switches, and the places that are left are given out in
     expect cast.bia.medicine.status() == "enrolled" and cast.caio.law.status() == "offered"
     expect cast.caio.law.get().text_at("respond_by") == second.text_at("rounds.0.respond_by")
     expect cast.davi.medicine.get("/explanation").text_at("origin") == "income"
-    expect column(medicine, 2, "offers") == "bia davi" and column(law, 2, "offers") == "caio"
-    expect column(law, 2, "waiting/open") == ""
+    expect names_in(medicine, 2, "offers") == "bia davi" and names_in(law, 2, "offers") == "caio"
+    expect names_in(law, 2, "waiting/open") == ""
     expect cast.told_of_first_round() == told
   })
 }
@@ -136,12 +136,12 @@ test "someone who lists their present program first stays put" {
     cast = before_second_round()
     deadline = cast.caio.medicine.get().text_at("respond_by")
     cast.bia.list([law, medicine])
-    _ = start_joint_round(both, 2h)
+    _ = start_joint_round(both, Clock.now() + 2h)
     expect outcomes(law, 2) == "kept waiting placed_elsewhere"
     expect outcomes(medicine, 2) == "placed_elsewhere moved offered"
     expect cast.places(medicine) == "withdrawn waiting open open"
     expect cast.caio.medicine.get().text_at("respond_by") == deadline
-    expect column(law, 2, "waiting/open") == "caio"
+    expect names_in(law, 2, "waiting/open") == "caio"
     expect cast.davi.medicine.get("/explanation").text_at("origin") == "income"
   })
 }
@@ -151,19 +151,18 @@ test "a place that's left in a program outside the round is given out in that pr
     cast = listed()
     deadline = start_joint_round(both).text_at("rounds.0.respond_by")
     cast.ana.withdraw()
-    body = json.object().put("respond_by", Clock.now() + 30m).finish()
-    expect admin().post("/programs/{medicine}/rounds", body).status() == 201
+    expect start_round(medicine, Clock.now() + 30m).status() == 201
     expect outcomes(medicine, 2) == "switched kept waiting"
     expect cast.places(medicine) == "withdrawn open income waiting"
     expect cast.places(law) == "withdrawn waiting waiting waiting"
     expect cast.bia.medicine.status() == "offered"
     expect cast.bia.medicine.get().text_at("respond_by") == deadline
 
-    _ = scenes.start_round(law)
+    _ = start_round(law)
     expect outcomes(law, 2) == "placed_elsewhere switched waiting"
 
     // Each program has its own numbers.
-    _ = scenes.start_round(law)
+    _ = start_round(law)
     reply = start_joint_round(both)
     expect reply.int_at("rounds.0.number") == 4 and reply.int_at("rounds.1.number") == 3
   })
@@ -172,13 +171,13 @@ test "a place that's left in a program outside the round is given out in that pr
 test "someone who declines their new place waits for the old, and one who listed nothing stays" {
   with_server(() => {
     cast = before_second_round()
-    _ = start_joint_round(both, 2h)
+    _ = start_joint_round(both, Clock.now() + 2h)
     _ = cast.caio.law.post("/decline")
     expect start_joint_round(both).status() == 201
-    expect column(law, 3, "offers") == "" and column(medicine, 3, "offers") == ""
+    expect names_in(law, 3, "offers") == "" and names_in(medicine, 3, "offers") == ""
     expect cast.places(medicine) == "withdrawn open waiting open"
     expect admin().get("/programs/{law}/rounds/3").int_at("categories.0.unfilled") == 1
-    for code in ["open", "income"] { expect column(medicine, 3, "waiting/{code}") == "caio" }
+    for code in ["open", "income"] { expect names_in(medicine, 3, "waiting/{code}") == "caio" }
   })
 }
 
@@ -188,11 +187,11 @@ test "those who list nothing get the earliest that they can win, and then wait f
     _ = start_joint_round(both)
     expect cast.places(law) == "open waiting waiting waiting"
     expect cast.places(medicine) == "waiting open income waiting"
-    expect column(law, 1, "waiting/open") == "davi"
+    expect names_in(law, 1, "waiting/open") == "davi"
 
     cast.ana.withdraw()
     _ = start_joint_round(both)
-    expect column(law, 2, "offers") == "davi" and column(medicine, 2, "offers") == ""
+    expect names_in(law, 2, "offers") == "davi" and names_in(medicine, 2, "offers") == ""
   })
 }
 
@@ -207,9 +206,8 @@ test "a joint round that one program refuses names it, and saves nothing for any
 
     expect start_joint_round([]).status() == 400 and start_joint_round([law, law]).status() == 400
     expect start_joint_round([law, 99]).status() == 404
-    expect start_joint_round([law], 0s).text_at("code") == "deadline_passed"
-    body = `{"program_ids":[1],"respond_by":"2099-01-01T00:00:00Z"}`
-    expect cast.ana.law.client.post("/rounds", body).status() == 403
+    expect start_joint_round([law], Clock.now()).text_at("code") == "deadline_passed"
+    expect start_joint_round([law], staff: cast.ana.law.client).status() == 403
     expect admin().post("/programs/{law}/reopen", "").status() == 200
 
     other = new_program(`{"name":"Ciência Política","open_places":1}`)

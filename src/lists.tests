@@ -1,13 +1,9 @@
 import keys
-import server/scenarios { Reply }
-import ./scenes { add_reviewer, admin, enter_all, new_program, start_round, with_server }
+import server/scenarios
+import ./scenes { add_reviewer, admin, column, enter_all, new_program, start_round, with_server }
 
 with scenarios
 with Keys, keys.KeyChecks = scenes.test_keys()
-
-fn column(reply: Reply, field: Str) -> Text {
-  List.filled_by(reply.int_at("items.size"), at => reply.json_at("items.{at}.{field}")).join(" ")
-}
 
 test "each round has its own offers, and a waiting list for each category" {
   with_server(() => {
@@ -27,7 +23,7 @@ test "each round has its own offers, and a waiting list for each category" {
 
     (first, second) = ("/programs/{program}/rounds/1", "/programs/{program}/rounds/2")
     expect column(admin().get("{first}/ranking"), "application_id") == "2 3 4 5 6 1"
-    expect column(admin().get("{first}/offers"), "origin") == `"open" "school" "income"`
+    expect column(admin().get("{first}/offers"), "origin") == "open school income"
     expect column(admin().get("{first}/waiting/open"), "application_id") == "3 6 1"
     expect column(admin().get("{first}/waiting/school"), "application_id") == "6 1"
     expect column(admin().get("{first}/waiting/income"), "application_id") == ""

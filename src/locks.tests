@@ -1,6 +1,5 @@
 // The compiler sees that a write has its program's lock. These see that it waits for the lock, and
 // only then reads what it depends on.
-import json
 import keys
 import sql
 import tasks
@@ -10,8 +9,8 @@ import server/test_db
 import ./database
 import ./main
 import ./scenes {
-  add_applicant, add_reviewer, admin, enter, enter_all, new_program, places_of, set_score,
-  start_round, with_server,
+  add_applicant, add_reviewer, admin, deadline_in, enter, enter_all, new_program, places_of,
+  set_score, start_joint_round, start_round, with_server,
 }
 
 with scenarios
@@ -231,7 +230,7 @@ test "a list can be replaced during a round, and counts from the next" {
 test "a joint round that's refused once all of its work is done saves none of it" {
   with_server(() => {
     ana = ready_to_switch()
-    reply = held_up_by("lock table tally", () => scenes.start_joint_round([1, 2], 200ms))
+    reply = held_up_by("lock table tally", () => start_joint_round([1, 2], Clock.now() + 200ms))
     expect reply.text_at("code") == "deadline_passed" and places_of(ana) == "open waiting"
     expect test_db.rows("select program_id from round") == [["1"]]
     expect admin().get("/programs/2").text_at("stage") == "closed"
@@ -242,11 +241,9 @@ test "a round whose deadline passes while it waits for the lock costs nobody the
   with_server(() => {
     program = new_program()
     people = enter_all(program, add_reviewer("rui"), [(9, [])])
-    body = json.object().put("respond_by", Clock.now() + 200ms).finish()
-    reply = held_up_by(
-      "select id from program for no key update",
-      () => admin().post("/programs/{program}/rounds", body),
-    )
+    respond_by = Clock.now() + 200ms
+    reply =
+      held_up_by("select id from program for no key update", () => start_round(program, respond_by))
     expect reply.status() == 400
     expect places_of(people) == "waiting"
   })
@@ -264,8 +261,8 @@ test "wherever a round is held up, it's saved just if its offers can still be an
       else => "select id from application for no key update"
     }
 
-    body = json.object().put("respond_by", Clock.now() + time_to_answer).finish()
-    reply = held_up_by(lock, () => admin().post("/programs/{program}/rounds", body))
+    respond_by = Clock.now() + time_to_answer
+    reply = held_up_by(lock, () => start_round(program, respond_by))
     saved = admin().get("/programs/{program}/rounds").int_at("items.size")
     expect (reply.status(), saved, people[0].status())
       == if time_to_answer < 400ms { (400, 0, "waiting") } else { (201, 1, "offered") }
@@ -280,8 +277,7 @@ fn answer_when_busy(action: Str, time_left: Duration) -> Text {
     (program, other, bia) = (new_program(), new_program(), add_applicant("bia"))
     people = enter_all(program, add_reviewer("rui"), [(9, [])])
     deadline = Clock.now() + 1m
-    _ = admin()
-      .post("/programs/{program}/rounds", json.object().put("respond_by", deadline).finish())
+    _ = start_round(program, deadline)
 
     wait(deadline - time_left - 100ms - Clock.now())
     (_, reply) = tasks.all(
@@ -378,7 +374,7 @@ test "an acceptance that's waiting for the lock keeps its place from a later ext
     people = enter_all(program, add_reviewer("rui"), [(9, []), (8, [])])
     _ = start_round(program)
     wait(1h)
-    deadline = json.decode<Moment>(start_round(program).json_at("respond_by"))
+    deadline = deadline_in(start_round(program))
     wait(deadline - 150ms - Clock.now())
     (answer, extension) = tasks.all(
       () => held_up_by("select id from program for no key update", () => people[1].post("/accept")),

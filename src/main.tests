@@ -9,7 +9,7 @@ import server/scenarios { TestClient, kill, start }
 import server/test_db
 import ./scenes {
   Entrant, add_applicant, add_reviewer, admin, enter, enter_all, new_program, places_of, set_score,
-  start_round, with_server,
+  start_joint_round, start_round, with_server,
 }
 
 with scenarios
@@ -68,10 +68,9 @@ test "joint rounds, answers and new lists at the same time leave everyone with o
     _ = scenes.choose(ana, [entrants[1].id])
 
     zeca = scenes.add_staff("zeca")
-    body = `{"program_ids":[2,1],"respond_by":"2027-04-01T00:00:00Z"}`
     codes = tasks.map_index(4, at => match at {
-      0 => scenes.start_joint_round(ids).status()
-      1 => zeca.post("/rounds", body).status()
+      0 => start_joint_round(ids).status()
+      1 => start_joint_round(ids.reversed(), Clock.now() + 24h, zeca).status()
       2 => scenes.choose(bia, [entrants[3].id, entrants[2].id]).status()
       else => entrants[0].post("/accept").status()
     })
@@ -144,14 +143,14 @@ test "a round that's retried after a lost reply runs once, and outlasts a kill" 
   with_server(() => {
     program = new_program(one_place)
     people = enter_all(program, add_reviewer("rui"), [(9, []), (8, [])])
-    staff = admin().with_header("idempotency-key", "round 1")
-    (path, body) = ("/programs/{program}/rounds", `{"respond_by":"2027-04-01T00:00:00Z"}`)
-    _ = simulate(only: [:lost_reply], () => staff.post(path, body))
-    expect staff.post(path, body).int_at("number") == 1
+    (staff, respond_by) = (admin().with_header("idempotency-key", "round 1"), Clock.now() + 720h)
+    _ = simulate(only: [:lost_reply], () => start_round(program, respond_by, staff))
+    expect start_round(program, respond_by, staff).int_at("number") == 1
 
     kill()
     start([])
-    expect admin().get(path).int_at("items.size") == 1 and places_of(people) == "open waiting"
+    expect admin().get("/programs/{program}/rounds").int_at("items.size") == 1
+    expect places_of(people) == "open waiting"
   })
 }
 
@@ -160,7 +159,7 @@ test "whatever fails during a joint round, it's saved for both programs or for n
   with_server(() => {
     (ids, rui) = ([new_program(one_place), new_program(one_place)], add_reviewer("rui"))
     people = ids.flat_map(program => enter_all(program, rui, [(9, [])]))
-    _ = simulate(() => scenes.start_joint_round(ids, 24h))
+    _ = simulate(() => start_joint_round(ids, Clock.now() + 24h))
     kill()
     start([])
     counts = ids.map(program => admin().get("/programs/{program}/rounds").int_at("items.size"))
@@ -240,7 +239,7 @@ fn set_up_applicant(name: Str) -> Customer {
   _ = offered.get("/explanation?round=1")
   _ = scenes.extend(offered.id, Clock.now() + 24h)
   _ = offered.post("/accept")
-  _ = scenes.start_joint_round([program + 1, program + 2])  // The two that made those offers.
+  _ = start_joint_round([program + 1, program + 2])  // The two that made those offers.
   _ = add_applicant("{name}'s cousin")
   Customer {
     people: [client],

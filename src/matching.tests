@@ -2,6 +2,7 @@
 // checks go by the ticket's words, and use none of this module's code.
 import random
 import ./allocation { Candidate, Category, Seat }
+import ./boards { category, letters }
 
 // `wants` is their list, and `applied` has every program that they applied to, in order. Each
 // letter of `meets` is a criterion. A program ranks by `scores`, and then by position.
@@ -15,12 +16,6 @@ data Person {
 
 // A program that has no setup isn't in the round.
 data Market { setups: List<List<Category>>, people: List<Person> }
-
-fn letters(text: Str) -> List<Text> { text.char_list().map(letter => "{letter}") }
-
-fn category(places: Size, requires: Str = "", passes_to: [Size] = []) -> Category {
-  Category { places, requires: letters(requires), passes_to: copy passes_to }
-}
 
 fn Person.seat_in(self, program: Int) -> Seat? {
   (own, seat) = try @place

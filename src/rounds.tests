@@ -52,8 +52,7 @@ test "a round waits for the close, for every score and for every review" {
     expect start_round(program).text_at("code") == "claims_pending"
     _ = rui.post("/claims/{id}/reviews", scenes.reject)
 
-    late = admin().post("/programs/{program}/rounds", `{"respond_by":"2020-01-01T00:00:00Z"}`)
-    expect late.text_at("code") == "deadline_passed"
+    expect start_round(program, Clock.now() - 24h).text_at("code") == "deadline_passed"
     expect start_round(program).status() == 201
   })
 }

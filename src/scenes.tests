@@ -131,20 +131,32 @@ pub fn enter_all(program: Int, reviewer: TestClient, lines: [(Int, List<Text>)])
   entrants
 }
 
-// Its offers last for an hour.
-pub fn start_round(program: Int) -> Reply {
-  admin()
-    .post("/programs/{program}/rounds", json.object().put("respond_by", Clock.now() + 1h).finish())
+// By default, a round's offers last for an hour.
+fn round_body(respond_by: Moment?) -> json.Writer {
+  json.object().put("respond_by", respond_by else (Clock.now() + 1h))
 }
 
-pub fn start_joint_round(programs: [Int], time_to_answer: Duration = 1h) -> Reply {
-  respond_by = Clock.now() + time_to_answer
-  body = json.object().put("program_ids", copy programs).put("respond_by", respond_by).finish()
-  admin().post("/rounds", body)
+pub fn start_round(program: Int, respond_by: Moment? = none, staff: TestClient = admin()) -> Reply {
+  staff.post("/programs/{program}/rounds", round_body(respond_by).finish())
 }
 
-pub fn extend(id: Int, respond_by: Moment, client: TestClient = admin()) -> Reply {
-  client.post("/applications/{id}/extend", json.object().put("respond_by", respond_by).finish())
+pub fn start_joint_round(
+  programs: [Int],
+  respond_by: Moment? = none,
+  staff: TestClient = admin(),
+) -> Reply {
+  staff.post("/rounds", round_body(respond_by).put("program_ids", copy programs).finish())
+}
+
+pub fn extend(id: Int, respond_by: Moment, staff: TestClient = admin()) -> Reply {
+  staff.post("/applications/{id}/extend", json.object().put("respond_by", respond_by).finish())
+}
+
+pub fn deadline_in(reply: Reply) -> Moment { json.decode<Moment>(reply.json_at("respond_by")) }
+
+// That field of each item in a list.
+pub fn column(list: Reply, field: Str) -> Text {
+  List.filled_by(list.int_at("items.size"), at => list.text_at("items.{at}.{field}")).join(" ")
 }
 
 // The category of each one's place, or else their status.

@@ -64,8 +64,7 @@ test "someone who was offered a place switches with the later of the two deadlin
   with_server(() => {
     cast = after_laws_round()
     first = cast.ana_law.get().text_at("respond_by")
-    body = json.object().put("respond_by", Clock.now() + time_to_answer).finish()
-    second = admin().post("/programs/{medicine}/rounds", body).text_at("respond_by")
+    second = start_round(medicine, Clock.now() + time_to_answer).text_at("respond_by")
     expect cast.ana_medicine.status() == "offered"
     expect cast.ana_medicine.get().text_at("respond_by")
       == if time_to_answer < 1h { first } else { second }
