@@ -4,7 +4,9 @@ import server/scenarios { Reply, anonymous }
 import server/test_db
 import ./database
 import ./main
-import ./scenes { add_applicant, add_reviewer, add_staff, admin, enter, new_program, with_server }
+import ./scenes {
+  add_applicant, add_reviewer, add_staff, admin, default_setup, enter, new_program, with_server,
+}
 
 with scenarios
 with Keys, keys.KeyChecks = scenes.test_keys()
@@ -152,7 +154,7 @@ test "a write that's repeated with a new token is still done once" {
     _ = add_staff("zeca")
     for _ in 0..2 {
       zeca = scenes.sign_in("zeca", 2).with_header("idempotency-key", "medicine")
-      expect zeca.post("/programs", scenes.medicine).int_at("id") == 1
+      expect zeca.post("/programs", default_setup).int_at("id") == 1
     }
   })
 }

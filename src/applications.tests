@@ -1,8 +1,8 @@
 import keys
 import server/scenarios { wait }
 import ./scenes {
-  add_applicant, add_reviewer, admin, enter, enter_all, new_program, places_of, start_round,
-  with_server,
+  add_applicant, add_reviewer, admin, default_setup, enter, enter_all, new_program, open_setup,
+  places_of, start_round, with_server,
 }
 
 with scenarios
@@ -86,7 +86,7 @@ test "a batch gives each application its own score, and leaves the others alone"
 
 test "an accepted place is kept, and a declined one is offered again" {
   with_server(() => {
-    program = new_program(`{"name":"Law","open_places":2}`)
+    program = new_program(open_setup(2))
     people = enter_all(program, add_reviewer("rui"), [(9, []), (8, []), (7, []), (6, [])])
     _ = start_round(program)
     expect people[2].post("/accept").text_at("code") == "wrong_status"
@@ -102,7 +102,7 @@ test "an accepted place is kept, and a declined one is offered again" {
 
 test "an offer holds its place until its own deadline, and then can't be accepted" {
   with_server(() => {
-    program = new_program(`{"name":"Law","open_places":1}`)
+    program = new_program(open_setup(1))
     people = enter_all(program, add_reviewer("rui"), [(9, []), (8, [])])
     _ = start_round(program)
     wait(59m)
@@ -119,7 +119,7 @@ test "an offer holds its place until its own deadline, and then can't be accepte
 
 test "someone who moves to an open place stays enrolled, and their reserved one is offered again" {
   with_server(() => {
-    program = new_program(scenes.medicine.replace(`["school","open"]`, "[]"))
+    program = new_program(default_setup.replace(`["school","open"]`, "[]"))
     people = enter_all(program, add_reviewer("rui"), [
       (9, []),
       (8, ["public_school"]),

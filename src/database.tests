@@ -6,8 +6,8 @@ import server/scenarios
 import server/test_db
 import ./main
 import ./scenes {
-  Entrant, add_applicant, add_reviewer, admin, enter, enter_all, new_program, places_of,
-  start_round, with_server,
+  Entrant, add_applicant, add_reviewer, admin, default_setup, enter, enter_all, new_program,
+  places_of, start_round, with_server,
 }
 
 with scenarios
@@ -26,7 +26,7 @@ fn broke(rule: Str) -> Text { "it broke the rule {rule}" }
 
 // Applications 1 to 4, of which 2 has claim 1 and is enrolled in `school`. Nobody wins `income`.
 fn after_a_round() -> List<Entrant> {
-  program = new_program(scenes.medicine.replace(`["school","open"]`, `["school"]`))
+  program = new_program(default_setup.replace(`["school","open"]`, `["school"]`))
   people =
     enter_all(program, add_reviewer("rui"), [(9, []), (8, ["public_school"]), (7, []), (6, [])])
   _ = start_round(program)

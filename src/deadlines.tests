@@ -7,20 +7,17 @@ import server/db
 import server/scenarios { Reply, TestClient, wait }
 import server/test_db
 import ./scenes {
-  Entrant, add_applicant, add_reviewer, add_staff, admin, deadline_in, enter, enter_all, extend,
-  new_program, set_score, start_joint_round, start_round, with_server,
+  Entrant, add_applicant, add_reviewer, add_staff, admin, arts, deadline_in, enter, enter_all,
+  extend, law, medicine, new_program, open_setup, set_score, start_joint_round, start_round,
+  with_server,
 }
 
 with scenarios
 with Keys, keys.KeyChecks = scenes.test_keys()
 
-const law = 1
-const medicine = 2
-const arts = 3
-
 // Adds a program with those open places, and closes it once they've applied, in order of rank.
 fn add_program(places: Int, clients: [TestClient]) -> List<Entrant> {
-  program = new_program(json.object().put("name", "Law").put("open_places", places).finish())
+  program = new_program(open_setup(places))
   entrants = clients.map(client => enter(client, program))
   for at, entrant in entrants { _ = set_score(program, entrant.id, "{100 - at}") }
   _ = admin().post("/programs/{program}/close", "")

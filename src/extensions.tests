@@ -2,14 +2,12 @@ import keys
 import server/scenarios { Reply, TestClient, wait }
 import server/test_db
 import ./scenes {
-  Entrant, add_applicant, add_reviewer, admin, deadline_in, enter, enter_all, extend, new_program,
-  places_of, set_score, start_round, with_server,
+  Entrant, add_applicant, add_reviewer, admin, deadline_in, enter, enter_all, extend, law, medicine,
+  new_program, open_setup, places_of, set_score, start_round, with_server,
 }
 
 with scenarios
 with Keys, keys.KeyChecks = scenes.test_keys()
-
-const law = 1
 
 const setup: Str = `
   {"name":"Law","open_places":1,"reserved":[
@@ -208,7 +206,7 @@ test "it doesn't come back while its claim is overturned" {
 
 // Medicine offers them a place for an hour.
 fn offer_medicine(client: TestClient) -> Entrant {
-  medicine = new_program()
+  _ = new_program()
   entrant = enter(client, medicine)
   _ = set_score(medicine, entrant.id, "9")
   _ = admin().post("/programs/{medicine}/close", "")
@@ -242,7 +240,7 @@ fn after_enrolling_elsewhere(
   rui: TestClient,
 ) -> List<Entrant> {
   people = enter_all(new_program(law_setup), rui, [(9, criteria), (8, criteria)])
-  medicine = new_program(`{"name":"Medicine","open_places":1}`)
+  _ = new_program(open_setup(1, "Medicine"))
   other = enter(people[0].client, medicine)
   _ = set_score(medicine, other.id, "9")
   _ = admin().post("/programs/{medicine}/close", "")
@@ -255,7 +253,7 @@ fn after_enrolling_elsewhere(
 
 test "a place in another program is only blamed once nothing else is in the way" {
   with_server(() => {
-    all = after_enrolling_elsewhere(`{"name":"Law","open_places":1}`, [], add_reviewer("rui"))
+    all = after_enrolling_elsewhere(open_setup(1), [], add_reviewer("rui"))
     (ana, bia, other, respond_by) = (all[0], all[1], all[2], Clock.now() + 24h)
     expect refusal(ana.id, respond_by) == "409 place_taken"
     _ = bia.post("/decline")
@@ -280,7 +278,7 @@ test "an overturned claim is blamed before either place" {
 // Whoever has lapsed keeps their row's place, so there's no need to wait for their answer.
 test "it ends no other lapsed offer unless it needs that one's place" {
   with_server(() => {
-    program = new_program(`{"name":"Law","open_places":3}`)
+    program = new_program(open_setup(3))
     people = enter_all(program, add_reviewer("rui"), [9, 8, 7, 6, 5].map(score => (score, [])))
     _ = start_round(program)
     _ = extend(people[2].id, Clock.now() + 3h)

@@ -80,8 +80,8 @@ fn Plan.categories(self) -> List<Category> {
   all
 }
 
-// The same as `scenes.medicine`.
-const medicine: List<Category> = [
+// The same as `scenes.default_setup`.
+const default_categories: List<Category> = [
   Category { code: "open", places: 1, requires: [], passes_to: [] },
   Category { code: "school", places: 1, requires: ["public_school"], passes_to: ["open"] },
   Category {
@@ -660,7 +660,7 @@ fn play(setups: [List<Category>; 2], people: [Person; 5], steps: [Step], first: 
 
 test "every round of any history keeps the rules" (people: [Person; 5], steps: Steps) {
   set_time_limit(5m)
-  play([medicine, medicine], people, steps)
+  play([default_categories, default_categories], people, steps)
 }
 
 test "so does every round of any setup" (plans: [Plan; 2], people: [Person; 5], steps: Steps) {
@@ -699,7 +699,7 @@ test "so does a history in which they give up any place that's said to be in the
 ) {
   set_time_limit(5m)
   insisting = List.filled_by(10, at => Step.insist(at % 2, at / 2))
-  setups = [medicine, plan.categories()]
+  setups = [default_categories, plan.categories()]
   play(setups, people, [Step.lapse, :joint_round(0)] + steps + insisting, first: :joint_round(0))
 }
 
@@ -709,7 +709,7 @@ test "a borrowed place is given back in a later round" {
   plain = Person { score: 1, school: :unclaimed, income: :unclaimed }
   schooled = Person { ..plain, school: :verified }
   steps: List<Step> = [:act(0, 1, :decline), :round(0), :act(0, 0, :cancel), :round(0)]
-  play([medicine, medicine], [plain, schooled, schooled, plain, plain], steps)
+  play([default_categories, default_categories], [plain, schooled, schooled, plain, plain], steps)
 }
 
 // Nor here. Both reserved places are lent to `open`, and then 3 and 4 win their appeals. Person 1
@@ -732,5 +732,5 @@ test "lent places are called back in later rounds" {
     :round(0),
   ]
 
-  play([plan.categories(), medicine], [plain, plain, plain, rejected, rejected], steps)
+  play([plan.categories(), default_categories], [plain, plain, plain, rejected, rejected], steps)
 }

@@ -2,15 +2,13 @@
 import keys
 import server/scenarios
 import ./scenes {
-  Entrant, add_applicant, add_reviewer, admin, choose, column, enter, new_program, places_of,
-  set_score, start_joint_round, start_round, with_server,
+  Entrant, add_applicant, add_reviewer, admin, choose, column, enter, law, medicine, new_program,
+  open_setup, places_of, set_score, start_joint_round, start_round, with_server,
 }
 
 with scenarios
 with Keys, keys.KeyChecks = scenes.test_keys()
 
-const law = 1
-const medicine = 2
 const both = [law, medicine]
 
 const medicine_setup: Str = `
@@ -18,15 +16,15 @@ const medicine_setup: Str = `
     {"code":"income","places":1,"requires":["low_income"],"passes_to":["open"]}]}
   `
 
-data Person { law: Entrant, medicine: Entrant }
+data Person { in_law: Entrant, in_medicine: Entrant }
 
 fn Person.list(self, programs: [Int]) {
-  ids = programs.map(program => if program == law { @law.id } else { @medicine.id })
-  expect choose(@law.client, ids).status() == 200
+  ids = programs.map(program => if program == law { @in_law.id } else { @in_medicine.id })
+  expect choose(@in_law.client, ids).status() == 200
 }
 
 fn Person.withdraw(self) {
-  for entrant in [@law, @medicine] { expect entrant.post("/withdraw").status() == 200 }
+  for entrant in [@in_law, @in_medicine] { expect entrant.post("/withdraw").status() == 200 }
 }
 
 // They're ranked in this order in both programs.
@@ -34,18 +32,18 @@ data Cast { ana: Person, bia: Person, caio: Person, davi: Person }
 
 // Caio's claim to `low_income` in Medicine is pending, and nobody has listed anything.
 fn applied() -> Cast {
-  _ = (new_program(`{"name":"Law","open_places":1}`), new_program(medicine_setup))
+  _ = (new_program(open_setup(1)), new_program(medicine_setup))
   people = ["ana", "bia", "caio", "davi"].map(name => {
     client = add_applicant(name)
-    Person { law: enter(client, law), medicine: enter(client, medicine) }
+    Person { in_law: enter(client, law), in_medicine: enter(client, medicine) }
   })
 
   for at, person in people {
-    _ = set_score(law, person.law.id, "{900 - at}")
-    _ = set_score(medicine, person.medicine.id, "{900 - at}")
+    _ = set_score(law, person.in_law.id, "{900 - at}")
+    _ = set_score(medicine, person.in_medicine.id, "{900 - at}")
   }
 
-  _ = people[2].medicine.submit("low_income")
+  _ = people[2].in_medicine.submit("low_income")
   for program in both { _ = admin().post("/programs/{program}/close", "") }
   Cast { ana: people[0], bia: people[1], caio: people[2], davi: people[3] }
 }
@@ -65,7 +63,7 @@ fn listed() -> Cast {
 }
 
 fn Cast.entrants(self, program: Int) -> List<Entrant> {
-  [@ana, @bia, @caio, @davi].map(one => if program == law { one.law } else { one.medicine })
+  [@ana, @bia, @caio, @davi].map(one => if program == law { one.in_law } else { one.in_medicine })
 }
 
 fn Cast.places(self, program: Int) -> Text { places_of(@entrants(program)) }
@@ -86,7 +84,7 @@ fn Cast.told_of_first_round(self) -> List<Text> {
 fn before_second_round() -> Cast {
   cast = listed()
   _ = start_joint_round(both)
-  expect cast.bia.law.post("/accept").status() == 200
+  expect cast.bia.in_law.post("/accept").status() == 200
   cast.ana.withdraw()
   cast
 }
@@ -106,9 +104,9 @@ test "everyone is offered the best that they can win, whichever program is named
     expect names_in(medicine, 1, "waiting/open") == "bia davi"
     expect names_in(law, 1, "waiting/open") == "caio davi"
 
-    told = cast.ana.law.get("/explanation")
+    told = cast.ana.in_law.get("/explanation")
     expect told.text_at("outcome") == "placed_elsewhere" and told.int_at("placed_in") == medicine
-    expect cast.davi.law.get("/explanation").json_at("placed_in") == "null"
+    expect cast.davi.in_law.get("/explanation").json_at("placed_in") == "null"
   })
 }
 
@@ -122,9 +120,9 @@ test "a vacancy sets off switches, and the places that are left are given out in
     expect outcomes(law, 2) == "placed_elsewhere switched placed_elsewhere"
     expect outcomes(medicine, 2) == "switched placed_elsewhere offered"
 
-    expect cast.bia.medicine.status() == "enrolled" and cast.caio.law.status() == "offered"
-    expect cast.caio.law.get().text_at("respond_by") == second.text_at("rounds.0.respond_by")
-    expect cast.davi.medicine.get("/explanation").text_at("origin") == "income"
+    expect cast.bia.in_medicine.status() == "enrolled" and cast.caio.in_law.status() == "offered"
+    expect cast.caio.in_law.get().text_at("respond_by") == second.text_at("rounds.0.respond_by")
+    expect cast.davi.in_medicine.get("/explanation").text_at("origin") == "income"
     expect names_in(medicine, 2, "offers") == "bia davi" and names_in(law, 2, "offers") == "caio"
     expect names_in(law, 2, "waiting/open") == ""
     expect cast.told_of_first_round() == told
@@ -134,15 +132,15 @@ test "a vacancy sets off switches, and the places that are left are given out in
 test "someone who lists their present program first stays put" {
   with_server(() => {
     cast = before_second_round()
-    deadline = cast.caio.medicine.get().text_at("respond_by")
+    deadline = cast.caio.in_medicine.get().text_at("respond_by")
     cast.bia.list([law, medicine])
     _ = start_joint_round(both, Clock.now() + 2h)
     expect outcomes(law, 2) == "kept waiting placed_elsewhere"
     expect outcomes(medicine, 2) == "placed_elsewhere moved offered"
     expect cast.places(medicine) == "withdrawn waiting open open"
-    expect cast.caio.medicine.get().text_at("respond_by") == deadline
+    expect cast.caio.in_medicine.get().text_at("respond_by") == deadline
     expect names_in(law, 2, "waiting/open") == "caio"
-    expect cast.davi.medicine.get("/explanation").text_at("origin") == "income"
+    expect cast.davi.in_medicine.get("/explanation").text_at("origin") == "income"
   })
 }
 
@@ -155,8 +153,8 @@ test "a place that's left in a program outside the round is given out in that pr
     expect outcomes(medicine, 2) == "switched kept waiting"
     expect cast.places(medicine) == "withdrawn open income waiting"
     expect cast.places(law) == "withdrawn waiting waiting waiting"
-    expect cast.bia.medicine.status() == "offered"
-    expect cast.bia.medicine.get().text_at("respond_by") == deadline
+    expect cast.bia.in_medicine.status() == "offered"
+    expect cast.bia.in_medicine.get().text_at("respond_by") == deadline
 
     _ = start_round(law)
     expect outcomes(law, 2) == "placed_elsewhere switched waiting"
@@ -172,7 +170,7 @@ test "someone who declines their new place waits for the old, and one who listed
   with_server(() => {
     cast = before_second_round()
     _ = start_joint_round(both, Clock.now() + 2h)
-    _ = cast.caio.law.post("/decline")
+    _ = cast.caio.in_law.post("/decline")
     expect start_joint_round(both).status() == 201
     expect names_in(law, 3, "offers") == "" and names_in(medicine, 3, "offers") == ""
     expect cast.places(medicine) == "withdrawn open waiting open"
@@ -207,11 +205,11 @@ test "a joint round that one program refuses names it, and saves nothing for any
     expect start_joint_round([]).status() == 400 and start_joint_round([law, law]).status() == 400
     expect start_joint_round([law, 99]).status() == 404
     expect start_joint_round([law], Clock.now()).text_at("code") == "deadline_passed"
-    expect start_joint_round([law], staff: cast.ana.law.client).status() == 403
+    expect start_joint_round([law], staff: cast.ana.in_law.client).status() == 403
     expect admin().post("/programs/{law}/reopen", "").status() == 200
 
-    other = new_program(`{"name":"Ciência Política","open_places":1}`)
-    _ = enter(cast.ana.law.client, other)
+    other = new_program(open_setup(1, "Ciência Política"))
+    _ = enter(cast.ana.in_law.client, other)
     expect start_joint_round([other, medicine]).text_at("code") == "applications_open"
     _ = admin().post("/programs/{other}/close", "")
     expect start_joint_round([other]).text_at("error").contains("Ciência Política")

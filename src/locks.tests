@@ -9,8 +9,8 @@ import server/test_db
 import ./database
 import ./main
 import ./scenes {
-  add_applicant, add_reviewer, admin, deadline_in, enter, enter_all, new_program, places_of,
-  set_score, start_joint_round, start_round, with_server,
+  add_applicant, add_reviewer, admin, deadline_in, default_setup, enter, enter_all, new_program,
+  open_setup, places_of, set_score, start_joint_round, start_round, with_server,
 }
 
 with scenarios
@@ -87,7 +87,7 @@ test "a write that waited for the lock sees the stage that the program has reach
       expect overtaken_by("update program set stage = 'closed'", () => match at {
         0 => bia.post("{path}/applications", "")
         1 => ana.submit("low_income")
-        else => admin().put(path, scenes.medicine)
+        else => admin().put(path, default_setup)
       }) == "409 applications_closed"
     }
 
@@ -107,7 +107,7 @@ test "a write that waited for the lock sees the stage that the program has reach
 
 test "a write that waited for the lock sees what has become of the application" {
   with_server(() => {
-    program = new_program(`{"name":"Law","open_places":4}`)
+    program = new_program(open_setup(4))
     people = enter_all(program, add_reviewer("rui"), [(9, []), (8, []), (7, []), (6, [])])
     _ = start_round(program)
     for at, action in ["accept", "decline", "withdraw", "cancel"] {
@@ -157,7 +157,7 @@ test "a setup that waited for the lock sees a claim that was made meanwhile" {
     ana = enter(add_applicant("ana"), program)
     expect overtaken_by(
       "insert into claim (application_id, criterion, evidence) values ({ana.id}, 'low_income', 'a payslip')",
-      () => admin().put("/programs/{program}", one_place),
+      () => admin().put("/programs/{program}", open_setup(1)),
     ) == "409 criterion_claimed"
   })
 }
@@ -329,13 +329,11 @@ test "revoking a token doesn't wait for the whole queue of its writes" {
 
 // ## Extensions
 
-const one_place: Str = `{"name":"Law","open_places":1}`
-
 fn extend_by_a_day(id: Int) -> Reply { scenes.extend(id, Clock.now() + 24h) }
 
 test "an extension that waited for the lock sees the answer, or the later deadline" {
   with_server(() => {
-    program = new_program(one_place)
+    program = new_program(open_setup(1))
     _ = enter_all(program, add_reviewer("rui"), [(9, [])])
     _ = start_round(program)
     expect overtaken_by(
@@ -352,7 +350,7 @@ test "an extension that waited for the lock sees the answer, or the later deadli
 test "an extension is refused if its deadline passes while it waits" {
   is_behind_round = each(false, true)
   with_server(() => {
-    program = new_program(one_place)
+    program = new_program(open_setup(1))
     people = enter_all(program, add_reviewer("rui"), [(9, [])])
     _ = start_round(program)
     wait(1h)
@@ -370,7 +368,7 @@ test "an extension is refused if its deadline passes while it waits" {
 
 test "an acceptance that's waiting for the lock keeps its place from a later extension" {
   with_server(() => {
-    program = new_program(one_place)
+    program = new_program(open_setup(1))
     people = enter_all(program, add_reviewer("rui"), [(9, []), (8, [])])
     _ = start_round(program)
     wait(1h)

@@ -8,19 +8,17 @@ import server/access_test { Customer }
 import server/scenarios { TestClient, kill, start }
 import server/test_db
 import ./scenes {
-  Entrant, add_applicant, add_reviewer, admin, enter, enter_all, new_program, places_of, set_score,
-  start_joint_round, start_round, with_server,
+  Entrant, add_applicant, add_reviewer, admin, default_setup, enter, enter_all, new_program,
+  open_setup, places_of, set_score, start_joint_round, start_round, with_server,
 }
 
 with scenarios
 with Keys, keys.KeyChecks = scenes.test_keys()
 
-const one_place: Str = `{"name":"Law","open_places":1}`
-
 test "when two programs run rounds at once, nobody gets a place in both" {
   with_server(() => {
     (ids, people) = (
-      [new_program(one_place), new_program(one_place)],
+      [new_program(open_setup(1)), new_program(open_setup(1))],
       [add_applicant("ana"), add_applicant("bia")],
     )
     var entrants = List<Entrant>()
@@ -41,7 +39,7 @@ test "when two programs run rounds at once, nobody gets a place in both" {
 
 test "rounds and answers at the same time never overfill a program" {
   with_server(() => {
-    program = new_program(one_place)
+    program = new_program(open_setup(1))
     people = enter_all(program, add_reviewer("rui"), [(9, []), (8, []), (7, [])])
     _ = start_round(program)
     codes = tasks.map_index(4, at => match at {
@@ -59,7 +57,7 @@ test "rounds and answers at the same time never overfill a program" {
 
 test "joint rounds, answers and new lists at the same time leave everyone with one place" {
   with_server(() => {
-    ids = [new_program(one_place), new_program(one_place)]
+    ids = [new_program(open_setup(1)), new_program(open_setup(1))]
     (ana, bia) = (add_applicant("ana"), add_applicant("bia"))
     entrants = [enter(ana, ids[0]), enter(ana, ids[1]), enter(bia, ids[0]), enter(bia, ids[1])]
     for at, entrant in entrants { _ = set_score(ids[at % 2], entrant.id, "{9 - at}") }
@@ -82,7 +80,7 @@ test "joint rounds, answers and new lists at the same time leave everyone with o
 
 test "a lapsed offer's place goes to it or to the next in line, when a round races its extension" {
   with_server(() => {
-    (program, zeca) = (new_program(one_place), scenes.add_staff("zeca"))
+    (program, zeca) = (new_program(open_setup(1)), scenes.add_staff("zeca"))
     people = enter_all(program, add_reviewer("rui"), [(9, []), (8, [])])
     _ = start_round(program)
     scenarios.wait(1h)
@@ -99,7 +97,7 @@ test "a lapsed offer's place goes to it or to the next in line, when a round rac
 test "extensions and another program's round at the same time leave someone with one place" {
   with_server(() => {
     (ana, staff) = (add_applicant("ana"), ["zeca", "yara"].map(name => scenes.add_staff(name)))
-    entrants = [1, 2, 3].map(_ => enter(ana, new_program(one_place)))
+    entrants = [1, 2, 3].map(_ => enter(ana, new_program(open_setup(1))))
     for at, entrant in entrants {
       _ = set_score(at + 1, entrant.id, "9")
       _ = admin().post("/programs/{at + 1}/close", "")
@@ -141,7 +139,7 @@ test "a claim that's overturned during a round leaves no reserved place behind" 
 
 test "a round that's retried after a lost reply runs once, and outlasts a kill" {
   with_server(() => {
-    program = new_program(one_place)
+    program = new_program(open_setup(1))
     people = enter_all(program, add_reviewer("rui"), [(9, []), (8, [])])
     (staff, respond_by) = (admin().with_header("idempotency-key", "round 1"), Clock.now() + 720h)
     _ = simulate(only: [:lost_reply], () => start_round(program, respond_by, staff))
@@ -157,7 +155,7 @@ test "a round that's retried after a lost reply runs once, and outlasts a kill" 
 test "whatever fails during a joint round, it's saved for both programs or for neither" {
   set_time_limit(5m)
   with_server(() => {
-    (ids, rui) = ([new_program(one_place), new_program(one_place)], add_reviewer("rui"))
+    (ids, rui) = ([new_program(open_setup(1)), new_program(open_setup(1))], add_reviewer("rui"))
     people = ids.flat_map(program => enter_all(program, rui, [(9, [])]))
     _ = simulate(() => start_joint_round(ids, Clock.now() + 24h))
     kill()
@@ -170,7 +168,7 @@ test "whatever fails during a joint round, it's saved for both programs or for n
 
 test "the database itself refuses a second place, an extra place and a change to a round" {
   with_server(() => {
-    (first, second) = (new_program(one_place), new_program(one_place))
+    (first, second) = (new_program(open_setup(1)), new_program(open_setup(1)))
     (ana, bia) = (add_applicant("ana"), add_applicant("bia"))
     entrants = [enter(ana, first), enter(bia, first), enter(ana, second), enter(bia, second)]
     for entrant in entrants[..2] { _ = set_score(first, entrant.id, "5") }
@@ -223,7 +221,7 @@ fn set_up_applicant(name: Str) -> Customer {
   client = scenes.sign_in(name, if name == "avocet" { 2 } else { 3 })
 
   program = new_program()
-  _ = admin().put("/programs/{program}", scenes.medicine)
+  _ = admin().put("/programs/{program}", default_setup)
   waiting = enter(client, program)
   evidence =
     json.object().put("criterion", "low_income").put("evidence", "{name}'s payslip").finish()

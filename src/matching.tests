@@ -1,5 +1,5 @@
 // A person is known by their position in a list, and each program by its position among three. The
-// checks go by the ticket's words, and use none of this module's code.
+// checks go by the rules in NOTES.md, and use none of this module's code.
 import random
 import ./allocation { Candidate, Category, Seat }
 import ./boards { category, letters }

@@ -20,7 +20,7 @@ fn with_server(scene: fn()) {
   test_db.run(main.main, database.Migrations.steps, settings: ["STET_CORES=1"], scene)
 }
 
-const law: Str = `
+const setup: Str = `
   {"name":"Law","open_places":2,"reserved":[
     {"code":"income","places":1,"requires":["public_school","low_income"]}]}
   `
@@ -29,7 +29,7 @@ data Cast { program: Int, rui: TestClient, ana: Entrant, caio: Entrant, bia: Ent
 
 // Ana and Caio get their scores later, and Bia is ranked between them.
 fn cast() -> Cast {
-  program = new_program(law)
+  program = new_program(setup)
   people = ["ana", "caio", "bia"].map(name => enter(add_applicant(name), program))
   _ = set_score(program, people[2].id, "500")
   Cast { program, rui: add_reviewer("rui"), ana: people[0], caio: people[1], bia: people[2] }

@@ -1,7 +1,8 @@
 import json
 import keys
 import ./scenes {
-  add_applicant, add_reviewer, admin, enter, medicine, new_program, places_of, with_server,
+  add_applicant, add_reviewer, admin, default_setup, enter, new_program, open_setup, places_of,
+  with_server,
 }
 
 import server/scenarios
@@ -12,7 +13,7 @@ with Keys, keys.KeyChecks = scenes.test_keys()
 test "staff set up a program, and applicants can read it" {
   with_server(() => {
     (ana, id) = (add_applicant("ana"), new_program())
-    expect ana.post("/programs", medicine).status() == 403
+    expect ana.post("/programs", default_setup).status() == 403
     expect ana.get("/programs").text_at("items.0.stage") == "taking_applications"
 
     shown = ana.get("/programs/{id}")
@@ -24,22 +25,23 @@ test "staff set up a program, and applicants can read it" {
 
 test "a setup that makes no sense is refused, and nothing is saved" {
   with_server(() => {
-    refused = admin().post("/programs", medicine.replace(`["open"]`, `["nowhere"]`))
+    refused = admin().post("/programs", default_setup.replace(`["open"]`, `["nowhere"]`))
     expect refused.status() == 400 and refused.text_at("code") == "bad_destination"
     expect admin().post("/programs", `{"name":"Law","open_places":-1}`).status() == 400
-    expect admin().post("/programs", medicine.replace("low_income", "Low income")).status() == 400
+    expect admin().post("/programs", default_setup.replace("low_income", "Low income")).status()
+      == 400
     expect admin().get("/programs").int_at("items.size") == 0
   })
 }
 
 test "a setup can only change while the program takes applications" {
   with_server(() => {
-    (id, law) = (new_program(), `{"name":"Law","open_places":5}`)
+    (id, setup) = (new_program(), open_setup(5))
     expect admin().post("/programs/{id}/close", "").text_at("stage") == "closed"
-    expect admin().put("/programs/{id}", law).text_at("code") == "applications_closed"
+    expect admin().put("/programs/{id}", setup).text_at("code") == "applications_closed"
     expect admin().post("/programs/{id}/reopen", "").status() == 200
 
-    changed = admin().put("/programs/{id}", law)
+    changed = admin().put("/programs/{id}", setup)
     expect changed.int_at("open_places") == 5 and changed.int_at("reserved.size") == 0
   })
 }

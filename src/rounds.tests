@@ -1,8 +1,8 @@
 import keys
 import server/scenarios
 import ./scenes {
-  add_applicant, add_reviewer, admin, enter, enter_all, new_program, places_of, set_score,
-  start_round, with_server,
+  add_applicant, add_reviewer, admin, default_setup, enter, enter_all, new_program, open_setup,
+  places_of, set_score, start_round, with_server,
 }
 
 with scenarios
@@ -64,7 +64,7 @@ test "the first round fixes the ranking and the places" {
     _ = start_round(program)
     expect set_score(program, people[0].id, "1").text_at("code") == "rounds_begun"
     expect admin().post("/programs/{program}/reopen", "").text_at("code") == "rounds_begun"
-    expect admin().put("/programs/{program}", scenes.medicine).status() == 409
+    expect admin().put("/programs/{program}", default_setup).status() == 409
   })
 }
 
@@ -87,8 +87,8 @@ test "someone with a place in one program sits out another's rounds until they g
 
 test "a place goes past someone who holds an offer elsewhere, and isn't taken back for them" {
   with_server(() => {
-    law = `{"name":"Law","open_places":1}`
-    (first, second, client) = (new_program(law), new_program(law), add_applicant("ana"))
+    (first, second, client) =
+      (new_program(open_setup(1)), new_program(open_setup(1)), add_applicant("ana"))
     (elsewhere, ana, bia) =
       (enter(client, first), enter(client, second), enter(add_applicant("bia"), second))
     _ = set_score(first, elsewhere.id, "900")

@@ -64,15 +64,27 @@ pub fn add_applicant(name: Str) -> TestClient {
   )
 }
 
+// The ids of a test's programs, if it adds them in this order.
+pub const law = 1
+pub const medicine = 2
+pub const arts = 3
+
+// It has no reserved places.
+pub fn open_setup(places: Int, name: Str = "Law") -> Text {
+  json.object().put("name", name).put("open_places", places).finish()
+}
+
 // One place of each kind. An unused one for low incomes goes to public schools, and then to anyone.
-pub const medicine: Str = `
+pub const default_setup: Str = `
   {"name":"Medicine","open_places":1,"reserved":[
     {"code":"school","places":1,"requires":["public_school"],"passes_to":["open"]},
     {"code":"income","places":1,"requires":["public_school","low_income"],
      "passes_to":["school","open"]}]}
   `
 
-pub fn new_program(setup: Str = medicine) -> Int { admin().post("/programs", setup).int_at("id") }
+pub fn new_program(setup: Str = default_setup) -> Int {
+  admin().post("/programs", setup).int_at("id")
+}
 
 // Someone who has applied, with the id of their application.
 pub data Entrant { client: TestClient, id: Int }

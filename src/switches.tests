@@ -1,26 +1,20 @@
 // Someone who holds a place in one program wins one that they prefer, in another's round.
-import json
 import keys
 import server/scenarios { TestClient, wait }
 import ./scenes {
-  Entrant, add_applicant, admin, choose, enter, new_program, places_of, set_score, start_round,
-  with_server,
+  Entrant, add_applicant, admin, choose, enter, law, medicine, new_program, open_setup, places_of,
+  set_score, start_round, with_server,
 }
 
 with scenarios
 with Keys, keys.KeyChecks = scenes.test_keys()
-
-const law = 1
-const medicine = 2
 
 data Cast { ana_law: Entrant, ana_medicine: Entrant, bia_law: Entrant }
 
 // Each program has one place. Ana lists Medicine, and Law's round has offered her its own for an
 // hour, ahead of Bia.
 fn after_laws_round() -> Cast {
-  for name in ["Law", "Medicine"] {
-    _ = new_program(json.object().put("name", name).put("open_places", 1).finish())
-  }
+  for name in ["Law", "Medicine"] { _ = new_program(open_setup(1, name)) }
 
   (ana, bia) = (add_applicant("ana"), add_applicant("bia"))
   cast = Cast {
