@@ -2,7 +2,7 @@
 import keys
 import server/scenarios { TestClient, wait }
 import ./scenes {
-  Entrant, add_applicant, add_reviewer, admin, enter, new_program, places_of, set_score,
+  Entrant, add_applicant, add_reviewer, admin, enter, new_program, places_of, rank_and_close,
   start_round, with_server,
 }
 
@@ -31,12 +31,11 @@ fn after_first_round() -> Cast {
   (program, rui) = (new_program(two_lenders), add_reviewer("rui"))
   people =
     ["ana", "bia", "caio", "davi", "fabi", "eva"].map(name => enter(add_applicant(name), program))
-  for at, entrant in people { _ = set_score(program, entrant.id, "{900 - at}") }
   for (who, criterion) in [(fabi_at, "disability"), (eva_at, "low_income")] {
     _ = rui.post("/claims/{people[who].submit(criterion).int_at("id")}/reviews", scenes.reject)
   }
 
-  _ = admin().post("/programs/{program}/close", "")
+  rank_and_close(program, people)
   _ = start_round(program)
   expect places_of(people) == "open open open waiting waiting waiting"
   Cast { program, rui, people }

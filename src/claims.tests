@@ -3,8 +3,8 @@ import tasks
 import server/scenarios { wait }
 import server/test_db
 import ./scenes {
-  add_applicant, add_reviewer, admin, enter, enter_all, places_of, reject_after_all, start_round,
-  new_program, reject, verify, verify_after_all, with_server,
+  add_applicant, add_reviewer, admin, close, enter, enter_all, new_program, places_of, reject,
+  reject_after_all, start_round, verify, verify_after_all, with_server,
 }
 
 with scenarios
@@ -21,7 +21,7 @@ test "an applicant claims a program's criterion once, while it takes application
     expect ana.client.delete("/claims/{id}").status() == 204
     expect ana.submit("low_income").text_at("status") == "pending"
 
-    _ = admin().post("/programs/{program}/close", "")
+    close(program)
     expect ana.submit("public_school").text_at("code") == "applications_closed"
   })
 }

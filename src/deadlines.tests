@@ -7,22 +7,12 @@ import server/db
 import server/scenarios { Reply, TestClient, wait }
 import server/test_db
 import ./scenes {
-  Entrant, add_applicant, add_reviewer, add_staff, admin, arts, deadline_in, enter, enter_all,
-  extend, law, medicine, new_program, open_setup, set_score, start_joint_round, start_round,
-  with_server,
+  Entrant, add_applicant, add_program, add_reviewer, add_staff, admin, arts, deadline_in, enter_all,
+  extend, law, medicine, new_program, open_setup, start_joint_round, start_round, with_server,
 }
 
 with scenarios
 with Keys, keys.KeyChecks = scenes.test_keys()
-
-// Adds a program with those open places, and closes it once they've applied, in order of rank.
-fn add_program(places: Int, clients: [TestClient]) -> List<Entrant> {
-  program = new_program(open_setup(places))
-  entrants = clients.map(client => enter(client, program))
-  for at, entrant in entrants { _ = set_score(program, entrant.id, "{100 - at}") }
-  _ = admin().post("/programs/{program}/close", "")
-  entrants
-}
 
 fn sleep_until(moment: Moment) { _ = tasks.sleep(moment - Clock.now()) }
 
@@ -74,8 +64,9 @@ fn during_long_round(
 test "an acceptance that's queued behind its owner's withdrawal keeps its place from an extension" {
   with_server(() => {
     clients = [add_applicant("ana"), add_applicant("bia")]
-    (people, waiting) = (add_program(1, clients), add_program(0, clients[1..])[0])
-    _ = add_program(1, [])
+    people = add_program(open_setup(1), clients)
+    waiting = add_program(open_setup(0), clients[1..])[0]
+    _ = add_program(open_setup(1), [])
     _ = start_round(law)
     wait(2h)
     deadline = deadline_in(start_round(law))
@@ -97,9 +88,9 @@ test "an acceptance that's queued behind its owner's withdrawal keeps its place 
 
 test "more acceptances than there are connections outlast another program's round" {
   with_server(() => {
-    people = add_program(41, List.filled_by(41, at => add_applicant("person{at}")))
-    _ = add_program(1, [add_applicant("caio")])
-    _ = add_program(1, [])
+    people = add_program(open_setup(41), List.filled_by(41, at => add_applicant("person{at}")))
+    _ = add_program(open_setup(1), [add_applicant("caio")])
+    _ = add_program(open_setup(1), [])
     (deadline, yara) = (deadline_in(start_round(law)), add_staff("yara"))
     (answers, round) = during_long_round(
       add_staff("zeca"),
@@ -118,8 +109,9 @@ test "more acceptances than there are connections outlast another program's roun
 test "extensions that are queued behind a round keep their offers from a later one" {
   is_their_round = each(false, true)
   with_server(() => {
-    people = add_program(2, ["ana", "bia", "caio", "davi"].map(name => add_applicant(name)))
-    for _ in [medicine, arts] { _ = add_program(1, []) }
+    people =
+      add_program(open_setup(2), ["ana", "bia", "caio", "davi"].map(name => add_applicant(name)))
+    for _ in [medicine, arts] { _ = add_program(open_setup(1), []) }
     (deadline, zeca, yara) = (deadline_in(start_round(law)), add_staff("zeca"), add_staff("yara"))
     (extensions, round) = during_long_round(
       if is_their_round { zeca } else { admin() },
@@ -206,9 +198,9 @@ data Cast { ana: Entrant, bia: Entrant, other_offer: Entrant, rui: TestClient, d
 fn with_contested_place() -> Cast {
   rui = add_reviewer("rui")
   people = enter_all(new_program(law_setup), rui, [(9, []), (8, ["low_income"]), (7, [])])
-  other_offer = add_program(1, [people[1].client])[0]
-  _ = add_program(1, [people[1].client])
-  _ = add_program(1, [add_applicant("davi")])
+  other_offer = add_program(open_setup(1), [people[1].client])[0]
+  _ = add_program(open_setup(1), [people[1].client])
+  _ = add_program(open_setup(1), [add_applicant("davi")])
   for program in [law, medicine] { _ = start_round(program) }
   wait(2h)
   Cast { ana: people[0], bia: people[1], other_offer, rui, deadline: deadline_in(start_round(law)) }
@@ -301,8 +293,8 @@ test "a late answer is refused, even while a round or an extension is waiting fo
 test "a place elsewhere isn't blamed while a timely acceptance may yet take the offer's own" {
   with_server(() => {
     cast = with_contested_place()
-    elsewhere = add_program(1, [cast.ana.client])[0]
-    _ = start_round(music + 1)
+    elsewhere = add_program(open_setup(1), [cast.ana.client])[0]
+    _ = start_round(elsewhere.program)
     expect elsewhere.post("/accept").status() == 200
     wait(cast.deadline - 2s - Clock.now())
     (_, replies) = tasks.all(
@@ -342,7 +334,7 @@ test "an offer that has just lapsed is extended without a wait" {
 
 test "a round doesn't wait again for an offer that lapses while it's waiting" {
   with_server(() => {
-    people = add_program(2, [add_applicant("ana"), add_applicant("bia")])
+    people = add_program(open_setup(2), [add_applicant("ana"), add_applicant("bia")])
     deadline = deadline_in(start_round(law))
     _ = extend(people[1].id, deadline + 20s)
     wait(deadline + 1s - Clock.now())
@@ -375,7 +367,7 @@ test "a round that's repeated while it waits runs once, and a revoked token's do
 // Ana applies to Law and Medicine, and is offered Law.
 fn with_two_applications() -> Entrant {
   client = add_applicant("ana")
-  ana = [law, medicine].map(_ => add_program(1, [client]))[0][0]
+  ana = [law, medicine].map(_ => add_program(open_setup(1), [client]))[0][0]
   _ = start_round(law)
   ana
 }
@@ -415,7 +407,7 @@ test "any route takes a deadline just if it's before 10000 in UTC, and rounds th
   body = until("9999-12-31T{time}{if offset < 0 { "-" } else { "+" }}{offset.abs().zero_pad(2)}:00")
   with_server(() => {
     ana = with_two_applications()
-    _ = add_program(1, [add_applicant("bia")])
+    _ = add_program(open_setup(1), [add_applicant("bia")])
     for path in [
       "/applications/{ana.id}/extend",
       "/programs/{medicine}/rounds",

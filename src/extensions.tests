@@ -2,8 +2,9 @@ import keys
 import server/scenarios { Reply, TestClient, wait }
 import server/test_db
 import ./scenes {
-  Entrant, add_applicant, add_reviewer, admin, deadline_in, enter, enter_all, extend, law, medicine,
-  new_program, open_setup, places_of, set_score, start_round, with_server,
+  Entrant, add_applicant, add_program, add_reviewer, admin, deadline_in, default_setup, enter,
+  enter_all, extend, law, medicine, new_program, open_setup, places_of, rank_and_close, start_round,
+  with_server,
 }
 
 with scenarios
@@ -206,10 +207,7 @@ test "it doesn't come back while its claim is overturned" {
 
 // Medicine offers them a place for an hour.
 fn offer_medicine(client: TestClient) -> Entrant {
-  _ = new_program()
-  entrant = enter(client, medicine)
-  _ = set_score(medicine, entrant.id, "9")
-  _ = admin().post("/programs/{medicine}/close", "")
+  entrant = add_program(default_setup, [client])[0]
   _ = start_round(medicine)
   entrant
 }
@@ -240,10 +238,7 @@ fn after_enrolling_elsewhere(
   rui: TestClient,
 ) -> List<Entrant> {
   people = enter_all(new_program(law_setup), rui, [(9, criteria), (8, criteria)])
-  _ = new_program(open_setup(1, "Medicine"))
-  other = enter(people[0].client, medicine)
-  _ = set_score(medicine, other.id, "9")
-  _ = admin().post("/programs/{medicine}/close", "")
+  other = add_program(open_setup(1, "Medicine"), [people[0].client])[0]
   _ = start_round(law)
   wait(2h)
   _ = scenes.start_joint_round([law, medicine])
@@ -335,9 +330,8 @@ test "no place is called back for it, until a round does so" {
 fn with_lent_place() -> (Cast, Entrant) {
   (program, rui) = (new_program(setup), add_reviewer("rui"))
   people = ["ana", "bia", "caio"].map(name => enter(add_applicant(name), program))
-  for at, entrant in people { _ = set_score(program, entrant.id, "{9 - at}") }
   _ = rui.post("/claims/{people[2].submit("low_income").int_at("id")}/reviews", scenes.reject)
-  _ = admin().post("/programs/{program}/close", "")
+  rank_and_close(program, people)
   deadline = deadline_in(start_round(program))
   _ = people[0].post("/accept")
   other = offer_medicine(people[2].client)

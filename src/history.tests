@@ -5,7 +5,7 @@ import json { Json }
 import keys
 import server/scenarios { Reply, TestClient, wait }
 import server/test_db
-import ./scenes { Entrant, add_applicant, add_reviewer, admin, enter, new_program }
+import ./scenes { Entrant, add_applicant, add_reviewer, admin, close, enter, new_program }
 
 with scenarios
 with Keys, keys.KeyChecks = scenes.test_keys()
@@ -216,7 +216,7 @@ fn set_up(
     program.known.push(known)
   }
 
-  _ = admin().post("/programs/{program.id}/close", "")
+  close(program.id)
   program
 }
 

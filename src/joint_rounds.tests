@@ -2,8 +2,8 @@
 import keys
 import server/scenarios
 import ./scenes {
-  Entrant, add_applicant, add_reviewer, admin, choose, column, enter, law, medicine, new_program,
-  open_setup, places_of, set_score, start_joint_round, start_round, with_server,
+  Entrant, add_applicant, add_reviewer, admin, choose, close, column, enter, law, medicine,
+  new_program, open_setup, places_of, rank_and_close, start_joint_round, start_round, with_server,
 }
 
 with scenarios
@@ -38,13 +38,9 @@ fn applied() -> Cast {
     Person { in_law: enter(client, law), in_medicine: enter(client, medicine) }
   })
 
-  for at, person in people {
-    _ = set_score(law, person.in_law.id, "{900 - at}")
-    _ = set_score(medicine, person.in_medicine.id, "{900 - at}")
-  }
-
   _ = people[2].in_medicine.submit("low_income")
-  for program in both { _ = admin().post("/programs/{program}/close", "") }
+  rank_and_close(law, people.map(person => person.in_law))
+  rank_and_close(medicine, people.map(person => person.in_medicine))
   Cast { ana: people[0], bia: people[1], caio: people[2], davi: people[3] }
 }
 
@@ -211,7 +207,7 @@ test "a joint round that one program refuses names it, and saves nothing for any
     other = new_program(open_setup(1, "Ciência Política"))
     _ = enter(cast.ana.in_law.client, other)
     expect start_joint_round([other, medicine]).text_at("code") == "applications_open"
-    _ = admin().post("/programs/{other}/close", "")
+    close(other)
     expect start_joint_round([other]).text_at("error").contains("Ciência Política")
   })
 }

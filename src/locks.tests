@@ -9,8 +9,9 @@ import server/test_db
 import ./database
 import ./main
 import ./scenes {
-  add_applicant, add_reviewer, admin, deadline_in, default_setup, enter, enter_all, new_program,
-  open_setup, places_of, set_score, start_joint_round, start_round, with_server,
+  add_applicant, add_program, add_reviewer, admin, close, deadline_in, default_setup, enter,
+  enter_all, law, medicine, new_program, open_setup, places_of, set_score, start_joint_round,
+  start_round, with_server,
 }
 
 with scenarios
@@ -143,7 +144,7 @@ test "a write that waited for the lock sees what has become of the claims" {
       () => rui.post("/claims/2/reviews", scenes.reject),
     ) == "409 already_reviewed"
 
-    _ = admin().post("/programs/{program}/close", "")
+    close(program)
     expect overtaken_by(
       "update claim set status = 'pending' where id = 2",
       () => start_round(program),
@@ -177,14 +178,9 @@ test "a claim that's overturned just after a round takes away the place that the
 // Ana holds Law's place, and lists Medicine. Returns her two applications.
 fn ready_to_switch() -> List<scenes.Entrant> {
   client = add_applicant("ana")
-  ana = [1, 2].map(_ => enter(client, new_program()))
-  for at, entrant in ana {
-    _ = set_score(at + 1, entrant.id, "9")
-    _ = admin().post("/programs/{at + 1}/close", "")
-  }
-
+  ana = [law, medicine].flat_map(_ => add_program(default_setup, [client]))
   _ = scenes.choose(client, [ana[1].id])
-  _ = start_round(1)
+  _ = start_round(law)
   ana
 }
 
@@ -198,7 +194,7 @@ test "a round waits for the lock of a program whose place it may take, and then 
       "update application set status = 'declined', category = null, origin = null where id = 1"
     }
 
-    expect overtaken_by(answer, () => start_round(2), program: 1) == "201"
+    expect overtaken_by(answer, () => start_round(medicine), program: law) == "201"
     expect (ana[0].status(), ana[1].status(), ana[1].get("/explanation").text_at("outcome"))
       == if is_accepted {
         ("waiting", "enrolled", "switched")
@@ -212,7 +208,7 @@ test "a list can be replaced during a round, and counts from the next" {
   with_server(() => {
     ana = ready_to_switch()
     (round, took) = tasks.all(
-      () => held_up_by("lock table tally", () => start_round(2)),
+      () => held_up_by("lock table tally", () => start_round(medicine)),
       () => {
         _ = tasks.sleep(200ms)
         began = Clock.now()
@@ -222,7 +218,7 @@ test "a list can be replaced during a round, and counts from the next" {
     )
 
     expect round.status() == 201 and took < 100ms and places_of(ana) == "waiting open"
-    _ = start_round(1)
+    _ = start_round(law)
     expect places_of(ana) == "open waiting"
   })
 }
@@ -230,10 +226,11 @@ test "a list can be replaced during a round, and counts from the next" {
 test "a joint round that's refused once all of its work is done saves none of it" {
   with_server(() => {
     ana = ready_to_switch()
-    reply = held_up_by("lock table tally", () => start_joint_round([1, 2], Clock.now() + 200ms))
+    reply =
+      held_up_by("lock table tally", () => start_joint_round([law, medicine], Clock.now() + 200ms))
     expect reply.text_at("code") == "deadline_passed" and places_of(ana) == "open waiting"
     expect test_db.rows("select program_id from round") == [["1"]]
-    expect admin().get("/programs/2").text_at("stage") == "closed"
+    expect admin().get("/programs/{medicine}").text_at("stage") == "closed"
   })
 }
 

@@ -8,8 +8,9 @@ import server/access_test { Customer }
 import server/scenarios { TestClient, kill, start }
 import server/test_db
 import ./scenes {
-  Entrant, add_applicant, add_reviewer, admin, default_setup, enter, enter_all, new_program,
-  open_setup, places_of, set_score, start_joint_round, start_round, with_server,
+  Entrant, add_applicant, add_program, add_reviewer, admin, arts, close, default_setup, enter,
+  enter_all, law, medicine, new_program, open_setup, places_of, rank_and_close, start_joint_round,
+  start_round, with_server,
 }
 
 with scenarios
@@ -17,21 +18,8 @@ with Keys, keys.KeyChecks = scenes.test_keys()
 
 test "when two programs run rounds at once, nobody gets a place in both" {
   with_server(() => {
-    (ids, people) = (
-      [new_program(open_setup(1)), new_program(open_setup(1))],
-      [add_applicant("ana"), add_applicant("bia")],
-    )
-    var entrants = List<Entrant>()
-    for program in ids {
-      for at, client in people {
-        entrant = enter(client, program)
-        _ = set_score(program, entrant.id, "{9 - at}")
-        entrants.push(entrant)
-      }
-
-      _ = admin().post("/programs/{program}/close", "")
-    }
-
+    (ids, people) = ([law, medicine], [add_applicant("ana"), add_applicant("bia")])
+    entrants = ids.flat_map(_ => add_program(open_setup(1), people))
     expect tasks.map_index(2, at => start_round(ids[at]).status()) == [201, 201]
     expect places_of(entrants) is "open waiting waiting open" | "waiting open open waiting"
   })
@@ -60,8 +48,7 @@ test "joint rounds, answers and new lists at the same time leave everyone with o
     ids = [new_program(open_setup(1)), new_program(open_setup(1))]
     (ana, bia) = (add_applicant("ana"), add_applicant("bia"))
     entrants = [enter(ana, ids[0]), enter(ana, ids[1]), enter(bia, ids[0]), enter(bia, ids[1])]
-    for at, entrant in entrants { _ = set_score(ids[at % 2], entrant.id, "{9 - at}") }
-    for program in ids { _ = admin().post("/programs/{program}/close", "") }
+    for at, program in ids { rank_and_close(program, [entrants[at], entrants[at + 2]]) }
     _ = start_round(ids[0])
     _ = scenes.choose(ana, [entrants[1].id])
 
@@ -97,19 +84,14 @@ test "a lapsed offer's place goes to it or to the next in line, when a round rac
 test "extensions and another program's round at the same time leave someone with one place" {
   with_server(() => {
     (ana, staff) = (add_applicant("ana"), ["zeca", "yara"].map(name => scenes.add_staff(name)))
-    entrants = [1, 2, 3].map(_ => enter(ana, new_program(open_setup(1))))
-    for at, entrant in entrants {
-      _ = set_score(at + 1, entrant.id, "9")
-      _ = admin().post("/programs/{at + 1}/close", "")
-    }
-
-    for program in [1, 2] {
+    entrants = [law, medicine, arts].flat_map(_ => add_program(open_setup(1), [ana]))
+    for program in [law, medicine] {
       _ = start_round(program)
       scenarios.wait(1h)
     }
 
     codes = tasks.map_index(3, at => {
-      if at == 2 { return start_round(3).status() }
+      if at == 2 { return start_round(arts).status() }
       scenes.extend(entrants[at].id, Clock.now() + 1h, staff[at]).status()
     })
 
@@ -171,8 +153,7 @@ test "the database itself refuses a second place, an extra place and a change to
     (first, second) = (new_program(open_setup(1)), new_program(open_setup(1)))
     (ana, bia) = (add_applicant("ana"), add_applicant("bia"))
     entrants = [enter(ana, first), enter(bia, first), enter(ana, second), enter(bia, second)]
-    for entrant in entrants[..2] { _ = set_score(first, entrant.id, "5") }
-    _ = admin().post("/programs/{first}/close", "")
+    rank_and_close(first, entrants[..2])
     _ = start_round(first)
 
     with db.Pool = db.new_pool(), db.Db = test_db.of_scene() {
@@ -199,8 +180,7 @@ fn offer_to(client: TestClient, name: Str, reviewer: TestClient) -> Entrant {
   program = new_program(setup.replace("NAME", "kin_of_{name}"))
   entrant = enter(client, program)
   _ = reviewer.post("/claims/{entrant.submit("kin_of_{name}").int_at("id")}/reviews", scenes.verify)
-  _ = set_score(program, entrant.id, "700")
-  _ = admin().post("/programs/{program}/close", "")
+  rank_and_close(program, [entrant])
   _ = start_round(program)
   entrant
 }

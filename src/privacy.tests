@@ -9,7 +9,7 @@ import server/two_worlds
 import ./database
 import ./main
 import ./scenes {
-  Entrant, add_applicant, add_reviewer, admin, enter, new_program, set_score, start_round,
+  Entrant, add_applicant, add_reviewer, close, enter, new_program, set_score, start_round,
 }
 
 with scenarios
@@ -46,13 +46,13 @@ fn Cast.claim_and_review(self, criterion: Str, review: Str) -> Reply {
 }
 
 fn Cast.run_round(self) {
-  _ = admin().post("/programs/{@program}/close", "")
+  close(@program)
   expect start_round(@program).status() == 201
 }
 
 // Tries each of an applicant's writes on Ana's rows.
 fn Cast.pry(self, client: TestClient) {
-  as_ana = Entrant { client, id: @ana.id }
+  as_ana = Entrant { ..@ana, client }
   for path in ["/accept", "/decline", "/withdraw"] { _ = as_ana.post(path) }
   _ = as_ana.submit("public_school")
   _ = client.delete("/claims/1")

@@ -2,7 +2,7 @@ import json
 import keys
 import ./scenes {
   add_applicant, add_reviewer, admin, default_setup, enter, new_program, open_setup, places_of,
-  with_server,
+  rank_and_close, with_server,
 }
 
 import server/scenarios
@@ -84,9 +84,7 @@ test "a claimed criterion's spelling is only corrected once its claims have been
     _ = rui.post("/claims/1/reviews", scenes.reject_after_all)
     expect admin().put("/programs/{law}", corrected()).status() == 200
     _ = rui.post("/claims/{bia.submit("low_income").int_at("id")}/reviews", scenes.verify)
-    _ = scenes.set_score(law, caio.id, "9")
-    _ = scenes.set_score(law, bia.id, "8")
-    _ = admin().post("/programs/{law}/close", "")
+    rank_and_close(law, [caio, bia])
     _ = scenes.start_round(law)
     expect places_of([caio, bia]) == "waiting income"
   })
@@ -138,7 +136,7 @@ test "a setup's other refusals come first" {
     add_claim(law, law, "low_incme", :verified, add_reviewer("rui"))
     senseless = corrected().replace(`["open"]`, `["nowhere"]`)
     expect admin().put("/programs/{law}", senseless).text_at("code") == "bad_destination"
-    _ = admin().post("/programs/{law}/close", "")
+    scenes.close(law)
     expect admin().put("/programs/{law}", corrected()).text_at("code") == "applications_closed"
   })
 }

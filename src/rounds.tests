@@ -1,8 +1,8 @@
 import keys
 import server/scenarios
 import ./scenes {
-  add_applicant, add_reviewer, admin, default_setup, enter, enter_all, new_program, open_setup,
-  places_of, set_score, start_round, with_server,
+  add_applicant, add_program, add_reviewer, admin, close, default_setup, enter, enter_all, law,
+  medicine, new_program, open_setup, places_of, set_score, start_round, with_server,
 }
 
 with scenarios
@@ -46,7 +46,7 @@ test "a round waits for the close, for every score and for every review" {
     _ = bia.post("/withdraw")  // So neither her score nor her claim is needed.
     expect start_round(program).text_at("code") == "applications_open"
 
-    _ = admin().post("/programs/{program}/close", "")
+    close(program)
     expect start_round(program).text_at("code") == "scores_missing"
     _ = set_score(program, ana.id, "500")
     expect start_round(program).text_at("code") == "claims_pending"
@@ -70,40 +70,27 @@ test "the first round fixes the ranking and the places" {
 
 test "someone with a place in one program sits out another's rounds until they give it up" {
   with_server(() => {
-    (first, second, client) = (new_program(), new_program(), add_applicant("ana"))
-    ana = [enter(client, first), enter(client, second)]
-    for at, program in [first, second] {
-      _ = set_score(program, ana[at].id, "700")
-      _ = admin().post("/programs/{program}/close", "")
-      expect start_round(program).status() == 201
-    }
-
+    client = add_applicant("ana")
+    ana = [law, medicine].flat_map(_ => add_program(default_setup, [client]))
+    for program in [law, medicine] { expect start_round(program).status() == 201 }
     expect places_of(ana) == "open waiting"
     _ = ana[0].post("/withdraw")
-    _ = start_round(second)
+    _ = start_round(medicine)
     expect places_of(ana) == "withdrawn open"
   })
 }
 
 test "a place goes past someone who holds an offer elsewhere, and isn't taken back for them" {
   with_server(() => {
-    (first, second, client) =
-      (new_program(open_setup(1)), new_program(open_setup(1)), add_applicant("ana"))
-    (elsewhere, ana, bia) =
-      (enter(client, first), enter(client, second), enter(add_applicant("bia"), second))
-    _ = set_score(first, elsewhere.id, "900")
-    _ = set_score(second, ana.id, "900")
-    _ = set_score(second, bia.id, "100")
-    for program in [first, second] {
-      _ = admin().post("/programs/{program}/close", "")
-      _ = start_round(program)
-    }
-
+    clients = [add_applicant("ana"), add_applicant("bia")]
+    elsewhere = add_program(open_setup(1), clients[..1])[0]
+    [ana, bia] = add_program(open_setup(1), clients) else panic("both applied")
+    for program in [law, medicine] { _ = start_round(program) }
     expect places_of([elsewhere, ana, bia]) == "open waiting open"
     expect ana.get("/explanation").text_at("categories.0.reason") == "placed_elsewhere"
 
     _ = elsewhere.post("/decline")
-    _ = start_round(second)
+    _ = start_round(medicine)
     expect places_of([ana, bia]) == "waiting open"
     told = ana.get("/explanation")
     expect told.text_at("categories.0.reason") == "no_vacancy"

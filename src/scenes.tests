@@ -86,11 +86,16 @@ pub fn new_program(setup: Str = default_setup) -> Int {
   admin().post("/programs", setup).int_at("id")
 }
 
-// Someone who has applied, with the id of their application.
-pub data Entrant { client: TestClient, id: Int }
+pub fn close(program: Int) {
+  expect admin().post("/programs/{program}/close", "").status() == 200
+}
+
+// Someone who has applied to a program, with the id of their application.
+pub data Entrant { client: TestClient, program: Int, id: Int }
 
 pub fn enter(client: TestClient, program: Int) -> Entrant {
-  Entrant { client, id: client.post("/programs/{program}/applications", "").int_at("id") }
+  id = client.post("/programs/{program}/applications", "").int_at("id")
+  Entrant { client, program, id }
 }
 
 pub fn Entrant.get(self, path: Str = "") -> Reply { @client.get("/applications/{@id}{path}") }
@@ -139,7 +144,24 @@ pub fn enter_all(program: Int, reviewer: TestClient, lines: [(Int, List<Text>)])
     entrants.push(entrant)
   }
 
-  expect admin().post("/programs/{program}/close", "").status() == 200
+  close(program)
+  entrants
+}
+
+// Gives them scores that rank them in this order, and closes the program's applications.
+pub fn rank_and_close(program: Int, entrants: [Entrant]) {
+  for at, entrant in entrants {
+    expect set_score(program, entrant.id, "{900 - at}").status() == 204
+  }
+
+  close(program)
+}
+
+// Adds a program that's ready for a round. These have applied, in order of rank, with no claims.
+pub fn add_program(setup: Str, clients: [TestClient]) -> List<Entrant> {
+  program = new_program(setup)
+  entrants = clients.map(client => enter(client, program))
+  rank_and_close(program, entrants)
   entrants
 }
 

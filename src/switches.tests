@@ -2,8 +2,8 @@
 import keys
 import server/scenarios { TestClient, wait }
 import ./scenes {
-  Entrant, add_applicant, admin, choose, enter, law, medicine, new_program, open_setup, places_of,
-  set_score, start_round, with_server,
+  Entrant, add_applicant, add_program, admin, choose, law, medicine, open_setup, places_of,
+  start_round, with_server,
 }
 
 with scenarios
@@ -14,22 +14,12 @@ data Cast { ana_law: Entrant, ana_medicine: Entrant, bia_law: Entrant }
 // Each program has one place. Ana lists Medicine, and Law's round has offered her its own for an
 // hour, ahead of Bia.
 fn after_laws_round() -> Cast {
-  for name in ["Law", "Medicine"] { _ = new_program(open_setup(1, name)) }
-
   (ana, bia) = (add_applicant("ana"), add_applicant("bia"))
-  cast = Cast {
-    ana_law: enter(ana, law),
-    ana_medicine: enter(ana, medicine),
-    bia_law: enter(bia, law),
-  }
-
-  _ = set_score(law, cast.ana_law.id, "9")
-  _ = set_score(law, cast.bia_law.id, "8")
-  _ = set_score(medicine, cast.ana_medicine.id, "9")
-  for program in [law, medicine] { _ = admin().post("/programs/{program}/close", "") }
-  _ = choose(ana, [cast.ana_medicine.id])
+  in_law = add_program(open_setup(1), [ana, bia])
+  ana_medicine = add_program(open_setup(1, "Medicine"), [ana])[0]
+  _ = choose(ana, [ana_medicine.id])
   _ = start_round(law)
-  cast
+  Cast { ana_law: in_law[0], ana_medicine, bia_law: in_law[1] }
 }
 
 fn Cast.places(self) -> Text { places_of([@ana_law, @ana_medicine, @bia_law]) }
