@@ -6,8 +6,8 @@ import server/scenarios
 import server/test_db
 import ./main
 import ./scenes {
-  Entrant, add_applicant, add_reviewer, admin, default_setup, enter, enter_all, new_program,
-  places_of, start_round, with_server,
+  Entrant, add_applicant, add_program, add_reviewer, admin, default_setup, enter, enter_all, law,
+  new_program, open_setup, places_of, start_round, with_server,
 }
 
 with scenarios
@@ -39,6 +39,20 @@ fn seat(id: Int, category: Str, origin: Str) -> Text {
   send(
     "update application set status = 'enrolled', category = {category}, origin = {origin} where id = {id}"
   )
+}
+
+test "the database itself refuses a second place, an extra place and a change to a round" {
+  with_server(() => {
+    clients = [add_applicant("ana"), add_applicant("bia")]
+    in_law = add_program(open_setup(1), clients)
+    in_medicine = add_program(open_setup(1), clients)
+    _ = start_round(law)
+    expect seat(in_law[1].id, "open", "open") == broke("never_overfilled")
+    expect seat(in_medicine[0].id, "open", "open").contains("one_place_each")
+    expect seat(in_medicine[1].id, "open", "open") == "saved"
+    expect send("update entry set rank = rank + 10") == broke("entry_is_final")
+    expect send("update tally set waiting = 0") == broke("tally_is_final")
+  })
 }
 
 test "a reserved place needs its claims to be verified, and to stay so" {

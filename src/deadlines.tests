@@ -3,34 +3,82 @@ import json
 import keys
 import sql
 import tasks
-import server/db
 import server/scenarios { Reply, TestClient, wait }
 import server/test_db
+import ./database
+import ./main
 import ./scenes {
   Entrant, add_applicant, add_program, add_reviewer, add_staff, admin, arts, deadline_in, enter_all,
-  extend, law, medicine, new_program, open_setup, start_joint_round, start_round, with_server,
+  extend, held_up_by, hold, law, medicine, new_program, open_setup, places_of, sleep_until,
+  start_joint_round, start_round, with_server,
 }
 
 with scenarios
 with Keys, keys.KeyChecks = scenes.test_keys()
 
-fn sleep_until(moment: Moment) { _ = tasks.sleep(moment - Clock.now()) }
-
-// Keeps the lock until that moment.
-fn hold(lock: sql.Statement, until: Moment) {
-  with db.Pool = db.new_pool(), db.Db = test_db.of_scene() {
-    db.transaction_no_retry(tx => {
-      _ = tx.execute_and_count(lock)
-      while Clock.now() < until {
-        sleep_until(min(until, Clock.now() + 2s))
-        _ = tx.one<Int>("select 1")  // An idle transaction is rolled back.
-      }
-    })
-  }
-}
-
 // It holds up anyone but the admin before their transaction begins.
 const sign_in_lock: Sql = "lock table account"
+
+// Ana has an offer with that long left, and answers it while the server's one connection for writes
+// is held up by another program's lock. Returns the reply's status, and then her application's.
+fn answer_when_busy(action: Str, time_left: Duration) -> Text {
+  var outcome = ""
+  test_db.run(main.main, database.Migrations.steps, settings: ["SQL_POOL=2"], () => {
+    (program, other, bia) = (new_program(), new_program(), add_applicant("bia"))
+    people = enter_all(program, add_reviewer("rui"), [(9, [])])
+    deadline = Clock.now() + 1m
+    _ = start_round(program, deadline)
+
+    wait(deadline - time_left - 100ms - Clock.now())
+    (_, reply) = tasks.all(
+      () => held_up_by(
+        "select id from program where id = {other} for no key update",
+        () => bia.post("/programs/{other}/applications", ""),
+      ),
+      () => {
+        _ = tasks.sleep(100ms)
+        people[0].post("/{action}")
+      },
+    )
+
+    outcome = "{reply.status()} {people[0].status()}"
+  })
+
+  outcome
+}
+
+test "an acceptance that arrives in time counts, though the server is too busy to begin it" {
+  expect answer_when_busy("accept", 100ms) == "200 enrolled"
+}
+
+test "however long an answer waits, what counts is whether it arrived before the deadline" {
+  (action, result) =
+    each(("accept", "enrolled"), ("decline", "declined"), ("withdraw", "withdrawn"))
+  time_left = each(1s, 100ms, 0s - 50ms)
+  expect answer_when_busy(action, time_left)
+    == if time_left > 0s { "200 {result}" } else { "409 expired" }
+}
+
+test "an acceptance that's waiting for the lock keeps its place from a later extension" {
+  with_server(() => {
+    program = new_program(open_setup(1))
+    people = enter_all(program, add_reviewer("rui"), [(9, []), (8, [])])
+    _ = start_round(program)
+    wait(1h)
+    deadline = deadline_in(start_round(program))
+    wait(deadline - 150ms - Clock.now())
+    (answer, extension) = tasks.all(
+      () => held_up_by("select id from program for no key update", () => people[1].post("/accept")),
+      () => {
+        _ = tasks.sleep(250ms)
+        extend(people[0].id, Clock.now() + 24h)
+      },
+    )
+
+    expect answer.status() == 200 and extension.text_at("code") == "place_taken"
+    expect places_of(people) == "expired open"
+  })
+}
 
 // A joint round runs from 3 seconds before the deadline until 3 seconds after it. Meanwhile the
 // `count` requests of `timely` are sent in order, without waiting for replies, and then `late` is

@@ -1,16 +1,15 @@
 // The compiler sees that a write has its program's lock. These see that it waits for the lock, and
-// only then reads what it depends on.
+// only then reads what it depends on. An answer that's held up past its deadline is in
+// deadlines.tests.
 import keys
 import sql
 import tasks
 import server/db
 import server/scenarios { Reply, wait }
 import server/test_db
-import ./database
-import ./main
 import ./scenes {
-  add_applicant, add_program, add_reviewer, admin, close, deadline_in, default_setup, enter,
-  enter_all, law, medicine, new_program, open_setup, places_of, set_score, start_joint_round,
+  add_applicant, add_program, add_reviewer, admin, close, default_setup, enter, enter_all,
+  held_up_by, law, medicine, new_program, open_setup, places_of, set_score, start_joint_round,
   start_round, with_server,
 }
 
@@ -57,25 +56,6 @@ fn wait_until_blocking(edit tx: db.Tx) {
   }
 
   panic("the request didn't wait for the lock")
-}
-
-// Sends the request while another transaction keeps a lock for 400 ms.
-fn held_up_by(lock: sql.Statement, request: concurrent fn() -> Reply) -> Reply {
-  until = Clock.now() + 400ms
-  (_, reply) = tasks.all(
-    () => with db.Pool = db.new_pool(), db.Db = test_db.of_scene() {
-      db.transaction(tx => {
-        tx.execute(lock)
-        while Clock.now() < until { _ = tx.one<Int>("select 1") }
-      })
-    },
-    () => {
-      _ = tasks.sleep(50ms)  // So that the other has the lock first.
-      request()
-    },
-  )
-
-  reply
 }
 
 test "a write that waited for the lock sees the stage that the program has reached" {
@@ -266,46 +246,6 @@ test "wherever a round is held up, it's saved just if its offers can still be an
   })
 }
 
-// Ana has an offer with that long left, and answers it while the server's one connection for writes
-// is held up by another program's lock. Returns the reply's status, and then her application's.
-fn answer_when_busy(action: Str, time_left: Duration) -> Text {
-  var outcome = ""
-  test_db.run(main.main, database.Migrations.steps, settings: ["SQL_POOL=2"], () => {
-    (program, other, bia) = (new_program(), new_program(), add_applicant("bia"))
-    people = enter_all(program, add_reviewer("rui"), [(9, [])])
-    deadline = Clock.now() + 1m
-    _ = start_round(program, deadline)
-
-    wait(deadline - time_left - 100ms - Clock.now())
-    (_, reply) = tasks.all(
-      () => held_up_by(
-        "select id from program where id = {other} for no key update",
-        () => bia.post("/programs/{other}/applications", ""),
-      ),
-      () => {
-        _ = tasks.sleep(100ms)
-        people[0].post("/{action}")
-      },
-    )
-
-    outcome = "{reply.status()} {people[0].status()}"
-  })
-
-  outcome
-}
-
-test "an acceptance that arrives in time counts, though the server is too busy to begin it" {
-  expect answer_when_busy("accept", 100ms) == "200 enrolled"
-}
-
-test "however long an answer waits, what counts is whether it arrived before the deadline" {
-  (action, result) =
-    each(("accept", "enrolled"), ("decline", "declined"), ("withdraw", "withdrawn"))
-  time_left = each(1s, 100ms, 0s - 50ms)
-  expect answer_when_busy(action, time_left)
-    == if time_left > 0s { "200 {result}" } else { "409 expired" }
-}
-
 test "revoking a token doesn't wait for the whole queue of its writes" {
   with_server(() => {
     (program, zeca) = (new_program(), scenes.add_staff("zeca"))
@@ -360,26 +300,5 @@ test "an extension is refused if its deadline passes while it waits" {
     respond_by = Clock.now() + 200ms
     reply = held_up_by(lock, () => scenes.extend(people[0].id, respond_by))
     expect reply.text_at("code") == "deadline_passed" and places_of(people) == "expired"
-  })
-}
-
-test "an acceptance that's waiting for the lock keeps its place from a later extension" {
-  with_server(() => {
-    program = new_program(open_setup(1))
-    people = enter_all(program, add_reviewer("rui"), [(9, []), (8, [])])
-    _ = start_round(program)
-    wait(1h)
-    deadline = deadline_in(start_round(program))
-    wait(deadline - 150ms - Clock.now())
-    (answer, extension) = tasks.all(
-      () => held_up_by("select id from program for no key update", () => people[1].post("/accept")),
-      () => {
-        _ = tasks.sleep(250ms)
-        extend_by_a_day(people[0].id)
-      },
-    )
-
-    expect answer.status() == 200 and extension.text_at("code") == "place_taken"
-    expect places_of(people) == "expired open"
   })
 }

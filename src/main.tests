@@ -1,5 +1,4 @@
 // Tests of the whole server against the rules in NOTES.md, under races, faults and hostile callers.
-import error
 import json
 import keys
 import sql
@@ -146,30 +145,6 @@ test "whatever fails during a joint round, it's saved for both programs or for n
     expect (counts[0], counts[1], places_of(people)) is (1, 1, "open open")
       | (0, 0, "waiting waiting")
   })
-}
-
-test "the database itself refuses a second place, an extra place and a change to a round" {
-  with_server(() => {
-    (first, second) = (new_program(open_setup(1)), new_program(open_setup(1)))
-    (ana, bia) = (add_applicant("ana"), add_applicant("bia"))
-    entrants = [enter(ana, first), enter(bia, first), enter(ana, second), enter(bia, second)]
-    rank_and_close(first, entrants[..2])
-    _ = start_round(first)
-
-    with db.Pool = db.new_pool(), db.Db = test_db.of_scene() {
-      expect seat(entrants[1].id) fails error.Error { .. }
-      expect seat(entrants[2].id) fails error.Error { .. }
-      expect seat(entrants[3].id) succeeds
-      expect db.execute("update entry set rank = rank + 10") fails error.Error { .. }
-      expect db.execute("update tally set waiting = 0") fails error.Error { .. }
-    }
-  })
-}
-
-fn seat(id: Int) {
-  _ = db.execute(
-    "update application set status = 'enrolled', category = 'open', origin = 'open' where id = {id}"
-  )
 }
 
 // Their place is reserved for a criterion with their name in it, which their explanation then

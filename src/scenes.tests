@@ -1,6 +1,8 @@
 // Steps for the tests that run the real server, beside an empty database and on a simulated clock.
 import json
 import keys { FakeKeys }
+import sql
+import tasks
 import server/db { Schema }
 import server/scenarios { Reply, TestClient, as_user }
 import server/test_db
@@ -201,4 +203,33 @@ pub fn places_of(entrants: [Entrant]) -> Text {
       shown.text_at(if shown.contains(`"category"`) { "category" } else { "status" })
     })
     .join(" ")
+}
+
+pub fn sleep_until(moment: Moment) { _ = tasks.sleep(moment - Clock.now()) }
+
+// Has another transaction keep the lock until that moment.
+pub fn hold(lock: sql.Statement, until: Moment) {
+  with db.Pool = db.new_pool(), db.Db = test_db.of_scene() {
+    db.transaction_no_retry(tx => {
+      _ = tx.execute_and_count(lock)
+      while Clock.now() < until {
+        sleep_until(min(until, Clock.now() + 2s))
+        _ = tx.one<Int>("select 1")  // An idle transaction is rolled back.
+      }
+    })
+  }
+}
+
+// Sends the request while another transaction keeps the lock for 400 ms.
+pub fn held_up_by(lock: sql.Statement, request: concurrent fn() -> Reply) -> Reply {
+  until = Clock.now() + 400ms
+  (_, reply) = tasks.all(
+    () => hold(lock, until),
+    () => {
+      _ = tasks.sleep(50ms)  // So that the other has the lock first.
+      request()
+    },
+  )
+
+  reply
 }
