@@ -10,20 +10,13 @@ import time
 from concurrent.futures import ThreadPoolExecutor
 from datetime import datetime, timezone
 
-from harness import call, port, server, sql
+from harness import add_applicants, add_program, call, close, port, run_round, server, sign_in
 
 TIMELY = 700
 
 
-def add_program(places):
-    program = call("POST", "/programs", {"name": "Law", "open_places": places})["id"]
-    call("POST", f"/programs/{program}/close")
-    return program
-
-
-def run_round(program, respond_by, copy):
-    body = {"respond_by": datetime.fromtimestamp(respond_by, timezone.utc).isoformat()}
-    return call("POST", f"/programs/{program}/rounds", body, copy=copy)
+def rfc_3339(seconds):
+    return datetime.fromtimestamp(seconds, timezone.utc).isoformat()
 
 
 def send_acceptance(id, token):
@@ -34,16 +27,12 @@ def send_acceptance(id, token):
 
 def main():
     law, medicine = add_program(TIMELY + 1), add_program(1)
-    sql(f"""
-        insert into account (name, role, cpf)
-          select 'Person ' || n, 'applicant', lpad(n::text, 11, '0') from generate_series(0, {TIMELY}) n;
-        insert into application (program_id, applicant_id, score)
-          select {law}, id, 1 from account where role = 'applicant'
-        """)
-    rows = [line.split("|") for line in sql("select id, applicant_id from application").split()]
-    late, *timely = [(id, call("POST", f"/accounts/{account}/token")["token"]) for id, account in rows]
+    add_applicants(law, TIMELY + 1)
+    close(law)
+    close(medicine)
+    late, *timely = sign_in(f"program_id = {law}", TIMELY + 1)
     deadline = time.time() + 8
-    run_round(law, deadline, copy=0)
+    run_round(law, rfc_3339(deadline), copy=0)
 
     # This stands in for a long round that includes Law.
     lock = f"select id from program where id = {law} for update; select pg_sleep({deadline + 2 - time.time()})"
@@ -53,7 +42,7 @@ def main():
         time.sleep(deadline + 0.5 - time.time())
         answers.append(send_acceptance(*late))
         with ThreadPoolExecutor() as pool:
-            rounds = list(pool.map(lambda id: run_round(id, deadline + 3600, copy=1), [medicine, law]))
+            rounds = list(pool.map(lambda id: run_round(id, copy=1), [medicine, law]))
 
     statuses = [one.getresponse().status for one in answers]
     assert statuses == [200] * TIMELY + [409], statuses.count(200)

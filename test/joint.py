@@ -1,31 +1,26 @@
 #!/usr/bin/env python3
 """Runs the largest joint rounds through the built server: 100 programs and 100,000 applications.
 
-As in large.py, the applicants are written straight to the database, whose statistics are stale.
-The server has one processor, which is the hardest case for its other requests.
+As in large.py, the database's statistics are stale. The server has one processor, which is the hardest
+case for its other requests.
 """
 import time
 from concurrent.futures import ThreadPoolExecutor
 
-from harness import call, server, sql
+from harness import (
+    add_people, add_program, call, close, decline, empty_database, hardest_reserves, places_filled,
+    run_joint_round, server, sql,
+)
 
 PROGRAMS = 100
 APPLICATIONS = 100_000
 
 
 def add_programs(open_places, reserved):
-    setup = {"name": "Law", "open_places": open_places, "reserved": reserved}
-    ids = [call("POST", "/programs", setup)["id"] for _ in range(PROGRAMS)]
+    ids = [add_program(open_places, reserved) for _ in range(PROGRAMS)]
     for id in ids:
-        call("POST", f"/programs/{id}/close")
+        close(id)
     return ids
-
-
-def add_people(count):
-    sql(f"""
-        insert into account (name, role, cpf)
-        select 'Person ' || n, 'applicant', lpad(n::text, 11, '0') from generate_series(1, {count}) n
-        """)
 
 
 def longest_silence(running):
@@ -39,34 +34,27 @@ def longest_silence(running):
     return longest
 
 
-def run_round(ids):
+def run_and_check(ids):
     """Returns how many places were filled."""
     assert sql("select count(*) from application") == str(APPLICATIONS)
     began = time.monotonic()
-    body = {"program_ids": ids, "respond_by": "2999-01-01T00:00:00Z"}
     with ThreadPoolExecutor() as pool:
-        running = pool.submit(call, "POST", "/rounds", body)
+        running = pool.submit(run_joint_round, ids)
         unheard = longest_silence(running)
-    rounds, took = running.result()["rounds"], time.monotonic() - began
+    rounds, took = running.result(), time.monotonic() - began
     assert took < 60
     assert unheard < took / 15, (unheard, took)
     assert [one["program_id"] for one in rounds] == ids
-    filled = sum(tally["filled"] for one in rounds for tally in one["categories"])
+    filled = sum(map(places_filled, rounds))
     assert sql("select count(*) from application where category is not null") == str(filled)
     return filled
 
 
 def crowded(each=2, places=4):
-    """Everyone applies to `each` programs, and most list them. Every program has the hardest shape
-    from large.py, with 90 times `places` in all. Each that's passed on moves 49 people up."""
-    people = APPLICATIONS // each
-    reserved = [
-        {"code": f"r{n}", "places": places, "requires": ["school"], "passes_to": ["open"]}
-        for n in range(49)
-    ]
-    reserved.append({"code": "rare", "places": 40 * places, "requires": ["rare"], "passes_to": ["open"]})
-    ids = add_programs(places, reserved)
-    add_people(people)
+    """Everyone applies to `each` programs, and most list them. Every program has the hardest shape,
+    with 90 times `places` in all."""
+    ids = add_programs(places, hardest_reserves(places, rare_places=40 * places))
+    add_people(APPLICATIONS // each)
     sql(f"""
         select setseed(0.5);
         insert into application (program_id, applicant_id, score)
@@ -78,12 +66,9 @@ def crowded(each=2, places=4):
           select applicant_id, array_agg(id order by random()) from application
           where applicant_id % 3 <> 0 group by applicant_id
         """)
-    assert run_round(ids) == 90 * places * PROGRAMS
-    sql("""
-        update application set status = 'declined', category = null, origin = null
-        where status = 'offered' and applicant_id % 4 = 1
-        """)
-    run_round(ids)
+    assert run_and_check(ids) == 90 * places * PROGRAMS
+    decline("applicant_id % 4 = 1")
+    run_and_check(ids)
     assert int(sql("select count(*) from entry where outcome = 'switched'")) > 100
 
 
@@ -100,11 +85,11 @@ def chain():
         insert into choices select applicant_id, array[id] from application where status = 'waiting';
         update application set status = 'withdrawn', category = null, origin = null where applicant_id = 2
         """)
-    assert run_round(ids) == people - 1
+    assert run_and_check(ids) == people - 1
     assert sql("select count(*) from entry where outcome = 'switched'") == str(people - 1)
 
 
 for scene in [crowded, chain]:
     with server(has_one_processor=True):
         scene()
-    sql("set client_min_messages = warning; drop schema public cascade; create schema public")
+    empty_database()

@@ -1,20 +1,22 @@
 #!/usr/bin/env python3
 """Runs the largest rounds through the built server: 50,000 applicants for 10,000 places.
 
-The applicants are written straight to the database, since adding them by HTTP takes minutes.
-Its statistics are left stale, as they would be after a rush of applications.
+The database's statistics are left stale, as they would be after a rush of applications.
 """
 import time
 from concurrent.futures import ThreadPoolExecutor
 
-from harness import call, extend, let_lapse, server, sql
+from harness import (
+    add_applicants, add_program, call, close, decline, extend, hardest_reserves, let_lapse, places_filled,
+    run_round, server, sign_in, sql,
+)
 
 APPLICANTS = 50_000
 
 
-def run_round(program):
-    summary = call("POST", f"/programs/{program}/rounds", {"respond_by": "2999-01-01T00:00:00Z"})
-    assert sum(one["filled"] for one in summary["categories"]) == 10_000, summary
+def run_and_check(program):
+    summary = run_round(program)
+    assert places_filled(summary) == 10_000, summary
     holders = sql("select count(*) from application where category is not null")
     assert holders == "10000", holders
     return summary
@@ -22,9 +24,7 @@ def run_round(program):
 
 def while_accepting(work):
     """Runs `work` while a hundred applicants accept their offers, one after another."""
-    offers = sql("select id, applicant_id from application where status = 'offered' limit 100")
-    rows = [line.split("|") for line in offers.split()]
-    tokens = [(id, call("POST", f"/accounts/{account}/token")["token"]) for id, account in rows]
+    tokens = sign_in("status = 'offered'", 100)
 
     def accept_all():
         for id, token in tokens:
@@ -39,42 +39,24 @@ def while_accepting(work):
 
 
 def main():
-    # The hardest shape: nobody qualifies for half of the places, and each one that's passed to the
-    # open category moves someone up out of every one of the other 49.
-    reserved = [
-        {"code": f"r{n}", "places": 100, "requires": ["school"], "passes_to": ["open"]}
-        for n in range(49)
-    ]
-    reserved.append({"code": "rare", "places": 5_000, "requires": ["rare"], "passes_to": ["open"]})
-    setup = {"name": "Law", "open_places": 100, "reserved": reserved}
-    program = call("POST", "/programs", setup)["id"]
-    sql(f"""
-        insert into account (name, role, cpf)
-          select 'Person ' || n, 'applicant', lpad(n::text, 11, '0')
-          from generate_series(1, {APPLICANTS}) n;
-        insert into application (program_id, applicant_id, score)
-          select {program}, id, id * 7919 % 100000 / 100.0 from account where role = 'applicant';
-        insert into claim (application_id, criterion, evidence, status)
-          select id, 'school', 'a certificate', 'verified' from application where id % 10 <> 0;
-        """)
+    reserved = hardest_reserves(100, rare_places=5_000)
+    program = add_program(100, reserved)
+    add_applicants(program, APPLICANTS, verified="id % 10 <> 0")
 
     # Nobody has claimed `rare`, which it takes a look at every claim to see.
-    call("PUT", f"/programs/{program}", {**setup, "reserved": reserved[:-1]})
-    call("PUT", f"/programs/{program}", setup)
+    for categories in [reserved[:-1], reserved]:
+        call("PUT", f"/programs/{program}", {"name": "Law", "open_places": 100, "reserved": categories})
     scores = [{"application_id": n, "score": n / 4} for n in range(1, 1_001)]
     call("POST", f"/programs/{program}/scores", {"scores": scores})
-    call("POST", f"/programs/{program}/close")
+    close(program)
 
-    first = run_round(program)
+    first = run_and_check(program)
     assert first["transfers"] == [{"origin": "rare", "category": "open", "places": 5_000}], first
     assert first["categories"][0]["cutoff_rank"] == 5_100, first
 
     # Half of the offers are declined, which sets off the same moves and gives back borrowed places.
-    sql("""
-        update application set status = 'declined', category = null, origin = null
-        where status = 'offered' and id % 2 = 1
-        """)
-    second = while_accepting(lambda: run_round(program))
+    decline("id % 2 = 1")
+    second = while_accepting(lambda: run_and_check(program))
     assert second["categories"][0]["cutoff_rank"] == 5_100, second
 
     rounds = f"/programs/{program}/rounds/2"
@@ -93,14 +75,15 @@ def main():
         where application.id = application_id and application.status = 'waiting';
         insert into claim (application_id, criterion, evidence, status)
           select id, 'rare', 'a certificate', 'verified' from application
-          where status = 'waiting' order by score limit 2000;
-        update application set status = 'declined', category = null, origin = null
-        where id in (
+          where status = 'waiting' order by score limit 2000
+        """)
+    decline("""
+        id in (
           select id from application where status = 'offered' and category <> 'open'
           order by score desc limit 3000)
         """)
     late = let_lapse("category = 'open'")
-    tallies = run_round(program)["categories"]
+    tallies = run_and_check(program)["categories"]
     assert tallies[0]["received"] == 4_900 + 3_000, tallies[0]
     assert (tallies[-1]["filled"], tallies[-1]["passed_on"]) == (2_000, 3_000), tallies[-1]
 
@@ -111,7 +94,7 @@ def main():
 
     # Every unanswered offer lapses at once.
     sql("update application set respond_by = now() - interval '1 minute' where status = 'offered'")
-    run_round(program)
+    run_and_check(program)
     assert sql("select count(*) from application where status = 'offered' and respond_by < now()") == "0"
 
 

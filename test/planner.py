@@ -7,7 +7,10 @@ It counts the rows that Postgres reads, which unlike the time is the same on any
 import itertools
 import time
 
-from harness import call, extend, let_lapse, server, sql
+from harness import (
+    add_applicants, add_program, call, close, decline, empty_database, extend, let_lapse, places_filled,
+    run_joint_round, run_round, server, sql,
+)
 
 APPLICANTS = 5_000
 TABLES = ["account", "program", "category", "application", "choices", "claim", "round", "entry", "tally"]
@@ -17,29 +20,13 @@ MOMENTS = ["small rounds", "applications", "large round"]
 MOST_ROWS_PER_APPLICANT = 200
 
 
-def add_program(applicants):
+def program_with(applicants):
     """Has a place for one in five. Half of them qualify for the reserved half."""
     places = applicants // 10
     school = {"code": "school", "places": places, "requires": ["school"], "passes_to": ["open"]}
-    setup = {"name": "Law", "open_places": places, "reserved": [school]}
-    program = call("POST", "/programs", setup)["id"]
-    sql(f"""
-        with people as (
-          insert into account (name, role, cpf)
-          select 'Person ' || n, 'applicant', lpad(({program} * 100000 + n)::text, 11, '0')
-          from generate_series(1, {applicants}) n returning id
-        ), applied as (
-          insert into application (program_id, applicant_id, score)
-          select {program}, id, id * 7919 % 100000 / 100.0 from people returning id
-        )
-        insert into claim (application_id, criterion, evidence, status)
-        select id, 'school', 'a certificate', 'verified' from applied where id % 2 = 0
-        """)
+    program = add_program(places, [school])
+    add_applicants(program, applicants, verified="id % 2 = 0")
     return program
-
-
-def run_round(program):
-    return call("POST", f"/programs/{program}/rounds", {"respond_by": "2999-01-01T00:00:00Z"})
 
 
 def play(analyzed_at):
@@ -51,32 +38,31 @@ def play(analyzed_at):
 
     sql("".join(f"alter table {table} set (autovacuum_enabled = off);" for table in TABLES))
     for _ in range(12):
-        small = add_program(10)
-        call("POST", f"/programs/{small}/close")
+        small = program_with(10)
+        close(small)
         run_round(small)
 
     reach("small rounds")
-    program = add_program(APPLICANTS)
+    program = program_with(APPLICANTS)
     reach("applications")
     ids = sql(f"select id from application where program_id = {program} limit 1000").split()
     scores = [{"application_id": int(id), "score": 500} for id in ids]
     call("POST", f"/programs/{program}/scores", {"scores": scores})
-    call("POST", f"/programs/{program}/close")
+    close(program)
     for number in [1, 2]:
-        assert sum(one["filled"] for one in run_round(program)["categories"]) == APPLICANTS // 5
+        assert places_filled(run_round(program)) == APPLICANTS // 5
         for path in ["ranking", "offers", "waiting/school"]:
             assert call("GET", f"/programs/{program}/rounds/{number}/{path}")["items"], path
         assert call("GET", f"/applications/{ids[0]}/explanation?round=1")["round"] == 1
+        decline("id % 3 = 1")
         sql("""
-            update application set status = 'declined', category = null, origin = null
-            where status = 'offered' and id % 3 = 1;
             update application set respond_by = now() - interval '1 minute'
             where status = 'offered' and id % 3 = 2
             """)
         reach("large round")
 
     # They've all applied to another program too, and list it. So its places go to some who switch.
-    other = call("POST", "/programs", {"name": "Medicine", "open_places": APPLICANTS // 5})["id"]
+    other = add_program(APPLICANTS // 5, name="Medicine")
     sql(f"""
         with applied as (
           insert into application (program_id, applicant_id, score)
@@ -85,9 +71,9 @@ def play(analyzed_at):
         )
         insert into choices select applicant_id, array[id] from applied
         """)
-    call("POST", f"/programs/{other}/close")
+    close(other)
     late = let_lapse(f"program_id = {program}")
-    call("POST", "/rounds", {"program_ids": [program, other], "respond_by": "2999-01-01T00:00:00Z"})
+    run_joint_round([program, other])
     offers = call("GET", f"/programs/{other}/rounds/1/offers")["items"]
     assert any(line["outcome"] == "switched" for line in offers)
     assert extend(late) == "place_taken"  # Which it only says once it has seen who's waiting.
@@ -112,6 +98,6 @@ for count in range(len(MOMENTS) + 1):
         print(f"{each:6} rows for each applicant, if analyzed after {analyzed_at}", flush=True)
         if each > MOST_ROWS_PER_APPLICANT:
             too_many[analyzed_at] = each
-        sql("set client_min_messages = warning; drop schema public cascade; create schema public")
+        empty_database()
 
 assert not too_many, too_many
