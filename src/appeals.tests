@@ -32,7 +32,7 @@ fn after_first_round() -> Cast {
   people =
     ["ana", "bia", "caio", "davi", "fabi", "eva"].map(name => enter(add_applicant(name), program))
   for (who, criterion) in [(fabi_at, "disability"), (eva_at, "low_income")] {
-    _ = rui.post("/claims/{people[who].submit(criterion).int_at("id")}/reviews", scenes.reject)
+    people[who].submit_to(rui, criterion, scenes.reject)
   }
 
   rank_and_close(program, people)

@@ -1,8 +1,8 @@
 import keys
 import server/scenarios { wait }
 import ./scenes {
-  add_applicant, add_reviewer, admin, default_setup, enter, enter_all, new_program, open_setup,
-  places_of, start_round, with_server,
+  add_applicant, add_reviewer, admin, close, default_setup, enter, enter_all, income_setup,
+  new_program, open_setup, places_of, start_round, with_server,
 }
 
 with scenarios
@@ -43,6 +43,29 @@ test "someone who withdrew can come back, unless staff have canceled their appli
     expect ana.post("/cancel").status() == 403
     expect admin().post("/applications/{ana.id}/cancel", "").text_at("status") == "canceled"
     expect ana.client.post("/programs/{program}/applications", "").text_at("code") == "wrong_status"
+  })
+}
+
+test "someone who comes back keeps their claims, their score and their turn in a tie" {
+  with_server(() => {
+    (program, rui) = (new_program(income_setup), add_reviewer("rui"))
+    (ana, bia) = (enter(add_applicant("ana"), program), enter(add_applicant("bia"), program))
+    for entrant in [ana, bia] {
+      entrant.submit_to(rui, "low_income")
+      _ = scenes.set_score(program, entrant.id, "700")
+    }
+
+    _ = ana.post("/withdraw")
+    again = ana.client.post("/programs/{program}/applications", "")
+    expect again.status() == 201 and again.int_at("id") == ana.id
+    expect again.json_at("score") == "700.00"
+
+    close(program)
+    _ = start_round(program)
+    expect places_of([ana, bia]) == "income waiting" and ana.get("/explanation").int_at("rank") == 1
+    told = bia.get("/explanation")
+    expect told.int_at("categories.1.waiting_position") == 1
+    expect told.text_at("categories.1.reason") == "below_cutoff"
   })
 }
 

@@ -3,8 +3,9 @@ import tasks
 import server/scenarios { wait }
 import server/test_db
 import ./scenes {
-  add_applicant, add_reviewer, admin, close, enter, enter_all, new_program, places_of, reject,
-  reject_after_all, start_round, verify, verify_after_all, with_server,
+  add_applicant, add_reviewer, admin, close, enter, enter_all, income_setup, law, medicine,
+  new_program, places_of, rank_and_close, reject, reject_after_all, start_joint_round, start_round,
+  verify, verify_after_all, with_server,
 }
 
 with scenarios
@@ -97,6 +98,29 @@ test "overturning a claim takes away a place that depended on it, and no other" 
     expect places_of(people) == "open school waiting waiting"
     _ = start_round(program)
     expect places_of(people) == "open school waiting income"
+  })
+}
+
+test "overturning a claim in one program leaves the same claim in another" {
+  with_server(() => {
+    (client, rui) = (add_applicant("ana"), add_reviewer("rui"))
+    ana = ["Law", "Medicine"].map(
+      name => enter(client, new_program(income_setup.replace("Law", name)))
+    )
+    for entrant in ana {
+      entrant.submit_to(rui, "low_income")
+      rank_and_close(entrant.program, [entrant])
+    }
+
+    _ = start_joint_round([law, medicine])
+    expect places_of(ana) == "income waiting"
+    _ = rui.post("/claims/1/reviews", reject_after_all)
+    expect places_of(ana) == "waiting waiting"
+    expect client.get("/claims/2").text_at("status") == "verified"
+
+    _ = start_joint_round([law, medicine])
+    expect places_of(ana) == "waiting income"
+    expect ana[1].get("/explanation").text_at("outcome") == "offered"
   })
 }
 

@@ -390,6 +390,23 @@ test "a round doesn't wait again for an offer that lapses while it's waiting" {
   })
 }
 
+test "a round whose own deadline passes while it waits saves nothing, and the next doesn't wait" {
+  with_server(() => {
+    bia = add_program(open_setup(1), [add_applicant("ana"), add_applicant("bia")])[1]
+    deadline = deadline_in(start_round(law))
+    wait(deadline + 1s - Clock.now())
+    refused = start_round(law, Clock.now() + 10s)
+    expect refused.status() == 400 and refused.text_at("code") == "deadline_passed"
+    expect deadline + 30s <= Clock.now() < deadline + 31s
+    expect admin().get("/programs/{law}/rounds").int_at("items.size") == 1
+    expect bia.status() == "waiting"
+
+    began = Clock.now()
+    expect start_round(law).status() == 201 and Clock.now() < began + 1s
+    expect bia.status() == "offered"
+  })
+}
+
 test "a round that's repeated while it waits runs once, and a revoked token's doesn't run" {
   is_revoked = each(false, true)
   with_server(() => {

@@ -3,8 +3,8 @@ import server/scenarios { Reply, TestClient, wait }
 import server/test_db
 import ./scenes {
   Entrant, add_applicant, add_program, add_reviewer, admin, deadline_in, default_setup, enter,
-  enter_all, extend, law, medicine, new_program, open_setup, places_of, rank_and_close, start_round,
-  with_server,
+  enter_all, extend, income_setup, law, medicine, new_program, open_setup, places_of,
+  rank_and_close, start_round, with_server,
 }
 
 with scenarios
@@ -205,6 +205,27 @@ test "it doesn't come back while its claim is overturned" {
   })
 }
 
+test "it comes back ahead of someone above it who has since won an appeal" {
+  with_server(() => {
+    (program, rui) = (new_program(income_setup), add_reviewer("rui"))
+    (ana, bia) = (enter(add_applicant("ana"), program), enter(add_applicant("bia"), program))
+    ana.submit_to(rui, "low_income", scenes.reject)
+    bia.submit_to(rui, "low_income")
+    rank_and_close(program, [ana, bia])
+    _ = start_round(program)
+    expect told(bia) == "offered income income"
+
+    wait(2h)
+    _ = rui.post("/claims/1/reviews", scenes.verify_after_all)
+    expect bia.status() == "expired" and extend(bia.id, Clock.now() + 24h).status() == 200
+    _ = start_round(program)
+    expect told(bia) == "kept income income"
+    waiting = ana.get("/explanation")
+    expect waiting.int_at("categories.1.waiting_position") == 1
+    expect waiting.text_at("categories.1.reason") == "no_vacancy"
+  })
+}
+
 // Medicine offers them a place for an hour.
 fn offer_medicine(client: TestClient) -> Entrant {
   entrant = add_program(default_setup, [client])[0]
@@ -330,7 +351,7 @@ test "no place is called back for it, until a round does so" {
 fn with_lent_place() -> (Cast, Entrant) {
   (program, rui) = (new_program(setup), add_reviewer("rui"))
   people = ["ana", "bia", "caio"].map(name => enter(add_applicant(name), program))
-  _ = rui.post("/claims/{people[2].submit("low_income").int_at("id")}/reviews", scenes.reject)
+  people[2].submit_to(rui, "low_income", scenes.reject)
   rank_and_close(program, people)
   deadline = deadline_in(start_round(program))
   _ = people[0].post("/accept")
@@ -375,6 +396,37 @@ test "once it has gone home, it's only lent again if nobody who qualifies is wai
       cast.expect_extended(cast.bia, "open")
     } else {
       expect refusal(cast.bia.id, cast.day_after()) == "409 place_taken"
+    }
+  })
+}
+
+const two_criteria_setup: Str = `
+  {"name":"Law","open_places":0,"reserved":[
+    {"code":"rural","places":0,"requires":["rural"]},
+    {"code":"income","places":1,"requires":["public_school","low_income"],"passes_to":["rural"]}]}
+  `
+
+test "someone is only waiting for a lender once all of its criteria are verified" {
+  is_upheld = each(false, true)
+  with_server(() => {
+    (program, rui) = (new_program(two_criteria_setup), add_reviewer("rui"))
+    (ana, bia) = (enter(add_applicant("ana"), program), enter(add_applicant("bia"), program))
+    ana.submit_to(rui, "rural")
+    bia.submit_to(rui, "public_school")
+    bia.submit_to(rui, "low_income", scenes.reject)
+    rank_and_close(program, [ana, bia])
+    _ = start_round(program)
+    expect told(ana) == "offered rural income"
+
+    wait(2h)
+    _ = start_round(program)
+    expect admin().get("/programs/{program}/rounds/2/offers").int_at("items.size") == 0
+    if is_upheld {
+      _ = rui.post("/claims/3/reviews", scenes.verify_after_all)
+      expect refusal(ana.id, Clock.now() + 24h) == "409 place_taken"
+    } else {
+      reply = extend(ana.id, Clock.now() + 24h)
+      expect reply.status() == 200 and reply.text_at("category") == "rural"
     }
   })
 }

@@ -154,7 +154,7 @@ fn offer_to(client: TestClient, name: Str, reviewer: TestClient) -> Entrant {
     `{"name":"Law","open_places":0,"reserved":[{"code":"kin","places":1,"requires":["NAME"]}]}`
   program = new_program(setup.replace("NAME", "kin_of_{name}"))
   entrant = enter(client, program)
-  _ = reviewer.post("/claims/{entrant.submit("kin_of_{name}").int_at("id")}/reviews", scenes.verify)
+  entrant.submit_to(reviewer, "kin_of_{name}")
   rank_and_close(program, [entrant])
   _ = start_round(program)
   entrant

@@ -74,7 +74,7 @@ test "a claimed criterion's spelling is only corrected once its claims have been
   with_server(() => {
     (law, rui) = (new_program(misspelled), add_reviewer("rui"))
     (caio, bia) = (enter(add_applicant("caio"), law), enter(add_applicant("bia"), law))
-    _ = rui.post("/claims/{bia.submit("low_incme").int_at("id")}/reviews", scenes.verify)
+    bia.submit_to(rui, "low_incme")
     before = admin().get("/programs/{law}")
     refused = admin().put("/programs/{law}", corrected().replace("Law", "Direito"))
     expect refused.status() == 409 and refused.text_at("code") == "criterion_claimed"
@@ -83,10 +83,29 @@ test "a claimed criterion's spelling is only corrected once its claims have been
 
     _ = rui.post("/claims/1/reviews", scenes.reject_after_all)
     expect admin().put("/programs/{law}", corrected()).status() == 200
-    _ = rui.post("/claims/{bia.submit("low_income").int_at("id")}/reviews", scenes.verify)
+    bia.submit_to(rui, "low_income")
     rank_and_close(law, [caio, bia])
     _ = scenes.start_round(law)
     expect places_of([caio, bia]) == "waiting income"
+  })
+}
+
+test "a claim can be verified on appeal once its criterion is dropped, and counts for nothing" {
+  with_server(() => {
+    (law, rui) = (new_program(misspelled), add_reviewer("rui"))
+    (caio, bia) = (enter(add_applicant("caio"), law), enter(add_applicant("bia"), law))
+    bia.submit_to(rui, "low_incme", scenes.reject)
+    expect admin().put("/programs/{law}", corrected()).status() == 200
+    appeal = rui.post("/claims/1/reviews", scenes.verify_after_all)
+    expect appeal.status() == 201 and appeal.text_at("status") == "verified"
+
+    rank_and_close(law, [caio, bia])
+    _ = scenes.start_round(law)
+    expect places_of([caio, bia]) == "open waiting"
+    expect caio.get("/explanation").text_at("origin") == "income"
+    told = bia.get("/explanation")
+    expect told.text_at("categories.1.reason") == "not_qualified"
+    expect told.json_at("categories.1.unmet_criteria") == `["low_income"]`
   })
 }
 

@@ -2,7 +2,8 @@ import keys
 import server/scenarios
 import ./scenes {
   add_applicant, add_program, add_reviewer, admin, close, default_setup, enter, enter_all, law,
-  medicine, new_program, open_setup, places_of, set_score, start_round, with_server,
+  medicine, new_program, open_setup, places_of, set_score, start_joint_round, start_round,
+  with_server,
 }
 
 with scenarios
@@ -54,6 +55,26 @@ test "a round waits for the close, for every score and for every review" {
 
     expect start_round(program, Clock.now() - 24h).text_at("code") == "deadline_passed"
     expect start_round(program).status() == 201
+  })
+}
+
+test "an empty or repeating list and a distant deadline each have their code, and start no round" {
+  with_server(() => {
+    ana = add_program(open_setup(1), [add_applicant("ana")])[0]
+    scores = `{"scores":[{"application_id":1,"score":5},{"application_id":1,"score":6}]}`
+    distant = `"respond_by":"9999-12-31T23:59:59-03:00"`
+    for (reply, code) in [
+      (start_joint_round([]), "no_programs"),
+      (start_joint_round([law, law]), "repeated_program"),
+      (admin().post("/programs/{law}/scores", scores), "repeated_application"),
+      (scenes.choose(ana.client, [ana.id, ana.id]), "repeated_application"),
+      (admin().post("/programs/{law}/rounds", "\{{distant}}"), "deadline_too_distant"),
+      (admin().post("/rounds", "\{\"program_ids\":[{law}],{distant}}"), "deadline_too_distant"),
+    ] {
+      expect reply.status() == 400 and reply.text_at("code") == code
+    }
+
+    expect admin().get("/programs/{law}/rounds").int_at("items.size") == 0
   })
 }
 

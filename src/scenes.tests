@@ -76,6 +76,11 @@ pub fn open_setup(places: Int, name: Str = "Law") -> Text {
   json.object().put("name", name).put("open_places", places).finish()
 }
 
+// Its only place is in `income`, and passes to nothing.
+pub const income_setup: Str = `
+  {"name":"Law","open_places":0,"reserved":[{"code":"income","places":1,"requires":["low_income"]}]}
+  `
+
 // One place of each kind. An unused one for low incomes goes to public schools, and then to anyone.
 pub const default_setup: Str = `
   {"name":"Medicine","open_places":1,"reserved":[
@@ -131,6 +136,12 @@ pub const reject: Str = `{"decision":"rejected","reason":"It's unreadable."}`
 pub const verify_after_all: Str = `{"decision":"verified","reason":"On appeal.","overturn":true}`
 pub const reject_after_all: Str = `{"decision":"rejected","reason":"It's forged.","overturn":true}`
 
+// They claim the criterion, and the reviewer decides it.
+pub fn Entrant.submit_to(self, reviewer: TestClient, criterion: Str, decision: Str = verify) {
+  id = @submit(criterion).int_at("id")
+  expect reviewer.post("/claims/{id}/reviews", decision).status() == 201
+}
+
 // Enters an applicant for each line, with that score and those criteria verified, and then closes
 // the program's applications.
 pub fn enter_all(program: Int, reviewer: TestClient, lines: [(Int, List<Text>)]) -> List<Entrant> {
@@ -138,11 +149,7 @@ pub fn enter_all(program: Int, reviewer: TestClient, lines: [(Int, List<Text>)])
   for at, (score, criteria) in lines {
     entrant = enter(add_applicant("person{program}_{at}"), program)
     expect set_score(program, entrant.id, "{score}").status() == 204
-    for criterion in criteria {
-      id = entrant.submit(criterion).int_at("id")
-      expect reviewer.post("/claims/{id}/reviews", verify).status() == 201
-    }
-
+    for criterion in criteria { entrant.submit_to(reviewer, criterion) }
     entrants.push(entrant)
   }
 
