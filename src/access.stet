@@ -11,8 +11,9 @@ import server/http { MaybeStaff, SignedIn, Staff }
 import server/row_ids
 import server/tables
 import server/verbs
-import ./applications { Application, has_lapsed }
+import ./applications { Application }
 import ./claims { Claim }
+import ./deadlines { has_lapsed }
 import ./programs { Program }
 import ./rounds { Transfer }
 

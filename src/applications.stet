@@ -5,7 +5,6 @@ import sql { Row }
 import server/db { Page, Tx }
 import server/http { Created, MaybeStaff, Staff }
 import server/owned
-import server/row
 import server/row_ids { Id }
 import server/verbs { Verbs }
 import ./access { Applicant, Applications, Locked, StaffWriter, User }
@@ -39,33 +38,17 @@ pub data Application is Json, Row {
   choice: Int?,  // Its position in their list, from 1.
 }
 
-type Writable = sql.Writable<Applications, sql.Everyone>
+pub type Writable = sql.Writable<Applications, sql.Everyone>
 
-pub const has_lapsed: Sql = "status = 'offered' and respond_by <= now()"
-
-// An offer is over at its deadline, though its row only says so once its place is needed. An
-// answer or an extension may be held up, so for one of those, what counts is when it arrived.
+// The applications as they're shown, in which a lapsed offer is over even if nothing has ended it.
 fn current(rows: sql.Rows<Applications>, arrived_at: Moment? = none) -> sql.Rows<Application> {
-  is_over: sql.Fragment<Application> =
-    "{has_lapsed} and respond_by <= coalesce({arrived_at}, now())"
+  is_over = deadlines.had_lapsed(arrived_at)
   """
     select id, program_id, applicant_id, score, respond_by, choice,
       case when {is_over} then 'expired' else status end as status,
       case when {is_over} then null else category end as category
     from {access.with_choices(rows)} application
     """
-}
-
-// Fails with `TooSoon` while a timely answer or extension may be on its way to one of them.
-pub fn expire_lapsed(edit tx: Tx, rows: Writable) {
-  time_left = row.required(tx.one<Duration?>("""
-    select max(respond_by) + {deadlines.grace} - clock_timestamp()
-    from {rows.read_only()} where {has_lapsed}
-    """))
-  if time_left is some(time) and time > 0s { fail deadlines.TooSoon { time_left: time } }
-  tx.execute(
-    "update {rows} set status = 'expired', category = null, origin = null where {has_lapsed}"
-  )
 }
 
 // Fails with 404 for one that isn't among `rows`, as if it didn't exist.
@@ -160,7 +143,9 @@ pub fn disqualify(edit tx: Tx, rows: Writable, id: Int, criterion: Str) {
 
   // A lapsed offer's row still has its place, and an answer that arrived in time could yet accept
   // it.
-  if application.status is :expired { expire_lapsed(edit tx, rows.where("id = {id}")) }
+  if application.status is :expired {
+    deadlines.end_lapsed_offers(edit tx, rows.where("id = {id}"))
+  }
 
   code = application.category else return
   all = programs.quotas_of(edit tx, application.program_id)

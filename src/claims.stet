@@ -19,7 +19,7 @@ pub fn add_routes(edit router: http.Router<User>) {
   router.change("DELETE /claims/:id", retract)
   router.read("GET /claims", list_claims)
   router.query("GET /claims/:id", show_claim)
-  deadlines.change(edit router, "POST /claims/:id/reviews", review)
+  deadlines.add_waiting_route(edit router, "POST /claims/:id/reviews", review)
   router.query("GET /claims/:id/reviews", list_reviews)
 }
 

@@ -261,7 +261,8 @@ pub Migrations is db.Schema {
         alter table entry add placed_in bigint
         """,
     ),
-    // An answer or an extension that arrived in time may be on its way for this long.
+    // An answer or an extension that arrived in time may be on its way for this long, which is
+    // `deadlines.grace`.
     db_rules.on_update(
       "offer_awaits_answers",
       "application",
@@ -270,8 +271,8 @@ pub Migrations is db.Schema {
           or old.respond_by <= clock_timestamp() - interval '30 seconds'
         """,
     ),
-    // A round can't read a later deadline. The rule comes before the repair, so that an earlier
-    // build that's still serving can't store another in between.
+    // A round can't read a later deadline (`deadlines.too_distant`). The rule comes before the
+    // repair, so that an earlier build that's still serving can't store another in between.
     db.step(
       "limit_deadlines",
       """

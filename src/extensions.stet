@@ -6,14 +6,14 @@ import server/db { Tx }
 import server/http { Staff }
 import server/row
 import ./access { Applications, Locked, StaffWriter, User }
-import ./applications { Application, has_lapsed }
-import ./deadlines
+import ./applications { Application }
+import ./deadlines { has_lapsed }
 import ./programs
 import ./quotas { Quota }
 import ./rounds
 
 pub fn add_routes(edit router: http.Router<User>) {
-  deadlines.change(edit router, "POST /applications/:id/extend", extend_offer)
+  deadlines.add_waiting_route(edit router, "POST /applications/:id/extend", extend_offer)
 }
 
 data Extension is Json { respond_by: Moment }
@@ -24,13 +24,8 @@ fn extend_offer(writer: StaffWriter, edit tx: Tx, id: Int, new: Extension) -> Ap
   rows = locked.applications_for_staff(writer)
   before = applications.find(edit tx, rows.read_only(), id, writer.arrived_at)
   status = before.status_after(:extend)
-  rounds.check_deadline(edit tx, new.respond_by)
-  if before.respond_by is some(own) and new.respond_by <= own {
-    fail error.bad_request(
-      "respond_by has to be later than the offer's",
-      code: "deadline_not_later",
-    )
-  }
+  deadlines.check_new(edit tx, new.respond_by)
+  if before.respond_by is some(own) { deadlines.check_later(new.respond_by, own) }
 
   var changes: sql.Assign<Applications, sql.Everyone> =
     "status = {status}, respond_by = {new.respond_by}"
@@ -130,7 +125,7 @@ fn waited_for(staff: Staff<User>, edit tx: Tx, program_id: Int) -> List<Text> {
 // Their other lapsed offers are ended first, since the rows of those may still have places.
 fn check_no_place(writer: StaffWriter, edit tx: Tx, lapsed: Application) {
   is_other: sql.Where<Applications> = "applicant_id = {lapsed.applicant_id} and id <> {lapsed.id}"
-  applications.expire_lapsed(edit tx, access.lapsed_offers(writer).where(is_other))
+  deadlines.end_lapsed_offers(edit tx, access.lapsed_offers(writer).where(is_other))
   if tx.one<Int>("select id from {rounds.holders(writer.staff).where(is_other)}") is not none {
     fail error.conflict("the applicant holds a place in another program", code: "placed_elsewhere")
   }
@@ -178,5 +173,5 @@ fn make_room(edit tx: Tx, rows: sql.Writable<Applications, sql.Everyone>, quota:
   id = row.required(
     tx.one<Int>("select id from {given} where {has_lapsed} order by respond_by, id limit 1")
   )
-  applications.expire_lapsed(edit tx, rows.where("id = {id}"))
+  deadlines.end_lapsed_offers(edit tx, rows.where("id = {id}"))
 }

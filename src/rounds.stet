@@ -21,8 +21,8 @@ import ./statuses { Status }
 pub fn add_routes(edit router: http.Router<User>) {
   // A round reads and records every application, and a joint one can have 100,000.
   router.with(http.Options { cpu: 60s, memory: 1 << 30 }, group => {
-    deadlines.change(edit group, "POST /programs/:id/rounds", run_round)
-    deadlines.change(edit group, "POST /rounds", run_joint_round)
+    deadlines.add_waiting_route(edit group, "POST /programs/:id/rounds", run_round)
+    deadlines.add_waiting_route(edit group, "POST /rounds", run_joint_round)
   })
 
   router.query("GET /programs/:id/rounds", list_rounds)
@@ -66,8 +66,8 @@ fn run_together(writer: StaffWriter, edit tx: Tx, ids: [Int], respond_by: Moment
   }
 
   holding = lock_held_places(writer.staff, edit tx, ids)
-  check_deadline(edit tx, respond_by)
-  free_lapsed_offers(writer, edit tx, ids)
+  deadlines.check_new(edit tx, respond_by)
+  deadlines.end_lapsed_offers(edit tx, lapsed_offers_of_entrants(writer, ids))
   for locked in locks { check_ready(writer.staff, edit tx, locked.program) }
 
   (worked_out, held) = work_out(writer.staff, edit tx, ids)
@@ -82,7 +82,7 @@ fn run_together(writer: StaffWriter, edit tx: Tx, ids: [Int], respond_by: Moment
     summary(edit tx, round)
   })
 
-  check_deadline(edit tx, respond_by)  // Again, after all that could have held it up.
+  deadlines.check_new(edit tx, respond_by)  // Again, after all that could have held it up.
   summaries
 }
 
@@ -97,25 +97,6 @@ fn refusal(program: Program, why: error.Sentence, code: error.Sentence) -> error
   error.conflict("{error.any_text("program {program.id.value}, {program.name}")}: {why}", code)
 }
 
-// The start of the year 10000 in UTC. A round reads and saves deadlines as RFC 3339, which ends
-// there.
-const too_distant = Moment.from_seconds(253_402_300_800)
-
-// An offer that's lapsed when it's made would end its application for good. A round can be held up
-// for minutes, and `now()` stays at the time when it began.
-pub fn check_deadline(edit tx: Tx, respond_by: Moment) {
-  if respond_by >= too_distant {
-    fail error.bad_request(
-      "respond_by can't be after the end of 9999 in UTC",
-      code: "deadline_too_distant",
-    )
-  }
-
-  if not row.required(tx.one<Bool>("select {respond_by} > clock_timestamp()")) {
-    fail error.bad_request("respond_by has to be in the future", code: "deadline_passed")
-  }
-}
-
 fn taking_part(staff: Staff<User>, program_ids: [Int]) -> sql.Rows<access.Applications> {
   access.applications_for_staff(staff)
     .where("program_id = any({program_ids}) and (status = 'waiting' or category is not null)")
@@ -124,13 +105,13 @@ fn taking_part(staff: Staff<User>, program_ids: [Int]) -> sql.Rows<access.Applic
 // An offer in any program can keep its holder out of this round. One that lapses after the round
 // was asked for is left, so that it never waits for longer than the grace. The subquery goes by one
 // key, as in `entrants`.
-fn free_lapsed_offers(writer: StaffWriter, edit tx: Tx, ids: [Int]) {
-  applications.expire_lapsed(edit tx, access.lapsed_offers(writer).where("""
+fn lapsed_offers_of_entrants(writer: StaffWriter, ids: [Int]) -> applications.Writable {
+  access.lapsed_offers(writer).where("""
     respond_by <= {writer.arrived_at} and (
       select bool_or(own.program_id = any({ids}) and own.status in ('waiting', 'offered'))
       from {access.applications_for_staff(writer.staff)} own
       where own.applicant_id = application.applicant_id)
-    """))
+    """)
 }
 
 // Going ahead without someone's score or review could give their place to someone ranked below
