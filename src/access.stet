@@ -15,7 +15,7 @@ import ./applications { Application }
 import ./claims { Claim }
 import ./deadlines { has_lapsed }
 import ./programs { Program }
-import ./rounds { Transfer }
+import ./round_records { Transfer }
 
 // ## Callers
 

@@ -9,7 +9,7 @@ import ./applications { Score }
 import ./programs
 import ./reasons { Standing }
 import ./results { Entry, Outcome }
-import ./rounds
+import ./round_records
 
 pub fn add_routes(edit router: http.Router<User>) {
   router.query("GET /applications/:id/explanation", explain)
@@ -42,7 +42,7 @@ fn explain(user: MaybeStaff<User>, edit tx: Tx, id: Int, wanted: Wanted) -> Expl
       """)
     else fail error.not_found("the application hasn't been in a round")
 
-  round = rounds.find(edit tx, program_id, number)
+  round = round_records.find(edit tx, program_id, number)
   entry = tx.one<Entry>("select * from {entries} where round_id = {round.id}")
     else fail error.not_found("the application wasn't in that round")
 
@@ -56,6 +56,6 @@ fn explain(user: MaybeStaff<User>, edit tx: Tx, id: Int, wanted: Wanted) -> Expl
     category: entry.category,
     origin: entry.origin,
     placed_in: entry.placed_in,
-    categories: reasons.standings(all, rounds.tallies_of(edit tx, round), entry),
+    categories: reasons.standings(all, round_records.tallies_of(edit tx, round), entry),
   }
 }

@@ -9,7 +9,7 @@ import server/verbs { Verbs }
 import ./access { User }
 import ./applications { Score }
 import ./results { Outcome }
-import ./rounds
+import ./round_records
 
 pub fn add_routes(edit router: http.Router<User>) {
   router.query("GET /programs/:id/rounds/:number/ranking", list_ranking)
@@ -31,7 +31,7 @@ data Line is Json, Row {
 
 data FullLine is Row { line: Line, waiting_positions: List<Int?> }
 
-fn lines(staff: Staff<User>, round: rounds.Round) -> sql.Rows<FullLine> {
+fn lines(staff: Staff<User>, round: round_records.Round) -> sql.Rows<FullLine> {
   """
     select entry.*, account.name from {access.entries_for_staff(staff)}
     join {access.applications_for_staff(staff)} on application.id = entry.application_id
@@ -47,7 +47,7 @@ fn list_ranking(
   number: Int,
   paging: Paging,
 ) -> Page<Line> {
-  tx.page<Line>(lines(staff, rounds.find(edit tx, id, number)), "rank", paging.page())
+  tx.page<Line>(lines(staff, round_records.find(edit tx, id, number)), "rank", paging.page())
 }
 
 fn list_offers(
@@ -57,7 +57,7 @@ fn list_offers(
   number: Int,
   paging: Paging,
 ) -> Page<Line> {
-  rows = lines(staff, rounds.find(edit tx, id, number))
+  rows = lines(staff, round_records.find(edit tx, id, number))
   offers = rows.where("category is not null and outcome in ('offered', 'switched')")
   tx.page<Line>(offers, "rank", paging.page())
 }
@@ -78,8 +78,10 @@ fn list_waiting(
   category: Str,
   paging: Paging,
 ) -> Page<WaitingLine> {
-  round = rounds.find(edit tx, id, number)
-  at = error.found(rounds.tallies_of(edit tx, round).find_where(tally => tally.code == category))
+  round = round_records.find(edit tx, id, number)
+  at = error.found(
+    round_records.tallies_of(edit tx, round).find_where(tally => tally.code == category)
+  )
 
   // Postgres counts an array's items from 1.
   rows: sql.Rows<WaitingLine> = "select line.*, line.waiting_positions[{at + 1}::int] as position from {lines(staff, round)} line"

@@ -19,6 +19,7 @@ import ./explanations
 import ./extensions
 import ./lists
 import ./programs
+import ./round_records
 import ./rounds
 
 fn add_routes(edit router: http.Router<User>) {
@@ -28,6 +29,7 @@ fn add_routes(edit router: http.Router<User>) {
   choices.add_routes(edit router)
   claims.add_routes(edit router)
   rounds.add_routes(edit router)
+  round_records.add_routes(edit router)
   extensions.add_routes(edit router)
   lists.add_routes(edit router)
   explanations.add_routes(edit router)

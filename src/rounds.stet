@@ -1,21 +1,17 @@
-// Staff run rounds of offers, for one program or for several together. What a round did is
-// recorded, and never changes.
+// Staff run rounds of offers, for one program or for several together.
 import error
 import format
 import json { Json }
 import sql { Row }
 import server/db { Page, Tx }
 import server/http { Created, SignedIn, Staff }
-import server/owned
-import server/row
-import server/row_ids { Id }
-import server/verbs { Verbs }
 import ./access { Locked, Rounds, StaffWriter, User }
 import ./applications { Application }
 import ./deadlines
 import ./matching
 import ./programs { Program }
 import ./results { Entrant, Entry, Outcome, Results, Tally }
+import ./round_records { Round, Summary }
 import ./statuses { Status }
 
 pub fn add_routes(edit router: http.Router<User>) {
@@ -24,12 +20,7 @@ pub fn add_routes(edit router: http.Router<User>) {
     deadlines.add_waiting_route(edit group, "POST /programs/:id/rounds", run_round)
     deadlines.add_waiting_route(edit group, "POST /rounds", run_joint_round)
   })
-
-  router.query("GET /programs/:id/rounds", list_rounds)
-  router.query("GET /programs/:id/rounds/:number", show_round)
 }
-
-// ## Running a round
 
 data NewRound is Json { respond_by: Moment }
 
@@ -74,12 +65,12 @@ fn run_together(writer: StaffWriter, edit tx: Tx, ids: [Int], respond_by: Moment
   leave_places(writer, edit tx, holding, worked_out, held)
   summaries = List.filled_by(ids.size, at => {
     (locked, done) = (locks[at], worked_out[at])
-    round = record(writer, edit tx, locked, respond_by, done)
+    round = round_records.save(writer, edit tx, locked, respond_by, done)
     give_places(writer, edit tx, locked, round, done.entries, held)
     tx.execute(
       "update {locked.program_for_staff(writer)} set stage = 'offering' where id = {ids[at]}"
     )
-    summary(edit tx, round)
+    round_records.summary(edit tx, round)
   })
 
   deadlines.check_new(edit tx, respond_by)  // Again, after all that could have held it up.
@@ -197,39 +188,6 @@ fn work_out(staff: Staff<User>, edit tx: Tx, ids: [Int]) -> (List<Results>, Held
   (results.work_out(all.values(), places), held)
 }
 
-data EntryRow is Row { round_id: Int, entry: Entry }
-data TallyRow is Row { round_id: Int, position: Int, tally: Tally }
-
-fn record(
-  writer: StaffWriter,
-  edit tx: Tx,
-  locked: Locked,
-  respond_by: Moment,
-  done: Results,
-) -> Round {
-  program_id = locked.program.id.value
-  earlier = row.required(
-    tx.one<Int>("select count(*) from {access.rounds()} where program_id = {program_id}")
-  )
-  round = row.required(tx.execute_one<Round>("""
-    insert into {locked.rounds_for_staff(writer)} (program_id, number, respond_by)
-    values ({program_id}, {earlier + 1}, {respond_by}) returning *
-    """))
-
-  round_id = round.id.value
-  _ = tx.insert_all(
-    locked.entries_for_staff(writer),
-    done.entries.map(entry => EntryRow { round_id, entry }),
-  )
-
-  // These come last, since the database takes no more entries for a round that has tallies.
-  for position, tally in done.tallies {
-    tx.insert(locked.tallies_for_staff(writer), TallyRow { round_id, position, tally })
-  }
-
-  round
-}
-
 // This comes before any place is given, since the database never lets anyone have two.
 fn leave_places(writer: StaffWriter, edit tx: Tx, holding: [Locked], all: [Results], held: Held) {
   var left = Map<Int, List<Int>>()
@@ -297,59 +255,4 @@ fn give_places(
       respond_by = ({by_id}::jsonb -> id::text ->> 'respond_by')::timestamptz
     where {by_id}::jsonb -> id::text is not null
     """)
-}
-
-// ## Reading a round
-
-pub data Round is Json, Row {
-  id: Id<Rounds>,
-  program_id: Int,
-  number: Int,
-  ran_at: Moment,
-  respond_by: Moment,
-}
-
-pub fn find(edit tx: Tx, program_id: Int, number: Int) -> Round {
-  error.found(
-    tx.one<Round>(
-      "select * from {access.rounds()} where program_id = {program_id} and number = {number}"
-    )
-  )
-}
-
-pub fn tallies_of(edit tx: Tx, round: Round) -> List<Tally> {
-  tx.all<Tally>("select * from {access.tallies()} where round_id = {round.id} order by position")
-}
-
-pub data Transfer is Json, Row { origin: Text, category: Text, places: Int }
-
-// It names nobody, so anyone who's signed in may see it.
-data Summary is Json {
-  round: format.Flat<Round>,
-  categories: List<Tally>,
-  transfers: List<Transfer>,
-}
-
-Summary is row_ids.Searchable {
-  skip categories
-  skip transfers
-}
-
-fn summary(edit tx: Tx, round: Round) -> Summary {
-  Summary {
-    round: format.Flat(round),
-    categories: tallies_of(edit tx, round),
-    transfers: tx.all<Transfer>(
-      "select * from {access.transfers_in(round.id)} order by origin, category"
-    ),
-  }
-}
-
-fn list_rounds(_: SignedIn<User>, edit tx: Tx, id: Int, paging: owned.Wanted<100>) -> Page<Round> {
-  _ = programs.find(edit tx, id)
-  tx.page<Round>(access.rounds().where("program_id = {id}"), "number", paging.page())
-}
-
-fn show_round(_: SignedIn<User>, edit tx: Tx, id: Int, number: Int) -> Summary {
-  summary(edit tx, find(edit tx, id, number))
 }
