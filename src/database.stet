@@ -165,7 +165,7 @@ pub Migrations is db.Schema {
         where status = 'offered' and respond_by <= now()
         """,
     ),
-    // The claims are found by one key alone, for the reason given at `rounds.entrants`.
+    // The claims are found by one key alone, for the reason given at `round_inputs.entrants`.
     db_rules.always(
       "holder_is_verified",
       "application",

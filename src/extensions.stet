@@ -8,9 +8,9 @@ import server/row
 import ./access { Applications, Locked, StaffWriter, User }
 import ./applications { Application }
 import ./deadlines { has_lapsed }
+import ./places
 import ./programs
 import ./quotas { Quota }
-import ./rounds
 
 pub fn add_routes(edit router: http.Router<User>) {
   deadlines.add_waiting_route(edit router, "POST /applications/:id/extend", extend_offer)
@@ -19,7 +19,7 @@ pub fn add_routes(edit router: http.Router<User>) {
 data Extension is Json { respond_by: Moment }
 
 fn extend_offer(writer: StaffWriter, edit tx: Tx, id: Int, new: Extension) -> Application {
-  rounds.take_turn(edit tx)
+  places.take_turn(edit tx)
   locked = applications.lock_program_of(edit tx, access.applications_for_staff(writer.staff), id)
   rows = locked.applications_for_staff(writer)
   before = applications.find(edit tx, rows.read_only(), id, writer.arrived_at)
@@ -100,11 +100,12 @@ spec fn is_next_in_line(lender: Quota, code: Text, wanted: [Text]) -> Bool {
 }
 
 // The categories that someone is waiting for now. As in a round, whoever holds a place only counts
-// if they've listed this program above it. The subqueries go by one key, as in `rounds.entrants`.
+// if they've listed this program above it. The subqueries go by one key, as in
+// `round_inputs.entrants`.
 fn waited_for(staff: Staff<User>, edit tx: Tx, program_id: Int) -> List<Text> {
   waiting =
     access.applications_for_staff(staff).where("program_id = {program_id} and status = 'waiting'")
-  places = rounds.holders(staff).where("not ({has_lapsed})")
+  current = places.holders(staff).where("not ({has_lapsed})")
   tx.all<Text>("""
     with competing as materialized (
       select distinct coalesce((
@@ -114,7 +115,7 @@ fn waited_for(staff: Staff<User>, edit tx: Tx, program_id: Int) -> List<Text> {
       from {access.with_choices(waiting)} application
       where coalesce((
         select application.choice is not null and (held.choice is null or application.choice < held.choice)
-        from {access.with_choices(places)} held where held.applicant_id = application.applicant_id
+        from {access.with_choices(current)} held where held.applicant_id = application.applicant_id
       ), true))
     select code from {access.categories()}
     where program_id = {program_id}
@@ -126,7 +127,7 @@ fn waited_for(staff: Staff<User>, edit tx: Tx, program_id: Int) -> List<Text> {
 fn check_no_place(writer: StaffWriter, edit tx: Tx, lapsed: Application) {
   is_other: sql.Where<Applications> = "applicant_id = {lapsed.applicant_id} and id <> {lapsed.id}"
   deadlines.end_lapsed_offers(edit tx, access.lapsed_offers(writer).where(is_other))
-  if tx.one<Int>("select id from {rounds.holders(writer.staff).where(is_other)}") is not none {
+  if tx.one<Int>("select id from {places.holders(writer.staff).where(is_other)}") is not none {
     fail error.conflict("the applicant holds a place in another program", code: "placed_elsewhere")
   }
 }

@@ -1,0 +1,70 @@
+// Reads what a round starts from: each program's categories and entrants, and the places that those
+// people hold.
+import json
+import sql { Row }
+import server/db { Tx }
+import server/http { Staff }
+import ./access { User }
+import ./applications { Application }
+import ./matching
+import ./places { Holdings }
+import ./programs
+import ./results { Entrant }
+
+pub fn taking_part(staff: Staff<User>, program_ids: [Int]) -> sql.Rows<access.Applications> {
+  access.applications_for_staff(staff)
+    .where("program_id = any({program_ids}) and (status = 'waiting' or category is not null)")
+}
+
+// The programs are in the order of `ids`.
+pub fn read_all(staff: Staff<User>, edit tx: Tx, ids: [Int]) -> (List<results.Program>, Holdings) {
+  var by_id = Map.of(ids, id => {
+    (id, results.Program { id, quotas: programs.quotas_of(edit tx, id), entrants: [] })
+  })
+
+  var holdings = Holdings()
+  for found in entrants(staff, edit tx, ids) {
+    edit program = by_id.get(found.program_id) else panic("only these programs were read")
+    program.entrants.push(found.entrant)
+    holdings[found.entrant.application_id] = found.held?.value else continue
+  }
+
+  (by_id.values(), holdings)
+}
+
+data Found is Row { program_id: Int, entrant: Entrant, held: json.AsText<Application>? }
+
+// It's one statement, so that it sees each person's list of choices as it was at one moment.
+//
+// Here and in `rounds.check_ready`, a subquery finds its rows by one key alone. Given a status to
+// go by too, a planner with stale statistics may search every claim for each applicant.
+fn entrants(staff: Staff<User>, edit tx: Tx, ids: [Int]) -> List<Found> {
+  tx.all<Found>("""
+    select program_id, id as application_id, applicant_id, score, category, origin, choice,
+      coalesce((
+        select array_agg(claim.criterion order by claim.criterion) filter (where claim.status = 'verified')
+        from {access.claims_for_staff(staff)} where claim.application_id = application.id
+      ), '\{}') as verified,
+      (
+        select to_json(held) from {access.with_choices(places.holders(staff))} held
+        where held.applicant_id = application.applicant_id
+      ) as held
+    from {access.with_choices(taking_part(staff, ids))} application where score is not null
+    """)
+}
+
+// The part of each holding that decides whether its owner switches. Their status and their deadline
+// only matter once the result is saved.
+pub fn to_bids(holdings: Holdings) -> matching.Places {
+  var bids = matching.Places()
+  for _, place in holdings {
+    bids[place.applicant_id] = matching.Bid {
+      applicant_id: place.applicant_id,
+      application_id: place.id.value,
+      program_id: place.program_id,
+      choice: place.choice,
+    }
+  }
+
+  bids
+}
