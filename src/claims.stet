@@ -3,12 +3,12 @@ import error
 import json { Json }
 import sql { Row }
 import server/db { Page, Tx }
-import server/http { Created, SignedIn }
+import server/http { Created, SignedIn, Staff }
 import server/owned
 import server/row
 import server/row_ids { Id }
 import server/verbs { Verbs }
-import ./access { Applicant, Claims, Locked, Reviewer, User }
+import ./access { Applicant, Applications, Claims, Locked, Reviewer, User }
 import ./applications
 import ./deadlines
 import ./programs
@@ -45,6 +45,20 @@ fn find(edit tx: Tx, rows: sql.Rows<Claims>, id: Int) -> Claim {
 
 fn lock_program_of(edit tx: Tx, rows: sql.Rows<Claims>, id: Int) -> Locked {
   programs.lock(edit tx, find(edit tx, rows, id).program_id)
+}
+
+pub data WithVerified is Row { application: access.WithChoice, verified: List<Text> }
+
+// Each application, with its `choice` and the criteria that it's verified for, in no order. Rounds
+// and extensions both go by this. The subquery goes by one key (see the top of database.stet).
+pub fn with_verified(staff: Staff<User>, rows: sql.Rows<Applications>) -> sql.Rows<WithVerified> {
+  """
+    select application.*, coalesce((
+      select array_agg(claim.criterion) filter (where claim.status = 'verified')
+      from {access.claims_for_staff(staff)} where claim.application_id = application.id
+    ), '\{}') as verified
+    from {access.with_choices(rows)} application
+    """
 }
 
 type Prose = Text

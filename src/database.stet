@@ -1,4 +1,9 @@
 // The tables, and the rules that the database keeps whichever route writes to it.
+//
+// A subquery that runs for each of many rows goes by one key: its `where` has just the id that
+// links it to that row, and anything else is tested in what it selects, as by `filter` or
+// `bool_or`. Given a status to go by too, a planner with stale statistics may use that index, and
+// search every claim for each applicant. test/planner.py counts the rows that are read.
 import server/db
 import server/db_rules
 import server/idempotency_sql
@@ -165,7 +170,7 @@ pub Migrations is db.Schema {
         where status = 'offered' and respond_by <= now()
         """,
     ),
-    // The claims are found by one key alone, for the reason given at `round_inputs.entrants`.
+    // The claims are found by one key (see the top of this file).
     db_rules.always(
       "holder_is_verified",
       "application",

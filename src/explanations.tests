@@ -28,6 +28,15 @@ test "an applicant is told what they qualified for, and where each cutoff fell" 
   })
 }
 
+test "verified criteria are shown in order of name, whichever was claimed first" {
+  with_server(() => {
+    program = new_program()
+    ana = enter_all(program, add_reviewer("rui"), [(9, ["public_school", "low_income"])])[0]
+    _ = start_round(program)
+    expect ana.get("/explanation").json_at("verified_criteria") == `["low_income","public_school"]`
+  })
+}
+
 test "a round's explanation stays the same, whatever happens later" {
   with_server(() => {
     (program, rui) = (new_program(), add_reviewer("rui"))

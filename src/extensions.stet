@@ -7,6 +7,7 @@ import server/http { Staff }
 import server/row
 import ./access { Applications, Locked, StaffWriter, User }
 import ./applications { Application }
+import ./claims
 import ./deadlines { has_lapsed }
 import ./places
 import ./programs
@@ -100,19 +101,16 @@ spec fn is_next_in_line(lender: Quota, code: Text, wanted: [Text]) -> Bool {
 }
 
 // The categories that someone is waiting for now. As in a round, whoever holds a place only counts
-// if they've listed this program above it. The subqueries go by one key, as in
-// `round_inputs.entrants`.
+// if they've listed this program above it. That's `matching.Bid.is_listed_above`, restated in SQL
+// so that an extension needn't read everyone who's waiting, and the two have to change together.
+// The holder's subquery goes by one key (see the top of database.stet).
 fn waited_for(staff: Staff<User>, edit tx: Tx, program_id: Int) -> List<Text> {
   waiting =
     access.applications_for_staff(staff).where("program_id = {program_id} and status = 'waiting'")
   current = places.holders(staff).where("not ({has_lapsed})")
   tx.all<Text>("""
     with competing as materialized (
-      select distinct coalesce((
-        select array_agg(claim.criterion) filter (where claim.status = 'verified')
-        from {access.claims_for_staff(staff)} where claim.application_id = application.id
-      ), '\{}') as verified
-      from {access.with_choices(waiting)} application
+      select distinct verified from {claims.with_verified(staff, waiting)} application
       where coalesce((
         select application.choice is not null and (held.choice is null or application.choice < held.choice)
         from {access.with_choices(current)} held where held.applicant_id = application.applicant_id
@@ -148,10 +146,8 @@ fn last_offer(staff: Staff<User>, edit tx: Tx, lapsed: Application) -> LastOffer
 }
 
 fn check_qualifies(staff: Staff<User>, edit tx: Tx, lapsed: Application, quota: Quota) {
-  verified = tx.all<Text>("""
-    select criterion from {access.claims_for_staff(staff)}
-    where application_id = {lapsed.id} and status = 'verified'
-    """)
+  own = access.applications_for_staff(staff).where("id = {lapsed.id}")
+  verified = tx.all<Text>("select unnest(verified) from {claims.with_verified(staff, own)}")
   if not quota.requires.all(criterion => verified.has(criterion)) {
     fail error.conflict("a claim that the offer needs has been overturned", code: "not_qualified")
   }

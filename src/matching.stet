@@ -13,6 +13,7 @@ pub type Places = Map<Int, Bid>
 // The board is as the round finds it, and there's a bid for each of its candidates.
 pub data Program { board: Board, bids: List<Bid> }
 
+// `extensions.waited_for` has the same rule in SQL, and the two have to change together.
 fn Bid.is_listed_above(self, other: Bid) -> Bool {
   own = @choice else return false
   own < (other.choice else return true)

@@ -115,8 +115,8 @@ fn criteria_of(edit tx: Tx, id: Int) -> Set<quotas.Code> {
 }
 
 // A claim to a dropped criterion would count for nothing. Someone who withdrew can come back with
-// theirs, but a canceled application can't. The subquery goes by one key, as in
-// `round_inputs.entrants`.
+// theirs, but a canceled application can't. The subquery goes by one key (see the top of
+// database.stet).
 fn check_unclaimed(staff: Staff<User>, edit tx: Tx, id: Int, dropped: [quotas.Code]) {
   if dropped.is_empty() { return }
   claimed = tx.one<Text>("""

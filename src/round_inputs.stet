@@ -6,6 +6,7 @@ import server/db { Tx }
 import server/http { Staff }
 import ./access { User }
 import ./applications { Application }
+import ./claims
 import ./matching
 import ./places { Holdings }
 import ./programs
@@ -35,21 +36,17 @@ pub fn read_all(staff: Staff<User>, edit tx: Tx, ids: [Int]) -> (List<results.Pr
 data Found is Row { program_id: Int, entrant: Entrant, held: json.AsText<Application>? }
 
 // It's one statement, so that it sees each person's list of choices as it was at one moment.
-//
-// Here and in `rounds.check_ready`, a subquery finds its rows by one key alone. Given a status to
-// go by too, a planner with stale statistics may search every claim for each applicant.
+// The criteria are sorted, since explanations show them as they're read. The holder's subquery goes
+// by one key (see the top of database.stet).
 fn entrants(staff: Staff<User>, edit tx: Tx, ids: [Int]) -> List<Found> {
   tx.all<Found>("""
     select program_id, id as application_id, applicant_id, score, category, origin, choice,
-      coalesce((
-        select array_agg(claim.criterion order by claim.criterion) filter (where claim.status = 'verified')
-        from {access.claims_for_staff(staff)} where claim.application_id = application.id
-      ), '\{}') as verified,
+      array(select unnest(application.verified) order by 1) as verified,
       (
         select to_json(held) from {access.with_choices(places.holders(staff))} held
         where held.applicant_id = application.applicant_id
       ) as held
-    from {access.with_choices(taking_part(staff, ids))} application where score is not null
+    from {claims.with_verified(staff, taking_part(staff, ids))} application where score is not null
     """)
 }
 

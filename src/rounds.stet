@@ -87,7 +87,7 @@ fn refusal(program: Program, why: error.Sentence, code: error.Sentence) -> error
 
 // An offer in any program can keep its holder out of this round. One that lapses after the round
 // was asked for is left, so that it never waits for longer than the grace. The subquery goes by one
-// key, as in `round_inputs.entrants`.
+// key (see the top of database.stet).
 fn lapsed_offers_of_entrants(writer: StaffWriter, ids: [Int]) -> applications.Writable {
   access.lapsed_offers(writer).where("""
     respond_by <= {writer.arrived_at} and (
@@ -98,7 +98,7 @@ fn lapsed_offers_of_entrants(writer: StaffWriter, ids: [Int]) -> applications.Wr
 }
 
 // Going ahead without someone's score or review could give their place to someone ranked below
-// them.
+// them. The subquery goes by one key (see the top of database.stet).
 fn check_ready(staff: Staff<User>, edit tx: Tx, program: Program) {
   rows = taking_part(staff, [program.id.value])
   if tx.one<Int>("select id from {rows} where score is null limit 1") is not none {
