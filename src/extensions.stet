@@ -6,7 +6,7 @@ import server/db { Tx }
 import server/http { Staff }
 import server/row
 import ./access { Applications, Locked, StaffWriter, User }
-import ./applications { Application }
+import ./applications { Application, Writable }
 import ./claims
 import ./deadlines { has_lapsed }
 import ./places
@@ -39,8 +39,10 @@ fn extend_offer(writer: StaffWriter, edit tx: Tx, id: Int, new: Extension) -> Ap
   applications.find(edit tx, rows.read_only(), id)
 }
 
-// Returns the category and the origin of a vacant place for a lapsed offer. It's refused if having
-// one would break a rule in NOTES.md.
+// ## Bringing back a lapsed offer
+
+// Returns the category and the origin of a vacant place for it. Otherwise it's refused for the
+// first of three obstacles, in the order that README.md gives.
 fn regain_place(
   writer: StaffWriter,
   edit tx: Tx,
@@ -49,28 +51,80 @@ fn regain_place(
 ) -> (Text, Text) {
   all = programs.quotas_of(edit tx, lapsed.program_id)
   last = last_offer(writer.staff, edit tx, lapsed)
-  (category, had) = (quotas.position_of(all, last.category), quotas.position_of(all, last.origin))
-  check_qualifies(writer.staff, edit tx, lapsed, all[category])
+  check_qualifies(writer.staff, edit tx, lapsed, all[quotas.position_of(all, last.category)])
 
   // Its own row may still have a place, which it's about to replace.
-  rows = locked.applications_for_staff(writer).where("id <> {lapsed.id}")
-  held = count_by_origin(edit tx, rows.read_only().where("not ({has_lapsed})"))
-  is_vacant = all.map(one => (held.get(one.code) else 0) < one.places)
-  origin = if last.is_latest and is_vacant[had] {
-    had
-  } else if is_vacant[category] {
-    category
-  } else {
-    wanted = waited_for(writer.staff, edit tx, lapsed.program_id)
-    lender_for(all, last.category, is_vacant, wanted)
-      else fail error.conflict("the offer's category has no place left for it", code: "place_taken")
-  }
+  others = locked.applications_for_staff(writer).where("id <> {lapsed.id}")
+  is_vacant = vacancies(edit tx, others.read_only(), all)
+  origin = choose_origin(writer.staff, edit tx, lapsed.program_id, all, last, is_vacant)
+    else fail error.conflict("the offer's category has no place left for it", code: "place_taken")
 
-  make_room(edit tx, rows, all[origin])
-
-  // This comes last, since they may give up their other place on the strength of it.
-  check_no_place(writer, edit tx, lapsed)
+  // They may give up their other place on the strength of the last refusal. So that comes after the
+  // wait for any timely answer, which could still take this one.
+  make_room(edit tx, others, all[origin])
+  end_owners_lapsed_offers(writer, edit tx, lapsed)
+  check_not_placed_elsewhere(writer.staff, edit tx, lapsed)
   (last.category, Text(all[origin].code))
+}
+
+// `is_latest` says that the program has had no round since.
+data LastOffer is Row { category: Text, origin: Text, is_latest: Bool }
+
+// An expired row has no place, but the round that last made, kept or moved its offer recorded it.
+fn last_offer(staff: Staff<User>, edit tx: Tx, lapsed: Application) -> LastOffer {
+  row.required(tx.one<LastOffer>("""
+    select category, origin, not exists (
+      select 1 from {access.rounds()}
+      where round.program_id = {lapsed.program_id} and round.id > entry.round_id) as is_latest
+    from {access.entries_for_staff(staff)}
+    where application_id = {lapsed.id} and category is not null and origin is not null
+    order by round_id desc limit 1
+    """))
+}
+
+fn check_qualifies(staff: Staff<User>, edit tx: Tx, lapsed: Application, quota: Quota) {
+  own = access.applications_for_staff(staff).where("id = {lapsed.id}")
+  verified = tx.all<Text>("select unnest(verified) from {claims.with_verified(staff, own)}")
+  if not quota.requires.all(criterion => verified.has(criterion)) {
+    fail error.conflict("a claim that the offer needs has been overturned", code: "not_qualified")
+  }
+}
+
+fn check_not_placed_elsewhere(staff: Staff<User>, edit tx: Tx, lapsed: Application) {
+  if tx.one<Int>("select id from {places.holders(staff).where(is_owners_other(lapsed))}")
+      is not none {
+    fail error.conflict("the applicant holds a place in another program", code: "placed_elsewhere")
+  }
+}
+
+// ## Choosing its place
+
+data Count is Row { origin: Text, places: Int }
+
+// Whether each category has a place that none of `rows` holds. A lapsed offer's counts as vacant.
+fn vacancies(edit tx: Tx, rows: sql.Rows<Applications>, all: [Quota]) -> List<Bool> {
+  counts = tx.all<Count>("""
+    select origin, count(*) as places from {rows.where("not ({has_lapsed})")}
+    where origin is not null group by origin
+    """)
+  taken = Map.of(counts, one => (one.origin, one.places))
+  all.map(one => (taken.get(one.code) else 0) < one.places)
+}
+
+// The position of the category whose place it gets. That's the one whose place it had, unless a
+// round has since taken that back, or else its own, or else one that may lend it a place.
+fn choose_origin(
+  staff: Staff<User>,
+  edit tx: Tx,
+  program_id: Int,
+  all: [Quota],
+  last: LastOffer,
+  is_vacant: [Bool],
+) -> Size? {
+  (own, had) = (quotas.position_of(all, last.category), quotas.position_of(all, last.origin))
+  if last.is_latest and is_vacant[had] { return had }
+  if is_vacant[own] { return own }
+  lender_for(all, last.category, is_vacant, waited_for(staff, edit tx, program_id))
 }
 
 // The earliest category that may pass a place to this one. `wanted` has the codes of those that
@@ -121,54 +175,24 @@ fn waited_for(staff: Staff<User>, edit tx: Tx, program_id: Int) -> List<Text> {
     """)
 }
 
-// Their other lapsed offers are ended first, since the rows of those may still have places.
-fn check_no_place(writer: StaffWriter, edit tx: Tx, lapsed: Application) {
-  is_other: sql.Where<Applications> = "applicant_id = {lapsed.applicant_id} and id <> {lapsed.id}"
-  deadlines.end_lapsed_offers(edit tx, access.lapsed_offers(writer).where(is_other))
-  if tx.one<Int>("select id from {places.holders(writer.staff).where(is_other)}") is not none {
-    fail error.conflict("the applicant holds a place in another program", code: "placed_elsewhere")
-  }
-}
-
-// `is_latest` says that the program has had no round since.
-data LastOffer is Row { category: Text, origin: Text, is_latest: Bool }
-
-// An expired row has no place, but the round that last made, kept or moved its offer recorded it.
-fn last_offer(staff: Staff<User>, edit tx: Tx, lapsed: Application) -> LastOffer {
-  row.required(tx.one<LastOffer>("""
-    select category, origin, not exists (
-      select 1 from {access.rounds()}
-      where round.program_id = {lapsed.program_id} and round.id > entry.round_id) as is_latest
-    from {access.entries_for_staff(staff)}
-    where application_id = {lapsed.id} and category is not null and origin is not null
-    order by round_id desc limit 1
-    """))
-}
-
-fn check_qualifies(staff: Staff<User>, edit tx: Tx, lapsed: Application, quota: Quota) {
-  own = access.applications_for_staff(staff).where("id = {lapsed.id}")
-  verified = tx.all<Text>("select unnest(verified) from {claims.with_verified(staff, own)}")
-  if not quota.requires.all(criterion => verified.has(criterion)) {
-    fail error.conflict("a claim that the offer needs has been overturned", code: "not_qualified")
-  }
-}
-
-data Count is Row { origin: Text, places: Int }
-
-fn count_by_origin(edit tx: Tx, rows: sql.Rows<Applications>) -> Map<Text, Int> {
-  counts = tx.all<Count>(
-    "select origin, count(*) as places from {rows} where origin is not null group by origin"
-  )
-  Map.of(counts, one => (one.origin, one.places))
-}
+// ## Ending the lapsed offers that are in its way
 
 // A vacant place may still be in a lapsed offer's row. This only ends one if it has to, and then
 // the one that lapsed first, whose grace is over soonest.
-fn make_room(edit tx: Tx, rows: sql.Writable<Applications, sql.Everyone>, quota: Quota) {
+fn make_room(edit tx: Tx, rows: Writable, quota: Quota) {
   given = rows.read_only().where("origin = {quota.code}")
   if row.required(tx.one<Int>("select count(*) from {given}")) < quota.places { return }
   id = row.required(
     tx.one<Int>("select id from {given} where {has_lapsed} order by respond_by, id limit 1")
   )
   deadlines.end_lapsed_offers(edit tx, rows.where("id = {id}"))
+}
+
+// The rows of those may still have places, and the database never lets anyone have two.
+fn end_owners_lapsed_offers(writer: StaffWriter, edit tx: Tx, lapsed: Application) {
+  deadlines.end_lapsed_offers(edit tx, access.lapsed_offers(writer).where(is_owners_other(lapsed)))
+}
+
+fn is_owners_other(application: Application) -> sql.Where<Applications> {
+  "applicant_id = {application.applicant_id} and id <> {application.id}"
 }

@@ -58,7 +58,8 @@ pub fn main() {
   opened.migrate<database.Migrations>()
 
   // A round keeps its core from reading requests for seconds, which would make timely answers late.
-  // So there's a second even on one processor, unless the settings rule that out.
+  // So there's a second even on one processor, unless STET_CORES says how many to use. With
+  // port 0 there's only one, since the system would give each core a different port.
   least_cores = if port == 0 or Env.get("STET_CORES") is not none { 1 } else { 2 }
 
   // Up to four cores serve requests. They share what's created above, and the database's

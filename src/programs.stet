@@ -99,6 +99,11 @@ fn add_program(writer: StaffWriter, edit tx: Tx, setup: Setup) -> Created<View> 
 }
 
 // This is only allowed while applicants can still claim any criterion that it adds.
+//
+// It saves the setup before it checks the claims, so that one that's invalid gets its 400 before
+// any
+// 409. Some of those only come from the database, as for a NUL in the name. A refusal rolls it all
+// back.
 fn replace_setup(writer: StaffWriter, edit tx: Tx, id: Int, setup: Setup) -> View {
   locked = lock(edit tx, id)
   locked.program.check_taking_applications()

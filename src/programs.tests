@@ -155,6 +155,7 @@ test "a setup's other refusals come first" {
     add_claim(law, law, "low_incme", :verified, add_reviewer("rui"))
     senseless = corrected().replace(`["open"]`, `["nowhere"]`)
     expect admin().put("/programs/{law}", senseless).text_at("code") == "bad_destination"
+    expect admin().put("/programs/{law}", corrected().replace("Law", `L\u0000w`)).status() == 400
     scenes.close(law)
     expect admin().put("/programs/{law}", corrected()).text_at("code") == "applications_closed"
   })
