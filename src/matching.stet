@@ -90,28 +90,35 @@ const max_attempts = 10
 // leaves. So each is run again without those who left, and the result is exact if they all seat the
 // same people as before. Any that doesn't begins the next attempt without them.
 //
-// Such an attempt is only fair if they do win those places again. The first always is.
+// Such an attempt is only fair if they do win those places again, or it would have left out someone
+// who should have competed. The first always is. If none is exact, the last fair one stands.
 fn search(programs: [Program], held: Places) -> Matching {
   claim follow(result.boards, programs) and are_real(programs, held, result.places)
 
-  var absent = programs.map(program => program.bids.map(bid => bid.sits_out(held)))
+  // For each program, those whom an attempt leaves out from its start. At first, that's whoever
+  // already holds a place that they prefer.
+  var left_out = programs.map(program => program.bids.map(bid => bid.sits_out(held)))
   var last_fair: Matching? = none
   for _ in 0..max_attempts {
     invariant if last_fair is some(one) {
       follow(one.boards, programs) and are_real(programs, held, one.places)
     }
 
-    var found = play(programs, held, absent), is_exact = true, is_fair = true
+    var found = play(programs, held, left_out), is_exact = true, is_fair = true
     for at, program in programs {
-      again = program.run_again(held, found.places)
-      if is_seated(again) == is_seated(found.boards[at]) {
-        found.boards[at] = again
+      rerun = program.run_again(held, found.places)
+      if is_seated(rerun) == is_seated(found.boards[at]) {
+        found.boards[at] = rerun
         continue
       }
 
-      should_be = again.candidates.map(one => one.is_placed_elsewhere)
-      if any who, was_absent in absent[at] { was_absent and not should_be[who] } { is_fair = false }
-      absent[at] = should_be
+      // Those who sit it out, going by the places that this attempt ended with.
+      sitting_out = rerun.candidates.map(one => one.is_placed_elsewhere)
+      if any who, was_left_out in left_out[at] { was_left_out and not sitting_out[who] } {
+        is_fair = false
+      }
+
+      left_out[at] = sitting_out
       is_exact = false
     }
 
@@ -124,46 +131,57 @@ fn search(programs: [Program], held: Places) -> Matching {
 
 fn is_seated(board: Board) -> List<Bool> { board.seats.map(seat => seat is not none) }
 
-// The program's round by itself, without those who prefer the places that they've won. But they get
-// the earliest unlisted place that they can win, so for a later one they only sit out if they
-// wouldn't win here, and nobody below them would.
+// The program's round by itself, without those who prefer the places that they've won. `held` has
+// everyone's place before the round, and `places` after this attempt.
+//
+// Some are in doubt: they have just won an unlisted place that they applied for after this one.
+// Everyone gets the earliest unlisted place that they can win, so one of those is only left out if
+// they wouldn't win here, and nobody below them would.
 fn Program.run_again(self, held: Places, places: Places) -> Board {
   claim result.follows(@board)
 
-  gone = @bids.map(bid => {
+  // Those who began with a place that they prefer, or have won one that comes before this.
+  surely_out = @bids.map(bid => {
     bid.sits_out(held) or (places.get(bid.applicant_id) is some(place) and place.comes_before(bid))
   })
 
-  with_the_rest = @run_without(gone)
-  var absent = List.filled_by(gone.size, who => {
-    gone[who] or (@bids[who].sits_out(places) and with_the_rest.seats[who] is none)
+  // Everyone else competes on this board, including all who are in doubt.
+  fullest = @run_without(surely_out)
+
+  // Those who are surely out, and those in doubt who won nothing there.
+  var left_out = List.filled_by(surely_out.size, who => {
+    surely_out[who] or (@bids[who].sits_out(places) and fullest.seats[who] is none)
   })
 
-  while absent != gone {
-    board = @run_without(absent)
+  // If leaving one of those out seats someone below them, they compete after all.
+  while left_out != surely_out {
+    board = @run_without(left_out)
     passed_over = board.passed_over()
-    fewer = List.filled_by(gone.size, who => gone[who] or (absent[who] and not passed_over[who]))
-    if fewer == absent { return board }
-    absent = fewer
+    still_out = List.filled_by(
+      surely_out.size,
+      who => surely_out[who] or (left_out[who] and not passed_over[who]),
+    )
+    if still_out == left_out { return board }
+    left_out = still_out
   }
 
-  with_the_rest
+  fullest
 }
 
-fn Program.run_without(self, absent: [Bool]) -> Board {
+fn Program.run_without(self, left_out: [Bool]) -> Board {
   claim result.follows(@board)
 
-  var board = @board_without(absent)
+  var board = @board_without(left_out)
   _ = board.settle()
   board
 }
 
-fn Program.board_without(self, absent: [Bool]) -> Board {
+fn Program.board_without(self, left_out: [Bool]) -> Board {
   claim result.follows(@board)
 
   var board = copy @board
-  for who, is_absent in absent {
-    if is_absent { board.sit_out(who) }
+  for who, is_left_out in left_out {
+    if is_left_out { board.sit_out(who) }
   }
 
   board
@@ -171,10 +189,10 @@ fn Program.board_without(self, absent: [Bool]) -> Board {
 
 // The programs give out their places in turn. Whoever gets one leaves those that come after it for
 // them, and a program that's left with a vacancy has another turn.
-fn play(programs: [Program], held: Places, absent: [List<Bool>]) -> Matching {
+fn play(programs: [Program], held: Places, left_out: [List<Bool>]) -> Matching {
   claim follow(result.boards, programs) and are_real(programs, held, result.places)
 
-  var boards = List.filled_by(programs.size, at => programs[at].board_without(absent[at]))
+  var boards = List.filled_by(programs.size, at => programs[at].board_without(left_out[at]))
   var places = copy held, turns = Deque<Size>()
   var entered = Map<Int, List<(Size, Size)>>()
   for at, program in programs {
