@@ -10,8 +10,8 @@ pub data Bid { applicant_id: Int, application_id: Int, program_id: Int, choice: 
 // Each holder's place, by their id. It may be in a program that isn't in the round.
 pub type Places = Map<Int, Bid>
 
-// The board is as the round finds it, and there's a bid for each of its candidates.
-pub data Program { board: Board, bids: List<Bid> }
+// One program's board as the round finds it, with a bid for each of its candidates.
+pub data Pool { board: Board, bids: List<Bid> }
 
 // `extensions.waited_for` has the same rule in SQL, and the two have to change together.
 fn Bid.is_listed_above(self, other: Bid) -> Bool {
@@ -38,23 +38,23 @@ pub data Matching { boards: List<Board>, places: Places }
 
 // Each program's rules are proved of its board. Those that span programs hold because they're
 // checked here, and a round that broke one would panic.
-pub fn match_up(programs: [Program], held: Places) -> Matching {
-  claim follow(result.boards, programs)
+pub fn match_up(pools: [Pool], held: Places) -> Matching {
+  claim follow(result.boards, pools)
   claim every board in result.boards { board.is_settled() }
-  claim every at, program in programs {
-    every who, bid in program.bids { stands_by(bid, result.boards[at], who, result.places) }
+  claim every at, pool in pools {
+    every who, bid in pool.bids { stands_by(bid, result.boards[at], who, result.places) }
   }
 
-  claim only_moves_up(held, result.places) and are_real(programs, held, result.places)
+  claim only_moves_up(held, result.places) and are_real(pools, held, result.places)
 
-  Matching { boards, places } = search(programs, held)
+  Matching { boards, places } = search(pools, held)
   for id, was in held {
     now = places.get(id) else panic("a holder still has a place")
     if now != was and not now.is_listed_above(was) { panic("a holder only switches by choice") }
   }
 
   Matching {
-    boards: List.filled_by(boards.size, at => finish(boards[at], programs[at].bids, places)),
+    boards: List.filled_by(boards.size, at => finish(boards[at], pools[at].bids, places)),
     places,
   }
 }
@@ -92,21 +92,21 @@ const max_attempts = 10
 //
 // Such an attempt is only fair if they do win those places again, or it would have left out someone
 // who should have competed. The first always is. If none is exact, the last fair one stands.
-fn search(programs: [Program], held: Places) -> Matching {
-  claim follow(result.boards, programs) and are_real(programs, held, result.places)
+fn search(pools: [Pool], held: Places) -> Matching {
+  claim follow(result.boards, pools) and are_real(pools, held, result.places)
 
   // For each program, those whom an attempt leaves out from its start. At first, that's whoever
   // already holds a place that they prefer.
-  var left_out = programs.map(program => program.bids.map(bid => bid.sits_out(held)))
+  var left_out = pools.map(pool => pool.bids.map(bid => bid.sits_out(held)))
   var last_fair: Matching? = none
   for _ in 0..max_attempts {
     invariant if last_fair is some(one) {
-      follow(one.boards, programs) and are_real(programs, held, one.places)
+      follow(one.boards, pools) and are_real(pools, held, one.places)
     }
 
-    var found = play(programs, held, left_out), is_exact = true, is_fair = true
-    for at, program in programs {
-      rerun = program.run_again(held, found.places)
+    var found = play(pools, held, left_out), is_exact = true, is_fair = true
+    for at, pool in pools {
+      rerun = pool.run_again(held, found.places)
       if is_seated(rerun) == is_seated(found.boards[at]) {
         found.boards[at] = rerun
         continue
@@ -137,7 +137,7 @@ fn is_seated(board: Board) -> List<Bool> { board.seats.map(seat => seat is not n
 // Some are in doubt: they have just won an unlisted place that they applied for after this one.
 // Everyone gets the earliest unlisted place that they can win, so one of those is only left out if
 // they wouldn't win here, and nobody below them would.
-fn Program.run_again(self, held: Places, places: Places) -> Board {
+fn Pool.run_again(self, held: Places, places: Places) -> Board {
   claim result.follows(@board)
 
   // Those who began with a place that they prefer, or have won one that comes before this.
@@ -168,7 +168,7 @@ fn Program.run_again(self, held: Places, places: Places) -> Board {
   fullest
 }
 
-fn Program.run_without(self, left_out: [Bool]) -> Board {
+fn Pool.run_without(self, left_out: [Bool]) -> Board {
   claim result.follows(@board)
 
   var board = @board_without(left_out)
@@ -176,7 +176,7 @@ fn Program.run_without(self, left_out: [Bool]) -> Board {
   board
 }
 
-fn Program.board_without(self, left_out: [Bool]) -> Board {
+fn Pool.board_without(self, left_out: [Bool]) -> Board {
   claim result.follows(@board)
 
   var board = copy @board
@@ -189,25 +189,25 @@ fn Program.board_without(self, left_out: [Bool]) -> Board {
 
 // The programs give out their places in turn. Whoever gets one leaves those that come after it for
 // them, and a program that's left with a vacancy has another turn.
-fn play(programs: [Program], held: Places, left_out: [List<Bool>]) -> Matching {
-  claim follow(result.boards, programs) and are_real(programs, held, result.places)
+fn play(pools: [Pool], held: Places, left_out: [List<Bool>]) -> Matching {
+  claim follow(result.boards, pools) and are_real(pools, held, result.places)
 
-  var boards = List.filled_by(programs.size, at => programs[at].board_without(left_out[at]))
+  var boards = List.filled_by(pools.size, at => pools[at].board_without(left_out[at]))
   var places = copy held, turns = Deque<Size>()
   var entered = Map<Int, List<(Size, Size)>>()
-  for at, program in programs {
+  for at, pool in pools {
     turns.push_back(at)
-    for who, bid in program.bids { entered.get_or_insert(bid.applicant_id, []).push((at, who)) }
+    for who, bid in pool.bids { entered.get_or_insert(bid.applicant_id, []).push((at, who)) }
   }
 
   while turns.pop_front() is some(at) {
-    invariant follow(boards, programs) and are_real(programs, held, places)
+    invariant follow(boards, pools) and are_real(pools, held, places)
 
     for winner in boards[at].settle() {
-      won = programs[at].bids[winner]
+      won = pools[at].bids[winner]
       places[won.applicant_id] = won
       for (other, who) in entered.get(won.applicant_id) else panic("every bid was entered") {
-        if not won.comes_before(programs[other].bids[who]) { continue }
+        if not won.comes_before(pools[other].bids[who]) { continue }
         if boards[other].seats[who] is not none { turns.push_back(other) }
         boards[other].sit_out(who)
       }

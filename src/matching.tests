@@ -39,9 +39,9 @@ fn Market.bid(self, who: Size, program: Size) -> Bid {
   }
 }
 
-fn Market.program(self, at: Size) -> Program {
+fn Market.pool(self, at: Size) -> Pool {
   ranking = @ranking(at)
-  Program {
+  Pool {
     board: Board.new(
       @setups[at],
       ranking.map(who => Candidate { verified: letters(@people[who].meets) }),
@@ -60,7 +60,7 @@ fn Market.after_round(self) -> Market {
     if program < @setups.size { after.people[who].place = none }
   }
 
-  found = match_up(List.filled_by(@setups.size, at => @program(at)), held)
+  found = match_up(List.filled_by(@setups.size, at => @pool(at)), held)
   var winners = Set<Size>()
   for at, board in found.boards {
     for rank, who in @ranking(at) {

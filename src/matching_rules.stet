@@ -24,14 +24,13 @@ pub spec fn only_moves_up(held: Places, places: Places) -> Bool {
 }
 
 // Each place is the one that they held, or is for an application of theirs in the round.
-spec fn are_real(programs: [Program], held: Places, places: Places) -> Bool {
+spec fn are_real(pools: [Pool], held: Places, places: Places) -> Bool {
   every id, place in places {
     held.get(id) == place
-      or (place.applicant_id == id and any program in programs { program.bids.has(place) })
+      or (place.applicant_id == id and any pool in pools { pool.bids.has(place) })
   }
 }
 
-spec fn follow(boards: [Board], programs: [Program]) -> Bool {
-  boards.size == programs.size
-    and every at, program in programs { boards[at].follows(program.board) }
+spec fn follow(boards: [Board], pools: [Pool]) -> Bool {
+  boards.size == pools.size and every at, pool in pools { boards[at].follows(pool.board) }
 }

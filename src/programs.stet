@@ -10,7 +10,7 @@ import server/row_ids { Id }
 import server/verbs { Verbs }
 import ./access { Locked, Programs, StaffWriter, User }
 import ./accounts { Name }
-import ./quotas { Places, Quota }
+import ./quotas { PlaceCount, Quota }
 
 pub fn add_routes(edit router: http.Router<User>) {
   router.change("POST /programs", add_program)
@@ -56,7 +56,7 @@ pub fn quotas_of(edit tx: Tx, id: Int) -> List<Quota> {
     """)
 }
 
-data Setup is Json { name: Name, open_places: Places, reserved: List<Quota> = [] }
+data Setup is Json { name: Name, open_places: PlaceCount, reserved: List<Quota> = [] }
 
 data View is Json {
   id: Id<Programs>,

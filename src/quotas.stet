@@ -17,12 +17,12 @@ fn is_code(text: Str) -> Bool {
   1 <= text.size <= 40 and text.bytes.all(byte => byte is 'a'..='z' | '0'..='9' | '_')
 }
 
-pub type Places = Int where 0 <= it <= max_places
+pub type PlaceCount = Int where 0 <= it <= max_places
 type Criteria = List<Code> where it.size <= 20
 
 pub data Quota is Json, Row {
   code: Code,
-  places: Places,
+  places: PlaceCount,
   requires: Criteria,
   passes_to: List<Code> = [],
 }
@@ -31,7 +31,7 @@ pub type Problem = too_large | repeated_code | no_criteria | repeated_criterion 
 
 // Every category, in the order in which someone is considered for them. The open one has nowhere to
 // pass a place to, since it only has one to spare when nobody at all is waiting.
-pub fn with_open_first(open_places: Places, reserved: [Quota]) -> List<Quota> {
+pub fn with_open_first(open_places: PlaceCount, reserved: [Quota]) -> List<Quota> {
   claim result.size == reserved.size + 1 and result[1..] == reserved
   claim result[0].places == open_places and result[0].requires.is_empty()
 

@@ -15,8 +15,8 @@ fn explained(entrants: [Entrant], held: [(Int, Int)]) -> List<List<Standing>> {
     (id, matching.Bid { applicant_id: id, application_id, program_id, choice: none })
   })
 
-  program = results.Program { id: 1, quotas: setup(), entrants: copy entrants }
-  done = results.work_out([program], places)[0]
+  contest = results.Contest { program_id: 1, quotas: setup(), entrants: copy entrants }
+  done = results.work_out([contest], places)[0]
   done.entries.map(entry => standings(setup(), done.tallies, entry))
 }
 

@@ -20,7 +20,8 @@ pub data Entrant is Row {
   choice: Int? = none,
 }
 
-pub data Program { id: Int, quotas: List<Quota>, entrants: List<Entrant> }
+// One program's part in a round: the places that it has, and those who compete for them.
+pub data Contest { program_id: Int, quotas: List<Quota>, entrants: List<Entrant> }
 
 // `kept` and `moved` are for someone who had a place here already, and `switched` for someone who
 // had one in another program. A move is to an earlier category.
@@ -72,72 +73,73 @@ fn ranked(entrants: [Entrant]) -> List<Entrant> {
 }
 
 // `held` has the place of each entrant who has one, whether or not its program is among these.
-pub fn work_out(programs: [Program], held: Places) -> List<Results> {
-  claim result.size == programs.size and every at, program in programs {
-    keeps_rules(program.quotas, ranked(program.entrants), result[at])
+pub fn work_out(contests: [Contest], held: Places) -> List<Results> {
+  claim result.size == contests.size and every at, contest in contests {
+    keeps_rules(contest.quotas, ranked(contest.entrants), result[at])
   }
 
-  claim every at, program in programs {
-    every who, entrant in ranked(program.entrants) {
-      respects_held_place(bid_of(entrant, program.id), result[at].entries[who], held)
+  claim every at, contest in contests {
+    every who, entrant in ranked(contest.entrants) {
+      respects_held_place(bid_of(entrant, contest.program_id), result[at].entries[who], held)
     }
   }
 
   // Each outcome is the right one, going by where its owner began and ended the round.
   claim any places: Places {
-    could_end_with(programs, held, places) and every at, program in programs {
-      every who, entrant in ranked(program.entrants) {
-        is_right_outcome(entrant, program.id, held, places, result[at].entries[who])
+    could_end_with(contests, held, places) and every at, contest in contests {
+      every who, entrant in ranked(contest.entrants) {
+        is_right_outcome(entrant, contest.program_id, held, places, result[at].entries[who])
       }
     }
   }
 
   // Nobody is told of a place in another program unless they have one there, or had one.
-  claim every at, program in programs {
-    every who, entrant in ranked(program.entrants) {
-      if applies_once(entrant, program.id, programs, held) {
-        names_another_program(entrant, program.id, held, result[at].entries[who])
+  claim every at, contest in contests {
+    every who, entrant in ranked(contest.entrants) {
+      if applies_once(entrant, contest.program_id, contests, held) {
+        names_another_program(entrant, contest.program_id, held, result[at].entries[who])
       }
     }
   }
 
-  claim every at, program in programs {
-    every other_at, other in programs {
+  claim every at, contest in contests {
+    every other_at, other in contests {
       agree(
-        program.id,
-        ranked(program.entrants),
+        contest.program_id,
+        ranked(contest.entrants),
         result[at].entries,
-        other.id,
+        other.program_id,
         ranked(other.entrants),
         result[other_at].entries,
       )
     }
   }
 
-  rankings = programs.map(program => ranked(program.entrants))
-  starts = List.filled_by(programs.size, at => matching.Program {
-    board: board_for(programs[at].quotas, rankings[at]),
-    bids: rankings[at].map(entrant => entrant.bid(programs[at].id)),
+  rankings = contests.map(contest => ranked(contest.entrants))
+  pools = List.filled_by(contests.size, at => matching.Pool {
+    board: board_for(contests[at].quotas, rankings[at]),
+    bids: rankings[at].map(entrant => entrant.bid(contests[at].program_id)),
   })
 
-  found = matching.match_up(starts, held)
-  done = List.filled_by(programs.size, at => {
-    results_of(programs[at].quotas, rankings[at], found.boards[at], held, found.places)
+  found = matching.match_up(pools, held)
+  done = List.filled_by(contests.size, at => {
+    results_of(contests[at].quotas, rankings[at], found.boards[at], held, found.places)
   })
 
   // The matching's places are the ones that the claim about outcomes says there are.
-  prove could_end_with(programs, held, found.places)
-  prove every at, program in programs {
-    every who, entrant in ranked(program.entrants) {
-      is_right_outcome(entrant, program.id, held, found.places, done[at].entries[who])
+  prove could_end_with(contests, held, found.places)
+  prove every at, contest in contests {
+    every who, entrant in ranked(contest.entrants) {
+      is_right_outcome(entrant, contest.program_id, held, found.places, done[at].entries[who])
     }
   }
 
-  prove every program in programs {
-    every entrant in ranked(program.entrants) {
+  prove every contest in contests {
+    every entrant in ranked(contest.entrants) {
       place = found.places.get(entrant.applicant_id)
-      if applies_once(entrant, program.id, programs, held) and place?.program_id == program.id {
-        place == bid_of(entrant, program.id)
+      if applies_once(entrant, contest.program_id, contests, held)
+          and place?.program_id == contest.program_id {
+        place == bid_of(entrant, contest.program_id)
       }
     }
   }

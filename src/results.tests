@@ -21,7 +21,7 @@ fn alone(all: [Quota], entrants: [Entrant], elsewhere: [Int] = []) -> Results {
     held[id] = Bid { applicant_id: id, application_id: 100 + id, program_id: 2, choice: none }
   }
 
-  work_out([Program { id: 1, quotas: copy all, entrants: copy entrants }], held)[0]
+  work_out([Contest { program_id: 1, quotas: copy all, entrants: copy entrants }], held)[0]
 }
 
 test "the higher score ranks first, and in a tie the earlier application" {

@@ -164,11 +164,11 @@ spec fn respects_held_place(bid: Bid, entry: Entry, held: Places) -> Bool {
 
 // Every holder still has a place. Each is the one that they held, or is for an application of
 // theirs in the round.
-spec fn could_end_with(programs: [Program], held: Places, places: Places) -> Bool {
+spec fn could_end_with(contests: [Contest], held: Places, places: Places) -> Bool {
   (every id, _ in held { places.has(id) }) and every id, place in places {
-    held.get(id) == place or any program in programs {
-      any entrant in program.entrants {
-        entrant.applicant_id == id and bid_of(entrant, program.id) == place
+    held.get(id) == place or any contest in contests {
+      any entrant in contest.entrants {
+        entrant.applicant_id == id and bid_of(entrant, contest.program_id) == place
       }
     }
   }
@@ -201,12 +201,12 @@ spec fn is_right_outcome(
 
 // They have no other application to this program, as the database ensures. So if `held` has them
 // in it, it's by this one.
-spec fn applies_once(entrant: Entrant, program_id: Int, programs: [Program], held: Places) -> Bool {
+spec fn applies_once(entrant: Entrant, program_id: Int, contests: [Contest], held: Places) -> Bool {
   (id, bid) = (entrant.applicant_id, bid_of(entrant, program_id))
   (held.get(id)?.program_id != program_id or (held.get(id) == bid and entrant.category is not none))
-    and every program in programs {
-      every other in program.entrants {
-        if program.id == program_id and other.applicant_id == id { other == entrant }
+    and every contest in contests {
+      every other in contest.entrants {
+        if contest.program_id == program_id and other.applicant_id == id { other == entrant }
       }
     }
 }

@@ -10,23 +10,23 @@ import ./claims
 import ./matching
 import ./places { Holdings }
 import ./programs
-import ./results { Entrant }
+import ./results { Contest, Entrant }
 
 pub fn taking_part(staff: Staff<User>, program_ids: [Int]) -> sql.Rows<access.Applications> {
   access.applications_for_staff(staff)
     .where("program_id = any({program_ids}) and (status = 'waiting' or category is not null)")
 }
 
-// The programs are in the order of `ids`.
-pub fn read_all(staff: Staff<User>, edit tx: Tx, ids: [Int]) -> (List<results.Program>, Holdings) {
+// Returns a contest for each program, in the order of `ids`.
+pub fn read_all(staff: Staff<User>, edit tx: Tx, ids: [Int]) -> (List<Contest>, Holdings) {
   var by_id = Map.of(ids, id => {
-    (id, results.Program { id, quotas: programs.quotas_of(edit tx, id), entrants: [] })
+    (id, Contest { program_id: id, quotas: programs.quotas_of(edit tx, id), entrants: [] })
   })
 
   var holdings = Holdings()
   for found in entrants(staff, edit tx, ids) {
-    edit program = by_id.get(found.program_id) else panic("only these programs were read")
-    program.entrants.push(found.entrant)
+    edit contest = by_id.get(found.program_id) else panic("only these programs were read")
+    contest.entrants.push(found.entrant)
     holdings[found.entrant.application_id] = found.held?.value else continue
   }
 

@@ -61,9 +61,9 @@ fn run_together(writer: StaffWriter, edit tx: Tx, ids: [Int], respond_by: Moment
   deadlines.end_lapsed_offers(edit tx, lapsed_offers_of_entrants(writer, ids))
   for locked in locks { check_ready(writer.staff, edit tx, locked.program) }
 
-  (programs_read, holdings) = round_inputs.read_all(writer.staff, edit tx, ids)
+  (contests, holdings) = round_inputs.read_all(writer.staff, edit tx, ids)
   allow_long_idle(edit tx)
-  worked_out = results.work_out(programs_read, round_inputs.to_bids(holdings))
+  worked_out = results.work_out(contests, round_inputs.to_bids(holdings))
 
   places.vacate(writer, edit tx, holders_locks, worked_out, holdings)
   summaries = List.filled_by(ids.size, at => {
