@@ -6,7 +6,8 @@
 
 part allocation_rules
 
-pub data Category {
+// A `setups.Category` as a board knows it, with positions in place of codes.
+pub data BoardCategory {
   places: Size,
   requires: List<Text>,        // The criteria that a candidate has to meet, all of them.
   passes_to: List<Size> = [],  // The categories that its unused places are offered to, in order.
@@ -24,14 +25,14 @@ pub fn Candidate.meets(self, requires: [Text]) -> Bool {
   requires.all(criterion => @verified.has(criterion))
 }
 
-fn Candidate.competes_in(self, category: Category) -> Bool {
+fn Candidate.competes_in(self, category: BoardCategory) -> Bool {
   not @is_placed_elsewhere and @meets(category.requires)
 }
 
 // A round in progress. Seats only ever improve, until their holders leave for another program, so
 // each category goes down the ranking just once.
 pub type Board {
-  pub readonly categories: List<Category>,
+  pub readonly categories: List<BoardCategory>,
   pub readonly candidates: List<Candidate>,
   pub readonly held: List<Seat?>,  // The seats from earlier rounds, of those who haven't left.
   pub readonly seats: List<Seat?>,
@@ -73,7 +74,7 @@ spec fn Board.room_to_improve(self) -> Int {
   @seats.sum(seat => seat?.category else @categories.size) + @to_call_back.sum(list => list.size)
 }
 
-pub fn Board.new(categories: [Category], candidates: [Candidate], held: [Seat?]) -> Board {
+pub fn Board.new(categories: [BoardCategory], candidates: [Candidate], held: [Seat?]) -> Board {
   require held.size == candidates.size
   require every at, category in categories {
     held.count(seat => seat?.origin == at) <= category.places

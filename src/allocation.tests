@@ -9,13 +9,13 @@ fn ranking(criteria: [Str]) -> List<Candidate> {
 data Allocation { seats: List<Seat?>, unfilled: List<Int> }
 
 // A round that nobody leaves.
-fn allocate(categories: [Category], candidates: [Candidate], held: [Seat?]) -> Allocation {
+fn allocate(categories: [BoardCategory], candidates: [Candidate], held: [Seat?]) -> Allocation {
   var board = Board.new(categories, candidates, held)
   _ = board.settle()
   Allocation { seats: board.seats, unfilled: board.free }
 }
 
-fn first_round(categories: [Category], candidates: [Candidate]) -> Allocation {
+fn first_round(categories: [BoardCategory], candidates: [Candidate]) -> Allocation {
   allocate(categories, candidates, List<Seat?>.filled(candidates.size, none))
 }
 
@@ -175,8 +175,8 @@ data Reserve { places: Few, requires: List<Criterion>, passes_to: List<Few> }
 
 fn names(criteria: [Criterion]) -> List<Text> { criteria.map(criterion => "{criterion.name}") }
 
-fn drawn_categories(open_places: Few, reserves: [Reserve]) -> List<Category> {
-  [category(open_places)] + reserves.map(reserve => Category {
+fn drawn_categories(open_places: Few, reserves: [Reserve]) -> List<BoardCategory> {
+  [category(open_places)] + reserves.map(reserve => BoardCategory {
     places: reserve.places,
     requires: names(reserve.requires),
     passes_to: reserve.passes_to.map(at => Size(at)),
@@ -184,7 +184,7 @@ fn drawn_categories(open_places: Few, reserves: [Reserve]) -> List<Category> {
 }
 
 // Each candidate in turn takes the first category with room that they qualify for.
-fn plain_round(room: [Int], categories: [Category], candidates: [Candidate]) -> List<Size?> {
+fn plain_round(room: [Int], categories: [BoardCategory], candidates: [Candidate]) -> List<Size?> {
   var left = copy room, won = List<Size?>()
   for candidate in candidates {
     var found: Size? = none
@@ -292,7 +292,7 @@ test "those who leave before any place is given out might as well not have come"
 }
 
 // Whether anyone is waiting, for each category.
-fn wanted(categories: [Category], candidates: [Candidate], seats: [Seat?]) -> List<Bool> {
+fn wanted(categories: [BoardCategory], candidates: [Candidate], seats: [Seat?]) -> List<Bool> {
   var waiting = List<Set<Text>>()
   for who, one in candidates {
     if seats[who] is none and not one.is_placed_elsewhere { waiting.push(Set.of(one.verified)) }

@@ -1,7 +1,7 @@
 // What a `Board` is proved to keep. None of this runs, and it calls nothing of the code's.
 part of allocation
 
-pub spec fn qualifies(candidate: Candidate, category: Category) -> Bool {
+pub spec fn qualifies(candidate: Candidate, category: BoardCategory) -> Bool {
   not candidate.is_placed_elsewhere
     and every criterion in category.requires { candidate.verified.has(criterion) }
 }
@@ -13,7 +13,7 @@ pub spec fn is_served(seat: Seat?, category: Int) -> Bool {
 
 // Everyone among the first `count` who qualifies for the category is served.
 pub spec fn serves_first(
-  categories: [Category],
+  categories: [BoardCategory],
   candidates: [Candidate],
   seats: [Seat?],
   category: Int,
@@ -28,7 +28,7 @@ pub spec fn serves_first(
 
 // Everyone among the first `count` who qualifies for the category has a seat somewhere.
 pub spec fn seats_first(
-  categories: [Category],
+  categories: [BoardCategory],
   candidates: [Candidate],
   seats: [Seat?],
   category: Int,
@@ -50,7 +50,7 @@ pub spec fn keeps_seats(held: [Seat?], seats: [Seat?]) -> Bool {
 
 // Whoever is new to a category qualifies for it, and nobody above them was passed over.
 pub spec fn goes_by_rank(
-  categories: [Category],
+  categories: [BoardCategory],
   candidates: [Candidate],
   held: [Seat?],
   seats: [Seat?],
@@ -66,7 +66,7 @@ pub spec fn goes_by_rank(
 // A place is only passed on if its own category has no use for it, and then to the first on its
 // list that does.
 pub spec fn passes_in_order(
-  categories: [Category],
+  categories: [BoardCategory],
   candidates: [Candidate],
   held: [Seat?],
   seats: [Seat?],
@@ -79,7 +79,7 @@ pub spec fn passes_in_order(
 }
 
 pub spec fn is_next_in_line(
-  categories: [Category],
+  categories: [BoardCategory],
   candidates: [Candidate],
   seats: [Seat?],
   seat: Seat,
@@ -94,7 +94,7 @@ pub spec fn is_next_in_line(
 
 // Nobody is new to a category that still has a place which someone is waiting for.
 pub spec fn calls_back_first(
-  categories: [Category],
+  categories: [BoardCategory],
   candidates: [Candidate],
   held: [Seat?],
   seats: [Seat?],
@@ -108,7 +108,7 @@ pub spec fn calls_back_first(
 
 // Nobody is waiting for any of the places that the category has borrowed.
 pub spec fn owes_nothing(
-  categories: [Category],
+  categories: [BoardCategory],
   candidates: [Candidate],
   seats: [Seat?],
   category: Int,
@@ -121,7 +121,7 @@ pub spec fn owes_nothing(
 }
 
 // Each place is either held or unfilled, for each category and for the whole program.
-pub spec fn adds_up(categories: [Category], seats: [Seat?], unfilled: [Int]) -> Bool {
+pub spec fn adds_up(categories: [BoardCategory], seats: [Seat?], unfilled: [Int]) -> Bool {
   unfilled.size == categories.size
     and seats.count(seat => seat is not none) + unfilled.sum() == categories.sum(one => one.places)
     and every at in 0..categories.size {
@@ -132,7 +132,7 @@ pub spec fn adds_up(categories: [Category], seats: [Seat?], unfilled: [Int]) -> 
 
 // A place is only left unfilled if neither its own category nor any on its list has a use for it.
 pub spec fn wastes_nothing(
-  categories: [Category],
+  categories: [BoardCategory],
   candidates: [Candidate],
   seats: [Seat?],
   unfilled: [Int],

@@ -10,7 +10,7 @@ import server/verbs { Verbs }
 import ./access { Applicant, Applications, Locked, StaffWriter, User }
 import ./deadlines
 import ./programs
-import ./quotas
+import ./setups
 import ./statuses { Action, Status }
 
 pub fn add_routes(edit router: http.Router<User>) {
@@ -148,8 +148,8 @@ pub fn disqualify(edit tx: Tx, rows: Writable, id: Int, criterion: Str) {
   }
 
   code = application.category else return
-  all = programs.quotas_of(edit tx, application.program_id)
-  if all[quotas.position_of(all, code)].requires.any(needed => needed == criterion) {
+  categories = programs.categories_of(edit tx, application.program_id)
+  if categories[setups.position_of(categories, code)].requires.any(needed => needed == criterion) {
     _ = act(edit tx, rows, id, :disqualify)
   }
 }

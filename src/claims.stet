@@ -12,7 +12,7 @@ import ./access { Applicant, Applications, Claims, Locked, Reviewer, User }
 import ./applications
 import ./deadlines
 import ./programs
-import ./quotas { Code }
+import ./setups { Code }
 
 pub fn add_routes(edit router: http.Router<User>) {
   router.change("POST /applications/:id/claims", submit)
@@ -76,7 +76,7 @@ fn submit(applicant: Applicant, edit tx: Tx, id: Int, new: NewClaim) -> Created<
     fail error.conflict("the application is {application.status}", code: "wrong_status")
   }
 
-  if not programs.quotas_of(edit tx, application.program_id)
+  if not programs.categories_of(edit tx, application.program_id)
       .any(one => one.requires.has(new.criterion)) {
     fail error.bad_request(
       "none of the program's categories has that criterion",

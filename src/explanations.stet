@@ -46,7 +46,7 @@ fn explain(user: MaybeStaff<User>, edit tx: Tx, id: Int, wanted: Wanted) -> Expl
   entry = tx.one<Entry>("select * from {entries} where round_id = {round.id}")
     else fail error.not_found("the application wasn't in that round")
 
-  all = programs.quotas_of(edit tx, program_id)
+  categories = programs.categories_of(edit tx, program_id)
   Explanation {
     round: number,
     rank: entry.rank,
@@ -56,6 +56,6 @@ fn explain(user: MaybeStaff<User>, edit tx: Tx, id: Int, wanted: Wanted) -> Expl
     category: entry.category,
     origin: entry.origin,
     placed_in: entry.placed_in,
-    categories: reasons.standings(all, round_records.tallies_of(edit tx, round), entry),
+    categories: reasons.standings(categories, round_records.tallies_of(edit tx, round), entry),
   }
 }

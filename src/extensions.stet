@@ -11,7 +11,7 @@ import ./claims
 import ./deadlines { has_lapsed }
 import ./places
 import ./programs
-import ./quotas { Quota }
+import ./setups { Category }
 
 pub fn add_routes(edit router: http.Router<User>) {
   deadlines.add_waiting_route(edit router, "POST /applications/:id/extend", extend_offer)
@@ -49,22 +49,27 @@ fn regain_place(
   locked: Locked,
   lapsed: Application,
 ) -> (Text, Text) {
-  all = programs.quotas_of(edit tx, lapsed.program_id)
+  categories = programs.categories_of(edit tx, lapsed.program_id)
   last = last_offer(writer.staff, edit tx, lapsed)
-  check_qualifies(writer.staff, edit tx, lapsed, all[quotas.position_of(all, last.category)])
+  check_qualifies(
+    writer.staff,
+    edit tx,
+    lapsed,
+    categories[setups.position_of(categories, last.category)],
+  )
 
   // Its own row may still have a place, which it's about to replace.
   others = locked.applications_for_staff(writer).where("id <> {lapsed.id}")
-  is_vacant = vacancies(edit tx, others.read_only(), all)
-  origin = choose_origin(writer.staff, edit tx, lapsed.program_id, all, last, is_vacant)
+  is_vacant = vacancies(edit tx, others.read_only(), categories)
+  origin = choose_origin(writer.staff, edit tx, lapsed.program_id, categories, last, is_vacant)
     else fail error.conflict("the offer's category has no place left for it", code: "place_taken")
 
   // They may give up their other place on the strength of the last refusal. So that comes after the
   // wait for any timely answer, which could still take this one.
-  make_room(edit tx, others, all[origin])
+  make_room(edit tx, others, categories[origin])
   end_owners_lapsed_offers(writer, edit tx, lapsed)
   check_not_placed_elsewhere(writer.staff, edit tx, lapsed)
-  (last.category, Text(all[origin].code))
+  (last.category, Text(categories[origin].code))
 }
 
 // `is_latest` says that the program has had no round since.
@@ -82,10 +87,10 @@ fn last_offer(staff: Staff<User>, edit tx: Tx, lapsed: Application) -> LastOffer
     """))
 }
 
-fn check_qualifies(staff: Staff<User>, edit tx: Tx, lapsed: Application, quota: Quota) {
+fn check_qualifies(staff: Staff<User>, edit tx: Tx, lapsed: Application, category: Category) {
   own = access.applications_for_staff(staff).where("id = {lapsed.id}")
   verified = tx.all<Text>("select unnest(verified) from {claims.with_verified(staff, own)}")
-  if not quota.requires.all(criterion => verified.has(criterion)) {
+  if not category.requires.all(criterion => verified.has(criterion)) {
     fail error.conflict("a claim that the offer needs has been overturned", code: "not_qualified")
   }
 }
@@ -102,13 +107,13 @@ fn check_not_placed_elsewhere(staff: Staff<User>, edit tx: Tx, lapsed: Applicati
 data Count is Row { origin: Text, places: Int }
 
 // Whether each category has a place that none of `rows` holds. A lapsed offer's counts as vacant.
-fn vacancies(edit tx: Tx, rows: sql.Rows<Applications>, all: [Quota]) -> List<Bool> {
+fn vacancies(edit tx: Tx, rows: sql.Rows<Applications>, categories: [Category]) -> List<Bool> {
   counts = tx.all<Count>("""
     select origin, count(*) as places from {rows.where("not ({has_lapsed})")}
     where origin is not null group by origin
     """)
   taken = Map.of(counts, one => (one.origin, one.places))
-  all.map(one => (taken.get(one.code) else 0) < one.places)
+  categories.map(one => (taken.get(one.code) else 0) < one.places)
 }
 
 // The position of the category whose place it gets. That's the one whose place it had, unless a
@@ -117,29 +122,30 @@ fn choose_origin(
   staff: Staff<User>,
   edit tx: Tx,
   program_id: Int,
-  all: [Quota],
+  categories: [Category],
   last: LastOffer,
   is_vacant: [Bool],
 ) -> Size? {
-  (own, had) = (quotas.position_of(all, last.category), quotas.position_of(all, last.origin))
+  (own, had) =
+    (setups.position_of(categories, last.category), setups.position_of(categories, last.origin))
   if last.is_latest and is_vacant[had] { return had }
   if is_vacant[own] { return own }
-  lender_for(all, last.category, is_vacant, waited_for(staff, edit tx, program_id))
+  lender_for(categories, last.category, is_vacant, waited_for(staff, edit tx, program_id))
 }
 
 // The earliest category that may pass a place to this one. `wanted` has the codes of those that
 // someone is waiting for.
-fn lender_for(all: [Quota], code: Text, is_vacant: [Bool], wanted: [Text]) -> Size? {
-  require is_vacant.size == all.size
+fn lender_for(categories: [Category], code: Text, is_vacant: [Bool], wanted: [Text]) -> Size? {
+  require is_vacant.size == categories.size
   claim if result is some(at) {
-    at < all.size and is_vacant[at] and is_next_in_line(all[at], code, wanted)
+    at < categories.size and is_vacant[at] and is_next_in_line(categories[at], code, wanted)
   }
 
-  claim every at in 0..(result else all.size) {
-    not is_vacant[at] or not is_next_in_line(all[at], code, wanted)
+  claim every at in 0..(result else categories.size) {
+    not is_vacant[at] or not is_next_in_line(categories[at], code, wanted)
   }
 
-  for at, lender in all {
+  for at, lender in categories {
     if not is_vacant[at] or wanted.has(lender.code) { continue }
     if lender.passes_to.first_where(next => next == code or wanted.has(next)) == code { return at }
   }
@@ -148,7 +154,7 @@ fn lender_for(all: [Quota], code: Text, is_vacant: [Bool], wanted: [Text]) -> Si
 }
 
 // It's on the lender's list, and nobody is waiting for the lender or for one that's listed earlier.
-spec fn is_next_in_line(lender: Quota, code: Text, wanted: [Text]) -> Bool {
+spec fn is_next_in_line(lender: Category, code: Text, wanted: [Text]) -> Bool {
   turn = lender.passes_to.find_where(next => next == code) else return false
   not wanted.has(lender.code)
     and every earlier in 0..turn { not wanted.has(lender.passes_to[earlier]) }
@@ -179,9 +185,9 @@ fn waited_for(staff: Staff<User>, edit tx: Tx, program_id: Int) -> List<Text> {
 
 // A vacant place may still be in a lapsed offer's row. This only ends one if it has to, and then
 // the one that lapsed first, whose grace is over soonest.
-fn make_room(edit tx: Tx, rows: Writable, quota: Quota) {
-  given = rows.read_only().where("origin = {quota.code}")
-  if row.required(tx.one<Int>("select count(*) from {given}")) < quota.places { return }
+fn make_room(edit tx: Tx, rows: Writable, category: Category) {
+  given = rows.read_only().where("origin = {category.code}")
+  if row.required(tx.one<Int>("select count(*) from {given}")) < category.places { return }
   id = row.required(
     tx.one<Int>("select id from {given} where {has_lapsed} order by respond_by, id limit 1")
   )

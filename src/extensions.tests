@@ -269,8 +269,8 @@ fn after_enrolling_elsewhere(
 
 test "a place in another program is only blamed once nothing else is in the way" {
   with_server(() => {
-    all = after_enrolling_elsewhere(open_setup(1), [], add_reviewer("rui"))
-    (ana, bia, other, respond_by) = (all[0], all[1], all[2], Clock.now() + 24h)
+    people = after_enrolling_elsewhere(open_setup(1), [], add_reviewer("rui"))
+    (ana, bia, other, respond_by) = (people[0], people[1], people[2], Clock.now() + 24h)
     expect refusal(ana.id, respond_by) == "409 place_taken"
     _ = bia.post("/decline")
     expect refusal(ana.id, respond_by) == "409 placed_elsewhere" and other.status() == "enrolled"
@@ -283,11 +283,11 @@ test "an overturned claim is blamed before either place" {
   with_server(() => {
     rui = add_reviewer("rui")
     reserved = setup.replace(`"open_places":1`, `"open_places":0`)
-    all = after_enrolling_elsewhere(reserved, ["low_income"], rui)
+    people = after_enrolling_elsewhere(reserved, ["low_income"], rui)
     _ = rui.post("/claims/1/reviews", scenes.reject_after_all)
-    expect refusal(all[0].id, Clock.now() + 24h) == "409 not_qualified"
-    _ = all[1].post("/decline")
-    expect refusal(all[0].id, Clock.now() + 24h) == "409 not_qualified"
+    expect refusal(people[0].id, Clock.now() + 24h) == "409 not_qualified"
+    _ = people[1].post("/decline")
+    expect refusal(people[0].id, Clock.now() + 24h) == "409 not_qualified"
   })
 }
 
@@ -432,15 +432,15 @@ test "someone is only waiting for a lender once all of its criteria are verified
 }
 
 test "a place is lent in the order that staff set, by the earliest category that can" {
-  all = quotas.with_open_first(1, [
-    Quota { code: "school", places: 1, requires: ["s"], passes_to: ["open"] },
-    Quota { code: "income", places: 1, requires: ["i"], passes_to: ["rural", "open"] },
-    Quota { code: "rural", places: 1, requires: ["r"] },
+  categories = setups.with_open_first(1, [
+    Category { code: "school", places: 1, requires: ["s"], passes_to: ["open"] },
+    Category { code: "income", places: 1, requires: ["i"], passes_to: ["rural", "open"] },
+    Category { code: "rural", places: 1, requires: ["r"] },
   ])
 
   vacant = [false, true, true, true]
-  expect lender_for(all, "open", vacant, ["open"]) == 1
-  expect lender_for(all, "open", vacant, ["open", "school"]) == 2
-  expect lender_for(all, "open", vacant, ["open", "school", "rural"]) is none
-  expect lender_for(all, "school", vacant, []) is none
+  expect lender_for(categories, "open", vacant, ["open"]) == 1
+  expect lender_for(categories, "open", vacant, ["open", "school"]) == 2
+  expect lender_for(categories, "open", vacant, ["open", "school", "rural"]) is none
+  expect lender_for(categories, "school", vacant, []) is none
 }

@@ -58,11 +58,11 @@ data Category is Json { code: Text, places: Int, requires: List<Text>, passes_to
 
 fn Plan.categories(self) -> List<Category> {
   codes: List<Text> = ["open", "c", "a", "b"]  // Not in the order of their names.
-  var all: List<Category> = [
+  var categories: List<Category> = [
     Category { code: "open", places: @open_places, requires: [], passes_to: [] },
   ]
   for reserve in @reserved {
-    code = codes[all.size]
+    code = codes[categories.size]
     var passes_to = List<Text>()
     for at in reserve.passes_to {
       if codes[at] != code { passes_to.push_unique(codes[at]) }
@@ -74,10 +74,10 @@ fn Plan.categories(self) -> List<Category> {
       :both => ["public_school", "low_income"]
     }
 
-    all.push(Category { code, places: reserve.places, requires, passes_to })
+    categories.push(Category { code, places: reserve.places, requires, passes_to })
   }
 
-  all
+  categories
 }
 
 // The same as `scenes.default_setup`.

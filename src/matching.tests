@@ -1,7 +1,7 @@
 // A person is known by their position in a list, and each program by its position among three. The
 // checks go by the rules in NOTES.md, and use none of this module's code.
 import random
-import ./allocation { Candidate, Category, Seat }
+import ./allocation { Candidate, BoardCategory, Seat }
 import ./boards { category, letters }
 
 // `wants` is their list, and `applied` has every program that they applied to, in order. Each
@@ -15,7 +15,7 @@ data Person {
 }
 
 // A program that has no setup isn't in the round.
-data Market { setups: List<List<Category>>, people: List<Person> }
+data Market { setups: List<List<BoardCategory>>, people: List<Person> }
 
 fn Person.seat_in(self, program: Int) -> Seat? {
   (own, seat) = try @place
@@ -131,7 +131,7 @@ fn Market.shown(self) -> Text {
 const open = Seat { category: 0, origin: 0 }
 
 fn one_place_each(count: Size, people: [Person]) -> Market {
-  Market { setups: List<List<Category>>.filled(count, [category(1)]), people: copy people }
+  Market { setups: List<List<BoardCategory>>.filled(count, [category(1)]), people: copy people }
 }
 
 test "someone gets the place that they listed first, and the other goes to the next" {
@@ -186,7 +186,7 @@ test "if each ranks first in the other's first choice, the programs' rankings de
 // ## Those who leave
 
 // The leaver is last in program 0, and wins the one place of program 1.
-fn with_leaver(setup: [Category], people: [Person], leaver: Person) -> Text {
+fn with_leaver(setup: [BoardCategory], people: [Person], leaver: Person) -> Text {
   Market { setups: [copy setup, [category(1)]], people: people + [leaver] }.after_round().shown()
 }
 
@@ -291,7 +291,7 @@ data Plan { open_places: Few, reserved: [Reserve; 3] }
 // They apply to each program that's drawn, and list those that are drawn again.
 data Drawn { applied: [Few; 4], wants: [Few?; 2], meets: [Needs?; 2], scores: [Few; 3] }
 
-fn Plan.categories(self) -> List<Category> {
+fn Plan.categories(self) -> List<BoardCategory> {
   [category(@open_places)] + @reserved.map(one => {
     category(one.places, one.needs.name, one.passes_to.map(at => Size(at)))
   })

@@ -10,7 +10,7 @@ import server/row_ids { Id }
 import server/verbs { Verbs }
 import ./access { Locked, Programs, StaffWriter, User }
 import ./accounts { Name }
-import ./quotas { PlaceCount, Quota }
+import ./setups { PlaceCount, Category }
 
 pub fn add_routes(edit router: http.Router<User>) {
   router.change("POST /programs", add_program)
@@ -49,34 +49,34 @@ pub fn Program.check_no_rounds(self) {
 }
 
 // The open category is first.
-pub fn quotas_of(edit tx: Tx, id: Int) -> List<Quota> {
-  tx.all<Quota>("""
+pub fn categories_of(edit tx: Tx, id: Int) -> List<Category> {
+  tx.all<Category>("""
     select code, places, requires, passes_to from {access.categories()}
     where program_id = {id} order by position
     """)
 }
 
-data Setup is Json { name: Name, open_places: PlaceCount, reserved: List<Quota> = [] }
+data Setup is Json { name: Name, open_places: PlaceCount, reserved: List<Category> = [] }
 
 data View is Json {
   id: Id<Programs>,
   name: Text,
   stage: Stage,
   open_places: Int,
-  reserved: List<Quota>,
+  reserved: List<Category>,
 }
 
 View is row_ids.Searchable { skip reserved }
 
 fn view(edit tx: Tx, id: Int) -> View {
   program = find(edit tx, id)
-  all = quotas_of(edit tx, id)
+  categories = categories_of(edit tx, id)
   View {
     id: program.id,
     name: program.name,
     stage: program.stage,
-    open_places: all[0].places,
-    reserved: copy all[1..],
+    open_places: categories[0].places,
+    reserved: copy categories[1..],
   }
 }
 
@@ -94,7 +94,7 @@ fn add_program(writer: StaffWriter, edit tx: Tx, setup: Setup) -> Created<View> 
   )
 
   locked = lock(edit tx, id)
-  save_quotas(writer, edit tx, locked, setup)
+  save_categories(writer, edit tx, locked, setup)
   Created(view(edit tx, id))
 }
 
@@ -110,19 +110,19 @@ fn replace_setup(writer: StaffWriter, edit tx: Tx, id: Int, setup: Setup) -> Vie
   before = criteria_of(edit tx, id)
   tx.execute("update {locked.program_for_staff(writer)} set name = {setup.name} where id = {id}")
   tx.execute("delete from {locked.categories_for_staff(writer)} where program_id = {id}")
-  save_quotas(writer, edit tx, locked, setup)
+  save_categories(writer, edit tx, locked, setup)
   check_unclaimed(writer.staff, edit tx, id, before.difference(criteria_of(edit tx, id)).keys())
   view(edit tx, id)
 }
 
-fn criteria_of(edit tx: Tx, id: Int) -> Set<quotas.Code> {
-  Set.of(quotas_of(edit tx, id).flat_map(quota => copy quota.requires))
+fn criteria_of(edit tx: Tx, id: Int) -> Set<setups.Code> {
+  Set.of(categories_of(edit tx, id).flat_map(category => copy category.requires))
 }
 
 // A claim to a dropped criterion would count for nothing. Someone who withdrew can come back with
 // theirs, but a canceled application can't. The subquery goes by one key (see the top of
 // database.stet).
-fn check_unclaimed(staff: Staff<User>, edit tx: Tx, id: Int, dropped: [quotas.Code]) {
+fn check_unclaimed(staff: Staff<User>, edit tx: Tx, id: Int, dropped: [setups.Code]) {
   if dropped.is_empty() { return }
   claimed = tx.one<Text>("""
     select criterion from {access.claims_for_staff(staff)}
@@ -140,18 +140,18 @@ fn check_unclaimed(staff: Staff<User>, edit tx: Tx, id: Int, dropped: [quotas.Co
   )
 }
 
-data CategoryRow is Row { program_id: Int, position: Int, quota: Quota }
+data CategoryRow is Row { program_id: Int, position: Int, category: Category }
 
-fn save_quotas(writer: StaffWriter, edit tx: Tx, locked: Locked, setup: Setup) {
+fn save_categories(writer: StaffWriter, edit tx: Tx, locked: Locked, setup: Setup) {
   program_id = locked.program.id.value
-  all = quotas.with_open_first(setup.open_places, setup.reserved)
-  if quotas.problem_with(all) is some(problem) { fail refusal(problem) }
-  for position, quota in all {
-    tx.insert(locked.categories_for_staff(writer), CategoryRow { program_id, position, quota })
+  categories = setups.with_open_first(setup.open_places, setup.reserved)
+  if setups.problem_with(categories) is some(problem) { fail refusal(problem) }
+  for position, category in categories {
+    tx.insert(locked.categories_for_staff(writer), CategoryRow { program_id, position, category })
   }
 }
 
-table refusal(problem: quotas.Problem) -> error.Error {
+table refusal(problem: setups.Problem) -> error.Error {
   :too_large          => error.bad_request("the most is 10,000 places, and 50 reserved categories", code: "too_large")
   :repeated_code      => error.bad_request("each category needs its own code, and open is taken", code: "repeated_code")
   :no_criteria        => error.bad_request("a reserved category has to require something", code: "no_criteria")

@@ -48,8 +48,8 @@ test "a setup can only change while the program takes applications" {
 
 test "the largest setup fits in a request" {
   with_server(() => {
-    codes = List<quotas.Code>.filled_by(50, at => at.zero_pad(40))
-    reserved = codes.map(code => Quota {
+    codes = List<setups.Code>.filled_by(50, at => at.zero_pad(40))
+    reserved = codes.map(code => Category {
       code,
       places: 200,
       requires: copy codes[..20],
@@ -169,7 +169,7 @@ type Needs = List<(Criterion, Criterion)> where it.size <= 3
 fn setup_for(needs: [(Criterion, Criterion)]) -> Text {
   reserved = List.filled_by(needs.size, at => {
     (first, second) = needs[at]
-    Quota { code: "c{at}", places: 1, requires: Set.of([first, second]).map(one => one.name) }
+    Category { code: "c{at}", places: 1, requires: Set.of([first, second]).map(one => one.name) }
   })
 
   json.encode(Setup { name: "Law", open_places: 0, reserved })
@@ -180,8 +180,8 @@ test "whatever the setups, one is refused just if it would leave a standing clai
 ) {
   set_time_limit(5m)
   with_server(() => {
-    all = setup_for([(:public_school, :low_income), (:low_income, :disability)])
-    (law, other, rui) = (new_program(all), new_program(all), add_reviewer("rui"))
+    first = setup_for([(:public_school, :low_income), (:low_income, :disability)])
+    (law, other, rui) = (new_program(first), new_program(first), add_reviewer("rui"))
     var standing = List<Criterion>()
     for (criterion, fate, needs) in changes {
       before = admin().get("/programs/{law}")

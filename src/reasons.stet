@@ -2,7 +2,7 @@
 // alone, so the answer never changes.
 import json { Json }
 import ./applications { Score }
-import ./quotas { Quota }
+import ./setups { Category }
 import ./results { Entry, Tally }
 
 // `no_vacancy` is for someone who's above the cutoff and still waiting. They came to qualify, or
@@ -32,45 +32,51 @@ pub data Standing {
 
 pub Standing is Json { writes_null = true }
 
-// `all` and `tallies` each have an item for every category.
-pub fn standings(all: [Quota], tallies: [Tally], entry: Entry) -> List<Standing> {
-  claim result.size == all.size
-  claim every at, told in result { reports(told, all[at], tallies[at], entry, at) }
-  claim if quotas.has_distinct_codes(all) {
-    every at, told in result { is_true(told.reason, all, at, tallies[at], entry) }
+// `categories` and `tallies` each have an item for every category.
+pub fn standings(categories: [Category], tallies: [Tally], entry: Entry) -> List<Standing> {
+  claim result.size == categories.size
+  claim every at, told in result { reports(told, categories[at], tallies[at], entry, at) }
+  claim if setups.has_distinct_codes(categories) {
+    every at, told in result { is_true(told.reason, categories, at, tallies[at], entry) }
   }
 
-  own = entry.category.map(code => quotas.position_of(all, code))
-  List.filled_by(all.size, at => standing(all[at], tallies[at], entry, at, own))
+  own = entry.category.map(code => setups.position_of(categories, code))
+  List.filled_by(categories.size, at => standing(categories[at], tallies[at], entry, at, own))
 }
 
-spec fn qualifies(entry: Entry, quota: Quota) -> Bool {
-  every criterion in quota.requires { entry.verified.has(criterion) }
+spec fn qualifies(entry: Entry, category: Category) -> Bool {
+  every criterion in category.requires { entry.verified.has(criterion) }
 }
 
 // The standing has the record's own figures, and names just the criteria that weren't verified.
-spec fn reports(told: Standing, quota: Quota, tally: Tally, entry: Entry, at: Int) -> Bool {
+spec fn reports(told: Standing, category: Category, tally: Tally, entry: Entry, at: Int) -> Bool {
   told.code == tally.code
     and told.filled == tally.filled
     and told.cutoff_rank == tally.cutoff_rank
     and told.cutoff_score == tally.cutoff_score
     and entry.waiting_positions.get(at) == some(told.waiting_position)
-    and told.is_qualified == qualifies(entry, quota)
-    and (every criterion in quota.requires {
+    and told.is_qualified == qualifies(entry, category)
+    and (every criterion in category.requires {
       entry.verified.has(criterion) or told.unmet_criteria.has(criterion)
     })
     and every unmet in told.unmet_criteria {
-      not entry.verified.has(unmet) and any criterion in quota.requires { criterion == unmet }
+      not entry.verified.has(unmet) and any criterion in category.requires { criterion == unmet }
     }
 }
 
 // What each reason says about the category at this position is so, by the round's record.
-spec fn is_true(reason: Reason, all: [Quota], at: Size, tally: Tally, entry: Entry) -> Bool {
-  quota = all.get(at) else return false
-  if entry.category == quota.code { return reason is :holds_place }
-  if not qualifies(entry, quota) { return reason is :not_qualified }
+spec fn is_true(
+  reason: Reason,
+  categories: [Category],
+  at: Size,
+  tally: Tally,
+  entry: Entry,
+) -> Bool {
+  category = categories.get(at) else return false
+  if entry.category == category.code { return reason is :holds_place }
+  if not qualifies(entry, category) { return reason is :not_qualified }
   if entry.outcome is :placed_elsewhere { return reason is :placed_elsewhere }
-  if any earlier in 0..at { entry.category == all[earlier].code } {
+  if any earlier in 0..at { entry.category == categories[earlier].code } {
     return reason is :placed_in_earlier_category
   }
 
@@ -79,14 +85,15 @@ spec fn is_true(reason: Reason, all: [Quota], at: Size, tally: Tally, entry: Ent
 }
 
 // `at` is this category's position, and `own` is that of the one where they hold a place.
-fn standing(quota: Quota, tally: Tally, entry: Entry, at: Size, own: Size?) -> Standing {
-  claim result.is_qualified == every criterion in quota.requires { entry.verified.has(criterion) }
+fn standing(category: Category, tally: Tally, entry: Entry, at: Size, own: Size?) -> Standing {
+  claim result.is_qualified
+    == every criterion in category.requires { entry.verified.has(criterion) }
   claim result.cutoff_rank == tally.cutoff_rank and result.cutoff_score == tally.cutoff_score
 
   // Nobody is told that they missed a cutoff which they met.
   claim if result.reason is :below_cutoff { tally.cutoff_rank is some(last) and entry.rank > last }
 
-  unmet = quota.requires.filter(criterion => not entry.verified.has(criterion))
+  unmet = category.requires.filter(criterion => not entry.verified.has(criterion))
   reason: Reason = if own == at {
     :holds_place
   } else if not unmet.is_empty() {
@@ -114,7 +121,7 @@ fn standing(quota: Quota, tally: Tally, entry: Entry, at: Size, own: Size?) -> S
   }
 }
 
-fn message(reason: Reason, unmet: [quotas.Code], rank: Int, tally: Tally) -> Text {
+fn message(reason: Reason, unmet: [setups.Code], rank: Int, tally: Tally) -> Text {
   why = match reason {
     :holds_place => "You hold a place in this category."
     :not_qualified => "You didn't qualify, as you had no verified claim to: {unmet.join(", ")}."

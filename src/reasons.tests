@@ -1,10 +1,10 @@
 import ./matching
 import ./results { Entrant }
 
-fn setup() -> List<Quota> {
-  quotas.with_open_first(1, [
-    Quota { code: "school", places: 1, requires: ["s"] },
-    Quota { code: "income", places: 0, requires: ["s", "i"] },
+fn setup() -> List<Category> {
+  setups.with_open_first(1, [
+    Category { code: "school", places: 1, requires: ["s"] },
+    Category { code: "income", places: 0, requires: ["s", "i"] },
   ])
 }
 
@@ -15,7 +15,7 @@ fn explained(entrants: [Entrant], held: [(Int, Int)]) -> List<List<Standing>> {
     (id, matching.Bid { applicant_id: id, application_id, program_id, choice: none })
   })
 
-  contest = results.Contest { program_id: 1, quotas: setup(), entrants: copy entrants }
+  contest = results.Contest { program_id: 1, categories: setup(), entrants: copy entrants }
   done = results.work_out([contest], places)[0]
   done.entries.map(entry => standings(setup(), done.tallies, entry))
 }

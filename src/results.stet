@@ -2,10 +2,10 @@
 // and the cutoffs. It reads and saves nothing.
 import json { Json }
 import sql { Row }
-import ./allocation { Board, Candidate, Category, Seat }
+import ./allocation { Board, BoardCategory, Candidate, Seat }
 import ./applications { Score }
 import ./matching { Bid, Places }
-import ./quotas { Quota }
+import ./setups { Category }
 
 part results_rules, results_proofs
 
@@ -21,7 +21,7 @@ pub data Entrant is Row {
 }
 
 // One program's part in a round: the places that it has, and those who compete for them.
-pub data Contest { program_id: Int, quotas: List<Quota>, entrants: List<Entrant> }
+pub data Contest { program_id: Int, categories: List<Category>, entrants: List<Entrant> }
 
 // `kept` and `moved` are for someone who had a place here already, and `switched` for someone who
 // had one in another program. A move is to an earlier category.
@@ -75,7 +75,7 @@ fn ranked(entrants: [Entrant]) -> List<Entrant> {
 // `held` has the place of each entrant who has one, whether or not its program is among these.
 pub fn work_out(contests: [Contest], held: Places) -> List<Results> {
   claim result.size == contests.size and every at, contest in contests {
-    keeps_rules(contest.quotas, ranked(contest.entrants), result[at])
+    keeps_rules(contest.categories, ranked(contest.entrants), result[at])
   }
 
   claim every at, contest in contests {
@@ -117,13 +117,13 @@ pub fn work_out(contests: [Contest], held: Places) -> List<Results> {
 
   rankings = contests.map(contest => ranked(contest.entrants))
   pools = List.filled_by(contests.size, at => matching.Pool {
-    board: board_for(contests[at].quotas, rankings[at]),
+    board: board_for(contests[at].categories, rankings[at]),
     bids: rankings[at].map(entrant => entrant.bid(contests[at].program_id)),
   })
 
   found = matching.match_up(pools, held)
   done = List.filled_by(contests.size, at => {
-    results_of(contests[at].quotas, rankings[at], found.boards[at], held, found.places)
+    results_of(contests[at].categories, rankings[at], found.boards[at], held, found.places)
   })
 
   // The matching's places are the ones that the claim about outcomes says there are.
@@ -151,32 +151,32 @@ fn Entrant.bid(self, program_id: Int) -> Bid {
   Bid { applicant_id: @applicant_id, application_id: @application_id, program_id, choice: @choice }
 }
 
-fn board_for(all: [Quota], ranking: [Entrant]) -> Board {
+fn board_for(categories: [Category], ranking: [Entrant]) -> Board {
   require ranking.all(entrant => (entrant.category is none) == (entrant.origin is none))
-  claim is_board_of(result, all, ranking)
+  claim is_board_of(result, categories, ranking)
   claim every candidate in result.candidates { not candidate.is_placed_elsewhere }
 
   Board.new(
-    quotas.to_categories(all),
+    setups.for_board(categories),
     ranking.map(entrant => Candidate { verified: entrant.verified }),
-    ranking.map(entrant => entrant.seat(all)),
+    ranking.map(entrant => entrant.seat(categories)),
   )
 }
 
 // `held` has everyone's place before the round, and `places` after it.
 fn results_of(
-  all: [Quota],
+  categories: [Category],
   ranking: [Entrant],
   board: Board,
   held: Places,
   places: Places,
 ) -> Results {
-  require every later in 0..all.size {
-    every earlier in 0..later { all[earlier].code != all[later].code }
+  require every later in 0..categories.size {
+    every earlier in 0..later { categories[earlier].code != categories[later].code }
   }
 
-  proved require is_board_of(board, all, ranking) and board.is_settled()
-  claim keeps_rules(all, ranking, result)
+  proved require is_board_of(board, categories, ranking) and board.is_settled()
+  claim keeps_rules(categories, ranking, result)
   claim names_outcomes(ranking, board, held, places, result.entries)
 
   // Nobody is offered a second place, or one that's reserved for what they haven't shown.
@@ -187,9 +187,9 @@ fn results_of(
   }
 
   claim every entry in result.entries {
-    every quota in all {
-      if entry.outcome is :offered | :switched | :moved and entry.category == quota.code {
-        every criterion in quota.requires { entry.verified.has(criterion) }
+    every category in categories {
+      if entry.outcome is :offered | :switched | :moved and entry.category == category.code {
+        every criterion in category.requires { entry.verified.has(criterion) }
       }
     }
   }
@@ -205,40 +205,43 @@ fn results_of(
     }
   }
 
-  (entries, waiting) = list_entries(all, ranking, board, held, places)
-  proof codes_give_positions(all)
-  proof rules_carry_over(board, all, ranking, entries)
+  (entries, waiting) = list_entries(categories, ranking, board, held, places)
+  proof codes_give_positions(categories)
+  proof rules_carry_over(board, categories, ranking, entries)
 
-  tallies = List.filled_by(all.size, at => tally(all[at], entries, board.free[at], waiting[at]))
-  proof totals_carry_over(board, all, ranking, entries, tallies)
+  tallies = List.filled_by(
+    categories.size,
+    at => tally(categories[at], entries, board.free[at], waiting[at]),
+  )
+  proof totals_carry_over(board, categories, ranking, entries, tallies)
   Results { entries, tallies }
 }
 
-fn tally(quota: Quota, entries: [Entry], unfilled: Int, waiting: Int) -> Tally {
+fn tally(category: Category, entries: [Entry], unfilled: Int, waiting: Int) -> Tally {
   proved require every who, entry in entries { entry.rank == who + 1 }
-  proved require waiting == entries.count(entry => waits_for(entry, quota))
-  claim is_tally_of(quota, entries, result) and result.unfilled == unfilled
+  proved require waiting == entries.count(entry => waits_for(entry, category))
+  claim is_tally_of(category, entries, result) and result.unfilled == unfilled
 
   var filled = 0, received = 0, passed_on = 0
   var last: Size? = none
   for who, entry in entries {
-    invariant filled == entries[..who].count(one => one.category == quota.code)
+    invariant filled == entries[..who].count(one => one.category == category.code)
     invariant received
-      == entries[..who].count(one => one.category == quota.code and one.origin != quota.code)
-    invariant last == entries[..who].find_last_where(one => one.category == quota.code)
+      == entries[..who].count(one => one.category == category.code and one.origin != category.code)
+    invariant last == entries[..who].find_last_where(one => one.category == category.code)
 
-    if entry.category == quota.code {
+    if entry.category == category.code {
       filled += 1
       last = who
-      if entry.origin != quota.code { received += 1 }
-    } else if entry.origin == quota.code {
+      if entry.origin != category.code { received += 1 }
+    } else if entry.origin == category.code {
       passed_on += 1
     }
   }
 
   Tally {
-    code: quota.code,
-    places: quota.places,
+    code: category.code,
+    places: category.places,
     received,
     passed_on,
     filled,
@@ -249,16 +252,16 @@ fn tally(quota: Quota, entries: [Entry], unfilled: Int, waiting: Int) -> Tally {
   }
 }
 
-fn Entrant.seat(self, all: [Quota]) -> Seat? {
+fn Entrant.seat(self, categories: [Category]) -> Seat? {
   Seat {
-    category: quotas.position_of(all, try @category),
-    origin: quotas.position_of(all, try @origin),
+    category: setups.position_of(categories, try @category),
+    origin: setups.position_of(categories, try @origin),
   }
 }
 
 // Also returns the length of each category's waiting list.
 fn list_entries(
-  all: [Quota],
+  categories: [Category],
   ranking: [Entrant],
   board: Board,
   held: Places,
@@ -266,33 +269,33 @@ fn list_entries(
 ) -> (List<Entry>, List<Int>) {
   proved require board.seats.size == ranking.size
   claim names_outcomes(ranking, board, held, places, result.0)
-  claim every who, entry in result.0 { is_entry_for(all, ranking[who], who, board, entry) }
-  claim lists_by_rank(all, result.0) and are_list_lengths(all, result.0, result.1)
+  claim every who, entry in result.0 { is_entry_for(categories, ranking[who], who, board, entry) }
+  claim lists_by_rank(categories, result.0) and are_list_lengths(categories, result.0, result.1)
 
-  var entries = List<Entry>(), waiting = List<Int>.filled(all.size, 0)
+  var entries = List<Entry>(), waiting = List<Int>.filled(categories.size, 0)
   for who, entrant in ranking {
-    invariant lists_by_rank(all, entries) and are_list_lengths(all, entries, waiting)
+    invariant lists_by_rank(categories, entries) and are_list_lengths(categories, entries, waiting)
 
     // This is what ties each entry to the allocation, for `rules_carry_over`.
     invariant entries.size == who and every done, entry in entries {
-      is_entry_for(all, ranking[done], done, board, entry)
+      is_entry_for(categories, ranking[done], done, board, entry)
         and has_outcome(ranking[done], board.candidates[done], held, places, entry)
     }
 
-    category = board.seats[who].map(taken => Text(all[taken.category].code))
-    outcome = entrant.outcome(category, board.candidates[who], held)
-    var waiting_positions = List<Int?>.filled(all.size, none)
+    code = board.seats[who].map(taken => Text(categories[taken.category].code))
+    outcome = entrant.outcome(code, board.candidates[who], held)
+    var waiting_positions = List<Int?>.filled(categories.size, none)
     spec lengths = waiting
-    for at, quota in all {
-      invariant every one in 0..all.size {
-        if one < at and outcome is :waiting and has_criteria(entrant.verified, all[one]) {
+    for at, category in categories {
+      invariant every one in 0..categories.size {
+        if one < at and outcome is :waiting and has_criteria(entrant.verified, categories[one]) {
           waiting[one] == lengths[one] + 1 and waiting_positions[one] == waiting[one]
         } else {
           waiting[one] == lengths[one] and waiting_positions[one] is none
         }
       }
 
-      if outcome is :waiting and entrant.meets(quota) {
+      if outcome is :waiting and entrant.meets(category) {
         waiting[at] += 1
         waiting_positions[at] = waiting[at]
       }
@@ -304,8 +307,8 @@ fn list_entries(
       score: entrant.score,
       verified: entrant.verified,
       outcome,
-      category,
-      origin: board.seats[who].map(taken => Text(all[taken.origin].code)),
+      category: code,
+      origin: board.seats[who].map(taken => Text(categories[taken.origin].code)),
       waiting_positions,
       placed_in: places.get(entrant.applicant_id)?.program_id,
     })
@@ -314,15 +317,15 @@ fn list_entries(
   (entries, waiting)
 }
 
-fn Entrant.meets(self, quota: Quota) -> Bool {
-  claim result == has_criteria(@verified, quota)
+fn Entrant.meets(self, category: Category) -> Bool {
+  claim result == has_criteria(@verified, category)
 
-  quota.requires.all(criterion => @verified.has(criterion))
+  category.requires.all(criterion => @verified.has(criterion))
 }
 
-// `category` is where they hold a place after the round.
-fn Entrant.outcome(self, category: Text?, candidate: Candidate, held: Places) -> Outcome {
-  if category is none {
+// `code` is the category where they hold a place after the round.
+fn Entrant.outcome(self, code: Text?, candidate: Candidate, held: Places) -> Outcome {
+  if code is none {
     return if candidate.is_placed_elsewhere { :placed_elsewhere } else { :waiting }
   }
 
@@ -330,5 +333,5 @@ fn Entrant.outcome(self, category: Text?, candidate: Candidate, held: Places) ->
     return if held.has(@applicant_id) { :switched } else { :offered }
   }
 
-  if @category == category { :kept } else { :moved }
+  if @category == code { :kept } else { :moved }
 }

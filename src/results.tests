@@ -1,7 +1,7 @@
-fn setup() -> List<Quota> {
-  quotas.with_open_first(1, [
-    Quota { code: "school", places: 1, requires: ["s"], passes_to: ["open"] },
-    Quota { code: "disability", places: 1, requires: ["s", "d"], passes_to: ["school"] },
+fn setup() -> List<Category> {
+  setups.with_open_first(1, [
+    Category { code: "school", places: 1, requires: ["s"], passes_to: ["open"] },
+    Category { code: "disability", places: 1, requires: ["s", "d"], passes_to: ["school"] },
   ])
 }
 
@@ -11,7 +11,7 @@ fn entrant(application_id: Int, score: Score, verified: List<Text> = []) -> Entr
 
 // A round of program 1 alone. Those in `elsewhere` hold a place in program 2, and haven't listed
 // it.
-fn alone(all: [Quota], entrants: [Entrant], elsewhere: [Int] = []) -> Results {
+fn alone(categories: [Category], entrants: [Entrant], elsewhere: [Int] = []) -> Results {
   var held = Places()
   for one in entrants {
     if one.category is not none { held[one.applicant_id] = one.bid(1) }
@@ -21,7 +21,10 @@ fn alone(all: [Quota], entrants: [Entrant], elsewhere: [Int] = []) -> Results {
     held[id] = Bid { applicant_id: id, application_id: 100 + id, program_id: 2, choice: none }
   }
 
-  work_out([Contest { program_id: 1, quotas: copy all, entrants: copy entrants }], held)[0]
+  work_out(
+    [Contest { program_id: 1, categories: copy categories, entrants: copy entrants }],
+    held,
+  )[0]
 }
 
 test "the higher score ranks first, and in a tie the earlier application" {
@@ -72,7 +75,7 @@ test "an outcome says what has changed since the last round" {
 
 test "someone with a lesser place competes, and switches or waits" {
   entrants = [1, 2].map(id => Entrant { ..entrant(id, 700), choice: 1 })
-  entries = alone(quotas.with_open_first(1, []), entrants, elsewhere: [1, 2]).entries
+  entries = alone(setups.with_open_first(1, []), entrants, elsewhere: [1, 2]).entries
   expect entries.map(entry => (entry.outcome, entry.placed_in)) == [(:switched, 1), (:waiting, 2)]
   expect entries[1].waiting_positions == [1]
 }

@@ -3,42 +3,42 @@
 part of results
 
 // One program's rules, whichever others are in the round.
-spec fn keeps_rules(all: [Quota], ranking: [Entrant], done: Results) -> Bool {
-  records_everyone(all, ranking, done.entries)
-    and keeps_places(all, ranking, done.entries)
-    and goes_by_rank(all, ranking, done.entries)
-    and passes_in_order(all, ranking, done.entries)
-    and calls_back_first(all, ranking, done.entries)
-    and lists_by_rank(all, done.entries)
-    and tallies_entries(all, done.entries, done.tallies)
-    and adds_up(all, done.tallies)
-    and wastes_nothing(all, done.entries, done.tallies)
+spec fn keeps_rules(categories: [Category], ranking: [Entrant], done: Results) -> Bool {
+  records_everyone(categories, ranking, done.entries)
+    and keeps_places(categories, ranking, done.entries)
+    and goes_by_rank(categories, ranking, done.entries)
+    and passes_in_order(categories, ranking, done.entries)
+    and calls_back_first(categories, ranking, done.entries)
+    and lists_by_rank(categories, done.entries)
+    and tallies_entries(categories, done.entries, done.tallies)
+    and adds_up(categories, done.tallies)
+    and wastes_nothing(categories, done.entries, done.tallies)
 }
 
 // Where the category comes in the program's list. Having no place comes after them all.
-spec fn position(all: [Quota], code: Text?) -> Int {
-  claim 0 <= result <= all.size
+spec fn position(categories: [Category], code: Text?) -> Int {
+  claim 0 <= result <= categories.size
 
-  all.find_where(quota => code == quota.code) else all.size
+  categories.find_where(category => code == category.code) else categories.size
 }
 
-spec fn has_criteria(verified: [Text], quota: Quota) -> Bool {
-  every criterion in quota.requires { verified.has(criterion) }
+spec fn has_criteria(verified: [Text], category: Category) -> Bool {
+  every criterion in category.requires { verified.has(criterion) }
 }
 
-spec fn competes(entry: Entry, quota: Quota) -> Bool {
-  entry.outcome is not :placed_elsewhere and has_criteria(entry.verified, quota)
+spec fn competes(entry: Entry, category: Category) -> Bool {
+  entry.outcome is not :placed_elsewhere and has_criteria(entry.verified, category)
 }
 
 // Each entry is its own entrant's, and a place names two of the program's categories.
-spec fn records_everyone(all: [Quota], ranking: [Entrant], entries: [Entry]) -> Bool {
+spec fn records_everyone(categories: [Category], ranking: [Entrant], entries: [Entry]) -> Bool {
   entries.size == ranking.size and every who, entry in entries {
     entry.application_id == ranking[who].application_id
       and entry.rank == who + 1
       and entry.score == ranking[who].score
       and entry.verified == ranking[who].verified
-      and (entry.category is none) == (position(all, entry.category) == all.size)
-      and (entry.category is none) == (position(all, entry.origin) == all.size)
+      and (entry.category is none) == (position(categories, entry.category) == categories.size)
+      and (entry.category is none) == (position(categories, entry.origin) == categories.size)
       and (entry.category is none) == (entry.origin is none)
   }
 }
@@ -47,68 +47,73 @@ spec fn records_everyone(all: [Quota], ranking: [Entrant], entries: [Entry]) -> 
 
 // Everyone among the first `count` who competes in the category has a place there, or in one that
 // they're considered for before it.
-spec fn serves_first(all: [Quota], entries: [Entry], at: Int, count: Int) -> Bool {
-  0 <= at < all.size and count <= entries.size and every who in 0..count {
-    if competes(entries[who], all[at]) { position(all, entries[who].category) <= at }
+spec fn serves_first(categories: [Category], entries: [Entry], at: Int, count: Int) -> Bool {
+  0 <= at < categories.size and count <= entries.size and every who in 0..count {
+    if competes(entries[who], categories[at]) { position(categories, entries[who].category) <= at }
   }
 }
 
 // Everyone who competes in the category has a place somewhere.
-spec fn leaves_nobody_waiting(all: [Quota], entries: [Entry], at: Int) -> Bool {
-  0 <= at < all.size and every entry in entries {
-    if competes(entry, all[at]) { entry.category is not none }
+spec fn leaves_nobody_waiting(categories: [Category], entries: [Entry], at: Int) -> Bool {
+  0 <= at < categories.size and every entry in entries {
+    if competes(entry, categories[at]) { entry.category is not none }
   }
 }
 
 // Nobody loses their place, unless it's for another program's, or is moved to a later category.
-spec fn keeps_places(all: [Quota], ranking: [Entrant], entries: [Entry]) -> Bool {
+spec fn keeps_places(categories: [Category], ranking: [Entrant], entries: [Entry]) -> Bool {
   entries.size == ranking.size and every who, entry in entries {
     if ranking[who].category is not none and entry.outcome is not :placed_elsewhere {
       entry.category is not none
-        and position(all, entry.category) <= position(all, ranking[who].category)
+        and position(categories, entry.category) <= position(categories, ranking[who].category)
     }
   }
 }
 
 // Whoever is new to a category competes in it, and nobody above them was passed over.
-spec fn goes_by_rank(all: [Quota], ranking: [Entrant], entries: [Entry]) -> Bool {
+spec fn goes_by_rank(categories: [Category], ranking: [Entrant], entries: [Entry]) -> Bool {
   entries.size == ranking.size and every who, entry in entries {
     if entry.category is not none and entry.category != ranking[who].category {
-      serves_first(all, entries, position(all, entry.category), who)
-        and competes(entry, all[position(all, entry.category)])
+      serves_first(categories, entries, position(categories, entry.category), who)
+        and competes(entry, categories[position(categories, entry.category)])
     }
   }
 }
 
 // A place is only passed on if its own category has no use for it, and then to the first on its
 // list that does.
-spec fn passes_in_order(all: [Quota], ranking: [Entrant], entries: [Entry]) -> Bool {
+spec fn passes_in_order(categories: [Category], ranking: [Entrant], entries: [Entry]) -> Bool {
   entries.size == ranking.size and every who, entry in entries {
     if entry.origin != entry.category
         and (entry.category != ranking[who].category or entry.origin != ranking[who].origin) {
-      is_next_in_line(all, entries, position(all, entry.origin), entry.category)
+      is_next_in_line(categories, entries, position(categories, entry.origin), entry.category)
     }
   }
 }
 
-spec fn is_next_in_line(all: [Quota], entries: [Entry], origin: Int, code: Text?) -> Bool {
-  if not serves_first(all, entries, origin, entries.size) { return false }
-  list = all[origin].passes_to
+spec fn is_next_in_line(
+  categories: [Category],
+  entries: [Entry],
+  origin: Int,
+  code: Text?,
+) -> Bool {
+  if not serves_first(categories, entries, origin, entries.size) { return false }
+  list = categories[origin].passes_to
   turn = list.find_where(next => code == next) else return false
   every earlier in 0..turn {
-    leaves_nobody_waiting(all, entries, position(all, list[earlier]))
+    leaves_nobody_waiting(categories, entries, position(categories, list[earlier]))
   }
 }
 
 // If someone is left waiting for a category that has a place lent to another, nobody is new to that
 // other one, whether by an offer or by a move.
-spec fn calls_back_first(all: [Quota], ranking: [Entrant], entries: [Entry]) -> Bool {
+spec fn calls_back_first(categories: [Category], ranking: [Entrant], entries: [Entry]) -> Bool {
   entries.size == ranking.size and every lent in entries {
     every who, entry in entries {
       if lent.origin != lent.category
           and entry.category == lent.category
           and entry.category != ranking[who].category {
-        leaves_nobody_waiting(all, entries, position(all, lent.origin))
+        leaves_nobody_waiting(categories, entries, position(categories, lent.origin))
       }
     }
   }
@@ -251,39 +256,40 @@ spec fn agree(
 
 // ## Waiting lists
 
-spec fn waits_for(entry: Entry, quota: Quota) -> Bool {
-  entry.outcome is :waiting and has_criteria(entry.verified, quota)
+spec fn waits_for(entry: Entry, category: Category) -> Bool {
+  entry.outcome is :waiting and has_criteria(entry.verified, category)
 }
 
 // Each list has just those who wait for its category, numbered from 1 in order of rank.
-spec fn lists_by_rank(all: [Quota], entries: [Entry]) -> Bool {
-  every who, entry in entries { has_positions(all, entries[..who], entry) }
+spec fn lists_by_rank(categories: [Category], entries: [Entry]) -> Bool {
+  every who, entry in entries { has_positions(categories, entries[..who], entry) }
 }
 
-spec fn has_positions(all: [Quota], above: [Entry], entry: Entry) -> Bool {
-  entry.waiting_positions.size == all.size and every at, quota in all {
+spec fn has_positions(categories: [Category], above: [Entry], entry: Entry) -> Bool {
+  entry.waiting_positions.size == categories.size and every at, category in categories {
     match entry.waiting_positions[at] {
-      none => not waits_for(entry, quota)
-      some(number) =>
-        waits_for(entry, quota) and number == above.count(other => waits_for(other, quota)) + 1
+      none => not waits_for(entry, category)
+      some(number) => waits_for(entry, category)
+        and number == above.count(other => waits_for(other, category)) + 1
     }
   }
 }
 
 // ## Tallies
 
-spec fn tallies_entries(all: [Quota], entries: [Entry], tallies: [Tally]) -> Bool {
-  tallies.size == all.size and every at, quota in all { is_tally_of(quota, entries, tallies[at]) }
+spec fn tallies_entries(categories: [Category], entries: [Entry], tallies: [Tally]) -> Bool {
+  tallies.size == categories.size
+    and every at, category in categories { is_tally_of(category, entries, tallies[at]) }
 }
 
-spec fn is_tally_of(quota: Quota, entries: [Entry], tally: Tally) -> Bool {
-  code = quota.code
+spec fn is_tally_of(category: Category, entries: [Entry], tally: Tally) -> Bool {
+  code = category.code
   tally.code == code
-    and tally.places == quota.places
+    and tally.places == category.places
     and tally.filled == entries.count(entry => entry.category == code)
     and tally.received == entries.count(entry => entry.category == code and entry.origin != code)
     and tally.passed_on == entries.count(entry => entry.origin == code and entry.category != code)
-    and tally.waiting == entries.count(entry => waits_for(entry, quota))
+    and tally.waiting == entries.count(entry => waits_for(entry, category))
     and has_cutoff(entries, tally)
 }
 
@@ -299,19 +305,19 @@ spec fn has_cutoff(entries: [Entry], tally: Tally) -> Bool {
 }
 
 // No place is made or lost, in a category or in the whole program.
-spec fn adds_up(all: [Quota], tallies: [Tally]) -> Bool {
-  tallies.sum(one => one.filled + one.unfilled) == all.sum(quota => quota.places)
+spec fn adds_up(categories: [Category], tallies: [Tally]) -> Bool {
+  tallies.sum(one => one.filled + one.unfilled) == categories.sum(category => category.places)
     and every one in tallies {
       one.unfilled >= 0 and one.places + one.received - one.passed_on == one.filled + one.unfilled
     }
 }
 
 // A place is only left unfilled if neither its own category nor any on its list has a use for it.
-spec fn wastes_nothing(all: [Quota], entries: [Entry], tallies: [Tally]) -> Bool {
-  tallies.size == all.size and every at, quota in all {
+spec fn wastes_nothing(categories: [Category], entries: [Entry], tallies: [Tally]) -> Bool {
+  tallies.size == categories.size and every at, category in categories {
     if tallies[at].unfilled > 0 {
-      serves_first(all, entries, at, entries.size) and every next in quota.passes_to {
-        leaves_nobody_waiting(all, entries, position(all, next))
+      serves_first(categories, entries, at, entries.size) and every next in category.passes_to {
+        leaves_nobody_waiting(categories, entries, position(categories, next))
       }
     }
   }

@@ -20,7 +20,7 @@ pub fn taking_part(staff: Staff<User>, program_ids: [Int]) -> sql.Rows<access.Ap
 // Returns a contest for each program, in the order of `ids`.
 pub fn read_all(staff: Staff<User>, edit tx: Tx, ids: [Int]) -> (List<Contest>, Holdings) {
   var by_id = Map.of(ids, id => {
-    (id, Contest { program_id: id, quotas: programs.quotas_of(edit tx, id), entrants: [] })
+    (id, Contest { program_id: id, categories: programs.categories_of(edit tx, id), entrants: [] })
   })
 
   var holdings = Holdings()

@@ -1,8 +1,8 @@
-fn reserve(code: Code, requires: Criteria, passes_to: List<Code> = []) -> Quota {
-  Quota { code, places: 1, requires, passes_to }
+fn reserve(code: Code, requires: Criteria, passes_to: List<Code> = []) -> Category {
+  Category { code, places: 1, requires, passes_to }
 }
 
-fn problem(reserved: [Quota]) -> Problem? { problem_with(with_open_first(1, reserved)) }
+fn problem(reserved: [Category]) -> Problem? { problem_with(with_open_first(1, reserved)) }
 
 expect problem([]) is none
 expect problem([reserve("a", ["x"], ["b", "open"]), reserve("b", ["x", "y"], ["a"])]) is none
@@ -17,6 +17,6 @@ expect problem_with(with_open_first(9_999, [reserve("a", ["x"])])) is none
 expect problem_with(with_open_first(10_000, [reserve("a", ["x"])])) == :too_large
 
 test "destinations become positions, in the same order" {
-  quotas = with_open_first(1, [reserve("a", ["x"], ["b", "open"]), reserve("b", ["y"])])
-  expect to_categories(quotas)[1].passes_to == [2, 0]
+  categories = with_open_first(1, [reserve("a", ["x"], ["b", "open"]), reserve("b", ["y"])])
+  expect for_board(categories)[1].passes_to == [2, 0]
 }
