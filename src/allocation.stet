@@ -141,25 +141,12 @@ pub spec fn Board.is_settled(self) -> Bool {
 //
 // But if the place's category has borrowed one that someone is waiting for, that one is called
 // back: its holder takes over the free place, and it goes home to be given out.
+//
+// The rules of who gets which place are `Board`'s own claims, which hold after every method.
 pub fn Board.settle(edit self) -> List<Size> {
   claim terminates
   claim @categories == old @categories and @candidates == old @candidates and @held == old @held
   claim @is_settled()
-
-  // Nobody gets an open place while someone above them is left out, or left to use a reserved one.
-  claim every lower in 0..@candidates.size {
-    if @seats[lower]?.category == 0 and @held[lower]?.category != 0 {
-      every higher in 0..lower {
-        if qualifies(@candidates[higher], @categories[0]) { @seats[higher]?.category == 0 }
-      }
-    }
-  }
-
-  // The program is never overfilled, and nobody gets a place here while they prefer one elsewhere.
-  claim @seats.count(seat => seat is not none) <= @categories.sum(one => one.places)
-  claim every who, candidate in @candidates {
-    if candidate.is_placed_elsewhere and @held[who] is none { @seats[who] is none }
-  }
 
   var seated = List<Size>()
   loop {

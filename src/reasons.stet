@@ -40,6 +40,11 @@ pub fn standings(categories: [Category], tallies: [Tally], entry: Entry) -> List
     every at, told in result { is_true(told.reason, categories, at, tallies[at], entry) }
   }
 
+  // Nobody is told that they missed a cutoff which they met, whatever the codes.
+  claim every at, told in result {
+    if told.reason is :below_cutoff { tallies[at].cutoff_rank is some(last) and entry.rank > last }
+  }
+
   own = entry.category.map(code => setups.position_of(categories, code))
   List.filled_by(categories.size, at => standing(categories[at], tallies[at], entry, at, own))
 }
@@ -86,13 +91,6 @@ spec fn is_true(
 
 // `at` is this category's position, and `own` is that of the one where they hold a place.
 fn standing(category: Category, tally: Tally, entry: Entry, at: Size, own: Size?) -> Standing {
-  claim result.is_qualified
-    == every criterion in category.requires { entry.verified.has(criterion) }
-  claim result.cutoff_rank == tally.cutoff_rank and result.cutoff_score == tally.cutoff_score
-
-  // Nobody is told that they missed a cutoff which they met.
-  claim if result.reason is :below_cutoff { tally.cutoff_rank is some(last) and entry.rank > last }
-
   unmet = category.requires.filter(criterion => not entry.verified.has(criterion))
   reason: Reason = if own == at {
     :holds_place

@@ -74,10 +74,13 @@ fn ranked(entrants: [Entrant]) -> List<Entrant> {
 
 // `held` has the place of each entrant who has one, whether or not its program is among these.
 pub fn work_out(contests: [Contest], held: Places) -> List<Results> {
+  // Each program gives out its places by rank, passes them on in order and makes or loses none
+  // (rules 1, 2, 4, 5, 9 and 10 in NOTES.md).
   claim result.size == contests.size and every at, contest in contests {
     keeps_rules(contest.categories, ranked(contest.entrants), result[at])
   }
 
+  // A round only takes someone's place to give them one that they listed above it (rule 3).
   claim every at, contest in contests {
     every who, entrant in ranked(contest.entrants) {
       respects_held_place(bid_of(entrant, contest.program_id), result[at].entries[who], held)
@@ -102,6 +105,8 @@ pub fn work_out(contests: [Contest], held: Places) -> List<Results> {
     }
   }
 
+  // Nobody ends with places in two programs (rule 3). Someone who has one only sits out those that
+  // they didn't list above it (rules 2 and 5).
   claim every at, contest in contests {
     every other_at, other in contests {
       agree(
@@ -178,21 +183,6 @@ fn results_of(
   proved require is_board_of(board, categories, ranking) and board.is_settled()
   claim keeps_rules(categories, ranking, result)
   claim names_outcomes(ranking, board, held, places, result.entries)
-
-  // Nobody is offered a second place, or one that's reserved for what they haven't shown.
-  claim every who, entry in result.entries {
-    if entry.outcome is :offered {
-      ranking[who].category is none and not held.has(ranking[who].applicant_id)
-    }
-  }
-
-  claim every entry in result.entries {
-    every category in categories {
-      if entry.outcome is :offered | :switched | :moved and entry.category == category.code {
-        every criterion in category.requires { entry.verified.has(criterion) }
-      }
-    }
-  }
 
   // Nobody is left waiting above a cutoff, unless its holder was in that category already.
   claim every entry in result.entries {
