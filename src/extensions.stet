@@ -42,7 +42,7 @@ fn extend_offer(writer: StaffWriter, edit tx: Tx, id: Int, new: Extension) -> Ap
 // ## Bringing back a lapsed offer
 
 // Returns the category and the origin of a vacant place for it. Otherwise it's refused for the
-// first of three obstacles, in the order that README.md gives.
+// first of three obstacles, in the order that NOTES.md gives.
 fn regain_place(
   writer: StaffWriter,
   edit tx: Tx,
