@@ -1,117 +1,148 @@
 # Filling reserved university places
 
-An HTTP service on Postgres that fills a degree program's open and reserved places, in rounds of
-offers. Staff set up the places and say where unused ones go. Applicants claim criteria such as public
-schooling, and reviewers verify them. Each round makes offers and waiting lists, and tells each
-applicant what they qualified for and where the cutoffs fell. NOTES.md has the rules.
+This is an HTTP service, on Postgres, that fills a Brazilian federal university's degree programs through
+rounds of offers. Each program's places are in *categories*. One is open to everyone, and the others are
+reserved for people who meet criteria such as public schooling, low income or disability.
 
-A person holds one place in the whole university, and an unanswered offer is a place. Applicants list
-their applications in order, and a joint round gives out several programs' places at once. Someone who
-wins a place that they listed above their own is switched to it, even if they'd enrolled. To stay put,
-they list their present program first. Someone who lists nothing gets the earliest that they applied to
-and can win, and then waits for no other.
+Applicants are considered for an open place first, and each category goes by rank. A reserved place that
+nobody can use is passed on, in an order that staff set. Each person holds at most one place in the
+university, and can read which categories they qualified for and where the cutoffs fell.
 
-**Staff: run programs together.** A round of one program goes by the lists too, but a place that's left
-in another stays vacant until that one's next round. And the first program to run still takes someone
-who has listed nothing.
+## How a program is filled
+1. Staff create everyone's accounts, and set up the program's categories.
+2. Applicants apply and claim the criteria that they meet, and reviewers verify or reject each claim.
+3. Staff enter the scores, close applications and run a round, which makes offers and waiting lists.
+4. Applicants accept or decline before the round's deadline. Staff can extend an offer, even once it has lapsed.
+5. Staff run further rounds, to fill the places that were declined or left unanswered.
 
-**Where several results keep the rules,** you get the one that the programs' offers lead to. They take
-turns, in order of id, to offer their vacant places by rank, and each applicant keeps the best so far.
-So two holders who'd like each other's places don't swap. And if each of two applicants ranks first in
-the other's first choice, both get their second. Each program is then worked out again without those
-who left, so that its transfers and call-backs are only for those who stay. NOTES.md has two rare
-exceptions: a round where no result keeps every rule, and someone who'd be passed over in an earlier
-unlisted program. A round can also miss such a result (Limits, below).
+Someone who applies to several programs can list them in order of preference. If they win a place that
+they listed above the one that they hold, they're switched to it, even if they had enrolled. To stay put,
+they list their present program first. Staff should run programs together in a *joint round*, so that a
+place which someone leaves is given out at once. NOTES.md has the full rules.
 
-**An answer or an extension that arrives in time counts,** at any copy of the server, as long as it's held
-up for less than 30 seconds. So a round, an extension or an overturned claim that has to end a lapsed
-offer first waits until 30 seconds after its deadline. A late answer is still refused.
+## Trying it
+You need Stet, Postgres 14 or later, curl 7.82 or later, and jq. This starts the server at
+http://127.0.0.1:8080, on a development database. The token signs in the first member of staff.
 
-**Staff can extend an offer,** even after it has lapsed and rounds have run. The new deadline has to be
-in the future (400, `deadline_passed`) and later than the offer's own (400, `deadline_not_later`). Like
-a round's, it can't be past the end of 9999 in UTC (400, `deadline_too_distant`). A lapsed offer comes
-back in the same category, but nobody is put out for it. So it's refused with 409 while one of these is
-true, with the first code that applies. The sooner staff extend it the better.
+    ADMIN_TOKEN=a-token-just-for-trying-it stet run
 
-| Code | Why |
-|-|-|
-| `not_qualified` | A claim that the category needs has been overturned |
-| `place_taken` | The category has no vacant place, and none that it may borrow |
-| `placed_elsewhere` | The applicant has a place in another program. As things stand, giving that up is all that it needs. But it's final, and a round or another extension could come in between |
-
-**A new setup can't drop a criterion that has been claimed,** even to correct its spelling. If a category
-required it and none now would, a pending or verified claim to it in that program gets the setup refused
-with 409 and `criterion_claimed`. The error names one such criterion. Claims of withdrawn applications
-count, and those of canceled ones don't. The way through is for reviewers to reject those claims (with
-`overturn`, if they're verified), for staff to change the setup, and for applicants to claim again before
-applications close.
-
-## Limits
-- **A request that's held up for 30 seconds or more isn't protected,** as behind several large rounds in a
-  row. An answer then fails with 503, and staff have to extend the offer. An extension goes on waiting,
-  for up to two minutes, but a round or another extension may have taken the place by then.
-- **A joint round can leave someone out and a place empty, though a result that keeps every rule would
-  seat them.** It makes ten attempts to find one, and otherwise keeps the numbered rules in NOTES.md. A
-  place can then stay passed to a category for someone who ends in another program, and a further round
-  doesn't mend it. Of 9 million small random rounds, 62 missed such a result, and 16 left someone out.
-- **An extended offer that lapses again can be refused its own vacant place.** That happens if the place
-  was borrowed by an extension, and not given by the latest round, and someone has since come to wait
-  for its lender. The code is `place_taken`. Extending it again before it lapses avoids that.
-
-## Running it
-It needs Postgres 14 or later.
-
-    export ADMIN_TOKEN=$(openssl rand -hex 16)   # signs in the first member of staff
-    stet run        # serves it at http://127.0.0.1:8080, on a development database
-    stet release    # writes a build to out/, which uses the database that DATABASE_URL names
-
-HOST and PORT say where it listens, and HOSTS lists the names that it answers to. Any number of copies
-can share a database, and their clocks have to agree with its. Don't set STET_CORES to 1, or a large
-round keeps the server from hearing answers for a second or so, which can make them late. An upgrade
-doesn't start if stored rows already break one of the database's rules (below), so mend those first.
-Nobody's place is taken away for you.
-
-## An example
-With the same ADMIN_TOKEN, an empty database, curl and jq:
+Then run this in a second terminal, while the database is still empty. It fills a program that has one
+open place, and one for low incomes.
 
 ```sh
 URL=${URL:-http://127.0.0.1:8080}
+staff=a-token-just-for-trying-it
 get()  { curl -fsS "$URL$2" -H "Authorization: Bearer $1"; }
 post() { curl -fsS "$URL$2" -H "Authorization: Bearer $1" --json "${3:-}"; }
-join() { post "$ADMIN_TOKEN" "/accounts/$(post "$ADMIN_TOKEN" /accounts "$1" | jq .id)/token" | jq -r .token; }
-
-post "$ADMIN_TOKEN" /programs '{"name": "Medicine", "open_places": 1, "reserved": [
-  {"code": "school", "places": 0, "requires": ["public_school"], "passes_to": ["open"]},
-  {"code": "income", "places": 1, "requires": ["public_school", "low_income"],
-   "passes_to": ["school", "open"]}]}'
+send() { post "$@" >/dev/null; }
+join() { post "$staff" "/accounts/$(post "$staff" /accounts "$1" | jq .id)/token" | jq -r .token; }
 
 rui=$(join '{"name": "Rui", "role": "reviewer"}')
 ana=$(join '{"name": "Ana", "role": "applicant", "cpf": "11144477735"}')
 bia=$(join '{"name": "Bia", "role": "applicant", "cpf": "12345678909"}')
-post "$ana" /programs/1/applications
-post "$bia" /programs/1/applications
-post "$bia" /applications/2/claims '{"criterion": "public_school", "evidence": "Transcript 4471"}'
-post "$rui" /claims/1/reviews '{"decision": "verified"}'
+send "$staff" /programs '{"name": "Medicine", "open_places": 1, "reserved": [
+  {"code": "school", "places": 0, "requires": ["public_school"], "passes_to": ["open"]},
+  {"code": "income", "places": 1, "requires": ["public_school", "low_income"],
+   "passes_to": ["school", "open"]}]}'
 
-post "$ADMIN_TOKEN" /programs/1/scores '{"scores": [
+send "$ana" /programs/1/applications
+send "$bia" /programs/1/applications
+send "$bia" /applications/2/claims '{"criterion": "public_school", "evidence": "Transcript 4471"}'
+send "$rui" /claims/1/reviews '{"decision": "verified"}'
+
+send "$staff" /programs/1/scores '{"scores": [
   {"application_id": 1, "score": 780.5}, {"application_id": 2, "score": 702.25}]}'
-post "$ADMIN_TOKEN" /programs/1/close
-post "$ADMIN_TOKEN" /programs/1/rounds '{"respond_by": "2099-02-01T21:00:00-03:00"}'
+send "$staff" /programs/1/close
+send "$staff" /programs/1/rounds '{"respond_by": "2099-02-01T21:00:00-03:00"}'
+get "$staff" /programs/1/rounds/1/offers | jq -r '.items[] | "\(.name) is offered \(.category)."'
 
-post "$bia" /applications/2/accept && echo
+send "$bia" /applications/2/accept
 get "$bia" /applications/2/explanation | jq -r '.categories[] | "\(.code): \(.message)"'
 ```
 
-Ana wins the open place. Nobody qualifies for `income`, so its place passes to `school`, and Bia reads:
+Ana wins the open place. Nobody qualifies for `income`, so its place passes to `school`, and Bia wins it.
+The example prints the round's offers, and then Bia's explanation:
 
 ```text
+Ana is offered open.
+Bia is offered school.
 open: You qualified, but at rank 2 you were below the cutoff. The cutoff was rank 1, with a score of 780.50.
 school: You hold a place in this category. The cutoff was rank 2, with a score of 702.25.
 income: You didn't qualify, as you had no verified claim to: low_income.
 ```
 
+## What is proved, and what is only tested
+`stet prove` checks the proofs, and `stet test --scripts` runs the tests. The numbers in parentheses are
+those of the rules in NOTES.md. Someone *sits a program out* if they end the round with a place that they
+prefer, and they then don't count as waiting there.
+
+**These are proved of what a round works out,** for any setup, applicants and earlier holders:
+- Everyone in the round is ranked once, by score and then by who applied first.
+- Whoever is newly placed in a category has its criteria verified. Everyone above them who qualifies, and
+  doesn't sit the program out, has a place there or in an earlier category (1, 2, 5).
+- No holder is moved to a later category, or loses their place unless they sit the program out (3).
+- Filled and unfilled places add up to those that staff set up (4, 10).
+- A place is only passed on if its own category has no use for it, only to a category on its list, and
+  never past one that has someone waiting. None stays unfilled while its category or its list has someone
+  waiting (5). A place that an earlier round passed on can stay where it went.
+- But while someone is waiting for the category that lent it, nobody is newly placed in the one that
+  borrowed it (9).
+- Each waiting list has just those who qualify and are waiting, in order of rank. Each outcome and count
+  agrees with the places, and a cutoff is the rank and score of the category's lowest ranked holder.
+  Nobody waits above it, unless that holder won their place in an earlier round.
+- A holder who is kept, moved or switched stays offered or enrolled, and has no less time to answer.
+
+**These are also proved:**
+- An explanation's cutoffs, waiting positions, unmet criteria and reasons agree with the round's record.
+- A setup that's accepted has no repeated code, and only passes places to its own categories.
+- Outside a round, nobody gets a place without an offer. Only an extension brings back a lapsed offer,
+  and nothing brings back a declined or canceled application. That rounds leave those out is only tested.
+- When an extension has to borrow a place, it takes the earliest category's that rule 5 allows. Finding
+  what's vacant and who's waiting is only tested.
+
+The proofs start from the rows as they were read, and stop at the values to be saved or sent. They cover
+the calls that return, so a round whose rows made no sense would fail, and save nothing.
+
+**These are checked on every round,** before anything is saved. That no round fails the check is only tested.
+- Nobody ends with two places, and a holder keeps theirs or gets one that they listed above it (3).
+- Those who sit a program out are exactly those who end with another place, and haven't listed this
+  program above it (2, 5).
+
+**The database checks these** at each commit, whichever program writes:
+- Nobody holds two places (3), and no category gives out more than it has (4).
+- Only a program's first category can be open (1). A holder has a verified claim to each of their
+  category's criteria, and their place is that category's own or came from one that lists it (5).
+- A round's record can't be changed, and nor can a program's categories once it has a round (6).
+- No offer is ended as lapsed until 30 seconds after its deadline (14), or has a deadline past 9999.
+
+**The compiler checks** that a write holds its caller's token until the commit (8), and has the lock of the
+program whose rows it changes. Only adding a program and ending a lapsed offer can do without that lock.
+
+**Everything else is only tested,** including these:
+- A round's rows are read, saved and listed correctly. Generated histories of two programs compare the
+  server with a model.
+- A joint round ends, and is saved for all of its programs or for none (11). Someone who lists nothing gets
+  the earliest program that they can win.
+- Borrowed places are given back and called back in the right order.
+- An extension only makes a deadline later, changes nobody else's application, and is refused just when it
+  should be (12, 13, 16). An answer or an extension that arrives in time counts (14).
+- A setup can't drop a criterion while a claim to it stands (15).
+- No applicant sees another's data (7), though the tests don't compare how long replies take. A revoked
+  token saves nothing (8), and requests that race keep the rules.
+- A round of 50,000 applicants for 10,000 places takes about 5 seconds, and a joint round of 100 programs
+  and 100,000 applications takes 10 to 20.
+
+## Running it in production
+`stet release` writes a build to out/, which uses the database that DATABASE_URL names. Set ADMIN_TOKEN to
+a secret of at least 16 bytes, as from `openssl rand -hex 16`. HOST and PORT say where it listens, and HOSTS
+lists the names that it answers to.
+
+Any number of copies can share a database, if their clocks agree with the database's. Don't set STET_CORES
+to 1, or a large round keeps the server from hearing answers for a second or so, which can make them late.
+An upgrade doesn't start if stored rows already break one of the database's rules, so mend those first.
+
 ## Routes
-Each takes a bearer token. A list is `{"items", "next"}`, and takes `limit` and `after`. A refusal is
+Each route takes a bearer token. A list is `{"items", "next"}`, and takes `limit` and `after`. A refusal is
 `{"error"}`, often with a `"code"`. A write that's repeated with the same `Idempotency-Key` is done once.
 
 | Route | Who | What it does |
@@ -137,117 +168,23 @@ Each takes a bearer token. A list is `{"items", "next"}`, and takes `limit` and 
 | `POST /rounds` | Staff | Runs the next round of each of `{program_ids, respond_by}` together, all or none, and returns their `{rounds}` by program id |
 | `GET /programs/:id/rounds`, `/rounds/:number` | Anyone | Shows rounds, and one's cutoffs, counts and transfers |
 | `GET /programs/:id/rounds/:number/offers`, `/ranking`, `/waiting/:category` | Staff | Lists its new offers and switches, everyone's outcome, or a waiting list |
-| `GET /applications/:id/explanation?round=` | Owner, staff | Explains a round, by default their last. `placed_in` is the program where they then held a place |
+| `GET /applications/:id/explanation?round=` | Owner, staff | Explains a round, by default their last |
 
 An application is `waiting`, `offered`, `enrolled`, `declined`, `expired`, `withdrawn` or `canceled`. A
-place's `category` is where it was won, and its `origin` is whose place it was. If someone
-comes to wait for a place that was lent, as by winning an appeal, the borrowing category's next vacancy
-calls it back. Its holder takes over the vacant place, so only their `origin` changes.
+place's `category` is where it was won, and its `origin` is whose place it was. A round's outcome for an
+application is `offered`, `switched` (from another program), `kept`, `moved` (to an earlier category),
+`waiting`, or `placed_elsewhere` if they sat the program out. In an explanation, the reason `no_places`
+means that nobody holds a place in that category, even if it has some that are lent out.
 
-A round's outcome for an application is `offered`, `switched` (from another program), `kept`, `moved` (to
-an earlier category), `waiting`, or `placed_elsewhere` if they sat it out for a place that they prefer.
-
-## What's proved, and what isn't
-The numbers are those of the rules in NOTES.md. Someone *sits a program out* if they end the round with a
-place that they prefer.
-
-**Proved** of what a round works out for each program, for any setup, applicants and earlier holders
-(src/results_rules.stet, which rests on src/allocation_rules.stet):
-- Everyone that it's given is ranked once, by score and then by who applied first.
-- Whoever is newly placed in a category has its criteria verified. Everyone above them who qualifies, and
-  doesn't sit the program out, has a place there or in an earlier category (1, 2, 5).
-- Nobody who holds a place loses it, unless they sit the program out, or is moved to a later category.
-  Nobody's outcome is `offered` if they held one, here or in another program (3).
-- Filled and unfilled places add up to those configured: for each category once its transfers are
-  counted, and for the program (4).
-- A place is only passed on if its own category has no use for it, only to a category on its list, and
-  never past one that has someone waiting. None stays unfilled while its category or its list has someone
-  waiting (5). Someone who sits the program out doesn't count as waiting, and a place that an earlier
-  round passed on can stay where it went.
-- But if it stays there while someone is waiting for the category that lent it, nobody is newly placed
-  in the one that borrowed it, by an offer or by a move (9). All of the above holds of a round that calls
-  places back, too (10).
-- Each waiting list has just those who qualify and are waiting, numbered from 1 in order of rank.
-- Each outcome and count agrees with the places. A cutoff is the rank and score of the category's lowest
-  ranked holder, and nobody waits above it unless that holder won their place in an earlier round.
-
-**Checked on every round,** before anything is saved. It's proved that a round which passes the check
-keeps these (src/matching_rules.stet), but only tested that none fails it:
-- Those who sit a program out are exactly those who end the round with another place, and haven't listed
-  this program above it (2, 5). Their `placed_in` is that place's program.
-- Nobody ends with two places. A holder keeps theirs, or gets one that they listed above it (3).
-
-**Proved of a round's whole result,** once it has passed that check (`work_out`, in src/results.stet):
-- Each outcome is the right one. Someone who's new to a program is `switched` if they held a place, and
-  otherwise `offered`. A holder who stays is `kept` in the same category, and otherwise `moved`. The rest
-  are `placed_elsewhere` if they sit the program out, and otherwise `waiting`.
-- Only someone who ends with a place in another program is `placed_elsewhere`, and only someone who began
-  with one is `switched`. This assumes that nobody applies to a program twice, which the database
-  ensures, and that each holder's place was read correctly, which is only tested.
-
-Also proved:
-- When a round keeps, moves or switches a holder, they stay `offered` or `enrolled` as they were, and have
-  no less time to answer.
-- For each category, an explanation's cutoff, waiting position, unmet criteria and `reason` agree with the
-  round's record. `no_places` means that nobody holds a place there, even if it has some that are lent out.
-  The rest of the explanation is only tested, including the wording of each `message`.
-- A setup that's accepted has no repeated code, and only passes places to its own categories.
-- Outside a round, nobody gets a place without an offer. Only an extension brings back a lapsed offer, and
-  nothing brings back a declined or canceled application. That rounds leave those out is only tested.
-- When an extension looks for a place to borrow, it finds the earliest category that may lend one, if any
-  may. That category has a vacant place, and passes places to the offer's category. Nobody is waiting for
-  the lender, or for a category earlier on its list (5). Finding what's vacant and who's waiting is only
-  tested, and so is when to look. Until the program's next round, a lapsed offer gets back the place that
-  the last round gave it, if that's vacant, even a borrowed one that someone is now waiting for.
-
-The proofs start from the rows as they were read, and stop at the values to be saved or sent. They cover
-the calls that return: a round whose rows made no sense would panic, and save nothing. The step that fills
-one program's vacant places is proved to end, but a whole round isn't.
-
-**Checked by the database** at each commit, whichever program writes (src/database.stet):
-- An account holds at most one place in the university (3), and no category gives out more of its own
-  places than it has (4).
-- A holder has a verified claim to each of their category's criteria, and their place is that category's
-  own or came from one that lists it (5).
-- A round, its entries and its tallies can't be edited, deleted or added to. Nor can a program's
-  categories once it has a round, and an application can't change its program or its applicant (6).
-- The open category, which has no criteria, can only come first (1).
-- No offer is ended as lapsed until 30 seconds after its deadline (14), and no offer's deadline is past
-  the end of 9999.
-
-**Checked by the compiler:** a write to a program's rows needs that program's lock (`Locked`, in
-src/access.stet). The exceptions are adding a program, and the ending of lapsed offers by a round or an
-extension. A list of choices belongs to no program, and needs none. That each
-write waits for the lock, and reads what it depends on afterward, is tested route by route. Every
-write also needs a caller whose token is held until the commit (`HeldToken`). That holding it keeps out
-a revoked one (8) is tested for each role.
-
-**Only tested:**
-- Reading applicants, claims, choices, places and the setup into a round, saving its result, and the SQL
-  that lists its offers, waiting lists and transfers. Generated histories of two programs compare these
-  with a model, over generated setups, lists, joint rounds, answers, cancellations, overturned claims,
-  deadlines and extensions.
-- That an extension only makes a deadline later (12), changes nobody else's application (13), and is
-  refused just when it should be. The histories compare each one with the model, and give up any place
-  that's said to be in the way, to see that the extension then works (16). In a program of 50,000, an
-  extension takes about 0.1 seconds.
-- That a timely answer or extension counts (13, 14). A generated test holds one up while rounds, extensions
-  and reviews are sent, and a script races 700 acceptances in one copy with rounds in another.
-- That a setup is refused just if it drops a criterion with a standing claim (15), over generated setups
-  and claims.
-- That a joint round ends, that someone who lists nothing gets the earliest that they can win, and that
-  each program's result is what it would be if those who sit it out had never come. A test compares
-  40,000 small rounds with that, and where one differs, searches to see that no such result exists.
-- That a joint round is saved for all of its programs or none (11), when one is refused and under faults.
-- Giving back borrowed places, which category passes a place on first, and requests that race.
-- That a vacancy is used to call a place back before it's left empty or passed on, which lender goes
-  first, and that the holder who takes it over keeps their status and deadline.
-- That a new account's CPF is valid. A test draws the first nine digits, and tries every ending.
-- Deadlines, including one that passes while a round or an answer is waiting.
-- Who may see what (7). One test tries every route as another applicant. Three more play a scene with
-  different claims, scores and results, and compare all that another applicant or a reviewer is sent.
-  They don't compare how long replies take, and leave out the writes that are only for staff.
-- Rounds of 50,000 applicants for 10,000 places, which take about 5 seconds each, and that a round
-  reads rows in proportion to its size, whether Postgres's statistics are fresh, stale or missing.
-- Joint rounds of 100 programs and 100,000 applications, which take 10 to 15 seconds. One is a single
-  chain of 50,000 switches.
+## Limits
+- **A request that's held up for 30 seconds or more isn't protected from its offer's deadline.** That can
+  happen behind several large rounds in a row. An answer then fails with 503, and staff have to extend the
+  offer. An extension goes on waiting, for up to two minutes, but a round or another extension may have
+  taken the place by then.
+- **A joint round can leave someone out and a place empty, though a result that keeps every rule would
+  seat them.** It makes ten attempts to find one, and otherwise keeps the numbered rules in NOTES.md. A
+  place can then stay passed to a category for someone who ends in another program, and a further round
+  doesn't mend it. Of 9 million small random rounds, 62 missed such a result, and 16 left someone out.
+- **An extended offer that lapses again can be refused its own vacant place.** That happens if the place
+  was borrowed by an extension, and not given by the latest round, and someone has since come to wait
+  for its lender. The code is `place_taken`. Extending it again before it lapses avoids that.
