@@ -68,7 +68,7 @@ These are the ones that neither SPEC.md nor README.md gives.
 ### Starting a round
 - A round is refused until applications are closed, everyone in it has a score, and all their claims
   have been reviewed. A joint round is refused if any of its programs would be, with that code and the
-  program's name.
+  program's name. A bad deadline is refused for them all, so that names none.
 - In a joint round each program gets its own next number, and the order of `program_ids` makes no difference.
 - While a round runs, writes wait in its programs, and in any other where one of its applicants holds a
   place. An extension waits in every program. A new list of choices doesn't wait.
