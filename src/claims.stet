@@ -49,12 +49,20 @@ fn lock_program_of(edit tx: Tx, rows: sql.Rows<Claims>, id: Int) -> Locked {
 
 pub data WithVerified is Row { application: access.WithChoice, verified: List<Text> }
 
-// Each application, with its `choice` and the criteria that it's verified for, in no order. Rounds
-// and extensions both go by this. The subquery goes by one key (see the top of database.stet).
-pub fn with_verified(staff: Staff<User>, rows: sql.Rows<Applications>) -> sql.Rows<WithVerified> {
+type CriteriaOrder {}
+
+// Each application, with its `choice` and the criteria that it's verified for. Rounds and
+// extensions both go by this. Sorting the criteria makes it up to a third slower, so that's
+// optional. The subquery goes by one key (see the top of database.stet).
+pub fn with_verified(
+  staff: Staff<User>,
+  rows: sql.Rows<Applications>,
+  is_sorted: Bool = false,
+) -> sql.Rows<WithVerified> {
+  order: sql.Fragment<CriteriaOrder> = if is_sorted { "order by claim.criterion" } else { "" }
   """
     select application.*, coalesce((
-      select array_agg(claim.criterion) filter (where claim.status = 'verified')
+      select array_agg(claim.criterion {order}) filter (where claim.status = 'verified')
       from {access.claims_for_staff(staff)} where claim.application_id = application.id
     ), '\{}') as verified
     from {access.with_choices(rows)} application

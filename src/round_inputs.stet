@@ -39,14 +39,14 @@ data Found is Row { program_id: Int, entrant: Entrant, held: json.AsText<Applica
 // The criteria are sorted, since explanations show them as they're read. The holder's subquery goes
 // by one key (see the top of database.stet).
 fn entrants(staff: Staff<User>, edit tx: Tx, ids: [Int]) -> List<Found> {
+  rows = claims.with_verified(staff, taking_part(staff, ids), is_sorted: true)
   tx.all<Found>("""
-    select program_id, id as application_id, applicant_id, score, category, origin, choice,
-      array(select unnest(application.verified) order by 1) as verified,
+    select program_id, id as application_id, applicant_id, score, category, origin, choice, verified,
       (
         select to_json(held) from {access.with_choices(places.holders(staff))} held
         where held.applicant_id = application.applicant_id
       ) as held
-    from {claims.with_verified(staff, taking_part(staff, ids))} application where score is not null
+    from {rows} application where score is not null
     """)
 }
 
